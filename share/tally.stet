@@ -1,0 +1,59 @@
+// How many of a chain's guests gave each mark, and the figures that follow from that.
+import ./scale { Mark, Scale }
+
+pub type Count = Int where 0 <= it <= 99_999_999, "Enter a number of guests from 0 to 99,999,999."
+
+// `counts` has one count for each mark, from the lowest up. Without a guest there would be nothing
+// to take a share of.
+pub data Tally { scale: Scale, counts: List<Count> }
+  where counts.size == scale.size() and counts.sum() > 0
+
+// Returns none if the counts don't fit the scale, or are all 0.
+pub fn Tally.on(scale: Scale, counts: List<Count>) -> Tally? {
+  if counts.size != scale.size() or counts.sum() == 0 { return none }
+  Tally { scale, counts }
+}
+
+pub fn Tally.guests(self) -> Int { @counts.sum() }
+
+// A tally's guests, in three groups around one mark.
+pub data Split { below: Int, at: Int, above: Int }
+
+pub fn Tally.split(self, mark: Mark) -> Split {
+  require @scale.has(mark)
+
+  // Every guest is counted once.
+  claim result.below + result.at + result.above == @guests()
+  claim result.below >= 0 and result.at >= 0 and result.above >= 0
+
+  // Each is counted in the right group.
+  claim result.at == @counts[mark - @scale.lowest]
+  claim result.below == @counts[..mark - @scale.lowest].sum()
+
+  index = mark - @scale.lowest
+  Split { below: @counts[..index].sum(), at: @counts[index], above: @counts[index + 1..].sum() }
+}
+
+// The average mark, to two decimal places.
+pub fn Tally.average(self) -> Text {
+  points = @scale.marks().sum(mark => mark * @split(mark).at)
+  hundredths = nearest(points * 100, @guests())
+  "{hundredths / 100}.{(hundredths % 100).zero_pad(2)}"
+}
+
+// A share as it's shown, such as "12.5%". Rounding never turns a few guests into none, or nearly
+// all of them into all.
+pub fn percent(part: Int, whole: Int) -> Text {
+  tenths = nearest(part * 1000, whole)
+  if tenths == 0 and part > 0 { return "<0.1%" }
+  if tenths == 1000 and part < whole { return ">99.9%" }
+  "{tenths / 10}.{tenths % 10}%"
+}
+
+// The whole number that's nearest to a fraction. A half goes up.
+fn nearest(numerator: Int, denominator: Int) -> Int {
+  require numerator >= 0 and denominator > 0
+  claim -denominator < 2 * (result * denominator - numerator) <= denominator
+
+  (2 * numerator + denominator) / (2 * denominator)
+}
