@@ -14,7 +14,14 @@ pub fn Tally.on(scale: Scale, counts: List<Count>) -> Tally? {
   Tally { scale, counts }
 }
 
-pub fn Tally.guests(self) -> Int { @counts.sum() }
+// The longest scale has eleven marks. Two totals of this size can be multiplied without overflow.
+pub const most_guests = 11 * 99_999_999
+
+pub fn Tally.guests(self) -> Int {
+  claim 0 < result <= most_guests
+
+  @counts.sum()
+}
 
 // A tally's guests, in three groups around one mark.
 pub data Split { below: Int, at: Int, above: Int }
