@@ -24,3 +24,5 @@
 .sign-in-again > .row { order: -1 }
 .sign-in-again::backdrop { background: var(--background) }
 fieldset[name=code] { display: contents }
+.role { text-transform: capitalize }
+td small { display: block; color: var(--muted-foreground) }

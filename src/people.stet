@@ -4,6 +4,8 @@
 //
 // Nothing here sets a password or an address, since whoever can do that can sign in as anyone, and
 // read what's private to them. People choose their own passwords, by a link that's mailed to them.
+import calls
+import calls { Edit }
 import server/backend { After, Staff, Tx }
 import server/members
 import server/password_reset
@@ -31,6 +33,7 @@ pub data Person {
   name: Text,
   email: Text,
   role: Role,
+  chain_id: Text?,
   is_invited: Bool,
   is_disabled: Bool,
   may_change: Bool,
@@ -42,6 +45,7 @@ export query list(staff: Staff) -> List<Person> {
     name: account.name_of(database.state(), member.id),
     email: member.name,
     role: roles.with_rank(member.role),
+    chain_id: database.state().managers.get(member.id),
     is_invited: member.invited,
     is_disabled: member.disabled,
     may_change: member.role < staff.role
@@ -52,12 +56,18 @@ export query list(staff: Staff) -> List<Person> {
 // Adds a member, and mails them a link. Until they've used it, inviting them again sends a new one.
 // Checking the mail settings needs a port, which a transaction can't use. So this returns `After`,
 // and Invitation's `save` is the transaction.
-export mutation invite(_: Staff, name: UserName, email: Text, role: Role) -> After<Invitation, ()> {
+export mutation invite(
+  _: Staff,
+  name: UserName,
+  email: Text,
+  role: Role,
+  chain_id: Text?,
+) -> After<Invitation, ()> {
   account_mail.check_can_send()
-  After(Invitation { name, email, role })
+  After(Invitation { name, email, role, chain_id })
 }
 
-data Invitation { name: UserName, email: Text, role: Role }
+data Invitation { name: UserName, email: Text, role: Role, chain_id: Text? }
 
 Invitation is backend.Change {
   fn save(self, staff: Staff, edit db: State, edit tx: Tx) {
@@ -65,18 +75,42 @@ Invitation is backend.Change {
     member = password_reset.invite(edit tx, @email, members.as_staff(staff), database)
     members.set_role(edit tx, member.id, @role.rank(), members.as_staff(staff), database)
     db.names.put(member.id, @name)
+    set_chain(edit db, member.id, @role, @chain_id)
   }
+}
+
+// Gives a manager a chain, or takes theirs away.
+export mutation assign(
+  _: Staff,
+  edit db: State,
+  edit tx: Tx,
+  id: Text,
+  chain_id: Edit<Text?>,
+) -> Text? {
+  member = tx.members.get(id) else fail calls.not_found("That person has been removed.")
+  chosen = chain_id.over(db.managers.get(id))
+  set_chain(edit db, id, roles.with_rank(member.role), chosen)
+  chosen
+}
+
+fn set_chain(edit db: State, id: Str, role: Role, chain_id: Text?) {
+  chosen = chain_id else return db.managers.remove(id)
+  if role is not :manager { fail calls.invalid("Only a manager can be given a chain.") }
+  if not db.chains.has(chosen) { fail calls.not_found("There's no such chain.") }
+  db.managers.put(id, chosen)
 }
 
 // Removes someone who hasn't accepted, which ends their link and frees their address.
 export mutation withdraw(staff: Staff, edit db: State, edit tx: Tx, id: Text) {
   members.withdraw_invitation(edit tx, id, members.as_staff(staff), database)
   db.names.remove(id)
+  db.managers.remove(id)
 }
 
-export mutation set_role(staff: Staff, edit _db: State, edit tx: Tx, id: Text, role: Role) {
+export mutation set_role(staff: Staff, edit db: State, edit tx: Tx, id: Text, role: Role) {
   roles.check_admin(staff.role)
   members.set_role(edit tx, id, role.rank(), members.as_staff(staff), database)
+  if role is not :manager { db.managers.remove(id) }
 }
 
 // For someone who has left. They're signed out and can't sign in, and their rows stay.

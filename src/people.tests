@@ -1,15 +1,16 @@
-import test_tabs { open_tab }
+import test_tabs { css }
 import server/scenarios { TestClient, anonymous, checkpoint }
 import ./account { mailed_code, signed_in }
+import ./chains { chain_named }
 import ./main { play }
 import ./people
 import ./reset
 import ./roles { Role }
 
 // Returns someone whom the admin has invited, and their account's id.
-pub fn invited(name: Str, role: Role = :manager) -> (TestClient, Text) {
+pub fn invited(name: Str, role: Role = :manager, chain_id: Text? = none) -> (TestClient, Text) {
   (admin, since) = (signed_in("admin"), checkpoint())
-  admin.send(Server.people.invite(name, "{name}@example.com", role))
+  admin.send(Server.people.invite(name, "{name}@example.com", role, chain_id))
   anonymous().send(Server.reset.set_password(mailed_code(name, since), "a-password"))
   (signed_in(name), id_of(admin, name))
 }
@@ -24,6 +25,7 @@ test "an admin invites someone as an analyst, demotes them, and disables them"
   play(() => {
     (office, since) = (signed_in("admin").open_tab("/account"), checkpoint())
     office.click("People")
+    office.click("Invite someone")
     office.type("Their name", "ann")
     office.type("Their email", "ann@example.com")
     office.type("Their role", "analyst")
@@ -32,9 +34,11 @@ test "an admin invites someone as an analyst, demotes them, and disables them"
 
     ann = signed_in("ann")
     expect ann.send(Server.people.list()).size == 2
-    office.click("Make ann@example.com manager")
+    office.click("Change ann@example.com")
+    office.click("Make manager")
     expect ann.send(Server.people.list()) fails e and e.kind is :forbidden
-    office.click("Disable ann@example.com")
+    office.click("Change ann@example.com")
+    office.click("Disable")
     expect ann.send(Server.people.list()) fails e and e.kind is :signed_out
   })
 }
@@ -42,7 +46,7 @@ test "an admin invites someone as an analyst, demotes them, and disables them"
 test "an analyst can't give a role, or change their equals or an admin" with scenarios {
   play(() => {
     ((ann, _), _) = (invited("ann", :analyst), invited("bo", :analyst))
-    inviting = Server.people.invite("cy", "cy@example.com", :analyst)
+    inviting = Server.people.invite("cy", "cy@example.com", :analyst, none)
     expect ann.send(inviting) fails e and e.kind is :forbidden
     for person in ann.send(Server.people.list()) {
       expect ann.send(Server.people.set_disabled(person.id, true)) fails e and e.kind is :forbidden
@@ -56,5 +60,51 @@ test "an admin can disable another, even the first, but not themselves" with sce
     ann.send(Server.people.set_disabled(id_of(ann, "admin"), true))
     expect first.send(Server.people.list()) fails e and e.kind is :signed_out
     expect ann.send(Server.people.set_disabled(ann_id, true)) fails e and e.kind is :forbidden
+  })
+}
+
+test "an analyst invites a manager to one chain, and moves them to another"
+    with scenarios, test_tabs {
+  play(() => {
+    (ida, _) = invited("ida", :analyst)
+    alder = ida.send(Server.chains.add(chain_named("Alder")))
+    birch = ida.send(Server.chains.add(chain_named("Birch")))
+    (tab, since) = (ida.open_tab("/people"), checkpoint())
+    tab.click("Invite someone")
+    tab.type("Their name", "ann")
+    tab.type("Their email", "ann@example.com")
+    tab.type("Their chain", "Alder")
+    tab.click("Invite")
+    anonymous().send(Server.reset.set_password(mailed_code("ann", since), "a-password"))
+    ann = signed_in("ann")
+    expect ann.send(Server.account.me()).chain_id == alder
+
+    tab.click("Change the chain of ann")
+    tab.type("Their chain", "Birch")
+    tab.click("Save")
+    expect tab.texts(css("td .chain-name")) == ["Birch"]
+    expect ann.send(Server.account.me()).chain_id == birch
+
+    tab.click("Change the chain of ann")
+    tab.type("Their chain", "No chain")
+    tab.click("Save")
+    expect ann.send(Server.account.me()).chain_id is none
+  })
+}
+
+test "only a manager has a chain, and they can't choose it" with scenarios {
+  play(() => {
+    admin = signed_in("admin")
+    alder = admin.send(Server.chains.add(chain_named("Alder")))
+    (ann, ann_id) = invited("ann")
+    assigning = Server.people.assign(ann_id, Edit.of(none, some(alder)))
+    expect ann.send(assigning) fails e and e.kind is :forbidden
+    expect admin.send(Server.people.assign(ann_id, Edit.of(none, some("nowhere")))) fails e
+      and e.message == "There's no such chain."
+
+    _ = admin.send(assigning)
+    admin.send(Server.people.set_role(ann_id, :analyst))
+    expect ann.send(Server.account.me()).chain_id is none
+    expect admin.send(assigning) fails e and e.message == "Only a manager can be given a chain."
   })
 }

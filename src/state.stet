@@ -20,7 +20,8 @@ pub data Chain { name: ChainName, scale: Scale, is_retired: Bool = false }
 pub type State {
   // By user id. Show these to others, and not email addresses.
   pub names: store.Table<Text, UserName> = store.Table(),
-  pub chains: store.Table<Text, Chain> = store.Table(),  // by id
+  pub chains: store.Table<Text, Chain> = store.Table(),   // by id
+  pub managers: store.Table<Text, Text> = store.Table(),  // each one's chain, by user id
 }
 
 pub State is store.Tables
@@ -44,7 +45,7 @@ pub State is saved_state.Stored {
   // This runs after every change, and nothing is saved if a rule is broken. Each `proved require`
   // also has `stet prove` show that no mutation can break that rule.
   fn rules(before: State, after: State, edit tx: saved_state.Tx) {
-    State { names, chains } = after
+    State { names, chains, managers } = after
     is_analyst = roles.is_analyst(tx.role)
 
     only_own_name = names.all_changes(before.names, (member_id, _, _) => member_id == tx.user_id)
@@ -53,5 +54,20 @@ pub State is saved_state.Stored {
     chains_by_analyst = chains.all_changes(before.chains, (_, _, _) => is_analyst)
     kept_chains = tx.keeps_rule("only an analyst sets up a chain", chains_by_analyst)
     proved require kept_chains
+
+    managers_by_analyst = managers.all_changes(before.managers, (_, _, _) => is_analyst)
+    kept_managers = tx.keeps_rule("only an analyst says who manages a chain", managers_by_analyst)
+    proved require kept_managers
+  }
+
+  // These hold for all the rows, so a release also tests them on the rows that it starts with.
+  fn invariants(before: State, after: State, edit checks: saved_state.Checks) {
+    State { chains, managers, .. } = after
+
+    chains_stay = chains.all_changes(before.chains, (_, _, chain) => chain is not none)
+    checks.guard_rule("a chain is never removed", chains_stay)
+
+    chain_exists = managers.all_new_values(before.managers, id => id, id => chains.has(id))
+    checks.guard_rule("a manager's chain exists", chain_exists)
   }
 }

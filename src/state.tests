@@ -9,6 +9,8 @@ fn sample_state() -> State {
     sample.chains.insert(id, Chain { name: id, scale: out_of_five })
   }
 
+  sample.managers.insert("ann", "alder")
+  sample.managers.insert("bo", "birch")
   sample
 }
 
@@ -33,4 +35,17 @@ test "only an analyst sets up a chain" {
   expect broken_rule("ida", :analyst, db => db.chains.put(id, chain)) is none
   expect broken_rule("ann", :manager, db => db.chains.put(id, chain))
     == "only an analyst sets up a chain"
+}
+
+test "only an analyst says who manages a chain" {
+  rule = "only an analyst says who manages a chain"
+  expect broken_rule("ida", :analyst, db => db.managers.put("ann", "birch")) is none
+  expect broken_rule("ann", :manager, db => db.managers.put("ann", "birch")) == rule
+  expect broken_rule("ann", :manager, db => db.managers.remove("bo")) == rule
+}
+
+test "a manager's chain exists, and stays" {
+  expect broken_rule("ida", :analyst, db => db.managers.put("ann", "cedar"))
+    == "a manager's chain exists"
+  expect broken_rule("ida", :analyst, db => db.chains.remove("alder")) == "a chain is never removed"
 }

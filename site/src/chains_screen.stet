@@ -6,7 +6,7 @@ import extra/data_table
 import widgets/dialog
 import ../../share/scale { Scale }
 import ../../src/chains { Details }
-import ./layout { Field }
+import ./layout { DialogButtons, Field }
 import ./shell { Shell }
 
 data ChainRow { id: Text, name: Text, scale: Text }
@@ -63,10 +63,7 @@ view NewChainDialog(on.close) {
       }
     >
       <ChainFields chain={edit @draft}/>
-      <footer>
-        <button type="button" on.click={on.close()}>"Cancel"</button>
-        <button class="primary">"Save"</button>
-      </footer>
+      <DialogButtons accept="Save" on.cancel={on.close()}/>
     </form>
   </dialog.Dialog>
 }

@@ -1,78 +1,113 @@
-// The staff's list of accounts. For anyone else the query is refused, and they get the error page.
-import ../../src/account
+// The analysts' list of accounts. For a manager the query is refused, and they get the error page.
+import fields
+import icons { Icon }
+import extra/data_table
+import widgets/menus
+import ../../src/chains { ListedChain }
 import ../../src/people { Person }
 import ../../src/roles { Role }
-import ./layout { Field }
+import ./people_dialogs { AssignDialog, InviteDialog }
 import ./shell { Shell }
+import ../../src/account
+
+data PersonRow { name: Text, email: Text, role: Text, chain: Text }
+
+PersonRow is fields.Fields
+
+fn row_for(person: Person, all_chains: [ListedChain]) -> PersonRow {
+  chain = all_chains.first_where(it => person.chain_id == it.id)?.details.name else ""
+  PersonRow { name: person.name, email: person.email, role: person.role.name, chain }
+}
 
 view PeopleScreen() at "/people" in Shell {
   live everyone = await Server.people.list()
+  live all_chains = await Server.chains.list()
   live me = await Server.account.me()
-  live is_admin = @me.role is :admin
+  live rows = @everyone.map(person => row_for(person, @all_chains))
+  live columns = [
+    data_table.column("name", "Name", also_shows: ["email"]),
+    data_table.column("role", "Role"),
+    data_table.column("chain", "Chain"),
+    data_table.actions_column("Changes"),
+  ]
+  live table = data_table.table(@rows, row => row.email, @columns, default_sort: "name")
+  var is_inviting = false
+  var assigning_id = ""
 
   <title>"People"</title>
-  <h1>"People"</h1>
-  <ul class="list">
-    for person in @everyone { <PersonRow person={person} is_admin={@is_admin}/> }
-  </ul>
-  <h2>"Invite someone"</h2>
-  <form
-    class="card"
-    on.submit={
-      await Server.people.invite(form)
-      form.reset()
+  <header>
+    <hgroup>
+      <h1>"People"</h1>
+      <p>
+        "Managers enter their own chain's counts. Analysts compare them, and close each quarter."
+      </p>
+    </hgroup>
+    <button class="primary" on.click={@is_inviting = true}>
+      <Icon name={icons.user_plus}/>
+      "Invite someone"
+    </button>
+  </header>
+  <data_table.Table table={@table} label="People">
+    view cell(row, field) {
+      person = @everyone.first_where(it => it.email == row.email) else return
+      match field {
+        "name" => <div>{person.name} <small>{person.email}</small></div>
+        "role" => <Standing person={person}/>
+        "chain" => <ChainButton
+          person={person}
+          chain={row.chain}
+          on.click={@assigning_id = person.id}
+        />
+        else => <PersonMenu person={person} is_admin={@me.role is :admin}/>
+      }
     }
-  >
-    <Field label="Their name" name="name" required autocomplete="off"/>
-    <Field label="Their email" name="email" type="email" required autocomplete="off"/>
-    <label>
-      "Their role"
-      <select name="role">
-        for role in Role.all.filter(it => @is_admin or it is :manager) key role {
-          <option value={role}>{role.name}</option>
-        }
-      </select>
-    </label>
-    if @is_admin {
-      <p class="muted">"An admin can demote or disable any other admin, including you."</p>
-    }
-    <button class="primary">"Invite"</button>
-  </form>
+  </data_table.Table>
+  if @table.page_count > 1 { <data_table.Footer table={@table}/> }
+
+  if @is_inviting {
+    <InviteDialog
+      all_chains={@all_chains}
+      is_admin={@me.role is :admin}
+      on.close={@is_inviting = false}
+    />
+  }
+  if @everyone.first_where(it => it.id == @assigning_id) is some(person) {
+    <AssignDialog person={person} all_chains={@all_chains} on.close={@assigning_id = ""}/>
+  }
 }
 
-view PersonRow(person: Person, is_admin: Bool) {
-  <li tabindex="-1">
-    <div>
-      "{person.name} ({person.email})"
-      <small>
-        {person.role.name}
-        if person.is_invited { ", invited" }
-      </small>
-    </div>
-    if person.may_change {
-      for role in Role.all.filter(it => is_admin and it != person.role) key role {
-        <button
-          aria-label="Make {person.email} {role.name}"
-          on.click={await Server.people.set_role(person.id, role)}
-        >
-          "Make {role.name}"
-        </button>
-      }
-      verb = if person.is_disabled { "Enable" } else { "Disable" }
-      <button
-        aria-label="{verb} {person.email}"
-        on.click={await Server.people.set_disabled(person.id, not person.is_disabled)}
-      >
-        {verb}
-      </button>
-      if person.is_invited {
-        <button
-          aria-label="Delete {person.email}"
-          on.click={await Server.people.withdraw(person.id)}
-        >
-          "Delete"
-        </button>
-      }
+view Standing(person: Person) {
+  <span class="row">
+    <span class="role">{person.role.name}</span>
+    if person.is_invited { <span class="badge">"Invited"</span> }
+    if person.is_disabled { <span class="badge danger">"Disabled"</span> }
+  </span>
+}
+
+view ChainButton(person: Person, chain: Str, on.click) {
+  if person.role is :manager {
+    <button class="link" aria-label="Change the chain of {person.name}" on.click={on.click()}>
+      if chain.is_empty() { "Choose a chain" } else { <span class="chain-name">{chain}</span> }
+    </button>
+  }
+}
+
+view PersonMenu(person: Person, is_admin: Bool) {
+  if not person.may_change { return }
+  <menus.Menu class="ghost icon small" aria-label="Change {person.email}">
+    view label() { <Icon name={icons.ellipsis}/> }
+    for role in Role.all.filter(it => is_admin and it != person.role) key role {
+      <menus.MenuItem on.click={await Server.people.set_role(person.id, role)}>
+        "Make {role.name}"
+      </menus.MenuItem>
     }
-  </li>
+    <menus.MenuItem on.click={await Server.people.set_disabled(person.id, not person.is_disabled)}>
+      if person.is_disabled { "Enable" } else { "Disable" }
+    </menus.MenuItem>
+    if person.is_invited {
+      <menus.MenuItem on.click={await Server.people.withdraw(person.id)}>
+        "Withdraw the invitation"
+      </menus.MenuItem>
+    }
+  </menus.Menu>
 }
