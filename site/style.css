@@ -26,3 +26,9 @@
 fieldset[name=code] { display: contents }
 .role { text-transform: capitalize }
 td small { display: block; color: var(--muted-foreground) }
+
+/* A grid of cards, each with a heading and a badge along its top. */
+.cards { display: grid; grid-template-columns: repeat(auto-fill, minmax(16rem, 1fr)); gap: 1rem; padding: 0; list-style: none }
+.cards > li { position: relative; display: flex; flex-direction: column; gap: 0.6rem; margin: 0 }
+.cards header { display: flex; align-items: center; justify-content: space-between; gap: 0.5rem }
+.cards :is(h2, h3, p) { margin: 0 }

@@ -1,10 +1,12 @@
 import server/access_test { Customer }
 import server/scenarios { anonymous }
 import server/two_worlds
+import ../share/quarter { Quarter }
 import ./account { joined, signed_in }
 import ./chains { chain_named }
 import ./main { play }
 import ./people { invited }
+import ./quarters
 
 // This fails if a user can see or change what's another's, or use what's only for staff. It finds
 // each export by itself.
@@ -45,10 +47,12 @@ fn set_up_users(name: Str) -> Customer {
   ((analyst, _), (leaver, leaver_id)) =
     (invited("analyst-{name}", :analyst), invited("left-{name}", :analyst))
   _ = analyst.send(Server.chains.add(chain_named("Hotels {name}")))
+  quarter = Quarter { year: 2026, number: if name == access_test.names[0] { 1 } else { 2 } }
+  analyst.send(Server.quarters.open(quarter))
   Customer {
     people: [user],
     staff: [copy admin, copy analyst],  // They may see every user's data.
-    staff_only: ["/_calls/people/* /_calls/chains/*"],
+    staff_only: ["/_calls/people/* /_calls/chains/* /_calls/quarters/*"],
     refused: [(signed_out, "/_calls/account/me"), (analyst, only_for_admins)],
     leavers: [(leaver, admin.new_call(Server.people.set_disabled(leaver_id, true)))],
   }

@@ -3,6 +3,7 @@
 import server/members
 import server/saved_state
 import server/store
+import ../share/quarter { Quarter }
 import ../share/scale { Scale }
 import ./roles
 import ./roles { Role }
@@ -17,11 +18,15 @@ pub type ChainName = Text
 // A retired chain keeps its past counts, but isn't asked for new ones.
 pub data Chain { name: ChainName, scale: Scale, is_retired: Bool = false }
 
+pub data Closing { by: Text, at: Moment }
+pub type QuarterStatus = open | closed(Closing)
+
 pub type State {
   // By user id. Show these to others, and not email addresses.
   pub names: store.Table<Text, UserName> = store.Table(),
   pub chains: store.Table<Text, Chain> = store.Table(),   // by id
   pub managers: store.Table<Text, Text> = store.Table(),  // each one's chain, by user id
+  pub quarters: store.Table<Quarter, QuarterStatus> = store.Table(),
 }
 
 pub State is store.Tables
@@ -45,7 +50,7 @@ pub State is saved_state.Stored {
   // This runs after every change, and nothing is saved if a rule is broken. Each `proved require`
   // also has `stet prove` show that no mutation can break that rule.
   fn rules(before: State, after: State, edit tx: saved_state.Tx) {
-    State { names, chains, managers } = after
+    State { names, chains, managers, quarters } = after
     is_analyst = roles.is_analyst(tx.role)
 
     only_own_name = names.all_changes(before.names, (member_id, _, _) => member_id == tx.user_id)
@@ -58,6 +63,14 @@ pub State is saved_state.Stored {
     managers_by_analyst = managers.all_changes(before.managers, (_, _, _) => is_analyst)
     kept_managers = tx.keeps_rule("only an analyst says who manages a chain", managers_by_analyst)
     proved require kept_managers
+
+    quarters_by_analyst = quarters.all_changes(before.quarters, (_, _, _) => is_analyst)
+    kept_quarters = tx.keeps_rule("only an analyst opens or closes a quarter", quarters_by_analyst)
+    proved require kept_quarters
+
+    stays_closed = quarters.all_old_rows(before.quarters, status => status is :open)
+    kept_closed = tx.keeps_rule("a closed quarter stays closed", stays_closed)
+    proved require kept_closed
   }
 
   // These hold for all the rows, so a release also tests them on the rows that it starts with.

@@ -1,6 +1,9 @@
 // These tests break each rule in `State.rules` on purpose. The mutations never do, so nothing else
 // would notice if a rule were weakened or removed.
 
+import ../share/quarter { autumn, summer }
+
+const closed = QuarterStatus.closed(Closing { by: "ida", at: Moment.epoch() })
 const out_of_five = Scale { lowest: 1, highest: 5 }
 
 fn sample_state() -> State {
@@ -11,6 +14,8 @@ fn sample_state() -> State {
 
   sample.managers.insert("ann", "alder")
   sample.managers.insert("bo", "birch")
+  sample.quarters.insert(summer, closed)
+  sample.quarters.insert(autumn, :open)
   sample
 }
 
@@ -48,4 +53,19 @@ test "a manager's chain exists, and stays" {
   expect broken_rule("ida", :analyst, db => db.managers.put("ann", "cedar"))
     == "a manager's chain exists"
   expect broken_rule("ida", :analyst, db => db.chains.remove("alder")) == "a chain is never removed"
+}
+
+test "only an analyst opens or closes a quarter" {
+  rule = "only an analyst opens or closes a quarter"
+  winter = Quarter { year: 2027, number: 1 }
+  expect broken_rule("ida", :analyst, db => db.quarters.put(winter, :open)) is none
+  expect broken_rule("ida", :analyst, db => db.quarters.put(autumn, closed)) is none
+  expect broken_rule("ann", :manager, db => db.quarters.put(winter, :open)) == rule
+  expect broken_rule("ann", :manager, db => db.quarters.put(autumn, closed)) == rule
+}
+
+test "a closed quarter stays closed" {
+  rule = "a closed quarter stays closed"
+  expect broken_rule("ida", :admin, db => db.quarters.put(summer, :open)) == rule
+  expect broken_rule("ida", :admin, db => db.quarters.remove(summer)) == rule
 }

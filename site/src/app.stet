@@ -6,6 +6,7 @@ import ./account_screen
 import ./chains_screen
 import ./home_screen
 import ./people_screen
+import ./quarters_screen
 import ./reset_screens
 import ./sign_in { SignInForm }
 

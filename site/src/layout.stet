@@ -36,3 +36,11 @@ pub view DialogButtons(accept: Str, on.cancel) {
     <button class="primary">{accept}</button>
   </footer>
 }
+
+pub view QuarterBadge(is_open: Bool) {
+  if is_open {
+    <span class="badge success">"Open"</span>
+  } else {
+    <span class="badge"><Icon name={icons.lock}/>"Closed"</span>
+  }
+}

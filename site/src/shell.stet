@@ -16,6 +16,7 @@ pub view Shell(children: view()) in Layout {
       <a class="brand" href="/"><Icon name={icons.concierge_bell}/>"Twelve Scales"</a>
       <nav>
         if @me.role is not :manager {
+          <NavLink section="quarters"><Icon name={icons.calendar_range}/>"Quarters"</NavLink>
           <NavLink section="chains"><Icon name={icons.hotel}/>"Chains"</NavLink>
           <NavLink section="people"><Icon name={icons.users}/>"People"</NavLink>
         }
