@@ -1,9 +1,75 @@
 // Who may see and do what. Queries and mutations ask these functions, and don't test the user
 // themselves.
 import calls
+import server/backend { Tx, User }
+import server/private_rows
+import ../share/quarter { Quarter }
 import ./roles
+import ./state { Chain, Entry, EntryKey, State }
 
 // `deed` finishes the sentence "Only an analyst can …".
 pub fn check_analyst(rank: Int, deed: Str) {
   if not roles.is_analyst(rank) { fail calls.forbidden("Only an analyst can {deed}.") }
+}
+
+// ## Reading counts
+
+// No other function can look inside an entry, as main.stet claims.
+pub fn entry(db: State, user: User, key: EntryKey) -> Entry? {
+  // A manager reads their own chain's, and another's only in a closed quarter. One who has no chain
+  // reads none.
+  claim if result is not none and user.role == 0 {
+    db.managers.row(user.id) is some(own)
+      and (own == key.1 or db.quarters.row(key.0) is some(:closed(_)))
+  }
+
+  (quarter, chain_id, _) = key
+  is_published = db.managers.has(user.id) and db.quarters.get(quarter) is some(:closed(_))
+  if not (may_follow(db, user, chain_id) or is_published) { return none }
+  stored = try db.entries.get(key)
+  copy try stored.read(private_rows.read_as(chain_id))
+}
+
+// Whether the user may see a chain's counts while they can still change, and their history.
+fn may_follow(db: State, user: User, chain_id: Str) -> Bool {
+  roles.is_analyst(user.role) or db.managers.get(user.id) == chain_id
+}
+
+pub fn chain_to_follow(db: State, user: User, chain_id: Str) -> Chain {
+  if not may_follow(db, user, chain_id) { fail calls.forbidden("You don't manage that chain.") }
+  db.chains.get(chain_id) else fail calls.not_found("There's no such chain.")
+}
+
+// ## Changing counts
+
+// Returns why someone may not change these counts, or none if they may. The page is told this too,
+// so it offers only what the server would allow.
+pub fn counts_lock(db: State, user_id: Str, rank: Int, quarter: Quarter, chain_id: Str) -> Text? {
+  // The rules would all hold if everyone were locked out, so this claims exactly who isn't.
+  claim (result is none)
+    == (rank < 1
+      and db.managers.row(user_id) == chain_id
+      and db.quarters.row(quarter) is some(:open)
+      and db.chains.row(chain_id)?.is_retired == false)
+
+  if roles.is_analyst(rank) or db.managers.get(user_id) != chain_id {
+    return "Only a chain's own manager can change its counts."
+  }
+
+  status = db.quarters.get(quarter) else return "{quarter.label()} hasn't been opened."
+  if status is :closed(_) {
+    return "{quarter.label()} has been closed, so its counts are final."
+  }
+
+  if db.chains.get(chain_id)?.is_retired != false { return "This chain has been retired." }
+  none
+}
+
+// Returns the chain, if the caller may change its counts for this quarter.
+pub fn chain_to_count(db: State, tx: Tx, quarter: Quarter, chain_id: Str) -> Chain {
+  if counts_lock(db, tx.user_id, tx.role, quarter, chain_id) is some(reason) {
+    fail calls.forbidden(reason)
+  }
+
+  db.chains.get(chain_id) else panic("a chain that doesn't exist is locked")
 }

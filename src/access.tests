@@ -1,9 +1,12 @@
+import calls { Seen }
 import server/access_test { Customer }
 import server/scenarios { anonymous }
 import server/two_worlds
-import ../share/quarter { Quarter }
+import ../share/quarter { autumn, Quarter }
 import ./account { joined, signed_in }
 import ./chains { chain_named }
+import ./counts
+import ./group { manager_of, small_group }
 import ./main { play }
 import ./people { invited }
 import ./quarters
@@ -15,6 +18,7 @@ test "each route keeps users apart" with scenarios {
   access_test.run(play, set_up_users, [
     :shared("/_calls/account/join"),
     :shared("/_calls/reset/*"),
+    :shared_input("/_calls/counts/*", "quarter"),  // Every chain reports for the same quarters.
   ])
 }
 
@@ -33,6 +37,28 @@ test "only an analyst can tell what a member's email address is" with scenarios 
   })
 }
 
+test "a manager can't tell whether another chain has counts in an open quarter" with scenarios {
+  set_time_limit(5m)
+  two_worlds.run(play, worlds => {
+    group = small_group()
+    group.bo.save(List.filled(11, 7))
+    saving = group.ann.saving([1, 2, 3, 4, 5])
+    _ = worlds.secretly(
+      owner: group.ann.client,
+      outsiders: [group.bo.client, invited("new").0, anonymous()],
+      () => group.ann.client.post_call(saving),
+    )
+
+    // A quarter can't be guessed by the test, so Bo makes the calls that take one.
+    (bo, alder) = (group.bo.client, group.ann.chain_id)
+    _ = bo.post_call(Server.counts.sheet(autumn, alder))
+    _ = bo.post_call(Server.counts.sheet(autumn, group.bo.chain_id))
+    _ = bo.post_call(saving)
+    _ = bo.post_call(Server.counts.withdraw(autumn, alder, Seen.of(1)))
+    _ = bo.post_call(Server.quarters.open(autumn))
+  })
+}
+
 // List what a lower role may use after `except`, so that a route that's added later is refused too.
 const only_for_admins = """
   /_calls/people/* except /_calls/people/list /_calls/people/invite /_calls/people/withdraw
@@ -42,18 +68,22 @@ const only_for_admins = """
 // This is called for each of two users, on one server. If the test can't make an export work, it
 // prints a line to add here, and a release waits for that.
 fn set_up_users(name: Str) -> Customer {
-  (user, signed_out, admin) = (joined(name), joined("old-{name}"), signed_in("admin"))
+  (signed_out, admin) = (joined("old-{name}"), signed_in("admin"))
   expect signed_out.post("/_calls/sign_out", "").status() == 204
-  ((analyst, _), (leaver, leaver_id)) =
-    (invited("analyst-{name}", :analyst), invited("left-{name}", :analyst))
-  _ = analyst.send(Server.chains.add(chain_named("Hotels {name}")))
+  (analyst, _) = invited("analyst-{name}", :analyst)
   quarter = Quarter { year: 2026, number: if name == access_test.names[0] { 1 } else { 2 } }
   analyst.send(Server.quarters.open(quarter))
+
+  chain_id = analyst.send(Server.chains.add(chain_named("Hotels {name}")))
+  (manager, leaver) = (manager_of(chain_id, name), manager_of(chain_id, "left-{name}"))
+  manager.save([1, 2, 3, 4, 5], quarter)
+  manager.client.send(Server.counts.withdraw(quarter, chain_id, Seen.of(1)))
+  manager.save([5, 4, 3, 2, 1], quarter)
   Customer {
-    people: [user],
-    staff: [copy admin, copy analyst],  // They may see every user's data.
+    people: [manager.client],
+    staff: [copy admin, copy analyst],  // They may see every chain's data.
     staff_only: ["/_calls/people/* /_calls/chains/* /_calls/quarters/*"],
     refused: [(signed_out, "/_calls/account/me"), (analyst, only_for_admins)],
-    leavers: [(leaver, admin.new_call(Server.people.set_disabled(leaver_id, true)))],
+    leavers: [(leaver.client, admin.new_call(Server.people.set_disabled(leaver.id, true)))],
   }
 }

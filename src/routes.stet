@@ -4,6 +4,7 @@ import server/http
 import ./account
 import ./account_mail
 import ./chains
+import ./counts
 import ./people
 import ./quarters
 import ./reset
@@ -20,6 +21,7 @@ pub fn config() -> http.Config {
 pub fn add(edit router: backend.Router) {
   account.add_routes(edit router)
   chains.add_routes(edit router)
+  counts.add_routes(edit router)
   people.add_routes(edit router)
   quarters.add_routes(edit router)
   reset.add_routes(edit router)

@@ -1,10 +1,13 @@
 // What the server saves, and the rules that every change has to follow. Rows are held in memory,
 // and each change is synced to a log on disk before the reply is sent.
 import server/members
+import server/private_rows
+import server/private_rows { Private }
 import server/saved_state
 import server/store
 import ../share/quarter { Quarter }
 import ../share/scale { Scale }
+import ../share/tally { Tally }
 import ./roles
 import ./roles { Role }
 
@@ -21,15 +24,29 @@ pub data Chain { name: ChainName, scale: Scale, is_retired: Bool = false }
 pub data Closing { by: Text, at: Moment }
 pub type QuarterStatus = open | closed(Closing)
 
+// One save of a chain's counts for a quarter, with no tally if they were withdrawn. A correction
+// is a new entry, so the newest has the counts and the rest are their history.
+pub data Entry { tally: Tally?, by: Text, at: Moment }
+
+// The quarter, the chain's id, and a version that counts from 1.
+pub type EntryKey = (Quarter, Text, Int)
+
 pub type State {
   // By user id. Show these to others, and not email addresses.
   pub names: store.Table<Text, UserName> = store.Table(),
   pub chains: store.Table<Text, Chain> = store.Table(),   // by id
   pub managers: store.Table<Text, Text> = store.Table(),  // each one's chain, by user id
   pub quarters: store.Table<Quarter, QuarterStatus> = store.Table(),
+  pub entries: store.Table<EntryKey, Private<Entry>> = store.Table(),  // owned by their chain
 }
 
 pub State is store.Tables
+
+pub fn State.is_open(self, quarter: Quarter) -> Bool { @quarters.get(quarter) is some(:open) }
+
+pub fn State.version_count(self, quarter: Quarter, chain_id: Str) -> Int {
+  @entries.count_under((quarter, chain_id))
+}
 
 pub const database = saved_state.Database<State>.new()
 
@@ -50,7 +67,7 @@ pub State is saved_state.Stored {
   // This runs after every change, and nothing is saved if a rule is broken. Each `proved require`
   // also has `stet prove` show that no mutation can break that rule.
   fn rules(before: State, after: State, edit tx: saved_state.Tx) {
-    State { names, chains, managers, quarters } = after
+    State { names, chains, managers, quarters, entries } = after
     is_analyst = roles.is_analyst(tx.role)
 
     only_own_name = names.all_changes(before.names, (member_id, _, _) => member_id == tx.user_id)
@@ -71,6 +88,34 @@ pub State is saved_state.Stored {
     stays_closed = quarters.all_old_rows(before.quarters, status => status is :open)
     kept_closed = tx.keeps_rule("a closed quarter stays closed", stays_closed)
     proved require kept_closed
+
+    by_own_manager = entries.all_changes(before.entries, ((_, chain_id, _), _, _) => {
+      tx.role < Role.analyst.rank() and before.managers.get(tx.user_id) == chain_id
+    })
+
+    kept_own = tx.keeps_rule("only a chain's own manager changes its counts", by_own_manager)
+    proved require kept_own
+
+    while_open = entries.all_changes(before.entries, ((quarter, _, _), _, _) => {
+      before.quarters.get(quarter) is some(:open)
+    })
+
+    kept_open = tx.keeps_rule("counts change only while their quarter is open", while_open)
+    proved require kept_open
+
+    none_rewritten = entries.all_old_rows(before.entries, _ => false)
+    kept_history = tx.keeps_rule("every save of counts is kept", none_rewritten)
+    proved require kept_history
+
+    well_made = entries.all_changes(before.entries, ((_, chain_id, _), _, stored) => {
+      entry = stored?.read(private_rows.read_as(chain_id)) else return false
+      is_on_scale = entry.tally is none or entry.tally?.scale == chains.get(chain_id)?.scale
+      is_on_scale and entry.by == tx.user_id
+    })
+
+    kept_well_made =
+      tx.keeps_rule("counts are saved on their chain's scale, in the saver's name", well_made)
+    proved require kept_well_made
   }
 
   // These hold for all the rows, so a release also tests them on the rows that it starts with.

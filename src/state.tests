@@ -2,6 +2,7 @@
 // would notice if a rule were weakened or removed.
 
 import ../share/quarter { autumn, summer }
+import ../share/tally { Count, tally_of }
 
 const closed = QuarterStatus.closed(Closing { by: "ida", at: Moment.epoch() })
 const out_of_five = Scale { lowest: 1, highest: 5 }
@@ -16,7 +17,12 @@ fn sample_state() -> State {
   sample.managers.insert("bo", "birch")
   sample.quarters.insert(summer, closed)
   sample.quarters.insert(autumn, :open)
+  for quarter in [summer, autumn] { enter(edit sample, (quarter, "alder", 1), "ann") }
   sample
+}
+
+fn enter(edit db: State, key: EntryKey, by: Str, counts: List<Count> = [1, 2, 3, 4, 5]) {
+  db.entries.put(key, Private(key.1, Entry { tally: tally_of(counts), by, at: Moment.epoch() }))
 }
 
 // Returns the name of the rule that stops this edit of the sample, or none if it's allowed.
@@ -68,4 +74,33 @@ test "a closed quarter stays closed" {
   rule = "a closed quarter stays closed"
   expect broken_rule("ida", :admin, db => db.quarters.put(summer, :open)) == rule
   expect broken_rule("ida", :admin, db => db.quarters.remove(summer)) == rule
+}
+
+test "only a chain's own manager changes its counts" {
+  rule = "only a chain's own manager changes its counts"
+  expect broken_rule("ann", :manager, db => enter(edit db, (autumn, "alder", 2), "ann")) is none
+  expect broken_rule("bo", :manager, db => enter(edit db, (autumn, "alder", 2), "bo")) == rule
+  expect broken_rule("cy", :manager, db => enter(edit db, (autumn, "alder", 2), "cy")) == rule
+  expect broken_rule("ann", :analyst, db => enter(edit db, (autumn, "alder", 2), "ann")) == rule
+}
+
+test "counts change only while their quarter is open" {
+  quarter = each(summer, Quarter { year: 2020, number: 1 })
+  expect broken_rule("ann", :manager, db => enter(edit db, (quarter, "alder", 2), "ann"))
+    == "counts change only while their quarter is open"
+}
+
+test "every save of counts is kept" {
+  rule = "every save of counts is kept"
+  key = (autumn, Text("alder"), 1)
+  expect broken_rule("ann", :manager, db => db.entries.remove(key)) == rule
+  expect broken_rule("ann", :manager, db => enter(edit db, key, "ann", counts: [5, 4, 3, 2, 1]))
+    == rule
+}
+
+test "counts are saved on their chain's scale, in the saver's name" {
+  rule = "counts are saved on their chain's scale, in the saver's name"
+  key = (autumn, Text("alder"), 2)
+  expect broken_rule("ann", :manager, db => enter(edit db, key, "ann", counts: [1, 2, 3])) == rule
+  expect broken_rule("ann", :manager, db => enter(edit db, key, "bo")) == rule
 }

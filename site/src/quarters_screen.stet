@@ -50,6 +50,7 @@ view OpenDialog(taken: List<Quarter>, on.close) {
 
   <dialog.Dialog aria-label="New quarter" on.close={on.close()}>
     <h2>"New quarter"</h2>
+    // allow(unchecked-edit): the field only suggests a quarter, and replaces nothing.
     <form
       on.submit={
         await Server.quarters.open(form)

@@ -1,0 +1,91 @@
+// One chain's counts for one quarter, which its manager enters.
+import calls
+import calls { Edit, Seen }
+import server/backend { Tx, User }
+import server/private_rows { Private }
+import ../share/quarter { Quarter }
+import ../share/scale { Scale }
+import ../share/tally { Count, Tally }
+import ../share/typed_counts
+import ../share/typed_counts { MarkCount }
+import ./access
+import ./account
+import ./state { Entry, State }
+
+// One save. Its `tally` is none if the counts were withdrawn.
+pub data Version { key number: Int, tally: Tally?, by: Text, at: Moment }
+
+pub data Sheet {
+  chain_name: Text,
+  scale: Scale,  // for counts that are entered now
+  is_open: Bool,
+  lock: Text?,             // why this user can't change the counts, if they can't
+  history: List<Version>,  // from the newest
+}
+
+export query sheet(user: User, db: State, quarter: Quarter, chain_id: Text) -> Sheet {
+  chain = access.chain_to_follow(db, user, chain_id)
+  if not db.quarters.has(quarter) {
+    fail calls.not_found("{quarter.label()} hasn't been opened.")
+  }
+
+  keys = db.entries.all().under((quarter, chain_id)).reversed().keys()
+  Sheet {
+    chain_name: chain.name,
+    scale: chain.scale,
+    is_open: db.is_open(quarter),
+    lock: access.counts_lock(db, user.id, user.role, quarter, chain_id),
+    history: keys.filter_map(key => version(db, user, key)),
+  }
+}
+
+fn version(db: State, user: User, key: state.EntryKey) -> Version? {
+  entry = try access.entry(db, user, key)
+  Version { number: key.2, tally: entry.tally, by: account.name_of(db, entry.by), at: entry.at }
+}
+
+// Returns none if nothing has been saved, or if the user may not see it.
+pub fn newest(db: State, user: User, quarter: Quarter, chain_id: Str) -> Version? {
+  version(db, user, (quarter, chain_id, db.version_count(quarter, chain_id)))
+}
+
+export mutation save(
+  user: User,
+  edit db: State,
+  edit tx: Tx,
+  quarter: Quarter,
+  chain_id: Text,
+  counts: Edit<List<MarkCount>>,
+) -> List<MarkCount> {
+  scale = access.chain_to_count(db, tx, quarter, chain_id).scale
+  saved = newest(db, user, quarter, chain_id)?.tally
+  typed = counts.over(typed_counts.of(scale, saved))
+  if typed.map(row => row.mark) != scale.marks() {
+    fail calls.invalid("Enter one count for each mark from {scale.label()}.")
+  }
+
+  tally = typed_counts.to_tally(scale, typed) else fail calls.invalid("Enter at least one guest.")
+  if saved != tally { record(edit db, tx, quarter, chain_id, tally) }
+  typed_counts.of(scale, tally)
+}
+
+// Takes the counts out of the quarter, as when they were entered under the wrong one.
+export mutation withdraw(
+  user: User,
+  edit db: State,
+  edit tx: Tx,
+  quarter: Quarter,
+  chain_id: Text,
+  seen_version: Seen<Int>,
+) {
+  _ = access.chain_to_count(db, tx, quarter, chain_id)
+  seen_version.check_unchanged(db.version_count(quarter, chain_id))
+  if newest(db, user, quarter, chain_id)?.tally is not none {
+    record(edit db, tx, quarter, chain_id, none)
+  }
+}
+
+fn record(edit db: State, tx: Tx, quarter: Quarter, chain_id: Str, tally: Tally?) {
+  key = (quarter, Text(chain_id), db.version_count(quarter, chain_id) + 1)
+  db.entries.insert(key, Private(chain_id, Entry { tally, by: tx.user_id, at: tx.now }))
+}

@@ -1,0 +1,58 @@
+// A small hotel group, which scenes start from.
+import calls { Edit, ExportCall }
+import server/scenarios { TestClient }
+import ../share/quarter { autumn, Quarter }
+import ../share/tally { Count }
+import ../share/typed_counts
+import ../share/typed_counts { MarkCount }
+import ./chains { chain_named }
+import ./counts
+import ./people { invited }
+import ./quarters
+
+pub data Manager { client: TestClient, id: Text, chain_id: Text }
+pub data Group { ida: TestClient, ann: Manager, bo: Manager }
+
+// Ida is the analyst, and has opened Q4 2026. Ann manages Alder, which is rated from 1 to 5, and Bo
+// manages Birch, which is rated from 0 to 10.
+pub fn small_group() -> Group {
+  (ida, _) = invited("ida", :analyst)
+  ida.send(Server.quarters.open(autumn))
+  ann = manager_of(ida.send(Server.chains.add(chain_named("Alder"))), "ann")
+  bo = manager_of(ida.send(Server.chains.add(chain_named("Birch", 0, 10))), "bo")
+  Group { ida, ann, bo }
+}
+
+pub fn manager_of(chain_id: Str, name: Str) -> Manager {
+  (client, id) = invited(name, :manager, some(Text(chain_id)))
+  Manager { client, id, chain_id }
+}
+
+pub fn Manager.sheet(self, quarter: Quarter = autumn) -> counts.Sheet {
+  @client.send(Server.counts.sheet(quarter, @chain_id))
+}
+
+// The counts that are saved now, which are empty if there are none.
+pub fn Manager.saved(self, quarter: Quarter = autumn) -> List<Count> {
+  @sheet(quarter).history.first()?.tally?.counts else []
+}
+
+// The call that the manager's form would make, from what's saved now.
+pub fn Manager.saving(
+  self,
+  guests: [Int],
+  quarter: Quarter = autumn,
+) -> ExportCall<List<MarkCount>> {
+  sheet = @sheet(quarter)
+  was = typed_counts.of(sheet.scale, sheet.history.first()?.tally)
+  now = List.filled_by(guests.size, i => MarkCount {
+    mark: sheet.scale.lowest + i,
+    guests: guests[i],
+  })
+
+  Server.counts.save(quarter, @chain_id, Edit.of(was, now))
+}
+
+pub fn Manager.save(self, guests: [Int], quarter: Quarter = autumn) {
+  _ = @client.send(@saving(guests, quarter))
+}
