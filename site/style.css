@@ -32,3 +32,21 @@ td small { display: block; color: var(--muted-foreground) }
 .cards > li { position: relative; display: flex; flex-direction: column; gap: 0.6rem; margin: 0 }
 .cards header { display: flex; align-items: center; justify-content: space-between; gap: 0.5rem }
 .cards :is(h2, h3, p) { margin: 0 }
+
+/* Every drawing colors a mark by which side of the chosen one it's on. */
+.side-below { --side: light-dark(#b4c6d8, #44586d) }
+.side-at { --side: var(--brass) }
+.side-above, .side-plain { --side: light-dark(#35628c, #84add4) }
+
+/* A chain's counts */
+.with-aside { display: grid; grid-template-columns: minmax(0, 3fr) minmax(0, 2fr); gap: 2rem; align-items: start }
+.with-aside aside { --histogram-height: 10rem }
+.with-aside form { max-width: none }
+.with-aside footer { align-items: center }
+.with-aside footer p { margin: 0 auto 0 0 }
+.shares input { width: 100%; min-width: 4.5rem; max-width: 8rem; text-align: end }
+.mark-chip { display: inline-grid; place-items: center; width: 1.9rem; height: 1.9rem; border-radius: 50%; background: var(--secondary); font-weight: 600 }
+
+@media (max-width: 55rem) {
+  .with-aside { grid-template-columns: minmax(0, 1fr) }
+}

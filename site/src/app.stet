@@ -4,6 +4,7 @@ import site
 import ./layout { Lobby }
 import ./account_screen
 import ./chains_screen
+import ./counts_screen
 import ./home_screen
 import ./people_screen
 import ./quarters_screen

@@ -1,0 +1,110 @@
+// A manager's form, through the page.
+import test_tabs { BrowserTab, css }
+import server/scenarios { becomes_true, wait }
+import ../share/quarter { autumn }
+import ./group { Manager, manager_of, small_group }
+import ./main { play }
+
+with scenarios, test_tabs
+
+fn open_form(manager: Manager) -> BrowserTab {
+  manager.client.open_tab("/counts/{manager.chain_id}/{autumn}")
+}
+
+fn column(tab: BrowserTab, number: Int) -> List<Text> {
+  tab.texts(css(".shares tbody tr > :nth-child({number})"))
+}
+
+test "the shares follow what a manager types, and a blank is saved as nobody" {
+  play(() => {
+    ann = small_group().ann
+    tab = open_form(ann)
+    expect column(tab, 4) == ["–", "–", "–", "–", "–"]
+    for (mark, guests) in [(1, 100), (3, 300), (4, 1000), (5, 600)] {
+      tab.type("Guests who gave {mark}", "{guests}")
+    }
+
+    expect column(tab, 3) == ["0.0%", "5.0%", "5.0%", "20.0%", "70.0%"]
+    expect column(tab, 4) == ["5.0%", "0.0%", "15.0%", "50.0%", "30.0%"]
+    expect column(tab, 5) == ["95.0%", "95.0%", "80.0%", "30.0%", "0.0%"]
+    expect tab.is_visible("2,000 guests, average 4.00 of 5") and tab.is_visible("Not saved yet")
+    expect tab.attribute(css(".column:nth-child(5) .bar"), "style")?.contains("60") == true
+
+    tab.click("Save counts")
+    expect ann.saved() == [100, 0, 300, 1000, 600] and tab.is_visible("Saved")
+  })
+}
+
+test "a mistake is explained, and nothing is saved" {
+  play(() => {
+    ann = small_group().ann
+    tab = open_form(ann)
+    tab.click("Save counts")
+    expect tab.is_visible("Enter at least one guest.")
+    tab.type("Guests who gave 1", "5")
+    tab.type("Guests who gave 2", each("-3", "2.5", "many", "100000000"))
+    tab.click("Save counts")
+    expect tab.count(css(".field-error")) == 1 and column(tab, 4)[0] == "–"
+    expect ann.saved().is_empty()
+  })
+}
+
+test "the history says what each save changed" {
+  play(() => {
+    ann = small_group().ann
+    ann.save([1, 2, 3, 4, 5])
+    tab = open_form(ann)
+    tab.type("Guests who gave 2", "20")
+    tab.type("Guests who gave 5", "")
+    tab.click("Save counts")
+    tab.click("Withdraw")
+    tab.click("Withdraw them")
+    expect tab.texts(css(".history span")) == [
+      "Withdrew the counts",
+      "Changed mark 2 from 2 to 20; mark 5 from 5 to 0",
+      "Entered 15 guests",
+    ]
+    expect ann.saved().is_empty() and tab.value("Guests who gave 2") == ""
+  })
+}
+
+test "two managers' corrections to different marks are both kept" {
+  play(() => {
+    ann = small_group().ann
+    ann.save([1, 2, 3, 4, 5])
+    (first, second) = (open_form(ann), open_form(manager_of(ann.chain_id, "cy")))
+    first.type("Guests who gave 1", "10")
+    second.type("Guests who gave 5", "50")
+    first.click("Save counts")
+    second.click("Save counts")
+    expect ann.saved() == [10, 2, 3, 4, 5]
+    expect becomes_true(5s, () => second.value("Guests who gave 1") == "10")
+    second.click("Save counts")
+    expect ann.saved() == [10, 2, 3, 4, 50]
+  })
+}
+
+test "counts are saved once, whatever the network does" {
+  play(() => {
+    ann = small_group().ann
+    tab = open_form(ann)
+    tab.type("Guests who gave 4", "12")
+    tab.set_network(each(:lost_request(1), :lost_reply(1), :repeat(5s)))
+    tab.click("Save counts")
+    wait(45s)
+    expect ann.saved() == [0, 0, 0, 12, 0] and ann.sheet().history.size == 1
+    expect tab.is_visible("Saved")
+  })
+}
+
+test "an analyst reads the counts but has no form, and another manager sees nothing" {
+  play(() => {
+    group = small_group()
+    group.ann.save([1, 2, 3, 4, 5000])
+    address = "/counts/{group.ann.chain_id}/{autumn}"
+    tab = group.ida.open_tab(address)
+    expect column(tab, 2) == ["1", "2", "3", "4", "5,000"] and tab.count(css("input")) == 0
+    expect tab.is_visible("Only a chain's own manager can change its counts.")
+    expect group.bo.client.open_tab(address).is_visible("You don't manage that chain.")
+  })
+}
