@@ -79,6 +79,11 @@ fn set_up_users(name: Str) -> Customer {
   manager.save([1, 2, 3, 4, 5], quarter)
   manager.client.send(Server.counts.withdraw(quarter, chain_id, Seen.of(1)))
   manager.save([5, 4, 3, 2, 1], quarter)
+
+  past = Quarter { ..quarter, year: 2025 }
+  analyst.send(Server.quarters.open(past))
+  manager.save([1, 2, 3, 4, 5], past)
+  analyst.send(Server.quarters.close(past, Seen.of(1)))
   Customer {
     people: [manager.client],
     staff: [copy admin, copy analyst],  // They may see every chain's data.

@@ -4,10 +4,11 @@ import unicode
 import server/backend { Tx, User }
 import ../share/scale { Scale }
 import ./access
+import ./account
 import ./state { Chain, ChainName, State }
 
 pub data Details { name: ChainName, scale: Scale, is_retired: Bool = false }
-pub data ListedChain { key id: Text, details: Details }
+pub data ListedChain { key id: Text, details: Details, managers: List<Text> }
 
 fn Details.new(chain: Chain) -> Details {
   Details { name: chain.name, scale: chain.scale, is_retired: chain.is_retired }
@@ -23,8 +24,18 @@ export query list(user: User, db: State) -> List<ListedChain> {
 }
 
 pub fn by_name(db: State) -> List<ListedChain> {
-  all = db.chains.all().map(row => ListedChain { id: row.key(), details: Details(row.value()) })
+  all = db.chains.all().map(row => ListedChain {
+    id: row.key(),
+    details: Details(row.value()),
+    managers: manager_names(db, row.key()),
+  })
+
   all.sorted_by(listed => unicode.name_key(listed.details.name))
+}
+
+fn manager_names(db: State, chain_id: Str) -> List<Text> {
+  theirs = db.managers.all().keys().filter(id => db.managers.get(id) == chain_id)
+  theirs.map(id => account.name_of(db, id))
 }
 
 // Returns the new chain's id.

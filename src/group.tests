@@ -1,5 +1,5 @@
 // A small hotel group, which scenes start from.
-import calls { Edit, ExportCall }
+import calls { Edit, ExportCall, Seen }
 import server/scenarios { TestClient }
 import ../share/quarter { autumn, Quarter }
 import ../share/tally { Count }
@@ -21,6 +21,11 @@ pub fn small_group() -> Group {
   ann = manager_of(ida.send(Server.chains.add(chain_named("Alder"))), "ann")
   bo = manager_of(ida.send(Server.chains.add(chain_named("Birch", 0, 10))), "bo")
   Group { ida, ann, bo }
+}
+
+pub fn Group.close(self, quarter: Quarter = autumn) {
+  seen = Seen.of(@ida.send(Server.quarters.progress(quarter)).save_count)
+  @ida.send(Server.quarters.close(quarter, seen))
 }
 
 pub fn manager_of(chain_id: Str, name: Str) -> Manager {

@@ -1,18 +1,63 @@
 // The quarters that counts are gathered for, which analysts open and close.
 import calls
+import calls { Seen }
 import server/backend { Tx, User }
 import ../share/quarter { Quarter }
 import ./access
-import ./state { State }
+import ./account
+import ./chains
+import ./counts
+import ./counts { Version }
+import ./state { Closing, QuarterStatus, State }
 
-pub data ListedQuarter { key quarter: Quarter, is_open: Bool }
+// `newest` is none if the chain has never saved counts for the quarter.
+pub data ChainProgress { key id: Text, name: Text, managers: List<Text>, newest: Version? }
+
+pub fn ChainProgress.has_reported(self) -> Bool { @newest?.tally is not none }
+
+pub data Closed { by: Text, at: Moment }
+
+// `save_count` goes up whenever any chain's counts change.
+pub data Progress { closed: Closed?, chains: List<ChainProgress>, save_count: Int }
+
+pub data ListedQuarter { key quarter: Quarter, is_open: Bool, reported: Int, expected: Int }
 
 // The newest quarter comes first.
 export query list(user: User, db: State) -> List<ListedQuarter> {
   access.check_analyst(user.role, "see how every chain is getting on")
-  db.quarters.all()
-    .reversed()
-    .map(row => ListedQuarter { quarter: row.key(), is_open: row.value() is :open })
+  db.quarters.all().reversed().keys().map(quarter => {
+    expected = chains_in(db, user, quarter)
+    reported = expected.count(chain => chain.has_reported())
+    ListedQuarter { quarter, is_open: db.is_open(quarter), reported, expected: expected.size }
+  })
+}
+
+export query progress(user: User, db: State, quarter: Quarter) -> Progress {
+  access.check_analyst(user.role, "see how every chain is getting on")
+  closed: Closed? = match status_of(db, quarter) {
+    :open => none
+    :closed(closing) => Closed { by: account.name_of(db, closing.by), at: closing.at }
+  }
+
+  Progress {
+    closed,
+    chains: chains_in(db, user, quarter),
+    save_count: db.entries.count_under(quarter),
+  }
+}
+
+// The chains that have counts in a quarter, and while it's open, those that are still to give them.
+fn chains_in(db: State, user: User, quarter: Quarter) -> List<ChainProgress> {
+  chains.by_name(db).filter_map(chain => {
+    newest = counts.newest(db, user, quarter, chain.id)
+    is_awaited = db.is_open(quarter) and not chain.details.is_retired
+    if newest?.tally is none and not is_awaited { return none }
+    ChainProgress { id: chain.id, name: chain.details.name, managers: chain.managers, newest }
+  })
+}
+
+fn status_of(db: State, quarter: Quarter) -> QuarterStatus {
+  db.quarters.get(quarter) else fail calls.not_found("{quarter.label()} hasn't been opened.")
 }
 
 export mutation open(edit db: State, edit tx: Tx, quarter: Quarter) {
@@ -22,5 +67,43 @@ export mutation open(edit db: State, edit tx: Tx, quarter: Quarter) {
     none => db.quarters.insert(quarter, :open)
     some(:open) => fail calls.invalid("{quarter.label()} is already open.")
     some(:closed(_)) => fail calls.invalid("{quarter.label()} is closed, and can't be reopened.")
+  }
+}
+
+// Closing is final, so it's refused if any counts have changed since the analyst looked.
+export mutation close(
+  user: User,
+  edit db: State,
+  edit tx: Tx,
+  quarter: Quarter,
+  seen_saves: Seen<Int>,
+) {
+  access.check_analyst(tx.role, "close a quarter")
+  check_is_open(db, quarter)
+  seen_saves.check_unchanged(
+    db.entries.count_under(quarter),
+    message: "A chain's counts have just changed. Look them over before you close the quarter.",
+  )
+  if not chains_in(db, user, quarter).any(chain => chain.has_reported()) {
+    fail calls.invalid("No chain has entered its counts yet.")
+  }
+
+  db.quarters.put(quarter, :closed(Closing { by: tx.user_id, at: tx.now }))
+}
+
+// For a quarter that was opened by mistake.
+export mutation remove(edit db: State, edit tx: Tx, quarter: Quarter) {
+  access.check_analyst(tx.role, "remove a quarter")
+  check_is_open(db, quarter)
+  if db.entries.count_under(quarter) > 0 {
+    fail calls.invalid("Counts have been saved for {quarter.label()}, so it can't be removed.")
+  }
+
+  db.quarters.remove(quarter)
+}
+
+fn check_is_open(db: State, quarter: Quarter) {
+  if status_of(db, quarter) is :closed(_) {
+    fail calls.invalid("{quarter.label()} has already been closed.")
   }
 }

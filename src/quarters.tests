@@ -1,7 +1,10 @@
+import tasks
 import test_tabs { css }
-import server/scenarios
-import ../share/quarter { autumn }
+import server/scenarios { becomes_true, kill, start }
+import ../share/quarter { autumn, summer }
 import ./account { joined, signed_in }
+import ./counts
+import ./group { small_group }
 import ./main { play }
 
 // A scene takes place on 2027-03-01.
@@ -30,5 +33,106 @@ test "a quarter is opened once, by an analyst, and not before it begins" with sc
       and e.message == "Q4 2026 is already open."
     expect analyst.send(Server.quarters.open(Quarter { year: 2027, number: 2 })) fails e
       and e.message == "Q2 2027 hasn't begun yet."
+  })
+}
+
+test "an analyst sees who has reported, and is warned of the rest on closing"
+    with scenarios, test_tabs {
+  play(() => {
+    group = small_group()
+    group.ann.save([100, 0, 300, 1000, 600])
+    tab = group.ida.open_tab("/quarters")
+    expect tab.is_visible("1 of 2 chains reported")
+    tab.click("Q4 2026")
+    expect tab.texts(css(".stats dd")) == ["1", "1", "2,000"]
+    expect tab.texts(css("td small")) == ["ann", "bo"]
+    expect tab.has_text(css("tbody tr:nth-child(1)"), "4.00 of 5")
+    expect tab.has_text(css("tbody tr:nth-child(2)"), "No counts yet")
+
+    tab.click("Close the quarter")
+    expect tab.has_text(css("dialog"), "It will have no counts from Birch.")
+    tab.click("Close it for good")
+    expect tab.is_visible("Closed by ida on Mar 1, 2027. Its counts are final.")
+    expect tab.texts(css("td .chain-name")) == ["Alder"]
+  })
+}
+
+test "a closed quarter's counts can't be changed, even after a restart" with scenarios {
+  play(() => {
+    group = small_group()
+    (ann, bo) = (group.ann, group.bo)
+    ann.save([1, 2, 3, 4, 5])
+    group.close()
+    kill()
+    start([])
+    refusal = "Q4 2026 has been closed, so its counts are final."
+    expect ann.save([5, 4, 3, 2, 1]) fails e and e.message == refusal
+    expect bo.save(List.filled(11, 1)) fails e and e.message == refusal
+    expect ann.client.send(Server.counts.withdraw(autumn, ann.chain_id, Seen.of(1))) fails e
+      and e.message == refusal
+    expect group.ida.send(Server.quarters.open(autumn)) fails e
+      and e.message == "Q4 2026 is closed, and can't be reopened."
+    expect group.ida.send(Server.quarters.remove(autumn)) fails e
+      and e.message == "Q4 2026 has already been closed."
+    expect ann.saved() == [1, 2, 3, 4, 5]
+  })
+}
+
+test "only an analyst closes a quarter, and not one with no counts" with scenarios {
+  play(() => {
+    group = small_group()
+    expect group.close() fails e and e.message == "No chain has entered its counts yet."
+    group.ann.save([1, 2, 3, 4, 5])
+    expect group.ann.client.send(Server.quarters.close(autumn, Seen.of(1))) fails e
+      and e.message == "Only an analyst can close a quarter."
+  })
+}
+
+test "if a save and a closing race, exactly one of them succeeds" with scenarios {
+  play(() => {
+    group = small_group()
+    group.ann.save([1, 2, 3, 4, 5])
+    racers = [
+      group.ann.client.new_call(group.ann.saving([5, 4, 3, 2, 1])),
+      group.ida.new_call(Server.quarters.close(autumn, Seen.of(1))),
+    ]
+    first = each(0, 1)
+    simulate(only: [], () => {
+      replies = tasks.map_index(2, i => racers[(first + i) % 2].send())
+      expect replies.count(reply => reply.status() < 300) == 1
+      expect group.ann.saved()
+        == if group.ann.sheet().is_open { [5, 4, 3, 2, 1] } else { [1, 2, 3, 4, 5] }
+    })
+  })
+}
+
+test "a manager whose save arrives after the closing is told so" with scenarios, test_tabs {
+  play(() => {
+    group = small_group()
+    group.ann.save([1, 2, 3, 4, 5])
+    tab = group.ann.client.open_tab("/counts/{group.ann.chain_id}/{autumn}")
+    tab.type("Guests who gave 1", "100")
+    tab.set_network(:late_request(2s))
+    tab.click("Save counts")
+    group.close()
+    expect becomes_true(10s, () => not tab.is_visible("Save counts"))
+    expect tab.is_visible("Q4 2026 has been closed, so its counts are final.")
+    expect not tab.is_visible("Your counts have been saved.")
+    expect group.ann.saved() == [1, 2, 3, 4, 5]
+  })
+}
+
+test "a quarter that was opened by mistake is removed, unless it has counts"
+    with scenarios, test_tabs {
+  play(() => {
+    group = small_group()
+    group.ann.save([1, 2, 3, 4, 5])
+    group.ida.send(Server.quarters.open(summer))
+    expect group.ida.send(Server.quarters.remove(autumn)) fails e
+      and e.message == "Counts have been saved for Q4 2026, so it can't be removed."
+    expect group.ann.client.send(Server.quarters.remove(summer)) fails e and e.kind is :forbidden
+    tab = group.ida.open_tab("/quarters/{summer}")
+    tab.click("Remove the quarter")
+    expect tab.texts(css(".quarter-name")) == ["Q4 2026"]
   })
 }

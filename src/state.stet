@@ -120,12 +120,18 @@ pub State is saved_state.Stored {
 
   // These hold for all the rows, so a release also tests them on the rows that it starts with.
   fn invariants(before: State, after: State, edit checks: saved_state.Checks) {
-    State { chains, managers, .. } = after
+    State { chains, managers, quarters, entries, .. } = after
 
     chains_stay = chains.all_changes(before.chains, (_, _, chain) => chain is not none)
     checks.guard_rule("a chain is never removed", chains_stay)
 
     chain_exists = managers.all_new_values(before.managers, id => id, id => chains.has(id))
     checks.guard_rule("a manager's chain exists", chain_exists)
+
+    none_orphaned = quarters.all_changes(before.quarters, (quarter, _, status) => {
+      status is not none or entries.count_under(quarter) == 0
+    })
+
+    checks.guard_rule("a quarter that has counts isn't removed", none_orphaned)
   }
 }

@@ -104,3 +104,8 @@ test "counts are saved on their chain's scale, in the saver's name" {
   expect broken_rule("ann", :manager, db => enter(edit db, key, "ann", counts: [1, 2, 3])) == rule
   expect broken_rule("ann", :manager, db => enter(edit db, key, "bo")) == rule
 }
+
+test "a quarter that has counts isn't removed" {
+  expect broken_rule("ida", :analyst, db => db.quarters.remove(autumn))
+    == "a quarter that has counts isn't removed"
+}

@@ -7,6 +7,7 @@ import ./chains_screen
 import ./counts_screen
 import ./home_screen
 import ./people_screen
+import ./progress_screen
 import ./quarters_screen
 import ./reset_screens
 import ./sign_in { SignInForm }

@@ -33,10 +33,24 @@ view QuartersScreen() at "/quarters" in Shell {
 view QuarterCard(item: ListedQuarter) {
   <li class="card">
     <header>
-      <h2 class="quarter-name">{item.quarter.label()}</h2>
+      <h2>
+        <a class="quarter-name card-link" href="/quarters/{item.quarter}">{item.quarter.label()}</a>
+      </h2>
       <QuarterBadge is_open={item.is_open}/>
     </header>
     <p class="muted">{item.quarter.months()}</p>
+    if item.is_open {
+      <progress
+        aria-label="Chains reported"
+        value={item.reported}
+        max={max(item.expected, 1)}
+      ></progress>
+      <p class="reported">
+        "{item.reported} of {item.expected.with_noun("chain", "chains")} reported"
+      </p>
+    } else {
+      <p class="reported">"{item.reported.with_noun("chain", "chains")} reported"</p>
+    }
   </li>
 }
 
