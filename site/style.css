@@ -32,7 +32,7 @@ td small { display: block; color: var(--muted-foreground) }
 .cards > li { position: relative; display: flex; flex-direction: column; gap: 0.6rem; margin: 0 }
 .cards header { display: flex; align-items: center; justify-content: space-between; gap: 0.5rem }
 .cards :is(h2, h3, p) { margin: 0 }
-.cards .reported { margin-top: auto }
+.cards .card-foot { margin-top: auto }
 .cards > li:has(.card-link):hover { border-color: var(--ring) }
 .card-link { color: inherit; text-decoration: none }
 .card-link::after { content: ""; position: absolute; inset: 0 }

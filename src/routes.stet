@@ -5,6 +5,7 @@ import ./account
 import ./account_mail
 import ./chains
 import ./counts
+import ./my_chain
 import ./people
 import ./quarters
 import ./reset
@@ -22,6 +23,7 @@ pub fn add(edit router: backend.Router) {
   account.add_routes(edit router)
   chains.add_routes(edit router)
   counts.add_routes(edit router)
+  my_chain.add_routes(edit router)
   people.add_routes(edit router)
   quarters.add_routes(edit router)
   reset.add_routes(edit router)

@@ -6,6 +6,7 @@ import ./account_screen
 import ./chains_screen
 import ./counts_screen
 import ./home_screen
+import ./my_chain_screen
 import ./people_screen
 import ./progress_screen
 import ./quarters_screen

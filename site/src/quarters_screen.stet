@@ -45,11 +45,11 @@ view QuarterCard(item: ListedQuarter) {
         value={item.reported}
         max={max(item.expected, 1)}
       ></progress>
-      <p class="reported">
+      <p class="card-foot">
         "{item.reported} of {item.expected.with_noun("chain", "chains")} reported"
       </p>
     } else {
-      <p class="reported">"{item.reported.with_noun("chain", "chains")} reported"</p>
+      <p class="card-foot">"{item.reported.with_noun("chain", "chains")} reported"</p>
     }
   </li>
 }

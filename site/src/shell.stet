@@ -17,7 +17,9 @@ pub view Shell(children: view()) in Layout {
     <header>
       <a class="brand" href="/"><Icon name={icons.concierge_bell}/>"Twelve Scales"</a>
       <nav>
-        if @me.role is not :manager {
+        if @me.role is :manager {
+          <NavLink section="my-chain"><Icon name={icons.hotel}/>"My chain"</NavLink>
+        } else {
           <NavLink section="quarters"><Icon name={icons.calendar_range}/>"Quarters"</NavLink>
           <NavLink section="chains"><Icon name={icons.hotel}/>"Chains"</NavLink>
           <NavLink section="people"><Icon name={icons.users}/>"People"</NavLink>

@@ -1,0 +1,39 @@
+import test_tabs { css }
+import server/scenarios
+import ../share/quarter { Quarter, summer }
+import ./group { small_group }
+import ./main { play }
+import ./people { invited }
+import ./quarters
+
+with scenarios, test_tabs
+
+test "a manager starts at their own chain's quarters" {
+  play(() => {
+    group = small_group()
+    for quarter in [summer, Quarter { year: 2027, number: 1 }] {
+      group.ida.send(Server.quarters.open(quarter))
+    }
+
+    group.ann.save([1, 0, 0, 0, 3], summer)
+    group.close(quarter: summer)
+    group.ann.save([0, 0, 1, 0, 0])
+    group.bo.save(List.filled(11, 7))
+
+    tab = group.ann.client.open_tab("/")
+    expect tab.texts(css("h1")) == ["Alder"]
+    expect tab.texts(css(".card h2")) == ["Q1 2027", "Q4 2026", "Q3 2026"]
+    expect tab.texts(css(".card a")) == ["Enter the counts", "Correct the counts", "See the counts"]
+    expect tab.texts(css(".tally-line"))
+      == ["1 guest, average 3.00 of 5", "4 guests, average 4.00 of 5"]
+    tab.click("Correct the counts for Q4 2026")
+    expect tab.value("Guests who gave 3") == "1"
+  })
+}
+
+test "a manager who has no chain is told who can give them one" {
+  play(() => {
+    tab = invited("new").0.open_tab("/")
+    expect tab.is_visible("You haven't been given a chain. An analyst can give you one.")
+  })
+}
