@@ -1,10 +1,12 @@
 // The group's chains and their scales, which analysts set up.
 import calls
+import calls { Edit }
 import unicode
 import server/backend { Tx, User }
 import ../share/scale { Scale }
 import ./access
 import ./account
+import ./counts
 import ./state { Chain, ChainName, State }
 
 pub data Details { name: ChainName, scale: Scale, is_retired: Bool = false }
@@ -45,6 +47,34 @@ export mutation add(edit db: State, edit tx: Tx, details: Details) -> Text {
   check_name_is_free(db, id, details.name)
   db.chains.insert(id, details.to_chain())
   id
+}
+
+export mutation update(
+  user: User,
+  edit db: State,
+  edit tx: Tx,
+  id: Text,
+  change: Edit<Details>,
+) -> Details {
+  access.check_analyst(tx.role, "change a chain")
+  saved = db.chains.get(id) else fail calls.not_found("There's no such chain.")
+  details = change.over(Details(saved))
+  check_name_is_free(db, id, details.name)
+  if details.scale != saved.scale { check_scale_is_free(db, user, id) }
+  db.chains.put(id, details.to_chain())
+  details
+}
+
+// Closed quarters keep the scale that they were counted on. In an open one, a new scale would leave
+// the manager with counts that they couldn't correct.
+fn check_scale_is_free(db: State, user: User, id: Str) {
+  for quarter in db.quarters.all().keys() {
+    if db.is_open(quarter) and counts.newest(db, user, quarter, id)?.tally is not none {
+      fail calls.invalid(
+        "This chain has counts in {quarter.label()}. Its scale can change once that's closed, or they're withdrawn."
+      )
+    }
+  }
 }
 
 fn check_name_is_free(db: State, id: Str, name: Str) {

@@ -1,8 +1,11 @@
 import test_tabs { css }
 import server/scenarios { TestClient }
+import ../share/quarter { autumn, summer }
 import ../share/scale { Scale }
 import ./account { joined, signed_in }
+import ./group { Group, small_group }
 import ./main { play }
+import ./quarters
 
 pub fn chain_named(name: Str, lowest: Int = 1, highest: Int = 5) -> Details {
   Details { name, scale: Scale { lowest, highest } }
@@ -41,11 +44,53 @@ test "a chain's name can't be blank or another's" with scenarios, test_tabs {
   })
 }
 
-test "a manager can't list or add chains" with scenarios {
+test "a manager can't list, add or change chains" with scenarios {
   play(() => {
     ann = joined("ann")
     expect ann.send(Server.chains.list()) fails e and e.kind is :forbidden
     expect ann.send(Server.chains.add(chain_named("Alder"))) fails e
       and e.message == "Only an analyst can add a chain."
+    expect ann.send(
+      Server.chains.update("any", Edit.of(chain_named("A"), chain_named("B")))
+    ) fails e and e.message == "Only an analyst can change a chain."
+  })
+}
+
+fn change_alder(group: Group, details: Details) {
+  _ = group.ida.send(
+    Server.chains.update(group.ann.chain_id, Edit.of(chain_named("Alder"), details))
+  )
+}
+
+test "an analyst renames and retires a chain, which then isn't asked for counts"
+    with scenarios, test_tabs {
+  play(() => {
+    group = small_group()
+    tab = group.ida.open_tab("/chains")
+    expect tab.texts(css("td .managers")) == ["ann", "bo"]
+    tab.click("Edit Alder")
+    tab.type("Name", "Cedar")
+    tab.click("Retired")
+    tab.click("Save")
+    expect tab.texts(css("td .chain-name")) == ["Birch", "Cedar"]
+    expect group.ida.send(Server.quarters.progress(autumn)).chains.map(it => it.name) == ["Birch"]
+    expect group.ann.save([1, 2, 3, 4, 5]) fails e and e.message == "This chain has been retired."
+  })
+}
+
+test "a scale can't change under open counts, and closed ones keep theirs" with scenarios {
+  play(() => {
+    group = small_group()
+    group.ida.send(Server.quarters.open(summer))
+    group.ann.save([1, 2, 3, 4, 5], summer)
+    from_old_form = group.ann.saving([1, 2, 3, 4, 5])
+    expect change_alder(group, chain_named("Alder", 1, 3)) fails e
+      and e.message.starts_with("This chain has counts in Q3 2026.")
+
+    group.close(quarter: summer)
+    change_alder(group, chain_named("Alder", 1, 3))
+    expect group.ann.client.send(from_old_form) fails e and e.code == "changed_elsewhere"
+    group.ann.save([1, 2, 3])
+    expect group.ann.saved(quarter: summer) == [1, 2, 3, 4, 5]
   })
 }

@@ -1,29 +1,37 @@
 // The analysts' list of chains.
-import editing { Draft }
 import fields
 import icons { Icon }
 import extra/data_table
-import widgets/dialog
-import ../../share/scale { Scale }
-import ../../src/chains { Details }
-import ./layout { DialogButtons, Field }
+import ../../src/chains { ListedChain }
+import ./chain_dialogs { EditChainDialog, NewChainDialog }
 import ./shell { Shell }
 
-data ChainRow { id: Text, name: Text, scale: Text }
+data ChainRow { id: Text, name: Text, scale: Text, managers: Text, is_retired: Bool }
 
 ChainRow is fields.Fields
 
+fn row_for(chain: ListedChain) -> ChainRow {
+  ChainRow {
+    id: chain.id,
+    name: chain.details.name,
+    scale: chain.details.scale.label(),
+    managers: chain.managers.join(", "),
+    is_retired: chain.details.is_retired,
+  }
+}
+
 view ChainsScreen() at "/chains" in Shell {
   live listed = await Server.chains.list()
-  live rows = @listed.map(it => ChainRow {
-    id: it.id,
-    name: it.details.name,
-    scale: it.details.scale.label(),
-  })
-
-  live columns = [data_table.column("name", "Chain"), data_table.column("scale", "Scale")]
+  live rows = @listed.map(row_for)
+  live columns = [
+    data_table.column("name", "Chain"),
+    data_table.column("scale", "Scale"),
+    data_table.column("managers", "Managers"),
+    data_table.actions_column("Changes"),
+  ]
   live table = data_table.table(@rows, row => row.id, @columns)
   var is_adding = false
+  var editing_id = ""
 
   <title>"Chains"</title>
   <header>
@@ -38,50 +46,28 @@ view ChainsScreen() at "/chains" in Shell {
   </header>
   <data_table.Table table={@table} label="Chains" empty="There are no chains yet.">
     view cell(row, field) {
-      match field {
-        "name" => <span class="chain-name">{row.name}</span>
-        else => <span class="scale">{row.scale}</span>
-      }
+      <ChainCell row={row} field={field} on.edit={@editing_id = row.id}/>
     }
   </data_table.Table>
   if @table.page_count > 1 { <data_table.Footer table={@table}/> }
+
   if @is_adding { <NewChainDialog on.close={@is_adding = false}/> }
+  if @listed.first_where(it => it.id == @editing_id) is some(chain) {
+    <EditChainDialog chain={chain} on.close={@editing_id = ""}/>
+  }
 }
 
-view NewChainDialog(on.close) {
-  var draft =
-    Draft<Details>.blank().preset((edit new) => { new.scale.set(Scale { lowest: 1, highest: 5 }) })
-
-  <dialog.Dialog aria-label="New chain" on.close={on.close()}>
-    <h2>"New chain"</h2>
-    <form
-      edits={edit @draft}
-      key={1}
-      on.submit={
-        _ = await Server.chains.add(form)
-        await on.close()
-      }
-    >
-      <ChainFields chain={edit @draft}/>
-      <DialogButtons accept="Save" on.cancel={on.close()}/>
-    </form>
-  </dialog.Dialog>
-}
-
-view ChainFields(edit chain: Draft<Details>) {
-  <Field label="Name" value={edit @chain.name} required autofocus/>
-  <div class="columns" style.--column-width="8rem">
-    <label>
-      "Lowest mark"
-      <select value={edit @chain.scale.lowest}>
-        for mark in 0..=1 { <option value={mark}>"{mark}"</option> }
-      </select>
-    </label>
-    <label>
-      "Highest mark"
-      <select value={edit @chain.scale.highest}>
-        for mark in 2..=10 { <option value={mark}>"{mark}"</option> }
-      </select>
-    </label>
-  </div>
+view ChainCell(row: ChainRow, field: Str, on.edit) {
+  match field {
+    "name" => <span class="row">
+      <span class="chain-name">{row.name}</span>
+      if row.is_retired { <span class="badge">"Retired"</span> }
+    </span>
+    "scale" => <span class="scale">{row.scale}</span>
+    "managers" if row.managers.is_empty() => <a href="/people">"Invite or assign one"</a>
+    "managers" => <span class="managers">{row.managers}</span>
+    else => <button class="ghost icon small" aria-label="Edit {row.name}" on.click={on.edit()}>
+      <Icon name={icons.pencil}/>
+    </button>
+  }
 }
