@@ -24,10 +24,15 @@ pub fn entry(db: State, user: User, key: EntryKey) -> Entry? {
   }
 
   (quarter, chain_id, _) = key
-  is_published = db.managers.has(user.id) and db.quarters.get(quarter) is some(:closed(_))
-  if not (may_follow(db, user, chain_id) or is_published) { return none }
+  if not (may_follow(db, user, chain_id) or may_compare(db, user, quarter)) { return none }
   stored = try db.entries.get(key)
   copy try stored.read(private_rows.read_as(chain_id))
+}
+
+// Whether the user may see every chain's counts for a quarter.
+pub fn may_compare(db: State, user: User, quarter: Quarter) -> Bool {
+  roles.is_analyst(user.role)
+    or (db.managers.has(user.id) and db.quarters.get(quarter) is some(:closed(_)))
 }
 
 // Whether the user may see a chain's counts while they can still change, and their history.

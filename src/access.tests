@@ -5,6 +5,7 @@ import server/two_worlds
 import ../share/quarter { autumn, Quarter }
 import ./account { joined, signed_in }
 import ./chains { chain_named }
+import ./comparison
 import ./counts
 import ./group { manager_of, small_group }
 import ./main { play }
@@ -19,6 +20,8 @@ test "each route keeps users apart" with scenarios {
     :shared("/_calls/account/join"),
     :shared("/_calls/reset/*"),
     :shared_input("/_calls/counts/*", "quarter"),  // Every chain reports for the same quarters.
+    // Closed quarters are shared. Open ones are tested below.
+    :shared("/_calls/comparison/around"),
   ])
 }
 
@@ -53,6 +56,8 @@ test "a manager can't tell whether another chain has counts in an open quarter" 
     (bo, alder) = (group.bo.client, group.ann.chain_id)
     _ = bo.post_call(Server.counts.sheet(autumn, alder))
     _ = bo.post_call(Server.counts.sheet(autumn, group.bo.chain_id))
+    _ = bo.post_call(Server.comparison.around(autumn))
+    _ = bo.post_call(Server.quarters.progress(autumn))
     _ = bo.post_call(saving)
     _ = bo.post_call(Server.counts.withdraw(autumn, alder, Seen.of(1)))
     _ = bo.post_call(Server.quarters.open(autumn))

@@ -4,6 +4,7 @@ import server/http
 import ./account
 import ./account_mail
 import ./chains
+import ./comparison
 import ./counts
 import ./my_chain
 import ./people
@@ -22,6 +23,7 @@ pub fn config() -> http.Config {
 pub fn add(edit router: backend.Router) {
   account.add_routes(edit router)
   chains.add_routes(edit router)
+  comparison.add_routes(edit router)
   counts.add_routes(edit router)
   my_chain.add_routes(edit router)
   people.add_routes(edit router)

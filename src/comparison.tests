@@ -1,0 +1,47 @@
+import calls { Seen }
+import server/scenarios { TestClient }
+import ../share/quarter { autumn, summer }
+import ./group { small_group }
+import ./main { play }
+import ./people { invited }
+import ./quarters
+
+with scenarios
+
+fn quarters_shown(person: TestClient, quarter: Quarter? = none) -> List<Quarter> {
+  person.send(Server.comparison.around(quarter)).periods.map(it => it.quarter)
+}
+
+test "a manager compares a quarter only once it's closed, and only if they have a chain" {
+  play(() => {
+    (group, (newcomer, _)) = (small_group(), invited("new"))
+    group.ann.save([1, 2, 3, 4, 5])
+    expect quarters_shown(group.ida) == [autumn] and quarters_shown(group.bo.client).is_empty()
+    expect quarters_shown(group.bo.client, autumn) fails e
+      and e.message == "Q4 2026 isn't ready for you to compare."
+
+    group.close()
+    shown = group.bo.client.send(Server.comparison.around(autumn)).periods[0]
+    expect shown.chains.map(it => it.name) == ["Alder"] and shown.awaited.is_empty()
+    expect shown.chains[0].tally.counts == [1, 2, 3, 4, 5]
+    expect group.bo.client.send(Server.counts.sheet(autumn, group.ann.chain_id)) fails _
+    expect quarters_shown(newcomer).is_empty()
+    expect quarters_shown(newcomer, autumn) fails e and e.kind is :not_found
+  })
+}
+
+test "the newest quarter with two chains comes up first, and withdrawn counts are left out" {
+  play(() => {
+    group = small_group()
+    group.ida.send(Server.quarters.open(summer))
+    for quarter in [summer, autumn] {
+      group.ann.save([1, 2, 3, 4, 5], quarter)
+      group.bo.save(List.filled(11, 7), quarter)
+    }
+
+    expect quarters_shown(group.ida) == [autumn, summer]
+    group.bo.client.send(Server.counts.withdraw(autumn, group.bo.chain_id, Seen.of(1)))
+    expect quarters_shown(group.ida) == [summer]
+    expect group.ida.send(Server.comparison.around(autumn)).periods[0].awaited == ["Birch"]
+  })
+}
