@@ -4,12 +4,13 @@
 
 :root {
   --font-heading: "Iowan Old Style", "Palatino Linotype", Palatino, Georgia, serif;
-  --brass: light-dark(#b7791f, #e0ab4f);
+  --brass: light-dark(#d9992b, #e0ab4f);
 }
 
 .brand, .wordmark { font-family: var(--font-heading) }
 .brand svg, .wordmark svg { color: var(--brass) }
 .chain-name { font-weight: 600 }
+.quarter-choice { width: auto }
 .short-form { max-width: 28rem }
 
 /* Signing in */

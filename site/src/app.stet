@@ -12,6 +12,7 @@ import ./progress_screen
 import ./quarters_screen
 import ./reset_screens
 import ./sign_in { SignInForm }
+import ./translate_screen
 
 const config = site.Config {}
 

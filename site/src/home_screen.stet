@@ -7,6 +7,6 @@ view Home() at "/" in Shell {
   live me = await Server.account.me()
 
   task move_on {
-    router.replace(if @me.role is :manager { "/my-chain" } else { "/chains" })
+    router.replace(if @me.role is :manager { "/my-chain" } else { "/translate" })
   }
 }

@@ -17,6 +17,7 @@ pub view Shell(children: view()) in Layout {
     <header>
       <a class="brand" href="/"><Icon name={icons.concierge_bell}/>"Twelve Scales"</a>
       <nav>
+        <NavLink section="translate"><Icon name={icons.arrow_left_right}/>"Translate"</NavLink>
         if @me.role is :manager {
           <NavLink section="my-chain"><Icon name={icons.hotel}/>"My chain"</NavLink>
         } else {

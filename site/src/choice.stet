@@ -1,0 +1,22 @@
+// The mark that's being translated.
+import ../../share/scale { Mark }
+import ../../share/tally { Tally }
+import ../../share/translation
+import ../../src/comparison { RatedChain }
+
+pub data Choice { chain: RatedChain, mark: Mark } where chain.tally.scale.has(mark)
+
+// An address may name a chain or a mark that this quarter doesn't have. The first chain then stands
+// in for it, or that chain's commonest mark.
+pub fn Choice.among(chains: [RatedChain], chain_id: Str, mark: Int?) -> Choice? {
+  chain = try (chains.first_where(it => it.id == chain_id) else chains.first())
+  marks = chain.tally.scale.marks()
+  named = marks.first_where(it => mark == Int(it))
+  Choice { chain, mark: try (named else marks.max_by(it => chain.tally.split(it).at)) }
+}
+
+pub fn Choice.equivalent(self, target: Tally) -> Mark {
+  translation.translate(@chain.tally, @mark, target)
+}
+
+pub fn Choice.label(self) -> Text { "{@mark} of {@chain.tally.scale.highest} at {@chain.name}" }

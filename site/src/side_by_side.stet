@@ -1,0 +1,68 @@
+// Each chain's distribution, with the equivalent mark picked out.
+import ../../share/scale { Mark }
+import ../../share/tally { percent, Tally }
+import ../../share/translation
+import ../../src/comparison { RatedChain }
+import ./choice { Choice }
+import ./histogram { Histogram, tallest_share }
+
+// With fewer reviews than this, a handful of guests can move a translation.
+const few_guests = 100
+
+pub view SideBySide(chains: List<RatedChain>, choice: Choice, on.pick: Text) {
+  // One ceiling for all, so that equal heights are equal shares.
+  live ceiling = chains.map(chain => tallest_share(chain.tally)).max()
+
+  <ul class="cards equivalents">
+    for chain in chains {
+      <ChainCard chain={chain} choice={choice} ceiling={@ceiling} on.pick={on.pick(chain.id)}/>
+    }
+  </ul>
+}
+
+view ChainCard(chain: RatedChain, choice: Choice, ceiling: F64?, on.pick) {
+  live is_source = chain.id == choice.chain.id
+  live mark = if @is_source { choice.mark } else { choice.equivalent(chain.tally) }
+
+  <li class="card" class.source={@is_source}>
+    <header>
+      <div>
+        <h3>
+          <button class="plain" aria-label="Translate from {chain.name}" on.click={on.pick()}>
+            {chain.name}
+          </button>
+        </h3>
+        <small class="muted spread">
+          if @is_source { "Your choice" } else { {spread(choice, chain.tally)} }
+        </small>
+      </div>
+      <p class="equivalent"><b>"{@mark}"</b>" of {chain.tally.scale.highest}"</p>
+    </header>
+    <Histogram tally={chain.tally} chosen={@mark} ceiling={ceiling}/>
+    <ShareFigures tally={chain.tally} mark={@mark}/>
+    if chain.tally.guests() < few_guests {
+      <p class="status warning">"Only {chain.tally.guests().with_noun("guest", "guests")}"</p>
+    }
+  </li>
+}
+
+// Says how many of the other chain's marks the chosen one's guests stand beside.
+fn spread(choice: Choice, target: Tally) -> Text {
+  marks = translation.overlapping(choice.chain.tally, choice.mark, target)
+  match (marks.first(), marks.last()) {
+    (some(low), some(high)) if low < high => "Overlaps {low} to {high}"
+    (some(only), _) => "Falls within {only}"
+    else => "Nearest mark"
+  }
+}
+
+// This is also the key to the histograms' colors.
+pub view ShareFigures(tally: Tally, mark: Mark) {
+  live split = tally.split(mark)
+
+  <dl class="share-figures">
+    <div class="side-below"><dt>"Below"</dt><dd>{percent(@split.below, tally.guests())}</dd></div>
+    <div class="side-at"><dt>"At"</dt><dd>{percent(@split.at, tally.guests())}</dd></div>
+    <div class="side-above"><dt>"Above"</dt><dd>{percent(@split.above, tally.guests())}</dd></div>
+  </dl>
+}

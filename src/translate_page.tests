@@ -1,0 +1,119 @@
+// Translating, through the page. The expected figures were worked out by hand.
+import test_tabs { BrowserTab, css }
+import server/scenarios { becomes_true }
+import ../share/quarter { autumn, summer }
+import ./chains { chain_named }
+import ./group { Group, manager_of, small_group }
+import ./main { play }
+import ./quarters
+
+with scenarios, test_tabs
+
+// Alder's marks have their places at 2.5%, 10%, 25%, 52.5% and 85%. Birch's stretches end at 0%,
+// 1%, 2%, 4%, 7%, 12%, 20%, 40%, 70%, 90% and 100%, and Cedar's at 20%, 20% and 100%.
+fn rated_group() -> Group {
+  group = small_group()
+  group.ann.save([5, 10, 20, 35, 30])
+  group.bo.save([0, 2, 2, 4, 6, 10, 16, 40, 60, 40, 20])
+  manager_of(group.ida.send(Server.chains.add(chain_named("Cedar", 1, 3))), "cy").save([2, 0, 8])
+  group
+}
+
+fn equivalents(tab: BrowserTab) -> List<Text> { tab.texts(css(".equivalent")) }
+
+fn card(number: Int, selector: Str) -> Text {
+  css(".equivalents > li:nth-child({number}) {selector}")
+}
+
+test "an analyst picks a mark, and reads its equivalents and their shares" {
+  play(() => {
+    tab = rated_group().ida.open_tab("/")
+    expect tab.is_visible("4 of 5 at Alder")
+    expect tab.texts(css(".picker dd")) == ["35.0%", "35.0%", "30.0%"]
+    expect tab.has_text(css(".place"), "52.5% of the way")
+    expect equivalents(tab) == ["4 of 5", "8 of 10", "3 of 3"]
+    expect tab.texts(css(".spread")) == ["Your choice", "Overlaps 7 to 8", "Falls within 3"]
+    expect tab.texts(card(2, "dd")) == ["40.0%", "30.0%", "30.0%"]
+    expect tab.texts(css(".equivalents .status")) == ["Only 10 guests"]
+
+    tab.click("Translate 2")
+    expect equivalents(tab) == ["2 of 5", "5 of 10", "1 of 3"]
+    expect tab.address().contains("quarter=2026-Q4")
+    tab.reload()
+    expect equivalents(tab) == ["2 of 5", "5 of 10", "1 of 3"]
+  })
+}
+
+test "the distributions are drawn to one scale, with the equivalent picked out" {
+  play(() => {
+    tab = rated_group().ida.open_tab("/translate")
+    expect tab.texts(card(2, ".side-at > span")) == ["8"]
+    expect tab.texts(card(2, ".side-above > span")) == ["9", "10"]
+    expect tab.name_of(card(2, ".column.side-at")) == "Mark 8: 60 guests, 30.0%"
+
+    // The tallest bar is Cedar's 80%, so Birch's 30% is three eighths of that.
+    expect tab.attribute(card(3, ".side-at .bar"), "style") == "height: 100%;"
+    expect tab.attribute(card(2, ".side-at .bar"), "style") == "height: 37.5%;"
+  })
+}
+
+test "moving to another chain carries the mark over, and a mark that nobody gave is flagged" {
+  play(() => {
+    tab = rated_group().ida.open_tab("/translate")
+    tab.click("Translate from Birch")
+    expect tab.is_visible("8 of 10 at Birch")
+    tab.type("From this chain", "Cedar")
+    expect tab.is_visible("3 of 3 at Cedar")
+
+    // Its place is 20%, which is exactly between Birch's 6 and 7.
+    tab.click("Translate 2")
+    expect tab.has_text(css(".place"), "Nobody gave this mark.")
+    expect equivalents(tab) == ["3 of 5", "6 of 10", "2 of 3"]
+  })
+}
+
+test "an address with a mark that the chain doesn't have falls back on its commonest" {
+  play(() => {
+    tab = rated_group().ida.open_tab("/translate?chain=gone&mark={each(-1, 0, 6, 99)}")
+    expect tab.is_visible("4 of 5 at Alder")
+  })
+}
+
+test "an open quarter is marked as provisional, and follows a manager's correction" {
+  play(() => {
+    group = rated_group()
+    _ = group.ida.send(Server.chains.add(chain_named("Damson")))
+    tab = group.ida.open_tab("/translate")
+    expect tab.is_visible(
+      "Q4 2026 is still open, so these figures may change. Still to report: Damson."
+    )
+    group.bo.save([0, 0, 0, 0, 0, 0, 0, 0, 0, 0, 500])
+    expect becomes_true(10s, () => equivalents(tab) == ["4 of 5", "10 of 10", "3 of 3"])
+    group.close()
+    expect becomes_true(10s, () => tab.count(css(".alert")) == 0)
+  })
+}
+
+test "each quarter is translated by its own counts" {
+  play(() => {
+    group = rated_group()
+    group.ida.send(Server.quarters.open(summer))
+    group.ann.save([0, 0, 0, 9, 1], summer)
+    tab = group.ida.open_tab("/translate")
+    tab.type("Quarter", "Q3 2026")
+    expect tab.is_visible("It takes two chains' counts to translate a mark, and Q3 2026 has 1.")
+    group.bo.save(List.filled(11, 10), summer)
+    expect becomes_true(10s, () => equivalents(tab) == ["4 of 5", "4 of 10"])
+    expect tab.address() == "/translate?quarter=2026-Q3"
+  })
+}
+
+test "a manager translates from their own chain, once the quarter is closed" {
+  play(() => {
+    group = rated_group()
+    tab = group.bo.client.open_tab("/translate")
+    expect tab.is_visible("You can compare the chains once an analyst has closed a quarter.")
+    group.close(quarter: autumn)
+    expect becomes_true(10s, () => tab.is_visible("8 of 10 at Birch"))
+  })
+}
