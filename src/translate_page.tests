@@ -2,6 +2,7 @@
 import test_tabs { BrowserTab, css }
 import server/scenarios { becomes_true }
 import ../share/quarter { autumn, summer }
+import ./account { signed_in }
 import ./chains { chain_named }
 import ./group { Group, manager_of, small_group }
 import ./main { play }
@@ -115,5 +116,15 @@ test "a manager translates from their own chain, once the quarter is closed" {
     expect tab.is_visible("You can compare the chains once an analyst has closed a quarter.")
     group.close(quarter: autumn)
     expect becomes_true(10s, () => tab.is_visible("8 of 10 at Birch"))
+  })
+}
+
+test "with no counts yet, there's an example to try, which saves nothing" {
+  play(() => {
+    admin = signed_in("admin")
+    tab = admin.open_tab("/")
+    tab.click("Try it on an example")
+    expect tab.is_visible("4 of 5 at Cityline Express") and equivalents(tab).size == 12
+    expect admin.send(Server.chains.list()).is_empty()
   })
 }

@@ -5,6 +5,7 @@ import ./layout { Lobby }
 import ./account_screen
 import ./chains_screen
 import ./counts_screen
+import ./example_screen
 import ./home_screen
 import ./my_chain_screen
 import ./people_screen

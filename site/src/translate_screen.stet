@@ -80,5 +80,6 @@ view NothingYet(children: view()) {
   <div class="empty">
     <Icon name={icons.arrow_left_right}/>
     <p>children()</p>
+    <a class="button" href="/example">"Try it on an example"</a>
   </div>
 }
