@@ -40,9 +40,9 @@ td small { display: block; color: var(--muted-foreground) }
 .progress .histogram { --histogram-height: 2.9rem; width: 12rem }
 
 /* Every drawing colors a mark by which side of the chosen one it's on. */
-.side-below { --side: light-dark(#b4c6d8, #44586d) }
-.side-at { --side: var(--brass) }
-.side-above, .side-plain { --side: light-dark(#35628c, #84add4) }
+.side-below { --side: light-dark(#b4c6d8, #44586d); --on-side: var(--foreground) }
+.side-at { --side: var(--brass); --on-side: #1c1403 }
+.side-above, .side-plain { --side: light-dark(#35628c, #84add4); --on-side: var(--background) }
 
 /* A chain's counts */
 .with-aside { display: grid; grid-template-columns: minmax(0, 3fr) minmax(0, 2fr); gap: 2rem; align-items: start }

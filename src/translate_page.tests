@@ -128,3 +128,20 @@ test "with no counts yet, there's an example to try, which saves nothing" {
     expect admin.send(Server.chains.list()).is_empty()
   })
 }
+
+test "the strips are as wide as the shares, and one line crosses them at the mark's place" {
+  play(() => {
+    tab = rated_group().ida.open_tab("/translate")
+    tab.click("Lined up")
+    expect equivalents(tab) == ["4 of 5", "8 of 10", "3 of 3"]
+    expect tab.texts(css(".stretch.side-at")) == ["4", "8", "3"]
+    expect tab.attribute("8 at Birch", "style") == "width: 30%;"
+    expect tab.count("2 at Cedar") == 0
+    expect tab.attribute(css(".strips > :nth-child({each(1, 2, 3)}) .place-line"), "style")
+      == "left: 52.5%;"
+
+    tab.click("6 at Birch")
+    expect equivalents(tab) == ["3 of 5", "6 of 10", "1 of 3"]
+    expect tab.attribute(css(".source .place-line"), "style") == "left: 16%;"
+  })
+}

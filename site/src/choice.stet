@@ -1,6 +1,5 @@
 // The mark that's being translated.
 import ../../share/scale { Mark }
-import ../../share/tally { Tally }
 import ../../share/translation
 import ../../src/comparison { RatedChain }
 
@@ -15,8 +14,14 @@ pub fn Choice.among(chains: [RatedChain], chain_id: Str, mark: Int?) -> Choice? 
   Choice { chain, mark: try (named else marks.max_by(it => chain.tally.split(it).at)) }
 }
 
-pub fn Choice.equivalent(self, target: Tally) -> Mark {
-  translation.translate(@chain.tally, @mark, target)
+// The equivalent at any chain in the same quarter. At its own chain, a mark stands for itself.
+pub fn Choice.mark_in(self, target: RatedChain) -> Mark {
+  if target.id == @chain.id { return @mark }
+  translation.translate(@chain.tally, @mark, target.tally)
+}
+
+pub fn Choice.carried_to(self, target: RatedChain) -> Choice {
+  Choice { chain: target, mark: @mark_in(target) }
 }
 
 pub fn Choice.label(self) -> Text { "{@mark} of {@chain.tally.scale.highest} at {@chain.name}" }

@@ -1,9 +1,9 @@
 // The translator, on made-up chains.
 import ./example
 import ./shell { Shell }
-import ./translator { Translator }
+import ./translator { Tab, Translator }
 
-view ExampleScreen(edit chain: Text = "cityline", edit mark: Int? = none) at "/example" in Shell {
+view ExampleScreen(edit chain: Text = "cityline", edit mark: Int? = none, edit tab: Tab = :side_by_side) at "/example" in Shell {
   live periods = example.periods()
 
   <title>"An example"</title>
@@ -14,5 +14,5 @@ view ExampleScreen(edit chain: Text = "cityline", edit mark: Int? = none) at "/e
     </hgroup>
     <a class="button" href="/translate">"Back to the real chains"</a>
   </header>
-  <Translator periods={@periods} own_chain={none} chain={edit @chain} mark={edit @mark}/>
+  <Translator periods={@periods} own_chain={none} chain={edit @chain} mark={edit @mark} tab={edit @tab}/>
 }

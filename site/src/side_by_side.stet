@@ -9,20 +9,20 @@ import ./histogram { Histogram, tallest_share }
 // With fewer reviews than this, a handful of guests can move a translation.
 const few_guests = 100
 
-pub view SideBySide(chains: List<RatedChain>, choice: Choice, on.pick: Text) {
+pub view SideBySide(chains: List<RatedChain>, choice: Choice, on.pick: Choice) {
   // One ceiling for all, so that equal heights are equal shares.
   live ceiling = chains.map(chain => tallest_share(chain.tally)).max()
 
   <ul class="cards equivalents">
     for chain in chains {
-      <ChainCard chain={chain} choice={choice} ceiling={@ceiling} on.pick={on.pick(chain.id)}/>
+      <ChainCard chain={chain} choice={choice} ceiling={@ceiling} on.pick={on.pick(choice.carried_to(chain))}/>
     }
   </ul>
 }
 
 view ChainCard(chain: RatedChain, choice: Choice, ceiling: F64?, on.pick) {
   live is_source = chain.id == choice.chain.id
-  live mark = if @is_source { choice.mark } else { choice.equivalent(chain.tally) }
+  live mark = choice.mark_in(chain)
 
   <li class="card" class.source={@is_source}>
     <header>

@@ -5,12 +5,12 @@ import ../../share/quarter { Quarter }
 import ../../src/account
 import ../../src/comparison { Period }
 import ./shell { Shell }
-import ./translator { Translator }
+import ./translator { Tab, Translator }
 
 view TranslateScreen(
   edit quarter: Quarter? = none,
   edit chain: Text = "",
-  edit mark: Int? = none,
+  edit mark: Int? = none, edit tab: Tab = :side_by_side,
 ) at "/translate" in Shell {
   live compared = await Server.comparison.around(@quarter)
   live me = await Server.account.me()
@@ -48,7 +48,7 @@ view TranslateScreen(
         periods={@compared.periods}
         own_chain={@me.chain_id}
         chain={edit @chain}
-        mark={edit @mark}
+        mark={edit @mark} tab={edit @tab}
       />
     } else {
       <NothingYet>

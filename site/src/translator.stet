@@ -1,43 +1,51 @@
 // Picking a mark, and seeing its equivalents.
+import widgets/tabs
 import ../../share/tally { percent }
 import ../../share/translation
 import ../../src/comparison { Period, RatedChain }
 import ./choice { Choice }
 import ./histogram { Histogram, TallyLine }
+import ./lined_up { LinedUp }
 import ./side_by_side { ShareFigures, SideBySide }
 
+pub table Tab | title: Str {
+  side_by_side | "Side by side"
+  lined_up | "Lined up"
+}
+
 // `periods` begins with the quarter to show. With no `chain`, it starts from the person's own.
-pub view Translator(periods: List<Period>, own_chain: Text?, edit chain: Text, edit mark: Int?) {
+pub view Translator(periods: List<Period>, own_chain: Text?, edit chain: Text, edit mark: Int?, edit tab: Tab) {
   live chains = periods.first()?.chains else []
   live choice =
     Choice.among(@chains, if @chain.is_empty() { own_chain else "" } else { @chain }, @mark)
 
-  // Moving to another chain carries the mark over, as its equivalent there.
-  fn start_from(id: Str) {
-    target = @chains.first_where(it => it.id == id) else return
-    @mark = @choice.map(it => Int(it.equivalent(target.tally)))
-    @chain = id
-  }
+  fn pick(picked: Choice) { (@chain, @mark) = (picked.chain.id, picked.mark) }
 
   chosen = @choice else return
-
-  <Picker
-    chains={@chains}
-    choice={chosen}
-    on.chain={start_from(value)}
-    on.mark={(@chain, @mark) = (chosen.chain.id, value)}
-  />
-  <SideBySide chains={@chains} choice={chosen} on.pick={start_from(value)}/>
+  <Picker chains={@chains} choice={chosen} on.pick={pick(value)}/>
+  <tabs.Tabs id="layouts" aria-label="How to show it" items={Tab.all} selected={@tab} on.select={@tab = value}>
+    view label(item) { {item.title} }
+  </tabs.Tabs>
+  <tabs.Panel id="layouts">
+    match @tab {
+      :side_by_side => <SideBySide chains={@chains} choice={chosen} on.pick={pick(value)}/>
+      :lined_up => <LinedUp chains={@chains} choice={chosen} on.pick={pick(value)}/>
+    }
+  </tabs.Panel>
 }
 
-view Picker(chains: List<RatedChain>, choice: Choice, on.chain: Text, on.mark: Int) {
+view Picker(chains: List<RatedChain>, choice: Choice, on.pick: Choice) {
   live tally = choice.chain.tally
+
+  fn move_to(id: Str) {
+    if chains.first_where(it => it.id == id) is some(target) { on.pick(choice.carried_to(target)) }
+  }
 
   <div class="card picker">
     <div class="stack">
       <label>
         "From this chain"
-        <select value={choice.chain.id} on.change={on.chain(value)}>
+        <select value={choice.chain.id} on.change={move_to(value)}>
           for chain in chains { <option value={chain.id}>{chain.name}</option> }
         </select>
       </label>
@@ -46,7 +54,7 @@ view Picker(chains: List<RatedChain>, choice: Choice, on.chain: Text, on.mark: I
           <button
             aria-label="Translate {mark}"
             aria-pressed={mark == choice.mark}
-            on.click={on.mark(mark)}
+            on.click={on.pick(Choice { chain: choice.chain, mark })}
           >
             "{mark}"
           </button>

@@ -1,0 +1,56 @@
+// Each chain's guests as a strip, from its lowest mark to its highest. One line crosses all the
+// strips at the chosen mark's place, which shows why it translates as it does.
+import ../../share/scale { Mark }
+import ../../share/tally { percent }
+import ../../share/translation
+import ../../src/comparison { RatedChain }
+import ./choice { Choice }
+import ./histogram { side_of }
+
+pub view LinedUp(chains: List<RatedChain>, choice: Choice, on.pick: Choice) {
+  live place = translation.place_of(choice.chain.tally, choice.mark)
+  live position = width_of(@place.part, @place.whole)
+
+  <p class="muted">
+    "Each strip is all of a chain's guests, from its lowest mark to its highest. The line runs through the middle of your mark, and crosses its equivalent in every other strip."
+  </p>
+  <ul class="strips">
+    for chain in chains {
+      mark = choice.mark_in(chain)
+      <li class.source={chain.id == choice.chain.id}>
+        <span class="name">{chain.name}</span>
+        <div class="strip">
+          for other in chain.tally.scale.marks() key other {
+            <Stretch chain={chain} mark={other} chosen={mark} on.click={on.pick(Choice { chain, mark: other })}/>
+          }
+          <span class="place-line" style.left="{@position}%"></span>
+        </div>
+        <span class="equivalent"><b>"{mark}"</b>" of {chain.tally.scale.highest}"</span>
+      </li>
+    }
+  </ul>
+}
+
+// The guests who gave one mark. The picker does the same job for the keyboard, so these aren't a
+// hundred more stops for Tab.
+view Stretch(chain: RatedChain, mark: Mark, chosen: Mark, on.click) {
+  live guests = chain.tally.split(mark).at
+  live width = width_of(@guests, chain.tally.guests())
+
+  if @guests > 0 {
+    <button
+      class="plain stretch side-{side_of(mark, chosen)}"
+      class.slim={@width < 7.0}
+      tabindex="-1"
+      style.width="{@width}%"
+      aria-label="{mark} at {chain.name}"
+      data-tip="Mark {mark}: {percent(@guests, chain.tally.guests())} of guests"
+      on.click={on.click()}
+    >
+      if @width >= 2.5 { <span>"{mark}"</span> }
+    </button>
+  }
+}
+
+// As a percentage of a strip.
+fn width_of(part: Int, whole: Int) -> F64 { (100.0 * F64(part) / F64(whole)).round_to(3) }
