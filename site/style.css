@@ -5,6 +5,7 @@
 :root {
   --font-heading: "Iowan Old Style", "Palatino Linotype", Palatino, Georgia, serif;
   --brass: light-dark(#d9992b, #e0ab4f);
+  --on-brass: #1c1403;
 }
 
 .brand, .wordmark { font-family: var(--font-heading) }
@@ -41,7 +42,7 @@ td small { display: block; color: var(--muted-foreground) }
 
 /* Every drawing colors a mark by which side of the chosen one it's on. */
 .side-below { --side: light-dark(#b4c6d8, #44586d); --on-side: var(--foreground) }
-.side-at { --side: var(--brass); --on-side: #1c1403 }
+.side-at { --side: var(--brass); --on-side: var(--on-brass) }
 .side-above, .side-plain { --side: light-dark(#35628c, #84add4); --on-side: var(--background) }
 
 /* A chain's counts */
@@ -56,3 +57,9 @@ td small { display: block; color: var(--muted-foreground) }
 @media (max-width: 55rem) {
   .with-aside { grid-template-columns: minmax(0, 1fr) }
 }
+
+/* The tables of equivalents */
+.table-title { margin-bottom: 0.5rem }
+.marks-table .mark-chip { background: none }
+.marks-table .mark-chip.chosen { background: var(--brass); color: var(--on-brass); print-color-adjust: exact }
+.footnote { margin-top: 0.75rem }

@@ -1,7 +1,9 @@
 // Translating, through the page. The expected figures were worked out by hand.
+import calls { Edit }
+import csv
 import test_tabs { BrowserTab, css }
 import server/scenarios { becomes_true }
-import ../share/quarter { autumn, summer }
+import ../share/quarter { autumn, Quarter, summer }
 import ./account { signed_in }
 import ./chains { chain_named }
 import ./group { Group, manager_of, small_group }
@@ -143,5 +145,50 @@ test "the strips are as wide as the shares, and one line crosses them at the mar
     tab.click("6 at Birch")
     expect equivalents(tab) == ["3 of 5", "6 of 10", "1 of 3"]
     expect tab.attribute(css(".source .place-line"), "style") == "left: 16%;"
+  })
+}
+
+fn table_row(tab: BrowserTab, number: Int) -> List<Text> {
+  tab.texts(css("tbody tr:nth-child({number}) .mark-chip"))
+}
+
+test "every mark's equivalents are in one table, which can be downloaded" {
+  play(() => {
+    tab = rated_group().ida.open_tab("/translate")
+    tab.click("Every mark")
+    expect table_row(tab, 1) == ["3", "5", "7", "8", "9"]
+    expect table_row(tab, 2) == ["1", "1", "3", "3", "3"]
+    expect tab.texts(css(".chosen")) == ["8", "3"]
+
+    tab.click("Download CSV")
+    file = copy tab.downloads()[0]
+    expect file.name == "Every mark at Alder, translated for Q4 2026 (open).csv"
+    expect csv.rows(file.text(), ',').map(cells => cells.join("|")) == [
+      "Chain|Scale|1 of 5|2 of 5|3 of 5|4 of 5|5 of 5",
+      "Birch|0 to 10|3|5|7|8|9",
+      "Cedar|1 to 3|1|1|3|3|3",
+    ]
+  })
+}
+
+test "over time, a quarter with no counts or on another scale gets a dash" {
+  play(() => {
+    (group, spring) = (small_group(), Quarter { year: 2026, number: 2 })
+    winter = Quarter { year: 2026, number: 1 }
+    for quarter in [winter, spring, summer] { group.ida.send(Server.quarters.open(quarter)) }
+    (usual, short) = (chain_named("Birch", 0, 10), chain_named("Birch", 1, 2))
+    _ = group.ida.send(Server.chains.update(group.bo.chain_id, Edit.of(usual, short)))
+    group.bo.save([1, 1], winter)
+    for quarter in [winter, spring, summer, autumn] { group.ann.save([5, 10, 20, 35, 30], quarter) }
+    group.close(quarter: winter)
+    _ = group.ida.send(Server.chains.update(group.bo.chain_id, Edit.of(short, usual)))
+    group.bo.save(List.filled(11, 10), summer)
+    group.bo.save([0, 2, 2, 4, 6, 10, 16, 40, 60, 40, 20])
+
+    tab = group.ida.open_tab("/translate")
+    tab.click("Over time")
+    expect tab.texts(css("thead th"))[2..]
+      == ["Q1 2026", "Q2 2026 (open)", "Q3 2026 (open)", "Q4 2026 (open)"]
+    expect table_row(tab, 1) == ["–", "–", "5", "8"]
   })
 }

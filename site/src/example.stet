@@ -6,19 +6,19 @@ import ../../share/tally { Count, Tally }
 import ../../src/comparison { Period, RatedChain }
 
 // `counts` begins at the mark `lowest`.
-table Example | title: Str | lowest: Int | counts: List<Int> {
-  alpenhof | "Alpenhof Lodges" | 1 | [14, 31, 88, 240, 512, 395]
-  bellamy | "Bellamy Grand" | 1 | [4, 3, 7, 11, 26, 48, 130, 410, 760, 905]
-  cityline | "Cityline Express" | 1 | [310, 520, 1480, 2150, 940]
-  driftwood | "Driftwood Resorts" | 0 | [22, 9, 18, 30, 44, 120, 165, 390, 720, 610, 680]
-  elmstead | "Elmstead Inns" | 1 | [38, 66, 215, 690, 1010]
-  fjord | "Fjord & Fell" | 1 | [9, 20, 41, 118, 260, 372, 190]
-  gatehouse | "Gatehouse Airport" | 1 | [160, 140, 230, 340, 610, 790, 980, 720, 290, 130]
-  harbor | "Harbor House" | 1 | [21, 48, 190, 820, 640]
-  isola | "Isola Boutique" | 1 | [1, 2, 5, 21, 53]
-  juniper | "Juniper Suites" | 0 | [12, 8, 15, 28, 52, 140, 230, 480, 530, 290, 150]
-  kestrel | "Kestrel Motor Lodges" | 1 | [190, 430, 1120, 560]
-  lantern | "Lantern Hostels" | 1 | [95, 40, 52, 70, 115, 160, 290, 430, 380, 470]
+table Example | title: Str             | lowest: Int | counts: List<Int> {
+  alpenhof    | "Alpenhof Lodges"      | 1           | [14, 31, 88, 240, 512, 395]
+  bellamy     | "Bellamy Grand"        | 1           | [4, 3, 7, 11, 26, 48, 130, 410, 760, 905]
+  cityline    | "Cityline Express"     | 1           | [310, 520, 1480, 2150, 940]
+  driftwood   | "Driftwood Resorts"    | 0           | [22, 9, 18, 30, 44, 120, 165, 390, 720, 610, 680]
+  elmstead    | "Elmstead Inns"        | 1           | [38, 66, 215, 690, 1010]
+  fjord       | "Fjord & Fell"         | 1           | [9, 20, 41, 118, 260, 372, 190]
+  gatehouse   | "Gatehouse Airport"    | 1           | [160, 140, 230, 340, 610, 790, 980, 720, 290, 130]
+  harbor      | "Harbor House"         | 1           | [21, 48, 190, 820, 640]
+  isola       | "Isola Boutique"       | 1           | [1, 2, 5, 21, 53]
+  juniper     | "Juniper Suites"       | 0           | [12, 8, 15, 28, 52, 140, 230, 480, 530, 290, 150]
+  kestrel     | "Kestrel Motor Lodges" | 1           | [190, 430, 1120, 560]
+  lantern     | "Lantern Hostels"      | 1           | [95, 40, 52, 70, 115, 160, 290, 430, 380, 470]
 }
 
 // Four quarters, from the newest.
@@ -26,7 +26,11 @@ pub fn periods() -> List<Period> {
   List.filled_by(4, age => Period {
     quarter: Quarter { year: 2026, number: 4 - age },
     is_open: false,
-    chains: Example.all.map(chain => RatedChain { id: chain.name, name: chain.title, tally: tally_at(chain, age) }),
+    chains: Example.all.map(chain => RatedChain {
+      id: chain.name,
+      name: chain.title,
+      tally: tally_at(chain, age),
+    }),
     awaited: [],
   })
 }

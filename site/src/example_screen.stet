@@ -3,7 +3,11 @@ import ./example
 import ./shell { Shell }
 import ./translator { Tab, Translator }
 
-view ExampleScreen(edit chain: Text = "cityline", edit mark: Int? = none, edit tab: Tab = :side_by_side) at "/example" in Shell {
+view ExampleScreen(
+  edit chain: Text = "cityline",
+  edit mark: Int? = none,
+  edit tab: Tab = :side_by_side,
+) at "/example" in Shell {
   live periods = example.periods()
 
   <title>"An example"</title>
@@ -14,5 +18,11 @@ view ExampleScreen(edit chain: Text = "cityline", edit mark: Int? = none, edit t
     </hgroup>
     <a class="button" href="/translate">"Back to the real chains"</a>
   </header>
-  <Translator periods={@periods} own_chain={none} chain={edit @chain} mark={edit @mark} tab={edit @tab}/>
+  <Translator
+    periods={@periods}
+    own_chain={none}
+    chain={edit @chain}
+    mark={edit @mark}
+    tab={edit @tab}
+  />
 }

@@ -21,7 +21,12 @@ pub view LinedUp(chains: List<RatedChain>, choice: Choice, on.pick: Choice) {
         <span class="name">{chain.name}</span>
         <div class="strip">
           for other in chain.tally.scale.marks() key other {
-            <Stretch chain={chain} mark={other} chosen={mark} on.click={on.pick(Choice { chain, mark: other })}/>
+            <Stretch
+              chain={chain}
+              mark={other}
+              chosen={mark}
+              on.click={on.pick(Choice { chain, mark: other })}
+            />
           }
           <span class="place-line" style.left="{@position}%"></span>
         </div>

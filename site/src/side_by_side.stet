@@ -15,7 +15,12 @@ pub view SideBySide(chains: List<RatedChain>, choice: Choice, on.pick: Choice) {
 
   <ul class="cards equivalents">
     for chain in chains {
-      <ChainCard chain={chain} choice={choice} ceiling={@ceiling} on.pick={on.pick(choice.carried_to(chain))}/>
+      <ChainCard
+        chain={chain}
+        choice={choice}
+        ceiling={@ceiling}
+        on.pick={on.pick(choice.carried_to(chain))}
+      />
     }
   </ul>
 }

@@ -10,7 +10,8 @@ import ./translator { Tab, Translator }
 view TranslateScreen(
   edit quarter: Quarter? = none,
   edit chain: Text = "",
-  edit mark: Int? = none, edit tab: Tab = :side_by_side,
+  edit mark: Int? = none,
+  edit tab: Tab = :side_by_side,
 ) at "/translate" in Shell {
   live compared = await Server.comparison.around(@quarter)
   live me = await Server.account.me()
@@ -48,7 +49,8 @@ view TranslateScreen(
         periods={@compared.periods}
         own_chain={@me.chain_id}
         chain={edit @chain}
-        mark={edit @mark} tab={edit @tab}
+        mark={edit @mark}
+        tab={edit @tab}
       />
     } else {
       <NothingYet>

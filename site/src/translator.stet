@@ -4,17 +4,27 @@ import ../../share/tally { percent }
 import ../../share/translation
 import ../../src/comparison { Period, RatedChain }
 import ./choice { Choice }
+import ./equivalent_tables
 import ./histogram { Histogram, TallyLine }
 import ./lined_up { LinedUp }
+import ./marks_table { MarksTable }
 import ./side_by_side { ShareFigures, SideBySide }
 
-pub table Tab | title: Str {
+pub table Tab  | title: Str {
   side_by_side | "Side by side"
-  lined_up | "Lined up"
+  lined_up     | "Lined up"
+  every_mark   | "Every mark"
+  over_time    | "Over time"
 }
 
 // `periods` begins with the quarter to show. With no `chain`, it starts from the person's own.
-pub view Translator(periods: List<Period>, own_chain: Text?, edit chain: Text, edit mark: Int?, edit tab: Tab) {
+pub view Translator(
+  periods: List<Period>,
+  own_chain: Text?,
+  edit chain: Text,
+  edit mark: Int?,
+  edit tab: Tab,
+) {
   live chains = periods.first()?.chains else []
   live choice =
     Choice.among(@chains, if @chain.is_empty() { own_chain else "" } else { @chain }, @mark)
@@ -22,14 +32,28 @@ pub view Translator(periods: List<Period>, own_chain: Text?, edit chain: Text, e
   fn pick(picked: Choice) { (@chain, @mark) = (picked.chain.id, picked.mark) }
 
   chosen = @choice else return
+
   <Picker chains={@chains} choice={chosen} on.pick={pick(value)}/>
-  <tabs.Tabs id="layouts" aria-label="How to show it" items={Tab.all} selected={@tab} on.select={@tab = value}>
+  <tabs.Tabs
+    id="layouts"
+    aria-label="How to show it"
+    items={Tab.all}
+    selected={@tab}
+    on.select={@tab = value}
+  >
     view label(item) { {item.title} }
   </tabs.Tabs>
   <tabs.Panel id="layouts">
     match @tab {
       :side_by_side => <SideBySide chains={@chains} choice={chosen} on.pick={pick(value)}/>
       :lined_up => <LinedUp chains={@chains} choice={chosen} on.pick={pick(value)}/>
+      :every_mark => <MarksTable marks={equivalent_tables.every_mark(periods[0], chosen)}/>
+      :over_time => {
+        <MarksTable marks={equivalent_tables.over_time(periods, chosen)}/>
+        <p class="muted footnote">
+          "A dash means that one of the two chains had no counts then, or used another scale."
+        </p>
+      }
     }
   </tabs.Panel>
 }
