@@ -108,3 +108,16 @@ test "an analyst reads the counts but has no form, and another manager sees noth
     expect group.bo.client.open_tab(address).is_visible("You don't manage that chain.")
   })
 }
+
+test "a column from a spreadsheet fills the form, unless it's too long" {
+  play(() => {
+    ann = small_group().ann
+    tab = open_form(ann)
+    tab.paste("Guests who gave 2", "1\n2\n3\n4\n5\n")
+    expect tab.has_text(css(".toast"), "Paste one row or column")
+    expect tab.value("Guests who gave 2") == ""
+    tab.paste("Guests who gave 2", "20\n\n1,400\n500\n")
+    tab.click("Save counts")
+    expect ann.saved() == [0, 20, 0, 1400, 500]
+  })
+}

@@ -11,6 +11,7 @@ import ../../src/counts { Sheet }
 import ./counts_history { History }
 import ./histogram { Histogram, TallyLine }
 import ./layout { QuarterBadge }
+import ./pasted_counts
 import ./shares_table { SharesTable }
 import ./shell { Shell }
 
@@ -71,6 +72,20 @@ view CountsForm(chain_id: Text, quarter: Quarter, sheet: Sheet, saved: Tally?) {
     }
   }
 
+  // Fills the fields from `first` on. A paste that doesn't fit changes nothing.
+  fn paste(first: Int, event: TextEvent) {
+    pasted = pasted_counts.read(event.text)
+    event.prevent_default()
+    if pasted is some(guests) and guests.size <= @draft.size - first {
+      for i, count in guests { @draft[first + i].guests.set(count) }
+    } else {
+      toasts.show(
+        "Paste one row or column of whole numbers, with no more than there are marks from here on.",
+        kind: :error,
+      )
+    }
+  }
+
   <div class="with-aside">
     <form
       edits={edit @draft}
@@ -89,9 +104,13 @@ view CountsForm(chain_id: Text, quarter: Quarter, sheet: Sheet, saved: Tally?) {
             placeholder="0"
             autocomplete="off"
             value={edit @draft[i].guests}
+            on.paste={paste(i, event)}
           />
         }
       </SharesTable>
+      <small class="muted">
+        "You can paste a column from a spreadsheet, with the lowest mark first. A blank counts as nobody."
+      </small>
       <footer>
         <p class="muted" role="status">
           if @typed != saved { "Not saved yet" } else if saved is not none { "Saved" }
