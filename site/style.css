@@ -12,6 +12,7 @@
 .brand svg, .wordmark svg { color: var(--brass) }
 .chain-name { font-weight: 600 }
 .quarter-choice { width: auto }
+.alert { max-width: none }
 .short-form { max-width: 28rem }
 
 /* Signing in */
@@ -38,7 +39,7 @@ td small { display: block; color: var(--muted-foreground) }
 .cards > li:has(.card-link):hover { border-color: var(--ring) }
 .card-link { color: inherit; text-decoration: none }
 .card-link::after { content: ""; position: absolute; inset: 0 }
-.progress .histogram { --histogram-height: 2.9rem; width: 12rem }
+.progress .histogram { --histogram-height: 2.9rem; width: 13rem; margin-top: 0.35rem }
 
 /* Every drawing colors a mark by which side of the chosen one it's on. */
 .side-below { --side: light-dark(#b4c6d8, #44586d); --on-side: var(--foreground) }

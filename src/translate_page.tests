@@ -108,6 +108,10 @@ test "each quarter is translated by its own counts" {
     group.bo.save(List.filled(11, 10), summer)
     expect becomes_true(10s, () => equivalents(tab) == ["4 of 5", "4 of 10"])
     expect tab.address() == "/translate?quarter=2026-Q3"
+
+    tab.visit("/quarters/{autumn}")
+    tab.click("Translate its marks")
+    expect equivalents(tab) == ["4 of 5", "8 of 10", "3 of 3"]
   })
 }
 

@@ -1,7 +1,7 @@
 // The page. Each screen is a view with an address. Their files are imported here.
 import calls { CallError }
 import site
-import ./layout { Lobby }
+import ./layout { Layout, Nameplate }
 import ./account_screen
 import ./chains_screen
 import ./counts_screen
@@ -19,12 +19,16 @@ const config = site.Config {}
 
 // This takes a screen's place if there's no such address, or if a query that the screen awaits is
 // refused.
-view ErrorPage(error: CallError) at else in Lobby {
-  // If a session has just ended, the layout is already offering a sign-in.
-  if error.kind is :signed_out and not Server.session_ended {
-    <SignInForm/>
-  } else {
-    <h1>{error.message}</h1>
-    <a href="/">"Go to the start"</a>
-  }
+view ErrorPage(error: CallError) at else in Layout {
+  <Nameplate>
+    // If a session has just ended, the layout is already offering a sign-in.
+    if error.kind is :signed_out and not Server.session_ended {
+      <SignInForm/>
+    } else {
+      <div class="card stack sign-in">
+        <h2>{error.message}</h2>
+        <a href="/">"Go to the start"</a>
+      </div>
+    }
+  </Nameplate>
 }

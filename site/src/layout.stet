@@ -15,7 +15,10 @@ pub view Layout(children: view()) {
 }
 
 // Goes around the screens that need no account.
-pub view Lobby(children: view()) in Layout {
+pub view Lobby(children: view()) in Layout { <Nameplate>children()</Nameplate> }
+
+// A narrow column under the app's name.
+pub view Nameplate(children: view()) {
   <main class="flow narrow lobby">
     <hgroup>
       <p class="wordmark"><Icon name={icons.concierge_bell}/>"Twelve Chains, Twelve Scales"</p>

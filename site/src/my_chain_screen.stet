@@ -9,12 +9,14 @@ view MyChainScreen() at "/my-chain" in Shell {
 
   <title>"My chain"</title>
   if @overview is some(chain) {
-    <hgroup>
-      <h1>{chain.name}</h1>
-      <p>
-        "Your guests give a mark from {chain.scale.label()}. You can change a quarter's counts until it's closed."
-      </p>
-    </hgroup>
+    <header>
+      <hgroup>
+        <h1>{chain.name}</h1>
+        <p>
+          "Your guests give a mark from {chain.scale.label()}. You can change a quarter's counts until it's closed."
+        </p>
+      </hgroup>
+    </header>
     if chain.quarters.is_empty() {
       <p class="empty">"There's nothing to enter until an analyst opens a quarter."</p>
     }

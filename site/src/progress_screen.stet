@@ -44,6 +44,12 @@ view ProgressScreen(quarter: Quarter) at "/quarters/{quarter}" in Shell {
         <p>"Open. Managers can still change their counts for {quarter.months()}."</p>
       }
     </hgroup>
+    if @tallies.size >= 2 {
+      <a class="button" href="/translate?quarter={quarter}">
+        <Icon name={icons.arrow_left_right}/>
+        "Translate its marks"
+      </a>
+    }
     if @progress.closed is none {
       if @progress.save_count == 0 {
         <button class="ghost" on.click={await remove()}>"Remove the quarter"</button>
