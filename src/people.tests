@@ -1,11 +1,14 @@
 import test_tabs { css }
 import server/scenarios { TestClient, anonymous, checkpoint }
+import ../share/quarter { autumn }
 import ./account { mailed_code, signed_in }
 import ./chains { chain_named }
+import ./group { small_group }
 import ./main { play }
 import ./people
 import ./reset
 import ./roles { Role }
+import ./quarters
 
 // Returns someone whom the admin has invited, and their account's id.
 pub fn invited(name: Str, role: Role = :manager, chain_id: Text? = none) -> (TestClient, Text) {
@@ -106,5 +109,15 @@ test "only a manager has a chain, and they can't choose it" with scenarios {
     admin.send(Server.people.set_role(ann_id, :analyst))
     expect ann.send(Server.account.me()).chain_id is none
     expect admin.send(assigning) fails e and e.message == "Only a manager can be given a chain."
+  })
+}
+
+test "a manager who has left isn't listed for their chain, but their counts stay" with scenarios {
+  play(() => {
+    group = small_group()
+    group.ann.save([1, 2, 3, 4, 5])
+    group.ida.send(Server.people.set_disabled(group.ann.id, true))
+    alder = copy group.ida.send(Server.quarters.progress(autumn)).chains[0]
+    expect alder.managers.is_empty() and alder.newest?.by == "ann"
   })
 }
