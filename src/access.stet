@@ -5,6 +5,7 @@ import server/backend { Tx, User }
 import server/private_rows
 import ../share/quarter { Quarter }
 import ./roles
+import ./roles { Role }
 import ./state { Chain, Entry, EntryKey, State }
 
 // `deed` finishes the sentence "Only an analyst can …".
@@ -18,7 +19,7 @@ pub fn check_analyst(rank: Int, deed: Str) {
 pub fn entry(db: State, user: User, key: EntryKey) -> Entry? {
   // A manager reads their own chain's, and another's only in a closed quarter. One who has no chain
   // reads none.
-  claim if result is not none and user.role == 0 {
+  claim if result is not none and user.role < Role.analyst.rank() {
     db.managers.row(user.id) is some(own)
       and (own == key.1 or db.quarters.row(key.0) is some(:closed(_)))
   }
@@ -52,7 +53,7 @@ pub fn chain_to_follow(db: State, user: User, chain_id: Str) -> Chain {
 pub fn counts_lock(db: State, user_id: Str, rank: Int, quarter: Quarter, chain_id: Str) -> Text? {
   // The rules would all hold if everyone were locked out, so this claims exactly who isn't.
   claim (result is none)
-    == (rank < 1
+    == (rank < Role.analyst.rank()
       and db.managers.row(user_id) == chain_id
       and db.quarters.row(quarter) is some(:open)
       and db.chains.row(chain_id)?.is_retired == false)

@@ -61,6 +61,10 @@ test "a manager can't tell whether another chain has counts in an open quarter" 
     _ = bo.post_call(saving)
     _ = bo.post_call(Server.counts.withdraw(autumn, alder, Seen.of(1)))
     _ = bo.post_call(Server.quarters.open(autumn))
+    _ = bo.post_call(Server.quarters.close(autumn, Seen.of(1)))
+    _ = bo.post_call(Server.quarters.remove(autumn))
+    group.bo.save(List.filled(11, 8))
+    bo.send(Server.counts.withdraw(autumn, group.bo.chain_id, Seen.of(2)))
   })
 }
 

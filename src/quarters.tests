@@ -136,3 +136,31 @@ test "a quarter that was opened by mistake is removed, unless it has counts"
     expect tab.texts(css(".quarter-name")) == ["Q4 2026"]
   })
 }
+
+test "closing is stopped once if counts change while the analyst is deciding"
+    with scenarios, test_tabs {
+  play(() => {
+    group = small_group()
+    group.ann.save([1, 2, 3, 4, 5])
+    tab = group.ida.open_tab("/quarters/{autumn}")
+    tab.click("Close the quarter")
+    group.ann.save([1, 2, 3, 4, 5000])
+    expect becomes_true(10s, () => tab.has_text(css(".stats"), "5,010"))
+    tab.click("Close it for good")
+    expect group.ann.sheet().is_open and tab.has_text(css("body"), "changed")
+    tab.click("Close the quarter")
+    tab.click("Close it for good")
+    expect not group.ann.sheet().is_open
+  })
+}
+
+test "an analyst is warned before closing a quarter that isn't over" with scenarios, test_tabs {
+  play(() => {
+    (group, current) = (small_group(), Quarter { year: 2027, number: 1 })
+    group.ida.send(Server.quarters.open(current))
+    group.ann.save([1, 2, 3, 4, 5], current)
+    tab = group.ida.open_tab("/quarters/{current}")
+    tab.click("Close the quarter")
+    expect tab.has_text(css("dialog"), "This quarter isn't over yet.")
+  })
+}

@@ -8,7 +8,6 @@ import server/store
 import ../share/quarter { Quarter }
 import ../share/scale { Scale }
 import ../share/tally { Tally }
-import ./roles
 import ./roles { Role }
 
 // A form shows the message that follows each `where`.
@@ -68,7 +67,7 @@ pub State is saved_state.Stored {
   // also has `stet prove` show that no mutation can break that rule.
   fn rules(before: State, after: State, edit tx: saved_state.Tx) {
     State { names, chains, managers, quarters, entries } = after
-    is_analyst = roles.is_analyst(tx.role)
+    is_analyst = tx.role >= Role.analyst.rank()
 
     only_own_name = names.all_changes(before.names, (member_id, _, _) => member_id == tx.user_id)
     tx.guard_rule("only an analyst can set someone else's name", only_own_name or is_analyst)
@@ -90,7 +89,7 @@ pub State is saved_state.Stored {
     proved require kept_closed
 
     by_own_manager = entries.all_changes(before.entries, ((_, chain_id, _), _, _) => {
-      tx.role < Role.analyst.rank() and before.managers.get(tx.user_id) == chain_id
+      not is_analyst and before.managers.get(tx.user_id) == chain_id
     })
 
     kept_own = tx.keeps_rule("only a chain's own manager changes its counts", by_own_manager)

@@ -196,3 +196,15 @@ test "over time, a quarter with no counts or on another scale gets a dash" {
     expect table_row(tab, 1) == ["–", "–", "5", "8"]
   })
 }
+
+test "no screen breaks when someone clicks and types at random" {
+  set_time_limit(3m)
+  play(() => {
+    group = rated_group()
+    match each(0, 1, 2) {
+      0 => group.ida.open_tab("/translate").run_random_steps(60)
+      1 => group.ida.open_tab("/quarters/{autumn}").run_random_steps(60)
+      else => group.bo.client.open_tab("/counts/{group.bo.chain_id}/{autumn}").run_random_steps(60)
+    }
+  })
+}
