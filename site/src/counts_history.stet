@@ -20,7 +20,7 @@ pub view History(versions: List<Version>) {
   </div>
 }
 
-fn what_changed(earlier: Tally?, later: Tally?) -> Text {
+fn what_changed(earlier: read Tally?, later: read Tally?) -> Text {
   now = later else return "Withdrew the counts"
   if earlier is some(was) and was.scale == now.scale {
     changes = now.scale.marks().filter_map(mark => {

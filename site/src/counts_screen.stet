@@ -38,7 +38,7 @@ view CountsScreen(chain_id: Text, quarter: Quarter) at "/counts/{chain_id}/{quar
 view SavedCounts(sheet: Sheet, saved: Tally?) {
   <div class="with-aside">
     if saved is some(tally) {
-      <SharesTable scale={tally.scale} tally={tally}>
+      <SharesTable scale={tally.scale} tally={saved}>
         view guests(mark) { "{tally.split(mark).at.with_commas()}" }
       </SharesTable>
     } else {

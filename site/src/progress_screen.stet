@@ -110,7 +110,9 @@ view ProgressTable(quarter: Quarter, progress: Progress) {
 }
 
 view ProgressCell(quarter: Quarter, chain: ChainProgress, field: Str) {
-  match (field, chain.newest?.tally) {
+  live reported = chain.newest?.tally
+
+  match (field, @reported) {
     ("name", _) => <div>
       <a class="row-link chain-name" href="/counts/{chain.id}/{quarter}">{chain.name}</a>
       <small>
