@@ -1,7 +1,9 @@
 // A manager's form, through the page.
+import calls { Edit }
 import test_tabs { BrowserTab, css }
 import server/scenarios { becomes_true, wait }
 import ../share/quarter { autumn }
+import ./chains { chain_named }
 import ./group { Manager, manager_of, small_group }
 import ./main { play }
 
@@ -119,5 +121,24 @@ test "a column from a spreadsheet fills the form, unless it's too long" {
     tab.paste("Guests who gave 2", "20\n\n1,400\n500\n")
     tab.click("Save counts")
     expect ann.saved() == [0, 20, 0, 1400, 500]
+  })
+}
+
+test "a form starts over if the scale changes while it's being filled in" {
+  play(() => {
+    group = small_group()
+    tab = open_form(group.ann)
+    tab.type("Guests who gave {each(2, 5)}", "7")
+    rescaling = Edit.of(chain_named("Alder"), chain_named("Alder", 0, 4))
+    _ = group.ida.send(Server.chains.update(group.ann.chain_id, rescaling))
+    expect becomes_true(10s, () => column(tab, 1) == ["0", "1", "2", "3", "4"])
+    expect column(tab, 4) == ["–", "–", "–", "–", "–"]
+    expect tab.has_text(css("#notices"), "You had typed: “7”")
+
+    // For a second or two after a field is replaced under someone's typing, the page drops keys.
+    wait(3s)
+    tab.type("Guests who gave 0", "3")
+    tab.click("Save counts")
+    expect group.ann.saved() == [3, 0, 0, 0, 0]
   })
 }

@@ -11,8 +11,7 @@ import ../../src/counts { Sheet }
 import ./counts_history { History }
 import ./histogram { Histogram, TallyLine }
 import ./layout { QuarterBadge }
-import ./pasted_counts
-import ./shares_table { SharesTable }
+import ./shares_table { EditableSharesTable, SharesTable }
 import ./shell { Shell }
 
 view CountsScreen(chain_id: Text, quarter: Quarter) at "/counts/{chain_id}/{quarter}" in Shell {
@@ -31,16 +30,21 @@ view CountsScreen(chain_id: Text, quarter: Quarter) at "/counts/{chain_id}/{quar
     <p class="alert"><Icon name={icons.lock}/>{reason}</p>
     <SavedCounts sheet={@sheet} saved={@saved}/>
   } else {
-    <CountsForm chain_id={chain_id} quarter={quarter} sheet={@sheet} saved={@saved}/>
+    // Counts that were typed for one scale mean nothing on another, so the form then starts over.
+    <CountsForm
+      key={@sheet.scale.label()}
+      chain_id={chain_id}
+      quarter={quarter}
+      sheet={@sheet}
+      saved={@saved}
+    />
   }
 }
 
 view SavedCounts(sheet: Sheet, saved: Tally?) {
   <div class="with-aside">
     if saved is some(tally) {
-      <SharesTable scale={tally.scale} tally={saved}>
-        view guests(mark) { "{tally.split(mark).at.with_commas()}" }
-      </SharesTable>
+      <SharesTable tally={tally}/>
     } else {
       <p class="empty">"There are no counts for this quarter."</p>
     }
@@ -72,20 +76,6 @@ view CountsForm(chain_id: Text, quarter: Quarter, sheet: Sheet, saved: Tally?) {
     }
   }
 
-  // Fills the fields from `first` on. A paste that doesn't fit changes nothing.
-  fn paste(first: Int, event: TextEvent) {
-    pasted = pasted_counts.read(event.text)
-    event.prevent_default()
-    if pasted is some(guests) and guests.size <= @draft.size - first {
-      for i, count in guests { @draft[first + i].guests.set(count) }
-    } else {
-      toasts.show(
-        "Paste one row or column of whole numbers, with no more than there are marks from here on.",
-        kind: :error,
-      )
-    }
-  }
-
   <div class="with-aside">
     <form
       edits={edit @draft}
@@ -95,19 +85,7 @@ view CountsForm(chain_id: Text, quarter: Quarter, sheet: Sheet, saved: Tally?) {
         toasts.show("Your counts have been saved.", kind: :success)
       }
     >
-      <SharesTable scale={sheet.scale} tally={@typed}>
-        view guests(mark) {
-          i = @draft.find_where(row => row.mark.value() == mark) else return
-          <input
-            aria-label="Guests who gave {mark}"
-            inputmode="numeric"
-            placeholder="0"
-            autocomplete="off"
-            value={edit @draft[i].guests}
-            on.paste={paste(i, event)}
-          />
-        }
-      </SharesTable>
+      <EditableSharesTable draft={edit @draft} scale={sheet.scale} typed={@typed}/>
       <small class="muted">
         "You can paste a column from a spreadsheet, with the lowest mark first. A blank counts as nobody."
       </small>
