@@ -22,3 +22,18 @@
 - **A manager** has one chain, and a chain may have several managers. They enter, correct and withdraw its counts, read their history, and translate marks in closed quarters. Until they're given a chain, they see no ratings.
 - **An analyst** sees every chain's counts, translates marks in any quarter, opens and closes quarters, sets up chains, and invites and assigns managers.
 - **An admin** is an analyst who also gives out roles.
+
+## Other rules
+- A scale has every whole mark from 0 or 1 up to a highest mark between 2 and 10.
+- A count is at most 99,999,999. A blank one is saved as 0, and a save needs at least one guest.
+- Each share is rounded to a tenth of a percent by itself, so three may add up to 99.9% or 100.1%. A few guests show as "<0.1%", and nearly all as ">99.9%".
+- A mark that nobody gave still has a place, between its neighbors, and is translated from there.
+- A chain with fewer than 100 guests in the quarter is flagged in the side-by-side view.
+- Quarters are calendar quarters, by UTC. One can't be opened before it begins, and several can be open at once.
+- A quarter can be closed before it's over, or with chains missing, after a warning. It can't be closed with no counts, or if counts have changed since the analyst looked.
+- A quarter can be removed only while it's open and nothing has ever been saved for it.
+- Translate opens at the newest quarter that has two chains' counts. Over time covers that quarter and the five before it that the person may compare.
+- No two chains have the same name, whatever its case.
+- A chain's scale can't change while it has counts in an open quarter. Closed quarters keep the scale that they were counted on, and a form that's being filled in starts over.
+- A chain is retired, and never removed. Its counts stay, but its managers can't change them or enter more.
+- A manager loses their chain when they're disabled or given another role.
