@@ -11,7 +11,12 @@ pub fn Scale.size(self) -> Int { @highest - @lowest + 1 }
 
 pub fn Scale.has(self, mark: Int) -> Bool { @lowest <= mark <= @highest }
 
-pub fn Scale.marks(self) -> List<Mark> { List.filled_by(@size(), i => Mark(@lowest + i)) }
+pub fn Scale.marks(self) -> List<Mark> {
+  claim result.size == @highest - @lowest + 1
+  claim every mark in @lowest..=@highest { result[mark - @lowest] == mark }
+
+  List.filled_by(@size(), i => Mark(@lowest + i))
+}
 
 pub fn Scale.label(self) -> Text { "{@lowest} to {@highest}" }
 

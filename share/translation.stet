@@ -31,7 +31,8 @@ fn reaches(tally: Tally, mark: Mark, place: Place) -> Bool {
 fn mark_at(tally: Tally, place: Place) -> Mark {
   claim tally.scale.has(result) and reaches(tally, result, place)
   claim every lower in tally.scale.lowest..result { not reaches(tally, lower, place) }
-  claim tally.split(result).below * place.whole <= place.part * tally.guests()
+  spec below = tally.split(result).below
+  claim below == 0 or below * place.whole < place.part * tally.guests()
 
   for mark in tally.scale.lowest..tally.scale.highest {
     // The place isn't among the guests who have been passed, unless it's the start of the line.
@@ -59,6 +60,10 @@ pub fn translate(source: Tally, mark: Mark, target: Tally) -> Mark {
   claim 2 * to.below * source.guests() <= (2 * from.below + from.at) * target.guests()
   claim (2 * from.below + from.at) * target.guests() <= 2 * (to.below + to.at) * source.guests()
 
+  // Where two stretches meet it's the lower mark, so that only one result meets these claims.
+  claim to.below == 0
+    or 2 * to.below * source.guests() != (2 * from.below + from.at) * target.guests()
+
   mark_at(target, place_of(source, mark))
 }
 
@@ -79,6 +84,14 @@ pub proof fn keeps_marks_between_equals(tally: Tally, mark: Mark) {
 pub fn overlapping(source: Tally, mark: Mark, target: Tally) -> List<Mark> {
   require source.scale.has(mark)
 
+  claim never panics
+  claim every other in result { target.scale.has(other) }
+  claim every other in target.scale.marks() {
+    result.has(other) == do_overlap(source, mark, target, other)
+  }
+
+  claim every i in 1..result.size { result[i - 1] < result[i] }
+
   from = source.split(mark)
   target.scale.marks().filter(other => {
     to = target.split(other)
@@ -86,4 +99,29 @@ pub fn overlapping(source: Tally, mark: Mark, target: Tally) -> List<Mark> {
     end = min((from.below + from.at) * target.guests(), (to.below + to.at) * source.guests())
     start < end
   })
+}
+
+// Some guests gave each of the two marks, and each stretch begins before the other ends.
+spec fn do_overlap(source: Tally, mark: Mark, target: Tally, other: Mark) -> Bool {
+  require source.scale.has(mark) and target.scale.has(other)
+
+  (from, to) = (source.split(mark), target.split(other))
+  from.at > 0
+    and to.at > 0
+    and from.below * target.guests() < (to.below + to.at) * source.guests()
+    and to.below * source.guests() < (from.below + from.at) * target.guests()
+}
+
+// The page shows the two together, so they mustn't disagree. A mark that nobody gave overlaps none.
+pub proof fn overlaps_its_equivalent(source: Tally, mark: Mark, target: Tally) {
+  require source.scale.has(mark)
+  claim if source.split(mark).at > 0 {
+    overlapping(source, mark, target).has(translate(source, mark, target))
+  } else {
+    overlapping(source, mark, target).is_empty()
+  }
+
+  equivalent = translate(source, mark, target)
+  prove target.scale.marks()[equivalent - target.scale.lowest] == equivalent
+  prove if source.split(mark).at > 0 { do_overlap(source, mark, target, equivalent) }
 }
