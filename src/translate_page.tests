@@ -47,6 +47,17 @@ test "an analyst picks a mark, and reads its equivalents and their shares" {
   })
 }
 
+test "a chain is flagged with 99 guests, and not with 100" {
+  play(() => {
+    group = small_group()
+    group.ann.save([0, 0, 0, 99, 0])
+    group.bo.save([0, 0, 0, 0, 0, 0, 0, 0, 0, 99, 1])
+    tab = group.ida.open_tab("/translate")
+    expect tab.texts(card(1, ".status")) == ["Only 99 guests"]
+    expect tab.count(card(2, ".status")) == 0
+  })
+}
+
 test "the distributions are drawn to one scale, with the equivalent picked out" {
   play(() => {
     tab = rated_group().ida.open_tab("/translate")
@@ -194,6 +205,45 @@ test "over time, a quarter with no counts or on another scale gets a dash" {
     expect tab.texts(css("thead th"))[2..]
       == ["Q1 2026", "Q2 2026 (open)", "Q3 2026 (open)", "Q4 2026 (open)"]
     expect table_row(tab, 1) == ["–", "–", "5", "8"]
+  })
+}
+
+// All of Birch's guests give a 1 in Q2 2025, a 2 in the next quarter, and so on up to a 7.
+fn group_with_seven_quarters() -> Group {
+  group = small_group()
+  for mark in 1..=7 {
+    quarter = Quarter { year: 2025 + mark / 4, number: mark % 4 + 1 }
+    if quarter != autumn { group.ida.send(Server.quarters.open(quarter)) }
+    group.ann.save([5, 10, 20, 35, 30], quarter)
+    group.bo.save(List.filled_by(11, other => if other == mark { 100 } else { 0 }), quarter)
+  }
+
+  group
+}
+
+test "over time covers the chosen quarter and five before it, and not a seventh" {
+  play(() => {
+    tab = group_with_seven_quarters().ida.open_tab("/translate")
+    tab.click("Over time")
+    expect tab.texts(css("thead th"))[2] == "Q3 2025 (open)"
+    expect table_row(tab, 1) == ["2", "3", "4", "5", "6", "7"]
+    tab.type("Quarter", "Q3 2026")
+    expect table_row(tab, 1) == ["1", "2", "3", "4", "5", "6"]
+    tab.type("Quarter", "Q2 2026")
+    expect table_row(tab, 1) == ["1", "2", "3", "4", "5"]
+  })
+}
+
+test "a quarter that a manager may not compare doesn't use up one of their six" {
+  play(() => {
+    (group, still_open) = (group_with_seven_quarters(), Quarter { year: 2026, number: 1 })
+    for listed in group.ida.send(Server.quarters.list()) {
+      if listed.quarter != still_open { group.close(quarter: listed.quarter) }
+    }
+
+    tab = group.ann.client.open_tab("/translate")
+    tab.click("Over time")
+    expect table_row(tab, 1) == ["1", "2", "3", "5", "6", "7"]
   })
 }
 
