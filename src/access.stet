@@ -15,6 +15,13 @@ pub fn check_analyst(rank: Int, deed: Str) {
 
 // ## Reading counts
 
+// Who may read a chain's counts for a quarter, as NOTES.md has it. Only claims use this.
+pub spec fn is_reader(db: State, user: User, quarter: Quarter, chain_id: Str) -> Bool {
+  if user.role >= Role.analyst.rank() { return true }
+  own = db.managers.row(user.id) else return false
+  own == chain_id or db.quarters.row(quarter) is some(:closed(_))
+}
+
 // No other function can look inside an entry, as main.stet claims.
 pub fn entry(db: State, user: User, key: EntryKey) -> Entry? {
   // A manager reads their own chain's, and another's only in a closed quarter. One who has no chain
@@ -23,6 +30,9 @@ pub fn entry(db: State, user: User, key: EntryKey) -> Entry? {
     db.managers.row(user.id) is some(own)
       and (own == key.1 or db.quarters.row(key.0) is some(:closed(_)))
   }
+
+  // Everyone else gets exactly what's saved under the key that they asked for.
+  claim result == if is_reader(db, user, key.0, key.1) { db.entry_at(key) } else { none }
 
   (quarter, chain_id, _) = key
   if not (may_follow(db, user, chain_id) or may_compare(db, user, quarter)) { return none }

@@ -47,6 +47,11 @@ pub fn State.version_count(self, quarter: Quarter, chain_id: Str) -> Int {
   @entries.count_under((quarter, chain_id))
 }
 
+// What's saved under a key, whoever may read it. Only a claim can call this.
+pub spec fn State.entry_at(self, key: EntryKey) -> Entry? {
+  @entries.row(key)?.read(private_rows.read_as(key.1))
+}
+
 pub const database = saved_state.Database<State>.new()
 
 // Users sign in with an email address that they've shown is theirs. Their session is in a cookie.
