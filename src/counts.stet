@@ -2,7 +2,6 @@
 import calls
 import calls { Edit, Seen }
 import server/backend { Tx, User }
-import server/private_rows { Private }
 import ../share/quarter { Quarter }
 import ../share/scale { Scale }
 import ../share/tally { Count, Tally }
@@ -86,6 +85,5 @@ export mutation withdraw(
 }
 
 fn record(edit db: State, tx: Tx, quarter: Quarter, chain_id: Str, tally: Tally?) {
-  key = (quarter, Text(chain_id), db.version_count(quarter, chain_id) + 1)
-  db.entries.insert(key, Private(chain_id, Entry { tally, by: tx.user_id, at: tx.now }))
+  db.add_entry(quarter, chain_id, Entry { tally, by: tx.user_id, at: tx.now })
 }

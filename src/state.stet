@@ -52,6 +52,57 @@ pub spec fn State.entry_at(self, key: EntryKey) -> Entry? {
   @entries.row(key)?.read(private_rows.read_as(key.1))
 }
 
+// How many saves a chain has for a quarter. It's `version_count`, for claims.
+pub spec fn State.saves(self, quarter: Quarter, chain_id: Text) -> Int {
+  @entries.count_in(:under((quarter, chain_id)))
+}
+
+// A chain's saves for a quarter are numbered from 1 up to how many there are. So the one with that
+// number exists, and is the newest.
+pub spec fn State.is_valid(self) -> Bool {
+  every key: EntryKey {
+    if @entries.row(key) is not none { @is_numbered(key) }
+  }
+}
+
+spec fn State.is_numbered(self, key: EntryKey) -> Bool {
+  (quarter, chain_id, number) = key
+  1 <= number <= @saves(quarter, chain_id) and every last: Int {
+    if last == @saves(quarter, chain_id) { @entries.row((quarter, chain_id, last)) is not none }
+  }
+}
+
+pub proof fn new_state_is_valid() { claim State {}.is_valid() }
+
+fn State.leaves_no_gap(self, key: EntryKey) -> Bool {
+  claim if result { @is_numbered(key) }
+
+  (quarter, chain_id, number) = key
+  count = @version_count(quarter, chain_id)
+  1 <= number <= count and @entries.has((quarter, chain_id, count))
+}
+
+fn State.has_no_gaps(self) -> Bool {
+  claim if result { @is_valid() }
+
+  @entries.all().keys().all(key => @leaves_no_gap(key))
+}
+
+// Saves an entry as its chain's newest for the quarter.
+pub fn State.add_entry(edit self, quarter: Quarter, chain_id: Str, entry: Entry) {
+  claim if (old self).is_valid() { @is_valid() }
+
+  spec was = self
+  key = (quarter, Text(chain_id), @version_count(quarter, chain_id) + 1)
+  @entries.insert(key, Private(chain_id, entry))
+  prove @is_numbered(key)
+  prove every other: EntryKey {
+    if was.is_numbered(other) { @is_numbered(other) }
+  } by {
+    cases other.0 == quarter and other.1 == chain_id
+  }
+}
+
 pub const database = saved_state.Database<State>.new()
 
 // Users sign in with an email address that they've shown is theirs. Their session is in a cookie.
@@ -127,15 +178,29 @@ pub State is saved_state.Stored {
     State { chains, managers, quarters, entries, .. } = after
 
     chains_stay = chains.all_changes(before.chains, (_, _, chain) => chain is not none)
-    checks.guard_rule("a chain is never removed", chains_stay)
+    kept_chains_stay = checks.keeps_rule("a chain is never removed", chains_stay)
+    proved require kept_chains_stay
 
     chain_exists = managers.all_new_values(before.managers, id => id, id => chains.has(id))
-    checks.guard_rule("a manager's chain exists", chain_exists)
+    kept_chain_exists = checks.keeps_rule("a manager's chain exists", chain_exists)
+    proved require kept_chain_exists
 
     none_orphaned = quarters.all_changes(before.quarters, (quarter, _, status) => {
       status is not none or entries.count_under(quarter) == 0
     })
 
-    checks.guard_rule("a quarter that has counts isn't removed", none_orphaned)
+    kept_none_orphaned = checks.keeps_rule("a quarter that has counts isn't removed", none_orphaned)
+    proved require kept_none_orphaned
+
+    no_gaps = entries.all_changes(before.entries, (key, _, _) => after.leaves_no_gap(key))
+    kept_no_gaps = checks.keeps_rule("saves are numbered from 1, with no gaps", no_gaps)
+    proved require kept_no_gaps
+
+    // A start has an empty `before`, and its proof needs a walk of all the rows.
+    starts_valid = before.entries.size() > 0 or after.has_no_gaps()
+    checks.guard_rule("the saves that it starts with have no gaps", starts_valid)
+    proved require if before.is_valid() and starts_valid and checks.have_passed() {
+      after.is_valid()
+    }
   }
 }

@@ -105,6 +105,17 @@ test "counts are saved on their chain's scale, in the saver's name" {
   expect broken_rule("ann", :manager, db => enter(edit db, key, "bo")) == rule
 }
 
+test "saves are numbered from 1, with no gaps" {
+  rule = "saves are numbered from 1, with no gaps"
+  for number in [-1, 0, 3] {
+    expect broken_rule("ann", :manager, db => enter(edit db, (autumn, "alder", number), "ann"))
+      == rule
+  }
+
+  expect broken_rule("bo", :manager, db => enter(edit db, (autumn, "birch", 2), "bo")) == rule
+  expect broken_rule("bo", :manager, db => enter(edit db, (autumn, "birch", 1), "bo")) is none
+}
+
 test "a quarter that has counts isn't removed" {
   expect broken_rule("ida", :analyst, db => db.quarters.remove(autumn))
     == "a quarter that has counts isn't removed"
