@@ -35,9 +35,30 @@ pub fn entry(db: State, user: User, key: EntryKey) -> Entry? {
   claim result == if is_reader(db, user, key.0, key.1) { db.entry_at(key) } else { none }
 
   (quarter, chain_id, _) = key
-  if not (may_follow(db, user, chain_id) or may_compare(db, user, quarter)) { return none }
-  stored = try db.entries.get(key)
+  if not may_read(db, user, quarter, chain_id) { return none }
+  stored = try db.stored_entry(key)
   copy try stored.read(private_rows.read_as(chain_id))
+}
+
+// How many times a chain's counts have been saved for a quarter.
+pub fn version_count(db: State, user: User, quarter: Quarter, chain_id: Str) -> Int {
+  // To anyone who may not read them, it's as if there were none.
+  claim result
+    == if is_reader(db, user, quarter, chain_id) { db.saves(quarter, chain_id) } else { 0 }
+
+  if may_read(db, user, quarter, chain_id) { db.version_count(quarter, chain_id) } else { 0 }
+}
+
+// The same for all the chains together.
+pub fn save_count(db: State, user: User, quarter: Quarter) -> Int {
+  claim succeeds == (user.role >= Role.analyst.rank())
+
+  check_analyst(user.role, "see how every chain is getting on")
+  db.save_count(quarter)
+}
+
+fn may_read(db: State, user: User, quarter: Quarter, chain_id: Str) -> Bool {
+  may_follow(db, user, chain_id) or may_compare(db, user, quarter)
 }
 
 // Whether the user may see every chain's counts for a quarter.

@@ -28,7 +28,8 @@ export query sheet(user: User, db: State, quarter: Quarter, chain_id: Text) -> S
     fail calls.not_found("{quarter.label()} hasn't been opened.")
   }
 
-  keys = db.entries.all().under((quarter, chain_id)).reversed().keys()
+  count = access.version_count(db, user, quarter, chain_id)
+  keys = List.filled_by(count, i => (quarter, copy chain_id, count - i))
   Sheet {
     chain_name: chain.name,
     scale: chain.scale,
@@ -45,7 +46,7 @@ fn version(db: State, user: User, key: state.EntryKey) -> Version? {
 
 // Returns none if nothing has been saved, or if the user may not see it.
 pub fn newest(db: State, user: User, quarter: Quarter, chain_id: Str) -> Version? {
-  version(db, user, (quarter, chain_id, db.version_count(quarter, chain_id)))
+  version(db, user, (quarter, chain_id, access.version_count(db, user, quarter, chain_id)))
 }
 
 export mutation save(
@@ -78,7 +79,7 @@ export mutation withdraw(
   seen_version: Seen<Int>,
 ) {
   _ = access.chain_to_count(db, tx, quarter, chain_id)
-  seen_version.check_unchanged(db.version_count(quarter, chain_id))
+  seen_version.check_unchanged(access.version_count(db, user, quarter, chain_id))
   if newest(db, user, quarter, chain_id)?.tally is not none {
     record(edit db, tx, quarter, chain_id, none)
   }

@@ -20,6 +20,17 @@ import ./state { database }
 // Only `access.entry`, which asks who is reading, and the rules can look inside saved counts.
 claim never uses private_rows.read_as except [access.entry, state.State.rules]
 
+// Nor can a route find out whether there are any, except from a function that asks who is reading.
+claim never uses state.State.stored_entry except [access.entry]
+claim never uses state.State.save_count except [access.save_count]
+
+claim never uses state.State.version_count except [
+  access.version_count,
+  state.State.add_entry,
+  state.State.rules,
+  state.State.invariants,
+]
+
 fn main() {
   system.private_file_modes()  // so that this machine's other users can't read what it saves
   host = settings.host("HOST") else "127.0.0.1"

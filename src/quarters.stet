@@ -42,7 +42,7 @@ export query progress(user: User, db: State, quarter: Quarter) -> Progress {
   Progress {
     closed,
     chains: chains_in(db, user, quarter),
-    save_count: db.entries.count_under(quarter),
+    save_count: access.save_count(db, user, quarter),
   }
 }
 
@@ -81,7 +81,7 @@ export mutation close(
   access.check_analyst(tx.role, "close a quarter")
   check_is_open(db, quarter)
   seen_saves.check_unchanged(
-    db.entries.count_under(quarter),
+    access.save_count(db, user, quarter),
     message: "A chain's counts have just changed. Look them over before you close the quarter.",
   )
   if not chains_in(db, user, quarter).any(chain => chain.has_reported()) {
@@ -92,10 +92,10 @@ export mutation close(
 }
 
 // For a quarter that was opened by mistake.
-export mutation remove(edit db: State, edit tx: Tx, quarter: Quarter) {
+export mutation remove(user: User, edit db: State, edit tx: Tx, quarter: Quarter) {
   access.check_analyst(tx.role, "remove a quarter")
   check_is_open(db, quarter)
-  if db.entries.count_under(quarter) > 0 {
+  if access.save_count(db, user, quarter) > 0 {
     fail calls.invalid("Counts have been saved for {quarter.label()}, so it can't be removed.")
   }
 

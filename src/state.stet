@@ -36,12 +36,19 @@ pub type State {
   pub chains: store.Table<Text, Chain> = store.Table(),   // by id
   pub managers: store.Table<Text, Text> = store.Table(),  // each one's chain, by user id
   pub quarters: store.Table<Quarter, QuarterStatus> = store.Table(),
-  pub entries: store.Table<EntryKey, Private<Entry>> = store.Table(),  // owned by their chain
+
+  // Each is owned by its chain. Even a key or a count would show who has reported, so the table is
+  // private, and main.stet lets only access.stet use the methods that read it.
+  entries: store.Table<EntryKey, Private<Entry>> = store.Table(),
 }
 
 pub State is store.Tables
 
 pub fn State.is_open(self, quarter: Quarter) -> Bool { @quarters.get(quarter) is some(:open) }
+
+pub fn State.stored_entry(self, key: EntryKey) -> Private<Entry>? { @entries.get(key) }
+
+pub fn State.save_count(self, quarter: Quarter) -> Int { @entries.count_under(quarter) }
 
 pub fn State.version_count(self, quarter: Quarter, chain_id: Str) -> Int {
   @entries.count_under((quarter, chain_id))
