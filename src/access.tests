@@ -1,4 +1,4 @@
-import calls { Seen }
+import calls { Edit, Seen }
 import server/access_test { Customer }
 import server/scenarios { anonymous }
 import server/two_worlds
@@ -7,7 +7,9 @@ import ./account { joined, signed_in }
 import ./chains { chain_named }
 import ./comparison
 import ./counts
-import ./group { manager_of, small_group }
+import ./every_route
+import ./every_route { Argument }
+import ./group { Group, manager_of, small_group }
 import ./main { play }
 import ./people { invited }
 import ./quarters
@@ -30,13 +32,16 @@ test "each route keeps users apart" with scenarios {
 test "only an analyst can tell what a member's email address is" with scenarios {
   set_time_limit(5m)
   two_worlds.run(play, worlds => {
-    (admin, (bo, _)) = (signed_in("admin"), invited("bo"))
+    (admin, group) = (signed_in("admin"), small_group())
+    outsiders = [group.bo.client, invited("new").0, anonymous()]
     _ = worlds.secretly_either(
       owner: admin,
-      outsiders: [bo, anonymous()],
-      () => admin.post_call(Server.people.invite("Ann", "ann@example.com", :manager, none)),
-      () => admin.post_call(Server.people.invite("Ann", "amy@example.com", :manager, none)),
+      outsiders,
+      () => admin.post_call(Server.people.invite("Cy", "cy@example.com", :manager, none)),
+      () => admin.post_call(Server.people.invite("Cy", "di@example.com", :manager, none)),
     )
+
+    every_route.call_each(outsiders, guesses(group))
   })
 }
 
@@ -46,13 +51,14 @@ test "a manager can't tell whether another chain has counts in an open quarter" 
     group = small_group()
     group.bo.save(List.filled(11, 7))
     saving = group.ann.saving([1, 2, 3, 4, 5])
+    outsiders = [group.bo.client, invited("new").0, anonymous()]
     _ = worlds.secretly(
       owner: group.ann.client,
-      outsiders: [group.bo.client, invited("new").0, anonymous()],
+      outsiders,
       () => group.ann.client.post_call(saving),
     )
 
-    // A quarter can't be guessed by the test, so Bo makes the calls that take one.
+    // Bo makes the calls whose arguments have to agree with what's saved.
     (bo, alder) = (group.bo.client, group.ann.chain_id)
     _ = bo.post_call(Server.counts.sheet(autumn, alder))
     _ = bo.post_call(Server.counts.sheet(autumn, group.bo.chain_id))
@@ -65,7 +71,53 @@ test "a manager can't tell whether another chain has counts in an open quarter" 
     _ = bo.post_call(Server.quarters.remove(autumn))
     group.bo.save(List.filled(11, 8))
     bo.send(Server.counts.withdraw(autumn, group.bo.chain_id, Seen.of(2)))
+    every_route.call_each(outsiders, guesses(group))
   })
+}
+
+test "a manager can't tell what another chain's counts were before they were corrected"
+    with scenarios {
+  set_time_limit(5m)
+  two_worlds.run(play, worlds => {
+    group = small_group()
+    (ann, outsiders) = (group.ann, [group.bo.client])
+    (one, other) = (ann.saving([9, 0, 0, 0, 0]), ann.saving([0, 0, 0, 0, 7]))
+    _ = worlds.secretly_either(
+      owner: ann.client,
+      outsiders,
+      () => ann.client.post_call(one),
+      () => ann.client.post_call(other),
+    )
+
+    ann.save([1, 2, 3, 4, 5])
+    group.close()
+    every_route.call_each(outsiders, guesses(group))
+  })
+}
+
+// What an outsider would send to find a secret.
+fn guesses(group: Group) -> List<Argument> {
+  chain_ids: List<Text> = ["\"{group.ann.chain_id}\"", "\"{group.bo.chain_id}\""]
+  details = `{"name":"Alder","scale":{"lowest":1,"highest":5},"is_retired":false}`
+  rescaled = details.replace("5", "3")
+  blank = `[{"mark":1},{"mark":2},{"mark":3},{"mark":4},{"mark":5}]`
+  typed = blank.replace("}", `,"guests":1}`)
+  [
+    Argument { name: "quarter", values: [`"2026-Q4"`, `"2026-Q3"`] },
+    Argument { name: "chain_id", values: chain_ids },
+    Argument { name: "id", values: chain_ids + ["\"{group.ann.id}\""] },
+    Argument { name: "seen_version", values: ["0", "1"] },
+    Argument { name: "seen_saves", values: ["0", "1", "2"] },
+    Argument { name: "counts", values: ["\{\"was\":{blank},\"now\":{typed}}"] },
+    Argument { name: "details", values: [details] },
+    Argument { name: "change", values: ["\{\"was\":{details},\"now\":{rescaled}}"] },
+    Argument { name: "name", values: [`"Cy"`] },
+    Argument { name: "email", values: [`"cy@example.com"`] },
+    Argument { name: "code", values: [`"a-guess"`] },
+    Argument { name: "password", values: [`"a-wrong-password"`] },
+    Argument { name: "old_password", values: [`"a-wrong-password"`] },
+    Argument { name: "new_password", values: [`"a-new-password"`] },
+  ]
 }
 
 // List what a lower role may use after `except`, so that a route that's added later is refused too.
@@ -80,11 +132,13 @@ fn set_up_users(name: Str) -> Customer {
   (signed_out, admin) = (joined("old-{name}"), signed_in("admin"))
   expect signed_out.post("/_calls/sign_out", "").status() == 204
   (analyst, _) = invited("analyst-{name}", :analyst)
-  quarter = Quarter { year: 2026, number: if name == access_test.names[0] { 1 } else { 2 } }
-  analyst.send(Server.quarters.open(quarter))
-
   chain_id = analyst.send(Server.chains.add(chain_named("Hotels {name}")))
   (manager, leaver) = (manager_of(chain_id, name), manager_of(chain_id, "left-{name}"))
+  (_, deputy_id) = invited("deputy-{name}")
+  _ = analyst.send(Server.people.assign(deputy_id, Edit.of(none, some(chain_id))))
+
+  quarter = Quarter { year: 2026, number: if name == access_test.names[0] { 1 } else { 2 } }
+  analyst.send(Server.quarters.open(quarter))
   manager.save([1, 2, 3, 4, 5], quarter)
   manager.client.send(Server.counts.withdraw(quarter, chain_id, Seen.of(1)))
   manager.save([5, 4, 3, 2, 1], quarter)
