@@ -26,6 +26,16 @@ export query list(user: User, db: State) -> List<ListedChain> {
 }
 
 pub fn by_name(db: State) -> List<ListedChain> {
+  claim every id: Text {
+    if db.chains.row(id) is not none {
+      any listed in result { listed.id == id }
+    }
+  }
+
+  claim every listed in result {
+    db.chains.row(listed.id) is some(chain) and listed.details.name == chain.name
+  }
+
   all = db.chains.all().map(row => ListedChain {
     id: row.key(),
     details: Details(row.value()),

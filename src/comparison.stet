@@ -27,6 +27,12 @@ const period_count = 6
 
 // With no quarter, this chooses the newest that has two chains to compare.
 export query around(user: User, db: State, quarter: Quarter?) -> Comparison {
+  claim if succeeds {
+    every shown in result.periods { has_saved_counts(db, shown) and leaves_none_out(db, shown) }
+  }
+
+  claim if succeeds and quarter is some(asked) { result.periods.first()?.quarter == asked }
+
   choices = db.quarters.all().reversed().keys().filter(it => access.may_compare(db, user, it))
   start = if quarter is some(wanted) {
     choices.find(wanted)
@@ -40,8 +46,17 @@ export query around(user: User, db: State, quarter: Quarter?) -> Comparison {
 }
 
 fn period(db: State, user: User, quarter: Quarter) -> Period {
+  claim result.quarter == quarter and has_saved_counts(db, result)
+  claim if access.may_compare(db, user, quarter) { leaves_none_out(db, result) }
+
   var found = Period { quarter, is_open: db.is_open(quarter), chains: [], awaited: [] }
-  for chain in chains.by_name(db) {
+  listed = chains.by_name(db)
+  for done, chain in listed {
+    invariant found.quarter == quarter and has_saved_counts(db, found)
+    invariant if access.may_compare(db, user, quarter) {
+      every i in 0..done { is_shown(db, found, listed[i].id) }
+    }
+
     if counts.newest(db, user, quarter, chain.id)?.tally is some(tally) {
       found.chains.push(RatedChain { id: chain.id, name: chain.details.name, tally })
     } else if found.is_open and not chain.details.is_retired {
@@ -50,4 +65,23 @@ fn period(db: State, user: User, quarter: Quarter) -> Period {
   }
 
   found
+}
+
+// Whether each chain that's shown has its own name, and its own newest counts for that quarter.
+spec fn has_saved_counts(db: State, shown: Period) -> Bool {
+  every chain in shown.chains {
+    db.chains.row(chain.id)?.name == chain.name
+      and db.counts(shown.quarter, chain.id) == chain.tally
+  }
+}
+
+spec fn leaves_none_out(db: State, shown: Period) -> Bool {
+  every id: Text {
+    if db.chains.row(id) is not none { is_shown(db, shown, id) }
+  }
+}
+
+// A chain with no counts doesn't have to be.
+spec fn is_shown(db: State, shown: Period, id: Text) -> Bool {
+  db.counts(shown.quarter, id) is none or any chain in shown.chains { chain.id == id }
 }

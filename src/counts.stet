@@ -23,6 +23,10 @@ pub data Sheet {
 }
 
 export query sheet(user: User, db: State, quarter: Quarter, chain_id: Text) -> Sheet {
+  claim if succeeds and db.is_valid() {
+    result.history.first()?.tally == db.counts(quarter, chain_id)
+  }
+
   chain = access.chain_to_follow(db, user, chain_id)
   if not db.quarters.has(quarter) {
     fail calls.not_found("{quarter.label()} hasn't been opened.")
@@ -30,12 +34,22 @@ export query sheet(user: User, db: State, quarter: Quarter, chain_id: Text) -> S
 
   count = access.version_count(db, user, quarter, chain_id)
   keys = List.filled_by(count, i => (quarter, copy chain_id, count - i))
+  history = keys.filter_map(key => version(db, user, key))
+  prove if db.is_valid() and count > 0 {
+    any key: state.EntryKey {
+      key.0 == quarter and key.1 == chain_id and db.entry_at(key) is not none
+    }
+  }
+
+  prove if db.is_valid() and count > 0 { db.entry_at(keys[0]) is not none }
+  prove if db.is_valid() and count > 0 { history.size > 0 and history[0].number == count }
+  prove if db.is_valid() and count == 0 { db.counts(quarter, chain_id) is none }
   Sheet {
     chain_name: chain.name,
     scale: chain.scale,
     is_open: db.is_open(quarter),
     lock: access.counts_lock(db, user.id, user.role, quarter, chain_id),
-    history: keys.filter_map(key => version(db, user, key)),
+    history,
   }
 }
 
@@ -46,6 +60,13 @@ fn version(db: State, user: User, key: state.EntryKey) -> Version? {
 
 // Returns none if nothing has been saved, or if the user may not see it.
 pub fn newest(db: State, user: User, quarter: Quarter, chain_id: Str) -> Version? {
+  claim result?.tally
+    == if access.is_reader(db, user, quarter, chain_id) {
+      db.counts(quarter, chain_id)
+    } else {
+      none
+    }
+
   version(db, user, (quarter, chain_id, access.version_count(db, user, quarter, chain_id)))
 }
 
@@ -57,6 +78,12 @@ export mutation save(
   chain_id: Text,
   counts: Edit<List<MarkCount>>,
 ) -> List<MarkCount> {
+  claim if succeeds {
+    db.counts(quarter, chain_id) is some(tally) and result == typed_counts.of(tally.scale, tally)
+  }
+
+  claim db.keeps_other_counts(old db, quarter, chain_id)
+
   scale = access.chain_to_count(db, tx, quarter, chain_id).scale
   saved = newest(db, user, quarter, chain_id)?.tally
   typed = counts.over(typed_counts.of(scale, saved))
@@ -78,6 +105,9 @@ export mutation withdraw(
   chain_id: Text,
   seen_version: Seen<Int>,
 ) {
+  claim if succeeds and user.id == tx.user_id { db.counts(quarter, chain_id) is none }
+  claim db.keeps_other_counts(old db, quarter, chain_id)
+
   _ = access.chain_to_count(db, tx, quarter, chain_id)
   seen_version.check_unchanged(access.version_count(db, user, quarter, chain_id))
   if newest(db, user, quarter, chain_id)?.tally is not none {

@@ -41,9 +41,8 @@ fn taken_by(client: TestClient, path: Str, arguments: [Argument]) -> List<Argume
 
 fn combinations(arguments: [Argument]) -> List<List<Text>> {
   first = arguments.first() else return [[]]
-  combinations(arguments[1..]).flat_map(rest => {
-    first.values.map(value => [field(first.name, value)] + rest)
-  })
+  combinations(arguments[1..])
+    .flat_map(rest => { first.values.map(value => [field(first.name, value)] + rest) })
 }
 
 fn field(name: Str, value: Str) -> Text { "\"{name}\":{value}" }

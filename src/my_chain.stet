@@ -14,6 +14,11 @@ pub data MyChain { id: Text, name: Text, scale: Scale, quarters: List<MyQuarter>
 
 // Returns none for someone who has no chain.
 export query overview(user: User, db: State) -> MyChain? {
+  claim if succeeds and result is some(mine) {
+    db.managers.row(user.id) == mine.id
+      and every shown in mine.quarters { shown.tally == db.counts(shown.quarter, mine.id) }
+  }
+
   id = try db.managers.get(user.id)
   chain = access.chain_to_follow(db, user, id)
   quarters = db.quarters.all().reversed().keys().filter_map(quarter => {

@@ -64,19 +64,45 @@ pub spec fn State.saves(self, quarter: Quarter, chain_id: Text) -> Int {
   @entries.count_in(:under((quarter, chain_id)))
 }
 
+// A chain's counts for a quarter, which are none if it has saved none or withdrawn them.
+pub spec fn State.counts(self, quarter: Quarter, chain_id: Text) -> Tally? {
+  opaque
+  last = try Int.of(@saves(quarter, chain_id))
+  @entry_at((quarter, chain_id, last))?.tally
+}
+
+// Whether all the counts are as they were, apart from one chain's for one quarter.
+pub spec fn State.keeps_other_counts(self, was: State, quarter: Quarter, chain_id: Text) -> Bool {
+  every when: Quarter {
+    every id: Text {
+      if when != quarter or id != chain_id { @counts(when, id) == was.counts(when, id) }
+    }
+  }
+}
+
+// It's the save with the highest number that holds them.
+pub proof fn counts_are_the_newest(db: State, quarter: Quarter, chain_id: Text, number: Int) {
+  require db.is_valid() and db.entries.row((quarter, chain_id, number)) is not none
+  require every later: Int {
+    if later > number { db.entries.row((quarter, chain_id, later)) is none }
+  }
+
+  claim db.counts(quarter, chain_id) == db.entry_at((quarter, chain_id, number))?.tally
+}
+
 // A chain's saves for a quarter are numbered from 1 up to how many there are. So the one with that
-// number exists, and is the newest.
+// number exists, and is the newest. Each is owned by its chain, so it can be read.
 pub spec fn State.is_valid(self) -> Bool {
+  opaque
   every key: EntryKey {
-    if @entries.row(key) is not none { @is_numbered(key) }
+    if @entries.row(key) is some(stored) { @is_numbered(key) and stored.owner == key.1 }
   }
 }
 
 spec fn State.is_numbered(self, key: EntryKey) -> Bool {
   (quarter, chain_id, number) = key
-  1 <= number <= @saves(quarter, chain_id) and every last: Int {
-    if last == @saves(quarter, chain_id) { @entries.row((quarter, chain_id, last)) is not none }
-  }
+  last = Int.of(@saves(quarter, chain_id)) else return false
+  1 <= number <= last and @entries.row((quarter, chain_id, last)) is not none
 }
 
 pub proof fn new_state_is_valid() { claim State {}.is_valid() }
@@ -89,15 +115,17 @@ fn State.leaves_no_gap(self, key: EntryKey) -> Bool {
   1 <= number <= count and @entries.has((quarter, chain_id, count))
 }
 
-fn State.has_no_gaps(self) -> Bool {
+fn State.has_valid_entries(self) -> Bool {
   claim if result { @is_valid() }
 
-  @entries.all().keys().all(key => @leaves_no_gap(key))
+  @entries.all().keys().all(key => @leaves_no_gap(key) and @entries.get(key)?.owner == key.1)
 }
 
 // Saves an entry as its chain's newest for the quarter.
 pub fn State.add_entry(edit self, quarter: Quarter, chain_id: Str, entry: Entry) {
   claim if (old self).is_valid() { @is_valid() }
+  claim @counts(quarter, chain_id) == entry.tally
+  claim @keeps_other_counts(old self, quarter, chain_id)
 
   spec was = self
   key = (quarter, Text(chain_id), @version_count(quarter, chain_id) + 1)
@@ -107,6 +135,16 @@ pub fn State.add_entry(edit self, quarter: Quarter, chain_id: Str, entry: Entry)
     if was.is_numbered(other) { @is_numbered(other) }
   } by {
     cases other.0 == quarter and other.1 == chain_id
+  }
+
+  prove every other: EntryKey {
+    if other != key { @entry_at(other) == was.entry_at(other) }
+  }
+
+  prove every when: Quarter {
+    every id: Text {
+      if when != quarter or id != chain_id { @saves(when, id) == was.saves(when, id) }
+    }
   }
 }
 
@@ -204,8 +242,8 @@ pub State is saved_state.Stored {
     proved require kept_no_gaps
 
     // A start has an empty `before`, and its proof needs a walk of all the rows.
-    starts_valid = before.entries.size() > 0 or after.has_no_gaps()
-    checks.guard_rule("the saves that it starts with have no gaps", starts_valid)
+    starts_valid = before.entries.size() > 0 or after.has_valid_entries()
+    checks.guard_rule("the saves so far have no gaps, and are their chains' own", starts_valid)
     proved require if before.is_valid() and starts_valid and checks.have_passed() {
       after.is_valid()
     }
