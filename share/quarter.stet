@@ -41,6 +41,12 @@ pub fn Quarter.months(self) -> Str {
 }
 
 pub fn Quarter.has_begun(self, now: Moment) -> Bool {
+  // The rules and the code both call this, so only this claim would notice a mistake in it.
+  spec today = time.date(now)
+  claim if today.year <= 9999 {
+    result == (12 * @year + 3 * @number - 2 <= 12 * today.year + today.month)
+  }
+
   Quarter.at(now) is some(current) and self <= current
 }
 

@@ -1,7 +1,7 @@
 pub const autumn = Quarter { year: 2026, number: 4 }
 pub const summer = Quarter { year: 2026, number: 3 }
 
-fn moment(text: Str) -> Moment { time.parse(text) else panic("that isn't a time") }
+pub fn moment(text: Str) -> Moment { time.parse(text) else panic("that isn't a time") }
 
 test "a quarter is read back from its text" (quarter: Quarter) {
   expect Quarter.read("{quarter}") == quarter

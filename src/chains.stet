@@ -8,6 +8,7 @@ import ./access
 import ./account
 import ./counts
 import ./state { Chain, ChainName, State }
+import ../share/quarter { Quarter }
 
 pub data Details { name: ChainName, scale: Scale, is_retired: Bool = false }
 pub data ListedChain { key id: Text, details: Details, managers: List<Text> }
@@ -78,7 +79,19 @@ export mutation update(
 // Closed quarters keep the scale that they were counted on. In an open one, a new scale would leave
 // the manager with counts that they couldn't correct.
 fn check_scale_is_free(db: State, user: User, id: Str) {
-  for quarter in db.quarters.all().keys() {
+  claim if succeeds {
+    every quarter: Quarter {
+      if db.quarters.row(quarter) is some(:open) { db.counts(quarter, id) is none }
+    }
+  }
+
+  access.check_analyst(user.role, "change a scale")  // Anyone else might not be shown the counts.
+  quarters = db.quarters.all().keys()
+  for done, quarter in quarters {
+    invariant every earlier in quarters[..done] {
+      not db.is_open(earlier) or db.counts(earlier, id) is none
+    }
+
     if db.is_open(quarter) and counts.newest(db, user, quarter, id)?.tally is not none {
       fail calls.invalid(
         "This chain has counts in {quarter.label()}. Its scale can change once that's closed, or they're withdrawn."

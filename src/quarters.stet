@@ -48,6 +48,11 @@ export query progress(user: User, db: State, quarter: Quarter) -> Progress {
 
 // The chains that have counts in a quarter, and while it's open, those that are still to give them.
 fn chains_in(db: State, user: User, quarter: Quarter) -> List<ChainProgress> {
+  claim every chain in result {
+    db.chains.row(chain.id) is not none
+      and (chain.newest?.tally is none or chain.newest?.tally == db.counts(quarter, chain.id))
+  }
+
   chains.by_name(db).filter_map(chain => {
     newest = counts.newest(db, user, quarter, chain.id)
     is_awaited = db.is_open(quarter) and not chain.details.is_retired

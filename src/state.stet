@@ -121,10 +121,38 @@ fn State.has_valid_entries(self) -> Bool {
   @entries.all().keys().all(key => @leaves_no_gap(key) and @entries.get(key)?.owner == key.1)
 }
 
+// These three look inside any chain's entries, so only the rules can call them.
+fn State.has_counts(self, quarter: Quarter, chain_id: Str) -> Bool {
+  claim result == (@counts(quarter, chain_id) is not none)
+
+  newest = @entries.get((quarter, chain_id, @version_count(quarter, chain_id)))
+  newest?.read(private_rows.read_as(chain_id))?.tally is not none
+}
+
+fn State.has_any_counts(self, quarter: Quarter) -> Bool {
+  claim result == any id: Text {
+    @chains.row(id) is not none and @counts(quarter, id) is not none
+  }
+
+  @chains.all().keys().any(id => @has_counts(quarter, id))
+}
+
+fn State.has_open_counts(self, chain_id: Str) -> Bool {
+  claim result == any quarter: Quarter {
+    @quarters.row(quarter) is some(:open) and @counts(quarter, chain_id) is not none
+  }
+
+  @quarters.all().keys().any(quarter => @is_open(quarter) and @has_counts(quarter, chain_id))
+}
+
 // Saves an entry as its chain's newest for the quarter.
 pub fn State.add_entry(edit self, quarter: Quarter, chain_id: Str, entry: Entry) {
   claim if (old self).is_valid() { @is_valid() }
   claim @counts(quarter, chain_id) == entry.tally
+  claim every key: EntryKey {
+    if @entries.row(key) != (old self).entries.row(key) { @entry_at(key) == entry }
+  }
+
   claim @keeps_other_counts(old self, quarter, chain_id)
 
   spec was = self
@@ -189,6 +217,29 @@ pub State is saved_state.Stored {
     kept_closed = tx.keeps_rule("a closed quarter stays closed", stays_closed)
     proved require kept_closed
 
+    has_begun = quarters.all_changes(before.quarters, (quarter, old_status, _) => {
+      old_status is not none or quarter.has_begun(tx.now)
+    })
+
+    kept_begun = tx.keeps_rule("a quarter isn't opened before it begins", has_begun)
+    proved require kept_begun
+
+    closes_with_counts = quarters.all_changes(before.quarters, (quarter, _, status) => {
+      status is not some(:closed(_)) or after.has_any_counts(quarter)
+    })
+
+    kept_counted = tx.keeps_rule("a quarter isn't closed with no counts", closes_with_counts)
+    proved require kept_counted
+
+    scale_is_free = chains.all_changes(before.chains, (id, old_chain, chain) => {
+      (some(was), some(now)) = (old_chain, chain) else return true
+      was.scale == now.scale or not after.has_open_counts(id)
+    })
+
+    kept_scale =
+      tx.keeps_rule("a scale doesn't change under an open quarter's counts", scale_is_free)
+    proved require kept_scale
+
     by_own_manager = entries.all_changes(before.entries, ((_, chain_id, _), _, _) => {
       not is_analyst and before.managers.get(tx.user_id) == chain_id
     })
@@ -202,6 +253,13 @@ pub State is saved_state.Stored {
 
     kept_open = tx.keeps_rule("counts change only while their quarter is open", while_open)
     proved require kept_open
+
+    not_retired = entries.all_changes(before.entries, ((_, chain_id, _), _, _) => {
+      before.chains.get(chain_id)?.is_retired != true
+    })
+
+    kept_retired = tx.keeps_rule("a retired chain's counts don't change", not_retired)
+    proved require kept_retired
 
     none_rewritten = entries.all_old_rows(before.entries, _ => false)
     kept_history = tx.keeps_rule("every save of counts is kept", none_rewritten)

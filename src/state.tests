@@ -1,7 +1,7 @@
 // These tests break each rule in `State.rules` on purpose. The mutations never do, so nothing else
 // would notice if a rule were weakened or removed.
 
-import ../share/quarter { autumn, summer }
+import ../share/quarter { autumn, moment, summer }
 import ../share/tally { Count, tally_of }
 
 const closed = QuarterStatus.closed(Closing { by: "ida", at: Moment.epoch() })
@@ -25,10 +25,19 @@ fn enter(edit db: State, key: EntryKey, by: Str, counts: List<Count> = [1, 2, 3,
   db.entries.put(key, Private(key.1, Entry { tally: tally_of(counts), by, at: Moment.epoch() }))
 }
 
+fn withdraw(edit db: State, quarter: Quarter, chain_id: Str) {
+  db.add_entry(quarter, chain_id, Entry { tally: none, by: "ann", at: Moment.epoch() })
+}
+
 // Returns the name of the rule that stops this edit of the sample, or none if it's allowed.
 fn broken_rule(user_id: Str, role: Role, make_edit: fn(edit State)) -> Text? {
-  before = sample_state()
-  var after = copy before, tx = saved_state.fake_tx(user_id, Moment.epoch(), role.rank())
+  broken_rule_from(sample_state(), user_id, role, make_edit)
+}
+
+// The change is made in the last second of Q1 2027.
+fn broken_rule_from(before: State, user_id: Str, role: Role, make_edit: fn(edit State)) -> Text? {
+  now = moment("2027-03-31T23:59:59Z")
+  var after = copy before, tx = saved_state.fake_tx(user_id, now, role.rank())
   make_edit(edit after)
   saved_state.run_rules(before, after, edit tx)
   tx.broken_rule.map(rule => "{rule.text()}")
@@ -76,6 +85,51 @@ test "a closed quarter stays closed" {
   expect broken_rule("ida", :admin, db => db.quarters.remove(summer)) == rule
 }
 
+test "a quarter isn't opened before it begins" {
+  quarter = each(Quarter { year: 2027, number: 2 }, Quarter { year: 9999, number: 1 })
+  expect broken_rule("ida", :admin, db => db.quarters.put(quarter, :open))
+    == "a quarter isn't opened before it begins"
+}
+
+test "a quarter isn't closed with no counts, or only withdrawn ones" {
+  rule = "a quarter isn't closed with no counts"
+  spring = Quarter { year: 2026, number: 2 }
+  expect broken_rule("ida", :analyst, db => db.quarters.put(spring, closed)) == rule
+
+  var start = sample_state()
+  withdraw(edit start, autumn, "alder")
+  expect broken_rule_from(start, "ida", :analyst, db => db.quarters.put(autumn, closed)) == rule
+  enter(edit start, (autumn, "birch", 1), "bo")
+  expect broken_rule_from(start, "ida", :analyst, db => db.quarters.put(autumn, closed)) is none
+}
+
+test "a scale doesn't change under an open quarter's counts" {
+  rescaled = Chain {
+    name: "Other",
+    scale: each(Scale { lowest: 0, highest: 5 }, Scale { lowest: 1, highest: 6 }),
+  }
+
+  expect broken_rule("ida", :analyst, db => db.chains.put("birch", rescaled)) is none
+  expect broken_rule("ida", :analyst, db => db.chains.put("alder", rescaled))
+    == "a scale doesn't change under an open quarter's counts"
+
+  // That leaves Alder with counts only in a closed quarter.
+  var start = sample_state()
+  withdraw(edit start, autumn, "alder")
+  expect broken_rule_from(start, "ida", :analyst, db => db.chains.put("alder", rescaled)) is none
+}
+
+test "a retired chain's counts don't change" {
+  rule = "a retired chain's counts don't change"
+  var start = sample_state()
+  start.chains.put("alder", Chain { name: "alder", scale: out_of_five, is_retired: true })
+  expect broken_rule_from(start, "ann", :manager, db => enter(edit db, (autumn, "alder", 2), "ann"))
+    == rule
+  expect broken_rule_from(start, "ann", :manager, db => withdraw(edit db, autumn, "alder")) == rule
+  expect broken_rule_from(start, "bo", :manager, db => enter(edit db, (autumn, "birch", 1), "bo"))
+    is none
+}
+
 test "only a chain's own manager changes its counts" {
   rule = "only a chain's own manager changes its counts"
   expect broken_rule("ann", :manager, db => enter(edit db, (autumn, "alder", 2), "ann")) is none
@@ -114,6 +168,19 @@ test "saves are numbered from 1, with no gaps" {
 
   expect broken_rule("bo", :manager, db => enter(edit db, (autumn, "birch", 2), "bo")) == rule
   expect broken_rule("bo", :manager, db => enter(edit db, (autumn, "birch", 1), "bo")) is none
+}
+
+test "a start refuses saves that have a gap, or that their chain doesn't own" {
+  var gapped = sample_state(), misplaced = sample_state()
+  enter(edit gapped, (summer, "alder", 3), "ann")
+  misplaced.entries.put((summer, "birch", 1), Private("alder", Entry {
+    tally: none,
+    by: "bo",
+    at: Moment.epoch(),
+  }))
+
+  expect sample_state().has_valid_entries()
+  expect not gapped.has_valid_entries() and not misplaced.has_valid_entries()
 }
 
 test "a quarter that has counts isn't removed" {
