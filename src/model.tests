@@ -1,0 +1,232 @@
+// Takes generated steps on the server, and on a plain model that's written from NOTES.md. They have
+// to accept the same steps, and show each person the same counts.
+import calls { CallError, Edit, Seen }
+import server/scenarios { TestClient, kill, start }
+import ../share/quarter { autumn, Quarter, summer }
+import ../share/scale { Scale }
+import ../share/typed_counts { MarkCount }
+import ./account { signed_in }
+import ./chains { chain_named, Details }
+import ./comparison
+import ./counts
+import ./group { Group, small_group }
+import ./main { play }
+import ./people
+import ./quarters
+import ./roles { Role }
+
+// Ann begins as Alder's manager, and Bo as Birch's. Each goes on trying to change that chain.
+type Who = ann | bo
+type Hotel = alder | birch
+
+// A scene takes place in Q1 2027.
+table When | quarter: Quarter {
+  earlier  | summer
+  latest   | autumn
+  future   | Quarter { year: 2027, number: 2 }
+}
+
+table Name | text: Str | lower: Str {
+  shouted  | "BIRCH"   | "birch"
+  fresh    | "Cedar"   | "cedar"
+}
+
+type Guests = Int where 0 <= it <= 2
+
+type Step =
+  | save(Who, When, Guests)
+  | withdraw(Who, When)
+  | open(When)
+  | close(When)
+  | remove(When)
+  | rescale(Hotel)
+  | retire_or_restore(Hotel)
+  | rename(Hotel, Name)
+  | assign(Who, Hotel?)
+  | promote_or_demote(Who)
+  | disable_and_enable(Who)
+  | crash
+
+type Steps = List<Step> where it.size <= 24
+
+data Person { hotel: Hotel?, is_analyst: Bool = false }
+
+data Model {
+  people: List<Person> = [Person { hotel: :alder }, Person { hotel: :birch }],
+  hotels: List<Details> = [chain_named("Alder"), chain_named("Birch", 0, 10)],
+  is_open: Map<When, Bool> = Map(),  // for each quarter that's been opened
+
+  // Every save, from the oldest. A withdrawal is empty.
+  saves: List<(When, Hotel, List<Int>)> = [],
+}
+
+fn home(who: Who) -> Hotel { Hotel.all[Int(who)] }
+
+fn Model.counts(self, when: When, hotel: Hotel) -> List<Int> {
+  @saves.last_where(it => it.0 == when and it.1 == hotel)?.2 else []
+}
+
+fn Model.may_count(self, who: Who, when: When) -> Bool {
+  @people[Int(who)].hotel == home(who)
+    and @is_open.get(when) == true
+    and not @hotels[Int(home(who))].is_retired
+}
+
+fn Model.record(edit self, who: Who, when: When, guests: List<Int>) {
+  if @counts(when, home(who)) != guests { @saves.push((when, home(who), guests)) }
+}
+
+// The lowest mark has `guests`, the next has twice as many, and so on.
+fn Model.typed(self, who: Who, guests: Guests) -> List<Int> {
+  scale = @hotels[Int(home(who))].scale
+  List.filled_by(scale.highest - scale.lowest + 1, i => (i + 1) * guests)
+}
+
+fn changed(details: Details, step: Step) -> Details {
+  match step {
+    :rescale(_) => {
+      Details { ..details, scale: Scale { ..details.scale, lowest: 1 - details.scale.lowest } }
+    }
+    :rename(_, name) => Details { ..details, name: name.text }
+    else => Details { ..details, is_retired: not details.is_retired }
+  }
+}
+
+fn Model.allows(self, step: Step) -> Bool {
+  match step {
+    :save(who, when, guests) => @may_count(who, when) and guests > 0
+    :withdraw(who, when) => @may_count(who, when)
+    :open(when) => when is not :future and not @is_open.has(when)
+    :close(when) => {
+      @is_open.get(when) == true and Hotel.all.any(hotel => not @counts(when, hotel).is_empty())
+    }
+    :remove(when) => @is_open.get(when) == true and @saves.all(it => it.0 != when)
+    :rescale(hotel) =>
+      @is_open.all((when, is_open) => not is_open or @counts(when, hotel).is_empty())
+    :rename(hotel, name) => @hotels[1 - Int(hotel)].name.lower_ascii() != name.lower
+    :assign(who, hotel) => hotel is none or not @people[Int(who)].is_analyst
+    :retire_or_restore(_) | :promote_or_demote(_) | :disable_and_enable(_) | :crash => true
+  }
+}
+
+fn Model.apply(edit self, step: Step) {
+  match step {
+    :save(who, when, guests) => @record(who, when, @typed(who, guests))
+    :withdraw(who, when) => @record(who, when, [])
+    :open(when) => @is_open[when] = true
+    :close(when) => @is_open[when] = false
+    :remove(when) => _ = @is_open.swap_remove(when)
+    :rescale(hotel) | :retire_or_restore(hotel) | :rename(hotel, _) => {
+      @hotels[Int(hotel)] = changed(@hotels[Int(hotel)], step)
+    }
+    :assign(who, hotel) => @people[Int(who)].hotel = hotel
+    :promote_or_demote(who) => {
+      @people[Int(who)] = Person { hotel: none, is_analyst: not @people[Int(who)].is_analyst }
+    }
+    :disable_and_enable(who) => @people[Int(who)].hotel = none
+    :crash => {}
+  }
+}
+
+// The counts of each chain that has some, or none if the person may not compare that quarter.
+fn Model.compared(self, person: Person, when: When) -> List<List<Int>>? {
+  is_open = try @is_open.get(when)
+  if not person.is_analyst and (is_open or person.hotel is none) { return none }
+  by_name = Hotel.all.sorted_by(hotel => @hotels[Int(hotel)].name.lower_ascii())
+  by_name.map(hotel => @counts(when, hotel)).filter(it => not it.is_empty())
+}
+
+// ## The server's side
+
+fn id_of(group: Group, hotel: Hotel) -> Text { [group.ann, group.bo][Int(hotel)].chain_id }
+
+fn form(scale: Scale, guests: [Int]) -> List<MarkCount> {
+  scale.marks().map(mark => MarkCount { mark, guests: guests.get(mark - scale.lowest) })
+}
+
+// Sends the step from a screen that shows what the model has.
+fn send(edit group: Group, admin: TestClient, model: Model, step: Step) fails CallError {
+  managers = [copy group.ann, copy group.bo]
+  match step {
+    :save(who, when, guests) => {
+      (manager, scale) = (managers[Int(who)], model.hotels[Int(home(who))].scale)
+      typing =
+        Edit.of(form(scale, model.counts(when, home(who))), form(scale, model.typed(who, guests)))
+      _ = manager.client.send(Server.counts.save(when.quarter, manager.chain_id, typing))
+    }
+    :withdraw(who, when) => {
+      seen = Seen.of(Int(model.saves.count(it => it.0 == when and it.1 == home(who))))
+      manager = managers[Int(who)]
+      manager.client.send(Server.counts.withdraw(when.quarter, manager.chain_id, seen))
+    }
+    :open(when) => group.ida.send(Server.quarters.open(when.quarter))
+    :close(when) => {
+      seen = Seen.of(Int(model.saves.count(it => it.0 == when)))
+      group.ida.send(Server.quarters.close(when.quarter, seen))
+    }
+    :remove(when) => group.ida.send(Server.quarters.remove(when.quarter))
+    :rescale(hotel) | :retire_or_restore(hotel) | :rename(hotel, _) => {
+      was = model.hotels[Int(hotel)]
+      _ = group.ida.send(
+        Server.chains.update(id_of(group, hotel), Edit.of(was, changed(was, step)))
+      )
+    }
+    :assign(who, hotel) => {
+      was = model.people[Int(who)].hotel.map(it => id_of(group, it))
+      moving = Edit.of(was, hotel.map(it => id_of(group, it)))
+      _ = group.ida.send(Server.people.assign(managers[Int(who)].id, moving))
+    }
+    :promote_or_demote(who) => {
+      role: Role = if model.people[Int(who)].is_analyst { :manager } else { :analyst }
+      admin.send(Server.people.set_role(managers[Int(who)].id, role))
+    }
+    :disable_and_enable(who) => {
+      admin.send(Server.people.set_disabled(managers[Int(who)].id, true))
+      admin.send(Server.people.set_disabled(managers[Int(who)].id, false))
+      edit manager = if who is :ann { group.ann } else { group.bo }
+      manager.client = signed_in(who.name)
+    }
+    :crash => {
+      kill()
+      start([])
+    }
+  }
+}
+
+fn is_accepted(edit group: Group, admin: TestClient, model: Model, step: Step) -> Bool {
+  send(edit group, admin, model, step) catch e {
+    expect e.kind is :invalid | :forbidden | :not_found
+    return false
+  }
+
+  true
+}
+
+fn compared(client: TestClient, when: When) -> List<List<Int>>? {
+  found = client.send(Server.comparison.around(when.quarter)) catch e {
+    expect e.kind is :not_found
+    return none
+  }
+
+  found.periods[0].chains.map(chain => chain.tally.counts.map(count => Int(count)))
+}
+
+test "the server agrees with a plain model of NOTES.md" (steps: Steps) with scenarios {
+  set_time_limit(2m)
+  play(() => {
+    var group = small_group(), model = Model {}
+    admin = signed_in("admin")
+    model.is_open[:latest] = true
+    first: List<Step> = [:open(:earlier), :save(:ann, :latest, 1), :save(:bo, :earlier, 2)]
+    for step in first + steps {
+      expect is_accepted(edit group, admin, model, step) == model.allows(step)
+      if model.allows(step) { model.apply(step) }
+      for when in [When.earlier, :latest] {
+        expect compared(group.ida, when)
+          == model.compared(Person { hotel: none, is_analyst: true }, when)
+        expect compared(group.ann.client, when) == model.compared(model.people[0], when)
+        expect compared(group.bo.client, when) == model.compared(model.people[1], when)
+      }
+    }
+  })
+}
