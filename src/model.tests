@@ -21,6 +21,7 @@ type Hotel = alder | birch
 
 // A scene takes place in Q1 2027.
 table When | quarter: Quarter {
+  oldest   | Quarter { year: 2026, number: 2 }
   earlier  | summer
   latest   | autumn
   future   | Quarter { year: 2027, number: 2 }
@@ -217,11 +218,13 @@ test "the server agrees with a plain model of NOTES.md" (steps: Steps) with scen
     var group = small_group(), model = Model {}
     admin = signed_in("admin")
     model.is_open[:latest] = true
-    first: List<Step> = [:open(:earlier), :save(:ann, :latest, 1), :save(:bo, :earlier, 2)]
+    first: List<Step> = [
+      :open(:oldest), :open(:earlier), :save(:ann, :latest, 1), :save(:bo, :earlier, 2),
+    ]
     for step in first + steps {
       expect is_accepted(edit group, admin, model, step) == model.allows(step)
       if model.allows(step) { model.apply(step) }
-      for when in [When.earlier, :latest] {
+      for when in [When.oldest, :earlier, :latest] {
         expect compared(group.ida, when)
           == model.compared(Person { hotel: none, is_analyst: true }, when)
         expect compared(group.ann.client, when) == model.compared(model.people[0], when)
