@@ -31,7 +31,7 @@ pub fn entry(db: State, user: User, key: EntryKey) -> Entry? {
       and (own == key.1 or db.quarters.row(key.0) is some(:closed(_)))
   }
 
-  // Everyone else gets exactly what's saved under the key that they asked for.
+  // Whoever may read gets exactly what's saved under the key that they asked for.
   claim result == if is_reader(db, user, key.0, key.1) { db.entry_at(key) } else { none }
 
   (quarter, chain_id, _) = key

@@ -32,25 +32,27 @@ export query sheet(user: User, db: State, quarter: Quarter, chain_id: Text) -> S
     fail calls.not_found("{quarter.label()} hasn't been opened.")
   }
 
-  count = access.version_count(db, user, quarter, chain_id)
-  keys = List.filled_by(count, i => (quarter, copy chain_id, count - i))
-  history = keys.filter_map(key => version(db, user, key))
-  prove if db.is_valid() and count > 0 {
-    any key: state.EntryKey {
-      key.0 == quarter and key.1 == chain_id and db.entry_at(key) is not none
-    }
-  }
-
-  prove if db.is_valid() and count > 0 { db.entry_at(keys[0]) is not none }
-  prove if db.is_valid() and count > 0 { history.size > 0 and history[0].number == count }
-  prove if db.is_valid() and count == 0 { db.counts(quarter, chain_id) is none }
   Sheet {
     chain_name: chain.name,
     scale: chain.scale,
     is_open: db.is_open(quarter),
     lock: access.counts_lock(db, user.id, user.role, quarter, chain_id),
-    history,
+    history: history(db, user, quarter, chain_id),
   }
+}
+
+// Every save, from the newest.
+fn history(db: State, user: User, quarter: Quarter, chain_id: Str) -> List<Version> {
+  claim if db.is_valid() and access.is_reader(db, user, quarter, chain_id) {
+    result.first()?.tally == db.counts(quarter, chain_id)
+  }
+
+  count = access.version_count(db, user, quarter, chain_id)
+  keys = List.filled_by(count, i => (quarter, Text(chain_id), count - i))
+
+  // The newest save can be read, so the filter doesn't drop it.
+  prove if db.is_valid() and count > 0 { db.entry_at(keys[0]) is not none }
+  keys.filter_map(key => version(db, user, key))
 }
 
 fn version(db: State, user: User, key: state.EntryKey) -> Version? {
