@@ -15,29 +15,48 @@ Open http://127.0.0.1:8081 and sign in. Add the chains, invite their managers un
 About the translation, for all counts (share/translation.stet):
 - It always gives a result, which is a real mark of the other scale that some guest there gave.
 - A higher mark never translates to a lower result than a lesser mark does.
-- The middle of the mark's guests lies within the result's share of the other chain's guests.
+- The middle of the mark's guests lies within the result's share of the other chain's guests. If it's exactly between two marks, the result is the lower one.
 - Between two chains with the same counts, a mark that a guest gave translates to itself.
+- The marks that it "overlaps" are exactly those whose share overlaps its own. They include its equivalent, unless nobody gave the mark.
 - Every guest is counted once, below a mark, at it or above it (share/tally.stet).
 
-About saved data, for every mutation, and checked again on every save (src/state.stet):
-- Only a chain's own manager changes its counts, and only while the quarter is open.
-- A closed quarter stays closed.
+About saved data, for every mutation, including any that's added later (src/state.stet). Each is checked again on every save.
+- Only a chain's own manager changes its counts, and only while the quarter is open and the chain isn't retired.
+- A quarter isn't opened before it begins, or closed with no counts. A closed quarter stays closed, and one that has saves isn't removed.
+- A chain's scale doesn't change while it has counts in an open quarter. A chain is never removed, and a manager's chain exists.
 - No save of counts is ever edited or removed, and each is on its chain's scale and in its saver's name.
+- A chain's saves for a quarter are numbered from 1 with no gaps, so the newest is always found.
 - Only an analyst or an admin opens or closes a quarter, sets up a chain, or says who manages it.
 
-About reading (src/access.stet): only one function can hand out saved counts, and it gives a manager another chain's only for a closed quarter.
+About the counts that are saved and sent (src/counts_proofs.stet, counts.stet, comparison.stet and my_chain.stet):
+- After a save, the chain's counts are the ones that the form sent, mark for mark, with a blank as 0. After a withdrawal it has none. Neither changes another chain's or another quarter's.
+- The server's code doesn't refuse a manager who may change the counts, began from the newest ones, and sent a count for each mark and at least one guest.
+- The counts that are sent for a chain's form, for a manager's own quarters and for comparing are that chain's newest for that quarter. A comparison begins with the quarter that was asked for, and leaves out no chain that has counts.
 
-These proofs take Stet's store and sign-in on trust.
+About who can read them (src/access.stet, and the claims in src/main.stet):
+- Only one function can hand out a save. It gives exactly the one that was asked for to an analyst, to the chain's own manager, and once the quarter is closed to any manager who has a chain. It gives anyone else nothing.
+- No route can count or list saves that its caller may not read, so none can ask whether another chain has reported in an open quarter.
+
+### Where the proofs stop
+- They take Stet's store, sign-in and calendar on trust, and that a mutation's `user` and `tx` are the same person.
+- They end at what the server receives and sends, and at the functions in share/. None is about the page.
+- The claims about who can read don't cover a copy of the counts that's saved elsewhere, a new method of `State` that reads the table, or how long a reply takes.
+- They're about this build's changes. Rows from another release or a backup are only tested against `State.invariants`.
+
+## What's checked at run time
+- Only an analyst can set someone else's name. That's checked on every save.
+- A new release doesn't start on saves that have a gap in their numbers or the wrong owner, or on a manager whose chain doesn't exist.
 
 ## What's only tested
-- That the counts which were typed are the ones saved, and that the newest save is the one shown.
-- That a manager can't tell in some other way whether another chain has reported, or read its history.
-- Everything on the page: which counts it translates, its percentages, averages, overlaps, drawings, tables and downloads.
+- That no reply tells a manager whether another chain has reported in an open quarter, what its counts were before a correction, or anyone's email address. These tests call every route that the server has, but would miss a leak that needs an optional argument or a value which they don't guess.
+- That a fair request of any other kind is accepted. src/model.tests takes generated steps on the server and on a plain model of NOTES.md, and compares them.
+- Everything on the page: what its form sends, which counts it translates, its percentages, averages, flags, drawings, tables and downloads.
+- The older saves in a history, the analyst's list of who has reported, and which earlier quarters Over time covers.
 - Out-of-date screens, people acting at once, lost replies, crashes and restarts.
-- Accounts, and the rest of the rules in NOTES.md.
+- Accounts, that chains' names differ, and the rest of the rules in NOTES.md.
 
 ## Finding your way
-share/ has the arithmetic, which the server and the page both use. src/ is the server: start at state.stet and access.stet. site/src/ is the page, which starts at app.stet. NOTES.md has the rules, and the questions that the brief left open.
+share/ has the arithmetic, which the server and the page both use. src/ is the server: start at state.stet, entries.stet and access.stet. site/src/ is the page, which starts at app.stet. NOTES.md has the rules, and the questions that the brief left open.
 
 The tables are Stet's extra/data_table. The counts form leaves out its `grid`, which hands over each cell's edit by itself, because a quarter's counts are checked and saved together. Stet has no part for charts, so the bars and strips are plain elements.
 
