@@ -48,7 +48,7 @@ About who can read them (src/access.stet, and the claims in src/main.stet):
 - A new release doesn't start on saves that have a gap in their numbers or the wrong owner, or on a manager whose chain doesn't exist.
 
 ## What's only tested
-- That no reply tells a manager whether another chain has reported in an open quarter, what its counts were before a correction, or anyone's email address. These tests call every route that the server has, but would miss a leak that needs an optional argument or a value which they don't guess.
+- That no reply tells a manager whether another chain has reported in an open quarter, what its counts were before a correction, or another member's email address. These tests call every route that the server has, but would miss a leak that needs an optional argument or a value which they don't guess.
 - That a fair request of any other kind is accepted. src/model.tests takes generated steps on the server and on a plain model of NOTES.md, and compares them.
 - Everything on the page: what its form sends, which counts it translates, its percentages, averages, flags, drawings, tables and downloads.
 - The older saves in a history, the analyst's list of who has reported, and which earlier quarters Over time covers.
