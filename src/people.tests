@@ -121,3 +121,18 @@ test "a manager who has left isn't listed for their chain, but their counts stay
     expect alder.managers.is_empty() and alder.newest?.by == "ann"
   })
 }
+
+test "a manager who has been disabled can't be given a chain" with scenarios, test_tabs {
+  play(() => {
+    group = small_group()
+    group.ida.send(Server.people.set_disabled(group.ann.id, true))
+    assigning = Server.people.assign(group.ann.id, Edit.of(none, some(group.ann.chain_id)))
+    expect group.ida.send(assigning) fails e
+      and e.message == "Someone who has been disabled can't be given a chain."
+    expect group.ida.open_tab("/quarters/{autumn}").texts(css("td small")) == ["No manager", "bo"]
+
+    tab = group.ida.open_tab("/people")
+    expect tab.is_visible("Change the chain of bo")
+      and not tab.is_visible("Change the chain of ann")
+  })
+}
