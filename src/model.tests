@@ -1,5 +1,5 @@
 // Takes generated steps on the server, and on a plain model that's written from NOTES.md. They have
-// to accept the same steps, and show each person the same counts.
+// to accept the same steps, show each person the same counts, and list the same managers.
 import calls { CallError, Edit, Seen }
 import server/scenarios { TestClient, kill, start }
 import ../share/quarter { autumn, Quarter, summer }
@@ -45,12 +45,12 @@ type Step =
   | rename(Hotel, Name)
   | assign(Who, Hotel?)
   | promote_or_demote(Who)
-  | disable_and_enable(Who)
+  | disable_or_enable(Who)
   | crash
 
 type Steps = List<Step> where it.size <= 24
 
-data Person { hotel: Hotel?, is_analyst: Bool = false }
+data Person { hotel: Hotel?, is_analyst: Bool = false, is_disabled: Bool = false }
 
 data Model {
   people: List<Person> = [Person { hotel: :alder }, Person { hotel: :birch }],
@@ -105,8 +105,10 @@ fn Model.allows(self, step: Step) -> Bool {
     :rescale(hotel) =>
       @is_open.all((when, is_open) => not is_open or @counts(when, hotel).is_empty())
     :rename(hotel, name) => @hotels[1 - Int(hotel)].name.lower_ascii() != name.lower
-    :assign(who, hotel) => hotel is none or not @people[Int(who)].is_analyst
-    :retire_or_restore(_) | :promote_or_demote(_) | :disable_and_enable(_) | :crash => true
+    :assign(who, hotel) => {
+      hotel is none or not (@people[Int(who)].is_analyst or @people[Int(who)].is_disabled)
+    }
+    :retire_or_restore(_) | :promote_or_demote(_) | :disable_or_enable(_) | :crash => true
   }
 }
 
@@ -122,9 +124,13 @@ fn Model.apply(edit self, step: Step) {
     }
     :assign(who, hotel) => @people[Int(who)].hotel = hotel
     :promote_or_demote(who) => {
-      @people[Int(who)] = Person { hotel: none, is_analyst: not @people[Int(who)].is_analyst }
+      was = copy @people[Int(who)]
+      @people[Int(who)] = Person { ..was, hotel: none, is_analyst: not was.is_analyst }
     }
-    :disable_and_enable(who) => @people[Int(who)].hotel = none
+    :disable_or_enable(who) => {
+      was = copy @people[Int(who)]
+      @people[Int(who)] = Person { ..was, hotel: none, is_disabled: not was.is_disabled }
+    }
     :crash => {}
   }
 }
@@ -132,9 +138,15 @@ fn Model.apply(edit self, step: Step) {
 // The counts of each chain that has some, or none if the person may not compare that quarter.
 fn Model.compared(self, person: Person, when: When) -> List<List<Int>>? {
   is_open = try @is_open.get(when)
+  if person.is_disabled { return none }
   if not person.is_analyst and (is_open or person.hotel is none) { return none }
   by_name = Hotel.all.sorted_by(hotel => @hotels[Int(hotel)].name.lower_ascii())
   by_name.map(hotel => @counts(when, hotel)).filter(it => not it.is_empty())
+}
+
+// The names of those who can sign in and enter a chain's counts.
+fn Model.managers(self, hotel: Hotel) -> List<Text> {
+  Who.all.filter(who => @people[Int(who)] == Person { hotel }).map(who => Text(who.name))
 }
 
 // ## The server's side
@@ -181,11 +193,11 @@ fn send(edit group: Group, admin: TestClient, model: Model, step: Step) fails Ca
       role: Role = if model.people[Int(who)].is_analyst { :manager } else { :analyst }
       admin.send(Server.people.set_role(managers[Int(who)].id, role))
     }
-    :disable_and_enable(who) => {
-      admin.send(Server.people.set_disabled(managers[Int(who)].id, true))
-      admin.send(Server.people.set_disabled(managers[Int(who)].id, false))
+    :disable_or_enable(who) => {
+      was_disabled = model.people[Int(who)].is_disabled
+      admin.send(Server.people.set_disabled(managers[Int(who)].id, not was_disabled))
       edit manager = if who is :ann { group.ann } else { group.bo }
-      manager.client = signed_in(who.name)
+      if was_disabled { manager.client = signed_in(who.name) }
     }
     :crash => {
       kill()
@@ -194,22 +206,39 @@ fn send(edit group: Group, admin: TestClient, model: Model, step: Step) fails Ca
   }
 }
 
+fn is_by_someone_disabled(model: Model, step: Step) -> Bool {
+  match step {
+    :save(who, _, _) | :withdraw(who, _) => model.people[Int(who)].is_disabled
+    else => false
+  }
+}
+
 fn is_accepted(edit group: Group, admin: TestClient, model: Model, step: Step) -> Bool {
   send(edit group, admin, model, step) catch e {
-    expect e.kind is :invalid | :forbidden | :not_found
+    expect if is_by_someone_disabled(model, step) {
+      e.kind is :signed_out
+    } else {
+      e.kind is :invalid | :forbidden | :not_found
+    }
+
     return false
   }
 
   true
 }
 
-fn compared(client: TestClient, when: When) -> List<List<Int>>? {
+fn compared(client: TestClient, person: Person, when: When) -> List<List<Int>>? {
   found = client.send(Server.comparison.around(when.quarter)) catch e {
-    expect e.kind is :not_found
+    expect if person.is_disabled { e.kind is :signed_out } else { e.kind is :not_found }
     return none
   }
 
   found.periods[0].chains.map(chain => chain.tally.counts.map(count => Int(count)))
+}
+
+fn listed_managers(group: Group, hotel: Hotel) -> List<Text> {
+  listed = group.ida.send(Server.chains.list()).filter(it => it.id == id_of(group, hotel))
+  listed[0].managers.sorted()
 }
 
 test "the server agrees with a plain model of NOTES.md" (steps: Steps) with scenarios {
@@ -224,11 +253,19 @@ test "the server agrees with a plain model of NOTES.md" (steps: Steps) with scen
     for step in first + steps {
       expect is_accepted(edit group, admin, model, step) == model.allows(step)
       if model.allows(step) { model.apply(step) }
-      for when in [When.oldest, :earlier, :latest] {
-        expect compared(group.ida, when)
-          == model.compared(Person { hotel: none, is_analyst: true }, when)
-        expect compared(group.ann.client, when) == model.compared(model.people[0], when)
-        expect compared(group.bo.client, when) == model.compared(model.people[1], when)
+      for hotel in Hotel.all {
+        expect listed_managers(group, hotel) == model.managers(hotel)
+      }
+
+      readers = [
+        (group.ida, Person { hotel: none, is_analyst: true }),
+        (group.ann.client, model.people[0]),
+        (group.bo.client, model.people[1]),
+      ]
+      for (client, person) in readers {
+        for when in [When.oldest, :earlier, :latest] {
+          expect compared(client, person, when) == model.compared(person, when)
+        }
       }
     }
   })
