@@ -36,4 +36,4 @@
 - No two chains have the same name, whatever its case.
 - A chain's scale can't change while it has counts in an open quarter. Closed quarters keep the scale that they were counted on, and a form that's being filled in starts over.
 - A chain is retired, and never removed. Its counts stay, but its managers can't change them or enter more.
-- A manager loses their chain when they're disabled or given another role.
+- A manager loses their chain when they're disabled or given another role, and can't be given one while they're disabled.

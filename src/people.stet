@@ -75,7 +75,7 @@ Invitation is backend.Change {
     member = password_reset.invite(edit tx, @email, members.as_staff(staff), database)
     members.set_role(edit tx, member.id, @role.rank(), members.as_staff(staff), database)
     db.names.put(member.id, @name)
-    set_chain(edit db, member.id, @role, @chain_id)
+    set_chain(edit db, tx, member.id, @chain_id)
   }
 }
 
@@ -87,15 +87,20 @@ export mutation assign(
   id: Text,
   chain_id: Edit<Text?>,
 ) -> Text? {
-  member = tx.members.get(id) else fail calls.not_found("That person has been removed.")
+  if tx.members.get(id) is none { fail calls.not_found("That person has been removed.") }
   chosen = chain_id.over(db.managers.get(id))
-  set_chain(edit db, id, roles.with_rank(member.role), chosen)
+  set_chain(edit db, tx, id, chosen)
   chosen
 }
 
-fn set_chain(edit db: State, id: Str, role: Role, chain_id: Text?) {
+fn set_chain(edit db: State, tx: Tx, id: Str, chain_id: Text?) {
   chosen = chain_id else return db.managers.remove(id)
-  if role is not :manager { fail calls.invalid("Only a manager can be given a chain.") }
+  member = tx.members.get(id) else panic("only a member is given a chain")
+  if roles.is_analyst(member.role) { fail calls.invalid("Only a manager can be given a chain.") }
+  if member.disabled {
+    fail calls.invalid("Someone who has been disabled can't be given a chain.")
+  }
+
   if not db.chains.has(chosen) { fail calls.not_found("There's no such chain.") }
   db.managers.put(id, chosen)
 }

@@ -85,7 +85,8 @@ view Standing(person: Person) {
 }
 
 view ChainButton(person: Person, chain: Str, on.click) {
-  if person.role is :manager {
+  // A chain can be taken from anyone who has one.
+  if (person.role is :manager and not person.is_disabled) or person.chain_id is not none {
     <button class="link" aria-label="Change the chain of {person.name}" on.click={on.click()}>
       if chain.is_empty() { "Choose a chain" } else { <span class="chain-name">{chain}</span> }
     </button>
