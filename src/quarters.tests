@@ -3,6 +3,7 @@ import test_tabs { css }
 import server/scenarios { becomes_true, kill, start }
 import ../share/quarter { autumn, summer }
 import ./account { joined, signed_in }
+import ./chains { chain_named }
 import ./counts
 import ./group { small_group }
 import ./main { play }
@@ -149,6 +150,25 @@ test "closing is stopped once if counts change while the analyst is deciding"
     tab.click("Close it for good")
     expect group.ann.sheet().is_open and tab.has_text(css("body"), "changed")
     tab.click("Close the quarter")
+    tab.click("Close it for good")
+    expect not group.ann.sheet().is_open
+  })
+}
+
+test "closing is stopped once if a chain goes missing while the analyst is deciding"
+    with scenarios, test_tabs {
+  play(() => {
+    group = small_group()
+    group.ann.save([1, 2, 3, 4, 5])
+    group.bo.save(List.filled(11, 7))
+    tab = group.ida.open_tab("/quarters/{autumn}")
+    tab.click("Close the quarter")
+    _ = signed_in("admin").send(Server.chains.add(chain_named("Cedar")))
+    expect becomes_true(10s, () => tab.has_text(css("tbody"), "Cedar"))
+    tab.click("Close it for good")
+    expect group.ann.sheet().is_open and tab.has_text(css("body"), "changed")
+    tab.click("Close the quarter")
+    expect tab.has_text(css("dialog"), "It will have no counts from Cedar.")
     tab.click("Close it for good")
     expect not group.ann.sheet().is_open
   })
