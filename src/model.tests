@@ -144,6 +144,12 @@ fn Model.compared(self, person: Person, when: When) -> List<List<Int>>? {
   by_name.map(hotel => @counts(when, hotel)).filter(it => not it.is_empty())
 }
 
+// What an analyst goes by in closing a quarter: its saves, and the chains that it would be without.
+fn Model.standing(self, when: When) -> (Int, List<Text>) {
+  missing = Hotel.all.filter(it => @counts(when, it).is_empty() and not @hotels[Int(it)].is_retired)
+  (@saves.count(it => it.0 == when), missing.map(it => Text(@hotels[Int(it)].name)).sorted())
+}
+
 // The names of those who can sign in and enter a chain's counts.
 fn Model.managers(self, hotel: Hotel) -> List<Text> {
   Who.all.filter(who => @people[Int(who)] == Person { hotel }).map(who => Text(who.name))
@@ -227,6 +233,11 @@ fn is_accepted(edit group: Group, admin: TestClient, model: Model, step: Step) -
   true
 }
 
+fn take_step(edit group: Group, admin: TestClient, edit model: Model, step: Step) {
+  expect is_accepted(edit group, admin, model, step) == model.allows(step)
+  if model.allows(step) { model.apply(step) }
+}
+
 fn compared(client: TestClient, person: Person, when: When) -> List<List<Int>>? {
   found = client.send(Server.comparison.around(when.quarter)) catch e {
     expect if person.is_disabled { e.kind is :signed_out } else { e.kind is :not_found }
@@ -251,8 +262,7 @@ test "the server agrees with a plain model of NOTES.md" (steps: Steps) with scen
       :open(:oldest), :open(:earlier), :save(:ann, :latest, 1), :save(:bo, :earlier, 2),
     ]
     for step in first + steps {
-      expect is_accepted(edit group, admin, model, step) == model.allows(step)
-      if model.allows(step) { model.apply(step) }
+      take_step(edit group, admin, edit model, step)
       for hotel in Hotel.all {
         expect listed_managers(group, hotel) == model.managers(hotel)
       }
@@ -268,5 +278,26 @@ test "the server agrees with a plain model of NOTES.md" (steps: Steps) with scen
         }
       }
     }
+  })
+}
+
+test "a quarter is closed from an old screen only if it stands as it did then" (
+  earlier: Steps,
+  meanwhile: [Step; 3],
+) with scenarios {
+  set_time_limit(2m)
+  play(() => {
+    var group = small_group(), model = Model {}
+    admin = signed_in("admin")
+    model.is_open[:latest] = true
+    first: List<Step> = [:save(:ann, :latest, 1)]
+    for step in first + earlier { take_step(edit group, admin, edit model, step) }
+    if not model.allows(:close(:latest)) { return }
+
+    (shown, was) = (group.ida.send(Server.quarters.progress(autumn)), model.standing(:latest))
+    for step in meanwhile { take_step(edit group, admin, edit model, step) }
+    reply = group.ida.post_call(Server.quarters.close(autumn, Seen.of(shown.save_count)))
+    expect (reply.status() < 300)
+      == (model.allows(:close(:latest)) and model.standing(:latest) == was)
   })
 }
