@@ -30,7 +30,7 @@
 - A mark that nobody gave still has a place, between its neighbors, and is translated from there.
 - A chain with fewer than 100 guests in the quarter is flagged in the side-by-side view.
 - Quarters are calendar quarters, by UTC. One can't be opened before it begins, and several can be open at once.
-- A quarter can be closed before it's over, or with chains missing, after a warning. It can't be closed with no counts, or if counts have changed since the analyst looked.
+- A quarter can be closed before it's over, or with chains missing, after a warning. It can't be closed with no counts, or if its counts or its missing chains have changed since the analyst looked.
 - A quarter can be removed only while it's open and nothing has ever been saved for it.
 - Translate opens at the newest quarter that has two chains' counts. Over time covers that quarter and the five before it that the person may compare.
 - No two chains have the same name, whatever its case.

@@ -9,10 +9,10 @@ import ./comparison
 import ./counts
 import ./every_route
 import ./every_route { Argument }
-import ./group { Group, manager_of, small_group }
+import ./group { closing, Group, manager_of, small_group }
 import ./main { play }
 import ./people { invited }
-import ./quarters
+import ./quarters { Standing }
 
 // This fails if a user can see or change what's another's, or use what's only for staff. It finds
 // each export by itself.
@@ -67,7 +67,11 @@ test "a manager can't tell whether another chain has counts in an open quarter" 
     _ = bo.post_call(saving)
     _ = bo.post_call(Server.counts.withdraw(autumn, alder, Seen.of(1)))
     _ = bo.post_call(Server.quarters.open(autumn))
-    _ = bo.post_call(Server.quarters.close(autumn, Seen.of(1)))
+    _ = bo.post_call(Server.quarters.close(autumn, Seen.of(Standing {
+      save_count: 2,
+      missing: "",
+    })))
+
     _ = bo.post_call(Server.quarters.remove(autumn))
     group.bo.save(List.filled(11, 8))
     bo.send(Server.counts.withdraw(autumn, group.bo.chain_id, Seen.of(2)))
@@ -102,12 +106,18 @@ fn guesses(group: Group) -> List<Argument> {
   rescaled = details.replace("5", "3")
   blank = `[{"mark":1},{"mark":2},{"mark":3},{"mark":4},{"mark":5}]`
   typed = blank.replace("}", `,"guests":1}`)
+  standings: List<Text> = [
+    `{"save_count":0,"missing":"Alder, Birch"}`,
+    `{"save_count":1,"missing":"Alder"}`,
+    `{"save_count":2,"missing":"Birch"}`,
+    `{"save_count":3,"missing":"Alder, Birch"}`,
+  ]
   [
     Argument { name: "quarter", values: [`"2026-Q4"`, `"2026-Q3"`] },
     Argument { name: "chain_id", values: chain_ids },
     Argument { name: "id", values: chain_ids + ["\"{group.ann.id}\""] },
     Argument { name: "seen_version", values: ["0", "1"] },
-    Argument { name: "seen_saves", values: ["0", "1", "2"] },
+    Argument { name: "seen", values: standings },
     Argument { name: "counts", values: ["\{\"was\":{blank},\"now\":{typed}}"] },
     Argument { name: "details", values: [details] },
     Argument { name: "change", values: ["\{\"was\":{details},\"now\":{rescaled}}"] },
@@ -146,7 +156,7 @@ fn set_up_users(name: Str) -> Customer {
   past = Quarter { ..quarter, year: 2025 }
   analyst.send(Server.quarters.open(past))
   manager.save([1, 2, 3, 4, 5], past)
-  analyst.send(Server.quarters.close(past, Seen.of(1)))
+  analyst.send(closing(analyst, past))
   Customer {
     people: [manager.client],
     staff: [copy admin, copy analyst],  // They may see every chain's data.

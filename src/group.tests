@@ -23,10 +23,12 @@ pub fn small_group() -> Group {
   Group { ida, ann, bo }
 }
 
-pub fn Group.close(self, quarter: Quarter = autumn) {
-  seen = Seen.of(@ida.send(Server.quarters.progress(quarter)).save_count)
-  @ida.send(Server.quarters.close(quarter, seen))
+// The call that an analyst's screen would make, from how the quarter stands now.
+pub fn closing(analyst: TestClient, quarter: Quarter = autumn) -> ExportCall<()> {
+  Server.quarters.close(quarter, Seen.of(analyst.send(Server.quarters.progress(quarter)).standing))
 }
+
+pub fn Group.close(self, quarter: Quarter = autumn) { @ida.send(closing(@ida, quarter)) }
 
 pub fn manager_of(chain_id: Str, name: Str) -> Manager {
   (client, id) = invited(name, :manager, some(Text(chain_id)))

@@ -9,10 +9,10 @@ import ./account { signed_in }
 import ./chains { chain_named, Details }
 import ./comparison
 import ./counts
-import ./group { Group, small_group }
+import ./group { closing, Group, small_group }
 import ./main { play }
 import ./people
-import ./quarters
+import ./quarters { Standing }
 import ./roles { Role }
 
 // Ann begins as Alder's manager, and Bo as Birch's. Each goes on trying to change that chain.
@@ -145,9 +145,15 @@ fn Model.compared(self, person: Person, when: When) -> List<List<Int>>? {
 }
 
 // What an analyst goes by in closing a quarter: its saves, and the chains that it would be without.
-fn Model.standing(self, when: When) -> (Int, List<Text>) {
+fn Model.standing(self, when: When) -> Standing {
   missing = Hotel.all.filter(it => @counts(when, it).is_empty() and not @hotels[Int(it)].is_retired)
-  (@saves.count(it => it.0 == when), missing.map(it => Text(@hotels[Int(it)].name)).sorted())
+  Standing {
+    save_count: @saves.count(it => it.0 == when),
+    missing: missing
+      .map(it => Text(@hotels[Int(it)].name))
+      .sorted_by(it => it.lower_ascii())
+      .join(", "),
+  }
 }
 
 // The names of those who can sign in and enter a chain's counts.
@@ -179,10 +185,8 @@ fn send(edit group: Group, admin: TestClient, model: Model, step: Step) fails Ca
       manager.client.send(Server.counts.withdraw(when.quarter, manager.chain_id, seen))
     }
     :open(when) => group.ida.send(Server.quarters.open(when.quarter))
-    :close(when) => {
-      seen = Seen.of(Int(model.saves.count(it => it.0 == when)))
-      group.ida.send(Server.quarters.close(when.quarter, seen))
-    }
+    :close(when) =>
+      group.ida.send(Server.quarters.close(when.quarter, Seen.of(model.standing(when))))
     :remove(when) => group.ida.send(Server.quarters.remove(when.quarter))
     :rescale(hotel) | :retire_or_restore(hotel) | :rename(hotel, _) => {
       was = model.hotels[Int(hotel)]
@@ -294,9 +298,9 @@ test "a quarter is closed from an old screen only if it stands as it did then" (
     for step in first + earlier { take_step(edit group, admin, edit model, step) }
     if not model.allows(:close(:latest)) { return }
 
-    (shown, was) = (group.ida.send(Server.quarters.progress(autumn)), model.standing(:latest))
+    (from_old_screen, was) = (closing(group.ida), model.standing(:latest))
     for step in meanwhile { take_step(edit group, admin, edit model, step) }
-    reply = group.ida.post_call(Server.quarters.close(autumn, Seen.of(shown.save_count)))
+    reply = group.ida.post_call(from_old_screen)
     expect (reply.status() < 300)
       == (model.allows(:close(:latest)) and model.standing(:latest) == was)
   })

@@ -17,8 +17,12 @@ pub fn ChainProgress.has_reported(self) -> Bool { @newest?.tally is not none }
 
 pub data Closed { by: Text, at: Moment }
 
-// `save_count` goes up whenever any chain's counts change.
-pub data Progress { closed: Closed?, chains: List<ChainProgress>, save_count: Int }
+// All that an analyst goes by in closing a quarter. `save_count` goes up whenever any chain's
+// counts change, and `missing` names the chains that are still to report, as the warning lists
+// them.
+pub data Standing { save_count: Int, missing: Text }
+
+pub data Progress { closed: Closed?, chains: List<ChainProgress>, standing: Standing }
 
 pub data ListedQuarter { key quarter: Quarter, is_open: Bool, reported: Int, expected: Int }
 
@@ -39,10 +43,14 @@ export query progress(user: User, db: State, quarter: Quarter) -> Progress {
     :closed(closing) => Closed { by: account.name_of(db, closing.by), at: closing.at }
   }
 
-  Progress {
-    closed,
-    chains: chains_in(db, user, quarter),
+  Progress { closed, chains: chains_in(db, user, quarter), standing: standing(db, user, quarter) }
+}
+
+fn standing(db: State, user: User, quarter: Quarter) -> Standing {
+  missing = chains_in(db, user, quarter).filter(chain => not chain.has_reported())
+  Standing {
     save_count: access.save_count(db, user, quarter),
+    missing: missing.map(chain => chain.name).join(", "),
   }
 }
 
@@ -75,19 +83,19 @@ export mutation open(edit db: State, edit tx: Tx, quarter: Quarter) {
   }
 }
 
-// Closing is final, so it's refused if any counts have changed since the analyst looked.
+// Closing is final, so it's refused unless the quarter stands as the analyst saw it.
 export mutation close(
   user: User,
   edit db: State,
   edit tx: Tx,
   quarter: Quarter,
-  seen_saves: Seen<Int>,
+  seen: Seen<Standing>,
 ) {
   access.check_analyst(tx.role, "close a quarter")
   check_is_open(db, quarter)
-  seen_saves.check_unchanged(
-    access.save_count(db, user, quarter),
-    message: "A chain's counts have just changed. Look them over before you close the quarter.",
+  seen.check_unchanged(
+    standing(db, user, quarter),
+    message: "The chains or their counts have just changed. Look them over before you close the quarter.",
   )
   if not chains_in(db, user, quarter).any(chain => chain.has_reported()) {
     fail calls.invalid("No chain has entered its counts yet.")

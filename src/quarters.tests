@@ -5,7 +5,7 @@ import ../share/quarter { autumn, summer }
 import ./account { joined, signed_in }
 import ./chains { chain_named }
 import ./counts
-import ./group { small_group }
+import ./group { closing, small_group }
 import ./main { play }
 
 // A scene takes place on 2027-03-01.
@@ -84,7 +84,7 @@ test "only an analyst closes a quarter, and not one with no counts" with scenari
     group = small_group()
     expect group.close() fails e and e.message == "No chain has entered its counts yet."
     group.ann.save([1, 2, 3, 4, 5])
-    expect group.ann.client.send(Server.quarters.close(autumn, Seen.of(1))) fails e
+    expect group.ann.client.send(closing(group.ida)) fails e
       and e.message == "Only an analyst can close a quarter."
   })
 }
@@ -95,7 +95,7 @@ test "if a save and a closing race, exactly one of them succeeds" with scenarios
     group.ann.save([1, 2, 3, 4, 5])
     racers = [
       group.ann.client.new_call(group.ann.saving([5, 4, 3, 2, 1])),
-      group.ida.new_call(Server.quarters.close(autumn, Seen.of(1))),
+      group.ida.new_call(closing(group.ida)),
     ]
     first = each(0, 1)
     simulate(only: [], () => {

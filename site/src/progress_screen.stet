@@ -15,11 +15,10 @@ import ./shell { Shell }
 view ProgressScreen(quarter: Quarter) at "/quarters/{quarter}" in Shell {
   live progress = await Server.quarters.progress(quarter)
   live tallies = @progress.chains.filter_map(chain => chain.newest?.tally)
-  live missing = @progress.chains.filter(chain => chain.newest?.tally is none).map(it => it.name)
-  live decision = calls.deciding_on(@progress.save_count)
+  live decision = calls.deciding_on(@progress.standing)
 
   fn close() {
-    detail = closing_warning(quarter, @missing, Clock.now())
+    detail = closing_warning(quarter, @progress.standing.missing, Clock.now())
     if await dialog.confirm(
       "Close {quarter.label()}?",
       detail: detail,
@@ -51,7 +50,7 @@ view ProgressScreen(quarter: Quarter) at "/quarters/{quarter}" in Shell {
       </a>
     }
     if @progress.closed is none {
-      if @progress.save_count == 0 {
+      if @progress.standing.save_count == 0 {
         <button class="ghost" on.click={await remove()}>"Remove the quarter"</button>
       }
       <button class="primary" disabled={@tallies.is_empty()} on.click={await close()}>
@@ -63,19 +62,17 @@ view ProgressScreen(quarter: Quarter) at "/quarters/{quarter}" in Shell {
   <dl class="stats">
     <div><dt>"Chains reported"</dt><dd>"{@tallies.size}"</dd></div>
     if @progress.closed is none {
-      <div><dt>"Still to report"</dt><dd>"{@missing.size}"</dd></div>
+      <div><dt>"Still to report"</dt><dd>"{@progress.chains.size - @tallies.size}"</dd></div>
     }
     <div><dt>"Guests counted"</dt><dd>{@tallies.sum(it => it.guests()).with_commas()}</dd></div>
   </dl>
   <ProgressTable quarter={quarter} progress={@progress}/>
 }
 
-fn closing_warning(quarter: Quarter, missing: [Text], now: Moment) -> Text {
+fn closing_warning(quarter: Quarter, missing: Str, now: Moment) -> Text {
   var warning = ""
   if not quarter.has_ended(now) { warning.add("This quarter isn't over yet. ") }
-  if not missing.is_empty() {
-    warning.add("It will have no counts from {missing.join(", ")}. ")
-  }
+  if not missing.is_empty() { warning.add("It will have no counts from {missing}. ") }
 
   "{warning}Nobody can change its counts afterward, and it can't be reopened."
 }
