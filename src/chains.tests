@@ -44,6 +44,15 @@ test "a chain's name can't be blank or another's" with scenarios, test_tabs {
   })
 }
 
+test "a second space doesn't make a new name" with scenarios {
+  play(() => {
+    analyst = signed_in("admin")
+    _ = analyst.send(Server.chains.add(chain_named("Harbor House")))
+    expect analyst.send(Server.chains.add(chain_named("Harbor  House"))) fails e
+      and e.message == "Another chain has that name."
+  })
+}
+
 test "a manager can't list, add or change chains" with scenarios {
   play(() => {
     ann = joined("ann")
