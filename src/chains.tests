@@ -53,6 +53,53 @@ test "a second space doesn't make a new name" with scenarios {
   })
 }
 
+table Gap  | text: Str {
+  space    | " "
+  spaces   | "   "
+  no_break | "\u{a0}"
+  tab      | "\t"
+  new_line | "\r\n"
+}
+
+table Unseen  | text: Str {
+  nothing     | ""
+  zero_width  | "\u{200b}"
+  soft_hyphen | "\u{ad}"
+  direction   | "\u{200e}"
+}
+
+// One of the ways to type what a page shows as "Harbor House".
+data Spelling { gap: Gap, margin: Gap?, unseen: Unseen, is_shouted: Bool }
+
+fn Spelling.text(self) -> Text {
+  (margin, unseen) = (@margin?.text else "", @unseen.text)
+  name: Text = "{margin}Har{unseen}bor{@gap.text}{unseen}House{margin}{unseen}"
+  if @is_shouted { name.upper_ascii() } else { name }
+}
+
+test "names that look the same are the same, and others aren't" (first: Spelling, second: Spelling)
+    with scenarios {
+  play(() => {
+    analyst = signed_in("admin")
+    _ = analyst.send(Server.chains.add(chain_named(first.text())))
+    other = chain_named(second.text().replace("H", "M"))
+    id = analyst.send(Server.chains.add(other))
+    twin = chain_named(second.text())
+    expect analyst.send(Server.chains.add(twin)) fails e and e.kind is :invalid
+    expect analyst.send(Server.chains.update(id, Edit.of(other, twin))) fails e
+      and e.kind is :invalid
+    _ = analyst.send(Server.chains.update(id, Edit.of(other, chain_named("HarborHouse"))))
+  })
+}
+
+test "a name has something to see in it" with scenarios {
+  play(() => {
+    name: Text = "{each(Unseen.direction, Unseen.soft_hyphen).text} "
+    expect signed_in("admin").send(Server.chains.add(chain_named(name))) fails e
+      and e.message == "Enter a name of up to 60 characters."
+  })
+}
+
 test "a manager can't list, add or change chains" with scenarios {
   play(() => {
     ann = joined("ann")
