@@ -33,7 +33,7 @@
 - A quarter can be closed before it's over, or with chains missing, after a warning. It can't be closed with no counts, or if its counts or its missing chains have changed since the analyst looked.
 - A quarter can be removed only while it's open and nothing has ever been saved for it.
 - Translate opens at the newest quarter that has two chains' counts. Over time covers that quarter and the five before it that the person may compare.
-- No two chains have the same name, whatever its case.
+- No two chains have the same name, whatever its case, its spacing or any invisible characters.
 - A chain's scale can't change while it has counts in an open quarter. Closed quarters keep the scale that they were counted on, and a form that's being filled in starts over.
 - A chain is retired, and never removed. Its counts stay, but its managers can't change them or enter more.
 - A manager loses their chain when they're disabled or given another role, and can't be given one while they're disabled.

@@ -55,7 +55,7 @@ fn manager_names(db: State, chain_id: Str) -> List<Text> {
 export mutation add(edit db: State, edit tx: Tx, details: Details) -> Text {
   access.check_analyst(tx.role, "add a chain")
   id = tx.new_id()
-  check_name_is_free(db, id, details.name)
+  check_name(db, id, details.name)
   db.chains.insert(id, details.to_chain())
   id
 }
@@ -70,7 +70,7 @@ export mutation update(
   access.check_analyst(tx.role, "change a chain")
   saved = db.chains.get(id) else fail calls.not_found("There's no such chain.")
   details = change.over(Details(saved))
-  check_name_is_free(db, id, details.name)
+  if details.name != saved.name { check_name(db, id, details.name) }
   if details.scale != saved.scale { check_scale_is_free(db, user, id) }
   db.chains.put(id, details.to_chain())
   details
@@ -100,10 +100,25 @@ fn check_scale_is_free(db: State, user: User, id: Str) {
   }
 }
 
-fn check_name_is_free(db: State, id: Str, name: Str) {
+fn check_name(db: State, id: Str, name: Str) {
+  wanted = as_read(name)
+  if wanted.is_empty() {
+    fail calls.invalid("Enter a name of up to 60 characters.", field: "name")
+  }
+
   for row in db.chains.all() {
-    if row.key() != id and unicode.name_key(row.value().name) == unicode.name_key(name) {
+    if row.key() != id and as_read(row.value().name) == wanted {
       fail calls.invalid("Another chain has that name.", field: "name")
     }
   }
+}
+
+// A name without what a reader wouldn't notice: its case, its spacing and any invisible characters.
+fn as_read(name: Str) -> Text {
+  var visible = ""
+  for char in name.chars {
+    if not unicode.is_default_ignorable(char) { visible.push_char(char) }
+  }
+
+  unicode.name_key(unicode.words(visible).join(" "))
 }
