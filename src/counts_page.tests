@@ -124,6 +124,17 @@ test "a column from a spreadsheet fills the form, unless it's too long" {
   })
 }
 
+test "a paste that has no text, such as a picture, leaves the count alone" {
+  play(() => {
+    ann = small_group().ann
+    ann.save([1, 2, 3, 4, 5])
+    tab = open_form(ann)
+    tab.paste("Guests who gave 2", "")
+    expect tab.value("Guests who gave 2") == "2"
+    expect tab.has_text(css(".toast"), "Paste one row or column")
+  })
+}
+
 test "a form starts over if the scale changes while it's being filled in" {
   play(() => {
     group = small_group()
