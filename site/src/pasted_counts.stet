@@ -28,3 +28,14 @@ test "anything else is refused" {
   expect read(each("1\t10\n2\t20", "Guests\n4", "2,5\n1", "2.5\n1", "-1\n1", "100000000\n1"))
     is none
 }
+
+// A spreadsheet ends each row with a line break, so even one blank cell leaves some text.
+test "a paste has one count for each cell that was copied, and no others" (
+  cells: List<Count?>,
+  is_row: Bool,
+) {
+  texts = cells.map(cell => cell?.with_commas() else "")
+  rows: List<Text> = if is_row and not cells.is_empty() { [texts.join("\t")] } else { texts }
+  copied = rows.map(row => "{row}\r\n").join("")
+  expect (read(copied) else []) == cells.map(cell => cell else 0)
+}
