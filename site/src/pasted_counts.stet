@@ -4,6 +4,7 @@ import ../../share/tally { Count }
 
 // Returns none unless the text is a single row or column of counts. An empty cell counts as 0.
 pub fn read(text: Str) -> List<Count>? {
+  if text.is_empty() { return none }  // That's a picture or a file, and not an empty cell.
   rows = clipboard_text.read(text)
   if rows.size > 1 and rows.any(row => row.size > 1) { return none }
   var counts = List<Count>()
