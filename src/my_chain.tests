@@ -1,7 +1,9 @@
+import calls { Edit }
 import test_tabs { css }
 import server/scenarios
 import ../share/quarter { Quarter, summer }
-import ./group { small_group }
+import ./chains { chain_named, Details }
+import ./group { Group, small_group }
 import ./main { play }
 import ./people { invited }
 import ./quarters
@@ -35,5 +37,21 @@ test "a manager who has no chain is told who can give them one" {
   play(() => {
     tab = invited("new").0.open_tab("/")
     expect tab.is_visible("You haven't been given a chain. An analyst can give you one.")
+  })
+}
+
+fn retire_alder(group: Group) {
+  alder = chain_named("Alder")
+  retiring = Edit.of(alder, Details { ..alder, is_retired: true })
+  _ = group.ida.send(Server.chains.update(group.ann.chain_id, retiring))
+}
+
+test "a retired chain's manager is told that it's retired" {
+  play(() => {
+    group = small_group()
+    retire_alder(group)
+    tab = group.ann.client.open_tab("/")
+    expect tab.has_text(css("main"), "This chain has been retired")
+    expect not tab.has_text(css("main"), "until an analyst opens a quarter")
   })
 }
