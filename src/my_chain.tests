@@ -1,7 +1,7 @@
 import calls { Edit }
 import test_tabs { css }
 import server/scenarios
-import ../share/quarter { Quarter, summer }
+import ../share/quarter { autumn, Quarter, summer }
 import ./chains { chain_named, Details }
 import ./group { Group, small_group }
 import ./main { play }
@@ -54,4 +54,31 @@ test "a retired chain's manager is told that it's retired" {
     expect tab.has_text(css("main"), "This chain has been retired")
     expect not tab.has_text(css("main"), "until an analyst opens a quarter")
   })
+}
+
+type Stage = unopened | opened | reported | closed
+
+test "what My chain says that a manager can do is what the server lets them do" {
+  play(() => {
+    (group, stage, is_retired) = (small_group(), each(Stage.all), each(false, true))
+    if stage is :unopened { group.ida.send(Server.quarters.remove(autumn)) }
+    if stage is :reported | :closed { group.ann.save([1, 2, 3, 4, 5]) }
+    if stage is :closed { group.close() }
+    if is_retired { retire_alder(group) }
+    said = group.ann.client.open_tab("/").texts(css("main"))[0]
+
+    is_offered = said.contains("Enter the counts") or said.contains("Correct the counts")
+    expect is_offered == is_saved(group, autumn)
+
+    // These two are promises about the next quarter that's opened.
+    group.ida.send(Server.quarters.open(summer))
+    can_report = is_saved(group, summer)
+    expect said.contains("You can change a quarter's counts") == can_report
+    expect said.contains("until an analyst opens") == (can_report and stage is :unopened)
+  })
+}
+
+fn is_saved(group: Group, quarter: Quarter) -> Bool {
+  group.ann.save([5, 4, 3, 2, 1], quarter) catch _ { return false }
+  true
 }
