@@ -10,7 +10,7 @@ import ./state { State }
 pub data MyQuarter { key quarter: Quarter, is_open: Bool, may_change: Bool, tally: Tally? }
 
 // `quarters` begins with the newest.
-pub data MyChain { id: Text, name: Text, scale: Scale, quarters: List<MyQuarter> }
+pub data MyChain { id: Text, name: Text, scale: Scale, is_retired: Bool, quarters: List<MyQuarter> }
 
 // Returns none for someone who has no chain.
 export query overview(user: User, db: State) -> MyChain? {
@@ -28,5 +28,5 @@ export query overview(user: User, db: State) -> MyChain? {
     MyQuarter { quarter, is_open: db.is_open(quarter), may_change, tally }
   })
 
-  MyChain { id, name: chain.name, scale: chain.scale, quarters }
+  MyChain { id, name: chain.name, scale: chain.scale, is_retired: chain.is_retired, quarters }
 }

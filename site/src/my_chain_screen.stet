@@ -13,11 +13,15 @@ view MyChainScreen() at "/my-chain" in Shell {
       <hgroup>
         <h1>{chain.name}</h1>
         <p>
-          "Your guests give a mark from {chain.scale.label()}. You can change a quarter's counts until it's closed."
+          if chain.is_retired {
+            "This chain has been retired, so its counts can't be changed or added to."
+          } else {
+            "Your guests give a mark from {chain.scale.label()}. You can change a quarter's counts until it's closed."
+          }
         </p>
       </hgroup>
     </header>
-    if chain.quarters.is_empty() {
+    if chain.quarters.is_empty() and not chain.is_retired {
       <p class="empty">"There's nothing to enter until an analyst opens a quarter."</p>
     }
     <ul class="cards">
