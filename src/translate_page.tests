@@ -71,6 +71,16 @@ test "the distributions are drawn to one scale, with the equivalent picked out" 
   })
 }
 
+test "a mark's number of guests can be read without a mouse" {
+  play(() => {
+    group = rated_group()
+    group.close()
+    tab = group.ann.client.open_tab("/translate")
+    tab.press_in("Translate from Birch", "enter")
+    expect tab.has_text(css(".reading"), "60 guests gave this mark.")
+  })
+}
+
 test "moving to another chain carries the mark over, and a mark that nobody gave is flagged" {
   play(() => {
     tab = rated_group().ida.open_tab("/translate")
