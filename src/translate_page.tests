@@ -81,6 +81,23 @@ test "a mark's number of guests can be read without a mouse" {
   })
 }
 
+test "every figure in a bar's tooltip is also shown by picking its mark with the keyboard" {
+  play(() => {
+    tab = rated_group().ida.open_tab("/translate")
+    for i, name in ["Alder", "Birch", "Cedar"] {
+      tab.press_in("Translate from {name}", "enter")
+      for j, mark in tab.texts(card(i + 1, ".column > span")) {
+        tip = tab.attribute(card(i + 1, ".column:nth-child({j + 1})"), "data-tip")
+          else panic("no tip")
+        tab.press_in("Translate {mark}", "enter")
+        for figure in tip.replace("Mark {mark}: ", "").split_text(", ") {
+          expect tab.has_text(css(".reading"), if figure == "0 guests" { "Nobody" } else { figure })
+        }
+      }
+    }
+  })
+}
+
 test "moving to another chain carries the mark over, and a mark that nobody gave is flagged" {
   play(() => {
     tab = rated_group().ida.open_tab("/translate")
