@@ -98,12 +98,13 @@ view Picker(chains: List<RatedChain>, choice: Choice, on.pick: Choice) {
 view PlaceSentence(choice: Choice) {
   live place = translation.place_of(choice.chain.tally, choice.mark)
   live distance = percent(@place.part, @place.whole)
+  live guests = choice.chain.tally.split(choice.mark).at
 
   <p class="muted place">
-    if choice.chain.tally.split(choice.mark).at == 0 {
+    if @guests == 0 {
       "Nobody gave this mark. It would fall {@distance} of the way from the lowest review to the highest."
     } else {
-      "The middle of these reviews is {@distance} of the way from the lowest to the highest."
+      "{@guests.with_noun("guest", "guests")} gave this mark. Its middle is {@distance} of the way from the lowest review to the highest."
     }
   </p>
 }
