@@ -12,7 +12,7 @@
 - Every save of counts is kept, under the name of whoever made it.
 - Counts are saved on their chain's scale, with one count for each mark.
 - Only an analyst opens or closes a quarter, sets up a chain, or says who manages it.
-- A manager can't see another chain's counts until the quarter is closed.
+- A manager can't see another chain's counts until the quarter is closed, and then only the final ones.
 - A translation lands on a real mark of the other scale, and one that some guest there gave.
 - A higher mark never translates to a lower result than a lesser mark does.
 - Every guest is counted once: below a mark, at it or above it.

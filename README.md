@@ -34,7 +34,7 @@ About the counts that are saved and sent (src/counts_proofs.stet, counts.stet, c
 - The counts that are sent for a chain's form, for a manager's own quarters and for comparing are that chain's newest for that quarter. A comparison begins with the quarter that was asked for, and leaves out no chain that has counts.
 
 About who can read them (src/access.stet, and the claims in src/main.stet):
-- Only one function can hand out a save. It gives exactly the one that was asked for to an analyst, to the chain's own manager, and once the quarter is closed to any manager who has a chain. It gives anyone else nothing.
+- Only one function can hand out a save. It gives exactly the one that was asked for to an analyst and to the chain's own manager. Once the quarter is closed, it gives the last save, but none that was corrected, to any manager who has a chain. It gives anyone else nothing.
 - No route can count or list saves that its caller may not read, so none can ask whether another chain has reported in an open quarter.
 
 ### Where the proofs stop

@@ -22,20 +22,32 @@ pub spec fn is_reader(db: State, user: User, quarter: Quarter, chain_id: Str) ->
   own == chain_id or db.quarters.row(quarter) is some(:closed(_))
 }
 
+// Who may also read the saves that those counts replaced.
+pub spec fn is_follower(db: State, user: User, chain_id: Str) -> Bool {
+  user.role >= Role.analyst.rank() or db.managers.row(user.id) == chain_id
+}
+
 // No other function can look inside an entry, as main.stet claims.
 pub fn entry(db: State, user: User, key: EntryKey) -> Entry? {
-  // A manager reads their own chain's, and another's only in a closed quarter. One who has no chain
-  // reads none.
+  spec is_last = key.2 == db.saves(key.0, key.1)
+
+  // A manager reads their own chain's, and of another's only the last in a closed quarter. One who
+  // has no chain reads none.
   claim if result is not none and user.role < Role.analyst.rank() {
     db.managers.row(user.id) is some(own)
-      and (own == key.1 or db.quarters.row(key.0) is some(:closed(_)))
+      and (own == key.1 or (db.quarters.row(key.0) is some(:closed(_)) and is_last))
   }
 
   // Whoever may read gets exactly what's saved under the key that they asked for.
-  claim result == if is_reader(db, user, key.0, key.1) { db.entry_at(key) } else { none }
+  spec may = is_follower(db, user, key.1) or (is_last and is_reader(db, user, key.0, key.1))
+  claim result == if may { db.entry_at(key) } else { none }
 
-  (quarter, chain_id, _) = key
+  (quarter, chain_id, number) = key
   if not may_read(db, user, quarter, chain_id) { return none }
+  if not may_follow(db, user, chain_id) and number != version_count(db, user, quarter, chain_id) {
+    return none
+  }
+
   stored = try db.stored_entry(key)
   copy try stored.read(private_rows.read_as(chain_id))
 }
