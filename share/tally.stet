@@ -36,6 +36,7 @@ pub fn Tally.split(self, mark: Mark) -> Split {
   // Each is counted in the right group.
   claim result.at == @counts[mark - @scale.lowest]
   claim result.below == @counts[..mark - @scale.lowest].sum()
+  claim result.above == @counts[mark - @scale.lowest + 1..].sum()
 
   index = mark - @scale.lowest
   Split { below: @counts[..index].sum(), at: @counts[index], above: @counts[index + 1..].sum() }

@@ -11,6 +11,9 @@ pub table Role.rank(self) -> Int {
   :admin   => 5
 }
 
+// Every claim about who may do what goes by these ranks. An invited account begins at 0.
+claim 0 == Role.manager.rank() < Role.analyst.rank() < Role.admin.rank()
+
 pub fn with_rank(rank: Int) -> Role {
   Role.all.filter(role => role.rank() <= rank).max_by(role => role.rank()) else :manager
 }

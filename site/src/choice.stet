@@ -16,8 +16,20 @@ pub fn Choice.among(chains: [RatedChain], chain_id: Str, mark: Int?) -> Choice? 
 
 // The equivalent at any chain in the same quarter. At its own chain, a mark stands for itself.
 pub fn Choice.mark_in(self, target: RatedChain) -> Mark {
+  claim if target.id != @chain.id {
+    target.tally.scale.has(result) and target.tally.split(result).at > 0
+  }
+
   if target.id == @chain.id { return @mark }
   translation.translate(@chain.tally, @mark, target.tally)
+}
+
+// Every layout gets its equivalents from `mark_in`, so that has to keep the marks' order too.
+pub proof fn keeps_order(lesser: Choice, higher: Choice, target: RatedChain) {
+  require identical(lesser.chain, higher.chain) and lesser.mark <= higher.mark
+  claim lesser.mark_in(target) <= higher.mark_in(target)
+
+  translation.keeps_order(lesser.chain.tally, lesser.mark, higher.mark, target.tally)
 }
 
 pub fn Choice.carried_to(self, target: RatedChain) -> Choice {
