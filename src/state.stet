@@ -103,6 +103,14 @@ pub State is saved_state.Stored {
     kept_counted = tx.keeps_rule("a quarter isn't closed with no counts", closes_with_counts)
     proved require kept_counted
 
+    closing_is_true = quarters.all_changes(before.quarters, (_, _, status) => {
+      some(:closed(closing)) = status else return true
+      closing.by == tx.user_id and closing.at == tx.now
+    })
+
+    kept_closing = tx.keeps_rule("a closing says who made it, and when", closing_is_true)
+    proved require kept_closing
+
     scale_is_free = chains.all_changes(before.chains, (id, old_chain, chain) => {
       (some(was), some(now)) = (old_chain, chain) else return true
       was.scale == now.scale or not after.has_open_counts(id)
@@ -146,6 +154,13 @@ pub State is saved_state.Stored {
     kept_well_made =
       tx.keeps_rule("counts are saved on their chain's scale, in the saver's name", well_made)
     proved require kept_well_made
+
+    is_dated = entries.all_changes(before.entries, ((_, chain_id, _), _, stored) => {
+      stored?.read(private_rows.read_as(chain_id))?.at == tx.now
+    })
+
+    kept_dated = tx.keeps_rule("a save says when it was made", is_dated)
+    proved require kept_dated
   }
 
   // These hold for all the rows, so a release also tests them on the rows that it starts with.

@@ -4,7 +4,10 @@
 import ../share/quarter { autumn, moment, summer }
 import ../share/tally { Count, tally_of }
 
-const closed = QuarterStatus.closed(Closing { by: "ida", at: Moment.epoch() })
+// Each change is made in the last second of Q1 2027.
+const now = moment("2027-03-31T23:59:59Z")
+
+const closed = QuarterStatus.closed(Closing { by: "ida", at: now })
 const out_of_five = Scale { lowest: 1, highest: 5 }
 
 fn sample_state() -> State {
@@ -22,11 +25,11 @@ fn sample_state() -> State {
 }
 
 fn enter(edit db: State, key: EntryKey, by: Str, counts: List<Count> = [1, 2, 3, 4, 5]) {
-  db.entries.put(key, Private(key.1, Entry { tally: tally_of(counts), by, at: Moment.epoch() }))
+  db.entries.put(key, Private(key.1, Entry { tally: tally_of(counts), by, at: now }))
 }
 
 fn withdraw(edit db: State, quarter: Quarter, chain_id: Str) {
-  db.add_entry(quarter, chain_id, Entry { tally: none, by: "ann", at: Moment.epoch() })
+  db.add_entry(quarter, chain_id, Entry { tally: none, by: "ann", at: now })
 }
 
 // Returns the name of the rule that stops this edit of the sample, or none if it's allowed.
@@ -34,9 +37,7 @@ fn broken_rule(user_id: Str, role: Role, make_edit: fn(edit State)) -> Text? {
   broken_rule_from(sample_state(), user_id, role, make_edit)
 }
 
-// The change is made in the last second of Q1 2027.
 fn broken_rule_from(before: State, user_id: Str, role: Role, make_edit: fn(edit State)) -> Text? {
-  now = moment("2027-03-31T23:59:59Z")
   var after = copy before, tx = saved_state.fake_tx(user_id, now, role.rank())
   make_edit(edit after)
   saved_state.run_rules(before, after, edit tx)
@@ -103,6 +104,12 @@ test "a quarter isn't closed with no counts, or only withdrawn ones" {
   expect broken_rule_from(start, "ida", :analyst, db => db.quarters.put(autumn, closed)) is none
 }
 
+test "a closing says who made it, and when" {
+  untrue = each(Closing { by: "al", at: now }, Closing { by: "ida", at: now - 1s })
+  expect broken_rule("ida", :analyst, db => db.quarters.put(autumn, :closed(untrue)))
+    == "a closing says who made it, and when"
+}
+
 test "a scale doesn't change under an open quarter's counts" {
   rescaled = Chain {
     name: "Other",
@@ -159,6 +166,12 @@ test "counts are saved on their chain's scale, in the saver's name" {
   expect broken_rule("ann", :manager, db => enter(edit db, key, "bo")) == rule
 }
 
+test "a save says when it was made" {
+  backdated = Entry { tally: none, by: "ann", at: now - 1s }
+  expect broken_rule("ann", :manager, db => db.add_entry(autumn, "alder", backdated))
+    == "a save says when it was made"
+}
+
 test "saves are numbered from 1, with no gaps" {
   rule = "saves are numbered from 1, with no gaps"
   for number in [-1, 0, 3] {
@@ -176,7 +189,7 @@ test "a start refuses saves that have a gap, or that their chain doesn't own" {
   misplaced.entries.put((summer, "birch", 1), Private("alder", Entry {
     tally: none,
     by: "bo",
-    at: Moment.epoch(),
+    at: now,
   }))
 
   expect sample_state().has_valid_entries()
