@@ -70,6 +70,34 @@ test "the history says what each save changed" {
   })
 }
 
+test "a long history is sent fifty saves at a time, and all of it can be read" {
+  set_time_limit(2m)
+  play(() => {
+    ann = small_group().ann
+    for guests in 1..=101 { ann.save([guests, 0, 0, 0, 0]) }
+    expect ann.sheet().history.size == 50
+
+    tab = open_form(ann)
+    tab.type("Guests who gave 2", "7")
+    var listed = tab.texts(css(".history span"))
+    for _ in 0..2 {
+      tab.click("Older saves")
+      listed.append(tab.texts(css(".history span")))
+    }
+
+    changes = List.filled_by(100, i => "Changed mark 1 from {100 - i} to {101 - i}")
+    expect listed == changes + ["Entered 1 guest"] and not tab.is_visible("Older saves")
+
+    // The form has the newest counts, and what was typed, whichever saves are beside it.
+    tab.click("Save counts")
+    expect ann.saved() == [101, 7, 0, 0, 0]
+    tab.click("Withdraw")
+    tab.click("Withdraw them")
+    tab.click("Newest saves")
+    expect tab.texts(css(".history span"))[0] == "Withdrew the counts"
+  })
+}
+
 test "two managers' corrections to different marks are both kept" {
   play(() => {
     ann = small_group().ann
