@@ -27,6 +27,9 @@ export query sheet(user: User, db: State, quarter: Quarter, chain_id: Text) -> S
     result.history.first()?.tally == db.counts(quarter, chain_id)
   }
 
+  // However many saves there have been, the reply stays small.
+  claim if succeeds { result.history.size <= 50 }
+
   chain = access.chain_to_follow(db, user, chain_id)
   if not db.quarters.has(quarter) {
     fail calls.not_found("{quarter.label()} hasn't been opened.")
