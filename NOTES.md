@@ -26,6 +26,7 @@
 ## Other rules
 - A scale has every whole mark from 0 or 1 up to a highest mark between 2 and 10.
 - A count is at most 99,999,999. A blank one is saved as 0, and a save needs at least one guest.
+- A chain's history for a quarter is shown fifty saves at a time.
 - Each share is rounded to a tenth of a percent by itself, so three may add up to 99.9% or 100.1%. A few guests show as "<0.1%", and nearly all as ">99.9%".
 - A mark that nobody gave still has a place, between its neighbors, and is translated from there.
 - A chain with fewer than 100 guests in the quarter is flagged in the side-by-side view.

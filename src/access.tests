@@ -116,6 +116,7 @@ fn guesses(group: Group) -> List<Argument> {
     Argument { name: "quarter", values: [`"2026-Q4"`, `"2026-Q3"`] },
     Argument { name: "chain_id", values: chain_ids },
     Argument { name: "id", values: chain_ids + ["\"{group.ann.id}\""] },
+    Argument { name: "up_to", values: ["null", "1"] },
     Argument { name: "seen_version", values: ["0", "1"] },
     Argument { name: "seen", values: standings },
     Argument { name: "counts", values: ["\{\"was\":{blank},\"now\":{typed}}"] },

@@ -18,12 +18,25 @@ pub data Sheet {
   chain_name: Text,
   scale: Scale,  // for counts that are entered now
   is_open: Bool,
-  lock: Text?,             // why this user can't change the counts, if they can't
-  history: List<Version>,  // from the newest
+  lock: Text?,  // why this user can't change the counts, if they can't
+  counts: Tally?,
+  save_count: Int,
+  history: List<Version>,  // one page of the saves, from its newest
+  before_history: Tally?,  // the counts that the page's oldest save replaced
 }
 
-export query sheet(user: User, db: State, quarter: Quarter, chain_id: Text) -> Sheet {
-  claim if succeeds and db.is_valid() {
+const saves_per_page = 50
+
+// The history begins at the save numbered `up_to`, or else at the newest.
+export query sheet(
+  user: User,
+  db: State,
+  quarter: Quarter,
+  chain_id: Text,
+  up_to: Int? = none,
+) -> Sheet {
+  claim if succeeds { result.counts == db.counts(quarter, chain_id) }
+  claim if succeeds and up_to is none and db.is_valid() {
     result.history.first()?.tally == db.counts(quarter, chain_id)
   }
 
@@ -35,26 +48,34 @@ export query sheet(user: User, db: State, quarter: Quarter, chain_id: Text) -> S
     fail calls.not_found("{quarter.label()} hasn't been opened.")
   }
 
+  save_count = access.version_count(db, user, quarter, chain_id)
+  start = (up_to else save_count).clamp(0, save_count)
   Sheet {
     chain_name: chain.name,
     scale: chain.scale,
     is_open: db.is_open(quarter),
     lock: access.counts_lock(db, user.id, user.role, quarter, chain_id),
-    history: history(db, user, quarter, chain_id),
+    counts: newest(db, user, quarter, chain_id)?.tally,
+    save_count,
+    history: history(db, user, quarter, chain_id, start),
+    before_history: version(db, user, (quarter, chain_id, start - saves_per_page))?.tally,
   }
 }
 
-// Every save, from the newest.
-fn history(db: State, user: User, quarter: Quarter, chain_id: Str) -> List<Version> {
-  claim if db.is_valid() and access.is_reader(db, user, quarter, chain_id) {
+// A page of saves, from the one numbered `start` back.
+fn history(db: State, user: User, quarter: Quarter, chain_id: Str, start: Int) -> List<Version> {
+  require start >= 0
+
+  spec is_from_newest = start == db.saves(quarter, chain_id)
+  claim result.size <= saves_per_page
+  claim if db.is_valid() and is_from_newest and access.is_reader(db, user, quarter, chain_id) {
     result.first()?.tally == db.counts(quarter, chain_id)
   }
 
-  count = access.version_count(db, user, quarter, chain_id)
-  keys = List.filled_by(count, i => (quarter, Text(chain_id), count - i))
+  keys = List.filled_by(min(start, saves_per_page), i => (quarter, Text(chain_id), start - i))
 
   // The newest save can be read, so the filter doesn't drop it.
-  prove if db.is_valid() and count > 0 { db.entry_at(keys[0]) is not none }
+  prove if db.is_valid() and is_from_newest and start > 0 { db.entry_at(keys[0]) is not none }
   keys.filter_map(key => version(db, user, key))
 }
 

@@ -22,6 +22,18 @@ test "a correction replaces the counts, and the history keeps who saved what" {
   })
 }
 
+test "a history begins at the save that's asked for, or the nearest that there is" {
+  play(() => {
+    ann = small_group().ann
+    for guests in 1..=3 { ann.save([guests, 0, 0, 0, 0]) }
+    cases: List<(Int, List<Int>)> = [(2, [2, 1]), (1 << 50, [3, 2, 1]), (0, []), (-(1 << 50), [])]
+    for (up_to, numbers) in cases {
+      shown = ann.client.send(Server.counts.sheet(autumn, ann.chain_id, up_to))
+      expect shown.history.map(it => it.number) == numbers and shown.counts?.guests() == 3
+    }
+  })
+}
+
 test "nobody but a chain's own manager can change its counts" {
   play(() => {
     group = small_group()

@@ -41,7 +41,7 @@ pub fn Manager.sheet(self, quarter: Quarter = autumn) -> counts.Sheet {
 
 // The counts that are saved now, which are empty if there are none.
 pub fn Manager.saved(self, quarter: Quarter = autumn) -> List<Count> {
-  @sheet(quarter).history.first()?.tally?.counts else []
+  @sheet(quarter).counts?.counts else []
 }
 
 // The call that the manager's form would make, from what's saved now.
@@ -51,7 +51,7 @@ pub fn Manager.saving(
   quarter: Quarter = autumn,
 ) -> ExportCall<List<MarkCount>> {
   sheet = @sheet(quarter)
-  was = typed_counts.of(sheet.scale, sheet.history.first()?.tally)
+  was = typed_counts.of(sheet.scale, sheet.counts)
   now = List.filled_by(guests.size, i => MarkCount {
     mark: sheet.scale.lowest + i,
     guests: guests[i],

@@ -1,22 +1,38 @@
 // Who saved a chain's counts, and what each save changed.
 import locale
 import ../../share/tally { Tally }
-import ../../src/counts { Version }
+import ../../src/counts { Sheet }
 
-// `versions` begins with the newest.
-pub view History(versions: List<Version>) {
-  <div class="card stack">
+// `up_to` chooses the page, by the number of its newest save.
+pub view History(sheet: Sheet, edit up_to: Int?) {
+  // The last page has no button for older saves, so the card takes the focus from it.
+  <div class="card stack" tabindex="-1">
     <h2>"History"</h2>
     <ol class="list history">
-      for i, version in versions {
+      for i, version in sheet.history {
+        earlier = if sheet.history.get(i + 1) is some(next) {
+          next.tally
+        } else {
+          sheet.before_history
+        }
         <li>
           <div>
-            <span>{what_changed(versions.get(i + 1)?.tally, version.tally)}</span>
+            <span>{what_changed(earlier, version.tally)}</span>
             <small>"{version.by}, {locale.date_time(version.at)}"</small>
           </div>
         </li>
       }
     </ol>
+    if sheet.history.size < sheet.save_count {
+      <div class="row">
+        if sheet.history.last() is some(oldest) and oldest.number > 1 {
+          <button on.click={@up_to = oldest.number - 1}>"Older saves"</button>
+        }
+        if @up_to is not none {
+          <button class="ghost" on.click={@up_to = none}>"Newest saves"</button>
+        }
+      </div>
+    }
   </div>
 }
 

@@ -14,9 +14,13 @@ import ./layout { QuarterBadge }
 import ./shares_table { EditableSharesTable, SharesTable }
 import ./shell { Shell }
 
-view CountsScreen(chain_id: Text, quarter: Quarter) at "/counts/{chain_id}/{quarter}" in Shell {
-  live sheet = await Server.counts.sheet(quarter, chain_id)
-  live saved = @sheet.history.first()?.tally
+// `up_to` is the save that the history begins at.
+view CountsScreen(
+  chain_id: Text,
+  quarter: Quarter,
+  edit up_to: Int? = none,
+) at "/counts/{chain_id}/{quarter}" in Shell {
+  live sheet = await Server.counts.sheet(quarter, chain_id, @up_to)
 
   <title>"{@sheet.chain_name}, {quarter.label()}"</title>
   <header>
@@ -28,7 +32,7 @@ view CountsScreen(chain_id: Text, quarter: Quarter) at "/counts/{chain_id}/{quar
   </header>
   if @sheet.lock is some(reason) {
     <p class="alert"><Icon name={icons.lock}/>{reason}</p>
-    <SavedCounts sheet={@sheet} saved={@saved}/>
+    <SavedCounts sheet={@sheet} up_to={edit @up_to}/>
   } else {
     // Counts that were typed for one scale mean nothing on another, so the form then starts over.
     <CountsForm
@@ -36,24 +40,24 @@ view CountsScreen(chain_id: Text, quarter: Quarter) at "/counts/{chain_id}/{quar
       chain_id={chain_id}
       quarter={quarter}
       sheet={@sheet}
-      saved={@saved}
+      up_to={edit @up_to}
     />
   }
 }
 
-view SavedCounts(sheet: Sheet, saved: Tally?) {
+view SavedCounts(sheet: Sheet, edit up_to: Int?) {
   <div class="with-aside">
-    if saved is some(tally) {
+    if sheet.counts is some(tally) {
       <SharesTable tally={tally}/>
     } else {
       <p class="empty">"There are no counts for this quarter."</p>
     }
-    <Aside sheet={sheet} tally={saved}/>
+    <Aside sheet={sheet} tally={sheet.counts} up_to={edit @up_to}/>
   </div>
 }
 
-view CountsForm(chain_id: Text, quarter: Quarter, sheet: Sheet, saved: Tally?) {
-  var draft = Draft.of(typed_counts.of(sheet.scale, saved))
+view CountsForm(chain_id: Text, quarter: Quarter, sheet: Sheet, edit up_to: Int?) {
+  var draft = Draft.of(typed_counts.of(sheet.scale, sheet.counts))
 
   // The shares follow the typing, and are blank while a field holds something that isn't a count.
   live typed = if @draft.value() is some(rows) {
@@ -62,7 +66,7 @@ view CountsForm(chain_id: Text, quarter: Quarter, sheet: Sheet, saved: Tally?) {
     none
   }
 
-  live decision = calls.deciding_on(sheet.history.size)
+  live decision = calls.deciding_on(sheet.save_count)
 
   fn withdraw() {
     is_sure = await dialog.confirm(
@@ -91,19 +95,19 @@ view CountsForm(chain_id: Text, quarter: Quarter, sheet: Sheet, saved: Tally?) {
       </small>
       <footer>
         <p class="muted" role="status">
-          if @typed != saved { "Not saved yet" } else if saved is not none { "Saved" }
+          if @typed != sheet.counts { "Not saved yet" } else if sheet.counts is not none { "Saved" }
         </p>
-        if saved is not none {
+        if sheet.counts is not none {
           <button type="button" class="ghost" on.click={await withdraw()}>"Withdraw"</button>
         }
         <button class="primary">"Save counts"</button>
       </footer>
     </form>
-    <Aside sheet={sheet} tally={@typed}/>
+    <Aside sheet={sheet} tally={@typed} up_to={edit @up_to}/>
   </div>
 }
 
-view Aside(sheet: Sheet, tally: Tally?) {
+view Aside(sheet: Sheet, tally: Tally?, edit up_to: Int?) {
   <aside class="stack">
     <div class="card stack">
       <h2>"Distribution"</h2>
@@ -114,6 +118,6 @@ view Aside(sheet: Sheet, tally: Tally?) {
         <p class="muted">"There's nothing to draw yet."</p>
       }
     </div>
-    if not sheet.history.is_empty() { <History versions={sheet.history}/> }
+    if sheet.save_count > 0 { <History sheet={sheet} up_to={edit @up_to}/> }
   </aside>
 }
