@@ -1,11 +1,14 @@
 // A manager's form, through the page.
 import calls { Edit }
 import test_tabs { BrowserTab, css }
-import server/scenarios { becomes_true, wait }
+import server/scenarios { anonymous, becomes_true, checkpoint, wait }
 import ../share/quarter { autumn }
+import ./account { mailed_code, signed_in }
 import ./chains { chain_named }
-import ./group { Manager, manager_of, small_group }
+import ./group { Group, Manager, manager_of, small_group }
 import ./main { play }
+import ./people
+import ./reset
 
 with scenarios, test_tabs
 
@@ -67,6 +70,25 @@ test "the history says what each save changed" {
       "Entered 15 guests",
     ]
     expect ann.saved().is_empty() and tab.value("Guests who gave 2") == ""
+  })
+}
+
+// Ida invites an address to manage Alder, under any name that she likes.
+fn named_manager(group: Group, name: Str, mailbox: Str) -> Manager {
+  since = checkpoint()
+  group.ida.send(Server.people.invite(name, "{mailbox}@example.com", :manager, group.ann.chain_id))
+  anonymous().send(Server.reset.set_password(mailed_code(mailbox, since), "a-password"))
+  Manager { ..group.ann, client: signed_in(mailbox) }
+}
+
+test "an admin can tell a manager's saves from those of a second account with their name" {
+  play(() => {
+    group = small_group()
+    group.ann.save([1, 2, 3, 4, 5])
+    named_manager(group, "ann", "ida-at-home").save([9, 2, 3, 4, 5])
+    tab = signed_in("admin").open_tab("/counts/{group.ann.chain_id}/{autumn}")
+    expect tab.has_text(css(".history li:nth-child(1)"), "ida-at-home@example.com")
+    expect tab.has_text(css(".history li:nth-child(2)"), "ann@example.com")
   })
 }
 
