@@ -92,6 +92,31 @@ test "an admin can tell a manager's saves from those of a second account with th
   })
 }
 
+type Account = first | second | third
+
+test "the history shows an analyst each saver's address, whatever their name, and a manager none" (
+  savers: [Account; 4],
+  has_left: Bool,
+) {
+  play(() => {
+    group = small_group()
+    managers = Account.all.map(account => named_manager(group, "ann", account.name))
+    for i, saver in savers { managers[Int(saver)].save([i, 1, 1, 1, 1]) }
+    if has_left {
+      for person in group.ida.send(Server.people.list()) {
+        if person.email == "{savers[0].name}@example.com" {
+          group.ida.send(Server.people.set_disabled(person.id, true))
+        }
+      }
+    }
+
+    lines = group.ida.open_tab("/counts/{group.ann.chain_id}/{autumn}").texts(css(".history li"))
+    expect lines.map(line => Account.all.filter(it => line.contains("{it.name}@example.com")))
+      == savers.reversed().map(saver => List.filled(1, saver))
+    expect not open_form(group.ann).received_text().contains("@example.com")
+  })
+}
+
 test "a long history is sent fifty saves at a time, and all of it can be read" {
   set_time_limit(2m)
   play(() => {
