@@ -60,7 +60,7 @@ share/ has the arithmetic, which the server and the page both use. src/ is the s
 
 The tables are Stet's extra/data_table. The counts form leaves out its `grid`, which hands over each cell's edit by itself, because a quarter's counts are checked and saved together. Stet has no part for charts, so the bars and strips are plain elements.
 
-An admin can demote or disable any other admin. An analyst invites the managers, so could invite a second address of their own. The history shows which account saved each count.
+An admin can demote or disable any other admin. An analyst invites the managers, so could invite a second address of their own. The history shows analysts and admins the address of the account that made each save.
 
 ## Putting it online
 For a hosting service, run `stet release --verify --target x86_64-linux-gnu` and then `stet deploy docker`, which adds a Dockerfile and out/backup. Ship everything in out/, and give it these settings. `stet doc DEPLOY BACKUPS` has the rest.

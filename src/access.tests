@@ -18,7 +18,7 @@ import ./quarters { Standing }
 // each export by itself.
 test "each route keeps users apart" with scenarios {
   set_time_limit(5m)
-  access_test.run(play, set_up_users, [
+  access_test.run(play_with_quarters, set_up_users, [
     :shared("/_calls/account/join"),
     :shared("/_calls/reset/*"),
     :shared_input("/_calls/counts/*", "quarter"),  // Every chain reports for the same quarters.
@@ -137,6 +137,18 @@ const only_for_admins = """
   /_calls/people/set_disabled /_calls/people/assign
   """
 
+// Each user has a quarter of 2026 to keep open, and one of 2025 to close.
+fn play_with_quarters(scene: fn()) {
+  play(() => {
+    admin = signed_in("admin")
+    for (year, number) in [(2025, 1), (2025, 2), (2026, 1), (2026, 2)] {
+      admin.send(Server.quarters.open(Quarter { year, number }))
+    }
+
+    scene()
+  })
+}
+
 // This is called for each of two users, on one server. If the test can't make an export work, it
 // prints a line to add here, and a release waits for that.
 fn set_up_users(name: Str) -> Customer {
@@ -146,18 +158,19 @@ fn set_up_users(name: Str) -> Customer {
   chain_id = analyst.send(Server.chains.add(chain_named("Hotels {name}")))
   (manager, leaver) = (manager_of(chain_id, name), manager_of(chain_id, "left-{name}"))
   (_, deputy_id) = invited("deputy-{name}")
-  _ = analyst.send(Server.people.assign(deputy_id, Edit.of(none, some(chain_id))))
 
   quarter = Quarter { year: 2026, number: if name == access_test.names[0] { 1 } else { 2 } }
-  analyst.send(Server.quarters.open(quarter))
   manager.save([1, 2, 3, 4, 5], quarter)
   manager.client.send(Server.counts.withdraw(quarter, chain_id, Seen.of(1)))
   manager.save([5, 4, 3, 2, 1], quarter)
 
   past = Quarter { ..quarter, year: 2025 }
-  analyst.send(Server.quarters.open(past))
   manager.save([1, 2, 3, 4, 5], past)
   analyst.send(closing(analyst, past))
+
+  // These only work once, so they come last, where the test can have the others try them first.
+  _ = analyst.send(Server.people.assign(deputy_id, Edit.of(none, some(chain_id))))
+  analyst.send(Server.quarters.open(Quarter { ..quarter, year: 2024 }))
   Customer {
     people: [manager.client],
     staff: [copy admin, copy analyst],  // They may see every chain's data.

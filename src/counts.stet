@@ -11,8 +11,9 @@ import ./access
 import ./account
 import ./state { Entry, State }
 
-// One save. Its `tally` is none if the counts were withdrawn.
-pub data Version { key number: Int, tally: Tally?, by: Text, at: Moment }
+// One save. Its `tally` is none if the counts were withdrawn. `by` is a name, which two accounts
+// may share.
+pub data Version { key number: Int, tally: Tally?, by: Text, account_id: Text, at: Moment }
 
 pub data Sheet {
   chain_name: Text,
@@ -81,7 +82,13 @@ fn history(db: State, user: User, quarter: Quarter, chain_id: Str, start: Int) -
 
 fn version(db: State, user: User, key: state.EntryKey) -> Version? {
   entry = try access.entry(db, user, key)
-  Version { number: key.2, tally: entry.tally, by: account.name_of(db, entry.by), at: entry.at }
+  Version {
+    number: key.2,
+    tally: entry.tally,
+    by: account.name_of(db, entry.by),
+    account_id: entry.by,
+    at: entry.at,
+  }
 }
 
 // Returns none if nothing has been saved, or if the user may not see it.

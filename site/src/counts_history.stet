@@ -1,28 +1,22 @@
 // Who saved a chain's counts, and what each save changed.
 import locale
 import ../../share/tally { Tally }
+import ../../src/account
 import ../../src/counts { Sheet }
+import ../../src/people { Person }
 
 // `up_to` chooses the page, by the number of its newest save.
 pub view History(sheet: Sheet, edit up_to: Int?) {
+  live me = Server.account.me()
+
   // The last page has no button for older saves, so the card takes the focus from it.
   <div class="card stack" tabindex="-1">
     <h2>"History"</h2>
-    <ol class="list history">
-      for i, version in sheet.history {
-        earlier = if sheet.history.get(i + 1) is some(next) {
-          next.tally
-        } else {
-          sheet.before_history
-        }
-        <li>
-          <div>
-            <span>{what_changed(earlier, version.tally)}</span>
-            <small>"{version.by}, {locale.date_time(version.at)}"</small>
-          </div>
-        </li>
-      }
-    </ol>
+    if @me?.role is some(:analyst | :admin) {
+      <SavesWithAddresses sheet={sheet}/>
+    } else {
+      <Saves sheet={sheet} everyone={[]}/>
+    }
     if sheet.history.size < sheet.save_count {
       <div class="row">
         if sheet.history.last() is some(oldest) and oldest.number > 1 {
@@ -34,6 +28,34 @@ pub view History(sheet: Sheet, edit up_to: Int?) {
       </div>
     }
   </div>
+}
+
+// Whoever invites someone chooses their name, so only an address shows whose account it is.
+view SavesWithAddresses(sheet: Sheet) {
+  live everyone = Server.people.list()
+
+  <Saves sheet={sheet} everyone={@everyone else []}/>
+}
+
+view Saves(sheet: Sheet, everyone: List<Person>) {
+  <ol class="list history">
+    for i, version in sheet.history {
+      earlier = if sheet.history.get(i + 1) is some(next) {
+        next.tally
+      } else {
+        sheet.before_history
+      }
+      <li>
+        <div>
+          <span>{what_changed(earlier, version.tally)}</span>
+          <small>"{version.by}, {locale.date_time(version.at)}"</small>
+          if everyone.first_where(it => it.id == version.account_id) is some(saver) {
+            <small>{saver.email}</small>
+          }
+        </div>
+      </li>
+    }
+  </ol>
 }
 
 fn what_changed(earlier: read Tally?, later: read Tally?) -> Text {
