@@ -4,6 +4,10 @@
 - **Can a closed quarter be reopened?** The brief says that counts change "only until the analyst closes the quarter", so closing is final. A typing mistake that's found afterward stays.
 - **May managers see other chains' counts?** The brief is silent. They may once the quarter is closed, and not before, so that nobody can fit their figures to another chain's.
 - **Where does a mark "fall"?** Many guests share one mark, so we take the middle one of them: the share below the mark, plus half of the share at it. Its equivalent is the mark that the guest in the same place gave at the other chain. If that place is exactly between two marks, it's the lower one.
+- **Should only an admin invite managers?** An analyst can't change counts from their own account, but can invite a second address of their own as a manager, or move a manager to any chain. The history shows the address behind each save, so that can be seen afterward, but nothing stops it.
+- **Should there be a limit on saves?** The brief lets a manager change counts until the closing, so there's none, and every save is kept for good. A script that's signed in as one manager can add about a megabyte a second, until the server is full or the account is disabled. A limit, such as 100 saves an hour for a chain, would prevent that.
+- **Should a retired chain's managers still see the other chains?** They do, for every closed quarter, including later ones, until an analyst takes their chain away or disables them. If a chain is retired because it was sold, retiring it should perhaps do that too.
+- **Should one admin be able to demote or disable another?** They can, so that an admin who has left can be removed. So one stolen admin's account can lock out all the rest, until whoever runs the server adds a new admin.
 
 ## Rules that always hold
 - Only a chain's own manager changes its counts. An analyst or an admin can't.
@@ -20,7 +24,7 @@
 ## Who may do what
 - **A visitor** can only sign in. Nobody joins without an invitation.
 - **A manager** has one chain, and a chain may have several managers. They enter, correct and withdraw its counts, read their history, and translate marks in closed quarters. Until they're given a chain, they see no ratings.
-- **An analyst** sees every chain's counts, translates marks in any quarter, opens and closes quarters, sets up chains, and invites and assigns managers.
+- **An analyst** sees every chain's counts and the address of whoever saved them, translates marks in any quarter, opens and closes quarters, sets up chains, and invites and assigns managers.
 - **An admin** is an analyst who also gives out roles.
 
 ## Other rules

@@ -19,28 +19,30 @@ About the translation, for all counts (share/translation.stet):
 - Between two chains with the same counts, a mark that a guest gave translates to itself.
 - The marks that it "overlaps" are exactly those whose share overlaps its own. They include its equivalent, unless nobody gave the mark.
 - Every guest is counted once, below a mark, at it or above it (share/tally.stet).
+- The function that the page asks for each equivalent also gives a mark that some guest there gave, and keeps the marks' order (site/src/choice.stet).
 
 About saved data, for every mutation, including any that's added later (src/state.stet). Each is checked again on every save.
 - Only a chain's own manager changes its counts, and only while the quarter is open and the chain isn't retired.
 - A quarter isn't opened before it begins, or closed with no counts. A closed quarter stays closed, and one that has saves isn't removed.
 - A chain's scale doesn't change while it has counts in an open quarter. A chain is never removed, and a manager's chain exists.
-- No save of counts is ever edited or removed, and each is on its chain's scale and in its saver's name.
+- No save of counts is ever edited or removed, and each is on its chain's scale. Each save and each closing has the account that made it, and the time.
 - A chain's saves for a quarter are numbered from 1 with no gaps, so the newest is always found.
 - Only an analyst or an admin opens or closes a quarter, sets up a chain, or says who manages it.
 
 About the counts that are saved and sent (src/counts_proofs.stet, counts.stet, comparison.stet and my_chain.stet):
 - After a save, the chain's counts are the ones that the form sent, mark for mark, with a blank as 0. After a withdrawal it has none. Neither changes another chain's or another quarter's.
 - The server's code doesn't refuse a manager who may change the counts, began from the newest ones, and sent a count for each mark and at least one guest.
+- A chain's form is sent at most fifty saves of its history, however many there are.
 - The counts that are sent for a chain's form, for a manager's own quarters and for comparing are that chain's newest for that quarter. A comparison begins with the quarter that was asked for, and leaves out no chain that has counts.
 
 About who can read them (src/access.stet, and the claims in src/main.stet):
 - Only one function can hand out a save. It gives exactly the one that was asked for to an analyst and to the chain's own manager. Once the quarter is closed, it gives the last save, but none that was corrected, to any manager who has a chain. It gives anyone else nothing.
-- No route can count or list saves that its caller may not read, so none can ask whether another chain has reported in an open quarter.
+- A route can count saves only through functions that ask who is reading, and those don't tell a manager whether another chain has reported in an open quarter.
 
 ### Where the proofs stop
 - They take Stet's store, sign-in and calendar on trust, and that a mutation's `user` and `tx` are the same person.
-- They end at what the server receives and sends, and at the functions in share/. None is about the page.
-- The claims about who can read don't cover a copy of the counts that's saved elsewhere, a new method of `State` that reads the table, or how long a reply takes.
+- They end at what the server receives and sends, and at the functions in share/ and site/src/choice.stet. None is about what the page draws.
+- The claims about who can read don't cover a copy of the counts that's saved elsewhere, a new method of `State` that reads the table, a route that asks with an edited copy of the `State`, or how long a reply takes.
 - They're about this build's changes. Rows from another release or a backup are only tested against `State.invariants`.
 
 ## What's checked at run time
@@ -48,10 +50,10 @@ About who can read them (src/access.stet, and the claims in src/main.stet):
 - A new release doesn't start on saves that have a gap in their numbers or the wrong owner, or on a manager whose chain doesn't exist.
 
 ## What's only tested
-- That no reply tells a manager whether another chain has reported in an open quarter, what its counts were before a correction, or another member's email address. These tests call every route that the server has, but would miss a leak that needs an optional argument or a value which they don't guess.
-- That a fair request of any other kind is accepted. src/model.tests takes generated steps on the server and on a plain model of NOTES.md, and compares them.
-- Everything on the page: what its form sends, which counts it translates, its percentages, averages, flags, drawings, tables and downloads.
-- The older saves in a history, the analyst's list of who has reported, and which earlier quarters Over time covers.
+- That no reply tells a manager whether another chain has reported in an open quarter, what its counts were before a correction, or another member's email address. These tests call every route that the server has, apart from signing out and the stream of live changes, but would miss a leak that needs an optional argument or a value which they don't guess.
+- That a fair request of any other kind is accepted. src/model.tests takes generated steps on the server and on a plain model of NOTES.md, and compares them. That includes who can be given a chain, and closing a quarter from an old screen.
+- Everything else on the page: what its form sends, which counts it translates, its percentages, averages, flags, drawings, tables and downloads.
+- The older saves in a history and the addresses beside them, the analyst's list of who has reported, and which earlier quarters Over time covers.
 - Out-of-date screens, people acting at once, lost replies, crashes and restarts.
 - Accounts, that chains' names differ, and the rest of the rules in NOTES.md.
 
