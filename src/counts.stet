@@ -77,10 +77,18 @@ fn history(db: State, user: User, quarter: Quarter, chain_id: Str, start: Int) -
 
   // The newest save can be read, so the filter doesn't drop it.
   prove if db.is_valid() and is_from_newest and start > 0 { db.entry_at(keys[0]) is not none }
+  prove if start > 0 { keys[0] == (quarter, Text(chain_id), start) }
+  prove if is_from_newest and start > 0 {
+    db.entry_at(keys[0])?.tally == db.counts(quarter, chain_id)
+  }
+
   keys.filter_map(key => version(db, user, key))
 }
 
 fn version(db: State, user: User, key: state.EntryKey) -> Version? {
+  claim (result is none) == (access.entry(db, user, key) is none)
+  claim result?.tally == access.entry(db, user, key)?.tally
+
   entry = try access.entry(db, user, key)
   Version {
     number: key.2,
