@@ -19,7 +19,8 @@ pub fn check_analyst(rank: Int, deed: Str) {
 pub spec fn is_reader(db: State, user: User, quarter: Quarter, chain_id: Str) -> Bool {
   if user.role >= Role.analyst.rank() { return true }
   own = db.managers.row(user.id) else return false
-  own == chain_id or db.quarters.row(quarter) is some(:closed(_))
+  own == chain_id
+    or (db.quarters.row(quarter) is some(:closed(_)) and db.chains.row(own)?.is_retired != true)
 }
 
 // Who may also read the saves that those counts replaced.
@@ -36,6 +37,11 @@ pub fn entry(db: State, user: User, key: EntryKey) -> Entry? {
   claim if result is not none and user.role < Role.analyst.rank() {
     db.managers.row(user.id) is some(own)
       and (own == key.1 or (db.quarters.row(key.0) is some(:closed(_)) and is_last))
+  }
+
+  // A retired chain may have been sold to a competitor, so its managers read no other chain's.
+  claim if user.role < Role.analyst.rank() and db.managers.row(user.id) is some(own) {
+    if db.chains.row(own)?.is_retired == true and own != key.1 { result is none }
   }
 
   // Whoever may read gets exactly what's saved under the key that they asked for.
@@ -75,8 +81,15 @@ fn may_read(db: State, user: User, quarter: Quarter, chain_id: Str) -> Bool {
 
 // Whether the user may see every chain's counts for a quarter.
 pub fn may_compare(db: State, user: User, quarter: Quarter) -> Bool {
-  roles.is_analyst(user.role)
-    or (db.managers.has(user.id) and db.quarters.get(quarter) is some(:closed(_)))
+  if roles.is_analyst(user.role) { return true }
+  db.managers.has(user.id)
+    and not manages_retired_chain(db, user)
+    and db.quarters.get(quarter) is some(:closed(_))
+}
+
+pub fn manages_retired_chain(db: State, user: User) -> Bool {
+  own = db.managers.get(user.id) else return false
+  not roles.is_analyst(user.role) and db.chains.get(own)?.is_retired == true
 }
 
 // Whether the user may see a chain's counts while they can still change, and their history.

@@ -2,7 +2,7 @@ import calls { Edit, Seen }
 import server/access_test { Customer }
 import server/scenarios { anonymous }
 import server/two_worlds
-import ../share/quarter { autumn, Quarter }
+import ../share/quarter { autumn, Quarter, summer }
 import ./account { joined, signed_in }
 import ./chains { chain_named }
 import ./comparison
@@ -96,6 +96,32 @@ test "a manager can't tell what another chain's counts were before they were cor
     ann.save([1, 2, 3, 4, 5])
     group.close()
     every_route.call_each(outsiders, guesses(group))
+  })
+}
+
+test "a retired chain's manager can't tell what another chain reported, or whether it did"
+    with scenarios {
+  set_time_limit(5m)
+  two_worlds.run(play, worlds => {
+    group = small_group()
+    (ann, bo) = (group.ann, group.bo)
+    group.ida.send(Server.quarters.open(summer))
+    for quarter in [summer, autumn] { ann.save([1, 2, 3, 4, 5], quarter) }
+
+    // Birch reports for one quarter or the other. Q3 closes before the retirement, and Q4 after it.
+    (one, other) = (bo.saving(List.filled(11, 7), summer), bo.saving(List.filled(11, 8), autumn))
+    _ = worlds.secretly_either(
+      owner: bo.client,
+      [ann.client],
+      () => bo.client.post_call(one),
+      () => bo.client.post_call(other),
+    )
+
+    group.close(quarter: summer)
+    group.set_alder_retired(true)
+    group.close()
+    _ = ann.client.post_call(Server.comparison.around(none))
+    every_route.call_each([ann.client], guesses(group))
   })
 }
 

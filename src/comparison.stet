@@ -7,6 +7,7 @@ import ../share/tally { Tally }
 import ./access
 import ./counts
 import ./chains
+import ./roles { Role }
 import ./state { State }
 
 pub data RatedChain { key id: Text, name: Text, tally: Tally }
@@ -20,8 +21,9 @@ pub data Period {
 }
 
 // `choices` is every quarter that the user may compare. `periods` has the chosen one and then a few
-// earlier ones, and is empty if there are no choices.
-pub data Comparison { choices: List<Quarter>, periods: List<Period> }
+// earlier ones, and is empty if there are no choices. There are none while the user's chain is
+// retired.
+pub data Comparison { choices: List<Quarter>, periods: List<Period>, is_own_chain_retired: Bool }
 
 const period_count = 6
 
@@ -31,7 +33,24 @@ export query around(user: User, db: State, quarter: Quarter?) -> Comparison {
     every shown in result.periods { has_saved_counts(db, shown) and leaves_none_out(db, shown) }
   }
 
-  claim if succeeds and quarter is some(asked) { result.periods.first()?.quarter == asked }
+  // A retired chain's manager is told so, and gets the same reply whatever any chain has saved.
+  spec is_retired = user.role < Role.analyst.rank()
+    and db.managers.row(user.id) is some(own)
+    and db.chains.row(own)?.is_retired == true
+  claim if is_retired {
+    succeeds and result.choices.is_empty() and result.periods.is_empty()
+  }
+
+  claim if succeeds { result.is_own_chain_retired == is_retired }
+
+  claim if succeeds and not is_retired and quarter is some(asked) {
+    result.periods.first()?.quarter == asked
+  }
+
+  // A refusal would put the error page in Translate's place, and that doesn't follow changes.
+  if access.manages_retired_chain(db, user) {
+    return Comparison { choices: [], periods: [], is_own_chain_retired: true }
+  }
 
   choices = db.quarters.all().reversed().keys().filter(it => access.may_compare(db, user, it))
   start = if quarter is some(wanted) {
@@ -42,7 +61,7 @@ export query around(user: User, db: State, quarter: Quarter?) -> Comparison {
   }
 
   periods = choices[start..min(start + period_count, choices.size)].map(it => period(db, user, it))
-  Comparison { choices, periods }
+  Comparison { choices, periods, is_own_chain_retired: false }
 }
 
 fn period(db: State, user: User, quarter: Quarter) -> Period {

@@ -5,7 +5,7 @@ import ../share/quarter { autumn, Quarter }
 import ../share/tally { Count }
 import ../share/typed_counts
 import ../share/typed_counts { MarkCount }
-import ./chains { chain_named }
+import ./chains { chain_named, Details }
 import ./counts
 import ./people { invited }
 import ./quarters
@@ -29,6 +29,12 @@ pub fn closing(analyst: TestClient, quarter: Quarter = autumn) -> ExportCall<()>
 }
 
 pub fn Group.close(self, quarter: Quarter = autumn) { @ida.send(closing(@ida, quarter)) }
+
+pub fn Group.set_alder_retired(self, is_retired: Bool) {
+  alder = Details { ..chain_named("Alder"), is_retired }
+  change = Edit.of(Details { ..alder, is_retired: not is_retired }, alder)
+  _ = @ida.send(Server.chains.update(@ann.chain_id, change))
+}
 
 pub fn manager_of(chain_id: Str, name: Str) -> Manager {
   (client, id) = invited(name, :manager, some(Text(chain_id)))

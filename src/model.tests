@@ -135,10 +135,14 @@ fn Model.apply(edit self, step: Step) {
   }
 }
 
+fn Model.has_retired_chain(self, person: Person) -> Bool {
+  person.hotel is some(hotel) and @hotels[Int(hotel)].is_retired
+}
+
 // The counts of each chain that has some, or none if the person may not compare that quarter.
 fn Model.compared(self, person: Person, when: When) -> List<List<Int>>? {
   is_open = try @is_open.get(when)
-  if person.is_disabled { return none }
+  if person.is_disabled or @has_retired_chain(person) { return none }
   if not person.is_analyst and (is_open or person.hotel is none) { return none }
   by_name = Hotel.all.sorted_by(hotel => @hotels[Int(hotel)].name.lower_ascii())
   by_name.map(hotel => @counts(when, hotel)).filter(it => not it.is_empty())
@@ -242,12 +246,15 @@ fn take_step(edit group: Group, admin: TestClient, edit model: Model, step: Step
   if model.allows(step) { model.apply(step) }
 }
 
-fn compared(client: TestClient, person: Person, when: When) -> List<List<Int>>? {
+fn compared(client: TestClient, model: Model, person: Person, when: When) -> List<List<Int>>? {
   found = client.send(Server.comparison.around(when.quarter)) catch e {
+    expect not model.has_retired_chain(person)
     expect if person.is_disabled { e.kind is :signed_out } else { e.kind is :not_found }
     return none
   }
 
+  expect found.is_own_chain_retired == model.has_retired_chain(person)
+  if found.is_own_chain_retired and found.periods.is_empty() { return none }
   found.periods[0].chains.map(chain => chain.tally.counts.map(count => Int(count)))
 }
 
@@ -278,7 +285,7 @@ test "the server agrees with a plain model of NOTES.md" (steps: Steps) with scen
       ]
       for (client, person) in readers {
         for when in [When.oldest, :earlier, :latest] {
-          expect compared(client, person, when) == model.compared(person, when)
+          expect compared(client, model, person, when) == model.compared(person, when)
         }
       }
     }

@@ -1,8 +1,6 @@
-import calls { Edit }
 import test_tabs { css }
 import server/scenarios
 import ../share/quarter { autumn, Quarter, summer }
-import ./chains { chain_named, Details }
 import ./group { Group, small_group }
 import ./main { play }
 import ./people { invited }
@@ -40,16 +38,10 @@ test "a manager who has no chain is told who can give them one" {
   })
 }
 
-fn retire_alder(group: Group) {
-  alder = chain_named("Alder")
-  retiring = Edit.of(alder, Details { ..alder, is_retired: true })
-  _ = group.ida.send(Server.chains.update(group.ann.chain_id, retiring))
-}
-
 test "a retired chain's manager is told that it's retired" {
   play(() => {
     group = small_group()
-    retire_alder(group)
+    group.set_alder_retired(true)
     tab = group.ann.client.open_tab("/")
     expect tab.has_text(css("main"), "This chain has been retired")
     expect not tab.has_text(css("main"), "until an analyst opens a quarter")
@@ -64,7 +56,7 @@ test "what My chain says that a manager can do is what the server lets them do" 
     if stage is :unopened { group.ida.send(Server.quarters.remove(autumn)) }
     if stage is :reported | :closed { group.ann.save([1, 2, 3, 4, 5]) }
     if stage is :closed { group.close() }
-    if is_retired { retire_alder(group) }
+    if is_retired { group.set_alder_retired(true) }
     said = group.ann.client.open_tab("/").texts(css("main"))[0]
 
     is_offered = said.contains("Enter the counts") or said.contains("Correct the counts")

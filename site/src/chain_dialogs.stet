@@ -41,7 +41,7 @@ pub view EditChainDialog(chain: ListedChain, on.close) {
       <ChainFields chain={edit @draft}/>
       <label><input type="checkbox" checked={edit @draft.is_retired}/>"Retired"</label>
       <p class="muted">
-        "A retired chain isn't asked for counts. Closed quarters keep their counts, on the scale that they were given on."
+        "A retired chain isn't asked for counts, and its managers no longer see the other chains'. Closed quarters keep their counts, on the scale that they were given on."
       </p>
       <DialogButtons accept="Save" on.cancel={on.close()}/>
     </form>

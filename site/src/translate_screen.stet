@@ -57,6 +57,8 @@ view TranslateScreen(
         "It takes two chains' counts to translate a mark, and {period.quarter.label()} has {period.chains.size}."
       </NothingYet>
     }
+  } else if @compared.is_own_chain_retired {
+    <NothingYet>"You can't compare the chains, because yours has been retired."</NothingYet>
   } else if @me.role is not :manager {
     <NothingYet>
       "Add the chains, invite their managers and open a quarter. Their counts are compared here."

@@ -1,0 +1,134 @@
+// What a retired chain's managers see, and what everyone else still does.
+import calls { Edit }
+import test_tabs { BrowserTab, css }
+import server/scenarios { becomes_true, wait }
+import ../share/quarter { autumn, summer }
+import ./comparison
+import ./counts
+import ./group { Group, manager_of, small_group }
+import ./main { play }
+import ./people
+import ./quarters
+
+with scenarios, test_tabs
+
+const retired = "You can't compare the chains, because yours has been retired."
+
+// Q3 is closed, with both chains' counts, and Q4 is open.
+fn group_with_closed_quarter() -> Group {
+  group = small_group()
+  group.ida.send(Server.quarters.open(summer))
+  group.ann.save([1, 2, 3, 4, 5], summer)
+  group.bo.save([0, 0, 0, 0, 0, 10, 10, 20, 30, 20, 10], summer)
+  group.close(quarter: summer)
+  group
+}
+
+fn link(group: Group) -> Text {
+  "/translate?quarter={summer}&chain={group.ann.chain_id}&mark=4"
+}
+
+fn shows_translation(tab: BrowserTab) -> Bool {
+  tab.texts(css(".equivalent")) == ["4 of 5", "8 of 10"]
+}
+
+fn shows_only_retirement(tab: BrowserTab) -> Bool {
+  tab.is_visible(retired)
+    and not tab.screen().contains("Birch")
+    and not tab.is_visible("Download CSV")
+}
+
+test "an open translation goes when its manager's chain is retired, and comes back with it" {
+  play(() => {
+    group = group_with_closed_quarter()
+    tab = group.ann.client.open_tab(link(group))
+    expect shows_translation(tab)
+    tab.click(each("Side by side", "Every mark"))
+
+    group.set_alder_retired(true)
+    expect becomes_true(10s, () => shows_only_retirement(tab))
+
+    group.set_alder_retired(false)
+    expect becomes_true(10s, () => tab.is_visible("4 of 5 at Alder"))
+    wait(1s)  // The page drops a click on a control that has just moved.
+    tab.click("Side by side")
+    expect shows_translation(tab)
+  })
+}
+
+test "going back to a translation says that the chain has been retired since" {
+  play(() => {
+    group = group_with_closed_quarter()
+    tab = group.ann.client.open_tab(link(group))
+    tab.click("My chain")
+    group.set_alder_retired(true)
+    tab.back()
+    expect becomes_true(10s, () => shows_only_retirement(tab))
+  })
+}
+
+test "a saved link says that the chain is retired, and its open screen is sent nothing more" {
+  play(() => {
+    group = group_with_closed_quarter()
+    group.set_alder_retired(true)
+    tab = group.ann.client.open_tab(each(link(group), "/translate?quarter={autumn}", "/translate"))
+    expect shows_only_retirement(tab) and not tab.received_text().contains("Birch")
+
+    wait(2s)
+    received = tab.received_text()
+    group.bo.save(List.filled(11, 7))
+    group.close()
+    wait(2s)
+    expect tab.received_text() == received and shows_only_retirement(tab)
+  })
+}
+
+test "a retired chain's manager gets no other chain's counts, whenever the quarter closed" {
+  play(() => {
+    group = group_with_closed_quarter()
+    group.set_alder_retired(true)
+    group.bo.save(List.filled(11, 7))
+    group.close()
+    for quarter in [summer, autumn] {
+      compared = group.ann.client.send(Server.comparison.around(quarter))
+      expect compared.choices.is_empty() and compared.periods.is_empty()
+      expect group.ann.client.send(Server.counts.sheet(quarter, group.bo.chain_id)) fails e
+        and e.message == "You don't manage that chain."
+    }
+  })
+}
+
+test "a retired chain's manager still has their own counts and history, and the example" {
+  play(() => {
+    group = group_with_closed_quarter()
+    group.set_alder_retired(true)
+    group.bo.save(List.filled(11, 7))
+    group.close()
+    tab = group.ann.client.open_tab("/")
+    expect tab.texts(css(".card h2")) == ["Q3 2026"]
+    expect tab.texts(css(".tally-line")) == ["15 guests, average 3.67 of 5"]
+    tab.click("See the counts for Q3 2026")
+    expect tab.texts(css(".history span")) == ["Entered 15 guests"]
+
+    tab.click("Translate")
+    tab.click("Try it on an example")
+    expect tab.count(css(".equivalent")) == 12
+  })
+}
+
+test "everyone else still sees a retired chain's counts, as does a manager who is moved from it" {
+  play(() => {
+    group = group_with_closed_quarter()
+    al = manager_of(group.ann.chain_id, "al")
+    group.set_alder_retired(true)
+    expect shows_translation(group.bo.client.open_tab(link(group), browser: "bo's"))
+    expect shows_translation(group.ida.open_tab(link(group), browser: "ida's"))
+
+    tab = al.client.open_tab(link(group), browser: "al's")
+    expect shows_only_retirement(tab)
+    moving = Edit.of(some(al.chain_id), some(group.bo.chain_id))
+    _ = group.ida.send(Server.people.assign(al.id, moving))
+    expect becomes_true(10s, () => shows_translation(tab))
+    expect shows_only_retirement(group.ann.client.open_tab(link(group), browser: "ann's"))
+  })
+}
