@@ -9,6 +9,7 @@ import ../share/typed_counts
 import ../share/typed_counts { MarkCount }
 import ./access
 import ./account
+import ./save_limit
 import ./state { Entry, State }
 
 // One save. Its `tally` is none if the counts were withdrawn. `by` is a name, which two accounts
@@ -133,7 +134,7 @@ export mutation save(
   }
 
   tally = typed_counts.to_tally(scale, typed) else fail calls.invalid("Enter at least one guest.")
-  if saved != tally { record(edit db, tx, quarter, chain_id, tally) }
+  if saved != tally { record(edit db, user, tx, quarter, chain_id, tally) }
   typed_counts.of(scale, tally)
 }
 
@@ -152,10 +153,11 @@ export mutation withdraw(
   _ = access.chain_to_count(db, tx, quarter, chain_id)
   seen_version.check_unchanged(access.version_count(db, user, quarter, chain_id))
   if newest(db, user, quarter, chain_id)?.tally is not none {
-    record(edit db, tx, quarter, chain_id, none)
+    record(edit db, user, tx, quarter, chain_id, none)
   }
 }
 
-fn record(edit db: State, tx: Tx, quarter: Quarter, chain_id: Str, tally: Tally?) {
+fn record(edit db: State, user: User, tx: Tx, quarter: Quarter, chain_id: Str, tally: Tally?) {
+  save_limit.check(db, user, quarter, chain_id, tx.now)
   db.add_entry(quarter, chain_id, Entry { tally, by: tx.user_id, at: tx.now })
 }

@@ -121,7 +121,9 @@ test "a long history is sent fifty saves at a time, and all of it can be read" {
   set_time_limit(2m)
   play(() => {
     ann = small_group().ann
-    for guests in 1..=101 { ann.save([guests, 0, 0, 0, 0]) }
+    for guests in 1..=100 { ann.save([guests, 0, 0, 0, 0]) }
+    wait(1h)  // for the limit on saves
+    ann.save([101, 0, 0, 0, 0])
     expect ann.sheet().history.size == 50
 
     tab = open_form(ann)

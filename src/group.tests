@@ -66,6 +66,11 @@ pub fn Manager.saving(
   Server.counts.save(quarter, @chain_id, Edit.of(was, now))
 }
 
+// The call that the manager's Withdraw button would make, from what's saved now.
+pub fn Manager.withdrawing(self) -> ExportCall<()> {
+  Server.counts.withdraw(autumn, @chain_id, Seen.of(@sheet().save_count))
+}
+
 pub fn Manager.save(self, guests: [Int], quarter: Quarter = autumn) {
   _ = @client.send(@saving(guests, quarter))
 }
