@@ -114,7 +114,18 @@ fn State.has_valid_entries(self) -> Bool {
   @entries.all().keys().all(key => @leaves_no_gap(key) and @entries.get(key)?.owner == key.1)
 }
 
-// These three look inside any chain's entries, so only the rules can call them.
+// These four look inside any chain's entries, so only the rules can call them.
+fn State.is_within_limit(self, key: EntryKey, now: Moment) -> Bool {
+  (quarter, chain_id, number) = key
+  if number <= 100 { return true }
+  for earlier in number - 100..number {
+    at = @entries.get((quarter, chain_id, earlier))?.read(private_rows.read_as(chain_id))?.at
+    if at is some(saved) and now - saved >= 60m { return true }
+  }
+
+  false
+}
+
 fn State.has_counts(self, quarter: Quarter, chain_id: Str) -> Bool {
   claim result == (@counts(quarter, chain_id) is not none)
 

@@ -1,7 +1,7 @@
 // Takes generated steps on the server, and on a plain model that's written from NOTES.md. They have
 // to accept the same steps, show each person the same counts, and list the same managers.
 import calls { CallError, Edit, Seen }
-import server/scenarios { TestClient, kill, start }
+import server/scenarios { TestClient, kill, start, wait }
 import ../share/quarter { autumn, Quarter, summer }
 import ../share/scale { Scale }
 import ../share/typed_counts { MarkCount }
@@ -47,6 +47,7 @@ type Step =
   | promote_or_demote(Who)
   | disable_or_enable(Who)
   | crash
+  | wait_20_minutes
 
 type Steps = List<Step> where it.size <= 24
 
@@ -57,8 +58,10 @@ data Model {
   hotels: List<Details> = [chain_named("Alder"), chain_named("Birch", 0, 10)],
   is_open: Map<When, Bool> = Map(),  // for each quarter that's been opened
 
-  // Every save, from the oldest. A withdrawal is empty.
-  saves: List<(When, Hotel, List<Int>)> = [],
+  minute: Int = 0,
+
+  // Every save and its minute, from the oldest. A withdrawal is empty.
+  saves: List<(When, Hotel, List<Int>, Int)> = [],
 }
 
 fn home(who: Who) -> Hotel { Hotel.all[Int(who)] }
@@ -73,8 +76,13 @@ fn Model.may_count(self, who: Who, when: When) -> Bool {
     and not @hotels[Int(home(who))].is_retired
 }
 
+fn Model.is_within_limit(self, who: Who, when: When, guests: List<Int>) -> Bool {
+  counted = @saves.count(it => it.0 == when and it.1 == home(who) and @minute - it.3 < 60)
+  counted < 100 or @counts(when, home(who)) == guests
+}
+
 fn Model.record(edit self, who: Who, when: When, guests: List<Int>) {
-  if @counts(when, home(who)) != guests { @saves.push((when, home(who), guests)) }
+  if @counts(when, home(who)) != guests { @saves.push((when, home(who), guests, @minute)) }
 }
 
 // The lowest mark has `guests`, the next has twice as many, and so on.
@@ -95,8 +103,10 @@ fn changed(details: Details, step: Step) -> Details {
 
 fn Model.allows(self, step: Step) -> Bool {
   match step {
-    :save(who, when, guests) => @may_count(who, when) and guests > 0
-    :withdraw(who, when) => @may_count(who, when)
+    :save(who, when, guests) => {
+      @may_count(who, when) and guests > 0 and @is_within_limit(who, when, @typed(who, guests))
+    }
+    :withdraw(who, when) => @may_count(who, when) and @is_within_limit(who, when, [])
     :open(when) => when is not :future and not @is_open.has(when)
     :close(when) => {
       @is_open.get(when) == true and Hotel.all.any(hotel => not @counts(when, hotel).is_empty())
@@ -108,7 +118,8 @@ fn Model.allows(self, step: Step) -> Bool {
     :assign(who, hotel) => {
       hotel is none or not (@people[Int(who)].is_analyst or @people[Int(who)].is_disabled)
     }
-    :retire_or_restore(_) | :promote_or_demote(_) | :disable_or_enable(_) | :crash => true
+    :retire_or_restore(_) | :promote_or_demote(_) | :disable_or_enable(_) => true
+    :crash | :wait_20_minutes => true
   }
 }
 
@@ -132,6 +143,7 @@ fn Model.apply(edit self, step: Step) {
       @people[Int(who)] = Person { ..was, hotel: none, is_disabled: not was.is_disabled }
     }
     :crash => {}
+    :wait_20_minutes => @minute += 20
   }
 }
 
@@ -217,6 +229,7 @@ fn send(edit group: Group, admin: TestClient, model: Model, step: Step) fails Ca
       kill()
       start([])
     }
+    :wait_20_minutes => wait(20m)
   }
 }
 
@@ -289,6 +302,30 @@ test "the server agrees with a plain model of NOTES.md" (steps: Steps) with scen
         }
       }
     }
+  })
+}
+
+test "the server agrees with the model when a chain is at its limit of saves" (steps: Steps)
+    with scenarios {
+  set_time_limit(2m)
+  play(() => {
+    var group = small_group(), model = Model {}
+    admin = signed_in("admin")
+    model.is_open[:latest] = true
+    one: Step = :save(:ann, :latest, 1)
+    two: Step = :save(:ann, :latest, 2)
+
+    // Ann makes two saves, two more 20 minutes later, and 94 after another 20.
+    first: List<Step> = [:open(:earlier), one, two, :wait_20_minutes, one, two, :wait_20_minutes]
+    burst = List.filled_by(94, i => if i % 2 == 0 { one } else { two })
+
+    // Few generated steps are her saves, so she tries two after each.
+    for step in first + burst + steps.flat_map(step => [step, one, two]) {
+      take_step(edit group, admin, edit model, step)
+    }
+
+    expect group.ida.send(Server.counts.sheet(autumn, group.ann.chain_id)).save_count
+      == model.saves.count(it => it.0 is :latest and it.1 is :alder)
   })
 }
 

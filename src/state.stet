@@ -161,6 +161,14 @@ pub State is saved_state.Stored {
 
     kept_dated = tx.keeps_rule("a save says when it was made", is_dated)
     proved require kept_dated
+
+    // This isn't among the invariants, since histories from before the limit may be over it.
+    within_limit =
+      entries.all_changes(before.entries, (key, _, _) => { after.is_within_limit(key, tx.now) })
+
+    kept_limit =
+      tx.keeps_rule("a quarter gets at most 100 saves an hour from a chain", within_limit)
+    proved require kept_limit
   }
 
   // These hold for all the rows, so a release also tests them on the rows that it starts with.

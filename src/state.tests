@@ -172,6 +172,48 @@ test "a save says when it was made" {
     == "a save says when it was made"
 }
 
+// Birch has made `count` saves for Q4, the first `age` ago and the rest just now.
+fn busy_state(count: Int, age: Duration) -> State {
+  var busy = sample_state()
+  for i in 0..count {
+    at = if i == 0 { now - age } else { now }
+    busy.add_entry(autumn, "birch", Entry { tally: none, by: "bo", at })
+  }
+
+  busy
+}
+
+test "a quarter gets at most 100 saves an hour from a chain" {
+  rule = "a quarter gets at most 100 saves an hour from a chain"
+  cases: List<(Int, Duration, Bool)> = [
+    (99, 0s, true),
+    (100, 0s, false),
+    (100, 60m - 1ms, false),
+    (100, 60m, true),
+    (100, -2h, false),
+    (101, 60m, false),
+  ]
+  for (count, age, is_allowed) in cases {
+    key = (autumn, Text("birch"), count + 1)
+    broken =
+      broken_rule_from(busy_state(count, age), "bo", :manager, db => enter(edit db, key, "bo"))
+    expect if is_allowed { broken is none } else { broken == rule }
+  }
+
+  // Nor can one change add two saves where there's room for one.
+  expect broken_rule_from(busy_state(99, 0s), "bo", :manager, db => {
+    for number in [100, 101] { enter(edit db, (autumn, "birch", number), "bo") }
+  }) == rule
+}
+
+test "a history that's already over the limit is valid, and stops no other change" {
+  busy = busy_state(150, 0s)
+  expect busy.has_valid_entries()
+  expect broken_rule_from(busy, "ann", :manager, db => enter(edit db, (autumn, "alder", 2), "ann"))
+    is none
+  expect broken_rule_from(busy, "ida", :analyst, db => db.quarters.put(autumn, closed)) is none
+}
+
 test "saves are numbered from 1, with no gaps" {
   rule = "saves are numbered from 1, with no gaps"
   for number in [-1, 0, 3] {
