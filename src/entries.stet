@@ -72,6 +72,34 @@ pub proof fn counts_are_the_newest(db: State, quarter: Quarter, chain_id: Text, 
   claim db.counts(quarter, chain_id) == db.entry_at((quarter, chain_id, number))?.tally
 }
 
+// Whether there's such a save, and it's at least 60 minutes old.
+pub spec fn State.is_hour_old(self, key: EntryKey, now: Moment) -> Bool {
+  @entry_at(key) is some(entry) and now - entry.at >= 60m
+}
+
+// Whether the limit allows a save with this key: it has fewer than 100 before it, or one of those
+// 100 no longer counts.
+pub spec fn State.has_room_for(self, key: EntryKey, now: Moment) -> Bool {
+  key.2 <= 100 or any number in key.2 - 100..key.2 { @is_hour_old((key.0, key.1, number), now) }
+}
+
+// So 101 saves or more are never made within 60 minutes, unless the clock is set back among them.
+pub proof fn no_hour_has_more(
+  db: State,
+  first: EntryKey,
+  last: EntryKey,
+  from: Moment,
+  to: Moment,
+) {
+  require first.0 == last.0 and first.1 == last.1 and 1 <= first.2 <= last.2 - 100
+  require every number in first.2..last.2 {
+    db.entry_at((last.0, last.1, number)) is some(entry) and entry.at >= from
+  }
+
+  require db.has_room_for(last, to)
+  claim to - from >= 60m
+}
+
 // Whether all the counts are as they were, apart from one chain's for one quarter.
 pub spec fn State.keeps_other_counts(self, was: State, quarter: Quarter, chain_id: Text) -> Bool {
   every when: Quarter {
@@ -116,6 +144,8 @@ fn State.has_valid_entries(self) -> Bool {
 
 // These four look inside any chain's entries, so only the rules can call them.
 fn State.is_within_limit(self, key: EntryKey, now: Moment) -> Bool {
+  claim result == @has_room_for(key, now)
+
   (quarter, chain_id, number) = key
   if number <= 100 { return true }
   for earlier in number - 100..number {

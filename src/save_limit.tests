@@ -3,7 +3,6 @@ import tasks
 import test_tabs { css }
 import server/scenarios { checkpoint, kill, move_clock, start, wait }
 import ../share/quarter { autumn, moment, summer }
-import ../share/scale { Scale }
 import ../share/typed_counts
 import ../share/typed_counts { MarkCount }
 import ./counts
