@@ -47,4 +47,5 @@ None. The owner has decided these:
 - A chain's scale can't change while it has counts in an open quarter. Closed quarters keep the scale that they were counted on, and a form that's being filled in starts over.
 - A chain is retired, and never removed. Its counts stay, but its managers can't change them or enter more.
 - Translate tells a retired chain's managers why they can't compare the chains, whichever quarter its link names. A screen that's open follows a retirement, and its undoing, without a reload.
+- A retired chain's managers can still see that a quarter is closed. That shows that some chain reported for it, but names none.
 - A manager loses their chain when they're disabled or given another role, and can't be given one while they're disabled.

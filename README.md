@@ -27,17 +27,19 @@ About saved data, for every mutation, including any that's added later (src/stat
 - A chain's scale doesn't change while it has counts in an open quarter. A chain is never removed, and a manager's chain exists.
 - No save of counts is ever edited or removed, and each is on its chain's scale. Each save and each closing has the account that made it, and the time.
 - A chain's saves for a quarter are numbered from 1 with no gaps, so the newest is always found.
+- A chain adds a save to a quarter only if it has made fewer than 100, or one of its last 100 is 60 minutes old. So it never adds more than 100 in any 60 minutes, going by the server's clock while that isn't set back (src/entries.stet).
 - Only an analyst or an admin opens or closes a quarter, sets up a chain, or says who manages it.
 
-About the counts that are saved and sent (src/counts_proofs.stet, counts.stet, comparison.stet and my_chain.stet):
+About the counts that are saved and sent (src/counts_proofs.stet, counts.stet, save_limit.stet, comparison.stet and my_chain.stet):
 - After a save, the chain's counts are the ones that the form sent, mark for mark, with a blank as 0. After a withdrawal it has none. Neither changes another chain's or another quarter's.
-- The server's code doesn't refuse a manager who may change the counts, began from the newest ones, and sent a count for each mark and at least one guest.
+- The server's code doesn't refuse a manager who may change the counts, began from the newest ones, and sent a count for each mark and at least one guest, if fewer than 100 of the chain's saves for that quarter are under 60 minutes old. Nor does it refuse their withdrawal then. One that changes nothing is accepted even at the limit.
+- The wait is the fewest whole minutes after which one of those last 100 saves is 60 minutes old. That the message gives that number is only tested.
 - A chain's form is sent at most fifty saves of its history, however many there are.
-- The counts that are sent for a chain's form, for a manager's own quarters and for comparing are that chain's newest for that quarter. A comparison begins with the quarter that was asked for, and leaves out no chain that has counts.
+- The counts that are sent for a chain's form, for a manager's own quarters and for comparing are that chain's newest for that quarter. A comparison begins with the quarter that was asked for, and leaves out no chain that has counts. A retired chain's manager is instead sent no quarters at all, and only they are told that their chain is retired.
 
 About who can read them (src/access.stet, and the claims in src/main.stet):
-- Only one function can hand out a save. It gives exactly the one that was asked for to an analyst and to the chain's own manager. Once the quarter is closed, it gives the last save, but none that was corrected, to any manager who has a chain. It gives anyone else nothing.
-- A route can count saves only through functions that ask who is reading, and those don't tell a manager whether another chain has reported in an open quarter.
+- Only one function can hand out a save. It gives exactly the one that was asked for to an analyst and to the chain's own manager. Once the quarter is closed, it gives the last save, but none that was corrected, to any manager whose chain isn't retired. It gives anyone else nothing, so a retired chain's manager gets no other chain's.
+- A route can count saves only through functions that ask who is reading, and those don't tell a manager whether another chain has reported in an open quarter, or in any quarter while their own is retired.
 
 ### Where the proofs stop
 - They take Stet's store, sign-in and calendar on trust, and that a mutation's `user` and `tx` are the same person.
@@ -50,19 +52,21 @@ About who can read them (src/access.stet, and the claims in src/main.stet):
 - A new release doesn't start on saves that have a gap in their numbers or the wrong owner, or on a manager whose chain doesn't exist.
 
 ## What's only tested
-- That no reply tells a manager whether another chain has reported in an open quarter, what its counts were before a correction, or another member's email address. These tests call every route that the server has, apart from signing out and the stream of live changes, but would miss a leak that needs an optional argument or a value which they don't guess.
-- That a fair request of any other kind is accepted. src/model.tests takes generated steps on the server and on a plain model of NOTES.md, and compares them. That includes who can be given a chain, and closing a quarter from an old screen.
+- That no reply tells a manager whether another chain has reported in an open quarter, what its counts were before a correction, or another member's email address, and that none tells a retired chain's manager what another reported, or whether it did. These tests call every route that the server has, apart from signing out and the stream of live changes, but would miss a leak that needs an optional argument or a value which they don't guess. One more checks that the stream sends a retired chain's open Translate nothing when another chain saves or a quarter closes.
+- That a fair request of any other kind is accepted. src/model.tests takes generated steps on the server and on a plain model of NOTES.md, and compares them. That includes who can be given a chain, a chain at its limit of saves, and closing a quarter from an old screen.
 - Everything else on the page: what its form sends, which counts it translates, its percentages, averages, flags, drawings, tables and downloads.
 - The older saves in a history and the addresses beside them, the analyst's list of who has reported, and which earlier quarters Over time covers.
 - Out-of-date screens, people acting at once, lost replies, crashes and restarts.
 - Accounts, that chains' names differ, and the rest of the rules in NOTES.md.
 
 ## Finding your way
-share/ has the arithmetic, which the server and the page both use. src/ is the server: start at state.stet, entries.stet and access.stet. site/src/ is the page, which starts at app.stet. NOTES.md has the rules, and the questions that the brief left open.
+share/ has the arithmetic, which the server and the page both use. src/ is the server: start at state.stet, entries.stet and access.stet. site/src/ is the page, which starts at app.stet. NOTES.md has the rules, and the owner's answers to what the brief left open.
 
 The tables are Stet's extra/data_table. The counts form leaves out its `grid`, which hands over each cell's edit by itself, because a quarter's counts are checked and saved together. Stet has no part for charts, so the bars and strips are plain elements.
 
 An admin can demote or disable any other admin. An analyst invites the managers, so could invite a second address of their own. The history shows analysts and admins the address of the account that made each save.
+
+The limit on saves is read from the history, so it stores nothing of its own. Stet keeps a note of each call for a day, to recognize a repeat, even if the save was refused or changed nothing. That's about half a kilobyte a call, and it stops an account at 100,000 in a day.
 
 ## Putting it online
 For a hosting service, run `stet release --verify --target x86_64-linux-gnu` and then `stet deploy docker`, which adds a Dockerfile and out/backup. Ship everything in out/, and give it these settings. `stet doc DEPLOY BACKUPS` has the rest.
