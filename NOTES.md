@@ -7,6 +7,7 @@ None. The owner has decided these:
 - **A mark's place is the middle of its guests:** the share below the mark, plus half of the share at it. Its equivalent is the mark that the guest in the same place gave at the other chain. A tie goes to the lower mark.
 - **Analysts go on inviting managers.** One could invite a second address of their own, and the address beside each save is enough to show that.
 - **An admin can demote or disable another admin.**
+- **A retired chain's managers can still see that a quarter is closed.** That shows that some chain reported for it, but names none.
 
 ## Rules that always hold
 - Only a chain's own manager changes its counts. An analyst or an admin can't.
@@ -19,8 +20,10 @@ None. The owner has decided these:
 - A manager whose chain is retired is never sent another chain's counts.
 - No chain adds more than 100 saves to one quarter's history in any 60 minutes.
 - Within that limit, a manager who may change their counts is never refused a valid save.
-- A translation lands on a real mark of the other scale, and one that some guest there gave.
-- A higher mark never translates to a lower result than a lesser mark does.
+- A chain's pooled count for a mark is exactly the sum of its counts in the quarters shown as used, and those are all on one scale.
+- Nothing that a manager is sent for a span depends on another chain's counts in an open quarter.
+- For one quarter or any span, a translation lands on a real mark of the other scale, and one that some guest there gave.
+- For one quarter or any span, a higher mark never translates to a lower result than a lesser mark does.
 - Every guest is counted once: below a mark, at it or above it.
 
 ## Who may do what
@@ -38,14 +41,26 @@ None. The owner has decided these:
 - A chain's history for a quarter is shown fifty saves at a time.
 - Each share is rounded to a tenth of a percent by itself, so three may add up to 99.9% or 100.1%. A few guests show as "<0.1%", and nearly all as ">99.9%".
 - A mark that nobody gave still has a place, between its neighbors, and is translated from there.
-- A chain with fewer than 100 guests in the quarter is flagged in the side-by-side view.
+- A chain with fewer than 100 guests in the quarter, or in all of the span, is flagged in every tab.
 - Quarters are calendar quarters, by UTC. One can't be opened before it begins, and several can be open at once.
 - A quarter can be closed before it's over, or with chains missing, after a warning. It can't be closed with no counts, or if its counts or its missing chains have changed since the analyst looked.
 - A quarter can be removed only while it's open and nothing has ever been saved for it.
-- Translate opens at the newest quarter that has two chains' counts. Over time covers that quarter and the five before it that the person may compare.
+- Translate opens at one quarter, the newest that has two chains' counts. For one quarter, Over time covers it and the five before it that the person may compare.
 - No two chains have the same name, whatever its case, its spacing or any invisible characters.
 - A chain's scale can't change while it has counts in an open quarter. Closed quarters keep the scale that they were counted on, and a form that's being filled in starts over.
 - A chain is retired, and never removed. Its counts stay, but its managers can't change them or enter more.
 - Translate tells a retired chain's managers why they can't compare the chains, whichever quarter its link names. A screen that's open follows a retirement, and its undoing, without a reload.
-- A retired chain's managers can still see that a quarter is closed. That shows that some chain reported for it, but names none.
 - A manager loses their chain when they're disabled or given another role, and can't be given one while they're disabled.
+
+## Spans of quarters
+- On Translate and in the example, a person picks a first and a last quarter, and a link keeps both. The span is those two and every calendar quarter between, twelve at most. Until they pick a last quarter, it's the same as the first.
+- An end that the person may not compare is refused, as a single quarter is, whatever else is wrong with the span. Otherwise one that's backward or too long shows no figures, says why, and can be picked again.
+- A quarter between the ends that was never opened, or that the person may not compare, is left out for every chain, their own included. The page names it, and says whether it's still open or was never opened.
+- Each chain's current counts in the remaining quarters are added up, mark for mark. The totals may pass 99,999,999, and stay exact. Shares, averages, drawings and translations come from them.
+- A chain is pooled on the scale of its newest counts in the remaining quarters. Its quarters on any other scale are left out, and never converted. 0 to 10 and 1 to 10 are different scales.
+- A chain with no counts for some quarters is pooled over the rest, and one with none at all is absent. A retired chain is pooled like any other. With fewer than two chains, the page says so.
+- For a span of several quarters, every tab gives each chain's guests and the quarters used, the chosen chain's too. A chain that lacks some of the remaining quarters stands out, and says for each that it has no counts, or which other scale it used.
+- An analyst whose span has open quarters is told that the figures may change. Each is named, with the chains still to report for it.
+- For a span, Over time has a column for each remaining quarter, and a last one for the whole span. A quarter has a dash unless it was used for both chains.
+- A span's download has a row for every chain, the chosen one first, with its guests and the quarters used. Below them it names the span, any open quarter and any that's left out. One quarter's download has none of that.
+- An open screen follows saves, closings and retirements without a reload.
