@@ -1,5 +1,6 @@
-// How many of a chain's guests gave each mark, and the figures that follow from that.
-import ./scale { Mark, Scale }
+// How many of a chain's guests gave each mark in one quarter, as it's saved.
+import ./scale { Scale }
+import ./totals { Total, Totals }
 
 pub type Count = Int where 0 <= it <= 99_999_999, "Enter a number of guests from 0 to 99,999,999."
 
@@ -14,54 +15,11 @@ pub fn Tally.on(scale: Scale, counts: List<Count>) -> Tally? {
   Tally { scale, counts }
 }
 
-// The longest scale has eleven marks. Two totals of this size can be multiplied without overflow.
-pub const most_guests = 11 * 99_999_999
+pub fn Tally.guests(self) -> Int { @counts.sum() }
 
-pub fn Tally.guests(self) -> Int {
-  claim 0 < result <= most_guests
+pub fn Tally.totals(self) -> Totals {
+  claim result.scale == @scale and result.counts.size == @counts.size
+  claim every i, count in @counts { result.counts[i] == count }
 
-  @counts.sum()
-}
-
-// A tally's guests, in three groups around one mark.
-pub data Split { below: Int, at: Int, above: Int }
-
-pub fn Tally.split(self, mark: Mark) -> Split {
-  require @scale.has(mark)
-
-  // Every guest is counted once.
-  claim result.below + result.at + result.above == @guests()
-  claim result.below >= 0 and result.at >= 0 and result.above >= 0
-
-  // Each is counted in the right group.
-  claim result.at == @counts[mark - @scale.lowest]
-  claim result.below == @counts[..mark - @scale.lowest].sum()
-  claim result.above == @counts[mark - @scale.lowest + 1..].sum()
-
-  index = mark - @scale.lowest
-  Split { below: @counts[..index].sum(), at: @counts[index], above: @counts[index + 1..].sum() }
-}
-
-// The average mark, to two decimal places.
-pub fn Tally.average(self) -> Text {
-  points = @scale.marks().sum(mark => mark * @split(mark).at)
-  hundredths = nearest(points * 100, @guests())
-  "{hundredths / 100}.{(hundredths % 100).zero_pad(2)}"
-}
-
-// A share as it's shown, such as "12.5%". Rounding never turns a few guests into none, or nearly
-// all of them into all.
-pub fn percent(part: Int, whole: Int) -> Text {
-  tenths = nearest(part * 1000, whole)
-  if tenths == 0 and part > 0 { return "<0.1%" }
-  if tenths == 1000 and part < whole { return ">99.9%" }
-  "{tenths / 10}.{tenths % 10}%"
-}
-
-// The whole number that's nearest to a fraction. A half goes up.
-fn nearest(numerator: Int, denominator: Int) -> Int {
-  require numerator >= 0 and denominator > 0
-  claim -denominator < 2 * (result * denominator - numerator) <= denominator
-
-  (2 * numerator + denominator) / (2 * denominator)
+  Totals { scale: @scale, counts: @counts.map(count => Total(count)) }
 }

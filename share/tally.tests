@@ -3,37 +3,10 @@ pub fn tally_of(counts: List<Count>, lowest: Int = 1) -> Tally {
   Tally { scale: Scale { lowest, highest: lowest + counts.size - 1 }, counts }
 }
 
-test "the guests are split around each mark" {
-  tally = tally_of([10, 0, 30, 100, 60])
-  expect tally.split(1) == Split { below: 0, at: 10, above: 190 }
-  expect tally.split(2) == Split { below: 10, at: 0, above: 190 }
-  expect tally.split(4) == Split { below: 40, at: 100, above: 60 }
-  expect tally.split(5) == Split { below: 140, at: 60, above: 0 }
-}
-
-test "a scale that starts at 0 has its first count there" {
-  tally = tally_of([1, 2, 5], lowest: 0)
-  expect tally.split(1) == Split { below: 1, at: 2, above: 5 }
-  expect tally.average() == "1.50"
-}
-
-test "the average is rounded to the nearest hundredth" {
-  expect tally_of([10, 0, 30, 100, 60]).average() == "4.00"
-  expect tally_of([1, 2]).average() == "1.67"
-  expect tally_of([199, 1]).average() == "1.01"
-  expect tally_of(List.filled(11, Count(99_999_999)), lowest: 0).average() == "5.00"
-}
-
 test "a tally needs a count for each mark, and a guest" {
   scale = Scale { lowest: 1, highest: 3 }
   expect Tally.on(scale, [0, 1, 0]) is not none
   expect Tally.on(scale, [0, 0, 0]) is none
   expect Tally.on(scale, [1, 1]) is none
   expect Tally.on(scale, [1, 1, 1, 1]) is none
-}
-
-test "a share is rounded to a tenth, but never to none or all" {
-  expect [percent(1, 3), percent(2, 3), percent(1, 16)] == ["33.3%", "66.7%", "6.3%"]
-  expect [percent(0, 7), percent(7, 7)] == ["0.0%", "100.0%"]
-  expect [percent(1, 5000), percent(4999, 5000)] == ["<0.1%", ">99.9%"]
 }

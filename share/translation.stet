@@ -6,47 +6,50 @@
 //
 // All of this is in whole numbers, so that no rounding can decide a close case.
 import ./scale { Mark }
-import ./tally { most_guests, Tally }
+import ./totals { most_guests, Totals }
 
 // A place in a line of guests, which is `part / whole` of the way along it.
 pub type Place { pub readonly part: Int, pub readonly whole: Int }
   where 0 <= part <= whole and 0 < whole <= 2 * most_guests
 
-pub fn place_of(tally: Tally, mark: Mark) -> Place {
-  require tally.scale.has(mark)
+pub fn place_of(chain: Totals, mark: Mark) -> Place {
+  require chain.scale.has(mark)
 
-  split = tally.split(mark)
-  Place { part: 2 * split.below + split.at, whole: 2 * tally.guests() }
+  split = chain.split(mark)
+  Place { part: 2 * split.below + split.at, whole: 2 * chain.guests() }
 }
 
-// Whether some guests gave this mark, and their stretch of the line goes as far as the place.
-fn reaches(tally: Tally, mark: Mark, place: Place) -> Bool {
-  require tally.scale.has(mark)
+// Over a span, the product of two chains' guests can be too large for an Int.
+fn times(a: Int, b: Int) -> i128 { i128(a) * i128(b) }
 
-  split = tally.split(mark)
-  split.at > 0 and (split.below + split.at) * place.whole >= place.part * tally.guests()
+// Whether some guests gave this mark, and their stretch of the line goes as far as the place.
+fn reaches(chain: Totals, mark: Mark, place: Place) -> Bool {
+  require chain.scale.has(mark)
+
+  split = chain.split(mark)
+  split.at > 0 and times(split.below + split.at, place.whole) >= times(place.part, chain.guests())
 }
 
 // The mark that was given at a place. Exactly between two marks, it's the lower one.
-fn mark_at(tally: Tally, place: Place) -> Mark {
-  claim tally.scale.has(result) and reaches(tally, result, place)
-  claim every lower in tally.scale.lowest..result { not reaches(tally, lower, place) }
-  spec below = tally.split(result).below
-  claim below == 0 or below * place.whole < place.part * tally.guests()
+fn mark_at(chain: Totals, place: Place) -> Mark {
+  claim chain.scale.has(result) and reaches(chain, result, place)
+  claim every lower in chain.scale.lowest..result { not reaches(chain, lower, place) }
+  spec below = chain.split(result).below
+  claim below == 0 or below * place.whole < place.part * chain.guests()
 
-  for mark in tally.scale.lowest..tally.scale.highest {
+  for mark in chain.scale.lowest..chain.scale.highest {
     // The place isn't among the guests who have been passed, unless it's the start of the line.
-    spec passed = tally.counts[..mark - tally.scale.lowest].sum()
+    spec passed = chain.counts[..mark - chain.scale.lowest].sum()
 
-    invariant passed == 0 or passed * place.whole < place.part * tally.guests()
+    invariant passed == 0 or passed * place.whole < place.part * chain.guests()
 
-    if reaches(tally, mark, place) { return mark }
+    if reaches(chain, mark, place) { return mark }
   }
 
-  tally.scale.highest
+  chain.scale.highest
 }
 
-pub fn translate(source: Tally, mark: Mark, target: Tally) -> Mark {
+pub fn translate(source: Totals, mark: Mark, target: Totals) -> Mark {
   require source.scale.has(mark)
 
   // There's always a result. It's a real mark of the other scale, which some guest there gave.
@@ -68,20 +71,20 @@ pub fn translate(source: Tally, mark: Mark, target: Tally) -> Mark {
 }
 
 // A higher mark never translates to a lower result than a lesser mark does.
-pub proof fn keeps_order(source: Tally, lesser: Mark, higher: Mark, target: Tally) {
+pub proof fn keeps_order(source: Totals, lesser: Mark, higher: Mark, target: Totals) {
   require source.scale.has(lesser) and source.scale.has(higher) and lesser <= higher
   claim translate(source, lesser, target) <= translate(source, higher, target)
 }
 
 // Between two chains with the same counts, no mark that a guest gave is raised or lowered.
-pub proof fn keeps_marks_between_equals(tally: Tally, mark: Mark) {
-  require tally.scale.has(mark) and tally.split(mark).at > 0
-  claim translate(tally, mark, tally) == mark
+pub proof fn keeps_marks_between_equals(chain: Totals, mark: Mark) {
+  require chain.scale.has(mark) and chain.split(mark).at > 0
+  claim translate(chain, mark, chain) == mark
 }
 
 // The target's marks whose stretches overlap this one's, from the lowest up. A popular mark on a
 // short scale covers several, which shows how rough its one equivalent is.
-pub fn overlapping(source: Tally, mark: Mark, target: Tally) -> List<Mark> {
+pub fn overlapping(source: Totals, mark: Mark, target: Totals) -> List<Mark> {
   require source.scale.has(mark)
 
   claim never panics
@@ -95,14 +98,17 @@ pub fn overlapping(source: Tally, mark: Mark, target: Tally) -> List<Mark> {
   from = source.split(mark)
   target.scale.marks().filter(other => {
     to = target.split(other)
-    start = max(from.below * target.guests(), to.below * source.guests())
-    end = min((from.below + from.at) * target.guests(), (to.below + to.at) * source.guests())
+    start = max(times(from.below, target.guests()), times(to.below, source.guests()))
+    end = min(
+      times(from.below + from.at, target.guests()),
+      times(to.below + to.at, source.guests()),
+    )
     start < end
   })
 }
 
 // Some guests gave each of the two marks, and each stretch begins before the other ends.
-spec fn do_overlap(source: Tally, mark: Mark, target: Tally, other: Mark) -> Bool {
+spec fn do_overlap(source: Totals, mark: Mark, target: Totals, other: Mark) -> Bool {
   require source.scale.has(mark) and target.scale.has(other)
 
   (from, to) = (source.split(mark), target.split(other))
@@ -113,7 +119,7 @@ spec fn do_overlap(source: Tally, mark: Mark, target: Tally, other: Mark) -> Boo
 }
 
 // The page shows the two together, so they mustn't disagree. A mark that nobody gave overlaps none.
-pub proof fn overlaps_its_equivalent(source: Tally, mark: Mark, target: Tally) {
+pub proof fn overlaps_its_equivalent(source: Totals, mark: Mark, target: Totals) {
   require source.scale.has(mark)
   claim if source.split(mark).at > 0 {
     overlapping(source, mark, target).has(translate(source, mark, target))

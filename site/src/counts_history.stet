@@ -62,7 +62,7 @@ fn what_changed(earlier: read Tally?, later: read Tally?) -> Text {
   now = later else return "Withdrew the counts"
   if earlier is some(was) and was.scale == now.scale {
     changes = now.scale.marks().filter_map(mark => {
-      (from, to) = (was.split(mark).at, now.split(mark).at)
+      (from, to) = (was.totals().split(mark).at, now.totals().split(mark).at)
       if from == to { return none }
       "mark {mark} from {from.with_commas()} to {to.with_commas()}"
     })

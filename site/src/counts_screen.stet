@@ -112,8 +112,8 @@ view Aside(sheet: Sheet, tally: Tally?, edit up_to: Int?) {
     <div class="card stack">
       <h2>"Distribution"</h2>
       if tally is some(counted) {
-        <Histogram tally={counted}/>
-        <TallyLine tally={counted}/>
+        <Histogram totals={counted.totals()}/>
+        <TallyLine totals={counted.totals()}/>
       } else {
         <p class="muted">"There's nothing to draw yet."</p>
       }

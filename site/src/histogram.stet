@@ -1,9 +1,11 @@
 // A chain's guests, drawn as a bar for each mark.
 import ../../share/scale { Mark }
-import ../../share/tally { percent, Tally }
+import ../../share/totals { percent, Totals }
 
 // The share of guests who gave the commonest mark, from 0 to 1.
-pub fn tallest_share(tally: Tally) -> F64 { F64(tally.counts.max() else 0) / F64(tally.guests()) }
+pub fn tallest_share(totals: Totals) -> F64 {
+  F64(totals.counts.max() else 0) / F64(totals.guests())
+}
 
 // The class that colors a mark by which side of the chosen one it's on.
 pub fn side_of(mark: Mark, chosen: Mark?) -> Literal {
@@ -12,14 +14,14 @@ pub fn side_of(mark: Mark, chosen: Mark?) -> Literal {
 }
 
 // A bar's full height stands for `ceiling` of the guests. Histograms that are compared share one.
-pub view Histogram(tally: Tally, chosen: Mark? = none, ceiling: F64? = none) {
-  live full = (ceiling else tallest_share(tally)) * F64(tally.guests())
+pub view Histogram(totals: Totals, chosen: Mark? = none, ceiling: F64? = none) {
+  live full = (ceiling else tallest_share(totals)) * F64(totals.guests())
 
   <div class="histogram">
-    for mark in tally.scale.marks() key mark {
-      guests = tally.split(mark).at
+    for mark in totals.scale.marks() key mark {
+      guests = totals.split(mark).at
       summary =
-        "Mark {mark}: {guests.with_noun("guest", "guests")}, {percent(guests, tally.guests())}"
+        "Mark {mark}: {guests.with_noun("guest", "guests")}, {percent(guests, totals.guests())}"
       <div
         class="column side-{side_of(mark, chosen)}"
         role="img"
@@ -40,8 +42,8 @@ pub view Histogram(tally: Tally, chosen: Mark? = none, ceiling: F64? = none) {
 }
 
 // The number of guests and their average, to go under a histogram.
-pub view TallyLine(tally: Tally) {
+pub view TallyLine(totals: Totals) {
   <p class="muted tally-line">
-    "{tally.guests().with_noun("guest", "guests")}, average {tally.average()} of {tally.scale.highest}"
+    "{totals.guests().with_noun("guest", "guests")}, average {totals.average()} of {totals.scale.highest}"
   </p>
 }

@@ -1,14 +1,14 @@
 // Each chain's guests as a strip, from its lowest mark to its highest. One line crosses all the
 // strips at the chosen mark's place, which shows why it translates as it does.
 import ../../share/scale { Mark }
-import ../../share/tally { percent }
+import ../../share/totals { percent }
 import ../../share/translation
 import ../../src/comparison { RatedChain }
 import ./choice { Choice }
 import ./histogram { side_of }
 
 pub view LinedUp(chains: List<RatedChain>, choice: Choice, on.pick: Choice) {
-  live place = translation.place_of(choice.chain.tally, choice.mark)
+  live place = translation.place_of(choice.chain.tally.totals(), choice.mark)
   live position = width_of(@place.part, @place.whole)
 
   <p class="muted">
@@ -39,8 +39,8 @@ pub view LinedUp(chains: List<RatedChain>, choice: Choice, on.pick: Choice) {
 // The guests who gave one mark. The picker does the same job for the keyboard, so these aren't a
 // hundred more stops for Tab.
 view Stretch(chain: RatedChain, mark: Mark, chosen: Mark, on.click) {
-  live guests = chain.tally.split(mark).at
-  live width = width_of(@guests, chain.tally.guests())
+  live guests = chain.tally.totals().split(mark).at
+  live width = width_of(@guests, chain.tally.totals().guests())
 
   if @guests > 0 {
     <button
@@ -49,7 +49,7 @@ view Stretch(chain: RatedChain, mark: Mark, chosen: Mark, on.click) {
       tabindex="-1"
       style.width="{@width}%"
       aria-label="{mark} at {chain.name}"
-      data-tip="Mark {mark}: {percent(@guests, chain.tally.guests())} of guests"
+      data-tip="Mark {mark}: {percent(@guests, chain.tally.totals().guests())} of guests"
       on.click={on.click()}
     >
       if @width >= 2.5 { <span>"{mark}"</span> }

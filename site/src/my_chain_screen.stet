@@ -48,8 +48,8 @@ view QuarterCard(chain_id: Str, item: MyQuarter) {
       <QuarterBadge is_open={item.is_open}/>
     </header>
     if item.tally is some(tally) {
-      <Histogram tally={tally}/>
-      <TallyLine tally={tally}/>
+      <Histogram totals={tally.totals()}/>
+      <TallyLine totals={tally.totals()}/>
     } else {
       <p class="muted">"Your counts for {item.quarter.months()} haven't been entered yet."</p>
     }

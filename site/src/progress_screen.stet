@@ -116,10 +116,10 @@ view ProgressCell(quarter: Quarter, chain: ChainProgress, field: Str) {
         if chain.managers.is_empty() { "No manager" } else { {chain.managers.join(", ")} }
       </small>
     </div>
-    ("shape", some(tally)) => <Histogram tally={tally}/>
+    ("shape", some(tally)) => <Histogram totals={tally.totals()}/>
     ("shape", none) => <span class="status warning">"No counts yet"</span>
     ("guests", some(tally)) => "{tally.guests().with_commas()}"
-    ("average", some(tally)) => "{tally.average()} of {tally.scale.highest}"
+    ("average", some(tally)) => "{tally.totals().average()} of {tally.scale.highest}"
     ("saved_at", _) => if chain.newest is some(version) {
       <RelativeTime at={version.at} is_past={true}/>
     }

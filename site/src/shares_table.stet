@@ -4,7 +4,8 @@ import fields
 import extra/data_table
 import widgets/toasts
 import ../../share/scale { Scale }
-import ../../share/tally { percent, Tally }
+import ../../share/tally { Tally }
+import ../../share/totals { percent }
 import ../../share/typed_counts { MarkCount }
 import ./pasted_counts
 
@@ -14,7 +15,7 @@ ShareRow is fields.Fields
 
 fn share_rows(tally: Tally) -> List<ShareRow> {
   tally.scale.marks().map(mark => {
-    (split, guests) = (tally.split(mark), tally.guests())
+    (split, guests) = (tally.totals().split(mark), tally.guests())
     ShareRow {
       mark,
       guests: split.at.with_commas(),

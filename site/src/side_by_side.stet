@@ -1,6 +1,6 @@
 // Each chain's distribution, with the equivalent mark picked out.
 import ../../share/scale { Mark }
-import ../../share/tally { percent, Tally }
+import ../../share/totals { percent, Totals }
 import ../../share/translation
 import ../../src/comparison { RatedChain }
 import ./choice { Choice }
@@ -11,7 +11,7 @@ const few_guests = 100
 
 pub view SideBySide(chains: List<RatedChain>, choice: Choice, on.pick: Choice) {
   // One ceiling for all, so that equal heights are equal shares.
-  live ceiling = chains.map(chain => tallest_share(chain.tally)).max()
+  live ceiling = chains.map(chain => tallest_share(chain.tally.totals())).max()
 
   <ul class="cards equivalents">
     for chain in chains {
@@ -38,22 +38,24 @@ view ChainCard(chain: RatedChain, choice: Choice, ceiling: F64?, on.pick) {
           </button>
         </h3>
         <small class="muted spread">
-          if @is_source { "Your choice" } else { {spread(choice, chain.tally)} }
+          if @is_source { "Your choice" } else { {spread(choice, chain.tally.totals())} }
         </small>
       </div>
       <p class="equivalent"><b>"{@mark}"</b>" of {chain.tally.scale.highest}"</p>
     </header>
-    <Histogram tally={chain.tally} chosen={@mark} ceiling={ceiling}/>
-    <ShareFigures tally={chain.tally} mark={@mark}/>
-    if chain.tally.guests() < few_guests {
-      <p class="status warning">"Only {chain.tally.guests().with_noun("guest", "guests")}"</p>
+    <Histogram totals={chain.tally.totals()} chosen={@mark} ceiling={ceiling}/>
+    <ShareFigures totals={chain.tally.totals()} mark={@mark}/>
+    if chain.tally.totals().guests() < few_guests {
+      <p class="status warning">
+        "Only {chain.tally.totals().guests().with_noun("guest", "guests")}"
+      </p>
     }
   </li>
 }
 
 // Says how many of the other chain's marks the chosen one's guests stand beside.
-fn spread(choice: Choice, target: Tally) -> Text {
-  marks = translation.overlapping(choice.chain.tally, choice.mark, target)
+fn spread(choice: Choice, target: Totals) -> Text {
+  marks = translation.overlapping(choice.chain.tally.totals(), choice.mark, target)
   match (marks.first(), marks.last()) {
     (some(low), some(high)) if low < high => "Overlaps {low} to {high}"
     (some(only), _) => "Falls within {only}"
@@ -62,12 +64,12 @@ fn spread(choice: Choice, target: Tally) -> Text {
 }
 
 // This is also the key to the histograms' colors.
-pub view ShareFigures(tally: Tally, mark: Mark) {
-  live split = tally.split(mark)
+pub view ShareFigures(totals: Totals, mark: Mark) {
+  live split = totals.split(mark)
 
   <dl class="share-figures">
-    <div class="side-below"><dt>"Below"</dt><dd>{percent(@split.below, tally.guests())}</dd></div>
-    <div class="side-at"><dt>"At"</dt><dd>{percent(@split.at, tally.guests())}</dd></div>
-    <div class="side-above"><dt>"Above"</dt><dd>{percent(@split.above, tally.guests())}</dd></div>
+    <div class="side-below"><dt>"Below"</dt><dd>{percent(@split.below, totals.guests())}</dd></div>
+    <div class="side-at"><dt>"At"</dt><dd>{percent(@split.at, totals.guests())}</dd></div>
+    <div class="side-above"><dt>"Above"</dt><dd>{percent(@split.above, totals.guests())}</dd></div>
   </dl>
 }

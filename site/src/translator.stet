@@ -1,6 +1,6 @@
 // Picking a mark, and seeing its equivalents.
 import widgets/tabs
-import ../../share/tally { percent }
+import ../../share/totals { percent }
 import ../../share/translation
 import ../../src/comparison { Period, RatedChain }
 import ./choice { Choice }
@@ -59,7 +59,7 @@ pub view Translator(
 }
 
 view Picker(chains: List<RatedChain>, choice: Choice, on.pick: Choice) {
-  live tally = choice.chain.tally
+  live totals = choice.chain.tally.totals()
 
   fn move_to(id: Str) {
     if chains.first_where(it => it.id == id) is some(target) { on.pick(choice.carried_to(target)) }
@@ -74,7 +74,7 @@ view Picker(chains: List<RatedChain>, choice: Choice, on.pick: Choice) {
         </select>
       </label>
       <div class="marks" role="group" aria-label="Mark to translate">
-        for mark in @tally.scale.marks() key mark {
+        for mark in @totals.scale.marks() key mark {
           <button
             aria-label="Translate {mark}"
             aria-pressed={mark == choice.mark}
@@ -84,21 +84,21 @@ view Picker(chains: List<RatedChain>, choice: Choice, on.pick: Choice) {
           </button>
         }
       </div>
-      <TallyLine tally={@tally}/>
+      <TallyLine totals={@totals}/>
     </div>
-    <Histogram tally={@tally} chosen={choice.mark}/>
+    <Histogram totals={@totals} chosen={choice.mark}/>
     <div class="stack reading" role="status">
       <h2>{choice.label()}</h2>
-      <ShareFigures tally={@tally} mark={choice.mark}/>
+      <ShareFigures totals={@totals} mark={choice.mark}/>
       <PlaceSentence choice={choice}/>
     </div>
   </div>
 }
 
 view PlaceSentence(choice: Choice) {
-  live place = translation.place_of(choice.chain.tally, choice.mark)
+  live place = translation.place_of(choice.chain.tally.totals(), choice.mark)
   live distance = percent(@place.part, @place.whole)
-  live guests = choice.chain.tally.split(choice.mark).at
+  live guests = choice.chain.tally.totals().split(choice.mark).at
 
   <p class="muted place">
     if @guests == 0 {
