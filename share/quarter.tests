@@ -1,6 +1,8 @@
 pub const autumn = Quarter { year: 2026, number: 4 }
 pub const summer = Quarter { year: 2026, number: 3 }
 
+pub fn quarter_of(text: Str) -> Quarter { Quarter.read(text) else panic("that isn't a quarter") }
+
 pub fn moment(text: Str) -> Moment { time.parse(text) else panic("that isn't a time") }
 
 test "a quarter is read back from its text" (quarter: Quarter) {

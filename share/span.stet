@@ -1,0 +1,35 @@
+// A first and a last quarter, and every calendar quarter between them.
+import ./quarter { Quarter }
+
+// It's whatever someone asked for, so it may have a fault.
+pub data Span { first: Quarter, last: Quarter }
+
+pub type Fault = backward | too_long
+
+pub const most_quarters = 12
+
+pub fn Span.size(self) -> Int { number_of(@last) - number_of(@first) + 1 }
+
+pub fn Span.fault(self) -> Fault? {
+  if @last < @first { return :backward }
+  if @size() > most_quarters { return :too_long }
+  none
+}
+
+pub fn Span.is_one_quarter(self) -> Bool { @first == @last }
+
+// From the oldest. A span that has a fault has none.
+pub fn Span.quarters(self) -> List<Quarter> {
+  if @fault() is not none { return [] }
+  List.filled_by(@size(), i => {
+    number = number_of(@first) + i
+    Quarter { year: number / 4, number: number % 4 + 1 }
+  })
+}
+
+pub fn Span.label(self) -> Text {
+  if @is_one_quarter() { @first.label() } else { "{@first.label()} to {@last.label()}" }
+}
+
+// Counts on through the years, so that the next quarter always has the next number.
+fn number_of(quarter: Quarter) -> Int { 4 * quarter.year + quarter.number - 1 }
