@@ -79,6 +79,29 @@ test "a manager can't tell whether another chain has counts in an open quarter" 
   })
 }
 
+test "a manager's span doesn't depend on another chain's counts in an open quarter inside it"
+    with scenarios {
+  set_time_limit(5m)
+  has_closed_counts = each(false, true)
+  two_worlds.run(play, worlds => {
+    group = small_group()
+    (ann, bo, ends) = (group.ann, group.bo, [summer, Quarter { year: 2027, number: 1 }])
+    for quarter in ends {
+      group.ida.send(Server.quarters.open(quarter))
+      bo.save(List.filled(11, 7), quarter)
+    }
+
+    // Q4 stays open. Alder's only counts would be there, or else its newest, on another scale.
+    if has_closed_counts { ann.save([5, 4, 3, 2, 1], summer) }
+    for quarter in ends { group.close(quarter) }
+    group.rescale(ann, 0, 2)
+    saving = ann.saving([1, 2, 3])
+    _ = worlds.secretly(owner: ann.client, [bo.client], () => ann.client.post_call(saving))
+    expect bo.client.post_call(Server.comparison.around(ends[0], ends[1])).status() == 200
+    every_route.call_each([bo.client], guesses(group))
+  })
+}
+
 test "a manager can't tell what another chain's counts were before they were corrected"
     with scenarios {
   set_time_limit(5m)
@@ -140,6 +163,7 @@ fn guesses(group: Group) -> List<Argument> {
   ]
   [
     Argument { name: "quarter", values: [`"2026-Q4"`, `"2026-Q3"`] },
+    Argument { name: "last", values: ["null", `"2026-Q4"`, `"2027-Q1"`] },
     Argument { name: "chain_id", values: chain_ids },
     Argument { name: "id", values: chain_ids + ["\"{group.ann.id}\""] },
     Argument { name: "up_to", values: ["null", "1"] },

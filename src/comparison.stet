@@ -2,7 +2,10 @@
 // that picking a mark needs no call.
 import calls
 import server/backend { User }
+import ../share/pooling
+import ../share/pooling { PooledChain, Report }
 import ../share/quarter { Quarter }
+import ../share/span { Span }
 import ../share/tally { Tally }
 import ./access
 import ./counts
@@ -20,15 +23,25 @@ pub data Period {
   awaited: List<Text>,
 }
 
-// `choices` is every quarter that the user may compare. `periods` has the chosen one and then a few
-// earlier ones, and is empty if there are no choices. There are none while the user's chain is
-// retired.
-pub data Comparison { choices: List<Quarter>, periods: List<Period>, is_own_chain_retired: Bool }
+// A quarter of the span that the user may not compare. If it isn't open, it was never opened.
+pub data LeftOut { key quarter: Quarter, is_open: Bool }
+
+pub data Comparison {
+  choices: List<Quarter>,  // all that the user may compare, so none while their chain is retired
+  span: Span? = none,  // none if there are no choices
+  chains: List<PooledChain> = [],  // by name
+  left_out: List<LeftOut> = [],
+
+  // The span's remaining quarters, from the newest. One quarter is followed by a few earlier ones.
+  periods: List<Period> = [],
+  is_own_chain_retired: Bool = false,
+}
 
 const period_count = 6
 
-// With no quarter, this chooses the newest that has two chains to compare.
-export query around(user: User, db: State, quarter: Quarter?) -> Comparison {
+// The span runs from `quarter` to `last`, or else is that one quarter. With no quarter, this
+// chooses the newest that has two chains to compare. A span that has a fault gets no counts.
+export query around(user: User, db: State, quarter: Quarter?, last: Quarter? = none) -> Comparison {
   claim if succeeds {
     every shown in result.periods { has_saved_counts(db, shown) and leaves_none_out(db, shown) }
   }
@@ -43,25 +56,55 @@ export query around(user: User, db: State, quarter: Quarter?) -> Comparison {
 
   claim if succeeds { result.is_own_chain_retired == is_retired }
 
-  claim if succeeds and not is_retired and quarter is some(asked) {
+  claim if succeeds and not is_retired and quarter is some(asked) and last is none {
     result.periods.first()?.quarter == asked
   }
 
   // A refusal would put the error page in Translate's place, and that doesn't follow changes.
   if access.manages_retired_chain(db, user) {
-    return Comparison { choices: [], periods: [], is_own_chain_retired: true }
+    return Comparison { choices: [], is_own_chain_retired: true }
   }
 
   choices = db.quarters.all().reversed().keys().filter(it => access.may_compare(db, user, it))
   start = if quarter is some(wanted) {
-    choices.find(wanted)
-      else fail calls.not_found("{wanted.label()} isn't ready for you to compare.")
+    position_of(wanted, choices)
   } else {
     choices.find_where(it => period(db, user, it).chains.size >= 2) else 0
   }
 
-  periods = choices[start..min(start + period_count, choices.size)].map(it => period(db, user, it))
-  Comparison { choices, periods, is_own_chain_retired: false }
+  if last is some(wanted) { _ = position_of(wanted, choices) }
+  first = choices.get(start) else return Comparison { choices }
+  span = Span { first, last: last else first }
+  remaining = span.quarters().filter(it => choices.has(it))
+  left_out = span.quarters().filter(it => not choices.has(it))
+  shown: List<Quarter> = if span.is_one_quarter() {
+    choices[start..min(start + period_count, choices.size)]
+  } else {
+    remaining.reversed()
+  }
+
+  Comparison {
+    choices,
+    span,
+    chains: pooled_chains(db, user, remaining),
+    left_out: left_out.map(it => LeftOut { quarter: it, is_open: db.is_open(it) }),
+    periods: shown.map(it => period(db, user, it)),
+  }
+}
+
+fn position_of(wanted: Quarter, choices: [Quarter]) -> Int {
+  choices.find(wanted) else fail calls.not_found("{wanted.label()} isn't ready for you to compare.")
+}
+
+fn pooled_chains(db: State, user: User, quarters: [Quarter]) -> List<PooledChain> {
+  chains.by_name(db).filter_map(chain => {
+    reports = quarters.map(quarter => Report {
+      quarter,
+      tally: counts.newest(db, user, quarter, chain.id)?.tally,
+    })
+
+    pooling.pool(chain.id, chain.details.name, reports)
+  })
 }
 
 fn period(db: State, user: User, quarter: Quarter) -> Period {

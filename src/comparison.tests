@@ -45,3 +45,26 @@ test "the newest quarter with two chains comes up first, and withdrawn counts ar
     expect group.ida.send(Server.comparison.around(autumn)).periods[0].awaited == ["Birch"]
   })
 }
+
+test "a span is refused for either end, before it's found to be backward" {
+  play(() => {
+    group = small_group()
+    group.ida.send(Server.quarters.open(summer))
+    group.ann.save([1, 2, 3, 4, 5], summer)
+    group.close(quarter: summer)
+    (first, last) = each((summer, autumn), (autumn, summer))
+    expect group.ann.client.send(Server.comparison.around(first, last)) fails e
+      and e.message == "Q4 2026 isn't ready for you to compare."
+  })
+}
+
+test "a span whose ends are the same is that one quarter" {
+  play(() => {
+    group = small_group()
+    group.ida.send(Server.quarters.open(summer))
+    for quarter in [summer, autumn] { group.ann.save([1, 2, 3, 4, 5], quarter) }
+    alone = group.ida.send(Server.comparison.around(autumn))
+    expect alone.chains.map(it => it.used) == [[autumn]] and alone.periods.size == 2
+    expect group.ida.send(Server.comparison.around(autumn, autumn)) == alone
+  })
+}

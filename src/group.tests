@@ -2,6 +2,7 @@
 import calls { Edit, ExportCall, Seen }
 import server/scenarios { TestClient }
 import ../share/quarter { autumn, Quarter }
+import ../share/scale { Scale }
 import ../share/tally { Count }
 import ../share/typed_counts
 import ../share/typed_counts { MarkCount }
@@ -34,6 +35,13 @@ pub fn Group.set_alder_retired(self, is_retired: Bool) {
   alder = Details { ..chain_named("Alder"), is_retired }
   change = Edit.of(Details { ..alder, is_retired: not is_retired }, alder)
   _ = @ida.send(Server.chains.update(@ann.chain_id, change))
+}
+
+pub fn Group.rescale(self, manager: Manager, lowest: Int, highest: Int) {
+  listed = @ida.send(Server.chains.list()).filter(it => it.id == manager.chain_id)
+  was = listed[0].details
+  change = Edit.of(was, Details { ..was, scale: Scale { lowest, highest } })
+  _ = @ida.send(Server.chains.update(manager.chain_id, change))
 }
 
 pub fn manager_of(chain_id: Str, name: Str) -> Manager {

@@ -2,12 +2,15 @@
 // to accept the same steps, show each person the same counts, and list the same managers.
 import calls { CallError, Edit, Seen }
 import server/scenarios { TestClient, kill, start, wait }
+import ../share/pooling { Gap, PooledChain }
 import ../share/quarter { autumn, Quarter, summer }
 import ../share/scale { Scale }
+import ../share/totals { Total, Totals }
 import ../share/typed_counts { MarkCount }
 import ./account { signed_in }
 import ./chains { chain_named, Details }
 import ./comparison
+import ./comparison { LeftOut }
 import ./counts
 import ./group { closing, Group, small_group }
 import ./main { play }
@@ -160,6 +163,33 @@ fn Model.compared(self, person: Person, when: When) -> List<List<Int>>? {
   by_name.map(hotel => @counts(when, hotel)).filter(it => not it.is_empty())
 }
 
+// A scale here is told by its number of marks, since only its lowest mark ever changes.
+fn Model.scale(self, when: When, hotel: Hotel) -> Scale? {
+  (marks, highest) = (@counts(when, hotel).size, @hotels[Int(hotel)].scale.highest)
+  if marks == 0 { none } else { Scale { lowest: highest + 1 - marks, highest } }
+}
+
+// Goes back from the newest quarter, and keeps to the first scale that it meets.
+fn Model.pooled(self, remaining: [When], hotel: Hotel, id: Str) -> PooledChain? {
+  var scale: Scale? = none, sums = List<Int>(), used = List<Quarter>(), gaps = List<Gap>()
+  for when in remaining.reversed() {
+    if scale is none {
+      scale = @scale(when, hotel)
+      sums = List.filled(@counts(when, hotel).size, 0)
+    }
+
+    if scale is not none and @scale(when, hotel) == scale {
+      for i, guests in @counts(when, hotel) { sums[i] += guests }
+      used.insert(0, when.quarter)
+    } else {
+      gaps.insert(0, Gap { quarter: when.quarter, scale: @scale(when, hotel) })
+    }
+  }
+
+  totals = Totals { scale: try scale, counts: sums.map(it => Total(it)) }
+  PooledChain { id, name: @hotels[Int(hotel)].name, totals, used, gaps }
+}
+
 // What an analyst goes by in closing a quarter: its saves, and the chains that it would be without.
 fn Model.standing(self, when: When) -> Standing {
   missing = Hotel.all.filter(it => @counts(when, it).is_empty() and not @hotels[Int(it)].is_retired)
@@ -300,6 +330,52 @@ test "the server agrees with a plain model of NOTES.md" (steps: Steps) with scen
         for when in [When.oldest, :earlier, :latest] {
           expect compared(client, model, person, when) == model.compared(person, when)
         }
+      }
+    }
+  })
+}
+
+fn expect_span(group: Group, client: TestClient, model: Model, person: Person, ends: (When, When)) {
+  (first, last) = ends
+  may_compare = [first, last].all(end => model.compared(person, end) is not none)
+  found = client.send(Server.comparison.around(first.quarter, last.quarter)) catch e {
+    expect not may_compare and not model.has_retired_chain(person)
+    expect if person.is_disabled { e.kind is :signed_out } else { e.kind is :not_found }
+    return
+  }
+
+  expect may_compare or model.has_retired_chain(person)
+  span = When.all.filter(it => may_compare and Int(first) <= Int(it) <= Int(last))
+  remaining = span.filter(it => model.compared(person, it) is not none)
+  by_name = Hotel.all.sorted_by(hotel => model.hotels[Int(hotel)].name.lower_ascii())
+  expect found.chains == by_name.filter_map(it => model.pooled(remaining, it, id_of(group, it)))
+  expect found.periods.map(it => it.quarter) == remaining.reversed().map(it => it.quarter)
+  expect found.left_out == span
+    .filter(it => not remaining.has(it))
+    .map(it => LeftOut { quarter: it.quarter, is_open: model.is_open.has(it) })
+}
+
+test "the server pools a span as the model does" (steps: Steps) with scenarios {
+  set_time_limit(2m)
+  play(() => {
+    var group = small_group(), model = Model {}
+    admin = signed_in("admin")
+    model.is_open[:latest] = true
+
+    // A manager can compare the two ends from the start, and Birch has changed its scale between.
+    first: List<Step> = [
+      :open(:oldest), :save(:ann, :oldest, 1), :save(:bo, :oldest, 2), :close(:oldest),
+      :rescale(:birch), :save(:ann, :latest, 2), :close(:latest), :open(:earlier),
+      :save(:bo, :earlier, 1), :save(:ann, :earlier, 1),
+    ]
+    spans: List<(When, When)> = [
+      (:oldest, :latest), (:oldest, :earlier), (:earlier, :latest), (:latest, :oldest),
+    ]
+    for step in first + steps {
+      take_step(edit group, admin, edit model, step)
+      for ends in spans {
+        expect_span(group, group.ida, model, Person { hotel: none, is_analyst: true }, ends)
+        expect_span(group, group.ann.client, model, model.people[0], ends)
       }
     }
   })

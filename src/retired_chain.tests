@@ -90,8 +90,9 @@ test "a retired chain's manager gets no other chain's counts, whenever the quart
     group.bo.save(List.filled(11, 7))
     group.close()
     for quarter in [summer, autumn] {
-      compared = group.ann.client.send(Server.comparison.around(quarter))
+      compared = group.ann.client.send(Server.comparison.around(quarter, each(none, some(autumn))))
       expect compared.choices.is_empty() and compared.periods.is_empty()
+      expect compared.chains.is_empty()
       expect group.ann.client.send(Server.counts.sheet(quarter, group.bo.chain_id)) fails e
         and e.message == "You don't manage that chain."
     }
