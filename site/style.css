@@ -11,7 +11,8 @@
 .brand, .wordmark { font-family: var(--font-heading) }
 .brand svg, .wordmark svg { color: var(--brass) }
 .chain-name { font-weight: 600 }
-.quarter-choice { width: auto }
+.span-picker label { flex: 0 1 9.5rem }
+.awaited { display: block }
 .alert { max-width: none }
 .short-form { max-width: 28rem }
 

@@ -75,8 +75,8 @@ pub fn Manager.saving(
 }
 
 // The call that the manager's Withdraw button would make, from what's saved now.
-pub fn Manager.withdrawing(self) -> ExportCall<()> {
-  Server.counts.withdraw(autumn, @chain_id, Seen.of(@sheet().save_count))
+pub fn Manager.withdrawing(self, quarter: Quarter = autumn) -> ExportCall<()> {
+  Server.counts.withdraw(quarter, @chain_id, Seen.of(@sheet(quarter).save_count))
 }
 
 pub fn Manager.save(self, guests: [Int], quarter: Quarter = autumn) {

@@ -22,9 +22,9 @@ fn rated_group() -> Group {
   group
 }
 
-fn equivalents(tab: BrowserTab) -> List<Text> { tab.texts(css(".equivalent")) }
+pub fn equivalents(tab: BrowserTab) -> List<Text> { tab.texts(css(".equivalent")) }
 
-fn card(number: Int, selector: Str) -> Text {
+pub fn card(number: Int, selector: Str) -> Text {
   css(".equivalents > li:nth-child({number}) {selector}")
 }
 
@@ -141,7 +141,7 @@ test "each quarter is translated by its own counts" {
     group.ida.send(Server.quarters.open(summer))
     group.ann.save([0, 0, 0, 9, 1], summer)
     tab = group.ida.open_tab("/translate")
-    tab.type("Quarter", "Q3 2026")
+    tab.type("First quarter", "Q3 2026")
     expect tab.is_visible("It takes two chains' counts to translate a mark, and Q3 2026 has 1.")
     group.bo.save(List.filled(11, 10), summer)
     expect becomes_true(10s, () => equivalents(tab) == ["4 of 5", "4 of 10"])
@@ -190,7 +190,7 @@ test "the strips are as wide as the shares, and one line crosses them at the mar
   })
 }
 
-fn table_row(tab: BrowserTab, number: Int) -> List<Text> {
+pub fn table_row(tab: BrowserTab, number: Int) -> List<Text> {
   tab.texts(css("tbody tr:nth-child({number}) .mark-chip"))
 }
 
@@ -254,9 +254,9 @@ test "over time covers the chosen quarter and five before it, and not a seventh"
     tab.click("Over time")
     expect tab.texts(css("thead th"))[2] == "Q3 2025 (open)"
     expect table_row(tab, 1) == ["2", "3", "4", "5", "6", "7"]
-    tab.type("Quarter", "Q3 2026")
+    tab.type("First quarter", "Q3 2026")
     expect table_row(tab, 1) == ["1", "2", "3", "4", "5", "6"]
-    tab.type("Quarter", "Q2 2026")
+    tab.type("First quarter", "Q2 2026")
     expect table_row(tab, 1) == ["1", "2", "3", "4", "5"]
   })
 }

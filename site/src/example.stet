@@ -1,9 +1,12 @@
 // Twelve made-up chains, for trying the translation before there are real counts. They exist only
 // in the page, so they can never be mistaken for a manager's figures.
+import ../../share/pooling
+import ../../share/pooling { Report }
 import ../../share/quarter { Quarter }
 import ../../share/scale { Scale }
+import ../../share/span { Span }
 import ../../share/tally { Count, Tally }
-import ../../src/comparison { Period, RatedChain }
+import ../../src/comparison { Comparison, Period, RatedChain }
 
 // `counts` begins at the mark `lowest`.
 table Example | title: Str             | lowest: Int | counts: List<Int> {
@@ -21,10 +24,31 @@ table Example | title: Str             | lowest: Int | counts: List<Int> {
   lantern     | "Lantern Hostels"      | 1           | [95, 40, 52, 70, 115, 160, 290, 430, 380, 470]
 }
 
-// Four quarters, from the newest.
-pub fn periods() -> List<Period> {
-  List.filled_by(4, age => Period {
-    quarter: Quarter { year: 2026, number: 4 - age },
+// Four quarters, from the newest. A quarter's age is its position.
+pub const quarters: List<Quarter> =
+  List.filled_by(4, age => Quarter { year: 2026, number: 4 - age })
+
+// What the server would send for these chains. Returns none if an end isn't one of their quarters.
+pub fn comparison_for(span: Span) -> Comparison? {
+  (oldest, newest) = (try quarters.find(span.first), try quarters.find(span.last))
+  if span.fault() is not none { return Comparison { choices: quarters, span } }
+  chains = Example.all.filter_map(chain => {
+    reports = List.filled_by(span.size(), i => Report {
+      quarter: quarters[oldest - i],
+      tally: tally_at(chain, oldest - i),
+    })
+
+    pooling.pool(chain.name, chain.title, reports)
+  })
+
+  period_count = if span.is_one_quarter() { quarters.size - newest } else { span.size() }
+  periods = List.filled_by(period_count, i => period(newest + i))
+  Comparison { choices: quarters, span, chains, periods }
+}
+
+fn period(age: Int) -> Period {
+  Period {
+    quarter: quarters[age],
     is_open: false,
     chains: Example.all.map(chain => RatedChain {
       id: chain.name,
@@ -32,7 +56,7 @@ pub fn periods() -> List<Period> {
       tally: tally_at(chain, age),
     }),
     awaited: [],
-  })
+  }
 }
 
 // Going back in time, some chains' guests lean toward the low marks and others' toward the high.

@@ -1,14 +1,14 @@
 // Each chain's guests as a strip, from its lowest mark to its highest. One line crosses all the
 // strips at the chosen mark's place, which shows why it translates as it does.
+import ../../share/pooling { PooledChain }
 import ../../share/scale { Mark }
 import ../../share/totals { percent }
 import ../../share/translation
-import ../../src/comparison { RatedChain }
 import ./choice { Choice }
 import ./histogram { side_of }
 
-pub view LinedUp(chains: List<RatedChain>, choice: Choice, on.pick: Choice) {
-  live place = translation.place_of(choice.chain.tally.totals(), choice.mark)
+pub view LinedUp(chains: List<PooledChain>, choice: Choice, on.pick: Choice) {
+  live place = translation.place_of(choice.chain.totals, choice.mark)
   live position = width_of(@place.part, @place.whole)
 
   <p class="muted">
@@ -20,7 +20,7 @@ pub view LinedUp(chains: List<RatedChain>, choice: Choice, on.pick: Choice) {
       <li class.source={chain.id == choice.chain.id}>
         <span class="name">{chain.name}</span>
         <div class="strip">
-          for other in chain.tally.scale.marks() key other {
+          for other in chain.totals.scale.marks() key other {
             <Stretch
               chain={chain}
               mark={other}
@@ -30,7 +30,7 @@ pub view LinedUp(chains: List<RatedChain>, choice: Choice, on.pick: Choice) {
           }
           <span class="place-line" style.left="{@position}%"></span>
         </div>
-        <span class="equivalent"><b>"{mark}"</b>" of {chain.tally.scale.highest}"</span>
+        <span class="equivalent"><b>"{mark}"</b>" of {chain.totals.scale.highest}"</span>
       </li>
     }
   </ul>
@@ -38,9 +38,9 @@ pub view LinedUp(chains: List<RatedChain>, choice: Choice, on.pick: Choice) {
 
 // The guests who gave one mark. The picker does the same job for the keyboard, so these aren't a
 // hundred more stops for Tab.
-view Stretch(chain: RatedChain, mark: Mark, chosen: Mark, on.click) {
-  live guests = chain.tally.totals().split(mark).at
-  live width = width_of(@guests, chain.tally.totals().guests())
+view Stretch(chain: PooledChain, mark: Mark, chosen: Mark, on.click) {
+  live guests = chain.totals.split(mark).at
+  live width = width_of(@guests, chain.totals.guests())
 
   if @guests > 0 {
     <button
@@ -49,7 +49,7 @@ view Stretch(chain: RatedChain, mark: Mark, chosen: Mark, on.click) {
       tabindex="-1"
       style.width="{@width}%"
       aria-label="{mark} at {chain.name}"
-      data-tip="Mark {mark}: {percent(@guests, chain.tally.totals().guests())} of guests"
+      data-tip="Mark {mark}: {percent(@guests, chain.totals.guests())} of guests"
       on.click={on.click()}
     >
       if @width >= 2.5 { <span>"{mark}"</span> }

@@ -1,17 +1,17 @@
 // Each chain's distribution, with the equivalent mark picked out.
+import ../../share/pooling { PooledChain }
 import ../../share/scale { Mark }
 import ../../share/totals { percent, Totals }
 import ../../share/translation
-import ../../src/comparison { RatedChain }
 import ./choice { Choice }
 import ./histogram { Histogram, tallest_share }
 
 // With fewer reviews than this, a handful of guests can move a translation.
 const few_guests = 100
 
-pub view SideBySide(chains: List<RatedChain>, choice: Choice, on.pick: Choice) {
+pub view SideBySide(chains: List<PooledChain>, choice: Choice, on.pick: Choice) {
   // One ceiling for all, so that equal heights are equal shares.
-  live ceiling = chains.map(chain => tallest_share(chain.tally.totals())).max()
+  live ceiling = chains.map(chain => tallest_share(chain.totals)).max()
 
   <ul class="cards equivalents">
     for chain in chains {
@@ -25,7 +25,7 @@ pub view SideBySide(chains: List<RatedChain>, choice: Choice, on.pick: Choice) {
   </ul>
 }
 
-view ChainCard(chain: RatedChain, choice: Choice, ceiling: F64?, on.pick) {
+view ChainCard(chain: PooledChain, choice: Choice, ceiling: F64?, on.pick) {
   live is_source = chain.id == choice.chain.id
   live mark = choice.mark_in(chain)
 
@@ -38,24 +38,22 @@ view ChainCard(chain: RatedChain, choice: Choice, ceiling: F64?, on.pick) {
           </button>
         </h3>
         <small class="muted spread">
-          if @is_source { "Your choice" } else { {spread(choice, chain.tally.totals())} }
+          if @is_source { "Your choice" } else { {spread(choice, chain.totals)} }
         </small>
       </div>
-      <p class="equivalent"><b>"{@mark}"</b>" of {chain.tally.scale.highest}"</p>
+      <p class="equivalent"><b>"{@mark}"</b>" of {chain.totals.scale.highest}"</p>
     </header>
-    <Histogram totals={chain.tally.totals()} chosen={@mark} ceiling={ceiling}/>
-    <ShareFigures totals={chain.tally.totals()} mark={@mark}/>
-    if chain.tally.totals().guests() < few_guests {
-      <p class="status warning">
-        "Only {chain.tally.totals().guests().with_noun("guest", "guests")}"
-      </p>
+    <Histogram totals={chain.totals} chosen={@mark} ceiling={ceiling}/>
+    <ShareFigures totals={chain.totals} mark={@mark}/>
+    if chain.totals.guests() < few_guests {
+      <p class="status warning">"Only {chain.totals.guests().with_noun("guest", "guests")}"</p>
     }
   </li>
 }
 
 // Says how many of the other chain's marks the chosen one's guests stand beside.
 fn spread(choice: Choice, target: Totals) -> Text {
-  marks = translation.overlapping(choice.chain.tally.totals(), choice.mark, target)
+  marks = translation.overlapping(choice.chain.totals, choice.mark, target)
   match (marks.first(), marks.last()) {
     (some(low), some(high)) if low < high => "Overlaps {low} to {high}"
     (some(only), _) => "Falls within {only}"

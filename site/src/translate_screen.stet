@@ -3,24 +3,27 @@
 import icons { Icon }
 import ../../share/quarter { Quarter }
 import ../../src/account
-import ../../src/comparison { Period }
+import ../../src/comparison
 import ./shell { Shell }
+import ./span_notices { SpanNotices }
+import ./span_picker { SpanPicker }
 import ./translator { Tab, Translator }
 
 view TranslateScreen(
   edit quarter: Quarter? = none,
+  edit last: Quarter? = none,
   edit chain: Text = "",
   edit mark: Int? = none,
   edit tab: Tab = :side_by_side,
 ) at "/translate" in Shell {
-  live compared = await Server.comparison.around(@quarter)
+  live compared = await Server.comparison.around(@quarter, @last)
   live me = await Server.account.me()
 
   // Once a mark is picked, the address names its quarter too, since the default moves on.
   task pin_quarter {
     run while @quarter is none and not @chain.is_empty()
 
-    @quarter = @compared.periods.first()?.quarter
+    @quarter = @compared.span?.first
   }
 
   <title>"Translate a mark"</title>
@@ -29,32 +32,24 @@ view TranslateScreen(
       <h1>"Translate a mark"</h1>
       <p>"By where it falls among each chain's own reviews."</p>
     </hgroup>
-    if @compared.periods.first() is some(period) {
-      <select
-        aria-label="Quarter"
-        class="quarter-choice"
-        value={period.quarter}
-        on.change={@quarter = value}
-      >
-        for choice in @compared.choices key choice {
-          <option value="{choice}">{choice.label()}</option>
-        }
-      </select>
+    if @compared.span is some(span) {
+      <SpanPicker choices={@compared.choices} span={span} first={edit @quarter} last={edit @last}/>
     }
   </header>
-  if @compared.periods.first() is some(period) {
-    if period.is_open { <Provisional period={period}/> }
-    if period.chains.size >= 2 {
+  if @compared.span is some(span) {
+    <SpanNotices compared={@compared} span={span}/>
+    if @compared.chains.size >= 2 {
       <Translator
-        periods={@compared.periods}
+        compared={@compared}
+        span={span}
         own_chain={@me.chain_id}
         chain={edit @chain}
         mark={edit @mark}
         tab={edit @tab}
       />
-    } else {
+    } else if span.fault() is none {
       <NothingYet>
-        "It takes two chains' counts to translate a mark, and {period.quarter.label()} has {period.chains.size}."
+        "It takes two chains' counts to translate a mark, and {span.label()} has {@compared.chains.size}."
       </NothingYet>
     }
   } else if @compared.is_own_chain_retired {
@@ -68,16 +63,6 @@ view TranslateScreen(
   } else {
     <NothingYet>"You can compare the chains once an analyst has closed a quarter."</NothingYet>
   }
-}
-
-view Provisional(period: Period) {
-  <p class="alert warning">
-    <Icon name={icons.hourglass}/>
-    <span>
-      "{period.quarter.label()} is still open, so these figures may change."
-      if not period.awaited.is_empty() { " Still to report: {period.awaited.join(", ")}." }
-    </span>
-  </p>
 }
 
 view NothingYet(children: view()) {

@@ -1,8 +1,10 @@
 // Picking a mark, and seeing its equivalents.
 import widgets/tabs
+import ../../share/pooling { PooledChain }
+import ../../share/span { Span }
 import ../../share/totals { percent }
 import ../../share/translation
-import ../../src/comparison { Period, RatedChain }
+import ../../src/comparison { Comparison }
 import ./choice { Choice }
 import ./equivalent_tables
 import ./histogram { Histogram, TallyLine }
@@ -17,15 +19,16 @@ pub table Tab  | title: Str {
   over_time    | "Over time"
 }
 
-// `periods` begins with the quarter to show. With no `chain`, it starts from the person's own.
+// With no `chain`, it starts from the person's own.
 pub view Translator(
-  periods: List<Period>,
+  compared: Comparison,
+  span: Span,
   own_chain: Text?,
   edit chain: Text,
   edit mark: Int?,
   edit tab: Tab,
 ) {
-  live chains = periods.first()?.chains else []
+  live chains = compared.chains
   live choice =
     Choice.among(@chains, if @chain.is_empty() { own_chain else "" } else { @chain }, @mark)
 
@@ -47,9 +50,9 @@ pub view Translator(
     match @tab {
       :side_by_side => <SideBySide chains={@chains} choice={chosen} on.pick={pick(value)}/>
       :lined_up => <LinedUp chains={@chains} choice={chosen} on.pick={pick(value)}/>
-      :every_mark => <MarksTable marks={equivalent_tables.every_mark(periods[0], chosen)}/>
+      :every_mark => <MarksTable marks={equivalent_tables.every_mark(compared, span, chosen)}/>
       :over_time => {
-        <MarksTable marks={equivalent_tables.over_time(periods, chosen)}/>
+        <MarksTable marks={equivalent_tables.over_time(compared, span, chosen)}/>
         <p class="muted footnote">
           "A dash means that one of the two chains had no counts then, or used another scale."
         </p>
@@ -58,8 +61,8 @@ pub view Translator(
   </tabs.Panel>
 }
 
-view Picker(chains: List<RatedChain>, choice: Choice, on.pick: Choice) {
-  live totals = choice.chain.tally.totals()
+view Picker(chains: List<PooledChain>, choice: Choice, on.pick: Choice) {
+  live totals = choice.chain.totals
 
   fn move_to(id: Str) {
     if chains.first_where(it => it.id == id) is some(target) { on.pick(choice.carried_to(target)) }
@@ -96,9 +99,9 @@ view Picker(chains: List<RatedChain>, choice: Choice, on.pick: Choice) {
 }
 
 view PlaceSentence(choice: Choice) {
-  live place = translation.place_of(choice.chain.tally.totals(), choice.mark)
+  live place = translation.place_of(choice.chain.totals, choice.mark)
   live distance = percent(@place.part, @place.whole)
-  live guests = choice.chain.tally.totals().split(choice.mark).at
+  live guests = choice.chain.totals.split(choice.mark).at
 
   <p class="muted place">
     if @guests == 0 {

@@ -1,0 +1,242 @@
+// Translating over a span of quarters, through the page. The figures are the owner's.
+import test_tabs { BrowserTab, css }
+import server/scenarios { becomes_true, wait }
+import ../share/quarter { Quarter, quarter_of }
+import ./account { signed_in }
+import ./chains { chain_named }
+import ./group { Group, manager_of, small_group }
+import ./main { play }
+import ./quarters
+import ./translate_page { equivalents, table_row }
+
+with scenarios, test_tabs
+
+const q1 = Quarter { year: 2026, number: 1 }
+const q2 = Quarter { year: 2026, number: 2 }
+const q3 = Quarter { year: 2026, number: 3 }
+const q4 = Quarter { year: 2026, number: 4 }
+
+// Only Q3 is open. Birch withdrew its Q2, and Cedar changed its scale for Q3 and has no Q4.
+pub fn group_with_a_year() -> Group {
+  group = small_group()
+  (ann, bo) = (group.ann, group.bo)
+  cy = manager_of(group.ida.send(Server.chains.add(chain_named("Cedar", 1, 3))), "cy")
+  for quarter in [q1, q2, q3] { group.ida.send(Server.quarters.open(quarter)) }
+  ann.save([0, 0, 10, 20, 10], q1)
+  ann.save([10, 10, 20, 10, 10], q2)
+  ann.save([0, 0, 0, 20, 80], q3)
+  ann.save([0, 10, 20, 20, 50], q4)
+  bo.save([0, 0, 0, 0, 0, 10, 10, 20, 30, 20, 10], q1)
+  bo.save(List.filled(11, 500), q2)
+  bo.client.send(bo.withdrawing(q2))
+  bo.save([0, 0, 0, 0, 50, 50, 50, 50, 0, 0, 0], q3)
+  bo.save([0, 0, 0, 0, 0, 0, 0, 0, 10, 30, 60], q4)
+  cy.save([10, 10, 20], q1)
+  cy.save([10, 20, 10], q2)
+  for quarter in [q1, q2, q4] { group.close(quarter) }
+  group.rescale(cy, 0, 3)
+  cy.save([30, 40, 20, 10], q3)
+  group
+}
+
+// To one of Alder's marks.
+pub fn link(group: Group, first: Quarter = q1, last: Quarter = q4, mark: Int = 4) -> Text {
+  "/translate?quarter={first}&last={last}&chain={group.ann.chain_id}&mark={mark}"
+}
+
+fn alerts(tab: BrowserTab) -> List<Text> { tab.texts(css(".alert")) }
+
+fn has_no_figures(tab: BrowserTab) -> Bool { tab.count(css(".picker, .equivalent, table")) == 0 }
+
+test "Translate opens at one quarter, and an analyst picks a span that a link keeps" {
+  play(() => {
+    group = group_with_a_year()
+    tab = group.ida.open_tab("/translate")
+    expect tab.value("First quarter") == "2026-Q4" and tab.value("Last quarter") == ""
+    expect tab.has_text(css(".tally-line"), "100 guests, average 4.10 of 5")
+
+    tab.type("First quarter", "Q1 2026")
+    tab.type("Last quarter", "Q2 2026")
+    tab.click("Translate 4")
+    expect tab.address() == link(group, q1, q2)
+    tab.reload()
+    expect tab.value("First quarter") == "2026-Q1" and tab.value("Last quarter") == "2026-Q2"
+    expect tab.has_text(css(".tally-line"), "100 guests, average 3.40 of 5")
+    expect tab.texts(css(".picker dd")) == ["50.0%", "30.0%", "20.0%"]
+    expect equivalents(tab) == ["4 of 5", "8 of 10", "3 of 3"] and alerts(tab).is_empty()
+
+    tab.type("Last quarter", "Same as first")
+    expect tab.has_text(css(".tally-line"), "40 guests, average 4.00 of 5")
+  })
+}
+
+test "an analyst's span includes an open quarter, and each chain's newest scale" {
+  play(() => {
+    group = group_with_a_year()
+    tab = group.ida.open_tab(link(group))
+    expect alerts(tab) == ["Q3 2026 is still open, so these figures may change."]
+    expect tab.has_text(css(".tally-line"), "300 guests")
+    expect tab.texts(css(".picker dd")) == ["26.7%", "23.3%", "50.0%"]
+    expect equivalents(tab) == ["4 of 5", "6 of 10", "1 of 3"]
+
+    tab.click("Every mark")
+    expect table_row(tab, 1) == ["4", "4", "5", "6", "9"]
+    expect table_row(tab, 2) == ["0", "0", "0", "1", "2"]
+    tab.click("Over time")
+    expect tab.texts(css("thead th"))[2..]
+      == ["Q1 2026", "Q2 2026", "Q3 2026 (open)", "Q4 2026", "Whole span"]
+    expect table_row(tab, 1) == ["8", "–", "4", "9", "6"]
+    expect table_row(tab, 2) == ["–", "–", "0", "–", "1"]
+    expect tab.texts(css(".chosen")) == ["6", "1"]
+  })
+}
+
+test "each open quarter is named, with the chains that are still to report for it" {
+  play(() => {
+    group = small_group()
+    for quarter in [q1, q2, q3] { group.ida.send(Server.quarters.open(quarter)) }
+    group.ann.save([1, 2, 3, 4, 5], q3)
+    tab = group.ida.open_tab(link(group, q2, q4))
+    expect tab.has_text(css(".alert"), "Q2 2026, Q3 2026 and Q4 2026 are still open, so")
+    expect tab.texts(css(".awaited")) == [
+      "Still to report for Q2 2026: Alder, Birch.",
+      "Still to report for Q3 2026: Birch.",
+      "Still to report for Q4 2026: Alder, Birch.",
+    ]
+
+    // An earlier quarter that's open has no bearing on one quarter's figures.
+    group.close(quarter: q3)
+    tab.visit("/translate?quarter={q3}")
+    expect alerts(tab).is_empty()
+  })
+}
+
+test "a manager's span leaves out an open quarter, for their own chain too" {
+  play(() => {
+    group = group_with_a_year()
+    tab = group.ann.client.open_tab(link(group))
+    expect alerts(tab) == ["Q3 2026 is left out for every chain (still open)."]
+    expect tab.has_text(css(".tally-line"), "200 guests")
+    expect equivalents(tab) == ["4 of 5", "9 of 10", "2 of 3"]
+    tab.click("Over time")
+    expect tab.texts(css("thead th"))[2..] == ["Q1 2026", "Q2 2026", "Q4 2026", "Whole span"]
+    expect table_row(tab, 1) == ["8", "–", "9", "9"]
+  })
+}
+
+test "a manager is refused an open end, is told of a backward span, and keeps their old links" {
+  play(() => {
+    group = group_with_a_year()
+    tab = group.ann.client.open_tab(link(group, q1, q3))
+    expect tab.is_visible("Q3 2026 isn't ready for you to compare.") and has_no_figures(tab)
+
+    tab.visit(link(group, q4, q1))
+    expect alerts(tab)
+      == ["Q4 2026 to Q1 2026 is backward. The first quarter can't come after the last."]
+    expect has_no_figures(tab) and tab.count(css(".empty")) == 0
+
+    // In Q1 alone, Alder's 4 is exactly between Cedar's 2 and 3.
+    tab.type("First quarter", "Q1 2026")
+    expect equivalents(tab) == ["4 of 5", "8 of 10", "2 of 3"]
+
+    tab.visit("/translate?quarter={q1}&chain={group.ann.chain_id}&mark=4")
+    expect equivalents(tab) == ["4 of 5", "8 of 10", "2 of 3"] and alerts(tab).is_empty()
+  })
+}
+
+test "open spans follow a correction, a closing and a retirement" {
+  play(() => {
+    group = group_with_a_year()
+    idas = group.ida.open_tab(link(group), browser: "ida's")
+    anns = group.ann.client.open_tab(link(group), browser: "ann's")
+    wait(2s)
+    received = anns.received_text()
+    group.bo.save([0, 0, 0, 0, 0, 0, 0, 50, 50, 50, 50], q3)
+    expect becomes_true(10s, () => equivalents(idas) == ["4 of 5", "8 of 10", "1 of 3"])
+    wait(2s)
+    expect anns.received_text() == received
+
+    group.close(quarter: q3)
+    expect becomes_true(10s, () => equivalents(anns) == ["4 of 5", "8 of 10", "1 of 3"])
+    expect alerts(anns).is_empty() and becomes_true(10s, () => alerts(idas).is_empty())
+
+    group.set_alder_retired(true)
+    expect becomes_true(10s, () => has_no_figures(anns))
+    expect anns.is_visible("You can't compare the chains, because yours has been retired.")
+    bos = group.bo.client.open_tab(link(group), browser: "bo's")
+    expect equivalents(bos) == ["4 of 5", "8 of 10", "1 of 3"]
+  })
+}
+
+test "a quarter that was never opened is left out, and a chain may go back to an old scale" {
+  play(() => {
+    group = small_group()
+    for quarter in [q1, q2] { group.ida.send(Server.quarters.open(quarter)) }
+    group.bo.save([0, 0, 0, 0, 0, 10, 10, 20, 30, 20, 10], q1)
+    reports: List<(Quarter, List<Int>)> = [
+      (q1, [1, 2, 3, 4, 5]),
+      (q2, List.filled(10, 1)),
+      (q4, [5, 4, 3, 2, 1]),
+    ]
+    for (quarter, guests) in reports {
+      group.rescale(group.ann, 1, guests.size)
+      group.ann.save(guests, quarter)
+      group.close(quarter)
+    }
+
+    tab = group.ida.open_tab(link(group))
+    expect alerts(tab) == ["Q3 2026 is left out for every chain (never opened)."]
+    expect tab.has_text(css(".tally-line"), "30 guests")
+    expect equivalents(tab) == ["4 of 5", "8 of 10"]
+    tab.type("Last quarter", "Q2 2026")
+    expect tab.has_text(css(".tally-line"), "10 guests, average 5.50 of 10")
+    tab.visit(link(group, q2, q4))
+    expect has_no_figures(tab)
+    expect tab.is_visible(
+      "It takes two chains' counts to translate a mark, and Q2 2026 to Q4 2026 has 1."
+    )
+  })
+}
+
+test "twelve quarters of the largest counts stay exact, and thirteen are too many" {
+  play(() => {
+    (group, most) = (small_group(), 99_999_999)
+    for i in 3..16 {
+      quarter = Quarter { year: 2023 + i / 4, number: i % 4 + 1 }
+      if quarter != q4 { group.ida.send(Server.quarters.open(quarter)) }
+      group.ann.save(List.filled(5, most), quarter)
+      group.bo.save([most, 0, 0, 0, 0, 0, 0, 0, 0, 0, most], quarter)
+    }
+
+    tab = group.ida.open_tab(link(group, quarter_of("2024-Q1"), q4, mark: 3))
+    expect tab.has_text(css(".tally-line"), "5,999,999,940 guests, average 3.00 of 5")
+    expect equivalents(tab) == ["3 of 5", "0 of 10"]
+    group.bo.save([most - 1, 0, 0, 0, 0, 0, 0, 0, 0, 0, most], q2)
+    expect becomes_true(10s, () => equivalents(tab) == ["3 of 5", "10 of 10"])
+
+    tab.visit(link(group, quarter_of("2023-Q4"), q4))
+    expect alerts(tab) == ["Q4 2023 to Q4 2026 is too long. A span has twelve quarters at most."]
+    expect has_no_figures(tab)
+  })
+}
+
+test "the example has spans too" {
+  play(() => {
+    tab = signed_in("admin").open_tab("/example?chain=isola&tab=over_time")
+    expect tab.has_text(css(".tally-line"), "82 guests")
+    expect tab.texts(css("thead th"))[2..] == ["Q1 2026", "Q2 2026", "Q3 2026", "Q4 2026"]
+    tab.type("First quarter", "Q3 2026")
+    expect tab.texts(css("thead th"))[2..] == ["Q1 2026", "Q2 2026", "Q3 2026"]
+
+    // Isola's Q3 is 0, 1, 5, 22 and 59.
+    tab.type("Last quarter", "Q4 2026")
+    tab.reload()
+    expect tab.has_text(css(".tally-line"), "169 guests")
+    expect tab.texts(css("thead th"))[2..] == ["Q3 2026", "Q4 2026", "Whole span"]
+
+    tab.type("Last quarter", "Q1 2026")
+    expect tab.has_text(css(".alert"), "is backward") and has_no_figures(tab)
+    tab.visit("/example?quarter=2025-Q4&last=2026-Q2")
+    expect tab.has_text(css(".empty"), "can't show Q4 2025 to Q2 2026") and has_no_figures(tab)
+  })
+}
