@@ -11,7 +11,7 @@
 .brand, .wordmark { font-family: var(--font-heading) }
 .brand svg, .wordmark svg { color: var(--brass) }
 .chain-name { font-weight: 600 }
-.span-picker label { flex: 0 1 9.5rem }
+.span-picker { display: grid; grid-template-columns: repeat(2, minmax(0, 9.5rem)); gap: 0.75rem }
 .awaited { display: block }
 .alert { max-width: none }
 .short-form { max-width: 28rem }
@@ -46,6 +46,7 @@ td small { display: block; color: var(--muted-foreground) }
 .side-below { --side: light-dark(#b4c6d8, #44586d); --on-side: var(--foreground) }
 .side-at { --side: var(--brass); --on-side: var(--on-brass) }
 .side-above, .side-plain { --side: light-dark(#35628c, #84add4); --on-side: var(--background) }
+.strips .chain:has(.coverage) { padding-block: 0.3rem }
 
 /* A chain's counts */
 .with-aside { display: grid; grid-template-columns: minmax(0, 3fr) minmax(0, 2fr); gap: 2rem; align-items: start }
@@ -64,4 +65,9 @@ td small { display: block; color: var(--muted-foreground) }
 .table-title { margin-bottom: 0.5rem }
 .marks-table .mark-chip { background: none }
 .marks-table .mark-chip.chosen { background: var(--brass); color: var(--on-brass); print-color-adjust: exact }
+.marks-table .chain:has(.used) { width: clamp(8rem, 30vw, 14rem); white-space: normal; overflow-wrap: anywhere }
+
+/* The whole span's column stays in view while the quarters scroll. */
+.pin-last :is(th, td):last-child { position: sticky; inset-inline-end: 0; background: linear-gradient(var(--row-background, transparent) 0 0) var(--background); box-shadow: inset 1px 0 var(--border), 1rem 0 var(--background) }
+.pin-last th, .pin-last th * { white-space: normal }
 .footnote { margin-top: 0.75rem }

@@ -188,6 +188,7 @@ test "a quarter that was never opened is left out, and a chain may go back to an
     expect alerts(tab) == ["Q3 2026 is left out for every chain (never opened)."]
     expect tab.has_text(css(".tally-line"), "30 guests")
     expect equivalents(tab) == ["4 of 5", "8 of 10"]
+    expect of_chosen(tab) == ["Only 30 guests", "Q1 and Q4 2026", "Q2 2026 was on 1 to 10."]
     tab.type("Last quarter", "Q2 2026")
     expect tab.has_text(css(".tally-line"), "10 guests, average 5.50 of 10")
     tab.visit(link(group, q2, q4))
@@ -238,5 +239,127 @@ test "the example has spans too" {
     expect tab.has_text(css(".alert"), "is backward") and has_no_figures(tab)
     tab.visit("/example?quarter=2025-Q4&last=2026-Q2")
     expect tab.has_text(css(".empty"), "can't show Q4 2025 to Q2 2026") and has_no_figures(tab)
+  })
+}
+
+const tabs: List<Text> = ["Side by side", "Lined up", "Every mark", "Over time"]
+
+// One of the parts of what each chain's figures rest on, in the tab that's open. The tables have no
+// row for the chosen chain, which is beside the marks to pick.
+fn in_panel(tab: BrowserTab, part: Str) -> List<Text> {
+  tab.texts(css("[role=tabpanel] .coverage > {part}"))
+}
+
+fn of_chosen(tab: BrowserTab) -> List<Text> { tab.texts(css(".picker .coverage > *")) }
+
+fn rows_shown(title: Str, all: List<Text>) -> List<Text> {
+  if title is "Every mark" | "Over time" { all[1..] } else { all }
+}
+
+test "every tab gives each chain's guests and quarters, and says why any are lacking" {
+  play(() => {
+    group = group_with_a_year()
+    tab = group.ida.open_tab(link(group))
+    for title in tabs {
+      tab.click(title)
+      expect tab.has_text(css(".tally-line"), "300 guests") and of_chosen(tab) == ["Q1 to Q4 2026"]
+      expect in_panel(tab, ":first-child")
+        == rows_shown(title, ["300 guests", "400 guests", "100 guests"])
+      expect in_panel(tab, ".used")
+        == rows_shown(title, ["Q1 to Q4 2026", "Q1, Q3 and Q4 2026", "Q3 2026"])
+      expect in_panel(tab, ".gaps")
+        == ["No counts for Q2 2026.", "Q1 and Q2 2026 were on 1 to 3. No counts for Q4 2026."]
+    }
+
+    group.bo.save([0, 0, 0, 0, 0, 0, 0, 50, 50, 50, 50], q3)
+    expect becomes_true(10s, () => table_row(tab, 1).last() == "8")
+    expect in_panel(tab, ":first-child") == ["400 guests", "100 guests"]
+  })
+}
+
+test "a quarter that's left out for every chain is neither used nor lacking" {
+  play(() => {
+    group = group_with_a_year()
+    tab = group.ann.client.open_tab(link(group))
+    expect in_panel(tab, ":first-child") == ["200 guests", "200 guests", "Only 80 guests"]
+    expect in_panel(tab, ".used") == ["Q1, Q2 and Q4 2026", "Q1 and Q4 2026", "Q1 and Q2 2026"]
+    expect in_panel(tab, ".gaps") == ["No counts for Q2 2026.", "No counts for Q4 2026."]
+  })
+}
+
+test "every tab flags a chain by its total, whether or not it's the chosen one" {
+  play(() => {
+    group = group_with_a_year()
+    tab = group.ida.open_tab(link(group, q1, q2))
+    for title in tabs {
+      tab.click(title)
+      expect tab.texts(css(".coverage .status")) == ["Only 80 guests"]
+      expect in_panel(tab, ".gaps") == ["No counts for Q2 2026."]
+      expect in_panel(tab, ".used")
+        == rows_shown(title, ["Q1 and Q2 2026", "Q1 2026", "Q1 and Q2 2026"])
+    }
+
+    tab.type("From this chain", "Cedar")
+    expect of_chosen(tab) == ["Only 80 guests", "Q1 and Q2 2026"]
+  })
+}
+
+test "for one quarter, every tab has the flag and nothing more" {
+  play(() => {
+    tab = group_with_a_year().ida.open_tab("/translate?quarter={q1}")
+    for title in tabs {
+      tab.click(title)
+      expect of_chosen(tab) == ["Only 40 guests"]
+      expect in_panel(tab, "*") == rows_shown(title, ["Only 40 guests", "Only 40 guests"])
+    }
+  })
+}
+
+const hotels: List<Text> = [
+  "Cityline Express", "Driftwood Resorts", "Elmstead Inns", "Fjord & Fell", "Gatehouse Airport",
+  "Harbor House", "Isola Boutique", "Juniper Suites", "Kestrel Motor Lodges", "Lantern Hostels",
+]
+
+// Twelve chains from Q1 2024 to Q4 2026, of which the last quarter is open. Some have gaps.
+fn group_of_twelve() -> Group {
+  group = small_group()
+  others = hotels.map(name => {
+    id = group.ida.send(Server.chains.add(chain_named(name)))
+    manager_of(id, name.first_bytes(5).lower_ascii())
+  })
+
+  for i in 0..12 {
+    quarter = Quarter { year: 2024 + i / 4, number: i % 4 + 1 }
+    if quarter != q4 { group.ida.send(Server.quarters.open(quarter)) }
+    if i == 5 { group.rescale(others[1], 0, 4) }
+    group.ann.save([50, 100, 200, 350, 300], quarter)
+    group.bo.save(List.filled(11, 99_999_999), quarter)
+    for n, manager in others {
+      is_missing = (n == 1 and i == 9) or (n == 4 and i % 2 == 1) or (n == 6 and i < 9)
+      if not is_missing {
+        manager.save([1, 2, 5, 9, 3 + n].map(it => if n == 6 { it } else { 9 * it }), quarter)
+      }
+    }
+
+    if quarter != q4 { group.close(quarter) }
+  }
+
+  group
+}
+
+test "twelve chains over twelve quarters fit a phone in every tab" {
+  set_time_limit(3m)
+  play(() => {
+    group = group_of_twelve()
+    tab = group.ida.open_tab(link(group, quarter_of("2024-Q1"), q4))
+    tab.resize(390, 800)
+    for title in tabs {
+      tab.click(title)
+      expect in_panel(tab, ".gaps").size == 3 and in_panel(tab, ".status") == ["Only 78 guests"]
+      expect not tab.overflows_horizontally(css("html, .coverage"))
+    }
+
+    // The whole span's marks can be seen without scrolling past the quarters.
+    expect tab.bounding_boxes(css(".chosen")).count(it => it.x + it.width <= 390.0) == 11
   })
 }

@@ -4,7 +4,7 @@ li { display: grid; grid-column: 1 / -1; grid-template-columns: subgrid; gap: 0 
 .equivalent { text-align: end; white-space: nowrap; color: var(--muted-foreground) }
 .equivalent b { font-family: var(--font-heading); font-size: 1.3rem; color: var(--foreground) }
 
-.strip { position: relative; display: flex; padding-block: 0.3rem; direction: ltr }
+.strip { position: relative; display: flex; align-self: stretch; align-items: center; padding-block: 0.3rem; direction: ltr }
 .place-line { position: absolute; inset-block: 0; width: 2px; margin-left: -1px; background: var(--foreground); pointer-events: none; print-color-adjust: exact }
 
 /* The gaps are shadows, since a border or a margin would move a stretch from its true place. */
@@ -15,7 +15,7 @@ li { display: grid; grid-column: 1 / -1; grid-template-columns: subgrid; gap: 0 
 @media (max-width: 55rem) {
   .strips { grid-template-columns: minmax(0, 1fr) auto }
   .slim span { display: none }
-  .name { grid-column: 1 / -1; padding-top: 0.4rem }
+  .chain { grid-column: 1 / -1; padding-top: 0.4rem }
 }
 
 @media (prefers-reduced-motion: no-preference) {

@@ -5,6 +5,7 @@ import ../../share/scale { Mark }
 import ../../share/totals { percent }
 import ../../share/translation
 import ./choice { Choice }
+import ./coverage { Coverage }
 import ./histogram { side_of }
 
 pub view LinedUp(chains: List<PooledChain>, choice: Choice, on.pick: Choice) {
@@ -18,7 +19,7 @@ pub view LinedUp(chains: List<PooledChain>, choice: Choice, on.pick: Choice) {
     for chain in chains {
       mark = choice.mark_in(chain)
       <li class.source={chain.id == choice.chain.id}>
-        <span class="name">{chain.name}</span>
+        <div class="chain"><span class="name">{chain.name}</span><Coverage chain={chain}/></div>
         <div class="strip">
           for other in chain.totals.scale.marks() key other {
             <Stretch

@@ -4,6 +4,8 @@ import csv
 import fields
 import icons { Icon }
 import extra/data_table
+import ../../share/pooling { PooledChain }
+import ./coverage { Coverage }
 
 // `marks` has a text for each column, which is empty if there's no mark to show.
 pub data MarksRow { id: Text, name: Text, scale: Text, marks: List<Text> }
@@ -12,7 +14,7 @@ MarksRow is fields.Fields
 
 pub data Marks { title: Text, headings: List<Text>, rows: List<MarksRow>, chosen_column: Int }
 
-pub view MarksTable(marks: Marks) {
+pub view MarksTable(marks: Marks, chains: List<PooledChain>, pins_last: Bool = false) {
   live columns = columns_for(marks)
   live table = data_table.table(marks.rows, row => row.id, @columns)
 
@@ -23,13 +25,16 @@ pub view MarksTable(marks: Marks) {
       "Download CSV"
     </button>
   </div>
-  <data_table.Table table={@table} label={marks.title} class="marks-table pin-first" cards={false}>
+  <data_table.Table table={@table} label={marks.title} class="marks-table pin-first" class.pin-last={pins_last} cards={false}>
     view cell(row, field) {
       if field.to_int() is some(column) {
         text = row.marks.get(column) else return
         <span class="mark-chip" class.chosen={column == marks.chosen_column}>
           if text.is_empty() { "–" } else { {text} }
         </span>
+      } else if field == "name" {
+        chain = chains.first_where(it => it.id == row.id) else return
+        <div class="chain">{chain.name}<Coverage chain={chain}/></div>
       } else {
         "{@table.cell_text(row, field)}"
       }

@@ -4,10 +4,8 @@ import ../../share/scale { Mark }
 import ../../share/totals { percent, Totals }
 import ../../share/translation
 import ./choice { Choice }
+import ./coverage { Coverage }
 import ./histogram { Histogram, tallest_share }
-
-// With fewer reviews than this, a handful of guests can move a translation.
-const few_guests = 100
 
 pub view SideBySide(chains: List<PooledChain>, choice: Choice, on.pick: Choice) {
   // One ceiling for all, so that equal heights are equal shares.
@@ -45,9 +43,7 @@ view ChainCard(chain: PooledChain, choice: Choice, ceiling: F64?, on.pick) {
     </header>
     <Histogram totals={chain.totals} chosen={@mark} ceiling={ceiling}/>
     <ShareFigures totals={chain.totals} mark={@mark}/>
-    if chain.totals.guests() < few_guests {
-      <p class="status warning">"Only {chain.totals.guests().with_noun("guest", "guests")}"</p>
-    }
+    <Coverage chain={chain}/>
   </li>
 }
 

@@ -4,7 +4,7 @@ import ../../share/span { Span }
 
 // While `last` is none, picking a first quarter shows that one alone.
 pub view SpanPicker(choices: List<Quarter>, span: Span, edit first: Quarter?, edit last: Quarter?) {
-  <div class="row span-picker">
+  <div class="span-picker">
     <label>
       "First quarter"
       <select value={span.first} on.change={@first = value}>

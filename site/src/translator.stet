@@ -6,6 +6,7 @@ import ../../share/totals { percent }
 import ../../share/translation
 import ../../src/comparison { Comparison }
 import ./choice { Choice }
+import ./coverage { Coverage }
 import ./equivalent_tables
 import ./histogram { Histogram, TallyLine }
 import ./lined_up { LinedUp }
@@ -50,9 +51,16 @@ pub view Translator(
     match @tab {
       :side_by_side => <SideBySide chains={@chains} choice={chosen} on.pick={pick(value)}/>
       :lined_up => <LinedUp chains={@chains} choice={chosen} on.pick={pick(value)}/>
-      :every_mark => <MarksTable marks={equivalent_tables.every_mark(compared, span, chosen)}/>
+      :every_mark => <MarksTable
+        marks={equivalent_tables.every_mark(compared, span, chosen)}
+        chains={@chains}
+      />
       :over_time => {
-        <MarksTable marks={equivalent_tables.over_time(compared, span, chosen)}/>
+        <MarksTable
+          marks={equivalent_tables.over_time(compared, span, chosen)}
+          chains={@chains}
+          pins_last={not span.is_one_quarter()}
+        />
         <p class="muted footnote">
           "A dash means that one of the two chains had no counts then, or used another scale."
         </p>
@@ -88,6 +96,7 @@ view Picker(chains: List<PooledChain>, choice: Choice, on.pick: Choice) {
         }
       </div>
       <TallyLine totals={@totals}/>
+      <Coverage chain={choice.chain} has_guests={false}/>
     </div>
     <Histogram totals={@totals} chosen={choice.mark}/>
     <div class="stack reading" role="status">

@@ -1,0 +1,39 @@
+// What a chain's figures rest on: how many guests, and which quarters.
+import ../../share/pooling { Gap, PooledChain }
+import ./quarter_words { in_short }
+
+// With fewer reviews than this, a handful of guests can move a translation.
+const few_guests = 100
+
+// For one quarter, there's only the flag for few guests. Where the number of guests is already
+// shown, `has_guests` can leave it out.
+pub view Coverage(chain: PooledChain, has_guests: Bool = true) {
+  live guests = chain.totals.guests().with_noun("guest", "guests")
+  live is_few = chain.totals.guests() < few_guests
+  live is_span = chain.used.size + chain.gaps.size > 1
+
+  if @is_span or @is_few {
+    <div class="coverage">
+      if @is_few {
+        <span class="status warning">"Only {@guests}"</span>
+      } else if has_guests {
+        <span>{@guests}</span>
+      }
+      if @is_span { <span class="used">{in_short(chain.used)}</span> }
+      if not chain.gaps.is_empty() {
+        <span class="gaps">{reasons(chain.gaps).join(" ")}</span>
+      }
+    </div>
+  }
+}
+
+// A sentence for each reason, in the order that they first came up.
+pub fn reasons(gaps: [Gap]) -> List<Text> {
+  firsts = gaps.filter(gap => gaps.first_where(it => it.scale == gap.scale) == gap)
+  firsts.map(first => {
+    quarters = gaps.filter(it => it.scale == first.scale).map(it => it.quarter)
+    scale = first.scale else return "No counts for {in_short(quarters)}."
+    verb = if quarters.size == 1 { "was" } else { "were" }
+    "{in_short(quarters)} {verb} on {scale.label()}."
+  })
+}
