@@ -1,4 +1,5 @@
 // Translating over a span of quarters, through the page. The figures are the owner's.
+import csv
 import test_tabs { BrowserTab, css }
 import server/scenarios { becomes_true, wait }
 import ../share/quarter { Quarter, quarter_of }
@@ -312,6 +313,72 @@ test "for one quarter, every tab has the flag and nothing more" {
       expect of_chosen(tab) == ["Only 40 guests"]
       expect in_panel(tab, "*") == rows_shown(title, ["Only 40 guests", "Only 40 guests"])
     }
+  })
+}
+
+// The name of the tab's download, and then its rows.
+fn download(tab: BrowserTab, title: Str) -> List<Text> {
+  tab.click(title)
+  tab.click("Download CSV")
+  file = tab.downloads().last() else panic("nothing was downloaded")
+  [file.name] + csv.rows(file.text(), ',').map(cells => cells.join("|"))
+}
+
+test "a span's downloads name it and its open quarter, and give every chain's guests and quarters" {
+  play(() => {
+    group = group_with_a_year()
+    tab = group.ida.open_tab(link(group))
+    alder = "300|Q1 2026, Q2 2026, Q3 2026 and Q4 2026|"
+    birch = "400|Q1 2026, Q3 2026 and Q4 2026|No counts for Q2 2026."
+    cedar = "100|Q3 2026|Q1 and Q2 2026 were on 1 to 3. No counts for Q4 2026."
+    expect download(tab, "Every mark") == [
+      "Every mark at Alder, translated for Q1 2026 to Q4 2026.csv",
+      "Chain|Scale|1 of 5|2 of 5|3 of 5|4 of 5|5 of 5|Guests|Quarters used|Quarters lacking",
+      "Alder|1 to 5|1|2|3|4|5|{alder}",
+      "Birch|0 to 10|4|4|5|6|9|{birch}",
+      "Cedar|0 to 3|0|0|0|1|2|{cedar}",
+      "",
+      "Every mark at Alder, translated for Q1 2026 to Q4 2026",
+      "Q3 2026 is still open, so these figures may change.",
+    ]
+
+    title = "4 of 5 at Alder, translated by each quarter's own counts and for Q1 2026 to Q4 2026"
+    expect download(tab, "Over time") == [
+      "{title}.csv",
+      "Chain|Scale|Q1 2026|Q2 2026|Q3 2026 (open)|Q4 2026|Whole span|Guests|Quarters used|Quarters lacking",
+      "Alder|1 to 5|4|4|4|4|4|{alder}",
+      "Birch|0 to 10|8||4|9|6|{birch}",
+      "Cedar|0 to 3|||0||1|{cedar}",
+      "",
+      title,
+      "Q3 2026 is still open, so these figures may change.",
+    ]
+  })
+}
+
+test "a manager's download names the quarter that's left out, and begins with the chosen chain" {
+  play(() => {
+    tab = group_with_a_year().bo.client.open_tab("/translate?quarter={q1}&last={q4}&mark=9")
+    expect download(tab, "Over time")[2..] == [
+      "Birch|0 to 10|9||9|9|200|Q1 2026 and Q4 2026|No counts for Q2 2026.",
+      "Alder|1 to 5|5||3|4|200|Q1 2026, Q2 2026 and Q4 2026|",
+      "Cedar|1 to 3|3|||2|80|Q1 2026 and Q2 2026|No counts for Q4 2026.",
+      "",
+      "9 of 10 at Birch, translated by each quarter's own counts and for Q1 2026 to Q4 2026",
+      "Q3 2026 is left out for every chain (still open).",
+    ]
+  })
+}
+
+test "one quarter's download over time has only the other chains' marks" {
+  play(() => {
+    group = group_with_a_year()
+    expect download(group.ida.open_tab(link(group, q3, q3)), "Over time") == [
+      "4 of 5 at Alder, translated by each quarter's own counts.csv",
+      "Chain|Scale|Q1 2026|Q2 2026|Q3 2026 (open)",
+      "Birch|0 to 10|8||4",
+      "Cedar|0 to 3|||0",
+    ]
   })
 }
 

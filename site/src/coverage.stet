@@ -21,19 +21,21 @@ pub view Coverage(chain: PooledChain, has_guests: Bool = true) {
       }
       if @is_span { <span class="used">{in_short(chain.used)}</span> }
       if not chain.gaps.is_empty() {
-        <span class="gaps">{reasons(chain.gaps).join(" ")}</span>
+        <span class="gaps">{why_lacking(chain.gaps)}</span>
       }
     </div>
   }
 }
 
 // A sentence for each reason, in the order that they first came up.
-pub fn reasons(gaps: [Gap]) -> List<Text> {
+pub fn why_lacking(gaps: [Gap]) -> Text {
   firsts = gaps.filter(gap => gaps.first_where(it => it.scale == gap.scale) == gap)
-  firsts.map(first => {
+  sentences = firsts.map(first => {
     quarters = gaps.filter(it => it.scale == first.scale).map(it => it.quarter)
     scale = first.scale else return "No counts for {in_short(quarters)}."
     verb = if quarters.size == 1 { "was" } else { "were" }
     "{in_short(quarters)} {verb} on {scale.label()}."
   })
+
+  sentences.join(" ")
 }

@@ -3,7 +3,8 @@ import ../../share/pooling { PooledChain }
 import ../../share/span { Span }
 import ../../src/comparison { Comparison, Period }
 import ./choice { Choice }
-import ./marks_table { Marks, MarksRow }
+import ./marks_table { ChainMarks, Marks }
+import ./span_notices
 
 pub fn every_mark(compared: Comparison, span: Span, choice: Choice) -> Marks {
   scale = choice.chain.totals.scale
@@ -12,9 +13,11 @@ pub fn every_mark(compared: Comparison, span: Span, choice: Choice) -> Marks {
   Marks {
     title: "Every mark at {choice.chain.name}, translated for {when}",
     headings: scale.marks().map(mark => "{mark} of {scale.highest}"),
-    rows: others(compared, choice)
-      .map(chain => row(chain, choices.map(it => "{it.mark_in(chain)}"))),
+    rows: chosen_first(compared, choice)
+      .map(chain => ChainMarks { chain, marks: choices.map(it => "{it.mark_in(chain)}") }),
     chosen_column: choice.mark - scale.lowest,
+    span,
+    caveats: span_notices.caveats(compared, span),
   }
 }
 
@@ -28,13 +31,14 @@ pub fn over_time(compared: Comparison, span: Span, choice: Choice) -> Marks {
     headings.push("Whole span")
   }
 
-  rows = others(compared, choice).map(chain => {
+  rows = chosen_first(compared, choice).map(chain => {
     var marks = in_order.map(period => equivalent_then(period, choice, chain) else "")
     if not span.is_one_quarter() { marks.push("{choice.mark_in(chain)}") }
-    row(chain, marks)
+    ChainMarks { chain, marks }
   })
 
-  Marks { title, chosen_column: headings.size - 1, headings, rows }
+  caveats = span_notices.caveats(compared, span)
+  Marks { title, chosen_column: headings.size - 1, headings, rows, span, caveats }
 }
 
 // Returns none if either chain had no counts then, or another scale, on which a mark meant
@@ -50,14 +54,10 @@ fn same_chain(period: Period, chain: PooledChain) -> PooledChain? {
   PooledChain { ..chain, totals: then.tally.totals(), used: [period.quarter], gaps: [] }
 }
 
-fn others(compared: Comparison, choice: Choice) -> List<PooledChain> {
-  compared.chains.filter(chain => chain.id != choice.chain.id)
+fn chosen_first(compared: Comparison, choice: Choice) -> List<PooledChain> {
+  compared.chains.sorted_by(chain => chain.id != choice.chain.id)
 }
 
 fn heading(period: Period) -> Text {
   if period.is_open { "{period.quarter.label()} (open)" } else { period.quarter.label() }
-}
-
-fn row(chain: PooledChain, marks: List<Text>) -> MarksRow {
-  MarksRow { id: chain.id, name: chain.name, scale: chain.totals.scale.label(), marks }
 }

@@ -5,18 +5,37 @@ import fields
 import icons { Icon }
 import extra/data_table
 import ../../share/pooling { PooledChain }
-import ./coverage { Coverage }
+import ../../share/span { Span }
+import ./coverage { Coverage, why_lacking }
+import ./quarter_words { in_full }
 
 // `marks` has a text for each column, which is empty if there's no mark to show.
-pub data MarksRow { id: Text, name: Text, scale: Text, marks: List<Text> }
+pub data ChainMarks { chain: PooledChain, marks: List<Text> }
+
+// `rows` begins with the chosen chain's. Only a span's download has that row, and the caveats.
+pub data Marks {
+  title: Text,
+  headings: List<Text>,
+  rows: List<ChainMarks>,
+  chosen_column: Int,
+  span: Span,
+  caveats: List<Text>,
+}
+
+data MarksRow { id: Text, name: Text, scale: Text, marks: List<Text> }
 
 MarksRow is fields.Fields
 
-pub data Marks { title: Text, headings: List<Text>, rows: List<MarksRow>, chosen_column: Int }
-
-pub view MarksTable(marks: Marks, chains: List<PooledChain>, pins_last: Bool = false) {
+pub view MarksTable(marks: Marks, pins_last: Bool = false) {
   live columns = columns_for(marks)
-  live table = data_table.table(marks.rows, row => row.id, @columns)
+  live rows = marks.rows[1..].map(row => MarksRow {
+    id: row.chain.id,
+    name: row.chain.name,
+    scale: row.chain.totals.scale.label(),
+    marks: row.marks,
+  })
+
+  live table = data_table.table(@rows, row => row.id, @columns)
 
   <div class="row table-title">
     <p class="muted">{marks.title}</p>
@@ -25,7 +44,13 @@ pub view MarksTable(marks: Marks, chains: List<PooledChain>, pins_last: Bool = f
       "Download CSV"
     </button>
   </div>
-  <data_table.Table table={@table} label={marks.title} class="marks-table pin-first" class.pin-last={pins_last} cards={false}>
+  <data_table.Table
+    table={@table}
+    label={marks.title}
+    class="marks-table pin-first"
+    class.pin-last={pins_last}
+    cards={false}
+  >
     view cell(row, field) {
       if field.to_int() is some(column) {
         text = row.marks.get(column) else return
@@ -33,7 +58,7 @@ pub view MarksTable(marks: Marks, chains: List<PooledChain>, pins_last: Bool = f
           if text.is_empty() { "–" } else { {text} }
         </span>
       } else if field == "name" {
-        chain = chains.first_where(it => it.id == row.id) else return
+        chain = marks.rows.first_where(it => it.chain.id == row.id)?.chain else return
         <div class="chain">{chain.name}<Coverage chain={chain}/></div>
       } else {
         "{@table.cell_text(row, field)}"
@@ -57,7 +82,24 @@ fn columns_for(marks: Marks) -> List<data_table.Column> {
 
 fn to_csv(marks: Marks) -> Text {
   var sheet = csv.Writer.for_people(',', [:words, :words])
-  sheet.write_row(["Chain", "Scale"] + marks.headings)
-  for row in marks.rows { sheet.write_row([row.name, row.scale] + row.marks) }
+  header = ["Chain", "Scale"] + marks.headings
+  if marks.span.is_one_quarter() {
+    sheet.write_row(header)
+    for row in marks.rows[1..] { sheet.write_row(cells(row)) }
+  } else {
+    sheet.write_row(header + ["Guests", "Quarters used", "Quarters lacking"])
+    for row in marks.rows {
+      guests = "{row.chain.totals.guests()}"
+      sheet.write_row(cells(row) + [guests, in_full(row.chain.used), why_lacking(row.chain.gaps)])
+    }
+
+    // The empty row keeps the notes out of the table when a spreadsheet sorts it.
+    for note in ["", marks.title] + marks.caveats { sheet.write_row([note]) }
+  }
+
   "\u{feff}{sheet.take_text()}"  // Excel needs this mark to read the file as UTF-8.
+}
+
+fn cells(row: ChainMarks) -> List<Text> {
+  [row.chain.name, row.chain.totals.scale.label()] + row.marks
 }

@@ -42,6 +42,12 @@ pub view SpanNotices(compared: Comparison, span: Span) {
   }
 }
 
+// The open quarters and those that are left out, for a download.
+pub fn caveats(compared: Comparison, span: Span) -> List<Text> {
+  open = open_periods(compared, span)
+  if open.is_empty() { left_out(compared) } else { [still_open(open)] + left_out(compared) }
+}
+
 // From the oldest. One quarter comes with earlier ones, which aren't in its span.
 fn open_periods(compared: Comparison, span: Span) -> List<Period> {
   compared.periods.reversed().filter(it => it.is_open and span.first <= it.quarter)

@@ -51,14 +51,10 @@ pub view Translator(
     match @tab {
       :side_by_side => <SideBySide chains={@chains} choice={chosen} on.pick={pick(value)}/>
       :lined_up => <LinedUp chains={@chains} choice={chosen} on.pick={pick(value)}/>
-      :every_mark => <MarksTable
-        marks={equivalent_tables.every_mark(compared, span, chosen)}
-        chains={@chains}
-      />
+      :every_mark => <MarksTable marks={equivalent_tables.every_mark(compared, span, chosen)}/>
       :over_time => {
         <MarksTable
           marks={equivalent_tables.over_time(compared, span, chosen)}
-          chains={@chains}
           pins_last={not span.is_one_quarter()}
         />
         <p class="muted footnote">
