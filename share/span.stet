@@ -11,6 +11,10 @@ pub const most_quarters = 12
 pub fn Span.size(self) -> Int { number_of(@last) - number_of(@first) + 1 }
 
 pub fn Span.fault(self) -> Fault? {
+  // The thirteenth quarter is the first one again, three years on.
+  spec is_too_long = (@last.year - 3, @last.number) >= (@first.year, @first.number)
+  claim (result == :backward) == (@last < @first) and (result == :too_long) == is_too_long
+
   if @last < @first { return :backward }
   if @size() > most_quarters { return :too_long }
   none
@@ -20,6 +24,14 @@ pub fn Span.is_one_quarter(self) -> Bool { @first == @last }
 
 // From the oldest. A span that has a fault has none.
 pub fn Span.quarters(self) -> List<Quarter> {
+  claim never panics
+  claim result.size <= 12
+  claim every quarter: Quarter {
+    result.has(quarter) == (@fault() is none and @first <= quarter <= @last)
+  }
+
+  claim is_ascending(result)
+
   if @fault() is not none { return [] }
   List.filled_by(@size(), i => {
     number = number_of(@first) + i
@@ -29,6 +41,13 @@ pub fn Span.quarters(self) -> List<Quarter> {
 
 pub fn Span.label(self) -> Text {
   if @is_one_quarter() { @first.label() } else { "{@first.label()} to {@last.label()}" }
+}
+
+// So none comes twice.
+pub spec fn is_ascending(quarters: [Quarter]) -> Bool {
+  every i in 0..quarters.size {
+    every j in 0..i { quarters[j] < quarters[i] }
+  }
 }
 
 // Counts on through the years, so that the next quarter always has the next number.

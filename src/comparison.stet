@@ -2,14 +2,15 @@
 // that picking a mark needs no call.
 import calls
 import server/backend { User }
-import ../share/pooling
-import ../share/pooling { PooledChain, Report }
+import ../share/pooling { PooledChain }
 import ../share/quarter { Quarter }
 import ../share/span { Span }
 import ../share/tally { Tally }
 import ./access
 import ./counts
 import ./chains
+import ./pooled_counts
+import ./pooled_counts { is_choice }
 import ./roles { Role }
 import ./state { State }
 
@@ -54,10 +55,55 @@ export query around(user: User, db: State, quarter: Quarter?, last: Quarter? = n
     succeeds and result.choices.is_empty() and result.periods.is_empty()
   }
 
+  claim if succeeds and is_retired {
+    result.span is none and result.chains.is_empty() and result.left_out.is_empty()
+  }
+
   claim if succeeds { result.is_own_chain_retired == is_retired }
 
   claim if succeeds and not is_retired and quarter is some(asked) and last is none {
     result.periods.first()?.quarter == asked
+  }
+
+  // The span is the one that was asked for, and it's refused just if an end can't be compared.
+  claim if not is_retired and quarter is some(asked) {
+    span = Span { first: asked, last: last else asked }
+    succeeds == (is_choice(db, user, span.first) and is_choice(db, user, span.last))
+      and if succeeds { result.span == span }
+  }
+
+  // Every chain is pooled over the span's remaining quarters, and the rest are named.
+  claim if succeeds and result.span is some(span) {
+    quarters = pooled_counts.remaining(db, user, span)
+    pooled_counts.leaves_none_out(db, result.chains, quarters)
+      and every chain in result.chains { pooled_counts.covers(db, chain, quarters) }
+  }
+
+  claim if succeeds and result.span is some(span) {
+    result.left_out.map(it => it.quarter)
+      == span.quarters().filter(it => not is_choice(db, user, it))
+  }
+
+  claim if succeeds and result.span is some(span) and span.first != span.last {
+    result.periods.map(it => it.quarter) == pooled_counts.remaining(db, user, span).reversed()
+  }
+
+  claim if succeeds and result.span is some(span) and span.fault() is not none {
+    result.chains.is_empty() and result.periods.is_empty()
+  }
+
+  // No total has a guest too many or too few, or mixes two scales.
+  claim if succeeds {
+    every chain in result.chains { pooled_counts.adds_up(db, chain) }
+  }
+
+  // A manager is sent no counts of an open quarter, not even their own chain's.
+  claim if succeeds and user.role < Role.analyst.rank() {
+    (every shown in result.periods { is_closed(db, shown.quarter) })
+      and every chain in result.chains {
+        (every used in chain.used { is_closed(db, used) })
+          and every gap in chain.gaps { is_closed(db, gap.quarter) }
+      }
   }
 
   // A refusal would put the error page in Translate's place, and that doesn't follow changes.
@@ -75,8 +121,8 @@ export query around(user: User, db: State, quarter: Quarter?, last: Quarter? = n
   if last is some(wanted) { _ = position_of(wanted, choices) }
   first = choices.get(start) else return Comparison { choices }
   span = Span { first, last: last else first }
-  remaining = span.quarters().filter(it => choices.has(it))
-  left_out = span.quarters().filter(it => not choices.has(it))
+  remaining = pooled_counts.remaining(db, user, span)
+  left_out = span.quarters().filter(it => not is_choice(db, user, it))
   shown: List<Quarter> = if span.is_one_quarter() {
     choices[start..min(start + period_count, choices.size)]
   } else {
@@ -86,7 +132,7 @@ export query around(user: User, db: State, quarter: Quarter?, last: Quarter? = n
   Comparison {
     choices,
     span,
-    chains: pooled_chains(db, user, remaining),
+    chains: pooled_counts.of_chains(db, user, remaining),
     left_out: left_out.map(it => LeftOut { quarter: it, is_open: db.is_open(it) }),
     periods: shown.map(it => period(db, user, it)),
   }
@@ -94,17 +140,6 @@ export query around(user: User, db: State, quarter: Quarter?, last: Quarter? = n
 
 fn position_of(wanted: Quarter, choices: [Quarter]) -> Int {
   choices.find(wanted) else fail calls.not_found("{wanted.label()} isn't ready for you to compare.")
-}
-
-fn pooled_chains(db: State, user: User, quarters: [Quarter]) -> List<PooledChain> {
-  chains.by_name(db).filter_map(chain => {
-    reports = quarters.map(quarter => Report {
-      quarter,
-      tally: counts.newest(db, user, quarter, chain.id)?.tally,
-    })
-
-    pooling.pool(chain.id, chain.details.name, reports)
-  })
 }
 
 fn period(db: State, user: User, quarter: Quarter) -> Period {
@@ -127,6 +162,10 @@ fn period(db: State, user: User, quarter: Quarter) -> Period {
   }
 
   found
+}
+
+spec fn is_closed(db: State, quarter: Quarter) -> Bool {
+  db.quarters.row(quarter) is some(:closed(_))
 }
 
 // Whether each chain that's shown has its own name, and its own newest counts for that quarter.
