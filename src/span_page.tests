@@ -382,6 +382,14 @@ test "one quarter's download over time has only the other chains' marks" {
   })
 }
 
+test "a span's screen doesn't break when someone clicks and picks at random" {
+  set_time_limit(3m)
+  play(() => {
+    group = group_with_a_year()
+    group.ida.open_tab(each(link(group), "/example?quarter={q1}&last={q4}")).run_random_steps(60)
+  })
+}
+
 const hotels: List<Text> = [
   "Cityline Express", "Driftwood Resorts", "Elmstead Inns", "Fjord & Fell", "Gatehouse Airport",
   "Harbor House", "Isola Boutique", "Juniper Suites", "Kestrel Motor Lodges", "Lantern Hostels",
