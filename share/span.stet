@@ -25,7 +25,7 @@ pub fn Span.is_one_quarter(self) -> Bool { @first == @last }
 // From the oldest. A span that has a fault has none.
 pub fn Span.quarters(self) -> List<Quarter> {
   claim never panics
-  claim result.size <= 12
+  claim result.size <= if @fault() is none { 12 } else { 0 }
   claim every quarter: Quarter {
     result.has(quarter) == (@fault() is none and @first <= quarter <= @last)
   }

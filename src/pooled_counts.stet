@@ -7,15 +7,27 @@ import ../share/span { is_ascending, most_quarters, Span }
 import ./access
 import ./chains
 import ./counts
+import ./roles { Role }
 import ./state { State }
 
+// Whether the quarter has been opened, and the user may compare it.
 pub fn is_choice(db: State, user: User, quarter: Quarter) -> Bool {
+  // The code and its claims both call this, so only this claim would notice a mistake in it.
+  claim result
+    == if user.role >= Role.analyst.rank() {
+      db.quarters.row(quarter) is not none
+    } else {
+      db.quarters.row(quarter) is some(:closed(_))
+        and db.managers.row(user.id) is some(own)
+        and db.chains.row(own)?.is_retired != true
+    }
+
   db.quarters.has(quarter) and access.may_compare(db, user, quarter)
 }
 
 // The quarters that aren't left out, from the oldest.
 pub fn remaining(db: State, user: User, span: Span) -> List<Quarter> {
-  claim result.size <= most_quarters and is_ascending(result)
+  claim result.size <= span.quarters().size and is_ascending(result)
   claim every quarter: Quarter {
     result.has(quarter) == (span.quarters().has(quarter) and is_choice(db, user, quarter))
   }
@@ -30,12 +42,14 @@ pub fn of_chains(db: State, user: User, quarters: [Quarter]) -> List<PooledChain
   claim every chain in result { adds_up(db, chain) and covers(db, chain, quarters) }
   claim every chain in result { db.chains.row(chain.id)?.name == chain.name }
   claim leaves_none_out(db, result, quarters)
+  claim if quarters.is_empty() { result.is_empty() }
 
   var found = List<PooledChain>()
   listed = chains.by_name(db)
   for done, chain in listed {
     invariant every it in found { adds_up(db, it) and covers(db, it, quarters) }
     invariant every it in found { db.chains.row(it.id)?.name == it.name }
+    invariant if quarters.is_empty() { found.is_empty() }
     invariant every i in 0..done { is_pooled(db, found, quarters, listed[i].id) }
 
     if of_chain(db, user, quarters, chain.id, chain.details.name) is some(pooled) {
