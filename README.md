@@ -4,22 +4,32 @@ A hotel group's chains ask their guests for ratings on different scales. Each ch
 
 A mark is translated by where it falls among its chain's own reviews. If 35% of a chain's guests gave less than a 4 and 35% gave a 4, the middle of those 4s is 52.5% of the way up. Its equivalent is whatever the guest who is 52.5% of the way up gave at the other chain.
 
+Translate takes one quarter, or a span of up to twelve. For a span, each chain's counts are added up, mark for mark, and translated in the same way. A link such as /translate?quarter=2026-Q1&last=2026-Q4 keeps the span.
+
 ## Starting it
     ADMIN_EMAIL=you@example.com ADMIN_PASSWORD=a-long-password stet run --watch
 
 Open http://127.0.0.1:8081 and sign in. Add the chains, invite their managers under People, and open a quarter. With no mail settings, each invitation's link is printed in the terminal. To look around first, /example has twelve made-up chains. The server starts with no settings too, but nobody can sign in until it has been given an admin.
 
-`stet prove` and `stet test` check it. The tests and `--watch` need Node 22.15 or later, and one test needs Chromium.
+`stet prove` and `stet test` check it. The tests and `--watch` need Node 22.15 or later, and three tests need Chromium.
 
 ## What's proved
-About the translation, for all counts (share/translation.stet):
+About the translation, for all counts of one quarter or a whole span (share/translation.stet):
 - It always gives a result, which is a real mark of the other scale that some guest there gave.
 - A higher mark never translates to a lower result than a lesser mark does.
 - The middle of the mark's guests lies within the result's share of the other chain's guests. If it's exactly between two marks, the result is the lower one.
 - Between two chains with the same counts, a mark that a guest gave translates to itself.
 - The marks that it "overlaps" are exactly those whose share overlaps its own. They include its equivalent, unless nobody gave the mark.
-- Every guest is counted once, below a mark, at it or above it (share/tally.stet).
+- Every guest is counted once, below a mark, at it or above it (share/totals.stet).
 - The function that the page asks for each equivalent also gives a mark that some guest there gave, and keeps the marks' order (site/src/choice.stet).
+
+About a span, in what the server sends (share/span.stet and pooling.stet, src/pooled_counts.stet and comparison.stet):
+- It's the span that was asked for, and is refused just if the person may not compare one of its ends. A retired chain's manager is instead told of the retirement. One that's backward or longer than twelve quarters gets no counts.
+- A chain's total for a mark is exactly the sum of its newest saved counts in the quarters that are listed as used. Those are all on one scale, and none is listed twice. Adding them up never overflows.
+- Every quarter of the span is either named as left out, because it was never opened or the person may not compare it, or else remains. Each chain lists each remaining quarter as used, or as lacking with the true reason.
+- A chain is on the scale of its newest counts in those quarters, and uses every one that's on that scale. No chain that has counts in them is missing.
+- A translation lands on a mark that a guest gave in one of the quarters that were added up.
+- A manager's totals, and the single quarters that are sent with them, are all from closed quarters. That nothing else in the reply changes with another chain's counts in an open quarter rests on the claims about who can read them, below, and is tested.
 
 About saved data, for every mutation, including any that's added later (src/state.stet). Each is checked again on every save.
 - Only a chain's own manager changes its counts, and only while the quarter is open and the chain isn't retired.
@@ -35,7 +45,7 @@ About the counts that are saved and sent (src/counts_proofs.stet, counts.stet, s
 - The server's code doesn't refuse a manager who may change the counts, began from the newest ones, and sent a count for each mark and at least one guest, if fewer than 100 of the chain's saves for that quarter are under 60 minutes old. Nor does it refuse their withdrawal then. One that changes nothing is accepted even at the limit.
 - The wait is the fewest whole minutes after which one of those last 100 saves is 60 minutes old. That the message gives that number is only tested.
 - A chain's form is sent at most fifty saves of its history, however many there are.
-- The counts that are sent for a chain's form, for a manager's own quarters and for comparing are that chain's newest for that quarter. A comparison begins with the quarter that was asked for, and leaves out no chain that has counts. A retired chain's manager is instead sent no quarters at all, and only they are told that their chain is retired.
+- The counts that are sent for a chain's form, for a manager's own quarters and for comparing are that chain's newest for that quarter. A comparison of one quarter begins with the one that was asked for, and no quarter of a comparison leaves out a chain that has counts. A retired chain's manager is instead sent no quarters at all, and only they are told that their chain is retired.
 
 About who can read them (src/access.stet, and the claims in src/main.stet):
 - Only one function can hand out a save. It gives exactly the one that was asked for to an analyst and to the chain's own manager. Once the quarter is closed, it gives the last save, but none that was corrected, to any manager whose chain isn't retired. It gives anyone else nothing, so a retired chain's manager gets no other chain's.
@@ -52,10 +62,10 @@ About who can read them (src/access.stet, and the claims in src/main.stet):
 - A new release doesn't start on saves that have a gap in their numbers or the wrong owner, or on a manager whose chain doesn't exist.
 
 ## What's only tested
-- That no reply tells a manager whether another chain has reported in an open quarter, what its counts were before a correction, or another member's email address, and that none tells a retired chain's manager what another reported, or whether it did. These tests call every route that the server has, apart from signing out and the stream of live changes, but would miss a leak that needs an optional argument or a value which they don't guess. One more checks that the stream sends a retired chain's open Translate nothing when another chain saves or a quarter closes.
-- That a fair request of any other kind is accepted. src/model.tests takes generated steps on the server and on a plain model of NOTES.md, and compares them. That includes who can be given a chain, a chain at its limit of saves, and closing a quarter from an old screen.
-- Everything else on the page: what its form sends, which counts it translates, its percentages, averages, flags, drawings, tables and downloads.
-- The older saves in a history and the addresses beside them, the analyst's list of who has reported, and which earlier quarters Over time covers.
+- That no reply tells a manager whether another chain has reported in an open quarter, what its counts were before a correction, or another member's email address, and that none tells a retired chain's manager what another reported, or whether it did. These tests call every route that the server has, apart from signing out and the stream of live changes, but would miss a leak that needs an optional argument or a value which they don't guess. Two more check that the stream sends nothing to a retired chain's open Translate when another chain saves or a quarter closes, or to a manager's open span when another chain corrects an open quarter.
+- That a fair request of any other kind is accepted. src/model.tests takes generated steps on the server and on a plain model of NOTES.md, and compares them. That includes who can be given a chain, a chain at its limit of saves, pooling a span, and closing a quarter from an old screen.
+- Everything else on the page: what its form sends, which counts it translates, its percentages, averages, flags, drawings, tables and downloads, how it words a span's quarters, and the example's spans.
+- The older saves in a history and the addresses beside them, the analyst's list of who has reported, which earlier quarters Over time covers for one quarter, and whether a quarter is said to be open.
 - Out-of-date screens, people acting at once, lost replies, crashes and restarts.
 - Accounts, that chains' names differ, and the rest of the rules in NOTES.md.
 
