@@ -1,7 +1,9 @@
 # Notes
 
 ## Open questions
-None. The owner has decided these:
+- **What should a retired chain's managers be mailed?** The ticket mails every chain that has counts a line for each other chain, but a retired chain's managers are never sent another chain's counts. That rule wins, so they get their own figures and the link, and are told why there's no comparison. Would you rather they got no mail?
+
+The owner has decided these:
 - **Closing a quarter is final.** A typing mistake that's found afterward stays.
 - **A manager sees other chains' counts only once the quarter is closed,** so that nobody can fit their figures to another chain's.
 - **A mark's place is the middle of its guests:** the share below the mark, plus half of the share at it. Its equivalent is the mark that the guest in the same place gave at the other chain. A tie goes to the lower mark.
@@ -25,6 +27,8 @@ None. The owner has decided these:
 - For one quarter or any span, a translation lands on a real mark of the other scale, and one that some guest there gave.
 - For one quarter or any span, a higher mark never translates to a lower result than a lesser mark does.
 - Every guest is counted once: below a mark, at it or above it.
+- Every figure in a mail is the one that the site gives for that quarter, from its final counts.
+- Trouble with mail never stops a quarter from closing, and one bad address never holds up anyone else's mail.
 
 ## Who may do what
 - **A visitor** can only sign in. Nobody joins without an invitation.
@@ -42,6 +46,7 @@ None. The owner has decided these:
 - Each share is rounded to a tenth of a percent by itself, so three may add up to 99.9% or 100.1%. A few guests show as "<0.1%", and nearly all as ">99.9%".
 - A mark that nobody gave still has a place, between its neighbors, and is translated from there.
 - A chain with fewer than 100 guests in the quarter, or in all of the span, is flagged in every tab.
+- Every mark scrolls sideways to the chosen mark's column when the tab opens, and when another mark is picked. The page itself doesn't move.
 - Quarters are calendar quarters, by UTC. One can't be opened before it begins, and several can be open at once.
 - A quarter can be closed before it's over, or with chains missing, after a warning. It can't be closed with no counts, or if its counts or its missing chains have changed since the analyst looked.
 - A quarter can be removed only while it's open and nothing has ever been saved for it.
@@ -64,3 +69,14 @@ None. The owner has decided these:
 - For a span, Over time has a column for each remaining quarter, and a last one for the whole span. A quarter has a dash unless it was used for both chains.
 - A span's download has a row for every chain, the chosen one first, with its guests and the quarters used. Below them it names the span, any open quarter and any that's left out. One quarter's download has none of that.
 - An open screen follows saves, closings and retirements without a reload.
+
+## The results by email
+- Closing a quarter mails each manager of a chain that has counts in it, separately and in plain text. That's whoever manages the chain at the closing and has accepted their invitation by then. A close that's refused or repeated sends nothing, and nor does a quarter that was closed before this was added.
+- The subject is like "Alder's results for Q4 2026". The mail gives the chain's guests and average, and its commonest mark, with the shares below, at and above. If several tie, that's the lowest.
+- It has a line for each other chain that has counts, in order of name, such as "Birch: 8 on 0 to 10", or else says that there are none. It ends with a link to Translate at that quarter, chain and mark.
+- A chain with fewer than 100 guests is flagged, their own included.
+- A retired chain's managers get no line for another chain, and aren't told whether there are any.
+- Closing never waits for the mail. One that can't go is tried again, at least every ten minutes, however long that takes and after a restart too. One that the relay refuses for good is logged, and isn't tried again.
+- A late mail has the quarter's final counts and scales, but the chains' names as they are when it goes. Someone who no longer manages that chain by then gets none, and a retirement by then counts.
+- A mail can arrive twice if the server stops just as the relay takes it. Both copies have the same Message-ID.
+- The question before closing says that managers will be emailed. A site that isn't set up for mail doesn't say so, and never mails the quarters that it closes, even once it has been set up.
