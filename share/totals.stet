@@ -18,6 +18,11 @@ pub fn Totals.guests(self) -> Int {
   @counts.sum()
 }
 
+// With fewer reviews than this, a handful of guests can move a translation.
+const few_guests = 100
+
+pub fn Totals.has_few_guests(self) -> Bool { @guests() < few_guests }
+
 // A chain's guests, in three groups around one mark.
 pub data Split { below: Int, at: Int, above: Int }
 
@@ -35,6 +40,11 @@ pub fn Totals.split(self, mark: Mark) -> Split {
 
   index = mark - @scale.lowest
   Split { below: @counts[..index].sum(), at: @counts[index], above: @counts[index + 1..].sum() }
+}
+
+// The mark that the most guests gave. If several tie, it's the lowest of them.
+pub fn Totals.commonest(self) -> Mark {
+  @scale.marks().max_by(mark => @split(mark).at) else panic("every scale has marks")
 }
 
 // The average mark, to two decimal places.

@@ -29,3 +29,10 @@ test "a share is rounded to a tenth, but never to none or all" {
   expect [percent(0, 7), percent(7, 7)] == ["0.0%", "100.0%"]
   expect [percent(1, 5000), percent(4999, 5000)] == ["<0.1%", ">99.9%"]
 }
+
+test "the commonest mark is the lowest of those that tie" {
+  expect totals_of([10, 20, 40, 70, 60]).commonest() == 4
+  expect totals_of([10, 35, 35]).commonest() == 2
+  expect totals_of([7, 7, 7], lowest: 0).commonest() == 0
+  expect totals_of([0, 0, 1]).commonest() == 3
+}

@@ -9,9 +9,8 @@ pub data Choice { chain: PooledChain, mark: Mark } where chain.totals.scale.has(
 // in for it, or that chain's commonest mark.
 pub fn Choice.among(chains: [PooledChain], chain_id: Str, mark: Int?) -> Choice? {
   chain = try (chains.first_where(it => it.id == chain_id) else chains.first())
-  marks = chain.totals.scale.marks()
-  named = marks.first_where(it => mark == Int(it))
-  Choice { chain, mark: try (named else marks.max_by(it => chain.totals.split(it).at)) }
+  named = chain.totals.scale.marks().first_where(it => mark == Int(it))
+  Choice { chain, mark: named else chain.totals.commonest() }
 }
 
 // The equivalent at any chain in the same span. At its own chain, a mark stands for itself.

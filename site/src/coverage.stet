@@ -2,14 +2,11 @@
 import ../../share/pooling { Gap, PooledChain }
 import ./quarter_words { in_short }
 
-// With fewer reviews than this, a handful of guests can move a translation.
-const few_guests = 100
-
 // For one quarter, there's only the flag for few guests. Where the number of guests is already
 // shown, `has_guests` can leave it out.
 pub view Coverage(chain: PooledChain, has_guests: Bool = true) {
   live guests = chain.totals.guests().with_noun("guest", "guests")
-  live is_few = chain.totals.guests() < few_guests
+  live is_few = chain.totals.has_few_guests()
   live is_span = chain.used.size + chain.gaps.size > 1
 
   if @is_span or @is_few {
