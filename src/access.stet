@@ -4,6 +4,7 @@ import calls
 import server/backend { Tx, User }
 import server/private_rows
 import ../share/quarter { Quarter }
+import ../share/tally { Tally }
 import ./roles
 import ./roles { Role }
 import ./state { Chain, Entry, EntryKey, State }
@@ -28,7 +29,7 @@ pub spec fn is_follower(db: State, user: User, chain_id: Str) -> Bool {
   user.role >= Role.analyst.rank() or db.managers.row(user.id) == chain_id
 }
 
-// No other function can look inside an entry, as main.stet claims.
+// No route can look inside an entry in any other way, as main.stet claims.
 pub fn entry(db: State, user: User, key: EntryKey) -> Entry? {
   spec is_last = key.2 == db.saves(key.0, key.1)
 
@@ -100,6 +101,25 @@ fn may_follow(db: State, user: User, chain_id: Str) -> Bool {
 pub fn chain_to_follow(db: State, user: User, chain_id: Str) -> Chain {
   if not may_follow(db, user, chain_id) { fail calls.forbidden("You don't manage that chain.") }
   db.chains.get(chain_id) else fail calls.not_found("There's no such chain.")
+}
+
+// ## Mailing counts
+// Nobody is signed in when a mail is written, so these go by the id of the person that it's for.
+
+// The chain that someone manages now. An analyst, or someone who has been disabled, has none.
+pub fn managed_chain(db: State, manager_id: Str) -> Text? { db.managers.get(manager_id) }
+
+pub fn may_be_mailed_others(db: State, manager_id: Str) -> Bool {
+  managed_chain(db, manager_id) is some(own) and db.chains.get(own)?.is_retired != true
+}
+
+// A chain's counts in a closed quarter. Returns none if it has none, or the manager may not see them.
+pub fn final_counts(db: State, manager_id: Str, quarter: Quarter, chain_id: Str) -> Tally? {
+  is_own = managed_chain(db, manager_id) == chain_id
+  if not is_own and not may_be_mailed_others(db, manager_id) { return none }
+  if db.quarters.get(quarter) is not some(:closed(_)) { return none }
+  stored = try db.stored_entry((quarter, chain_id, db.version_count(quarter, chain_id)))
+  copy try stored.read(private_rows.read_as(chain_id))?.tally
 }
 
 // ## Changing counts

@@ -10,6 +10,8 @@ const now = moment("2027-03-31T23:59:59Z")
 const closed = QuarterStatus.closed(Closing { by: "ida", at: now })
 const out_of_five = Scale { lowest: 1, highest: 5 }
 
+pub fn empty_state() -> State { State {} }
+
 fn sample_state() -> State {
   var sample = State {}
   for id in ["alder", "birch"] {
