@@ -113,7 +113,8 @@ pub fn may_be_mailed_others(db: State, manager_id: Str) -> Bool {
   managed_chain(db, manager_id) is some(own) and db.chains.get(own)?.is_retired != true
 }
 
-// A chain's counts in a closed quarter. Returns none if it has none, or the manager may not see them.
+// A chain's counts in a closed quarter. Returns none if it has none, or the manager may not see
+// them.
 pub fn final_counts(db: State, manager_id: Str, quarter: Quarter, chain_id: Str) -> Tally? {
   is_own = managed_chain(db, manager_id) == chain_id
   if not is_own and not may_be_mailed_others(db, manager_id) { return none }

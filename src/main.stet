@@ -14,19 +14,25 @@ import server/private_rows
 import server/saved_state
 import ./access
 import ./counts_proofs
+import ./mail_settings
 import ./people
+import ./results_mail
 import ./routes
 import ./state { database }
 
-// Only `access.entry`, which asks who is reading, and the rules can look inside saved counts.
-claim never uses private_rows.read_as except [access.entry, state.State.rules]
+// Only the rules, and two functions that ask who is reading, can look inside saved counts.
+claim never uses private_rows.read_as except [access.entry, access.final_counts, state.State.rules]
+
+// The second takes anyone's id, so it's kept for the mail to that person, and no route can call it.
+claim never uses access.final_counts except [results_mail.send]
 
 // Nor can a route find out whether there are any, except from a function that asks who is reading.
-claim never uses state.State.stored_entry except [access.entry]
+claim never uses state.State.stored_entry except [access.entry, access.final_counts]
 claim never uses state.State.save_count except [access.save_count]
 
 claim never uses state.State.version_count except [
   access.version_count,
+  access.final_counts,
   state.State.add_entry,
   state.State.rules,
   state.State.invariants,
@@ -38,7 +44,8 @@ fn main() {
   port = settings.port("PORT") else 8080
   routes.config().validate(host)  // so that a bad setting stops it before it upgrades the data
   var page = built_page.load()
-  with saved_state.Store = database.open(state.store_options) {
+  with saved_state.Store = database.open(state.store_options),
+      settings.Given = settings.give(mail_settings.setup()) {
     // After a deploy, a returning visitor then downloads only what has changed in the scripts.
     earlier_pages.remember(edit page, database.upload_folder().path)
     people.add_first_admin()

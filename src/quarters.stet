@@ -8,6 +8,7 @@ import ./account
 import ./chains
 import ./counts
 import ./counts { Version }
+import ./results_mail
 import ./state { Closing, QuarterStatus, State }
 
 // `newest` is none if the chain has never saved counts for the quarter.
@@ -97,11 +98,11 @@ export mutation close(
     standing(db, user, quarter),
     message: "The chains or their counts have just changed. Look them over before you close the quarter.",
   )
-  if not chains_in(db, user, quarter).any(chain => chain.has_reported()) {
-    fail calls.invalid("No chain has entered its counts yet.")
-  }
+  reported = chains_in(db, user, quarter).filter(chain => chain.has_reported())
+  if reported.is_empty() { fail calls.invalid("No chain has entered its counts yet.") }
 
   db.quarters.put(quarter, :closed(Closing { by: tx.user_id, at: tx.now }))
+  results_mail.queue(db, edit tx, quarter, Set.of(reported.map(chain => chain.id)))
 }
 
 // For a quarter that was opened by mistake.

@@ -10,6 +10,7 @@ import ./my_chain
 import ./people
 import ./quarters
 import ./reset
+import ./results_mail
 import ./state { database }
 
 // To keep one user from filling the server, add `calls_per_tenant` (`stet doc OVERLOAD`).
@@ -32,6 +33,7 @@ pub fn add(edit router: backend.Router) {
   backend.add_sign_out(edit router, database)
   router.background(() => account_mail.send_codes(database))
   router.background(() => account_mail.send_links(database))
+  router.background(() => results_mail.send_queued())
 }
 
 // Says who sent each request.

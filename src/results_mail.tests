@@ -1,0 +1,159 @@
+// The mail that closing a quarter sends. The expected figures were worked out by hand.
+import tasks
+import test_tabs { css }
+import server/scenarios { Checkpoint, OutgoingCall, checkpoint, kill, start, wait }
+import ../share/quarter { autumn, summer }
+import ./chains { chain_named }
+import ./group { closing, Group, Manager, manager_of, small_group }
+import ./main { play }
+import ./people
+import ./quarters
+
+with scenarios, test_tabs
+
+pub data Hotels { group: Group, al: Manager, cy: Manager }
+
+// Al also manages Alder, and Bea has been invited to Birch. Cy manages Cedar, and Di manages
+// Dogwood, whose counts were withdrawn.
+pub fn four_chains() -> Hotels {
+  group = small_group()
+  al = manager_of(group.ann.chain_id, "al")
+  group.ida.send(Server.people.invite("bea", "bea@example.com", :manager, group.bo.chain_id))
+  cy = manager_of(group.ida.send(Server.chains.add(chain_named("Cedar", 1, 3))), "cy")
+  di = manager_of(group.ida.send(Server.chains.add(chain_named("Dogwood"))), "di")
+  group.ann.save([10, 20, 40, 70, 60])
+  group.bo.save([0, 0, 0, 0, 0, 10, 10, 20, 30, 20, 10])
+  cy.save([10, 35, 35])
+  di.save([1, 2, 3, 4, 5])
+  di.client.send(di.withdrawing())
+  wait(1m)  // for Bea's invitation to go
+  Hotels { group, al, cy }
+}
+
+// Waits, and then names everyone who has been mailed, once for each mail.
+pub fn mailed(since: Checkpoint, after: Duration = 1m) -> List<Text> {
+  wait(after)
+  since.outgoing_calls("MAIL").map(it => Text(it.header("to").cut('@').0.trim_prefix("<"))).sorted()
+}
+
+pub fn mail_to(name: Str, since: Checkpoint) -> OutgoingCall {
+  [only] = since.outgoing_calls("MAIL {name}@example.com") else panic("{name} hasn't one mail")
+  only
+}
+
+// The lines for the other chains.
+pub fn translations(sent: OutgoingCall) -> List<Text> {
+  sent.body.lines().filter(it => it.contains(": ")).map(it => Text(it))
+}
+
+test "each manager of a chain that has counts gets a mail of their own, which links to Translate" {
+  play(() => {
+    (group, since) = (four_chains().group, checkpoint())
+    group.close()
+    expect mailed(since) == ["al", "ann", "bo", "cy"]
+    for name in ["al", "ann", "bo", "cy"] {
+      sent = mail_to(name, since)
+      for other in ["al", "ann", "bea", "bo", "cy", "di", "ida"] {
+        expect sent.contains("{other}@example.com") == (other == name)
+      }
+    }
+
+    sent = mail_to("ann", since)
+    expect sent.header("subject") == "Alder's results for Q4 2026"
+    expect sent.header("content-type").starts_with("text/plain")
+    expect sent.contains("Alder had 200 guests, with an average of 3.75 on 1 to 5.")
+    expect sent.contains("mark was 4, with 35.0% below, 35.0% at and 30.0% above.")
+    expect translations(sent) == ["Birch: 8 on 0 to 10", "Cedar: 2 on 1 to 3 (only 80 guests)"]
+    expect not sent.contains("Dogwood") and mail_to("al", since).body == sent.body
+
+    link = sent.body.lines().filter_map(it => it.strip_prefix("https://app.example"))
+    expect link == ["/translate?quarter=2026-Q4&chain={group.ann.chain_id}&mark=4"]
+
+    // Bo's Translate would otherwise begin at Birch.
+    tab = each(group.ann.client, group.bo.client).open_tab(link[0])
+    expect tab.is_visible("4 of 5 at Alder") and tab.value("First quarter") == "2026-Q4"
+    expect tab.texts(css(".picker dd")) == ["35.0%", "35.0%", "30.0%"]
+    expect tab.texts(css(".equivalent")) == ["4 of 5", "8 of 10", "2 of 3"]
+  })
+}
+
+test "a tie goes to the lower mark, and a chain is flagged with 80 guests but not with 100" {
+  play(() => {
+    (group, since) = (four_chains().group, checkpoint())
+    group.close()
+    wait(1m)
+    sent = mail_to("cy", since)
+    expect sent.contains("Cedar had only 80 guests, with an average of 2.31 on 1 to 3.")
+    expect sent.contains("mark was 2, with 12.5% below, 43.8% at and 43.8% above.")
+    expect translations(sent) == ["Alder: 3 on 1 to 5", "Birch: 7 on 0 to 10"]
+    expect mail_to("bo", since).contains("Birch had 100 guests")
+  })
+}
+
+test "only the close that succeeds sends mail, and that has the corrected counts" {
+  play(() => {
+    (group, since) = (four_chains().group, checkpoint())
+    from_old_screen = closing(group.ida)
+    group.bo.save([0, 0, 0, 0, 0, 0, 0, 10, 10, 20, 60])
+    expect group.ida.send(from_old_screen) fails e and e.message.contains("have just changed")
+    expect mailed(since).is_empty()
+
+    // The page sends this close twice, since its reply is lost.
+    tab = group.ida.open_tab("/quarters/{autumn}")
+    tab.click("Close the quarter")
+    tab.set_network(:lost_reply(1))
+    tab.click("Close it for good")
+    expect mailed(since) == ["al", "ann", "bo", "cy"]
+    expect translations(mail_to("ann", since))[0] == "Birch: 10 on 0 to 10"
+    sent = mail_to("bo", since)
+    expect sent.contains("an average of 9.30 on") and sent.contains("commonest mark was 10,")
+    expect translations(sent) == ["Alder: 4 on 1 to 5", "Cedar: 3 on 1 to 3 (only 80 guests)"]
+
+    expect group.close() fails e and e.message == "Q4 2026 has already been closed."
+    kill()
+    start([])
+    expect mailed(since, after: 1h) == ["al", "ann", "bo", "cy"]
+  })
+}
+
+test "if two analysts close a quarter at once, each manager gets one mail" {
+  play(() => {
+    group = four_chains().group
+    analysts = [group.ida, people.invited("ivo", :analyst).0]
+    (racers, since) = (analysts.map(it => it.new_call(closing(it))), checkpoint())
+    simulate(only: [], () => {
+      expect tasks.map_index(2, i => racers[i].send()).count(it => it.status() < 300) == 1
+    })
+
+    expect mailed(since) == ["al", "ann", "bo", "cy"]
+  })
+}
+
+test "a chain that reported alone is told that no other has counts" {
+  play(() => {
+    (group, since) = (four_chains().group, checkpoint())
+    group.ida.send(Server.quarters.open(summer))
+    group.ann.save([0, 0, 10, 20, 10], summer)
+    group.close(quarter: summer)
+    expect mailed(since) == ["al", "ann"]
+    sent = mail_to("ann", since)
+    expect sent.header("subject") == "Alder's results for Q3 2026"
+    expect sent.contains("Alder had only 40 guests, with an average of 4.00 on 1 to 5.")
+    expect sent.contains("mark was 4, with 25.0% below, 50.0% at and 25.0% above.")
+    expect sent.contains("No other chain has counts for Q3 2026.") and translations(sent).is_empty()
+  })
+}
+
+test "a retired chain's managers are mailed nothing of another chain's" {
+  play(() => {
+    (group, since) = (four_chains().group, checkpoint())
+    group.set_alder_retired(true)
+    group.close()
+    expect mailed(since) == ["al", "ann", "bo", "cy"]
+    sent = mail_to("ann", since)
+    expect sent.contains("Alder had 200 guests")
+    expect sent.contains("You can't compare the chains, because yours has been retired.")
+    expect not sent.contains("Birch") and not sent.contains("Cedar")
+    expect translations(mail_to("cy", since))[0] == "Alder: 3 on 1 to 5"
+  })
+}
