@@ -8,6 +8,7 @@ import ./account
 import ./chains
 import ./counts
 import ./counts { Version }
+import ./mail_settings
 import ./results_mail
 import ./state { Closing, QuarterStatus, State }
 
@@ -23,7 +24,12 @@ pub data Closed { by: Text, at: Moment }
 // them.
 pub data Standing { save_count: Int, missing: Text }
 
-pub data Progress { closed: Closed?, chains: List<ChainProgress>, standing: Standing }
+pub data Progress {
+  closed: Closed?,
+  chains: List<ChainProgress>,
+  standing: Standing,
+  can_mail: Bool,  // whether closing it emails the managers
+}
 
 pub data ListedQuarter { key quarter: Quarter, is_open: Bool, reported: Int, expected: Int }
 
@@ -44,7 +50,12 @@ export query progress(user: User, db: State, quarter: Quarter) -> Progress {
     :closed(closing) => Closed { by: account.name_of(db, closing.by), at: closing.at }
   }
 
-  Progress { closed, chains: chains_in(db, user, quarter), standing: standing(db, user, quarter) }
+  Progress {
+    closed,
+    chains: chains_in(db, user, quarter),
+    standing: standing(db, user, quarter),
+    can_mail: mail_settings.can_send(),
+  }
 }
 
 fn standing(db: State, user: User, quarter: Quarter) -> Standing {

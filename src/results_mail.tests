@@ -49,7 +49,10 @@ pub fn translations(sent: OutgoingCall) -> List<Text> {
 test "each manager of a chain that has counts gets a mail of their own, which links to Translate" {
   play(() => {
     (group, since) = (four_chains().group, checkpoint())
-    group.close()
+    office = group.ida.open_tab("/quarters/{autumn}")
+    office.click("Close the quarter")
+    expect office.has_text(css("dialog"), "Managers will be emailed their results.")
+    office.click("Close it for good")
     expect mailed(since) == ["al", "ann", "bo", "cy"]
     for name in ["al", "ann", "bo", "cy"] {
       sent = mail_to(name, since)
@@ -155,5 +158,31 @@ test "a retired chain's managers are mailed nothing of another chain's" {
     expect sent.contains("You can't compare the chains, because yours has been retired.")
     expect not sent.contains("Birch") and not sent.contains("Cedar")
     expect translations(mail_to("cy", since))[0] == "Alder: 3 on 1 to 5"
+  })
+}
+
+test "a site that isn't set up for mail promises none, and sends none once it has been" {
+  play(() => {
+    group = four_chains().group
+    working: List<Text> = [
+      "SMTP={scenarios.mail_relay_address("smtp")}",
+      "MAIL_FROM=app@example.com",
+      "SITE_URL=https://app.example",
+    ]
+
+    start([each("SMTP=", "MAIL_FROM=", "SITE_URL=")])
+    (tab, since) = (group.ida.open_tab("/quarters/{autumn}"), checkpoint())
+    tab.click("Close the quarter")
+    expect tab.has_text(css("dialog"), "can't be reopened") and not tab.screen().contains("mail")
+    tab.click("Close it for good")
+    expect not group.ann.sheet().is_open
+
+    // Only the quarter that's closed afterward is mailed.
+    start(working)
+    group.ida.send(Server.quarters.open(summer))
+    group.bo.save(List.filled(11, 1), summer)
+    group.close(quarter: summer)
+    expect mailed(since, after: 1h) == ["bo"]
+    expect mail_to("bo", since).header("subject") == "Birch's results for Q3 2026"
   })
 }

@@ -18,7 +18,7 @@ view ProgressScreen(quarter: Quarter) at "/quarters/{quarter}" in Shell {
   live decision = calls.deciding_on(@progress.standing)
 
   fn close() {
-    detail = closing_warning(quarter, @progress.standing.missing, Clock.now())
+    detail = closing_warning(quarter, @progress, Clock.now())
     if await dialog.confirm(
       "Close {quarter.label()}?",
       detail: detail,
@@ -69,10 +69,12 @@ view ProgressScreen(quarter: Quarter) at "/quarters/{quarter}" in Shell {
   <ProgressTable quarter={quarter} progress={@progress}/>
 }
 
-fn closing_warning(quarter: Quarter, missing: Str, now: Moment) -> Text {
+fn closing_warning(quarter: Quarter, progress: Progress, now: Moment) -> Text {
+  missing = progress.standing.missing
   var warning = ""
   if not quarter.has_ended(now) { warning.add("This quarter isn't over yet. ") }
   if not missing.is_empty() { warning.add("It will have no counts from {missing}. ") }
+  if progress.can_mail { warning.add("Managers will be emailed their results. ") }
 
   "{warning}Nobody can change its counts afterward, and it can't be reopened."
 }
