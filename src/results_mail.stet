@@ -36,10 +36,14 @@ pub fn queue(db: State, edit tx: Tx, quarter: Quarter, chain_ids: Set<Text>) {
   }
 }
 
+// Each manager is a peer with one try at a time, so an address that the relay hangs on, or answers
+// as if it were busy, holds up no other.
+const retrying = jobs.Options { give_up: :not_ever, max_concurrent: 8, max_concurrent_per_owner: 1 }
+
 // Runs until the server stops. `account_mail.send_links` logs what's wrong with the settings.
 pub fn send_queued() {
   (mailer, site_url) = mail_settings.read() catch _ { return }
-  ResultMails {}.run_calls(database, :one_peer, job => send(mailer, site_url, job))
+  ResultMails {}.run_calls(database, :peer_per_owner, job => send(mailer, site_url, job), options: retrying)
 }
 
 // If this fails, it's called again later.
@@ -56,7 +60,10 @@ fn send(mailer: Mailer, site_url: Href, job: jobs.Job<Wanted>) {
     text: found.text(site_url),
   }
 
-  jobs.require_sent(mail.try_send_smtp(mailer.relay, job.idempotency_key, message))
+  // The queue waits out an outage of any length, but not an address that's refused for good.
+  verdict = mail.try_send_smtp(mailer.relay, job.idempotency_key, message)
+  if verdict is :give_up(reason, _) { fail jobs.give_up(reason) }
+  jobs.require_sent(verdict)
 }
 
 fn results_now(wanted: Wanted) -> Results? {

@@ -1,0 +1,132 @@
+// The results' mail, when the relay or the server has trouble.
+import calls { Edit }
+import server/scenarios {
+  Behavior, PeerResponse, checkpoint, kill, now, set_peer, set_peer_behavior, start, wait,
+}
+import ../share/quarter { Quarter }
+import ./group { closing }
+import ./main { play }
+import ./people
+import ./quarters
+import ./reset
+import ./results_mail { four_chains, mail_to, mailed, translations }
+
+with scenarios
+
+fn answer_for_al(response: PeerResponse) {
+  set_peer_behavior("smtp", Behavior { response, path: "al@example.com" })
+}
+
+test "a quarter closes at once while the relay is out, and its mail goes later, with its scales" {
+  play(() => {
+    (group, since) = (four_chains().group, checkpoint())
+    set_peer("smtp", :down)
+    asked_at = now()
+    group.close()
+    expect now() - asked_at < 1000 and not group.ann.sheet().is_open
+    group.rescale(group.bo, 1, 5)
+    kill()
+    start([])
+    expect mailed(since, after: 1h).is_empty()
+
+    set_peer("smtp", :ok)
+    answer_for_al(:status(550))
+    expect mailed(since, after: 12m) == ["ann", "bo", "cy"]
+    expect translations(mail_to("ann", since))[0] == "Birch: 8 on 0 to 10"
+
+    // Al's isn't tried again.
+    answer_for_al(:ok)
+    expect mailed(since, after: 24h) == ["ann", "bo", "cy"]
+  })
+}
+
+test "a quarter closes at once while the relay hangs" {
+  play(() => {
+    (group, since) = (four_chains().group, checkpoint())
+    set_peer("smtp", :stall)
+    asked_at = now()
+    group.close()
+    expect now() - asked_at < 1000 and not group.ann.sheet().is_open
+
+    // It takes each mail, and never confirms one.
+    expect mailed(since) == ["al", "ann", "bo", "cy"]
+  })
+}
+
+test "the mail outlasts an outage of two weeks" {
+  play(() => {
+    (group, since) = (four_chains().group, checkpoint())
+    set_peer("smtp", :down)
+    group.close()
+    wait(336h)
+    set_peer("smtp", :ok)
+    expect mailed(since, after: 12m) == ["al", "ann", "bo", "cy"]
+  })
+}
+
+test "however the relay treats one address, and however much mail it has, the others' isn't held up" {
+  play(() => {
+    group = four_chains().group
+    answer_for_al(:status(each(550, 554, 530, 450, 421)))
+    for i in 0..10 {
+      quarter = Quarter { year: 2020 + i / 4, number: i % 4 + 1 }
+      group.ida.send(Server.quarters.open(quarter))
+      group.ann.save([1, 2, 3, 4, 5], quarter)
+      group.close(quarter)
+    }
+
+    wait(2s)
+    since = checkpoint()
+    group.close()
+    expect mailed(since, after: 2s).filter(it => it != "al") == ["ann", "bo", "cy"]
+  })
+}
+
+test "a mail that's put off for one address goes once the relay takes it" {
+  play(() => {
+    (group, since) = (four_chains().group, checkpoint())
+    answer_for_al(:status(450))
+    group.close()
+    expect mailed(since) == ["ann", "bo", "cy"]
+    answer_for_al(:ok)
+    expect mailed(since, after: 12m) == ["al", "ann", "bo", "cy"]
+  })
+}
+
+test "a late mail goes by who manages the chain by then, and whether it has been retired" {
+  play(() => {
+    hotels = four_chains()
+    (group, since) = (hotels.group, checkpoint())
+    set_peer("smtp", :down)
+    group.close()
+    group.set_alder_retired(true)
+    group.ida.send(Server.people.set_disabled(hotels.al.id, true))
+    moving = Edit.of(some(hotels.cy.chain_id), some(group.bo.chain_id))
+    _ = group.ida.send(Server.people.assign(hotels.cy.id, moving))
+    wait(1m)
+    set_peer("smtp", :ok)
+    expect mailed(since, after: 12m) == ["ann", "bo"]
+    expect translations(mail_to("ann", since)).is_empty()
+    expect translations(mail_to("bo", since)).size == 2
+  })
+}
+
+test "whatever fails, everyone is mailed if the quarter closed, and nobody if it didn't" {
+  set_time_limit(3m)
+  play(() => {
+    (group, since) = (four_chains().group, checkpoint())
+    close = group.ida.new_call(closing(group.ida))
+    simulate(() => {
+      _ = close.send()
+      wait(1s)
+    })
+
+    wait(1h)
+    for name in ["al", "ann", "bo", "cy"] {
+      // A second copy has the same id, so that a mailbox can hide it.
+      copies = since.outgoing_calls("MAIL {name}@example.com")
+      ids = Set.of(copies.map(it => it.header("message-id")))
+      expect ids.size == if group.ann.sheet().is_open { 0 } else { 1 }
+    }
+  })
+}
