@@ -65,7 +65,13 @@ td small { display: block; color: var(--muted-foreground) }
 .table-title { margin-bottom: 0.5rem }
 .marks-table .mark-chip { background: none }
 .marks-table .mark-chip.chosen { background: var(--brass); color: var(--on-brass); print-color-adjust: exact }
-.marks-table .chain:has(.used) { width: clamp(8rem, 30vw, 14rem); white-space: normal; overflow-wrap: anywhere }
+
+/* The names are pinned, so a long one wraps, or it would cover the marks. */
+.marks-table .chain { width: max-content; max-width: 40vw; white-space: normal; overflow-wrap: anywhere }
+.marks-table .chain:has(.used) { width: clamp(8rem, 30vw, 14rem) }
+
+/* Columns that have scrolled past would show in the margin before the names. */
+.marks-table :is(th, td):first-child::before { content: ""; position: absolute; inset-block: 0; inset-inline-end: 100%; width: 1rem; background: inherit }
 
 /* The whole span's column stays in view while the quarters scroll. */
 .pin-last :is(th, td):last-child { position: sticky; inset-inline-end: 0; background: linear-gradient(var(--row-background, transparent) 0 0) var(--background); box-shadow: inset 1px 0 var(--border), 1rem 0 var(--background) }

@@ -3,6 +3,7 @@ import browser
 import csv
 import fields
 import icons { Icon }
+import page
 import extra/data_table
 import ../../share/pooling { PooledChain }
 import ../../share/span { Span }
@@ -26,7 +27,7 @@ data MarksRow { id: Text, name: Text, scale: Text, marks: List<Text> }
 
 MarksRow is fields.Fields
 
-pub view MarksTable(marks: Marks, pins_last: Bool = false) {
+pub view MarksTable(marks: Marks, pins_last: Bool = false, follows_chosen: Bool = false) {
   live columns = columns_for(marks)
   live rows = marks.rows[1..].map(row => MarksRow {
     id: row.chain.id,
@@ -36,6 +37,15 @@ pub view MarksTable(marks: Marks, pins_last: Bool = false) {
   })
 
   live table = data_table.table(@rows, row => row.id, @columns)
+
+  // The title changes with the chain and the span.
+  task follow_chosen {
+    run while follows_chosen
+    restart on marks.chosen_column, marks.title
+
+    _ = await Window.next_frame()
+    bring_into_view(marks.chosen_column)
+  }
 
   <div class="row table-title">
     <p class="muted">{marks.title}</p>
@@ -47,6 +57,7 @@ pub view MarksTable(marks: Marks, pins_last: Bool = false) {
   <data_table.Table
     table={@table}
     label={marks.title}
+    id="marks-table"
     class="marks-table pin-first"
     class.pin-last={pins_last}
     cards={false}
@@ -66,6 +77,18 @@ pub view MarksTable(marks: Marks, pins_last: Bool = false) {
     }
   </data_table.Table>
   if @table.page_count > 1 { <data_table.Footer table={@table}/> }
+}
+
+// Scrolls a column of marks that's out of view to just beside the chains' names, which are pinned.
+// `scroll_into_view` could leave it under them, and would move the page away from the picker.
+fn bring_into_view(column: Int) {
+  box = page.rect("#marks-table") else return
+  whole = page.rect("#marks-table table") else return
+  names = page.rect("#marks-table th:first-child") else return
+  wanted = page.rect("#marks-table th:nth-child({column + 3})") else return
+  if wanted.x >= names.x + names.width and wanted.x + wanted.width <= box.x + box.width { return }
+  left = (wanted.x - whole.x - names.width).to_int() else return
+  Window.scroll("marks-table", left, 0)
 }
 
 // A column of marks is named by its position.
