@@ -43,7 +43,12 @@ const retrying = jobs.Options { give_up: :not_ever, max_concurrent: 8, max_concu
 // Runs until the server stops. `account_mail.send_links` logs what's wrong with the settings.
 pub fn send_queued() {
   (mailer, site_url) = mail_settings.read() catch _ { return }
-  ResultMails {}.run_calls(database, :peer_per_owner, job => send(mailer, site_url, job), options: retrying)
+  ResultMails {}.run_calls(
+    database,
+    :peer_per_owner,
+    job => send(mailer, site_url, job),
+    options: retrying,
+  )
 }
 
 // If this fails, it's called again later.

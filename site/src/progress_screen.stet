@@ -74,9 +74,10 @@ fn closing_warning(quarter: Quarter, progress: Progress, now: Moment) -> Text {
   var warning = ""
   if not quarter.has_ended(now) { warning.add("This quarter isn't over yet. ") }
   if not missing.is_empty() { warning.add("It will have no counts from {missing}. ") }
-  if progress.can_mail { warning.add("Managers will be emailed their results. ") }
+  warning.add("Nobody can change its counts afterward, and it can't be reopened.")
+  if progress.can_mail { warning.add(" Managers will be emailed their results.") }
 
-  "{warning}Nobody can change its counts afterward, and it can't be reopened."
+  warning
 }
 
 data ProgressRow { id: Text, name: Text, guests: Int?, saved_at: Moment? }
