@@ -1,7 +1,8 @@
 // Takes generated steps on the server, and on a plain model that's written from NOTES.md. They have
-// to accept the same steps, show each person the same counts, and list the same managers.
+// to accept the same steps, show each person the same counts, list the same managers, and send the
+// same mail.
 import calls { CallError, Edit, Seen }
-import server/scenarios { TestClient, kill, start, wait }
+import server/scenarios { TestClient, checkpoint, kill, start, wait }
 import ../share/pooling { Gap, PooledChain }
 import ../share/quarter { autumn, Quarter, summer }
 import ../share/scale { Scale }
@@ -16,6 +17,7 @@ import ./group { closing, Group, small_group }
 import ./main { play }
 import ./people
 import ./quarters { Standing }
+import ./results_mail { mail_to, mailed, translations }
 import ./roles { Role }
 
 // Ann begins as Alder's manager, and Bo as Birch's. Each goes on trying to change that chain.
@@ -205,6 +207,38 @@ fn Model.standing(self, when: When) -> Standing {
 // The names of those who can sign in and enter a chain's counts.
 fn Model.managers(self, hotel: Hotel) -> List<Text> {
   Who.all.filter(who => @people[Int(who)] == Person { hotel }).map(who => Text(who.name))
+}
+
+// Each guest's mark, from the lowest up.
+fn Model.guests(self, when: When, hotel: Hotel) -> List<Int> {
+  var marks = List<Int>()
+  scale = @scale(when, hotel) else return marks
+  for i, count in @counts(when, hotel) { marks.append(List.filled(count, scale.lowest + i)) }
+  marks
+}
+
+data Mail { to: Text, subject: Text, lines: List<Text> }
+
+// The mail that a person gets when a quarter closes, if any.
+fn Model.mail(self, who: Who, when: When) -> Mail? {
+  person = @people[Int(who)]
+  hotel = try person.hotel
+  ours = @guests(when, hotel)
+  mark = try ours.min_by(mark => (-ours.count(it => it == mark), mark))
+  (other, subject) =
+    (Hotel.all[1 - Int(hotel)], "{@hotels[Int(hotel)].name}'s results for {when.quarter.label()}")
+  theirs = @guests(when, other)
+  if theirs.is_empty() or @has_retired_chain(person) {
+    return Mail { to: who.name, subject, lines: [] }
+  }
+
+  // Their guest who stands as far along the line as the middle of ours with that mark.
+  twice_middle = 2 * ours.count(it => it < mark) + ours.count(it => it == mark)
+  equivalent = theirs[(twice_middle * theirs.size).ceil_div(2 * ours.size) - 1]
+  scale = try @scale(when, other)
+  flag = if theirs.size < 100 { " (only {theirs.size} guests)" } else { "" }
+  line = "{@hotels[Int(other)].name}: {equivalent} on {scale.lowest} to {scale.highest}{flag}"
+  Mail { to: who.name, subject, lines: [line] }
 }
 
 // ## The server's side
@@ -423,5 +457,34 @@ test "a quarter is closed from an old screen only if it stands as it did then" (
     reply = group.ida.post_call(from_old_screen)
     expect (reply.status() < 300)
       == (model.allows(:close(:latest)) and model.standing(:latest) == was)
+  })
+}
+
+test "the server sends the mail that the model does, and no other" (steps: Steps) with scenarios {
+  set_time_limit(2m)
+  play(() => {
+    var group = small_group(), model = Model {}
+    admin = signed_in("admin")
+    model.is_open[:latest] = true
+    first: List<Step> = [
+      :open(:earlier), :save(:ann, :latest, 1), :save(:bo, :latest, 2), :save(:bo, :earlier, 1),
+    ]
+    last: List<Step> = [:close(:latest), :close(:earlier), :close(:oldest)]
+    for step in first + steps + last {
+      expected: List<Mail> = if step is :close(when) and model.allows(step) {
+        Who.all.filter_map(who => model.mail(who, when))
+      } else {
+        []
+      }
+
+      since = checkpoint()
+      take_step(edit group, admin, edit model, step)
+      sent = mailed(since, after: 1s).map(to => {
+        mail = mail_to(to, since)
+        Mail { to, subject: mail.header("subject"), lines: translations(mail) }
+      })
+
+      expect sent == expected
+    }
   })
 }

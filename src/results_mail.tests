@@ -3,6 +3,7 @@ import tasks
 import test_tabs { css }
 import server/scenarios { Checkpoint, OutgoingCall, checkpoint, kill, start, wait }
 import ../share/quarter { autumn, summer }
+import ../share/tally { Count }
 import ./chains { chain_named }
 import ./group { closing, Group, Manager, manager_of, small_group }
 import ./main { play }
@@ -46,6 +47,10 @@ pub fn translations(sent: OutgoingCall) -> List<Text> {
   sent.body.lines().filter(it => it.contains(": ")).map(it => Text(it))
 }
 
+fn links(sent: OutgoingCall) -> List<Text> {
+  sent.body.lines().filter_map(it => Text(try it.strip_prefix("https://app.example")))
+}
+
 test "each manager of a chain that has counts gets a mail of their own, which links to Translate" {
   play(() => {
     (group, since) = (four_chains().group, checkpoint())
@@ -69,7 +74,7 @@ test "each manager of a chain that has counts gets a mail of their own, which li
     expect translations(sent) == ["Birch: 8 on 0 to 10", "Cedar: 2 on 1 to 3 (only 80 guests)"]
     expect not sent.contains("Dogwood") and mail_to("al", since).body == sent.body
 
-    link = sent.body.lines().filter_map(it => it.strip_prefix("https://app.example"))
+    link = links(sent)
     expect link == ["/translate?quarter=2026-Q4&chain={group.ann.chain_id}&mark=4"]
 
     // Bo's Translate would otherwise begin at Birch.
@@ -77,6 +82,31 @@ test "each manager of a chain that has counts gets a mail of their own, which li
     expect tab.is_visible("4 of 5 at Alder") and tab.value("First quarter") == "2026-Q4"
     expect tab.texts(css(".picker dd")) == ["35.0%", "35.0%", "30.0%"]
     expect tab.texts(css(".equivalent")) == ["4 of 5", "8 of 10", "2 of 3"]
+  })
+}
+
+test "a mail has the figures that its link shows, whatever the counts" (
+  alder: [Count; 5],
+  birch: [Count; 11],
+) {
+  set_time_limit(2m)
+  if alder.sum() == 0 or birch.sum() == 0 { return }
+  play(() => {
+    (group, since) = (small_group(), checkpoint())
+    group.ann.save(alder.map(it => Int(it)))
+    group.bo.save(birch.map(it => Int(it)))
+    group.close()
+    expect mailed(since) == ["ann", "bo"]
+    sent = mail_to("bo", since)
+    tab = group.bo.client.open_tab(links(sent)[0])
+    [guests, _, _, average, ..] =
+      tab.texts(css(".tally-line"))[0].words().list() else panic("no average")
+    [below, at, above] = tab.texts(css(".picker dd")) else panic("no shares")
+    [at_alder, at_birch] = tab.texts(css(".equivalent b")) else panic("no marks")
+    expect sent.contains(" {guests} guest") and sent.contains("an average of {average} on")
+    expect sent.contains("was {at_birch}, with {below} below, {at} at and {above} above.")
+    expect translations(sent)[0].starts_with("Alder: {at_alder} on 1 to 5")
+    expect sent.body.split_text("only ").list().size - 1 == tab.count(css(".equivalents .status"))
   })
 }
 
