@@ -44,6 +44,12 @@ pub fn Totals.split(self, mark: Mark) -> Split {
 
 // The mark that the most guests gave. If several tie, it's the lowest of them.
 pub fn Totals.commonest(self) -> Mark {
+  claim @scale.has(result)
+  spec index = result - @scale.lowest
+  claim every i, count in @counts {
+    if i < index { count < @counts[index] } else { count <= @counts[index] }
+  }
+
   @scale.marks().max_by(mark => @split(mark).at) else panic("every scale has marks")
 }
 

@@ -116,6 +116,11 @@ pub fn may_be_mailed_others(db: State, manager_id: Str) -> Bool {
 // A chain's counts in a closed quarter. Returns none if it has none, or the manager may not see
 // them.
 pub fn final_counts(db: State, manager_id: Str, quarter: Quarter, chain_id: Str) -> Tally? {
+  spec may = db.quarters.row(quarter) is some(:closed(_))
+    and db.managers.row(manager_id) is some(own)
+    and (own == chain_id or db.chains.row(own)?.is_retired != true)
+  claim result == if may { db.counts(quarter, chain_id) } else { none }
+
   is_own = managed_chain(db, manager_id) == chain_id
   if not is_own and not may_be_mailed_others(db, manager_id) { return none }
   if db.quarters.get(quarter) is not some(:closed(_)) { return none }

@@ -8,7 +8,6 @@ import ./group { closing }
 import ./main { play }
 import ./people
 import ./quarters
-import ./reset
 import ./results_mail { four_chains, mail_to, mailed, translations }
 
 with scenarios

@@ -16,6 +16,31 @@ pub data Results { quarter: Quarter, own: ChainMark, others: List<ChainMark>? }
 
 // Returns none unless they manage this chain, and it has counts in this closed quarter.
 pub fn for_manager(db: State, manager_id: Str, quarter: Quarter, chain_id: Str) -> Results? {
+  claim (result is not none)
+    == (db.managers.row(manager_id) == chain_id
+      and db.chains.row(chain_id) is not none
+      and db.quarters.row(quarter) is some(:closed(_))
+      and db.counts(quarter, chain_id) is not none)
+
+  claim if result is some(found) {
+    found.quarter == quarter
+      and found.own.id == chain_id
+      and is_as_saved(db, quarter, found.own)
+      and found.own.mark == found.own.totals.commonest()
+  }
+
+  // A retired chain may have been sold to a competitor, so its managers are told of no other.
+  claim if result is some(found) {
+    (found.others is none) == (db.chains.row(chain_id)?.is_retired == true)
+  }
+
+  // Each other chain has the equivalent that Translate shows, and none with counts is left out.
+  claim if result is some(found) and found.others is some(others) {
+    (every other in others { is_equivalent(db, quarter, found.own, other) }) and every id: Text {
+      if db.chains.row(id) is not none { is_listed(db, quarter, found.own, others, id) }
+    }
+  }
+
   if access.managed_chain(db, manager_id) != chain_id { return none }
   totals = (try access.final_counts(db, manager_id, quarter, chain_id)).totals()
   name = try db.chains.get(chain_id)?.name
@@ -24,15 +49,22 @@ pub fn for_manager(db: State, manager_id: Str, quarter: Quarter, chain_id: Str) 
     return Results { quarter, own, others: none }
   }
 
-  others = chains.by_name(db).filter_map(chain => {
-    if chain.id == chain_id { return none }
-    theirs = (try access.final_counts(db, manager_id, quarter, chain.id)).totals()
+  var others = List<ChainMark>()
+  listed = chains.by_name(db)
+  for done, chain in listed {
+    invariant every other in others { is_equivalent(db, quarter, own, other) }
+    invariant every i in 0..done { is_listed(db, quarter, own, others, listed[i].id) }
+
+    if chain.id == chain_id { continue }
+    theirs = access.final_counts(db, manager_id, quarter, chain.id)?.totals() else continue
     mark = translation.translate(own.totals, own.mark, theirs)
-    ChainMark { id: chain.id, name: chain.details.name, totals: theirs, mark }
-  })
+    others.push(ChainMark { id: chain.id, name: chain.details.name, totals: theirs, mark })
+  }
 
   Results { quarter, own, others }
 }
+
+// ## The wording
 
 pub fn Results.subject(self) -> Text { "{on_one_line(@own.name)}'s results for {@quarter.label()}" }
 
@@ -84,4 +116,31 @@ fn on_one_line(name: Str) -> Text {
   }
 
   shown
+}
+
+// ## For claims
+
+// Whether a chain has its own name, and its own newest counts for the quarter, on their scale.
+spec fn is_as_saved(db: State, quarter: Quarter, chain: ChainMark) -> Bool {
+  db.chains.row(chain.id)?.name == chain.name
+    and db.counts(quarter, chain.id) is some(tally)
+    and chain.totals.scale == tally.scale
+    and every i, count in tally.counts { chain.totals.counts[i] == count }
+}
+
+spec fn is_equivalent(db: State, quarter: Quarter, own: ChainMark, other: ChainMark) -> Bool {
+  other.id != own.id
+    and is_as_saved(db, quarter, other)
+    and other.mark == translation.translate(own.totals, own.mark, other.totals)
+}
+
+// Their own chain doesn't have to be, and nor does one with no counts.
+spec fn is_listed(
+  db: State,
+  quarter: Quarter,
+  own: ChainMark,
+  others: [ChainMark],
+  id: Text,
+) -> Bool {
+  id == own.id or db.counts(quarter, id) is none or any other in others { other.id == id }
 }

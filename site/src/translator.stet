@@ -51,7 +51,10 @@ pub view Translator(
     match @tab {
       :side_by_side => <SideBySide chains={@chains} choice={chosen} on.pick={pick(value)}/>
       :lined_up => <LinedUp chains={@chains} choice={chosen} on.pick={pick(value)}/>
-      :every_mark => <MarksTable marks={equivalent_tables.every_mark(compared, span, chosen)} follows_chosen={true}/>
+      :every_mark => <MarksTable
+        marks={equivalent_tables.every_mark(compared, span, chosen)}
+        follows_chosen={true}
+      />
       :over_time => {
         <MarksTable
           marks={equivalent_tables.over_time(compared, span, chosen)}
