@@ -46,7 +46,7 @@ The owner has decided these:
 - Each share is rounded to a tenth of a percent by itself, so three may add up to 99.9% or 100.1%. A few guests show as "<0.1%", and nearly all as ">99.9%".
 - A mark that nobody gave still has a place, between its neighbors, and is translated from there.
 - A chain with fewer than 100 guests in the quarter, or in all of the span, is flagged in every tab.
-- Every mark scrolls sideways to the chosen mark's column when the tab opens, and when another mark is picked. The page itself doesn't move.
+- Every mark scrolls sideways to the chosen mark's column when the tab opens, and when another mark is picked. The page itself doesn't move, and a long chain name wraps to leave room.
 - Quarters are calendar quarters, by UTC. One can't be opened before it begins, and several can be open at once.
 - A quarter can be closed before it's over, or with chains missing, after a warning. It can't be closed with no counts, or if its counts or its missing chains have changed since the analyst looked.
 - A quarter can be removed only while it's open and nothing has ever been saved for it.
@@ -76,7 +76,7 @@ The owner has decided these:
 - It has a line for each other chain that has counts, in order of name, such as "Birch: 8 on 0 to 10", or else says that there are none. It ends with a link to Translate at that quarter, chain and mark.
 - A chain with fewer than 100 guests is flagged, their own included.
 - A retired chain's managers get no line for another chain, and aren't told whether there are any.
-- Closing never waits for the mail. One that can't go is tried again, at least every ten minutes, however long that takes and after a restart too. One that the relay refuses for good is logged, and isn't tried again.
+- Closing never waits for the mail. One that can't go is tried again, up to about ten minutes apart, however long that takes and after a restart too. Only if the relay says that the address or the message itself is bad is it logged, and not tried again.
 - A late mail has the quarter's final counts and scales, but the chains' names as they are when it goes. Someone who no longer manages that chain by then gets none, and a retirement by then counts.
-- A mail can arrive twice if the server stops just as the relay takes it. Both copies have the same Message-ID.
-- The question before closing says that managers will be emailed. A site that isn't set up for mail doesn't say so, and never mails the quarters that it closes, even once it has been set up.
+- A mail can arrive again if the relay took it but didn't confirm that, or the server stopped just then. The copies have the same Message-ID.
+- The question before closing says that managers will be emailed. A site that isn't set up for mail doesn't say so, and never mails the quarters that it closes, even once it has been set up. Printing mail in the terminal, as `stet run` does, counts as being set up.

@@ -6,12 +6,14 @@ A mark is translated by where it falls among its chain's own reviews. If 35% of 
 
 Translate takes one quarter, or a span of up to twelve. For a span, each chain's counts are added up, mark for mark, and translated in the same way. A link such as /translate?quarter=2026-Q1&last=2026-Q4 keeps the span.
 
+Closing a quarter emails each manager of a chain that has counts in it: the chain's figures, what its commonest mark translates to at the others, and a link to Translate. The mail is queued with the closing and sent afterward, so it outlasts an outage or a restart.
+
 ## Starting it
     ADMIN_EMAIL=you@example.com ADMIN_PASSWORD=a-long-password stet run --watch
 
-Open http://127.0.0.1:8081 and sign in. Add the chains, invite their managers under People, and open a quarter. With no mail settings, each invitation's link is printed in the terminal. To look around first, /example has twelve made-up chains. The server starts with no settings too, but nobody can sign in until it has been given an admin.
+Open http://127.0.0.1:8081 and sign in. Add the chains, invite their managers under People, and open a quarter. With no mail settings, `stet run` prints each mail in the terminal, including an invitation's link. To look around first, /example has twelve made-up chains. The server starts with no settings too, but nobody can sign in until it has been given an admin.
 
-`stet prove` and `stet test` check it. The tests and `--watch` need Node 22.15 or later, and three tests need Chromium.
+`stet prove` and `stet test` check it. The tests and `--watch` need Node 22.15 or later, and six tests need Chromium.
 
 ## What's proved
 About the translation, for all counts of one quarter or a whole span (share/translation.stet):
@@ -31,6 +33,13 @@ About a span, in what the server sends (share/span.stet and pooling.stet, src/po
 - A translation lands on a mark that a guest gave in one of the quarters that were added up.
 - A manager's totals, and the single quarters that are sent with them, are all from closed quarters. That nothing else in the reply changes with another chain's counts in an open quarter rests on the claims about who can read them, below, and is tested.
 
+About the results that a mail is written from (src/results.stet, share/totals.stet):
+- There are results just if the person manages the chain, the quarter is closed, and the chain has counts in it.
+- Each chain in them has its own name and its final counts, on the scale that they were given on.
+- The mark is the chain's commonest, and the lowest of any that tie. Each other chain's mark is its translation, by the function that Translate uses, and no chain that has counts is left out.
+- A retired chain's manager gets no other chain, and isn't told whether there are any.
+- Putting them into words, their order and the mail's address are only tested.
+
 About saved data, for every mutation, including any that's added later (src/state.stet). Each is checked again on every save.
 - Only a chain's own manager changes its counts, and only while the quarter is open and the chain isn't retired.
 - A quarter isn't opened before it begins, or closed with no counts. A closed quarter stays closed, and one that has saves isn't removed.
@@ -48,12 +57,13 @@ About the counts that are saved and sent (src/counts_proofs.stet, counts.stet, s
 - The counts that are sent for a chain's form, for a manager's own quarters and for comparing are that chain's newest for that quarter. A comparison of one quarter begins with the one that was asked for, and no quarter of a comparison leaves out a chain that has counts. A retired chain's manager is instead sent no quarters at all, and only they are told that their chain is retired.
 
 About who can read them (src/access.stet, and the claims in src/main.stet):
-- Only one function can hand out a save. It gives exactly the one that was asked for to an analyst and to the chain's own manager. Once the quarter is closed, it gives the last save, but none that was corrected, to any manager whose chain isn't retired. It gives anyone else nothing, so a retired chain's manager gets no other chain's.
+- Only one function can hand a route a save. It gives exactly the one that was asked for to an analyst and to the chain's own manager. Once the quarter is closed, it gives the last save, but none that was corrected, to any manager whose chain isn't retired. It gives anyone else nothing, so a retired chain's manager gets no other chain's.
+- One other function reads counts, and only the job that sends the results can call it. It gives just a closed quarter's final counts: a manager's own chain's, and the others' unless theirs is retired.
 - A route can count saves only through functions that ask who is reading, and those don't tell a manager whether another chain has reported in an open quarter, or in any quarter while their own is retired.
 
 ### Where the proofs stop
 - They take Stet's store, sign-in and calendar on trust, and that a mutation's `user` and `tx` are the same person.
-- They end at what the server receives and sends, and at the functions in share/ and site/src/choice.stet. None is about what the page draws.
+- They end at what the server receives and replies, at the results that a mail is written from, and at the functions in share/ and site/src/choice.stet. None is about what the page draws.
 - The claims about who can read don't cover a copy of the counts that's saved elsewhere, a new method of `State` that reads the table, a route that asks with an edited copy of the `State`, or how long a reply takes.
 - They're about this build's changes. Rows from another release or a backup are only tested against `State.invariants`.
 
@@ -63,8 +73,9 @@ About who can read them (src/access.stet, and the claims in src/main.stet):
 
 ## What's only tested
 - That no reply tells a manager whether another chain has reported in an open quarter, what its counts were before a correction, or another member's email address, and that none tells a retired chain's manager what another reported, or whether it did. These tests call every route that the server has, apart from signing out and the stream of live changes, but would miss a leak that needs an optional argument or a value which they don't guess. Two more check that the stream sends nothing to a retired chain's open Translate when another chain saves or a quarter closes, or to a manager's open span when another chain corrects an open quarter.
-- That a fair request of any other kind is accepted. src/model.tests takes generated steps on the server and on a plain model of NOTES.md, and compares them. That includes who can be given a chain, a chain at its limit of saves, pooling a span, and closing a quarter from an old screen.
-- Everything else on the page: what its form sends, which counts it translates, its percentages, averages, flags, drawings, tables and downloads, how it words a span's quarters, and the example's spans.
+- That a fair request of any other kind is accepted. src/model.tests takes generated steps on the server and on a plain model of NOTES.md, and compares them. That includes who can be given a chain, a chain at its limit of saves, pooling a span, closing a quarter from an old screen, and who is mailed.
+- The mail: who gets one, its wording, and that its guests, average, shares, marks and flags are those on the page that it links to. So is that a quarter closes whatever the relay does, that the mail goes after an outage or a crash, and that an address which the relay refuses holds up no other.
+- Everything else on the page: what its form sends, which counts it translates, its percentages, averages, flags, drawings, tables and downloads, how it words a span's quarters, the example's spans, and that Every mark scrolls to the chosen mark.
 - The older saves in a history and the addresses beside them, the analyst's list of who has reported, which earlier quarters Over time covers for one quarter, and whether a quarter is said to be open.
 - Out-of-date screens, people acting at once, lost replies, crashes and restarts.
 - Accounts, that chains' names differ, and the rest of the rules in NOTES.md.
@@ -84,4 +95,4 @@ For a hosting service, run `stet release --verify --target x86_64-linux-gnu` and
 - STET_BEHIND_PROXY=https says that a proxy in front of it handles TLS. With no proxy, as on a local network, set it to `none`. Passwords and cookies then travel unencrypted.
 - DATA is the folder that it saves in, which has to be on a disk that lasts. After the first start, set DATA_THERE=1, so that it won't start empty if that disk is missing. Back it up with `out/backup --from FOLDER --to NEW_FOLDER`, and never with cp.
 - ADMIN_EMAIL and ADMIN_PASSWORD add an admin. Use an address that's yours, since its mail can reset the password. If no admin can sign in, a new address adds another.
-- SMTP is the mail relay's HOST:PORT, and SMTP_LOGIN is user:password@HOST if it needs a login. MAIL_FROM is the sender's address, and SITE_URL is where a mail's links lead.
+- SMTP is the mail relay's HOST:PORT, and SMTP_LOGIN is user:password@HOST if it needs a login. MAIL_FROM is the sender's address, and SITE_URL is where a mail's links lead. Without all three of SMTP, MAIL_FROM and SITE_URL, quarters close with no mail.
