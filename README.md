@@ -16,6 +16,8 @@ Open http://127.0.0.1:8081 and sign in. Add the chains, invite their managers un
 `stet prove` and `stet test` check it. The tests and `--watch` need Node 22.15 or later, and six tests need Chromium.
 
 ## What's proved
+The proofs cover the arithmetic of a translation, and what the server saves and sends. What a page or a mail shows is only tested, and so is every percentage, average and flag for few guests.
+
 About the translation, for all counts of one quarter or a whole span (share/translation.stet):
 - It always gives a result, which is a real mark of the other scale that some guest there gave.
 - A higher mark never translates to a lower result than a lesser mark does.
@@ -23,46 +25,52 @@ About the translation, for all counts of one quarter or a whole span (share/tran
 - Between two chains with the same counts, a mark that a guest gave translates to itself.
 - The marks that it "overlaps" are exactly those whose share overlaps its own. They include its equivalent, unless nobody gave the mark.
 - Every guest is counted once, below a mark, at it or above it (share/totals.stet).
-- The function that the page asks for each equivalent also gives a mark that some guest there gave, and keeps the marks' order (site/src/choice.stet).
+- The page's own function for an equivalent at another chain also gives a mark that some guest there gave, and keeps the marks' order (site/src/choice.stet). That it gives the translation above is only tested.
 
 About a span, in what the server sends (share/span.stet and pooling.stet, src/pooled_counts.stet and comparison.stet):
-- It's the span that was asked for, and is refused just if the person may not compare one of its ends. A retired chain's manager is instead told of the retirement. One that's backward or longer than twelve quarters gets no counts.
+- A person gets the span that they ask for if they may compare both of its ends, and otherwise it's refused. A retired chain's manager is told of the retirement instead.
+- A span that's backward, or longer than twelve quarters, gets no counts.
 - A chain's total for a mark is exactly the sum of its newest saved counts in the quarters that are listed as used. Those are all on one scale, and none is listed twice. Adding them up never overflows.
-- Every quarter of the span is either named as left out, because it was never opened or the person may not compare it, or else remains. Each chain lists each remaining quarter as used, or as lacking with the true reason.
-- A chain is on the scale of its newest counts in those quarters, and uses every one that's on that scale. No chain that has counts in them is missing.
+- A quarter that was never opened, or that the person may not compare, is left out and named. For every other quarter, each chain says either that it was used or why it wasn't, and that reason is true.
+- A chain is added up on the scale of its newest counts in the quarters that remain, and every quarter on that scale is used. No chain that has counts in them is missing.
 - A translation lands on a mark that a guest gave in one of the quarters that were added up.
-- A manager's totals, and the single quarters that are sent with them, are all from closed quarters. That nothing else in the reply changes with another chain's counts in an open quarter rests on the claims about who can read them, below, and is tested.
+- All the counts that a manager is sent to compare are from closed quarters. That nothing else in the reply gives away another chain's open counts is tested, and rests on the rules for reading counts, below.
 
 About the results that a mail is written from (src/results.stet, share/totals.stet):
-- There are results just if the person manages the chain, the quarter is closed, and the chain has counts in it.
+- A person has results if they manage the chain, the quarter is closed, and the chain has counts in it. Otherwise they have none.
 - Each chain in them has its own name and its final counts, on the scale that they were given on.
-- The mark is the chain's commonest, and the lowest of any that tie. Each other chain's mark is its translation, by the function that Translate uses, and no chain that has counts is left out.
+- The mark is the chain's commonest, and the lowest of any that tie. Each other chain's mark is that mark's translation, and no chain that has counts is left out.
 - A retired chain's manager gets no other chain, and isn't told whether there are any.
-- Putting them into words, their order and the mail's address are only tested.
+- The mail itself is only tested: who gets it, the figures that it prints from these results, and the order of its lines.
 
-About saved data, for every mutation, including any that's added later (src/state.stet). Each is checked again on every save.
+About saved data, for every change that the server can make, including any that's added later (src/state.stet). Each rule is also checked whenever a change is saved.
 - Only a chain's own manager changes its counts, and only while the quarter is open and the chain isn't retired.
 - A quarter isn't opened before it begins, or closed with no counts. A closed quarter stays closed, and one that has saves isn't removed.
 - A chain's scale doesn't change while it has counts in an open quarter. A chain is never removed, and a manager's chain exists.
-- No save of counts is ever edited or removed, and each is on its chain's scale. Each save and each closing has the account that made it, and the time.
+- No save of counts is ever edited or removed, and each is on the scale that its chain had at the time. Each save and each closing has the account that made it, and the time.
 - A chain's saves for a quarter are numbered from 1 with no gaps, so the newest is always found.
 - A chain adds a save to a quarter only if it has made fewer than 100, or one of its last 100 is 60 minutes old. So it never adds more than 100 in any 60 minutes, going by the server's clock while that isn't set back (src/entries.stet).
 - Only an analyst or an admin opens or closes a quarter, sets up a chain, or says who manages it.
 
 About the counts that are saved and sent (src/counts_proofs.stet, counts.stet, save_limit.stet, comparison.stet and my_chain.stet):
 - After a save, the chain's counts are the ones that the form sent, mark for mark, with a blank as 0. After a withdrawal it has none. Neither changes another chain's or another quarter's.
-- The server's code doesn't refuse a manager who may change the counts, began from the newest ones, and sent a count for each mark and at least one guest, if fewer than 100 of the chain's saves for that quarter are under 60 minutes old. Nor does it refuse their withdrawal then. One that changes nothing is accepted even at the limit.
-- The wait is the fewest whole minutes after which one of those last 100 saves is 60 minutes old. That the message gives that number is only tested.
+- If fewer than 100 of a chain's saves for the quarter are under 60 minutes old, the server's code accepts a fair save or withdrawal. That's one from a manager who may change the counts and began from the newest ones. A save also needs a count for each mark, and at least one guest. One that changes nothing is accepted even at the limit.
+- At the limit, the wait is the fewest whole minutes until one of the chain's last 100 saves is 60 minutes old. That the message gives that number is only tested.
 - A chain's form is sent at most fifty saves of its history, however many there are.
-- The counts that are sent for a chain's form, for a manager's own quarters and for comparing are that chain's newest for that quarter. A comparison of one quarter begins with the one that was asked for, and no quarter of a comparison leaves out a chain that has counts. A retired chain's manager is instead sent no quarters at all, and only they are told that their chain is retired.
+- The counts that are sent for a chain's form, for My chain and for Translate are that chain's newest for that quarter.
+- Someone who asks to compare one quarter is sent that quarter first. No quarter that's sent for comparing leaves out a chain that has counts.
+- A retired chain's manager is sent no quarters to compare, and is told that their chain is retired. Nobody else gets that answer.
 
-About who can read them (src/access.stet, and the claims in src/main.stet):
-- Only one function can hand a route a save. It gives exactly the one that was asked for to an analyst and to the chain's own manager. Once the quarter is closed, it gives the last save, but none that was corrected, to any manager whose chain isn't retired. It gives anyone else nothing, so a retired chain's manager gets no other chain's.
-- One other function reads counts, and only the job that sends the results can call it. It gives just a closed quarter's final counts: a manager's own chain's, and the others' unless theirs is retired.
-- A route can count saves only through functions that ask who is reading, and those don't tell a manager whether another chain has reported in an open quarter, or in any quarter while their own is retired.
+About who can read counts (src/access.stet, and the claims in src/main.stet):
+- An analyst can read any save, and a manager any of their own chain's.
+- Of another chain's saves, a manager can read only the last one in a closed quarter, and only while their own chain isn't retired. Someone who has no chain can read none.
+- A request has no other way to read a save.
+- The job that mails a manager their results reads only a closed quarter's final counts: their own chain's, and the others' unless theirs is retired.
+- Counting saves doesn't tell a manager whether another chain has reported in an open quarter, or in any quarter while their own is retired.
 
 ### Where the proofs stop
 - They take Stet's store, sign-in and calendar on trust, and that a mutation's `user` and `tx` are the same person.
+- They go by the role that an account has. That only an admin gives out roles is only tested.
 - They end at what the server receives and replies, at the results that a mail is written from, and at the functions in share/ and site/src/choice.stet. None is about what the page draws.
 - The claims about who can read don't cover a copy of the counts that's saved elsewhere, a new method of `State` that reads the table, a route that asks with an edited copy of the `State`, or how long a reply takes.
 - They're about this build's changes. Rows from another release or a backup are only tested against `State.invariants`.
@@ -74,9 +82,9 @@ About who can read them (src/access.stet, and the claims in src/main.stet):
 ## What's only tested
 - That no reply tells a manager whether another chain has reported in an open quarter, what its counts were before a correction, or another member's email address, and that none tells a retired chain's manager what another reported, or whether it did. These tests call every route that the server has, apart from signing out and the stream of live changes, but would miss a leak that needs an optional argument or a value which they don't guess. Two more check that the stream sends nothing to a retired chain's open Translate when another chain saves or a quarter closes, or to a manager's open span when another chain corrects an open quarter.
 - That a fair request of any other kind is accepted. src/model.tests takes generated steps on the server and on a plain model of NOTES.md, and compares them. That includes who can be given a chain, a chain at its limit of saves, pooling a span, closing a quarter from an old screen, and who is mailed.
-- The mail: who gets one, its wording, and that its guests, average, shares, marks and flags are those on the page that it links to. So is that a quarter closes whatever the relay does, that the mail goes after an outage or a crash, and that an address which the relay refuses holds up no other.
+- The mail: who gets one, its wording, and that its guests, average, shares, marks and flags are those on the page that it links to. So is that a quarter closes whatever the relay does, that the mail goes after an outage or a crash, and that an address which the relay refuses holds up no other. Some refusals wrongly lose the mail, as REVIEWS.md describes.
 - Everything else on the page: what its form sends, which counts it translates, its percentages, averages, flags, drawings, tables and downloads, how it words a span's quarters, the example's spans, and that Every mark scrolls to the chosen mark.
-- The older saves in a history and the addresses beside them, the analyst's list of who has reported, which earlier quarters Over time covers for one quarter, and whether a quarter is said to be open.
+- The older saves in a history and the addresses beside them, the analyst's list of who has reported, which quarters My chain lists, which quarter Translate opens at, which earlier quarters Over time covers for one quarter, and whether a quarter is said to be open.
 - Out-of-date screens, people acting at once, lost replies, crashes and restarts.
 - Accounts, that chains' names differ, and the rest of the rules in NOTES.md.
 
