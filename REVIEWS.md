@@ -52,3 +52,37 @@ In a scratch copy I made these seven slips together, and all 152 claims still pr
 - My chain leaves out closed quarters.
 - Translate opens at the wrong quarter.
 - Setting a role doesn't check for an admin.
+
+## 2027-01-09, a second look, at 446c49f
+This looked where the review above didn't. The code hasn't changed, so that one's three bugs are still open. There are two more, both small. I found no wrong figure, no lost save, and no way to read or change counts that the rules keep from someone.
+
+### Bugs, worst first
+**1. The history cuts off a long address, so two accounts can look like one.**
+- Input: Alder's manager is `annemarie.vandenberghe@alder-hotels-and-resorts.example`, and has saved counts. An analyst invites `annemarie.vandenberghe@alder-hotels-and-resorts.example.ida-at-home.example` under the same name, and changes the counts from that account. An admin opens Alder's counts on a phone 390 pixels wide.
+- Right answer: each save shows its whole address. NOTES.md says that an analyst sees "the address of whoever saved them", and the owner lets analysts invite managers because that's "enough to show" a second address.
+- What happened: both saves read "Annemarie van den Berghe" and `annemarie.vandenberghe@alder-hotels-and-resorts.e…`. At 1,280 and 1,920 pixels the second address is cut off too, after about sixty characters, and pointing at it shows no more.
+- A long name hides the time of the save in the same way. On the phone, a save by "Maria de los Ángeles Fernández-Villaverde y Castellanos" has no date or time.
+
+**2. A space after a chain's name shows up in the mail.**
+- Input: add a chain by typing "Cedar ", with a space at the end, as a phone's keyboard often leaves. It reports, and the quarter is closed.
+- Right answer: the subject is "Cedar's results for Q4 2026", and the others' line begins "Cedar: ", as NOTES.md words them. Chains shows the name as "Cedar", so the analyst can't see that anything's wrong.
+- What happened: the subject is "Cedar 's results for Q4 2026", the text has "Cedar  had only 80 guests", and every other manager gets a line like "Cedar : 3 on 1 to 5".
+
+**More inputs for bug 3 of the review above.** Beside "Harbor House", the same name is accepted with U+3164, a blank character, in place of its space. So is "HarborHouse", though NOTES.md says "whatever its spacing". Beside "Alder", so is "Аlder" with a Cyrillic А.
+
+### For the owner to decide
+I saw each of these. None breaks a rule, but each could hurt someone.
+- **A quarter that's opened by mistake can be stuck open.** An analyst opened Q4 2025, and a manager saved counts there and then withdrew them. Removing it is refused because counts were saved, and closing it because there are none. It stays on My chain as a quarter to enter, and the only way out is to close it with counts that don't belong there. Should a quarter be removable, or closable, once all of its counts are withdrawn?
+- **Withdrawn counts can't be read again.** After a withdrawal the form is blank, and the history has only "Entered 200 guests" and the marks that were corrected since. The save is kept, but the page doesn't show its count for each mark. So a manager who used the wrong quarter has nothing to copy from. Should the history show a save in full?
+- **Pasted counts vanish without a word, where typed ones come back.** With 1, 2, 3, 4, 5 saved, Bo pasted 10, 20, 40, 70, 60, looked at My chain and pressed Back. The form had the old counts, and said "Saved". A reload did the same. A count that he typed was still there after Back, with "Not saved yet". Should a paste be kept too?
+- **Over time doesn't flag a quarter that had few guests.** Cedar had 2 guests in Q2 2026 and over 1,000 in Q4. With Q4 chosen, or a span that has both, its mark for Q2 looks as sound as any other, on the page and in the download. The flag goes only by the chosen quarter or the span's total. Should each column have it?
+- **Two analysts who open the same quarter can open two.** Ida's dialog suggested Q1 2027. When that was opened from elsewhere, her dialog changed to Q2 2026 with no message, and Open opened that. Should she be told that hers is already open?
+
+### What I tried
+This was on the built server, with a stand-in mail relay and Chromium, and in scenes.
+- **Accounts:** two admins demoting each other at once, forty times, which always left one. Inviting an address that's taken, in another case, or of a higher rank. A link that had been replaced or withdrawn, or whose owner was disabled, and asking for a new one after an invitation had expired. Other sessions after a new password, joining with no invitation, and a restart with the first admin disabled.
+- **Unsaved work:** a save that was sent offline while the scale changed, a closed tab, Back, a colleague's withdrawal, a closing, a move to another chain, and a session that ended under the form. Also Back after signing out, and changes made while the question before closing or withdrawing was open. Nothing was saved on the wrong scale or quarter.
+- **Mail:** invitations, with one address that the relay hangs on, drops or refuses in five ways. That held up no other. Eight addresses that hang at once did hold up the rest, by a minute for results and about five for invitations. Links were right with a slash or a path at the end of SITE_URL.
+- **Releases and data:** starting on the data of the release before the mail, which kept its counts and mailed only the quarter that was closed afterward. Going back to that release, a second server on the same folder, a folder that's missing, and one reached through a link.
+- **The screens:** twelve of them at four widths from 320 to 1,280 pixels, with long, Arabic and Japanese names. Only a name with a word of 41 letters made a page too wide. Also entering counts by keyboard, the downloads' file names, and lists of over seventy chains and people.
+- **Not tried:** the steps in README.md for a release, Docker and backups, and a relay that needs TLS or a login.
