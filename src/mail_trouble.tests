@@ -1,10 +1,11 @@
 // The results' mail, when the relay or the server has trouble.
 import calls { Edit }
 import server/scenarios {
-  Behavior, PeerResponse, checkpoint, kill, now, set_peer, set_peer_behavior, start, wait,
+  Behavior, PeerResponse, checkpoint, day, kill, listen_at, now, set_peer, set_peer_behavior, start,
+  wait, write_bytes,
 }
 import ../share/quarter { Quarter }
-import ./group { closing }
+import ./group { closing, Group, manager_of, small_group }
 import ./main { play }
 import ./people
 import ./quarters
@@ -78,6 +79,75 @@ test "however the relay treats one address, and however much mail it has, the ot
     since = checkpoint()
     group.close()
     expect mailed(since, after: 2s).filter(it => it != "al") == ["ann", "bo", "cy"]
+  })
+}
+
+// Ann and Al manage Alder, and Bo manages Birch. Both chains have counts.
+fn three_managers() -> Group {
+  group = small_group()
+  _ = manager_of(group.ann.chain_id, "al")
+  group.ann.save([10, 20, 40, 70, 60])
+  group.bo.save(List.filled(11, 10))
+  group
+}
+
+// The simulated relay chooses its own words, so this plays one by hand, for one mail.
+fn refuse_a_recipient(reply: Str) {
+  listen_at("relay", 2525)
+  for (said, heard) in [("220 Ready", "EHLO"), ("250 Hello", "MAIL"), ("250 OK", "RCPT")] {
+    expect write_bytes("relay", "{said}\r\n", 5s).bytes().starts_with(heard)
+  }
+
+  _ = write_bytes("relay", "{reply}\r\n", 5s)
+}
+
+test "the mail goes once a relay that refused everyone is put right, six days later" {
+  play(() => {
+    reply = each(
+      "550 relay not permitted",
+      "550 Sender verify failed",
+      "550 SMTP AUTH is required for message submission",
+      "553 sorry, that domain isn't in my list of allowed rcpthosts (#5.7.1)",
+      "552 5.2.2 Mailbox full",
+    )
+    (group, since) = (three_managers(), checkpoint())
+    start(["SMTP=127.0.0.1:2525"])
+    listen_at("relay", 2525)
+    group.close()
+    for _ in 0..3 { refuse_a_recipient(reply) }
+
+    code = reply.cut(' ').0.to_int() else panic("a reply begins with its code")
+    set_peer("smtp", :status(code), optional: true)
+    start(["SMTP={scenarios.mail_relay_address("smtp")}"])
+    expect mailed(since, after: 6 * day).is_empty()
+    set_peer("smtp", :ok)
+    expect mailed(since, after: 15m) == ["al", "ann", "bo"]
+  })
+}
+
+test "an address that's refused holds up no other, and has its mail if it's taken six days later" {
+  play(() => {
+    (group, since) = (three_managers(), checkpoint())
+    answer_for_al(:status(550))
+    group.close()
+    expect mailed(since, after: 2s) == ["ann", "bo"]
+    wait(6 * day)
+    answer_for_al(:ok)
+    expect mailed(since, after: 15m) == ["al", "ann", "bo"]
+  })
+}
+
+test "an address that's still refused after seven days is logged and given up" {
+  play(() => {
+    (group, since) = (three_managers(), checkpoint())
+    answer_for_al(:status(550))
+    group.close()
+    wait(7 * day - 1m)
+    expect not since.was_logged("gave up")
+    wait(day)
+    expect since.was_logged("gave up")
+    answer_for_al(:ok)
+    expect mailed(since, after: day) == ["ann", "bo"]
   })
 }
 
