@@ -4,7 +4,7 @@ import server/scenarios {
   Behavior, PeerResponse, checkpoint, day, kill, listen_at, now, set_peer, set_peer_behavior, start,
   wait, write_bytes,
 }
-import ../share/quarter { Quarter }
+import ../share/quarter { autumn, Quarter, summer }
 import ./group { closing, Group, manager_of, small_group }
 import ./main { play }
 import ./people
@@ -148,6 +148,48 @@ test "an address that's still refused after seven days is logged and given up" {
     expect since.was_logged("gave up")
     answer_for_al(:ok)
     expect mailed(since, after: day) == ["ann", "bo"]
+  })
+}
+
+type Refusal = Int where 400 <= it <= 599
+type Trouble = outage | refuses_everyone(Refusal) | refuses_al(Refusal)
+
+// Three of these end just within seven days.
+type Minutes = Int where 1 <= it <= 3350
+data Spell { trouble: Trouble, minutes: Minutes, ends_in_crash: Bool }
+
+fn Trouble.begin(self) {
+  behavior = match self {
+    :outage => Behavior { response: :down }
+    :refuses_everyone(code) => Behavior { response: :status(code) }
+    :refuses_al(code) => Behavior { response: :status(code), path: "al@example.com" }
+  }
+
+  set_peer_behavior("smtp", behavior, optional: true)
+}
+
+test "whatever the relay answers for seven days, each mail goes once, soon after it's put right" (
+  spells: [Spell; 3],
+) {
+  set_time_limit(2m)
+  play(() => {
+    group = three_managers()
+    group.ida.send(Server.quarters.open(summer))
+    group.ann.save([1, 2, 3, 4, 5], summer)
+    since = checkpoint()
+    spells[0].trouble.begin()
+    for quarter in [summer, autumn] { group.close(quarter) }
+    for spell in spells {
+      spell.trouble.begin()
+      wait(spell.minutes * 1m)
+      if spell.ends_in_crash {
+        kill()
+        start([])
+      }
+    }
+
+    set_peer("smtp", :ok)
+    expect mailed(since, after: 15m) == ["al", "al", "ann", "ann", "bo"]
   })
 }
 
