@@ -28,6 +28,7 @@ The owner has decided these:
 - For one quarter or any span, a higher mark never translates to a lower result than a lesser mark does.
 - Every guest is counted once: below a mark, at it or above it.
 - Every figure in a mail is the one that the site gives for that quarter, from its final counts.
+- A mail that's due isn't given up within seven days of the closing.
 - Trouble with mail never stops a quarter from closing, and one bad address never holds up anyone else's mail.
 
 ## Who may do what
@@ -76,7 +77,7 @@ The owner has decided these:
 - It has a line for each other chain that has counts, in order of name, such as "Birch: 8 on 0 to 10", or else says that there are none. It ends with a link to Translate at that quarter, chain and mark.
 - A chain with fewer than 100 guests is flagged, their own included.
 - A retired chain's managers get no line for another chain, and aren't told whether there are any.
-- Closing never waits for the mail. One that can't go is tried again, up to about ten minutes apart, however long that takes and after a restart too. Only if the relay says that the address or the message itself is bad is it logged, and not tried again.
+- Closing never waits for the mail. One that can't go is tried again, up to about ten minutes apart, however long that takes and after a restart too. For seven days after the closing, that goes for any refusal, whatever the relay says. After that, if it says that the address or the message itself is bad, the mail is logged, and not tried again.
 - A late mail has the quarter's final counts and scales, but the chains' names as they are when it goes. Someone who no longer manages that chain by then gets none, and a retirement by then counts.
 - A mail can arrive again if the relay took it but didn't confirm that, or the server stopped just then. The copies have the same Message-ID.
 - The question before closing says that managers will be emailed. A site that isn't set up for mail doesn't say so, and never mails the quarters that it closes, even once it has been set up. Printing mail in the terminal, as `stet run` does, counts as being set up.

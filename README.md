@@ -6,7 +6,7 @@ A mark is translated by where it falls among its chain's own reviews. If 35% of 
 
 Translate takes one quarter, or a span of up to twelve. For a span, each chain's counts are added up, mark for mark, and translated in the same way. A link such as /translate?quarter=2026-Q1&last=2026-Q4 keeps the span.
 
-Closing a quarter emails each manager of a chain that has counts in it: the chain's figures, what its commonest mark translates to at the others, and a link to Translate. The mail is queued with the closing and sent afterward, so it outlasts an outage or a restart.
+Closing a quarter emails each manager of a chain that has counts in it: the chain's figures, what its commonest mark translates to at the others, and a link to Translate. The mail is queued with the closing and sent afterward, so it outlasts an outage or a restart. For seven days after the closing, a mail that the relay refuses is tried again too, whatever the reply. After that, one that's refused as a bad address or message is logged and dropped, so put a relay's settings right within the week.
 
 ## Starting it
     ADMIN_EMAIL=you@example.com ADMIN_PASSWORD=a-long-password stet run --watch
@@ -82,7 +82,7 @@ About who can read counts (src/access.stet, and the claims in src/main.stet):
 ## What's only tested
 - That no reply tells a manager whether another chain has reported in an open quarter, what its counts were before a correction, or another member's email address, and that none tells a retired chain's manager what another reported, or whether it did. These tests call every route that the server has, apart from signing out and the stream of live changes, but would miss a leak that needs an optional argument or a value which they don't guess. Two more check that the stream sends nothing to a retired chain's open Translate when another chain saves or a quarter closes, or to a manager's open span when another chain corrects an open quarter.
 - That a fair request of any other kind is accepted. src/model.tests takes generated steps on the server and on a plain model of NOTES.md, and compares them. That includes who can be given a chain, a chain at its limit of saves, pooling a span, closing a quarter from an old screen, and who is mailed.
-- The mail: who gets one, its wording, and that its guests, average, shares, marks and flags are those on the page that it links to. So is that a quarter closes whatever the relay does, that the mail goes after an outage or a crash, and that an address which the relay refuses holds up no other. Some refusals wrongly lose the mail, as REVIEWS.md describes.
+- The mail: who gets one, its wording, and that its guests, average, shares, marks and flags are those on the page that it links to. So is that a quarter closes whatever the relay does, that the mail goes after an outage or a crash, that no refusal is final for seven days, and that an address which the relay refuses holds up no other.
 - Everything else on the page: what its form sends, which counts it translates, its percentages, averages, flags, drawings, tables and downloads, how it words a span's quarters, the example's spans, and that Every mark scrolls to the chosen mark.
 - The older saves in a history and the addresses beside them, the analyst's list of who has reported, which quarters My chain lists, which quarter Translate opens at, which earlier quarters Over time covers for one quarter, and whether a quarter is said to be open.
 - Out-of-date screens, people acting at once, lost replies, crashes and restarts.

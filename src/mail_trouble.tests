@@ -34,7 +34,8 @@ test "a quarter closes at once while the relay is out, and its mail goes later, 
     expect mailed(since, after: 12m) == ["ann", "bo", "cy"]
     expect translations(mail_to("ann", since))[0] == "Birch: 8 on 0 to 10"
 
-    // Al's isn't tried again.
+    // Al's isn't tried again after seven days.
+    wait(7 * day)
     answer_for_al(:ok)
     expect mailed(since, after: 24h) == ["ann", "bo", "cy"]
   })
@@ -190,6 +191,19 @@ test "whatever the relay answers for seven days, each mail goes once, soon after
 
     set_peer("smtp", :ok)
     expect mailed(since, after: 15m) == ["al", "al", "ann", "ann", "bo"]
+  })
+}
+
+test "after seven days, a mail that's only put off is still kept" {
+  play(() => {
+    (group, since) = (three_managers(), checkpoint())
+    answer_for_al(:status(550))
+    group.close()
+    wait(6 * day)
+    answer_for_al(:status(450))
+    wait(2 * day)
+    answer_for_al(:ok)
+    expect mailed(since, after: 15m) == ["al", "ann", "bo"]
   })
 }
 

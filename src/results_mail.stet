@@ -56,7 +56,7 @@ fn send(mailer: Mailer, site_url: Href, job: jobs.Job<Wanted>) {
   found = results_now(job.value) else return
   member = database.members().get(job.value.manager_id) else return
   address = smtp.Address.parse_international(member.name)
-    else fail jobs.give_up(error.other("a manager's address can't be mailed"))
+    else fail refusal(job, error.other("a manager's address can't be mailed"))
 
   message = smtp.Mail {
     sender: smtp.Mailbox { name: "", address: mailer.sender },
@@ -65,10 +65,18 @@ fn send(mailer: Mailer, site_url: Href, job: jobs.Job<Wanted>) {
     text: found.text(site_url),
   }
 
-  // The queue waits out an outage of any length, but not an address that's refused for good.
   verdict = mail.try_send_smtp(mailer.relay, job.idempotency_key, message)
-  if verdict is :give_up(reason, _) { fail jobs.give_up(reason) }
+  if verdict is :give_up(reason, _) { fail refusal(job, reason) }
   jobs.require_sent(verdict)
+}
+
+// A relay that's wrongly set up can answer just as it would for a bad address.
+const grace_period = 7 * 24h
+
+// The queue waits out an outage of any length, but a refusal only until the grace period is over.
+// That runs from the closing, which is when the job was added.
+fn refusal(job: jobs.Job<Wanted>, take reason: error.Error) -> error.Error {
+  if Clock.now() - job.added_at < grace_period { reason } else { jobs.give_up(reason) }
 }
 
 fn results_now(wanted: Wanted) -> Results? {
