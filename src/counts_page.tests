@@ -12,7 +12,7 @@ import ./reset
 
 with scenarios, test_tabs
 
-fn open_form(manager: Manager) -> BrowserTab {
+pub fn open_form(manager: Manager) -> BrowserTab {
   manager.client.open_tab("/counts/{manager.chain_id}/{autumn}")
 }
 
