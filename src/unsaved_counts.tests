@@ -1,11 +1,18 @@
 // Counts that a manager has entered but not saved, when they leave the form and come back.
+import calls { Edit }
 import test_tabs { BrowserTab, css }
 import server/scenarios
-import ../share/quarter { autumn }
+import ../share/quarter { autumn, summer }
+import ../share/scale { Scale }
+import ../share/tally { Count }
+import ./account { sign_in_by_form }
+import ./chains { chain_named }
 import ./counts
 import ./counts_page { open_form }
-import ./group { small_group }
+import ./group { manager_of, small_group }
 import ./main { play }
+import ./people
+import ./quarters
 
 with scenarios, test_tabs
 
@@ -47,5 +54,144 @@ test "pasted counts don't come back on a new scale, and the page says that they 
     tab.back()
     expect fields(tab, 0, 4) == ["", "", "", "", ""]
     expect tab.has_text(css("body"), not_saved) and group.ann.saved().is_empty()
+  })
+}
+
+type Row = Int where 0 <= it <= 4
+
+// What a manager enters, from that row down. A paste is cut to fit.
+type Entering = typed(Row, Count) | pasted(Row, [Count; 5])
+
+fn Entering.enter(self, tab: BrowserTab, edit expected: List<Text>) {
+  match self {
+    :typed(row, count) => {
+      tab.type("Guests who gave {row + 1}", "{count}")
+      expected[row] = "{count}"
+    }
+    :pasted(row, counts) => {
+      tab.paste("Guests who gave {row + 1}", counts[row..].map(it => "{it}\n").join(""))
+      for i in row..5 { expected[i] = "{counts[i]}" }
+    }
+  }
+}
+
+type Return = back | link | reload | new_tab
+
+test "however counts are entered and the form is left, they come back, and aren't saved" (
+  rounds: [(Entering, Return?); 4],
+) {
+  set_time_limit(2m)
+  play(() => {
+    ann = small_group().ann
+    ann.save([1, 2, 3, 4, 5])
+    var tab = open_form(ann), expected = fields(tab)
+    for (entering, way) in rounds {
+      entering.enter(tab, edit expected)
+      match way {
+        none => {}
+        some(:back) => {
+          tab.click("My chain")
+          tab.back()
+        }
+        some(:link) => {
+          tab.click("My chain")
+          tab.click("Correct the counts for Q4 2026")
+        }
+        some(:reload) => tab.reload()
+        some(:new_tab) => {
+          tab.close()
+          tab = open_form(ann)
+        }
+      }
+
+      expect fields(tab) == expected and ann.sheet().save_count == 1
+      expect tab.is_visible(
+        if expected == ["1", "2", "3", "4", "5"] { "Saved" } else { "Not saved yet" }
+      )
+    }
+  })
+}
+
+// What can keep Ann's counts from going back in their form.
+type Change = rescaled(Scale) | closed | retired | moved
+
+test "counts that can't come back are said to be unsaved, and aren't put in any other form" (
+  row: Row,
+  is_pasted: Bool,
+  change: Change,
+  is_away: Bool,
+) {
+  set_time_limit(2m)
+  if change == :rescaled(Scale { lowest: 1, highest: 5 }) { return }
+  play(() => {
+    group = small_group()
+    group.bo.save(List.filled(11, 1))
+    cedar = group.ida.send(Server.chains.add(chain_named("Cedar")))
+    tab = open_form(group.ann)
+    field: Text = "Guests who gave {row + 1}"
+    if is_pasted { tab.paste(field, "777\n") } else { tab.type(field, "777") }
+    if is_away { tab.click("My chain") }
+    match change {
+      :rescaled(scale) => group.rescale(group.ann, scale.lowest, scale.highest)
+      :closed => group.close()
+      :retired => group.set_alder_retired(true)
+      :moved => {
+        moving = Edit.of(some(group.ann.chain_id), some(cedar))
+        _ = group.ida.send(Server.people.assign(group.ann.id, moving))
+      }
+    }
+
+    if is_away { tab.back() }
+    expect scenarios.becomes_true(10s, () => tab.has_text(css("body"), not_saved))
+    expect tab.has_text(css("body"), "777")
+    if change is :rescaled(scale) {
+      expect fields(tab, scale.lowest, scale.highest).all(it => it.is_empty())
+    }
+
+    if change is :moved {
+      tab.visit("/counts/{cedar}/{autumn}")
+      expect not tab.screen().contains("777") and tab.is_visible("Save counts")
+    }
+
+    expect group.ida.send(Server.counts.sheet(autumn, group.ann.chain_id)).save_count == 0
+  })
+}
+
+test "unsaved counts don't show in another quarter's form" {
+  play(() => {
+    group = small_group()
+    group.ida.send(Server.quarters.open(summer))
+    tab = open_form(group.ann)
+    tab.paste("Guests who gave 1", column)
+    tab.click("My chain")
+    tab.click("Enter the counts for Q3 2026")
+    expect fields(tab) == ["", "", "", "", ""] and not tab.screen().contains("saved")
+  })
+}
+
+test "signing out erases unsaved counts, for whoever signs in next" {
+  play(() => {
+    ann = small_group().ann
+    _ = manager_of(ann.chain_id, "al")
+    tab = open_form(ann)
+    tab.paste("Guests who gave 1", column)
+    tab.click("Sign out")
+    tab.visit("/counts/{ann.chain_id}/{autumn}")
+    sign_in_by_form(tab, each("al", "ann"), "a-password")
+    expect fields(tab) == ["", "", "", "", ""] and not tab.screen().contains("saved")
+  })
+}
+
+test "someone who signs in where a session has ended isn't shown its unsaved counts" {
+  play(() => {
+    group = small_group()
+    _ = manager_of(group.ann.chain_id, "al")
+    tab = open_form(group.ann)
+    tab.paste("Guests who gave 1", "777\n")
+    group.ida.send(Server.people.set_disabled(group.ann.id, true))
+    expect scenarios.becomes_true(1m, () => tab.is_visible("Your session has ended."))
+    if each(false, true) { tab.reload() }
+    sign_in_by_form(tab, "al", "a-password")
+    expect fields(tab) == ["", "", "", "", ""] and not tab.screen().contains("777")
   })
 }
