@@ -16,6 +16,7 @@ The owner has decided these:
 - Counts change only while their quarter is open.
 - A closed quarter stays closed.
 - Every save of counts is kept, under the name of whoever made it.
+- Unsaved counts never come back for another chain, quarter, scale or person, and nothing is saved until the manager saves it.
 - Counts are saved on their chain's scale, with one count for each mark.
 - Only an analyst opens or closes a quarter, sets up a chain, or says who manages it.
 - A manager can't see another chain's counts until the quarter is closed, and then only the final ones.
@@ -43,6 +44,8 @@ The owner has decided these:
 - All of a chain's managers share its 100 saves for a quarter, and a restart doesn't reset them. Only what's added to the history counts, so a withdrawal does, and a refused save doesn't. A save that changes nothing is accepted even at the limit.
 - A save stops counting when it, or any later one, is 60 minutes old by the server's clock. So setting that clock back frees no saves, and one that's dated in the future doesn't hold up the rest.
 - A save or a withdrawal beyond the limit changes nothing. Its message says how many minutes to wait, rounded up, and what was typed stays in the form.
+- Counts that are typed or pasted stay in that browser until they're saved or discarded, for up to six months. They come back with "Not saved yet" whenever their form is opened again. If a colleague has changed the same mark since, Save asks first.
+- If they can't come back, as after a change of scale, a closing or a retirement, the page lists them as not saved until they're discarded. Signing out erases them, as the end of a session may, and their owner is told at their next sign-in.
 - A chain's history for a quarter is shown fifty saves at a time.
 - Each share is rounded to a tenth of a percent by itself, so three may add up to 99.9% or 100.1%. A few guests show as "<0.1%", and nearly all as ">99.9%".
 - A mark that nobody gave still has a place, between its neighbors, and is translated from there.

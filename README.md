@@ -85,6 +85,7 @@ About who can read counts (src/access.stet, and the claims in src/main.stet):
 - The mail: who gets one, its wording, and that its guests, average, shares, marks and flags are those on the page that it links to. So is that a quarter closes whatever the relay does, that the mail goes after an outage or a crash, that no refusal is final for seven days, and that an address which the relay refuses holds up no other.
 - Everything else on the page: what its form sends, which counts it translates, its percentages, averages, flags, drawings, tables and downloads, how it words a span's quarters, the example's spans, and that Every mark scrolls to the chosen mark.
 - The older saves in a history and the addresses beside them, the analyst's list of who has reported, which quarters My chain lists, which quarter Translate opens at, which earlier quarters Over time covers for one quarter, and whether a quarter is said to be open.
+- That unsaved counts come back, typed or pasted, and only in their own form and for their own account.
 - Out-of-date screens, people acting at once, lost replies, crashes and restarts.
 - Accounts, that chains' names differ, and the rest of the rules in NOTES.md.
 

@@ -57,6 +57,11 @@ td small { display: block; color: var(--muted-foreground) }
 .shares input { width: 100%; min-width: 4.5rem; max-width: 8rem; text-align: end }
 .mark-chip { display: inline-grid; place-items: center; width: 1.9rem; height: 1.9rem; border-radius: 50%; background: var(--secondary); font-weight: 600 }
 
+/* Counts that weren't saved, and aren't in a form */
+.draft:has(dl) { padding: 0.75rem 1rem; border: 1px solid var(--brass); border-radius: var(--radius) }
+.draft dl { display: grid; grid-template-columns: auto minmax(0, 1fr); gap: 0.25rem 1rem; align-items: baseline }
+.draft :is(dt, dd) { margin: 0 }
+
 @media (max-width: 55rem) {
   .with-aside { grid-template-columns: minmax(0, 1fr) }
 }

@@ -221,7 +221,7 @@ test "a form starts over if the scale changes while it's being filled in" {
     _ = group.ida.send(Server.chains.update(group.ann.chain_id, rescaling))
     expect becomes_true(10s, () => column(tab, 1) == ["0", "1", "2", "3", "4"])
     expect column(tab, 4) == ["–", "–", "–", "–", "–"]
-    expect tab.has_text(css("#notices"), "You had typed: “7”")
+    expect tab.has_text(css(".draft"), "hasn't been saved") and tab.texts(css(".draft dd")) == ["7"]
 
     // For a second or two after a field is replaced under someone's typing, the page drops keys.
     wait(3s)

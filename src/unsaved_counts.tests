@@ -57,6 +57,33 @@ test "pasted counts don't come back on a new scale, and the page says that they 
   })
 }
 
+test "counts that come back don't undo a colleague's correction without asking" {
+  play(() => {
+    ann = small_group().ann
+    ann.save([1, 2, 3, 4, 5])
+    tab = open_form(ann)
+    tab.paste("Guests who gave 1", column)
+    tab.click("My chain")
+    manager_of(ann.chain_id, "al").save([1, 2, 9, 4, 5])
+    tab.back()
+    tab.click("Save counts")
+    expect ann.saved() == [1, 2, 9, 4, 5] and tab.has_text(css("form"), "changed")
+  })
+}
+
+test "counts that have been saved or discarded don't come back" {
+  play(() => {
+    ann = small_group().ann
+    tab = open_form(ann)
+    tab.paste("Guests who gave 1", column)
+    tab.reload()
+    tab.click(each("Save counts", "Discard"))
+    manager_of(ann.chain_id, "al").save([1, 2, 3, 4, 5])
+    tab.reload()
+    expect fields(tab) == ["1", "2", "3", "4", "5"] and not tab.is_visible(not_saved)
+  })
+}
+
 type Row = Int where 0 <= it <= 4
 
 // What a manager enters, from that row down. A paste is cut to fit.
@@ -129,7 +156,7 @@ test "counts that can't come back are said to be unsaved, and aren't put in any 
     cedar = group.ida.send(Server.chains.add(chain_named("Cedar")))
     tab = open_form(group.ann)
     field: Text = "Guests who gave {row + 1}"
-    if is_pasted { tab.paste(field, "777\n") } else { tab.type(field, "777") }
+    if is_pasted { tab.paste(field, "7654321\n") } else { tab.type(field, "7654321") }
     if is_away { tab.click("My chain") }
     match change {
       :rescaled(scale) => group.rescale(group.ann, scale.lowest, scale.highest)
@@ -143,14 +170,14 @@ test "counts that can't come back are said to be unsaved, and aren't put in any 
 
     if is_away { tab.back() }
     expect scenarios.becomes_true(10s, () => tab.has_text(css("body"), not_saved))
-    expect tab.has_text(css("body"), "777")
+    expect tab.has_text(css("body"), "7654321")
     if change is :rescaled(scale) {
       expect fields(tab, scale.lowest, scale.highest).all(it => it.is_empty())
     }
 
     if change is :moved {
       tab.visit("/counts/{cedar}/{autumn}")
-      expect not tab.screen().contains("777") and tab.is_visible("Save counts")
+      expect not tab.screen().contains("7654321") and tab.is_visible("Save counts")
     }
 
     expect group.ida.send(Server.counts.sheet(autumn, group.ann.chain_id)).save_count == 0
@@ -169,7 +196,7 @@ test "unsaved counts don't show in another quarter's form" {
   })
 }
 
-test "signing out erases unsaved counts, for whoever signs in next" {
+test "signing out erases unsaved counts, and only their owner is told of them" {
   play(() => {
     ann = small_group().ann
     _ = manager_of(ann.chain_id, "al")
@@ -177,8 +204,10 @@ test "signing out erases unsaved counts, for whoever signs in next" {
     tab.paste("Guests who gave 1", column)
     tab.click("Sign out")
     tab.visit("/counts/{ann.chain_id}/{autumn}")
-    sign_in_by_form(tab, each("al", "ann"), "a-password")
-    expect fields(tab) == ["", "", "", "", ""] and not tab.screen().contains("saved")
+    name = each("al", "ann")
+    sign_in_by_form(tab, name, "a-password")
+    expect fields(tab) == ["", "", "", "", ""] and tab.count(css(".draft dd")) == 0
+    expect tab.screen().contains("may not have been saved") == (name == "ann")
   })
 }
 
@@ -187,11 +216,12 @@ test "someone who signs in where a session has ended isn't shown its unsaved cou
     group = small_group()
     _ = manager_of(group.ann.chain_id, "al")
     tab = open_form(group.ann)
-    tab.paste("Guests who gave 1", "777\n")
+    tab.click("Guests who gave 1")  // A page that nobody has touched may just reload.
+    tab.paste("Guests who gave 1", "7654321\n")
     group.ida.send(Server.people.set_disabled(group.ann.id, true))
     expect scenarios.becomes_true(1m, () => tab.is_visible("Your session has ended."))
     if each(false, true) { tab.reload() }
     sign_in_by_form(tab, "al", "a-password")
-    expect fields(tab) == ["", "", "", "", ""] and not tab.screen().contains("777")
+    expect fields(tab) == ["", "", "", "", ""] and not tab.screen().contains("7654321")
   })
 }

@@ -15,7 +15,8 @@ import ./reset_screens
 import ./sign_in { SignInForm }
 import ./translate_screen
 
-const config = site.Config {}
+// Unsaved counts are private, and a hotel's computer may be shared.
+const config = site.Config { erase_unsent_at_sign_out: true }
 
 // This takes a screen's place if there's no such address, or if a query that the screen awaits is
 // refused.

@@ -1,5 +1,6 @@
 // One chain's counts for one quarter: a form for its manager, and a record for everyone else.
 import calls
+import drafts
 import editing { Draft }
 import icons { Icon }
 import widgets/dialog
@@ -93,6 +94,8 @@ view CountsForm(chain_id: Text, quarter: Quarter, sheet: Sheet, edit up_to: Int?
       <small class="muted">
         "You can paste a column from a spreadsheet, with the lowest mark first. A blank counts as nobody."
       </small>
+      // A draft belongs to its account and this screen's address, which has the chain and quarter.
+      <drafts.Autosave name="counts on {sheet.scale.label()}"/>
       <footer>
         <p class="muted" role="status">
           if @typed != sheet.counts { "Not saved yet" } else if sheet.counts is not none { "Saved" }
