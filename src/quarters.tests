@@ -1,12 +1,13 @@
 import tasks
 import test_tabs { css }
-import server/scenarios { becomes_true, kill, start }
+import server/scenarios { becomes_true, checkpoint, kill, start }
 import ../share/quarter { autumn, summer }
 import ./account { joined, signed_in }
 import ./chains { chain_named }
 import ./counts
 import ./group { closing, small_group }
 import ./main { play }
+import ./results_mail { mailed }
 
 // A scene takes place on 2027-03-01.
 test "an analyst opens quarters, which are listed from the newest" with scenarios, test_tabs {
@@ -182,5 +183,67 @@ test "an analyst is warned before closing a quarter that isn't over" with scenar
     tab = group.ida.open_tab("/quarters/{current}")
     tab.click("Close the quarter")
     expect tab.has_text(css("dialog"), "This quarter isn't over yet.")
+  })
+}
+
+const mistake = Quarter { year: 2025, number: 4 }
+
+test "a quarter whose counts were all withdrawn is closed, with no mail, and keeps its history"
+    with scenarios, test_tabs {
+  play(() => {
+    group = small_group()
+    group.ida.send(Server.quarters.open(mistake))
+    tab = group.ida.open_tab("/quarters/{mistake}")
+    expect tab.is_disabled("Close the quarter") and tab.is_visible("Remove the quarter")
+    expect group.close(quarter: mistake) fails e and e.kind is :invalid
+
+    group.ann.save([10, 20, 40, 70, 60], mistake)
+    group.ann.client.send(group.ann.withdrawing(mistake))
+    expect group.ida.send(Server.quarters.remove(mistake)) fails e and e.kind is :invalid
+    tab.reload()
+    expect tab.is_enabled("Close the quarter") and not tab.is_visible("Remove the quarter")
+
+    since = checkpoint()
+    tab.click("Close the quarter")
+    expect tab.has_text(css("dialog"), "No chain has counts in it.")
+    expect tab.has_text(css("dialog"), "can't be reopened") and not tab.screen().contains("mail")
+    tab.click("Close it for good")
+    expect tab.is_visible("Closed by ida on Mar 1, 2027. Its counts are final.")
+    expect tab.is_visible("No chain has counts in this quarter.") and mailed(since).is_empty()
+
+    for manager in [group.ann, group.bo] {
+      expect manager.client.open_tab("/my-chain").texts(css(".card h2")) == ["Q4 2026"]
+    }
+
+    expect group.ann.save([1, 2, 3, 4, 5], mistake) fails e
+      and e.message == "Q4 2025 has been closed, so its counts are final."
+    expect group.ida.send(Server.quarters.open(mistake)) fails e and e.kind is :invalid
+    for client in [group.ida, group.ann.client] {
+      reader = client.open_tab("/counts/{group.ann.chain_id}/{mistake}")
+      expect reader.texts(css(".history span")) == ["Withdrew the counts", "Entered 200 guests"]
+      reader.visit("/translate?quarter={mistake}")
+      expect reader.is_visible(
+        "It takes two chains' counts to translate a mark, and Q4 2025 has 0."
+      )
+    }
+  })
+}
+
+test "a quarter isn't closed as having no counts if some are saved while the analyst is deciding"
+    with scenarios, test_tabs {
+  play(() => {
+    group = small_group()
+    group.ida.send(Server.quarters.open(mistake))
+    group.ann.save([10, 20, 40, 70, 60], mistake)
+    group.ann.client.send(group.ann.withdrawing(mistake))
+    (tab, since) = (group.ida.open_tab("/quarters/{mistake}"), checkpoint())
+    tab.click("Close the quarter")
+    group.bo.save(List.filled(11, 1), mistake)
+
+    // Her screen may or may not have heard of that.
+    scenarios.wait(each(0s, 5s))
+    tab.click("Close it for good")
+    expect group.bo.sheet(mistake).is_open and tab.has_text(css("body"), "changed")
+    expect mailed(since).is_empty()
   })
 }
