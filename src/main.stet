@@ -16,6 +16,7 @@ import ./access
 import ./counts_proofs
 import ./mail_settings
 import ./people
+import ./quarters_proofs
 import ./results_mail
 import ./routes
 import ./state { database }

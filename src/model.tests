@@ -113,9 +113,7 @@ fn Model.allows(self, step: Step) -> Bool {
     }
     :withdraw(who, when) => @may_count(who, when) and @is_within_limit(who, when, [])
     :open(when) => when is not :future and not @is_open.has(when)
-    :close(when) => {
-      @is_open.get(when) == true and Hotel.all.any(hotel => not @counts(when, hotel).is_empty())
-    }
+    :close(when) => @is_open.get(when) == true and @saves.any(it => it.0 == when)
     :remove(when) => @is_open.get(when) == true and @saves.all(it => it.0 != when)
     :rescale(hotel) =>
       @is_open.all((when, is_open) => not is_open or @counts(when, hotel).is_empty())
