@@ -9,12 +9,13 @@ The owner has decided these:
 - **A mark's place is the middle of its guests:** the share below the mark, plus half of the share at it. Its equivalent is the mark that the guest in the same place gave at the other chain. A tie goes to the lower mark.
 - **Analysts go on inviting managers.** One could invite a second address of their own, and the address beside each save is enough to show that.
 - **An admin can demote or disable another admin.**
-- **A retired chain's managers can still see that a quarter is closed.** That shows that some chain reported for it, but names none.
+- **A retired chain's managers can still see that a quarter is closed.** That shows that some chain saved counts for it, but names none.
 
 ## Rules that always hold
 - Only a chain's own manager changes its counts. An analyst or an admin can't.
 - Counts change only while their quarter is open.
 - A closed quarter stays closed.
+- An analyst can always either close or remove an open quarter.
 - Every save of counts is kept, under the name of whoever made it.
 - Unsaved counts never come back for another chain, quarter, scale or person, and nothing is saved until the manager saves it.
 - Counts are saved on their chain's scale, with one count for each mark.
@@ -52,7 +53,8 @@ The owner has decided these:
 - A chain with fewer than 100 guests in the quarter, or in all of the span, is flagged in every tab.
 - Every mark scrolls sideways to the chosen mark's column when the tab opens, and when another mark is picked. The page itself doesn't move, and a long chain name wraps to leave room.
 - Quarters are calendar quarters, by UTC. One can't be opened before it begins, and several can be open at once.
-- A quarter can be closed before it's over, or with chains missing, after a warning. It can't be closed with no counts, or if its counts or its missing chains have changed since the analyst looked.
+- A quarter can be closed before it's over, or with chains missing, after a warning. It can't be closed if nothing has ever been saved for it, or if its counts or its missing chains have changed since the analyst looked.
+- A quarter whose counts have all been withdrawn can be closed. The question says that no chain has counts in it, nobody is mailed, and its history stays.
 - A quarter can be removed only while it's open and nothing has ever been saved for it.
 - Translate opens at one quarter, the newest that has two chains' counts. For one quarter, Over time covers it and the five before it that the person may compare.
 - No two chains have the same name, whatever its case, its spacing or any invisible characters.
@@ -83,4 +85,4 @@ The owner has decided these:
 - Closing never waits for the mail. One that can't go is tried again, up to about ten minutes apart, however long that takes and after a restart too. For seven days after the closing, that goes for any refusal, whatever the relay says. After that, if it says that the address or the message itself is bad, the mail is logged, and not tried again.
 - A late mail has the quarter's final counts and scales, but the chains' names as they are when it goes. Someone who no longer manages that chain by then gets none, and a retirement by then counts.
 - A mail can arrive again if the relay took it but didn't confirm that, or the server stopped just then. The copies have the same Message-ID.
-- The question before closing says that managers will be emailed. A site that isn't set up for mail doesn't say so, and never mails the quarters that it closes, even once it has been set up. Printing mail in the terminal, as `stet run` does, counts as being set up.
+- The question before closing says that managers will be emailed, if any chain has counts. A site that isn't set up for mail doesn't say so, and never mails the quarters that it closes, even once it has been set up. Printing mail in the terminal, as `stet run` does, counts as being set up.

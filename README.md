@@ -45,7 +45,7 @@ About the results that a mail is written from (src/results.stet, share/totals.st
 
 About saved data, for every change that the server can make, including any that's added later (src/state.stet). Each rule is also checked whenever a change is saved.
 - Only a chain's own manager changes its counts, and only while the quarter is open and the chain isn't retired.
-- A quarter isn't opened before it begins, or closed with no counts. A closed quarter stays closed, and one that has saves isn't removed.
+- A quarter isn't opened before it begins, or closed if nothing has ever been saved for it. A closed quarter stays closed, and one that has saves isn't removed.
 - A chain's scale doesn't change while it has counts in an open quarter. A chain is never removed, and a manager's chain exists.
 - No save of counts is ever edited or removed, and each is on the scale that its chain had at the time. Each save and each closing has the account that made it, and the time.
 - A chain's saves for a quarter are numbered from 1 with no gaps, so the newest is always found.
@@ -60,6 +60,9 @@ About the counts that are saved and sent (src/counts_proofs.stet, counts.stet, s
 - The counts that are sent for a chain's form, for My chain and for Translate are that chain's newest for that quarter.
 - Someone who asks to compare one quarter is sent that quarter first. No quarter that's sent for comparing leaves out a chain that has counts.
 - A retired chain's manager is sent no quarters to compare, and is told that their chain is retired. Nobody else gets that answer.
+
+About ending a quarter (src/quarters_proofs.stet):
+- No quarter is stuck open. Whatever has been saved or withdrawn, the server's code accepts an analyst's removal of it, or else their closing from a screen that's up to date. That the page offers the right one is only tested.
 
 About who can read counts (src/access.stet, and the claims in src/main.stet):
 - An analyst can read any save, and a manager any of their own chain's.

@@ -142,7 +142,7 @@ fn State.has_valid_entries(self) -> Bool {
   @entries.all().keys().all(key => @leaves_no_gap(key) and @entries.get(key)?.owner == key.1)
 }
 
-// These four look inside any chain's entries, so only the rules can call them.
+// These three look inside any chain's entries, so only the rules can call them.
 fn State.is_within_limit(self, key: EntryKey, now: Moment) -> Bool {
   claim result == @has_room_for(key, now)
 
@@ -161,14 +161,6 @@ fn State.has_counts(self, quarter: Quarter, chain_id: Str) -> Bool {
 
   newest = @entries.get((quarter, chain_id, @version_count(quarter, chain_id)))
   newest?.read(private_rows.read_as(chain_id))?.tally is not none
-}
-
-fn State.has_any_counts(self, quarter: Quarter) -> Bool {
-  claim result == any id: Text {
-    @chains.row(id) is not none and @counts(quarter, id) is not none
-  }
-
-  @chains.all().keys().any(id => @has_counts(quarter, id))
 }
 
 fn State.has_open_counts(self, chain_id: Str) -> Bool {

@@ -109,9 +109,13 @@ export mutation close(
     standing(db, user, quarter),
     message: "The chains or their counts have just changed. Look them over before you close the quarter.",
   )
-  reported = chains_in(db, user, quarter).filter(chain => chain.has_reported())
-  if reported.is_empty() { fail calls.invalid("No chain has entered its counts yet.") }
 
+  // Withdrawn counts are enough, since their history keeps the quarter from being removed.
+  if access.save_count(db, user, quarter) == 0 {
+    fail calls.invalid("No chain has entered its counts yet.")
+  }
+
+  reported = chains_in(db, user, quarter).filter(chain => chain.has_reported())
   db.quarters.put(quarter, :closed(Closing { by: tx.user_id, at: tx.now }))
   results_mail.queue(db, edit tx, quarter, Set.of(reported.map(chain => chain.id)))
 }

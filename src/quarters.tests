@@ -80,7 +80,7 @@ test "a closed quarter's counts can't be changed, even after a restart" with sce
   })
 }
 
-test "only an analyst closes a quarter, and not one with no counts" with scenarios {
+test "only an analyst closes a quarter, and not one with no saves" with scenarios {
   play(() => {
     group = small_group()
     expect group.close() fails e and e.message == "No chain has entered its counts yet."

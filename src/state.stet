@@ -96,12 +96,12 @@ pub State is saved_state.Stored {
     kept_begun = tx.keeps_rule("a quarter isn't opened before it begins", has_begun)
     proved require kept_begun
 
-    closes_with_counts = quarters.all_changes(before.quarters, (quarter, _, status) => {
-      status is not some(:closed(_)) or after.has_any_counts(quarter)
+    closes_with_saves = quarters.all_changes(before.quarters, (quarter, _, status) => {
+      status is not some(:closed(_)) or entries.count_under(quarter) > 0
     })
 
-    kept_counted = tx.keeps_rule("a quarter isn't closed with no counts", closes_with_counts)
-    proved require kept_counted
+    kept_saved = tx.keeps_rule("a quarter isn't closed with no saves", closes_with_saves)
+    proved require kept_saved
 
     closing_is_true = quarters.all_changes(before.quarters, (_, _, status) => {
       some(:closed(closing)) = status else return true

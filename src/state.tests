@@ -94,14 +94,14 @@ test "a quarter isn't opened before it begins" {
     == "a quarter isn't opened before it begins"
 }
 
-test "a quarter isn't closed with no counts, or only withdrawn ones" {
-  rule = "a quarter isn't closed with no counts"
+test "a quarter isn't closed with no saves, but may be with only withdrawn counts" {
+  rule = "a quarter isn't closed with no saves"
   spring = Quarter { year: 2026, number: 2 }
   expect broken_rule("ida", :analyst, db => db.quarters.put(spring, closed)) == rule
 
   var start = sample_state()
   withdraw(edit start, autumn, "alder")
-  expect broken_rule_from(start, "ida", :analyst, db => db.quarters.put(autumn, closed)) == rule
+  expect broken_rule_from(start, "ida", :analyst, db => db.quarters.put(autumn, closed)) is none
   enter(edit start, (autumn, "birch", 1), "bo")
   expect broken_rule_from(start, "ida", :analyst, db => db.quarters.put(autumn, closed)) is none
 }

@@ -53,7 +53,11 @@ view ProgressScreen(quarter: Quarter) at "/quarters/{quarter}" in Shell {
       if @progress.standing.save_count == 0 {
         <button class="ghost" on.click={await remove()}>"Remove the quarter"</button>
       }
-      <button class="primary" disabled={@tallies.is_empty()} on.click={await close()}>
+      <button
+        class="primary"
+        disabled={@progress.standing.save_count == 0}
+        on.click={await close()}
+      >
         <Icon name={icons.lock}/>
         "Close the quarter"
       </button>
@@ -71,11 +75,17 @@ view ProgressScreen(quarter: Quarter) at "/quarters/{quarter}" in Shell {
 
 fn closing_warning(quarter: Quarter, progress: Progress, now: Moment) -> Text {
   missing = progress.standing.missing
+  has_counts = progress.chains.any(chain => chain.newest?.tally is not none)
   var warning = ""
   if not quarter.has_ended(now) { warning.add("This quarter isn't over yet. ") }
-  if not missing.is_empty() { warning.add("It will have no counts from {missing}. ") }
+  if not has_counts {
+    warning.add("No chain has counts in it. ")
+  } else if not missing.is_empty() {
+    warning.add("It will have no counts from {missing}. ")
+  }
+
   warning.add("Nobody can change its counts afterward, and it can't be reopened.")
-  if progress.can_mail { warning.add(" Managers will be emailed their results.") }
+  if has_counts and progress.can_mail { warning.add(" Managers will be emailed their results.") }
 
   warning
 }
@@ -99,8 +109,13 @@ view ProgressTable(quarter: Quarter, progress: Progress) {
     data_table.column("saved_at", "Last saved"),
   ]
   live table = data_table.table(@rows, row => row.id, @columns)
+  live why_empty = if progress.closed is none {
+    "There are no chains yet."
+  } else {
+    "No chain has counts in this quarter."
+  }
 
-  <data_table.Table table={@table} label="Chains" class="progress" empty="There are no chains yet.">
+  <data_table.Table table={@table} label="Chains" class="progress" empty={@why_empty}>
     view cell(row, field) {
       chain = progress.chains.first_where(it => it.id == row.id) else return
       <ProgressCell quarter={quarter} chain={chain} field={field}/>
