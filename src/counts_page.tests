@@ -74,7 +74,7 @@ test "the history says what each save changed" {
 }
 
 // Ida invites an address to manage Alder, under any name that she likes.
-fn named_manager(group: Group, name: Str, mailbox: Str) -> Manager {
+pub fn named_manager(group: Group, name: Str, mailbox: Str) -> Manager {
   since = checkpoint()
   group.ida.send(Server.people.invite(name, "{mailbox}@example.com", :manager, group.ann.chain_id))
   anonymous().send(Server.reset.set_password(mailed_code(mailbox, since), "a-password"))

@@ -1,0 +1,42 @@
+// The history on a screen of any width. Only a browser can tell whether text is cut off.
+import test_tabs { BrowserTab, css }
+import server/scenarios { TestClient }
+import ../share/quarter { autumn }
+import ./counts_page { named_manager }
+import ./group { Group, small_group }
+import ./main { play }
+
+with scenarios, test_tabs
+
+fn open_history(group: Group, client: TestClient) -> BrowserTab {
+  client.open_tab("/counts/{group.ann.chain_id}/{autumn}")
+}
+
+fn expect_nothing_cut_off(tab: BrowserTab, width: Int) {
+  tab.resize(width, 800)
+  expect not tab.overflows_horizontally(css("html, .history, .history *"))
+  expect tab.bounding_boxes(css(".history small")).all(it => it.x + it.width <= F64(width))
+}
+
+test "long names and addresses are shown in full, with each save's date and time" {
+  set_time_limit(2m)
+  play(() => {
+    group = small_group()
+    (annemarie, maria) =
+      ("Annemarie van den Berghe", "Maria de los Ángeles Fernández-Villaverde y Castellanos")
+    mailbox = "annemarie.vandenberghe.alder-hotels-and-resorts.amsterdam"
+    named_manager(group, annemarie, mailbox).save([1, 2, 3, 4, 5])
+    named_manager(group, maria, "{mailbox}.ida").save([10, 20, 40, 70, 60])
+
+    (analysts, managers) = (open_history(group, group.ida), open_history(group, group.ann.client))
+    for width in [320, 390, 1280] {
+      expect_nothing_cut_off(analysts, width)
+      expect_nothing_cut_off(managers, width)
+    }
+
+    saves: List<Text> = ["{maria}, Mar 1, 2027, 9:00 AM", "{annemarie}, Mar 1, 2027, 9:00 AM"]
+    expect managers.texts(css(".history small")) == saves
+    expect analysts.texts(css(".history small"))
+      == [saves[0], "{mailbox}.ida@example.com", saves[1], "{mailbox}@example.com"]
+  })
+}
