@@ -1,10 +1,13 @@
 // The history on a screen of any width. Only a browser can tell whether text is cut off.
+import calls { Edit }
 import test_tabs { BrowserTab, css }
 import server/scenarios { TestClient }
 import ../share/quarter { autumn }
+import ./chains { chain_named }
 import ./counts_page { named_manager }
 import ./group { Group, small_group }
 import ./main { play }
+import ./people { invited }
 
 with scenarios, test_tabs
 
@@ -38,5 +41,32 @@ test "long names and addresses are shown in full, with each save's date and time
     expect managers.texts(css(".history small")) == saves
     expect analysts.texts(css(".history small"))
       == [saves[0], "{mailbox}.ida@example.com", saves[1], "{mailbox}@example.com"]
+  })
+}
+
+type Width = Int where 320 <= it <= 2000
+type WordLength = Int where 1 <= it <= 100
+
+// As many of the widest letter as may be typed, in words of that length.
+fn widest(size: Int, word: WordLength) -> Text {
+  "{"W".repeat(word)} ".repeat(size).first_bytes(size)
+}
+
+test "nothing in the history is cut off at any width, however long its names and addresses are" (
+  widths: [Width; 6],
+  word: WordLength,
+) {
+  set_time_limit(3m)
+  play(() => {
+    group = small_group()
+    renaming = Edit.of(chain_named("Alder"), chain_named(widest(60, word)))
+    _ = group.ida.send(Server.chains.update(group.ann.chain_id, renaming))
+    saver = named_manager(group, widest(100, word), "w".repeat(64))
+    saver.save(List.filled(5, 99_999_999))
+    saver.save(List.filled(5, 88_888_888))
+    for client in [invited("m".repeat(64), :analyst).0, saver.client] {
+      tab = open_history(group, client)
+      for width in widths { expect_nothing_cut_off(tab, width) }
+    }
   })
 }
