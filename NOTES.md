@@ -47,7 +47,7 @@ The owner has decided these:
 - A save or a withdrawal beyond the limit changes nothing. Its message says how many minutes to wait, rounded up, and what was typed stays in the form.
 - Counts that are typed or pasted stay in that browser until they're saved or discarded, for up to six months. They come back with "Not saved yet" whenever their form is opened again. If a colleague has changed the same mark since, Save asks first.
 - If they can't come back, as after a change of scale, a closing or a retirement, the page lists them as not saved until they're discarded. Signing out erases them, as the end of a session may, and their owner is told at their next sign-in.
-- A chain's history for a quarter is shown fifty saves at a time.
+- A chain's history for a quarter is shown fifty saves at a time. Each name, date, time and address in it is shown in full, at any width from 320 pixels, and the page doesn't scroll sideways. Only the reader's own name, in the bar at the top, is cut short to fit.
 - Each share is rounded to a tenth of a percent by itself, so three may add up to 99.9% or 100.1%. A few guests show as "<0.1%", and nearly all as ">99.9%".
 - A mark that nobody gave still has a place, between its neighbors, and is translated from there.
 - A chain with fewer than 100 guests in the quarter, or in all of the span, is flagged in every tab.

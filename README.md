@@ -13,7 +13,7 @@ Closing a quarter emails each manager of a chain that has counts in it: the chai
 
 Open http://127.0.0.1:8081 and sign in. Add the chains, invite their managers under People, and open a quarter. With no mail settings, `stet run` prints each mail in the terminal, including an invitation's link. To look around first, /example has twelve made-up chains. The server starts with no settings too, but nobody can sign in until it has been given an admin.
 
-`stet prove` and `stet test` check it. The tests and `--watch` need Node 22.15 or later, and six tests need Chromium.
+`stet prove` and `stet test` check it. The tests and `--watch` need Node 22.15 or later, and those that measure the page need Chromium.
 
 ## What's proved
 The proofs cover the arithmetic of a translation, and what the server saves and sends. What a page or a mail shows is only tested, and so is every percentage, average and flag for few guests.
@@ -87,7 +87,7 @@ About who can read counts (src/access.stet, and the claims in src/main.stet):
 - That a fair request of any other kind is accepted. src/model.tests takes generated steps on the server and on a plain model of NOTES.md, and compares them. That includes who can be given a chain, a chain at its limit of saves, pooling a span, closing a quarter from an old screen, and who is mailed.
 - The mail: who gets one, its wording, and that its guests, average, shares, marks and flags are those on the page that it links to. So is that a quarter closes whatever the relay does, that the mail goes after an outage or a crash, that no refusal is final for seven days, and that an address which the relay refuses holds up no other.
 - Everything else on the page: what its form sends, which counts it translates, its percentages, averages, flags, drawings, tables and downloads, how it words a span's quarters, the example's spans, and that Every mark scrolls to the chosen mark.
-- The older saves in a history and the addresses beside them, the analyst's list of who has reported, which quarters My chain lists, which quarter Translate opens at, which earlier quarters Over time covers for one quarter, and whether a quarter is said to be open.
+- The older saves in a history, the addresses beside them and that none is cut off, the analyst's list of who has reported, which quarters My chain lists, which quarter Translate opens at, which earlier quarters Over time covers for one quarter, and whether a quarter is said to be open.
 - That unsaved counts come back, typed or pasted, and only in their own form and for their own account.
 - Out-of-date screens, people acting at once, lost replies, crashes and restarts.
 - Accounts, that chains' names differ, and the rest of the rules in NOTES.md.

@@ -16,6 +16,12 @@
 .alert { max-width: none }
 .short-form { max-width: 28rem }
 
+/* A long name mustn't make the page scroll sideways. */
+h1 { overflow-wrap: anywhere }
+.shell > header > .row { flex-wrap: nowrap; min-width: 0 }
+.own-account { flex-shrink: 1; min-width: 0 }
+.own-account .wide-only { overflow: hidden; text-overflow: ellipsis }
+
 /* Signing in */
 .lobby { padding-top: 10vh; max-width: 30rem }
 .lobby > hgroup { text-align: center }
@@ -56,6 +62,9 @@ td small { display: block; color: var(--muted-foreground) }
 .with-aside footer p { margin: 0 auto 0 0 }
 .shares input { width: 100%; min-width: 4.5rem; max-width: 8rem; text-align: end }
 .mark-chip { display: inline-grid; place-items: center; width: 1.9rem; height: 1.9rem; border-radius: 50%; background: var(--secondary); font-weight: 600 }
+
+/* A list's small lines are usually cut short, but these tell accounts apart. */
+.history small { white-space: normal; overflow-wrap: anywhere }
 
 /* Counts that weren't saved, and aren't in a form */
 .draft:has(dl) { padding: 0.75rem 1rem; border: 1px solid var(--brass); border-radius: var(--radius) }

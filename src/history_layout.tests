@@ -44,21 +44,13 @@ test "long names and addresses are shown in full, with each save's date and time
   })
 }
 
-type Width = Int where 320 <= it <= 2000
-type WordLength = Int where 1 <= it <= 100
-
 // As many of the widest letter as may be typed, in words of that length.
-fn widest(size: Int, word: WordLength) -> Text {
-  "{"W".repeat(word)} ".repeat(size).first_bytes(size)
-}
+fn widest(size: Int, word: Int) -> Text { "{"W".repeat(word)} ".repeat(size).first_bytes(size) }
 
-test "nothing in the history is cut off at any width, however long its names and addresses are" (
-  widths: [Width; 6],
-  word: WordLength,
-) {
+test "nothing in the history is cut off at any width, however long its names and addresses are" {
   set_time_limit(3m)
   play(() => {
-    group = small_group()
+    (group, word) = (small_group(), each(1, 12, 40, 100))
     renaming = Edit.of(chain_named("Alder"), chain_named(widest(60, word)))
     _ = group.ida.send(Server.chains.update(group.ann.chain_id, renaming))
     saver = named_manager(group, widest(100, word), "w".repeat(64))
@@ -66,7 +58,7 @@ test "nothing in the history is cut off at any width, however long its names and
     saver.save(List.filled(5, 88_888_888))
     for client in [invited("m".repeat(64), :analyst).0, saver.client] {
       tab = open_history(group, client)
-      for width in widths { expect_nothing_cut_off(tab, width) }
+      for width in 320..=2000 by 40 { expect_nothing_cut_off(tab, width) }
     }
   })
 }
