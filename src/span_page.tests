@@ -317,7 +317,7 @@ test "for one quarter, every tab has the flag and nothing more" {
 }
 
 // The name of the tab's download, and then its rows.
-fn download(tab: BrowserTab, title: Str) -> List<Text> {
+pub fn download(tab: BrowserTab, title: Str) -> List<Text> {
   tab.click(title)
   tab.click("Download CSV")
   file = tab.downloads().last() else panic("nothing was downloaded")
