@@ -1,10 +1,12 @@
 // A chain's name in mails and downloads, which don't hide stray spaces as a page does.
 import test_tabs
+import unicode
 import server/scenarios { checkpoint }
-import ../share/quarter { autumn }
+import ../share/quarter { autumn, summer }
 import ./chains { chain_named }
 import ./group { Group, Manager, manager_of, small_group }
 import ./main { play }
+import ./quarters
 import ./results_mail { mail_to, mailed, translations }
 import ./span_page { download }
 
@@ -35,4 +37,62 @@ test "mails and downloads give a name with no stray spaces" {
     tab = group.ida.open_tab("/translate?quarter={autumn}&chain={group.ann.chain_id}")
     expect download(tab, "Every mark")[2..] == ["Cedar Court|1 to 5|3|3|4|4|5"]
   })
+}
+
+table Blank  | text: Str {
+  space      | " "
+  no_break   | "\u{a0}"
+  wide       | "\u{3000}"
+  tab        | "\t"
+  new_line   | "\r\n"
+  zero_width | "\u{200b}"
+  direction  | "\u{200e}"
+  byte_order | "\u{feff}"
+}
+
+type Padding = List<Blank> where it.size <= 3
+
+fn spelled(padding: Padding) -> Text { padding.map(it => it.text).join("") }
+
+// What a reader sees of a text.
+fn seen(text: Str) -> Text {
+  var shown = ""
+  for char in text.chars {
+    if not unicode.is_default_ignorable(char) { shown.push_char(char) }
+  }
+
+  shown
+}
+
+// Every mail for Q4, a span's download from Cy's chain, and one quarter's from Alder.
+fn all_that_is_sent(name: Str) -> List<Text> {
+  var sent = List<Text>()
+  play(() => {
+    group = small_group()
+    (cy, since) = (add_chain(group, name), checkpoint())
+    group.ida.send(Server.quarters.open(summer))
+    group.close()
+    for to in mailed(since) {
+      mail = mail_to(to, since)
+      sent.append([mail.header("subject"), mail.body.cut_text("https:").0])
+    }
+
+    tab = group.ida.open_tab("/account")
+    for (first, manager) in [(summer, cy), (autumn, group.ann)] {
+      tab.visit("/translate?quarter={first}&last={autumn}&chain={manager.chain_id}")
+      sent.append(download(tab, "Over time"))
+    }
+  })
+
+  sent.map(seen)
+}
+
+test "however a name is spaced, mails and downloads read as they do for the plain name" (
+  before: Padding,
+  within: Padding,
+  after: Padding,
+) {
+  set_time_limit(2m)
+  name: Text = "{spelled(before)}Cedar{spelled(within)} Court{spelled(after)}"
+  expect all_that_is_sent(name) == all_that_is_sent("Cedar Court")
 }
