@@ -58,6 +58,7 @@ The owner has decided these:
 - A quarter can be removed only while it's open and nothing has ever been saved for it.
 - Translate opens at one quarter, the newest that has two chains' counts. For one quarter, Over time covers it and the five before it that the person may compare.
 - No two chains have the same name, whatever its case, its spacing or any invisible characters.
+- Mails and downloads give a chain's name as the page does, with no space at either end and single spaces within. It's saved as it was typed, and only the form that edits it shows it that way.
 - A chain's scale can't change while it has counts in an open quarter. Closed quarters keep the scale that they were counted on, and a form that's being filled in starts over.
 - A chain is retired, and never removed. Its counts stay, but its managers can't change them or enter more.
 - Translate tells a retired chain's managers why they can't compare the chains, whichever quarter its link names. A screen that's open follows a retirement, and its undoing, without a reload.

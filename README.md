@@ -90,7 +90,7 @@ About who can read counts (src/access.stet, and the claims in src/main.stet):
 - The older saves in a history, the addresses beside them and that none is cut off, the analyst's list of who has reported, which quarters My chain lists, which quarter Translate opens at, which earlier quarters Over time covers for one quarter, and whether a quarter is said to be open.
 - That unsaved counts come back, typed or pasted, and only in their own form and for their own account.
 - Out-of-date screens, people acting at once, lost replies, crashes and restarts.
-- Accounts, that chains' names differ, and the rest of the rules in NOTES.md.
+- Accounts, that chains' names differ and lose their stray spaces, and the rest of the rules in NOTES.md.
 
 ## Finding your way
 share/ has the arithmetic, which the server and the page both use. src/ is the server: start at state.stet, entries.stet and access.stet. site/src/ is the page, which starts at app.stet. NOTES.md has the rules, and the owner's answers to what the brief left open.

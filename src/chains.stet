@@ -11,7 +11,9 @@ import ./state { Chain, ChainName, State }
 import ../share/quarter { Quarter }
 
 pub data Details { name: ChainName, scale: Scale, is_retired: Bool = false }
-pub data ListedChain { key id: Text, details: Details, managers: List<Text> }
+
+// `name` is the one to show, and `details` are for editing.
+pub data ListedChain { key id: Text, name: Text, details: Details, managers: List<Text> }
 
 fn Details.new(chain: Chain) -> Details {
   Details { name: chain.name, scale: chain.scale, is_retired: chain.is_retired }
@@ -34,16 +36,17 @@ pub fn by_name(db: State) -> List<ListedChain> {
   }
 
   claim every listed in result {
-    db.chains.row(listed.id) is some(chain) and listed.details.name == chain.name
+    db.chains.row(listed.id) is some(chain) and listed.name == chain.shown_name()
   }
 
   all = db.chains.all().map(row => ListedChain {
     id: row.key(),
+    name: row.value().shown_name(),
     details: Details(row.value()),
     managers: manager_names(db, row.key()),
   })
 
-  all.sorted_by(listed => unicode.name_key(listed.details.name))
+  all.sorted_by(listed => unicode.name_key(listed.name))
 }
 
 fn manager_names(db: State, chain_id: Str) -> List<Text> {

@@ -155,9 +155,9 @@ fn period(db: State, user: User, quarter: Quarter) -> Period {
     }
 
     if counts.newest(db, user, quarter, chain.id)?.tally is some(tally) {
-      found.chains.push(RatedChain { id: chain.id, name: chain.details.name, tally })
+      found.chains.push(RatedChain { id: chain.id, name: chain.name, tally })
     } else if found.is_open and not chain.details.is_retired {
-      found.awaited.push(chain.details.name)
+      found.awaited.push(chain.name)
     }
   }
 
@@ -171,7 +171,7 @@ spec fn is_closed(db: State, quarter: Quarter) -> Bool {
 // Whether each chain that's shown has its own name, and its own newest counts for that quarter.
 spec fn has_saved_counts(db: State, shown: Period) -> Bool {
   every chain in shown.chains {
-    db.chains.row(chain.id)?.name == chain.name
+    db.chains.row(chain.id)?.shown_name() == chain.name
       and db.counts(shown.quarter, chain.id) == chain.tally
   }
 }

@@ -53,7 +53,7 @@ export query sheet(
   save_count = access.version_count(db, user, quarter, chain_id)
   start = (up_to else save_count).clamp(0, save_count)
   Sheet {
-    chain_name: chain.name,
+    chain_name: chain.shown_name(),
     scale: chain.scale,
     is_open: db.is_open(quarter),
     lock: access.counts_lock(db, user.id, user.role, quarter, chain_id),

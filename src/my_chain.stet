@@ -28,5 +28,11 @@ export query overview(user: User, db: State) -> MyChain? {
     MyQuarter { quarter, is_open: db.is_open(quarter), may_change, tally }
   })
 
-  MyChain { id, name: chain.name, scale: chain.scale, is_retired: chain.is_retired, quarters }
+  MyChain {
+    id,
+    name: chain.shown_name(),
+    scale: chain.scale,
+    is_retired: chain.is_retired,
+    quarters,
+  }
 }

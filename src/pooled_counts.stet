@@ -40,7 +40,7 @@ pub fn of_chains(db: State, user: User, quarters: [Quarter]) -> List<PooledChain
   proved require quarters.size <= most_quarters and is_ascending(quarters)
   proved require every quarter in quarters { is_choice(db, user, quarter) }
   claim every chain in result { adds_up(db, chain) and covers(db, chain, quarters) }
-  claim every chain in result { db.chains.row(chain.id)?.name == chain.name }
+  claim every chain in result { db.chains.row(chain.id)?.shown_name() == chain.name }
   claim leaves_none_out(db, result, quarters)
   claim if quarters.is_empty() { result.is_empty() }
 
@@ -48,13 +48,11 @@ pub fn of_chains(db: State, user: User, quarters: [Quarter]) -> List<PooledChain
   listed = chains.by_name(db)
   for done, chain in listed {
     invariant every it in found { adds_up(db, it) and covers(db, it, quarters) }
-    invariant every it in found { db.chains.row(it.id)?.name == it.name }
+    invariant every it in found { db.chains.row(it.id)?.shown_name() == it.name }
     invariant if quarters.is_empty() { found.is_empty() }
     invariant every i in 0..done { is_pooled(db, found, quarters, listed[i].id) }
 
-    if of_chain(db, user, quarters, chain.id, chain.details.name) is some(pooled) {
-      found.push(pooled)
-    }
+    if of_chain(db, user, quarters, chain.id, chain.name) is some(pooled) { found.push(pooled) }
   }
 
   found

@@ -77,7 +77,7 @@ fn chains_in(db: State, user: User, quarter: Quarter) -> List<ChainProgress> {
     newest = counts.newest(db, user, quarter, chain.id)
     is_awaited = db.is_open(quarter) and not chain.details.is_retired
     if newest?.tally is none and not is_awaited { return none }
-    ChainProgress { id: chain.id, name: chain.details.name, managers: chain.managers, newest }
+    ChainProgress { id: chain.id, name: chain.name, managers: chain.managers, newest }
   })
 }
 

@@ -1,11 +1,13 @@
 // What a manager is told about a closed quarter: their chain's figures, and what its commonest mark
 // translates to at the others.
+import unicode
 import ../share/quarter { Quarter }
 import ../share/scale { Mark }
 import ../share/totals { percent, Totals }
 import ../share/translation
 import ./access
 import ./chains
+import ./spacing
 import ./state { State }
 
 // A chain's final counts, and one of its marks.
@@ -43,7 +45,7 @@ pub fn for_manager(db: State, manager_id: Str, quarter: Quarter, chain_id: Str) 
 
   if access.managed_chain(db, manager_id) != chain_id { return none }
   totals = (try access.final_counts(db, manager_id, quarter, chain_id)).totals()
-  name = try db.chains.get(chain_id)?.name
+  name = try db.chains.get(chain_id)?.shown_name()
   own = ChainMark { id: chain_id, name, totals, mark: totals.commonest() }
   if not access.may_be_mailed_others(db, manager_id) {
     return Results { quarter, own, others: none }
@@ -58,7 +60,7 @@ pub fn for_manager(db: State, manager_id: Str, quarter: Quarter, chain_id: Str) 
     if chain.id == chain_id { continue }
     theirs = access.final_counts(db, manager_id, quarter, chain.id)?.totals() else continue
     mark = translation.translate(own.totals, own.mark, theirs)
-    others.push(ChainMark { id: chain.id, name: chain.details.name, totals: theirs, mark })
+    others.push(ChainMark { id: chain.id, name: chain.name, totals: theirs, mark })
   }
 
   Results { quarter, own, others }
@@ -108,21 +110,26 @@ fn line_for(other: ChainMark) -> Text {
 
 fn guests(totals: Totals) -> Text { totals.guests().with_noun("guest", "guests") }
 
-// A name may have a tab or a line break in it, and a mail with one in its subject can't be sent.
+// A name may have a control character in it, and a mail with one in its subject can't be sent. One
+// that a page doesn't draw, such as a mark of direction, leaves no space.
 fn on_one_line(name: Str) -> Text {
   var shown = ""
   for char in name.chars {
-    shown.push_char(if char.is_unsafe_to_print() { ' ' } else { char })
+    if not char.is_unsafe_to_print() {
+      shown.push_char(char)
+    } else if not unicode.is_default_ignorable(char) {
+      shown.push(' ')
+    }
   }
 
-  shown
+  spacing.tidy(shown)
 }
 
 // ## For claims
 
 // Whether a chain has its own name, and its own newest counts for the quarter, on their scale.
 spec fn is_as_saved(db: State, quarter: Quarter, chain: ChainMark) -> Bool {
-  db.chains.row(chain.id)?.name == chain.name
+  db.chains.row(chain.id)?.shown_name() == chain.name
     and db.counts(quarter, chain.id) is some(tally)
     and chain.totals.scale == tally.scale
     and every i, count in tally.counts { chain.totals.counts[i] == count }

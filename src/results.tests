@@ -80,6 +80,19 @@ test "the smallest and the largest counts read as they do on the site" {
 test "a chain's name can't break the subject or add a line" {
   var db = closed_quarter()
   report(edit db, "1", "Cedar\tInns\r\nBcc: x", [10, 35, 35])
-  expect results_of(db, "1").subject() == "Cedar Inns  Bcc: x's results for Q4 2026"
-  expect text_for(db, "3").contains("\nCedar Inns  Bcc: x: 2 on 1 to 3")
+  expect results_of(db, "1").subject() == "Cedar Inns Bcc: x's results for Q4 2026"
+  expect text_for(db, "3").contains("\nCedar Inns Bcc: x: 2 on 1 to 3")
+}
+
+test "a character that can't be mailed leaves no stray space in a name" {
+  var db = closed_quarter()
+  report(edit db, "1", each("Ce\u{200e}dar Inns\u{200f}", "Cedar\u{1} Inns \u{1}"), [10, 35, 35])
+  expect results_of(db, "1").subject() == "Cedar Inns's results for Q4 2026"
+}
+
+test "stray spaces don't change the order of the lines" {
+  var db = closed_quarter()
+  report(edit db, "1", "Cedar   Court", [10, 35, 35])
+  report(edit db, "2", "Cedar Bay", [10, 35, 35])
+  expect results_of(db, "3").others?.map(it => it.id) == ["2", "1"]
 }

@@ -11,6 +11,7 @@ import ../share/quarter { Quarter }
 import ../share/scale { Scale }
 import ../share/tally { Tally }
 import ./roles { Role }
+import ./spacing
 
 // A form shows the message that follows each `where`.
 pub type UserName = Text
@@ -21,6 +22,9 @@ pub type ChainName = Text
 
 // A retired chain keeps its past counts, but isn't asked for new ones.
 pub data Chain { name: ChainName, scale: Scale, is_retired: Bool = false }
+
+// A name is saved as it was typed. Only the form that edits it is given it that way.
+pub fn Chain.shown_name(self) -> Text { spacing.tidy(@name) }
 
 pub data Closing { by: Text, at: Moment }
 pub type QuarterStatus = open | closed(Closing)

@@ -28,8 +28,8 @@ pub view NewChainDialog(on.close) {
 pub view EditChainDialog(chain: ListedChain, on.close) {
   var draft = Draft.of(chain.details)
 
-  <dialog.Dialog aria-label={chain.details.name} on.close={on.close()}>
-    <h2>{chain.details.name}</h2>
+  <dialog.Dialog aria-label={chain.name} on.close={on.close()}>
+    <h2>{chain.name}</h2>
     <form
       edits={edit @draft}
       key={chain.id}

@@ -13,7 +13,7 @@ ChainRow is fields.Fields
 fn row_for(chain: ListedChain) -> ChainRow {
   ChainRow {
     id: chain.id,
-    name: chain.details.name,
+    name: chain.name,
     scale: chain.details.scale.label(),
     managers: chain.managers.join(", "),
     is_retired: chain.details.is_retired,

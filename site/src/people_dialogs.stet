@@ -67,5 +67,5 @@ pub view AssignDialog(person: Person, all_chains: List<ListedChain>, on.close) {
 
 view ChainOptions(all_chains: List<ListedChain>) {
   <option value="">"No chain"</option>
-  for chain in all_chains { <option value={chain.id}>{chain.details.name}</option> }
+  for chain in all_chains { <option value={chain.id}>{chain.name}</option> }
 }

@@ -15,7 +15,7 @@ data PersonRow { name: Text, email: Text, role: Text, chain: Text }
 PersonRow is fields.Fields
 
 fn row_for(person: Person, all_chains: [ListedChain]) -> PersonRow {
-  chain = all_chains.first_where(it => person.chain_id == it.id)?.details.name else ""
+  chain = all_chains.first_where(it => person.chain_id == it.id)?.name else ""
   PersonRow { name: person.name, email: person.email, role: person.role.name, chain }
 }
 
