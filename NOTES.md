@@ -1,7 +1,7 @@
 # Notes
 
 ## Open questions
-- **What should a retired chain's managers be mailed?** The ticket mails every chain that has counts a line for each other chain, but a retired chain's managers are never sent another chain's counts. That rule wins, so they get their own figures and the link, and are told why there's no comparison. Would you rather they got no mail?
+There are none.
 
 The owner has decided these:
 - **Closing a quarter is final.** A typing mistake that's found afterward stays.
@@ -10,6 +10,7 @@ The owner has decided these:
 - **Analysts go on inviting managers.** One could invite a second address of their own, and the address beside each save is enough to show that.
 - **An admin can demote or disable another admin.**
 - **A retired chain's managers can still see that a quarter is closed.** That shows that some chain saved counts for it, but names none.
+- **A retired chain's managers are still mailed,** with their own figures and the link, and are told why there's no comparison.
 
 ## Rules that always hold
 - Only a chain's own manager changes its counts. An analyst or an admin can't.
@@ -57,7 +58,7 @@ The owner has decided these:
 - A quarter whose counts have all been withdrawn can be closed. The question says that no chain has counts in it, nobody is mailed, and its history stays.
 - A quarter can be removed only while it's open and nothing has ever been saved for it.
 - Translate opens at one quarter, the newest that has two chains' counts. For one quarter, Over time covers it and the five before it that the person may compare.
-- No two chains have the same name, whatever its case, its spacing or any invisible characters.
+- A chain's name is refused if it differs from another's only in case, in spaces at its ends, in how many are between its words, or in characters that Unicode says to ignore. Some names that look alike are accepted, as README.md says.
 - Mails and downloads give a chain's name as the page does, with no space at either end and single spaces within. It's saved as it was typed, and only the form that edits it shows it that way.
 - A chain's scale can't change while it has counts in an open quarter. Closed quarters keep the scale that they were counted on, and a form that's being filled in starts over.
 - A chain is retired, and never removed. Its counts stay, but its managers can't change them or enter more.
@@ -80,7 +81,7 @@ The owner has decided these:
 ## The results by email
 - Closing a quarter mails each manager of a chain that has counts in it, separately and in plain text. That's whoever manages the chain at the closing and has accepted their invitation by then. A close that's refused or repeated sends nothing, and nor does a quarter that was closed before this was added.
 - The subject is like "Alder's results for Q4 2026". The mail gives the chain's guests and average, and its commonest mark, with the shares below, at and above. If several tie, that's the lowest.
-- It has a line for each other chain that has counts, in order of name, such as "Birch: 8 on 0 to 10", or else says that there are none. It ends with a link to Translate at that quarter, chain and mark.
+- It has a line for each other chain that has counts, in the order of names that README.md gives, such as "Birch: 8 on 0 to 10", or else says that there are none. It ends with a link to Translate at that quarter, chain and mark.
 - A chain with fewer than 100 guests is flagged, their own included.
 - A retired chain's managers get no line for another chain, and aren't told whether there are any.
 - Closing never waits for the mail. One that can't go is tried again, up to about ten minutes apart, however long that takes and after a restart too. For seven days after the closing, that goes for any refusal, whatever the relay says. After that, if it says that the address or the message itself is bad, the mail is logged, and not tried again.

@@ -15,6 +15,11 @@ Open http://127.0.0.1:8081 and sign in. Add the chains, invite their managers un
 
 `stet prove` and `stet test` check it. The tests and `--watch` need Node 22.15 or later, and those that measure the page need Chromium.
 
+## Limits
+- Chains are listed by name, whatever its case, but a name that begins with an accented letter comes after Z. So Élan follows Zephyr, on the page, in downloads and in the mail.
+- Some names that look alike are accepted, such as "Alder" beside one with a Cyrillic А or a blank Braille character, or "HarborHouse" beside "Harbor House".
+- A mail that the relay still refuses as bad seven days after the closing is dropped, and the site has no way to send it again.
+
 ## What's proved
 The proofs cover the arithmetic of a translation, and what the server saves and sends. What a page or a mail shows is only tested, and so is every percentage, average and flag for few guests.
 

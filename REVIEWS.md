@@ -1,5 +1,7 @@
 # Reviews
 
+Each review describes the program at the commit that it names. NOTES.md and README.md say what holds today.
+
 ## 2027-01-09, at a891335
 There are three bugs: one loses mail, and two are small ones about chains' names. I found no wrong figure, no lost counts, and no way to read or change counts that the rules keep from someone.
 
