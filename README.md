@@ -43,7 +43,7 @@ About a span, in what the server sends (share/span.stet and pooling.stet, src/po
 
 About the results that a mail is written from (src/results.stet, share/totals.stet):
 - A person has results if they manage the chain, the quarter is closed, and the chain has counts in it. Otherwise they have none.
-- Each chain in them has its own name and its final counts, on the scale that they were given on.
+- Each chain in them has its own name and its final counts, on the scale that they were given on. Taking the stray spaces out of that name is only tested.
 - The mark is the chain's commonest, and the lowest of any that tie. Each other chain's mark is that mark's translation, and no chain that has counts is left out.
 - A retired chain's manager gets no other chain, and isn't told whether there are any.
 - The mail itself is only tested: who gets it, the figures that it prints from these results, and the order of its lines.
