@@ -2,7 +2,7 @@
 
 A hotel group's chains ask their guests for ratings on different scales. Each chain's manager enters how many guests gave each mark in a quarter. An analyst picks a mark at one chain, sees its equivalent at the others with the distributions side by side, and closes the quarter when the counts are in.
 
-A mark is translated by where it falls among its chain's own reviews. If 35% of a chain's guests gave less than a 4 and 35% gave a 4, the middle of those 4s is 52.5% of the way up. Its equivalent is whatever the guest who is 52.5% of the way up gave at the other chain.
+A mark is translated by where it falls among its chain's own reviews. If 35% of a chain's guests gave less than a 4 and 35% gave a 4, the middle of those 4s is 52.5% of the way up. Its equivalent is whatever the guest who is 52.5% of the way up gave at the other chain. Exactly between two marks, it's the lower one.
 
 Translate takes one quarter, or a span of up to twelve. For a span, each chain's counts are added up, mark for mark, and translated in the same way. A link such as /translate?quarter=2026-Q1&last=2026-Q4 keeps the span.
 
@@ -18,6 +18,8 @@ Open http://127.0.0.1:8081 and sign in. Add the chains, invite their managers un
 ## Limits
 - Chains are listed by name, whatever its case, but a name that begins with an accented letter comes after Z. So Élan follows Zephyr, on the page, in downloads and in the mail.
 - Some names that look alike are accepted, such as "Alder" beside one with a Cyrillic А or a blank Braille character, or "HarborHouse" beside "Harbor House".
+- A scale has every whole mark from 0 or 1 up to a highest mark between 2 and 10.
+- A count is at most 99,999,999. A span's totals may pass that, and stay exact.
 - A mail that the relay still refuses as bad seven days after the closing is dropped, and the site has no way to send it again.
 
 ## What's proved
@@ -101,8 +103,6 @@ About who can read counts (src/access.stet, and the claims in src/main.stet):
 share/ has the arithmetic, which the server and the page both use. src/ is the server: start at state.stet, entries.stet and access.stet. site/src/ is the page, which starts at app.stet. NOTES.md has the rules, and the owner's answers to what the brief left open.
 
 The tables are Stet's extra/data_table. The counts form leaves out its `grid`, which hands over each cell's edit by itself, because a quarter's counts are checked and saved together. Stet has no part for charts, so the bars and strips are plain elements.
-
-An admin can demote or disable any other admin. An analyst invites the managers, so could invite a second address of their own. The history shows analysts and admins the address of the account that made each save.
 
 The limit on saves is read from the history, so it stores nothing of its own. Stet keeps a note of each call for a day, to recognize a repeat, even if the save was refused or changed nothing. That's about half a kilobyte a call, and it stops an account at 100,000 in a day.
 
