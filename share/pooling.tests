@@ -1,6 +1,5 @@
+import ./quarter { q1, q2, q3, q4 }
 import ./tally { Count, tally_of }
-
-fn in_2026(number: Int) -> Quarter { Quarter { year: 2026, number } }
 
 // The first is for Q1 2026.
 fn pooled(tallies: [Tally?]) -> PooledChain? {
@@ -12,8 +11,8 @@ fn pooled(tallies: [Tally?]) -> PooledChain? {
 
 test "counts are added mark for mark, over the quarters that have some" {
   chain = pooled([tally_of([1, 2, 3]), none, tally_of([100, 0, 20]), none]) else panic("absent")
-  expect chain.totals.counts == [101, 2, 23] and chain.used == [in_2026(1), in_2026(3)]
-  expect chain.gaps == [2, 4].map(number => Gap { quarter: in_2026(number), scale: none })
+  expect chain.totals.counts == [101, 2, 23] and chain.used == [q1, q3]
+  expect chain.gaps == [q2, q4].map(quarter => Gap { quarter, scale: none })
 }
 
 test "a chain with no counts at all is absent" {
@@ -24,8 +23,8 @@ test "a chain is pooled on its newest scale, including from before it tried anot
   ten = tally_of(List.filled(10, Count(1)))
   chain =
     pooled([tally_of([1, 2, 3, 4, 5]), ten, tally_of([5, 4, 3, 2, 1]), none]) else panic("absent")
-  expect chain.totals.counts == [6, 6, 6, 6, 6] and chain.used == [in_2026(1), in_2026(3)]
-  expect chain.gaps[0] == Gap { quarter: in_2026(2), scale: ten.scale }
+  expect chain.totals.counts == [6, 6, 6, 6, 6] and chain.used == [q1, q3]
+  expect chain.gaps[0] == Gap { quarter: q2, scale: ten.scale }
 }
 
 test "scales differ if either end does, even with as many marks" {

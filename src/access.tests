@@ -2,7 +2,7 @@ import calls { Edit, Seen }
 import server/access_test { Customer }
 import server/scenarios { anonymous }
 import server/two_worlds
-import ../share/quarter { autumn, Quarter, summer }
+import ../share/quarter { q3, q4, Quarter }
 import ./account { joined, signed_in }
 import ./chains { chain_named }
 import ./comparison
@@ -60,21 +60,18 @@ test "a manager can't tell whether another chain has counts in an open quarter" 
 
     // Bo makes the calls whose arguments have to agree with what's saved.
     (bo, alder) = (group.bo.client, group.ann.chain_id)
-    _ = bo.post_call(Server.counts.sheet(autumn, alder))
-    _ = bo.post_call(Server.counts.sheet(autumn, group.bo.chain_id))
-    _ = bo.post_call(Server.comparison.around(autumn))
-    _ = bo.post_call(Server.quarters.progress(autumn))
+    _ = bo.post_call(Server.counts.sheet(q4, alder))
+    _ = bo.post_call(Server.counts.sheet(q4, group.bo.chain_id))
+    _ = bo.post_call(Server.comparison.around(q4))
+    _ = bo.post_call(Server.quarters.progress(q4))
     _ = bo.post_call(saving)
-    _ = bo.post_call(Server.counts.withdraw(autumn, alder, Seen.of(1)))
-    _ = bo.post_call(Server.quarters.open(autumn))
-    _ = bo.post_call(Server.quarters.close(autumn, Seen.of(Standing {
-      save_count: 2,
-      missing: "",
-    })))
+    _ = bo.post_call(Server.counts.withdraw(q4, alder, Seen.of(1)))
+    _ = bo.post_call(Server.quarters.open(q4))
+    _ = bo.post_call(Server.quarters.close(q4, Seen.of(Standing { save_count: 2, missing: "" })))
 
-    _ = bo.post_call(Server.quarters.remove(autumn))
+    _ = bo.post_call(Server.quarters.remove(q4))
     group.bo.save(List.filled(11, 8))
-    bo.send(Server.counts.withdraw(autumn, group.bo.chain_id, Seen.of(2)))
+    bo.send(Server.counts.withdraw(q4, group.bo.chain_id, Seen.of(2)))
     every_route.call_each(outsiders, guesses(group))
   })
 }
@@ -85,14 +82,14 @@ test "a manager's span doesn't depend on another chain's counts in an open quart
   has_closed_counts = each(false, true)
   two_worlds.run(play, worlds => {
     group = small_group()
-    (ann, bo, ends) = (group.ann, group.bo, [summer, Quarter { year: 2027, number: 1 }])
+    (ann, bo, ends) = (group.ann, group.bo, [q3, Quarter { year: 2027, number: 1 }])
     for quarter in ends {
       group.ida.send(Server.quarters.open(quarter))
       bo.save(List.filled(11, 7), quarter)
     }
 
     // Q4 stays open. Alder's only counts would be there, or else its newest, on another scale.
-    if has_closed_counts { ann.save([5, 4, 3, 2, 1], summer) }
+    if has_closed_counts { ann.save([5, 4, 3, 2, 1], q3) }
     for quarter in ends { group.close(quarter) }
     group.rescale(ann, 0, 2)
     saving = ann.saving([1, 2, 3])
@@ -128,11 +125,11 @@ test "a retired chain's manager can't tell what another chain reported, or wheth
   two_worlds.run(play, worlds => {
     group = small_group()
     (ann, bo) = (group.ann, group.bo)
-    group.ida.send(Server.quarters.open(summer))
-    for quarter in [summer, autumn] { ann.save([1, 2, 3, 4, 5], quarter) }
+    group.ida.send(Server.quarters.open(q3))
+    for quarter in [q3, q4] { ann.save([1, 2, 3, 4, 5], quarter) }
 
     // Birch reports for one quarter or the other. Q3 closes before the retirement, and Q4 after it.
-    (one, other) = (bo.saving(List.filled(11, 7), summer), bo.saving(List.filled(11, 8), autumn))
+    (one, other) = (bo.saving(List.filled(11, 7), q3), bo.saving(List.filled(11, 8), q4))
     _ = worlds.secretly_either(
       owner: bo.client,
       [ann.client],
@@ -140,7 +137,7 @@ test "a retired chain's manager can't tell what another chain reported, or wheth
       () => bo.client.post_call(other),
     )
 
-    group.close(quarter: summer)
+    group.close(quarter: q3)
     group.set_alder_retired(true)
     group.close()
     _ = ann.client.post_call(Server.comparison.around(none))

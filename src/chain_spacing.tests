@@ -2,7 +2,7 @@
 import test_tabs
 import unicode
 import server/scenarios { checkpoint }
-import ../share/quarter { autumn, summer }
+import ../share/quarter { q3, q4 }
 import ./chains { chain_named }
 import ./group { Group, Manager, manager_of, small_group }
 import ./main { play }
@@ -34,7 +34,7 @@ test "mails and downloads give a name with no stray spaces" {
       .any(it => it.starts_with("Cedar Court had only 80 guests"))
     expect translations(mail_to("ann", since)) == ["Cedar Court: 4 on 1 to 5 (only 80 guests)"]
 
-    tab = group.ida.open_tab("/translate?quarter={autumn}&chain={group.ann.chain_id}")
+    tab = group.ida.open_tab("/translate?quarter={q4}&chain={group.ann.chain_id}")
     expect download(tab, "Every mark")[2..] == ["Cedar Court|1 to 5|3|3|4|4|5"]
   })
 }
@@ -70,7 +70,7 @@ fn all_that_is_sent(name: Str) -> List<Text> {
   play(() => {
     group = small_group()
     (cy, since) = (add_chain(group, name), checkpoint())
-    group.ida.send(Server.quarters.open(summer))
+    group.ida.send(Server.quarters.open(q3))
     group.close()
     for to in mailed(since) {
       mail = mail_to(to, since)
@@ -78,8 +78,8 @@ fn all_that_is_sent(name: Str) -> List<Text> {
     }
 
     tab = group.ida.open_tab("/account")
-    for (first, manager) in [(summer, cy), (autumn, group.ann)] {
-      tab.visit("/translate?quarter={first}&last={autumn}&chain={manager.chain_id}")
+    for (first, manager) in [(q3, cy), (q4, group.ann)] {
+      tab.visit("/translate?quarter={first}&last={q4}&chain={manager.chain_id}")
       sent.append(download(tab, "Over time"))
     }
   })

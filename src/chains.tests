@@ -1,6 +1,6 @@
 import test_tabs { css }
 import server/scenarios { TestClient }
-import ../share/quarter { autumn, summer }
+import ../share/quarter { q3, q4 }
 import ../share/scale { Scale }
 import ./account { joined, signed_in }
 import ./group { Group, small_group }
@@ -129,7 +129,7 @@ test "an analyst renames and retires a chain, which then isn't asked for counts"
     tab.click("Retired")
     tab.click("Save")
     expect tab.texts(css("td .chain-name")) == ["Birch", "Cedar"]
-    expect group.ida.send(Server.quarters.progress(autumn)).chains.map(it => it.name) == ["Birch"]
+    expect group.ida.send(Server.quarters.progress(q4)).chains.map(it => it.name) == ["Birch"]
     expect group.ann.save([1, 2, 3, 4, 5]) fails e and e.message == "This chain has been retired."
   })
 }
@@ -137,16 +137,16 @@ test "an analyst renames and retires a chain, which then isn't asked for counts"
 test "a scale can't change under open counts, and closed ones keep theirs" with scenarios {
   play(() => {
     group = small_group()
-    group.ida.send(Server.quarters.open(summer))
-    group.ann.save([1, 2, 3, 4, 5], summer)
+    group.ida.send(Server.quarters.open(q3))
+    group.ann.save([1, 2, 3, 4, 5], q3)
     from_old_form = group.ann.saving([1, 2, 3, 4, 5])
     expect change_alder(group, chain_named("Alder", 1, 3)) fails e
       and e.message.starts_with("This chain has counts in Q3 2026.")
 
-    group.close(quarter: summer)
+    group.close(quarter: q3)
     change_alder(group, chain_named("Alder", 1, 3))
     expect group.ann.client.send(from_old_form) fails e and e.code == "changed_elsewhere"
     group.ann.save([1, 2, 3])
-    expect group.ann.saved(quarter: summer) == [1, 2, 3, 4, 5]
+    expect group.ann.saved(quarter: q3) == [1, 2, 3, 4, 5]
   })
 }

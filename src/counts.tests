@@ -1,6 +1,6 @@
 import tasks
 import server/scenarios { anonymous, kill, start }
-import ../share/quarter { autumn, summer }
+import ../share/quarter { q3, q4 }
 import ./group { manager_of, small_group }
 import ./main { play }
 import ./people { invited }
@@ -16,7 +16,7 @@ test "a correction replaces the counts, and the history keeps who saved what" {
     deputy.save([1, 2, 3, 4, 50])
     kill()
     start([])
-    history = group.ida.send(Server.counts.sheet(autumn, deputy.chain_id)).history
+    history = group.ida.send(Server.counts.sheet(q4, deputy.chain_id)).history
     expect history.map(it => "{it.number} {it.by} {it.tally?.guests() else 0}")
       == ["2 cy 60", "1 ann 15"]
   })
@@ -28,7 +28,7 @@ test "a history begins at the save that's asked for, or the nearest that there i
     for guests in 1..=3 { ann.save([guests, 0, 0, 0, 0]) }
     cases: List<(Int, List<Int>)> = [(2, [2, 1]), (1 << 50, [3, 2, 1]), (0, []), (-(1 << 50), [])]
     for (up_to, numbers) in cases {
-      shown = ann.client.send(Server.counts.sheet(autumn, ann.chain_id, up_to))
+      shown = ann.client.send(Server.counts.sheet(q4, ann.chain_id, up_to))
       expect shown.history.map(it => it.number) == numbers and shown.counts?.guests() == 3
     }
   })
@@ -39,7 +39,7 @@ test "nobody but a chain's own manager can change its counts" {
     group = small_group()
     group.ann.save([1, 2, 3, 4, 5])
     saving = group.ann.saving([9, 9, 9, 9, 9])
-    withdrawing = Server.counts.withdraw(autumn, group.ann.chain_id, Seen.of(1))
+    withdrawing = Server.counts.withdraw(q4, group.ann.chain_id, Seen.of(1))
     refusal = "Only a chain's own manager can change its counts."
     for other in [group.bo.client, group.ida, invited("al", :admin).0, invited("new").0] {
       expect other.send(saving) fails e and e.message == refusal
@@ -72,10 +72,9 @@ test "counts need a guest, the chain's own marks, and a quarter that's been open
 
     blank = typed_counts.of(ann.sheet().scale, none)
     backward = blank.reversed().map(row => MarkCount { ..row, guests: 1 })
-    expect ann.client.send(
-      Server.counts.save(autumn, ann.chain_id, Edit.of(blank, backward))
-    ) fails e and e.message == wrong_marks
-    expect ann.client.send(Server.counts.save(summer, ann.chain_id, Edit.of(blank, blank))) fails e
+    expect ann.client.send(Server.counts.save(q4, ann.chain_id, Edit.of(blank, backward))) fails e
+      and e.message == wrong_marks
+    expect ann.client.send(Server.counts.save(q3, ann.chain_id, Edit.of(blank, blank))) fails e
       and e.message == "Q3 2026 hasn't been opened."
     expect ann.sheet().history.is_empty()
   })
@@ -86,9 +85,9 @@ test "counts aren't withdrawn if they've been corrected since they were seen" {
     ann = small_group().ann
     ann.save([1, 2, 3, 4, 5])
     ann.save([5, 4, 3, 2, 1])
-    expect ann.client.send(Server.counts.withdraw(autumn, ann.chain_id, Seen.of(1))) fails e
+    expect ann.client.send(Server.counts.withdraw(q4, ann.chain_id, Seen.of(1))) fails e
       and e.code == "changed_elsewhere"
-    ann.client.send(Server.counts.withdraw(autumn, ann.chain_id, Seen.of(2)))
+    ann.client.send(Server.counts.withdraw(q4, ann.chain_id, Seen.of(2)))
     expect ann.saved().is_empty() and ann.sheet().history.size == 3
   })
 }

@@ -2,7 +2,7 @@
 import calls { Edit }
 import test_tabs { BrowserTab, css }
 import server/scenarios { anonymous, becomes_true, checkpoint, wait }
-import ../share/quarter { autumn }
+import ../share/quarter { q4 }
 import ./account { mailed_code, signed_in }
 import ./chains { chain_named }
 import ./group { Group, Manager, manager_of, small_group }
@@ -13,7 +13,7 @@ import ./reset
 with scenarios, test_tabs
 
 pub fn open_form(manager: Manager) -> BrowserTab {
-  manager.client.open_tab("/counts/{manager.chain_id}/{autumn}")
+  manager.client.open_tab("/counts/{manager.chain_id}/{q4}")
 }
 
 fn column(tab: BrowserTab, number: Int) -> List<Text> {
@@ -86,7 +86,7 @@ test "an admin can tell a manager's saves from those of a second account with th
     group = small_group()
     group.ann.save([1, 2, 3, 4, 5])
     named_manager(group, "ann", "ida-at-home").save([9, 2, 3, 4, 5])
-    tab = signed_in("admin").open_tab("/counts/{group.ann.chain_id}/{autumn}")
+    tab = signed_in("admin").open_tab("/counts/{group.ann.chain_id}/{q4}")
     expect tab.has_text(css(".history li:nth-child(1)"), "ida-at-home@example.com")
     expect tab.has_text(css(".history li:nth-child(2)"), "ann@example.com")
   })
@@ -110,7 +110,7 @@ test "the history shows an analyst each saver's address, whatever their name, an
       }
     }
 
-    lines = group.ida.open_tab("/counts/{group.ann.chain_id}/{autumn}").texts(css(".history li"))
+    lines = group.ida.open_tab("/counts/{group.ann.chain_id}/{q4}").texts(css(".history li"))
     expect lines.map(line => Account.all.filter(it => line.contains("{it.name}@example.com")))
       == savers.reversed().map(saver => List.filled(1, saver))
     expect not open_form(group.ann).received_text().contains("@example.com")
@@ -180,7 +180,7 @@ test "an analyst reads the counts but has no form, and another manager sees noth
   play(() => {
     group = small_group()
     group.ann.save([1, 2, 3, 4, 5000])
-    address = "/counts/{group.ann.chain_id}/{autumn}"
+    address = "/counts/{group.ann.chain_id}/{q4}"
     tab = group.ida.open_tab(address)
     expect column(tab, 2) == ["1", "2", "3", "4", "5,000"] and tab.count(css("input")) == 0
     expect tab.is_visible("Only a chain's own manager can change its counts.")

@@ -1,7 +1,7 @@
 // A small hotel group, which scenes start from.
 import calls { Edit, ExportCall, Seen }
 import server/scenarios { TestClient }
-import ../share/quarter { autumn, Quarter }
+import ../share/quarter { q4, Quarter }
 import ../share/scale { Scale }
 import ../share/tally { Count }
 import ../share/typed_counts
@@ -18,18 +18,18 @@ pub data Group { ida: TestClient, ann: Manager, bo: Manager }
 // manages Birch, which is rated from 0 to 10.
 pub fn small_group() -> Group {
   (ida, _) = invited("ida", :analyst)
-  ida.send(Server.quarters.open(autumn))
+  ida.send(Server.quarters.open(q4))
   ann = manager_of(ida.send(Server.chains.add(chain_named("Alder"))), "ann")
   bo = manager_of(ida.send(Server.chains.add(chain_named("Birch", 0, 10))), "bo")
   Group { ida, ann, bo }
 }
 
 // The call that an analyst's screen would make, from how the quarter stands now.
-pub fn closing(analyst: TestClient, quarter: Quarter = autumn) -> ExportCall<()> {
+pub fn closing(analyst: TestClient, quarter: Quarter = q4) -> ExportCall<()> {
   Server.quarters.close(quarter, Seen.of(analyst.send(Server.quarters.progress(quarter)).standing))
 }
 
-pub fn Group.close(self, quarter: Quarter = autumn) { @ida.send(closing(@ida, quarter)) }
+pub fn Group.close(self, quarter: Quarter = q4) { @ida.send(closing(@ida, quarter)) }
 
 pub fn Group.set_alder_retired(self, is_retired: Bool) {
   alder = Details { ..chain_named("Alder"), is_retired }
@@ -49,21 +49,17 @@ pub fn manager_of(chain_id: Str, name: Str) -> Manager {
   Manager { client, id, chain_id }
 }
 
-pub fn Manager.sheet(self, quarter: Quarter = autumn) -> counts.Sheet {
+pub fn Manager.sheet(self, quarter: Quarter = q4) -> counts.Sheet {
   @client.send(Server.counts.sheet(quarter, @chain_id))
 }
 
 // The counts that are saved now, which are empty if there are none.
-pub fn Manager.saved(self, quarter: Quarter = autumn) -> List<Count> {
+pub fn Manager.saved(self, quarter: Quarter = q4) -> List<Count> {
   @sheet(quarter).counts?.counts else []
 }
 
 // The call that the manager's form would make, from what's saved now.
-pub fn Manager.saving(
-  self,
-  guests: [Int],
-  quarter: Quarter = autumn,
-) -> ExportCall<List<MarkCount>> {
+pub fn Manager.saving(self, guests: [Int], quarter: Quarter = q4) -> ExportCall<List<MarkCount>> {
   sheet = @sheet(quarter)
   was = typed_counts.of(sheet.scale, sheet.counts)
   now = List.filled_by(guests.size, i => MarkCount {
@@ -75,10 +71,10 @@ pub fn Manager.saving(
 }
 
 // The call that the manager's Withdraw button would make, from what's saved now.
-pub fn Manager.withdrawing(self, quarter: Quarter = autumn) -> ExportCall<()> {
+pub fn Manager.withdrawing(self, quarter: Quarter = q4) -> ExportCall<()> {
   Server.counts.withdraw(quarter, @chain_id, Seen.of(@sheet(quarter).save_count))
 }
 
-pub fn Manager.save(self, guests: [Int], quarter: Quarter = autumn) {
+pub fn Manager.save(self, guests: [Int], quarter: Quarter = q4) {
   _ = @client.send(@saving(guests, quarter))
 }

@@ -2,7 +2,7 @@
 import calls { Edit }
 import test_tabs { BrowserTab, css }
 import server/scenarios { TestClient }
-import ../share/quarter { autumn }
+import ../share/quarter { q4 }
 import ./chains { chain_named }
 import ./counts_page { named_manager }
 import ./group { Group, small_group }
@@ -12,7 +12,7 @@ import ./people { invited }
 with scenarios, test_tabs
 
 fn open_history(group: Group, client: TestClient) -> BrowserTab {
-  client.open_tab("/counts/{group.ann.chain_id}/{autumn}")
+  client.open_tab("/counts/{group.ann.chain_id}/{q4}")
 }
 
 fn expect_nothing_cut_off(tab: BrowserTab, width: Int) {

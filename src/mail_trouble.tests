@@ -4,7 +4,7 @@ import server/scenarios {
   Behavior, PeerResponse, checkpoint, day, kill, listen_at, now, set_peer, set_peer_behavior, start,
   wait, write_bytes,
 }
-import ../share/quarter { autumn, Quarter, summer }
+import ../share/quarter { q3, q4, Quarter }
 import ./group { closing, Group, manager_of, small_group }
 import ./main { play }
 import ./people
@@ -175,11 +175,11 @@ test "whatever the relay answers for seven days, each mail goes once, soon after
   set_time_limit(2m)
   play(() => {
     group = three_managers()
-    group.ida.send(Server.quarters.open(summer))
-    group.ann.save([1, 2, 3, 4, 5], summer)
+    group.ida.send(Server.quarters.open(q3))
+    group.ann.save([1, 2, 3, 4, 5], q3)
     since = checkpoint()
     spells[0].trouble.begin()
-    for quarter in [summer, autumn] { group.close(quarter) }
+    for quarter in [q3, q4] { group.close(quarter) }
     for spell in spells {
       spell.trouble.begin()
       wait(spell.minutes * 1m)

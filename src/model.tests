@@ -4,7 +4,7 @@
 import calls { CallError, Edit, Seen }
 import server/scenarios { TestClient, checkpoint, kill, start, wait }
 import ../share/pooling { Gap, PooledChain }
-import ../share/quarter { autumn, Quarter, summer }
+import ../share/quarter { q2, q3, q4, Quarter }
 import ../share/scale { Scale }
 import ../share/totals { Total, Totals }
 import ../share/typed_counts { MarkCount }
@@ -26,9 +26,9 @@ type Hotel = alder | birch
 
 // A scene takes place in Q1 2027.
 table When | quarter: Quarter {
-  oldest   | Quarter { year: 2026, number: 2 }
-  earlier  | summer
-  latest   | autumn
+  oldest   | q2
+  earlier  | q3
+  latest   | q4
   future   | Quarter { year: 2027, number: 2 }
 }
 
@@ -432,7 +432,7 @@ test "the server agrees with the model when a chain is at its limit of saves" (s
       take_step(edit group, admin, edit model, step)
     }
 
-    expect group.ida.send(Server.counts.sheet(autumn, group.ann.chain_id)).save_count
+    expect group.ida.send(Server.counts.sheet(q4, group.ann.chain_id)).save_count
       == model.saves.count(it => it.0 is :latest and it.1 is :alder)
   })
 }

@@ -1,6 +1,6 @@
 import test_tabs { css }
 import server/scenarios
-import ../share/quarter { autumn, Quarter, summer }
+import ../share/quarter { q3, q4, Quarter }
 import ./group { Group, small_group }
 import ./main { play }
 import ./people { invited }
@@ -11,12 +11,12 @@ with scenarios, test_tabs
 test "a manager starts at their own chain's quarters" {
   play(() => {
     group = small_group()
-    for quarter in [summer, Quarter { year: 2027, number: 1 }] {
+    for quarter in [q3, Quarter { year: 2027, number: 1 }] {
       group.ida.send(Server.quarters.open(quarter))
     }
 
-    group.ann.save([1, 0, 0, 0, 3], summer)
-    group.close(quarter: summer)
+    group.ann.save([1, 0, 0, 0, 3], q3)
+    group.close(quarter: q3)
     group.ann.save([0, 0, 1, 0, 0])
     group.bo.save(List.filled(11, 7))
 
@@ -53,18 +53,18 @@ type Stage = unopened | opened | reported | closed
 test "what My chain says that a manager can do is what the server lets them do" {
   play(() => {
     (group, stage, is_retired) = (small_group(), each(Stage.all), each(false, true))
-    if stage is :unopened { group.ida.send(Server.quarters.remove(autumn)) }
+    if stage is :unopened { group.ida.send(Server.quarters.remove(q4)) }
     if stage is :reported | :closed { group.ann.save([1, 2, 3, 4, 5]) }
     if stage is :closed { group.close() }
     if is_retired { group.set_alder_retired(true) }
     said = group.ann.client.open_tab("/").texts(css("main"))[0]
 
     is_offered = said.contains("Enter the counts") or said.contains("Correct the counts")
-    expect is_offered == is_saved(group, autumn)
+    expect is_offered == is_saved(group, q4)
 
     // These two are promises about the next quarter that's opened.
-    group.ida.send(Server.quarters.open(summer))
-    can_report = is_saved(group, summer)
+    group.ida.send(Server.quarters.open(q3))
+    can_report = is_saved(group, q3)
     expect said.contains("You can change a quarter's counts") == can_report
     expect said.contains("until an analyst opens") == (can_report and stage is :unopened)
   })

@@ -1,14 +1,14 @@
 import test_tabs { css }
 import server/scenarios { TestClient, anonymous, checkpoint }
-import ../share/quarter { autumn }
+import ../share/quarter { q4 }
 import ./account { mailed_code, signed_in }
 import ./chains { chain_named }
 import ./group { small_group }
 import ./main { play }
 import ./people
+import ./quarters
 import ./reset
 import ./roles { Role }
-import ./quarters
 
 // Returns someone whom the admin has invited, and their account's id.
 pub fn invited(name: Str, role: Role = :manager, chain_id: Text? = none) -> (TestClient, Text) {
@@ -117,7 +117,7 @@ test "a manager who has left isn't listed for their chain, but their counts stay
     group = small_group()
     group.ann.save([1, 2, 3, 4, 5])
     group.ida.send(Server.people.set_disabled(group.ann.id, true))
-    alder = copy group.ida.send(Server.quarters.progress(autumn)).chains[0]
+    alder = copy group.ida.send(Server.quarters.progress(q4)).chains[0]
     expect alder.managers.is_empty() and alder.newest?.by == "ann"
   })
 }
@@ -129,7 +129,7 @@ test "a manager who has been disabled can't be given a chain" with scenarios, te
     assigning = Server.people.assign(group.ann.id, Edit.of(none, some(group.ann.chain_id)))
     expect group.ida.send(assigning) fails e
       and e.message == "Someone who has been disabled can't be given a chain."
-    expect group.ida.open_tab("/quarters/{autumn}").texts(css("td small")) == ["No manager", "bo"]
+    expect group.ida.open_tab("/quarters/{q4}").texts(css("td small")) == ["No manager", "bo"]
 
     tab = group.ida.open_tab("/people")
     expect tab.is_visible("Change the chain of bo")

@@ -1,7 +1,7 @@
 import tasks
 import test_tabs { css }
 import server/scenarios { becomes_true, checkpoint, kill, start }
-import ../share/quarter { autumn, summer }
+import ../share/quarter { q3, q4 }
 import ./account { joined, signed_in }
 import ./chains { chain_named }
 import ./counts
@@ -28,10 +28,10 @@ test "an analyst opens quarters, which are listed from the newest" with scenario
 test "a quarter is opened once, by an analyst, and not before it begins" with scenarios {
   play(() => {
     analyst = signed_in("admin")
-    expect joined("ann").send(Server.quarters.open(autumn)) fails e
+    expect joined("ann").send(Server.quarters.open(q4)) fails e
       and e.message == "Only an analyst can open a quarter."
-    analyst.send(Server.quarters.open(autumn))
-    expect analyst.send(Server.quarters.open(autumn)) fails e
+    analyst.send(Server.quarters.open(q4))
+    expect analyst.send(Server.quarters.open(q4)) fails e
       and e.message == "Q4 2026 is already open."
     expect analyst.send(Server.quarters.open(Quarter { year: 2027, number: 2 })) fails e
       and e.message == "Q2 2027 hasn't begun yet."
@@ -70,11 +70,11 @@ test "a closed quarter's counts can't be changed, even after a restart" with sce
     refusal = "Q4 2026 has been closed, so its counts are final."
     expect ann.save([5, 4, 3, 2, 1]) fails e and e.message == refusal
     expect bo.save(List.filled(11, 1)) fails e and e.message == refusal
-    expect ann.client.send(Server.counts.withdraw(autumn, ann.chain_id, Seen.of(1))) fails e
+    expect ann.client.send(Server.counts.withdraw(q4, ann.chain_id, Seen.of(1))) fails e
       and e.message == refusal
-    expect group.ida.send(Server.quarters.open(autumn)) fails e
+    expect group.ida.send(Server.quarters.open(q4)) fails e
       and e.message == "Q4 2026 is closed, and can't be reopened."
-    expect group.ida.send(Server.quarters.remove(autumn)) fails e
+    expect group.ida.send(Server.quarters.remove(q4)) fails e
       and e.message == "Q4 2026 has already been closed."
     expect ann.saved() == [1, 2, 3, 4, 5]
   })
@@ -112,7 +112,7 @@ test "a manager whose save arrives after the closing is told so" with scenarios,
   play(() => {
     group = small_group()
     group.ann.save([1, 2, 3, 4, 5])
-    tab = group.ann.client.open_tab("/counts/{group.ann.chain_id}/{autumn}")
+    tab = group.ann.client.open_tab("/counts/{group.ann.chain_id}/{q4}")
     tab.type("Guests who gave 1", "100")
     tab.set_network(:late_request(2s))
     tab.click("Save counts")
@@ -129,11 +129,11 @@ test "a quarter that was opened by mistake is removed, unless it has counts"
   play(() => {
     group = small_group()
     group.ann.save([1, 2, 3, 4, 5])
-    group.ida.send(Server.quarters.open(summer))
-    expect group.ida.send(Server.quarters.remove(autumn)) fails e
+    group.ida.send(Server.quarters.open(q3))
+    expect group.ida.send(Server.quarters.remove(q4)) fails e
       and e.message == "Counts have been saved for Q4 2026, so it can't be removed."
-    expect group.ann.client.send(Server.quarters.remove(summer)) fails e and e.kind is :forbidden
-    tab = group.ida.open_tab("/quarters/{summer}")
+    expect group.ann.client.send(Server.quarters.remove(q3)) fails e and e.kind is :forbidden
+    tab = group.ida.open_tab("/quarters/{q3}")
     tab.click("Remove the quarter")
     expect tab.texts(css(".quarter-name")) == ["Q4 2026"]
   })
@@ -144,7 +144,7 @@ test "closing is stopped once if counts change while the analyst is deciding"
   play(() => {
     group = small_group()
     group.ann.save([1, 2, 3, 4, 5])
-    tab = group.ida.open_tab("/quarters/{autumn}")
+    tab = group.ida.open_tab("/quarters/{q4}")
     tab.click("Close the quarter")
     group.ann.save([1, 2, 3, 4, 5000])
     expect becomes_true(10s, () => tab.has_text(css(".stats"), "5,010"))
@@ -162,7 +162,7 @@ test "closing is stopped once if a chain goes missing while the analyst is decid
     group = small_group()
     group.ann.save([1, 2, 3, 4, 5])
     group.bo.save(List.filled(11, 7))
-    tab = group.ida.open_tab("/quarters/{autumn}")
+    tab = group.ida.open_tab("/quarters/{q4}")
     tab.click("Close the quarter")
     _ = signed_in("admin").send(Server.chains.add(chain_named("Cedar")))
     expect becomes_true(10s, () => tab.has_text(css("tbody"), "Cedar"))

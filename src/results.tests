@@ -1,5 +1,5 @@
 // The figures and the wording, from tables that are filled in by hand.
-import ../share/quarter { autumn, moment }
+import ../share/quarter { moment, q4 }
 import ../share/tally { Count, tally_of }
 import ./state { Chain, Closing, empty_state, Entry }
 
@@ -10,7 +10,7 @@ fn report(edit db: State, id: Str, name: Str, counts: List<Count>, lowest: Int =
   tally = tally_of(counts, lowest)
   db.chains.put(id, Chain { name, scale: tally.scale })
   db.managers.put(id, id)
-  db.add_entry(autumn, id, Entry { tally, by: id, at: now })
+  db.add_entry(q4, id, Entry { tally, by: id, at: now })
 }
 
 // The ids aren't in the order of the names.
@@ -19,12 +19,12 @@ fn closed_quarter() -> State {
   report(edit db, "3", "Alder", [10, 20, 40, 70, 60])
   report(edit db, "2", "birch", [0, 0, 0, 0, 0, 10, 10, 20, 30, 20, 10], lowest: 0)
   report(edit db, "1", "Cedar", [10, 35, 35])
-  db.quarters.put(autumn, :closed(Closing { by: "ida", at: now }))
+  db.quarters.put(q4, :closed(Closing { by: "ida", at: now }))
   db
 }
 
 fn results_of(db: State, id: Str) -> Results {
-  for_manager(db, id, autumn, id) else panic("there are no results")
+  for_manager(db, id, q4, id) else panic("there are no results")
 }
 
 fn text_for(db: State, id: Str) -> Text { results_of(db, id).text("https://app.example") }
@@ -49,10 +49,10 @@ test "the results have a chain's figures, a line for each other chain by name, a
 
 test "there are no results for an open quarter, or for another manager's chain" {
   var db = closed_quarter()
-  expect for_manager(db, "1", autumn, "3") is none
-  expect for_manager(db, "nobody", autumn, "3") is none
-  db.quarters.put(autumn, :open)
-  expect for_manager(db, "3", autumn, "3") is none
+  expect for_manager(db, "1", q4, "3") is none
+  expect for_manager(db, "nobody", q4, "3") is none
+  db.quarters.put(q4, :open)
+  expect for_manager(db, "3", q4, "3") is none
 }
 
 test "a retired chain's results are the same whichever other chains reported" {
@@ -61,9 +61,7 @@ test "a retired chain's results are the same whichever other chains reported" {
   text = text_for(db, "3")
   expect text.contains("200 guests") and text.contains("because yours has been retired")
   expect text_for(db, "1").contains("\nAlder: 3 on 1 to 5\n")
-  for id in ["1", "2"] {
-    db.add_entry(autumn, id, Entry { tally: none, by: id, at: now })
-  }
+  for id in ["1", "2"] { db.add_entry(q4, id, Entry { tally: none, by: id, at: now }) }
 
   expect text_for(db, "3") == text
 }

@@ -2,7 +2,7 @@
 import tasks
 import test_tabs { css }
 import server/scenarios { Checkpoint, OutgoingCall, checkpoint, kill, start, wait }
-import ../share/quarter { autumn, summer }
+import ../share/quarter { q3, q4 }
 import ../share/tally { Count }
 import ./chains { chain_named }
 import ./group { closing, Group, Manager, manager_of, small_group }
@@ -54,7 +54,7 @@ fn links(sent: OutgoingCall) -> List<Text> {
 test "each manager of a chain that has counts gets a mail of their own, which links to Translate" {
   play(() => {
     (group, since) = (four_chains().group, checkpoint())
-    office = group.ida.open_tab("/quarters/{autumn}")
+    office = group.ida.open_tab("/quarters/{q4}")
     office.click("Close the quarter")
     expect office.has_text(css("dialog"), "Managers will be emailed their results.")
     office.click("Close it for good")
@@ -132,7 +132,7 @@ test "only the close that succeeds sends mail, and that has the corrected counts
     expect mailed(since).is_empty()
 
     // The page sends this close twice, since its reply is lost.
-    tab = group.ida.open_tab("/quarters/{autumn}")
+    tab = group.ida.open_tab("/quarters/{q4}")
     tab.click("Close the quarter")
     tab.set_network(:lost_reply(1))
     tab.click("Close it for good")
@@ -165,9 +165,9 @@ test "if two analysts close a quarter at once, each manager gets one mail" {
 test "a chain that reported alone is told that no other has counts" {
   play(() => {
     (group, since) = (four_chains().group, checkpoint())
-    group.ida.send(Server.quarters.open(summer))
-    group.ann.save([0, 0, 10, 20, 10], summer)
-    group.close(quarter: summer)
+    group.ida.send(Server.quarters.open(q3))
+    group.ann.save([0, 0, 10, 20, 10], q3)
+    group.close(quarter: q3)
     expect mailed(since) == ["al", "ann"]
     sent = mail_to("ann", since)
     expect sent.header("subject") == "Alder's results for Q3 2026"
@@ -201,7 +201,7 @@ test "a site that isn't set up for mail promises none, and sends none once it ha
     ]
 
     start([each("SMTP=", "MAIL_FROM=", "SITE_URL=")])
-    (tab, since) = (group.ida.open_tab("/quarters/{autumn}"), checkpoint())
+    (tab, since) = (group.ida.open_tab("/quarters/{q4}"), checkpoint())
     tab.click("Close the quarter")
     expect tab.has_text(css("dialog"), "can't be reopened") and not tab.screen().contains("mail")
     tab.click("Close it for good")
@@ -209,9 +209,9 @@ test "a site that isn't set up for mail promises none, and sends none once it ha
 
     // Only the quarter that's closed afterward is mailed.
     start(working)
-    group.ida.send(Server.quarters.open(summer))
-    group.bo.save(List.filled(11, 1), summer)
-    group.close(quarter: summer)
+    group.ida.send(Server.quarters.open(q3))
+    group.bo.save(List.filled(11, 1), q3)
+    group.close(quarter: q3)
     expect mailed(since, after: 1h) == ["bo"]
     expect mail_to("bo", since).header("subject") == "Birch's results for Q3 2026"
   })

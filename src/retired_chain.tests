@@ -2,7 +2,7 @@
 import calls { Edit }
 import test_tabs { BrowserTab, css }
 import server/scenarios { becomes_true, wait }
-import ../share/quarter { autumn, summer }
+import ../share/quarter { q3, q4 }
 import ./comparison
 import ./counts
 import ./group { Group, manager_of, small_group }
@@ -17,16 +17,14 @@ const retired = "You can't compare the chains, because yours has been retired."
 // Q3 is closed, with both chains' counts, and Q4 is open.
 fn group_with_closed_quarter() -> Group {
   group = small_group()
-  group.ida.send(Server.quarters.open(summer))
-  group.ann.save([1, 2, 3, 4, 5], summer)
-  group.bo.save([0, 0, 0, 0, 0, 10, 10, 20, 30, 20, 10], summer)
-  group.close(quarter: summer)
+  group.ida.send(Server.quarters.open(q3))
+  group.ann.save([1, 2, 3, 4, 5], q3)
+  group.bo.save([0, 0, 0, 0, 0, 10, 10, 20, 30, 20, 10], q3)
+  group.close(quarter: q3)
   group
 }
 
-fn link(group: Group) -> Text {
-  "/translate?quarter={summer}&chain={group.ann.chain_id}&mark=4"
-}
+fn link(group: Group) -> Text { "/translate?quarter={q3}&chain={group.ann.chain_id}&mark=4" }
 
 fn shows_translation(tab: BrowserTab) -> Bool {
   tab.texts(css(".equivalent")) == ["4 of 5", "8 of 10"]
@@ -71,7 +69,7 @@ test "a saved link says that the chain is retired, and its open screen is sent n
   play(() => {
     group = group_with_closed_quarter()
     group.set_alder_retired(true)
-    tab = group.ann.client.open_tab(each(link(group), "/translate?quarter={autumn}", "/translate"))
+    tab = group.ann.client.open_tab(each(link(group), "/translate?quarter={q4}", "/translate"))
     expect shows_only_retirement(tab) and not tab.received_text().contains("Birch")
 
     wait(2s)
@@ -89,8 +87,8 @@ test "a retired chain's manager gets no other chain's counts, whenever the quart
     group.set_alder_retired(true)
     group.bo.save(List.filled(11, 7))
     group.close()
-    for quarter in [summer, autumn] {
-      compared = group.ann.client.send(Server.comparison.around(quarter, each(none, some(autumn))))
+    for quarter in [q3, q4] {
+      compared = group.ann.client.send(Server.comparison.around(quarter, each(none, some(q4))))
       expect compared.choices.is_empty() and compared.periods.is_empty()
       expect compared.chains.is_empty()
       expect group.ann.client.send(Server.counts.sheet(quarter, group.bo.chain_id)) fails e

@@ -2,7 +2,7 @@ import calls { Edit }
 import tasks
 import test_tabs { css }
 import server/scenarios { checkpoint, kill, move_clock, start, wait }
-import ../share/quarter { autumn, moment, summer }
+import ../share/quarter { moment, q3, q4 }
 import ../share/typed_counts
 import ../share/typed_counts { MarkCount }
 import ./counts
@@ -39,7 +39,7 @@ fn save_often(manager: Manager, times: Int) {
   var was = typed_counts.of(sheet.scale, sheet.counts)
   for i in 1..=times {
     typed = was.map(row => MarkCount { ..row, guests: 1000 + sheet.save_count + i })
-    was = manager.client.send(Server.counts.save(autumn, manager.chain_id, Edit.of(was, typed)))
+    was = manager.client.send(Server.counts.save(q4, manager.chain_id, Edit.of(was, typed)))
   }
 }
 
@@ -53,7 +53,7 @@ test "a chain's managers share 100 saves in any 60 minutes, through a restart" {
   play(() => {
     group = small_group()
     (ann, al) = (group.ann, manager_of(group.ann.chain_id, "al"))
-    group.ida.send(Server.quarters.open(summer))
+    group.ida.send(Server.quarters.open(q3))
     wait_until("10:00")
     save_often(ann, 1)
     wait_until("10:30")
@@ -64,7 +64,7 @@ test "a chain's managers share 100 saves in any 60 minutes, through a restart" {
     // Each call takes a few ms, so the saves were made just after their minute.
     wait_until("10:45")
     wait(1s)
-    tab = ann.client.open_tab("/counts/{ann.chain_id}/{autumn}")
+    tab = ann.client.open_tab("/counts/{ann.chain_id}/{q4}")
     for mark in 1..=5 { tab.type("Guests who gave {mark}", "{mark}") }
     tab.click("Save counts")
     expect tab.is_visible(refusal("15 minutes")) and tab.is_visible("Not saved yet")
@@ -75,7 +75,7 @@ test "a chain's managers share 100 saves in any 60 minutes, through a restart" {
     ann.client.send(ann.withdrawing())
 
     wait_until("10:46")
-    ann.save([1, 2, 3, 4, 5], summer)
+    ann.save([1, 2, 3, 4, 5], q3)
     group.bo.save(List.filled(11, 7))
     kill()
     start([])
@@ -125,7 +125,7 @@ test "the last save isn't refused when its reply is lost and it's sent again" {
   play(() => {
     ann = small_group().ann
     save_often(ann, 99)
-    tab = ann.client.open_tab("/counts/{ann.chain_id}/{autumn}")
+    tab = ann.client.open_tab("/counts/{ann.chain_id}/{q4}")
     tab.type("Guests who gave 1", "7")
     tab.set_network(:lost_reply(1))
     tab.click("Save counts")

@@ -2,7 +2,7 @@
 import csv
 import test_tabs { BrowserTab, css }
 import server/scenarios { becomes_true, wait }
-import ../share/quarter { Quarter, quarter_of }
+import ../share/quarter { q1, q2, q3, q4, Quarter, quarter_of }
 import ./account { signed_in }
 import ./chains { chain_named }
 import ./group { Group, manager_of, small_group }
@@ -11,11 +11,6 @@ import ./quarters
 import ./translate_page { equivalents, table_row }
 
 with scenarios, test_tabs
-
-const q1 = Quarter { year: 2026, number: 1 }
-const q2 = Quarter { year: 2026, number: 2 }
-const q3 = Quarter { year: 2026, number: 3 }
-const q4 = Quarter { year: 2026, number: 4 }
 
 // Only Q3 is open. Birch withdrew its Q2, and Cedar changed its scale for Q3 and has no Q4.
 pub fn group_with_a_year() -> Group {

@@ -1,7 +1,7 @@
 // These tests break each rule in `State.rules` on purpose. The mutations never do, so nothing else
 // would notice if a rule were weakened or removed.
 
-import ../share/quarter { autumn, moment, summer }
+import ../share/quarter { moment, q2, q3, q4 }
 import ../share/tally { Count, tally_of }
 
 // Each change is made in the last second of Q1 2027.
@@ -20,9 +20,9 @@ fn sample_state() -> State {
 
   sample.managers.insert("ann", "alder")
   sample.managers.insert("bo", "birch")
-  sample.quarters.insert(summer, closed)
-  sample.quarters.insert(autumn, :open)
-  for quarter in [summer, autumn] { enter(edit sample, (quarter, "alder", 1), "ann") }
+  sample.quarters.insert(q3, closed)
+  sample.quarters.insert(q4, :open)
+  for quarter in [q3, q4] { enter(edit sample, (quarter, "alder", 1), "ann") }
   sample
 }
 
@@ -75,17 +75,17 @@ test "a manager's chain exists, and stays" {
 
 test "only an analyst opens or closes a quarter" {
   rule = "only an analyst opens or closes a quarter"
-  winter = Quarter { year: 2027, number: 1 }
-  expect broken_rule("ida", :analyst, db => db.quarters.put(winter, :open)) is none
-  expect broken_rule("ida", :analyst, db => db.quarters.put(autumn, closed)) is none
-  expect broken_rule("ann", :manager, db => db.quarters.put(winter, :open)) == rule
-  expect broken_rule("ann", :manager, db => db.quarters.put(autumn, closed)) == rule
+  current = Quarter { year: 2027, number: 1 }
+  expect broken_rule("ida", :analyst, db => db.quarters.put(current, :open)) is none
+  expect broken_rule("ida", :analyst, db => db.quarters.put(q4, closed)) is none
+  expect broken_rule("ann", :manager, db => db.quarters.put(current, :open)) == rule
+  expect broken_rule("ann", :manager, db => db.quarters.put(q4, closed)) == rule
 }
 
 test "a closed quarter stays closed" {
   rule = "a closed quarter stays closed"
-  expect broken_rule("ida", :admin, db => db.quarters.put(summer, :open)) == rule
-  expect broken_rule("ida", :admin, db => db.quarters.remove(summer)) == rule
+  expect broken_rule("ida", :admin, db => db.quarters.put(q3, :open)) == rule
+  expect broken_rule("ida", :admin, db => db.quarters.remove(q3)) == rule
 }
 
 test "a quarter isn't opened before it begins" {
@@ -96,19 +96,18 @@ test "a quarter isn't opened before it begins" {
 
 test "a quarter isn't closed with no saves, but may be with only withdrawn counts" {
   rule = "a quarter isn't closed with no saves"
-  spring = Quarter { year: 2026, number: 2 }
-  expect broken_rule("ida", :analyst, db => db.quarters.put(spring, closed)) == rule
+  expect broken_rule("ida", :analyst, db => db.quarters.put(q2, closed)) == rule
 
   var start = sample_state()
-  withdraw(edit start, autumn, "alder")
-  expect broken_rule_from(start, "ida", :analyst, db => db.quarters.put(autumn, closed)) is none
-  enter(edit start, (autumn, "birch", 1), "bo")
-  expect broken_rule_from(start, "ida", :analyst, db => db.quarters.put(autumn, closed)) is none
+  withdraw(edit start, q4, "alder")
+  expect broken_rule_from(start, "ida", :analyst, db => db.quarters.put(q4, closed)) is none
+  enter(edit start, (q4, "birch", 1), "bo")
+  expect broken_rule_from(start, "ida", :analyst, db => db.quarters.put(q4, closed)) is none
 }
 
 test "a closing says who made it, and when" {
   untrue = each(Closing { by: "al", at: now }, Closing { by: "ida", at: now - 1s })
-  expect broken_rule("ida", :analyst, db => db.quarters.put(autumn, :closed(untrue)))
+  expect broken_rule("ida", :analyst, db => db.quarters.put(q4, :closed(untrue)))
     == "a closing says who made it, and when"
 }
 
@@ -124,7 +123,7 @@ test "a scale doesn't change under an open quarter's counts" {
 
   // That leaves Alder with counts only in a closed quarter.
   var start = sample_state()
-  withdraw(edit start, autumn, "alder")
+  withdraw(edit start, q4, "alder")
   expect broken_rule_from(start, "ida", :analyst, db => db.chains.put("alder", rescaled)) is none
 }
 
@@ -132,30 +131,30 @@ test "a retired chain's counts don't change" {
   rule = "a retired chain's counts don't change"
   var start = sample_state()
   start.chains.put("alder", Chain { name: "alder", scale: out_of_five, is_retired: true })
-  expect broken_rule_from(start, "ann", :manager, db => enter(edit db, (autumn, "alder", 2), "ann"))
+  expect broken_rule_from(start, "ann", :manager, db => enter(edit db, (q4, "alder", 2), "ann"))
     == rule
-  expect broken_rule_from(start, "ann", :manager, db => withdraw(edit db, autumn, "alder")) == rule
-  expect broken_rule_from(start, "bo", :manager, db => enter(edit db, (autumn, "birch", 1), "bo"))
+  expect broken_rule_from(start, "ann", :manager, db => withdraw(edit db, q4, "alder")) == rule
+  expect broken_rule_from(start, "bo", :manager, db => enter(edit db, (q4, "birch", 1), "bo"))
     is none
 }
 
 test "only a chain's own manager changes its counts" {
   rule = "only a chain's own manager changes its counts"
-  expect broken_rule("ann", :manager, db => enter(edit db, (autumn, "alder", 2), "ann")) is none
-  expect broken_rule("bo", :manager, db => enter(edit db, (autumn, "alder", 2), "bo")) == rule
-  expect broken_rule("cy", :manager, db => enter(edit db, (autumn, "alder", 2), "cy")) == rule
-  expect broken_rule("ann", :analyst, db => enter(edit db, (autumn, "alder", 2), "ann")) == rule
+  expect broken_rule("ann", :manager, db => enter(edit db, (q4, "alder", 2), "ann")) is none
+  expect broken_rule("bo", :manager, db => enter(edit db, (q4, "alder", 2), "bo")) == rule
+  expect broken_rule("cy", :manager, db => enter(edit db, (q4, "alder", 2), "cy")) == rule
+  expect broken_rule("ann", :analyst, db => enter(edit db, (q4, "alder", 2), "ann")) == rule
 }
 
 test "counts change only while their quarter is open" {
-  quarter = each(summer, Quarter { year: 2020, number: 1 })
+  quarter = each(q3, Quarter { year: 2020, number: 1 })
   expect broken_rule("ann", :manager, db => enter(edit db, (quarter, "alder", 2), "ann"))
     == "counts change only while their quarter is open"
 }
 
 test "every save of counts is kept" {
   rule = "every save of counts is kept"
-  key = (autumn, Text("alder"), 1)
+  key = (q4, Text("alder"), 1)
   expect broken_rule("ann", :manager, db => db.entries.remove(key)) == rule
   expect broken_rule("ann", :manager, db => enter(edit db, key, "ann", counts: [5, 4, 3, 2, 1]))
     == rule
@@ -163,14 +162,14 @@ test "every save of counts is kept" {
 
 test "counts are saved on their chain's scale, in the saver's name" {
   rule = "counts are saved on their chain's scale, in the saver's name"
-  key = (autumn, Text("alder"), 2)
+  key = (q4, Text("alder"), 2)
   expect broken_rule("ann", :manager, db => enter(edit db, key, "ann", counts: [1, 2, 3])) == rule
   expect broken_rule("ann", :manager, db => enter(edit db, key, "bo")) == rule
 }
 
 test "a save says when it was made" {
   backdated = Entry { tally: none, by: "ann", at: now - 1s }
-  expect broken_rule("ann", :manager, db => db.add_entry(autumn, "alder", backdated))
+  expect broken_rule("ann", :manager, db => db.add_entry(q4, "alder", backdated))
     == "a save says when it was made"
 }
 
@@ -179,7 +178,7 @@ fn busy_state(count: Int, age: Duration) -> State {
   var busy = sample_state()
   for i in 0..count {
     at = if i == 0 { now - age } else { now }
-    busy.add_entry(autumn, "birch", Entry { tally: none, by: "bo", at })
+    busy.add_entry(q4, "birch", Entry { tally: none, by: "bo", at })
   }
 
   busy
@@ -196,7 +195,7 @@ test "a quarter gets at most 100 saves an hour from a chain" {
     (101, 60m, false),
   ]
   for (count, age, is_allowed) in cases {
-    key = (autumn, Text("birch"), count + 1)
+    key = (q4, Text("birch"), count + 1)
     broken =
       broken_rule_from(busy_state(count, age), "bo", :manager, db => enter(edit db, key, "bo"))
     expect if is_allowed { broken is none } else { broken == rule }
@@ -204,33 +203,32 @@ test "a quarter gets at most 100 saves an hour from a chain" {
 
   // Nor can one change add two saves where there's room for one.
   expect broken_rule_from(busy_state(99, 0s), "bo", :manager, db => {
-    for number in [100, 101] { enter(edit db, (autumn, "birch", number), "bo") }
+    for number in [100, 101] { enter(edit db, (q4, "birch", number), "bo") }
   }) == rule
 }
 
 test "a history that's already over the limit is valid, and stops no other change" {
   busy = busy_state(150, 0s)
   expect busy.has_valid_entries()
-  expect broken_rule_from(busy, "ann", :manager, db => enter(edit db, (autumn, "alder", 2), "ann"))
+  expect broken_rule_from(busy, "ann", :manager, db => enter(edit db, (q4, "alder", 2), "ann"))
     is none
-  expect broken_rule_from(busy, "ida", :analyst, db => db.quarters.put(autumn, closed)) is none
+  expect broken_rule_from(busy, "ida", :analyst, db => db.quarters.put(q4, closed)) is none
 }
 
 test "saves are numbered from 1, with no gaps" {
   rule = "saves are numbered from 1, with no gaps"
   for number in [-1, 0, 3] {
-    expect broken_rule("ann", :manager, db => enter(edit db, (autumn, "alder", number), "ann"))
-      == rule
+    expect broken_rule("ann", :manager, db => enter(edit db, (q4, "alder", number), "ann")) == rule
   }
 
-  expect broken_rule("bo", :manager, db => enter(edit db, (autumn, "birch", 2), "bo")) == rule
-  expect broken_rule("bo", :manager, db => enter(edit db, (autumn, "birch", 1), "bo")) is none
+  expect broken_rule("bo", :manager, db => enter(edit db, (q4, "birch", 2), "bo")) == rule
+  expect broken_rule("bo", :manager, db => enter(edit db, (q4, "birch", 1), "bo")) is none
 }
 
 test "a start refuses saves that have a gap, or that their chain doesn't own" {
   var gapped = sample_state(), misplaced = sample_state()
-  enter(edit gapped, (summer, "alder", 3), "ann")
-  misplaced.entries.put((summer, "birch", 1), Private("alder", Entry {
+  enter(edit gapped, (q3, "alder", 3), "ann")
+  misplaced.entries.put((q3, "birch", 1), Private("alder", Entry {
     tally: none,
     by: "bo",
     at: now,
@@ -241,6 +239,6 @@ test "a start refuses saves that have a gap, or that their chain doesn't own" {
 }
 
 test "a quarter that has counts isn't removed" {
-  expect broken_rule("ida", :analyst, db => db.quarters.remove(autumn))
+  expect broken_rule("ida", :analyst, db => db.quarters.remove(q4))
     == "a quarter that has counts isn't removed"
 }

@@ -3,7 +3,7 @@ import calls { Edit }
 import csv
 import test_tabs { BrowserTab, css }
 import server/scenarios { becomes_true }
-import ../share/quarter { autumn, Quarter, summer }
+import ../share/quarter { q1, q2, q3, q4, Quarter }
 import ./account { signed_in }
 import ./chains { chain_named }
 import ./group { Group, manager_of, small_group }
@@ -138,16 +138,16 @@ test "an open quarter is marked as provisional, and follows a manager's correcti
 test "each quarter is translated by its own counts" {
   play(() => {
     group = rated_group()
-    group.ida.send(Server.quarters.open(summer))
-    group.ann.save([0, 0, 0, 9, 1], summer)
+    group.ida.send(Server.quarters.open(q3))
+    group.ann.save([0, 0, 0, 9, 1], q3)
     tab = group.ida.open_tab("/translate")
     tab.type("First quarter", "Q3 2026")
     expect tab.is_visible("It takes two chains' counts to translate a mark, and Q3 2026 has 1.")
-    group.bo.save(List.filled(11, 10), summer)
+    group.bo.save(List.filled(11, 10), q3)
     expect becomes_true(10s, () => equivalents(tab) == ["4 of 5", "4 of 10"])
     expect tab.address() == "/translate?quarter=2026-Q3"
 
-    tab.visit("/quarters/{autumn}")
+    tab.visit("/quarters/{q4}")
     tab.click("Translate its marks")
     expect equivalents(tab) == ["4 of 5", "8 of 10", "3 of 3"]
   })
@@ -158,7 +158,7 @@ test "a manager translates from their own chain, once the quarter is closed" {
     group = rated_group()
     tab = group.bo.client.open_tab("/translate")
     expect tab.is_visible("You can compare the chains once an analyst has closed a quarter.")
-    group.close(quarter: autumn)
+    group.close(quarter: q4)
     expect becomes_true(10s, () => tab.is_visible("8 of 10 at Birch"))
   })
 }
@@ -215,16 +215,15 @@ test "every mark's equivalents are in one table, which can be downloaded" {
 
 test "over time, a quarter with no counts or on another scale gets a dash" {
   play(() => {
-    (group, spring) = (small_group(), Quarter { year: 2026, number: 2 })
-    winter = Quarter { year: 2026, number: 1 }
-    for quarter in [winter, spring, summer] { group.ida.send(Server.quarters.open(quarter)) }
+    group = small_group()
+    for quarter in [q1, q2, q3] { group.ida.send(Server.quarters.open(quarter)) }
     (usual, short) = (chain_named("Birch", 0, 10), chain_named("Birch", 1, 2))
     _ = group.ida.send(Server.chains.update(group.bo.chain_id, Edit.of(usual, short)))
-    group.bo.save([1, 1], winter)
-    for quarter in [winter, spring, summer, autumn] { group.ann.save([5, 10, 20, 35, 30], quarter) }
-    group.close(quarter: winter)
+    group.bo.save([1, 1], q1)
+    for quarter in [q1, q2, q3, q4] { group.ann.save([5, 10, 20, 35, 30], quarter) }
+    group.close(quarter: q1)
     _ = group.ida.send(Server.chains.update(group.bo.chain_id, Edit.of(short, usual)))
-    group.bo.save(List.filled(11, 10), summer)
+    group.bo.save(List.filled(11, 10), q3)
     group.bo.save([0, 2, 2, 4, 6, 10, 16, 40, 60, 40, 20])
 
     tab = group.ida.open_tab("/translate")
@@ -240,7 +239,7 @@ fn group_with_seven_quarters() -> Group {
   group = small_group()
   for mark in 1..=7 {
     quarter = Quarter { year: 2025 + mark / 4, number: mark % 4 + 1 }
-    if quarter != autumn { group.ida.send(Server.quarters.open(quarter)) }
+    if quarter != q4 { group.ida.send(Server.quarters.open(quarter)) }
     group.ann.save([5, 10, 20, 35, 30], quarter)
     group.bo.save(List.filled_by(11, other => if other == mark { 100 } else { 0 }), quarter)
   }
@@ -263,9 +262,9 @@ test "over time covers the chosen quarter and five before it, and not a seventh"
 
 test "a quarter that a manager may not compare doesn't use up one of their six" {
   play(() => {
-    (group, still_open) = (group_with_seven_quarters(), Quarter { year: 2026, number: 1 })
+    group = group_with_seven_quarters()
     for listed in group.ida.send(Server.quarters.list()) {
-      if listed.quarter != still_open { group.close(quarter: listed.quarter) }
+      if listed.quarter != q1 { group.close(quarter: listed.quarter) }
     }
 
     tab = group.ann.client.open_tab("/translate")
@@ -280,8 +279,8 @@ test "no screen breaks when someone clicks and types at random" {
     group = rated_group()
     match each(0, 1, 2) {
       0 => group.ida.open_tab("/translate").run_random_steps(60)
-      1 => group.ida.open_tab("/quarters/{autumn}").run_random_steps(60)
-      else => group.bo.client.open_tab("/counts/{group.bo.chain_id}/{autumn}").run_random_steps(60)
+      1 => group.ida.open_tab("/quarters/{q4}").run_random_steps(60)
+      else => group.bo.client.open_tab("/counts/{group.bo.chain_id}/{q4}").run_random_steps(60)
     }
   })
 }

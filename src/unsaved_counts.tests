@@ -2,7 +2,7 @@
 import calls { Edit }
 import test_tabs { BrowserTab, css }
 import server/scenarios
-import ../share/quarter { autumn, summer }
+import ../share/quarter { q3, q4 }
 import ../share/scale { Scale }
 import ../share/tally { Count }
 import ./account { sign_in_by_form }
@@ -33,7 +33,7 @@ test "pasted counts come back after Back and a reload, with what was typed over 
     tab.back()
     expect fields(tab) == ["10", "20", "40", "70", "60"]
     expect tab.is_visible("200 guests, average 3.75 of 5") and tab.is_visible("Not saved yet")
-    expect group.ida.send(Server.counts.sheet(autumn, group.ann.chain_id)).counts?.counts
+    expect group.ida.send(Server.counts.sheet(q4, group.ann.chain_id)).counts?.counts
       == [1, 2, 3, 4, 5]
 
     tab.type("Guests who gave 3", "41")
@@ -176,18 +176,18 @@ test "counts that can't come back are said to be unsaved, and aren't put in any 
     }
 
     if change is :moved {
-      tab.visit("/counts/{cedar}/{autumn}")
+      tab.visit("/counts/{cedar}/{q4}")
       expect not tab.screen().contains("7654321") and tab.is_visible("Save counts")
     }
 
-    expect group.ida.send(Server.counts.sheet(autumn, group.ann.chain_id)).save_count == 0
+    expect group.ida.send(Server.counts.sheet(q4, group.ann.chain_id)).save_count == 0
   })
 }
 
 test "unsaved counts don't show in another quarter's form" {
   play(() => {
     group = small_group()
-    group.ida.send(Server.quarters.open(summer))
+    group.ida.send(Server.quarters.open(q3))
     tab = open_form(group.ann)
     tab.paste("Guests who gave 1", column)
     tab.click("My chain")
@@ -203,7 +203,7 @@ test "signing out erases unsaved counts, and only their owner is told of them" {
     tab = open_form(ann)
     tab.paste("Guests who gave 1", column)
     tab.click("Sign out")
-    tab.visit("/counts/{ann.chain_id}/{autumn}")
+    tab.visit("/counts/{ann.chain_id}/{q4}")
     name = each("al", "ann")
     sign_in_by_form(tab, name, "a-password")
     expect fields(tab) == ["", "", "", "", ""] and tab.count(css(".draft dd")) == 0
