@@ -3,15 +3,14 @@ import server/access_test { Customer }
 import server/scenarios { anonymous }
 import server/two_worlds
 import ../share/quarter { q3, q4, Quarter }
-import ./account { joined, signed_in }
 import ./chains { chain_named }
 import ./comparison
 import ./counts
-import ./every_route
-import ./every_route { Argument }
-import ./group { closing, Group, manager_of, small_group }
+import ./helpers/accounts { invited, signed_in }
+import ./helpers/every_route { Argument, call_every_route }
+import ./helpers/group { closing, Group, manager_of, small_group }
 import ./main { play }
-import ./people { invited }
+import ./people
 import ./quarters { Standing }
 
 // This fails if a user can see or change what's another's, or use what's only for staff. It finds
@@ -41,7 +40,7 @@ test "only an analyst can tell what a member's email address is" with scenarios 
       () => admin.post_call(Server.people.invite("Cy", "di@example.com", :manager, none)),
     )
 
-    every_route.call_each(outsiders, guesses(group))
+    call_every_route(outsiders, guesses(group))
   })
 }
 
@@ -72,7 +71,7 @@ test "a manager can't tell whether another chain has counts in an open quarter" 
     _ = bo.post_call(Server.quarters.remove(q4))
     group.bo.save(List.filled(11, 8))
     bo.send(Server.counts.withdraw(q4, group.bo.chain_id, Seen.of(2)))
-    every_route.call_each(outsiders, guesses(group))
+    call_every_route(outsiders, guesses(group))
   })
 }
 
@@ -95,7 +94,7 @@ test "a manager's span doesn't depend on another chain's counts in an open quart
     saving = ann.saving([1, 2, 3])
     _ = worlds.secretly(owner: ann.client, [bo.client], () => ann.client.post_call(saving))
     expect bo.client.post_call(Server.comparison.around(ends[0], ends[1])).status() == 200
-    every_route.call_each([bo.client], guesses(group))
+    call_every_route([bo.client], guesses(group))
   })
 }
 
@@ -115,7 +114,7 @@ test "a manager can't tell what another chain's counts were before they were cor
 
     ann.save([1, 2, 3, 4, 5])
     group.close()
-    every_route.call_each(outsiders, guesses(group))
+    call_every_route(outsiders, guesses(group))
   })
 }
 
@@ -141,7 +140,7 @@ test "a retired chain's manager can't tell what another chain reported, or wheth
     group.set_alder_retired(true)
     group.close()
     _ = ann.client.post_call(Server.comparison.around(none))
-    every_route.call_each([ann.client], guesses(group))
+    call_every_route([ann.client], guesses(group))
   })
 }
 
@@ -199,7 +198,7 @@ fn play_with_quarters(scene: fn()) {
 // This is called for each of two users, on one server. If the test can't make an export work, it
 // prints a line to add here, and a release waits for that.
 fn set_up_users(name: Str) -> Customer {
-  (signed_out, admin) = (joined("old-{name}"), signed_in("admin"))
+  (signed_out, admin) = (invited("old-{name}").0, signed_in("admin"))
   expect signed_out.post("/_calls/sign_out", "").status() == 204
   (analyst, _) = invited("analyst-{name}", :analyst)
   chain_id = analyst.send(Server.chains.add(chain_named("Hotels {name}")))

@@ -4,7 +4,7 @@ import unicode
 import server/scenarios { checkpoint }
 import ../share/quarter { q3, q4 }
 import ./chains { chain_named }
-import ./group { Group, Manager, manager_of, small_group }
+import ./helpers/group { Group, Manager, manager_of, small_group }
 import ./main { play }
 import ./quarters
 import ./results_mail { mail_to, mailed, translations }

@@ -1,9 +1,9 @@
 import test_tabs { css }
-import server/scenarios { TestClient }
+import server/scenarios
 import ../share/quarter { q3, q4 }
 import ../share/scale { Scale }
-import ./account { joined, signed_in }
-import ./group { Group, small_group }
+import ./helpers/accounts { invited, signed_in }
+import ./helpers/group { Group, small_group }
 import ./main { play }
 import ./quarters
 
@@ -102,7 +102,7 @@ test "a name has something to see in it" with scenarios {
 
 test "a manager can't list, add or change chains" with scenarios {
   play(() => {
-    ann = joined("ann")
+    ann = invited("ann").0
     expect ann.send(Server.chains.list()) fails e and e.kind is :forbidden
     expect ann.send(Server.chains.add(chain_named("Alder"))) fails e
       and e.message == "Only an analyst can add a chain."

@@ -1,9 +1,9 @@
 import calls { Seen }
 import server/scenarios { TestClient }
 import ../share/quarter { q3, q4 }
-import ./group { small_group }
+import ./helpers/accounts { invited }
+import ./helpers/group { small_group }
 import ./main { play }
-import ./people { invited }
 import ./quarters
 
 with scenarios

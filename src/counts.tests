@@ -1,9 +1,10 @@
 import tasks
 import server/scenarios { anonymous, kill, start }
 import ../share/quarter { q3, q4 }
-import ./group { manager_of, small_group }
+import ./helpers/accounts { invited }
+import ./helpers/group { manager_of, small_group }
 import ./main { play }
-import ./people { invited }
+import ./people
 
 with scenarios
 

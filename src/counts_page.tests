@@ -1,14 +1,13 @@
 // A manager's form, through the page.
 import calls { Edit }
 import test_tabs { BrowserTab, css }
-import server/scenarios { anonymous, becomes_true, checkpoint, wait }
+import server/scenarios { becomes_true, wait }
 import ../share/quarter { q4 }
-import ./account { mailed_code, signed_in }
 import ./chains { chain_named }
-import ./group { Group, Manager, manager_of, small_group }
+import ./helpers/accounts { signed_in }
+import ./helpers/group { Manager, manager_of, small_group }
 import ./main { play }
 import ./people
-import ./reset
 
 with scenarios, test_tabs
 
@@ -73,19 +72,12 @@ test "the history says what each save changed" {
   })
 }
 
-// Ida invites an address to manage Alder, under any name that she likes.
-pub fn named_manager(group: Group, name: Str, mailbox: Str) -> Manager {
-  since = checkpoint()
-  group.ida.send(Server.people.invite(name, "{mailbox}@example.com", :manager, group.ann.chain_id))
-  anonymous().send(Server.reset.set_password(mailed_code(mailbox, since), "a-password"))
-  Manager { ..group.ann, client: signed_in(mailbox) }
-}
-
 test "an admin can tell a manager's saves from those of a second account with their name" {
   play(() => {
     group = small_group()
     group.ann.save([1, 2, 3, 4, 5])
-    named_manager(group, "ann", "ida-at-home").save([9, 2, 3, 4, 5])
+    manager_of(group.ann.chain_id, "ida-at-home", by: group.ida, called: "ann")
+      .save([9, 2, 3, 4, 5])
     tab = signed_in("admin").open_tab("/counts/{group.ann.chain_id}/{q4}")
     expect tab.has_text(css(".history li:nth-child(1)"), "ida-at-home@example.com")
     expect tab.has_text(css(".history li:nth-child(2)"), "ann@example.com")
@@ -100,14 +92,12 @@ test "the history shows an analyst each saver's address, whatever their name, an
 ) {
   play(() => {
     group = small_group()
-    managers = Account.all.map(account => named_manager(group, "ann", account.name))
+    managers = Account.all.map(
+      account => manager_of(group.ann.chain_id, account.name, by: group.ida, called: "ann")
+    )
     for i, saver in savers { managers[Int(saver)].save([i, 1, 1, 1, 1]) }
     if has_left {
-      for person in group.ida.send(Server.people.list()) {
-        if person.email == "{savers[0].name}@example.com" {
-          group.ida.send(Server.people.set_disabled(person.id, true))
-        }
-      }
+      group.ida.send(Server.people.set_disabled(managers[Int(savers[0])].id, true))
     }
 
     lines = group.ida.open_tab("/counts/{group.ann.chain_id}/{q4}").texts(css(".history li"))

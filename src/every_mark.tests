@@ -2,7 +2,7 @@
 import test_tabs { BrowserTab, css }
 import server/scenarios
 import ./chains { chain_named }
-import ./group { Group, manager_of }
+import ./helpers/group { Group, manager_of }
 import ./main { play }
 import ./results_mail { four_chains }
 

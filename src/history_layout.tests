@@ -4,10 +4,9 @@ import test_tabs { BrowserTab, css }
 import server/scenarios { TestClient }
 import ../share/quarter { q4 }
 import ./chains { chain_named }
-import ./counts_page { named_manager }
-import ./group { Group, small_group }
+import ./helpers/accounts { invited }
+import ./helpers/group { Group, manager_of, small_group }
 import ./main { play }
-import ./people { invited }
 
 with scenarios, test_tabs
 
@@ -28,8 +27,9 @@ test "long names and addresses are shown in full, with each save's date and time
     (annemarie, maria) =
       ("Annemarie van den Berghe", "Maria de los Ángeles Fernández-Villaverde y Castellanos")
     mailbox = "annemarie.vandenberghe.alder-hotels-and-resorts.amsterdam"
-    named_manager(group, annemarie, mailbox).save([1, 2, 3, 4, 5])
-    named_manager(group, maria, "{mailbox}.ida").save([10, 20, 40, 70, 60])
+    manager_of(group.ann.chain_id, mailbox, by: group.ida, called: annemarie).save([1, 2, 3, 4, 5])
+    manager_of(group.ann.chain_id, "{mailbox}.ida", by: group.ida, called: maria)
+      .save([10, 20, 40, 70, 60])
 
     (analysts, managers) = (open_history(group, group.ida), open_history(group, group.ann.client))
     for width in [320, 390, 1280] {
@@ -53,7 +53,7 @@ test "nothing in the history is cut off at any width, however long its names and
     (group, word) = (small_group(), each(1, 12, 40, 100))
     renaming = Edit.of(chain_named("Alder"), chain_named(widest(60, word)))
     _ = group.ida.send(Server.chains.update(group.ann.chain_id, renaming))
-    saver = named_manager(group, widest(100, word), "w".repeat(64))
+    saver = manager_of(group.ann.chain_id, "w".repeat(64), by: group.ida, called: widest(100, word))
     saver.save(List.filled(5, 99_999_999))
     saver.save(List.filled(5, 88_888_888))
     for client in [invited("m".repeat(64), :analyst).0, saver.client] {

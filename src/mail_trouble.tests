@@ -5,7 +5,7 @@ import server/scenarios {
   wait, write_bytes,
 }
 import ../share/quarter { q3, q4, Quarter }
-import ./group { closing, Group, manager_of, small_group }
+import ./helpers/group { closing, Group, manager_of, small_group }
 import ./main { play }
 import ./people
 import ./quarters

@@ -1,9 +1,9 @@
 import test_tabs { css }
 import server/scenarios
 import ../share/quarter { q3, q4, Quarter }
-import ./group { Group, small_group }
+import ./helpers/accounts { invited }
+import ./helpers/group { Group, small_group }
 import ./main { play }
-import ./people { invited }
 import ./quarters
 
 with scenarios, test_tabs

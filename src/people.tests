@@ -1,27 +1,12 @@
 import test_tabs { css }
-import server/scenarios { TestClient, anonymous, checkpoint }
+import server/scenarios { checkpoint }
 import ../share/quarter { q4 }
-import ./account { mailed_code, signed_in }
 import ./chains { chain_named }
-import ./group { small_group }
+import ./helpers/accounts { accept_invitation, account_id, invited, signed_in }
+import ./helpers/group { small_group }
 import ./main { play }
 import ./people
 import ./quarters
-import ./reset
-import ./roles { Role }
-
-// Returns someone whom the admin has invited, and their account's id.
-pub fn invited(name: Str, role: Role = :manager, chain_id: Text? = none) -> (TestClient, Text) {
-  (admin, since) = (signed_in("admin"), checkpoint())
-  admin.send(Server.people.invite(name, "{name}@example.com", role, chain_id))
-  anonymous().send(Server.reset.set_password(mailed_code(name, since), "a-password"))
-  (signed_in(name), id_of(admin, name))
-}
-
-fn id_of(staff: TestClient, name: Str) -> Text {
-  everyone = staff.send(Server.people.list())
-  copy (everyone.first_where(it => it.email == "{name}@example.com") else panic("not listed")).id
-}
 
 test "an admin invites someone as an analyst, demotes them, and disables them"
     with scenarios, test_tabs {
@@ -33,9 +18,8 @@ test "an admin invites someone as an analyst, demotes them, and disables them"
     office.type("Their email", "ann@example.com")
     office.type("Their role", "analyst")
     office.click("Invite")
-    anonymous().send(Server.reset.set_password(mailed_code("ann", since), "a-password"))
 
-    ann = signed_in("ann")
+    ann = accept_invitation("ann", since)
     expect ann.send(Server.people.list()).size == 2
     office.click("Change ann@example.com")
     office.click("Make manager")
@@ -60,7 +44,7 @@ test "an analyst can't give a role, or change their equals or an admin" with sce
 test "an admin can disable another, even the first, but not themselves" with scenarios {
   play(() => {
     ((ann, ann_id), first) = (invited("ann", :admin), signed_in("admin"))
-    ann.send(Server.people.set_disabled(id_of(ann, "admin"), true))
+    ann.send(Server.people.set_disabled(account_id(ann, "admin"), true))
     expect first.send(Server.people.list()) fails e and e.kind is :signed_out
     expect ann.send(Server.people.set_disabled(ann_id, true)) fails e and e.kind is :forbidden
   })
@@ -78,8 +62,7 @@ test "an analyst invites a manager to one chain, and moves them to another"
     tab.type("Their email", "ann@example.com")
     tab.type("Their chain", "Alder")
     tab.click("Invite")
-    anonymous().send(Server.reset.set_password(mailed_code("ann", since), "a-password"))
-    ann = signed_in("ann")
+    ann = accept_invitation("ann", since)
     expect ann.send(Server.account.me()).chain_id == alder
 
     tab.click("Change the chain of ann")

@@ -2,10 +2,10 @@ import tasks
 import test_tabs { css }
 import server/scenarios { becomes_true, checkpoint, kill, start }
 import ../share/quarter { q3, q4 }
-import ./account { joined, signed_in }
 import ./chains { chain_named }
 import ./counts
-import ./group { closing, small_group }
+import ./helpers/accounts { invited, signed_in }
+import ./helpers/group { closing, small_group }
 import ./main { play }
 import ./results_mail { mailed }
 
@@ -28,7 +28,7 @@ test "an analyst opens quarters, which are listed from the newest" with scenario
 test "a quarter is opened once, by an analyst, and not before it begins" with scenarios {
   play(() => {
     analyst = signed_in("admin")
-    expect joined("ann").send(Server.quarters.open(q4)) fails e
+    expect invited("ann").0.send(Server.quarters.open(q4)) fails e
       and e.message == "Only an analyst can open a quarter."
     analyst.send(Server.quarters.open(q4))
     expect analyst.send(Server.quarters.open(q4)) fails e

@@ -5,7 +5,8 @@ import server/scenarios { Checkpoint, OutgoingCall, checkpoint, kill, start, wai
 import ../share/quarter { q3, q4 }
 import ../share/tally { Count }
 import ./chains { chain_named }
-import ./group { closing, Group, Manager, manager_of, small_group }
+import ./helpers/accounts { invited }
+import ./helpers/group { closing, Group, Manager, manager_of, small_group }
 import ./main { play }
 import ./people
 import ./quarters
@@ -152,7 +153,7 @@ test "only the close that succeeds sends mail, and that has the corrected counts
 test "if two analysts close a quarter at once, each manager gets one mail" {
   play(() => {
     group = four_chains().group
-    analysts = [group.ida, people.invited("ivo", :analyst).0]
+    analysts = [group.ida, invited("ivo", :analyst).0]
     (racers, since) = (analysts.map(it => it.new_call(closing(it))), checkpoint())
     simulate(only: [], () => {
       expect tasks.map_index(2, i => racers[i].send()).count(it => it.status() < 300) == 1

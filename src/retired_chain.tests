@@ -5,7 +5,7 @@ import server/scenarios { becomes_true, wait }
 import ../share/quarter { q3, q4 }
 import ./comparison
 import ./counts
-import ./group { Group, manager_of, small_group }
+import ./helpers/group { Group, manager_of, small_group }
 import ./main { play }
 import ./people
 import ./quarters

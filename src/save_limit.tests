@@ -6,7 +6,7 @@ import ../share/quarter { moment, q3, q4 }
 import ../share/typed_counts
 import ../share/typed_counts { MarkCount }
 import ./counts
-import ./group { Group, Manager, manager_of, small_group }
+import ./helpers/group { Manager, manager_of, small_group }
 import ./main { play }
 import ./quarters
 

@@ -3,9 +3,9 @@ import csv
 import test_tabs { BrowserTab, css }
 import server/scenarios { becomes_true, wait }
 import ../share/quarter { q1, q2, q3, q4, Quarter, quarter_of }
-import ./account { signed_in }
 import ./chains { chain_named }
-import ./group { Group, manager_of, small_group }
+import ./helpers/accounts { signed_in }
+import ./helpers/group { Group, manager_of, small_group }
 import ./main { play }
 import ./quarters
 import ./translate_page { equivalents, table_row }

@@ -5,11 +5,11 @@ import server/scenarios
 import ../share/quarter { q3, q4 }
 import ../share/scale { Scale }
 import ../share/tally { Count }
-import ./account { sign_in_by_form }
 import ./chains { chain_named }
 import ./counts
 import ./counts_page { open_form }
-import ./group { manager_of, small_group }
+import ./helpers/accounts { sign_in_by_form }
+import ./helpers/group { manager_of, small_group }
 import ./main { play }
 import ./people
 import ./quarters

@@ -1,15 +1,15 @@
 // A small hotel group, which scenes start from.
 import calls { Edit, ExportCall, Seen }
 import server/scenarios { TestClient }
-import ../share/quarter { q4, Quarter }
-import ../share/scale { Scale }
-import ../share/tally { Count }
-import ../share/typed_counts
-import ../share/typed_counts { MarkCount }
-import ./chains { chain_named, Details }
-import ./counts
-import ./people { invited }
-import ./quarters
+import ../../share/quarter { q4, Quarter }
+import ../../share/scale { Scale }
+import ../../share/tally { Count }
+import ../../share/typed_counts
+import ../../share/typed_counts { MarkCount }
+import ../chains { chain_named, Details }
+import ../counts
+import ../quarters
+import ./accounts { invited }
 
 pub data Manager { client: TestClient, id: Text, chain_id: Text }
 pub data Group { ida: TestClient, ann: Manager, bo: Manager }
@@ -44,8 +44,14 @@ pub fn Group.rescale(self, manager: Manager, lowest: Int, highest: Int) {
   _ = @ida.send(Server.chains.update(manager.chain_id, change))
 }
 
-pub fn manager_of(chain_id: Str, name: Str) -> Manager {
-  (client, id) = invited(name, :manager, some(Text(chain_id)))
+// `by` and `called` are as for `invited`.
+pub fn manager_of(
+  chain_id: Str,
+  name: Str,
+  by: TestClient? = none,
+  called: Str? = none,
+) -> Manager {
+  (client, id) = invited(name, :manager, some(Text(chain_id)), by: by, called: called)
   Manager { client, id, chain_id }
 }
 

@@ -11,7 +11,7 @@ const skipped: [Str] = ["/_calls/sign_out", "/_calls/live"]
 
 // Each client sends each route every combination of the arguments that it takes. The test fails if
 // a route needs one that isn't here. The first client has to be signed in.
-pub fn call_each(clients: [TestClient], arguments: [Argument]) {
+pub fn call_every_route(clients: [TestClient], arguments: [Argument]) {
   for (method, path) in scenarios.served_routes() {
     if method != "POST" or skipped.has(path) { continue }
     for fields in combinations(taken_by(clients[0], path, arguments)) {
