@@ -3,12 +3,11 @@ import server/access_test { Customer }
 import server/scenarios { anonymous }
 import server/two_worlds
 import ../share/quarter { q3, q4, Quarter }
-import ./chains { chain_named }
 import ./comparison
 import ./counts
 import ./helpers/accounts { invited, signed_in }
 import ./helpers/every_route { Argument, call_every_route }
-import ./helpers/group { closing, Group, manager_of, small_group }
+import ./helpers/group { add_chain, chain_named, closing, Group, manager_of, scale_of, small_group }
 import ./main { play }
 import ./people
 import ./quarters { Standing }
@@ -90,7 +89,7 @@ test "a manager's span doesn't depend on another chain's counts in an open quart
     // Q4 stays open. Alder's only counts would be there, or else its newest, on another scale.
     if has_closed_counts { ann.save([5, 4, 3, 2, 1], q3) }
     for quarter in ends { group.close(quarter) }
-    group.rescale(ann, 0, 2)
+    group.edit_chain(ann, scale: scale_of(0, 2))
     saving = ann.saving([1, 2, 3])
     _ = worlds.secretly(owner: ann.client, [bo.client], () => ann.client.post_call(saving))
     expect bo.client.post_call(Server.comparison.around(ends[0], ends[1])).status() == 200
@@ -137,7 +136,7 @@ test "a retired chain's manager can't tell what another chain reported, or wheth
     )
 
     group.close(quarter: q3)
-    group.set_alder_retired(true)
+    group.edit_chain(group.ann, is_retired: true)
     group.close()
     _ = ann.client.post_call(Server.comparison.around(none))
     call_every_route([ann.client], guesses(group))
@@ -201,8 +200,8 @@ fn set_up_users(name: Str) -> Customer {
   (signed_out, admin) = (invited("old-{name}").0, signed_in("admin"))
   expect signed_out.post("/_calls/sign_out", "").status() == 204
   (analyst, _) = invited("analyst-{name}", :analyst)
-  chain_id = analyst.send(Server.chains.add(chain_named("Hotels {name}")))
-  (manager, leaver) = (manager_of(chain_id, name), manager_of(chain_id, "left-{name}"))
+  manager = add_chain(analyst, chain_named("Hotels {name}"), name)
+  (chain_id, leaver) = (manager.chain_id, manager_of(manager.chain_id, "left-{name}"))
   (_, deputy_id) = invited("deputy-{name}")
 
   quarter = Quarter { year: 2026, number: if name == access_test.names[0] { 1 } else { 2 } }

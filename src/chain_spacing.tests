@@ -3,8 +3,7 @@ import test_tabs
 import unicode
 import server/scenarios { checkpoint }
 import ../share/quarter { q3, q4 }
-import ./chains { chain_named }
-import ./helpers/group { Group, Manager, manager_of, small_group }
+import ./helpers/group { add_chain, chain_named, Group, Manager, small_group }
 import ./main { play }
 import ./quarters
 import ./results_mail { mail_to, mailed, translations }
@@ -12,10 +11,9 @@ import ./span_page { download }
 
 with scenarios, test_tabs
 
-// Cy manages the chain, and it and Alder have counts. Its name is saved as it's typed, as it always
-// has been.
-fn add_chain(group: Group, name: Str) -> Manager {
-  cy = manager_of(group.ida.send(Server.chains.add(chain_named(name))), "cy")
+// Cy manages the chain, and it and Alder have counts.
+fn report_with_name(group: Group, name: Str) -> Manager {
+  cy = add_chain(group.ida, chain_named(name), "cy")
   cy.save([0, 0, 10, 35, 35])
   group.ann.save([10, 20, 40, 70, 60])
   cy
@@ -24,7 +22,7 @@ fn add_chain(group: Group, name: Str) -> Manager {
 test "mails and downloads give a name with no stray spaces" {
   play(() => {
     group = small_group()
-    _ = add_chain(group, " Cedar   Court ")
+    _ = report_with_name(group, " Cedar   Court ")
     since = checkpoint()
     group.close()
     expect mailed(since) == ["ann", "cy"]
@@ -69,7 +67,7 @@ fn all_that_is_sent(name: Str) -> List<Text> {
   var sent = List<Text>()
   play(() => {
     group = small_group()
-    (cy, since) = (add_chain(group, name), checkpoint())
+    (cy, since) = (report_with_name(group, name), checkpoint())
     group.ida.send(Server.quarters.open(q3))
     group.close()
     for to in mailed(since) {

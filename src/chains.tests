@@ -1,15 +1,10 @@
 import test_tabs { css }
 import server/scenarios
 import ../share/quarter { q3, q4 }
-import ../share/scale { Scale }
 import ./helpers/accounts { invited, signed_in }
-import ./helpers/group { Group, small_group }
+import ./helpers/group { chain_named, scale_of, small_group }
 import ./main { play }
 import ./quarters
-
-pub fn chain_named(name: Str, lowest: Int = 1, highest: Int = 5) -> Details {
-  Details { name, scale: Scale { lowest, highest } }
-}
 
 test "an analyst adds chains, which are listed by name" with scenarios, test_tabs {
   play(() => {
@@ -112,12 +107,6 @@ test "a manager can't list, add or change chains" with scenarios {
   })
 }
 
-fn change_alder(group: Group, details: Details) {
-  _ = group.ida.send(
-    Server.chains.update(group.ann.chain_id, Edit.of(chain_named("Alder"), details))
-  )
-}
-
 test "an analyst renames and retires a chain, which then isn't asked for counts"
     with scenarios, test_tabs {
   play(() => {
@@ -140,11 +129,11 @@ test "a scale can't change under open counts, and closed ones keep theirs" with 
     group.ida.send(Server.quarters.open(q3))
     group.ann.save([1, 2, 3, 4, 5], q3)
     from_old_form = group.ann.saving([1, 2, 3, 4, 5])
-    expect change_alder(group, chain_named("Alder", 1, 3)) fails e
+    expect group.edit_chain(group.ann, scale: scale_of(1, 3)) fails e
       and e.message.starts_with("This chain has counts in Q3 2026.")
 
     group.close(quarter: q3)
-    change_alder(group, chain_named("Alder", 1, 3))
+    group.edit_chain(group.ann, scale: scale_of(1, 3))
     expect group.ann.client.send(from_old_form) fails e and e.code == "changed_elsewhere"
     group.ann.save([1, 2, 3])
     expect group.ann.saved(quarter: q3) == [1, 2, 3, 4, 5]

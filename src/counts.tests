@@ -4,7 +4,6 @@ import ../share/quarter { q3, q4 }
 import ./helpers/accounts { invited }
 import ./helpers/group { manager_of, small_group }
 import ./main { play }
-import ./people
 
 with scenarios
 
@@ -56,8 +55,7 @@ test "a manager who has been moved can't read or change their old chain's counts
   play(() => {
     group = small_group()
     (ann, saving) = (group.ann, group.ann.saving([1, 2, 3, 4, 5]))
-    moving = Edit.of(some(ann.chain_id), some(group.bo.chain_id))
-    _ = group.ida.send(Server.people.assign(ann.id, moving))
+    group.move(ann, group.bo.chain_id)
     expect ann.client.send(saving) fails e and e.kind is :forbidden
     expect ann.sheet() fails e and e.message == "You don't manage that chain."
   })

@@ -1,11 +1,10 @@
 // A manager's form, through the page.
-import calls { Edit }
+import calls
 import test_tabs { BrowserTab, css }
 import server/scenarios { becomes_true, wait }
 import ../share/quarter { q4 }
-import ./chains { chain_named }
 import ./helpers/accounts { signed_in }
-import ./helpers/group { Manager, manager_of, small_group }
+import ./helpers/group { Manager, manager_of, scale_of, small_group }
 import ./main { play }
 import ./people
 
@@ -207,8 +206,7 @@ test "a form starts over if the scale changes while it's being filled in" {
     group = small_group()
     tab = open_form(group.ann)
     tab.type("Guests who gave {each(2, 5)}", "7")
-    rescaling = Edit.of(chain_named("Alder"), chain_named("Alder", 0, 4))
-    _ = group.ida.send(Server.chains.update(group.ann.chain_id, rescaling))
+    group.edit_chain(group.ann, scale: scale_of(0, 4))
     expect becomes_true(10s, () => column(tab, 1) == ["0", "1", "2", "3", "4"])
     expect column(tab, 4) == ["–", "–", "–", "–", "–"]
     expect tab.has_text(css(".draft"), "hasn't been saved") and tab.texts(css(".draft dd")) == ["7"]

@@ -1,10 +1,8 @@
 // Every mark on a phone, which has room for only a few of its columns.
 import test_tabs { BrowserTab, css }
 import server/scenarios
-import ./chains { chain_named }
-import ./helpers/group { Group, manager_of }
+import ./helpers/group { add_chain, chain_named, four_chains, Group }
 import ./main { play }
-import ./results_mail { four_chains }
 
 with scenarios, test_tabs
 
@@ -52,7 +50,7 @@ test "the longest name leaves room for the chosen mark's column" {
   play(() => {
     group = four_chains().group
     name = each("The Grand Metropolitan Hotels and Resorts of Northern Europe", "W".repeat(60))
-    manager_of(group.ida.send(Server.chains.add(chain_named(name))), "ed").save([1, 2, 3, 4, 5])
+    add_chain(group.ida, chain_named(name), "ed").save([1, 2, 3, 4, 5])
     tab = on_a_phone(group, "/translate?chain={group.bo.chain_id}&mark=9&tab=every_mark")
     expect is_in_view(tab, "9 of 10")
   })

@@ -1,9 +1,7 @@
 // The history on a screen of any width. Only a browser can tell whether text is cut off.
-import calls { Edit }
 import test_tabs { BrowserTab, css }
 import server/scenarios { TestClient }
 import ../share/quarter { q4 }
-import ./chains { chain_named }
 import ./helpers/accounts { invited }
 import ./helpers/group { Group, manager_of, small_group }
 import ./main { play }
@@ -51,8 +49,7 @@ test "nothing in the history is cut off at any width, however long its names and
   set_time_limit(3m)
   play(() => {
     (group, word) = (small_group(), each(1, 12, 40, 100))
-    renaming = Edit.of(chain_named("Alder"), chain_named(widest(60, word)))
-    _ = group.ida.send(Server.chains.update(group.ann.chain_id, renaming))
+    group.edit_chain(group.ann, name: widest(60, word))
     saver = manager_of(group.ann.chain_id, "w".repeat(64), by: group.ida, called: widest(100, word))
     saver.save(List.filled(5, 99_999_999))
     saver.save(List.filled(5, 88_888_888))

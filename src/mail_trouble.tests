@@ -1,15 +1,15 @@
 // The results' mail, when the relay or the server has trouble.
-import calls { Edit }
+import calls
 import server/scenarios {
   Behavior, PeerResponse, checkpoint, day, kill, listen_at, now, set_peer, set_peer_behavior, start,
   wait, write_bytes,
 }
 import ../share/quarter { q3, q4, Quarter }
-import ./helpers/group { closing, Group, manager_of, small_group }
+import ./helpers/group { closing, four_chains, Group, manager_of, scale_of, small_group }
 import ./main { play }
 import ./people
 import ./quarters
-import ./results_mail { four_chains, mail_to, mailed, translations }
+import ./results_mail { mail_to, mailed, translations }
 
 with scenarios
 
@@ -24,7 +24,7 @@ test "a quarter closes at once while the relay is out, and its mail goes later, 
     asked_at = now()
     group.close()
     expect now() - asked_at < 1000 and not group.ann.sheet().is_open
-    group.rescale(group.bo, 1, 5)
+    group.edit_chain(group.bo, scale: scale_of(1, 5))
     kill()
     start([])
     expect mailed(since, after: 1h).is_empty()
@@ -224,10 +224,9 @@ test "a late mail goes by who manages the chain by then, and whether it has been
     (group, since) = (hotels.group, checkpoint())
     set_peer("smtp", :down)
     group.close()
-    group.set_alder_retired(true)
+    group.edit_chain(group.ann, is_retired: true)
     group.ida.send(Server.people.set_disabled(hotels.al.id, true))
-    moving = Edit.of(some(hotels.cy.chain_id), some(group.bo.chain_id))
-    _ = group.ida.send(Server.people.assign(hotels.cy.id, moving))
+    group.move(hotels.cy, group.bo.chain_id)
     wait(1m)
     set_peer("smtp", :ok)
     expect mailed(since, after: 12m) == ["ann", "bo"]

@@ -8,12 +8,12 @@ import ../share/quarter { q2, q3, q4, Quarter }
 import ../share/scale { Scale }
 import ../share/totals { Total, Totals }
 import ../share/typed_counts { MarkCount }
-import ./chains { chain_named, Details }
+import ./chains { Details }
 import ./comparison
 import ./comparison { LeftOut }
 import ./counts
 import ./helpers/accounts { signed_in }
-import ./helpers/group { closing, Group, small_group }
+import ./helpers/group { chain_named, closing, Group, small_group }
 import ./main { play }
 import ./people
 import ./quarters { Standing }

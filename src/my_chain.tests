@@ -41,7 +41,7 @@ test "a manager who has no chain is told who can give them one" {
 test "a retired chain's manager is told that it's retired" {
   play(() => {
     group = small_group()
-    group.set_alder_retired(true)
+    group.edit_chain(group.ann, is_retired: true)
     tab = group.ann.client.open_tab("/")
     expect tab.has_text(css("main"), "This chain has been retired")
     expect not tab.has_text(css("main"), "until an analyst opens a quarter")
@@ -56,7 +56,7 @@ test "what My chain says that a manager can do is what the server lets them do" 
     if stage is :unopened { group.ida.send(Server.quarters.remove(q4)) }
     if stage is :reported | :closed { group.ann.save([1, 2, 3, 4, 5]) }
     if stage is :closed { group.close() }
-    if is_retired { group.set_alder_retired(true) }
+    if is_retired { group.edit_chain(group.ann, is_retired: true) }
     said = group.ann.client.open_tab("/").texts(css("main"))[0]
 
     is_offered = said.contains("Enter the counts") or said.contains("Correct the counts")

@@ -1,9 +1,9 @@
 import test_tabs { css }
 import server/scenarios { checkpoint }
 import ../share/quarter { q4 }
-import ./chains { chain_named }
+import ./chains
 import ./helpers/accounts { accept_invitation, account_id, invited, signed_in }
-import ./helpers/group { small_group }
+import ./helpers/group { chain_named, small_group }
 import ./main { play }
 import ./people
 import ./quarters

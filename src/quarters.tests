@@ -2,10 +2,9 @@ import tasks
 import test_tabs { css }
 import server/scenarios { becomes_true, checkpoint, kill, start }
 import ../share/quarter { q3, q4 }
-import ./chains { chain_named }
 import ./counts
 import ./helpers/accounts { invited, signed_in }
-import ./helpers/group { closing, small_group }
+import ./helpers/group { chain_named, closing, small_group }
 import ./main { play }
 import ./results_mail { mailed }
 

@@ -4,33 +4,12 @@ import test_tabs { css }
 import server/scenarios { Checkpoint, OutgoingCall, checkpoint, kill, start, wait }
 import ../share/quarter { q3, q4 }
 import ../share/tally { Count }
-import ./chains { chain_named }
 import ./helpers/accounts { invited }
-import ./helpers/group { closing, Group, Manager, manager_of, small_group }
+import ./helpers/group { closing, four_chains, small_group }
 import ./main { play }
-import ./people
 import ./quarters
 
 with scenarios, test_tabs
-
-pub data Hotels { group: Group, al: Manager, cy: Manager }
-
-// Al also manages Alder, and Bea has been invited to Birch. Cy manages Cedar, and Di manages
-// Dogwood, whose counts were withdrawn.
-pub fn four_chains() -> Hotels {
-  group = small_group()
-  al = manager_of(group.ann.chain_id, "al")
-  group.ida.send(Server.people.invite("bea", "bea@example.com", :manager, group.bo.chain_id))
-  cy = manager_of(group.ida.send(Server.chains.add(chain_named("Cedar", 1, 3))), "cy")
-  di = manager_of(group.ida.send(Server.chains.add(chain_named("Dogwood"))), "di")
-  group.ann.save([10, 20, 40, 70, 60])
-  group.bo.save([0, 0, 0, 0, 0, 10, 10, 20, 30, 20, 10])
-  cy.save([10, 35, 35])
-  di.save([1, 2, 3, 4, 5])
-  di.client.send(di.withdrawing())
-  wait(1m)  // for Bea's invitation to go
-  Hotels { group, al, cy }
-}
 
 // Waits, and then names everyone who has been mailed, once for each mail.
 pub fn mailed(since: Checkpoint, after: Duration = 1m) -> List<Text> {
@@ -181,7 +160,7 @@ test "a chain that reported alone is told that no other has counts" {
 test "a retired chain's managers are mailed nothing of another chain's" {
   play(() => {
     (group, since) = (four_chains().group, checkpoint())
-    group.set_alder_retired(true)
+    group.edit_chain(group.ann, is_retired: true)
     group.close()
     expect mailed(since) == ["al", "ann", "bo", "cy"]
     sent = mail_to("ann", since)

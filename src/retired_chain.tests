@@ -1,5 +1,5 @@
 // What a retired chain's managers see, and what everyone else still does.
-import calls { Edit }
+import calls
 import test_tabs { BrowserTab, css }
 import server/scenarios { becomes_true, wait }
 import ../share/quarter { q3, q4 }
@@ -7,7 +7,6 @@ import ./comparison
 import ./counts
 import ./helpers/group { Group, manager_of, small_group }
 import ./main { play }
-import ./people
 import ./quarters
 
 with scenarios, test_tabs
@@ -43,10 +42,10 @@ test "an open translation goes when its manager's chain is retired, and comes ba
     expect shows_translation(tab)
     tab.click(each("Side by side", "Every mark"))
 
-    group.set_alder_retired(true)
+    group.edit_chain(group.ann, is_retired: true)
     expect becomes_true(10s, () => shows_only_retirement(tab))
 
-    group.set_alder_retired(false)
+    group.edit_chain(group.ann, is_retired: false)
     expect becomes_true(10s, () => tab.is_visible("4 of 5 at Alder"))
     wait(1s)  // The page drops a click on a control that has just moved.
     tab.click("Side by side")
@@ -59,7 +58,7 @@ test "going back to a translation says that the chain has been retired since" {
     group = group_with_closed_quarter()
     tab = group.ann.client.open_tab(link(group))
     tab.click("My chain")
-    group.set_alder_retired(true)
+    group.edit_chain(group.ann, is_retired: true)
     tab.back()
     expect becomes_true(10s, () => shows_only_retirement(tab))
   })
@@ -68,7 +67,7 @@ test "going back to a translation says that the chain has been retired since" {
 test "a saved link says that the chain is retired, and its open screen is sent nothing more" {
   play(() => {
     group = group_with_closed_quarter()
-    group.set_alder_retired(true)
+    group.edit_chain(group.ann, is_retired: true)
     tab = group.ann.client.open_tab(each(link(group), "/translate?quarter={q4}", "/translate"))
     expect shows_only_retirement(tab) and not tab.received_text().contains("Birch")
 
@@ -84,7 +83,7 @@ test "a saved link says that the chain is retired, and its open screen is sent n
 test "a retired chain's manager gets no other chain's counts, whenever the quarter closed" {
   play(() => {
     group = group_with_closed_quarter()
-    group.set_alder_retired(true)
+    group.edit_chain(group.ann, is_retired: true)
     group.bo.save(List.filled(11, 7))
     group.close()
     for quarter in [q3, q4] {
@@ -100,7 +99,7 @@ test "a retired chain's manager gets no other chain's counts, whenever the quart
 test "a retired chain's manager still has their own counts and history, and the example" {
   play(() => {
     group = group_with_closed_quarter()
-    group.set_alder_retired(true)
+    group.edit_chain(group.ann, is_retired: true)
     group.bo.save(List.filled(11, 7))
     group.close()
     tab = group.ann.client.open_tab("/")
@@ -119,14 +118,13 @@ test "everyone else still sees a retired chain's counts, as does a manager who i
   play(() => {
     group = group_with_closed_quarter()
     al = manager_of(group.ann.chain_id, "al")
-    group.set_alder_retired(true)
+    group.edit_chain(group.ann, is_retired: true)
     expect shows_translation(group.bo.client.open_tab(link(group), browser: "bo's"))
     expect shows_translation(group.ida.open_tab(link(group), browser: "ida's"))
 
     tab = al.client.open_tab(link(group), browser: "al's")
     expect shows_only_retirement(tab)
-    moving = Edit.of(some(al.chain_id), some(group.bo.chain_id))
-    _ = group.ida.send(Server.people.assign(al.id, moving))
+    group.move(al, group.bo.chain_id)
     expect becomes_true(10s, () => shows_translation(tab))
     expect shows_only_retirement(group.ann.client.open_tab(link(group), browser: "ann's"))
   })

@@ -3,9 +3,8 @@ import csv
 import test_tabs { BrowserTab, css }
 import server/scenarios { becomes_true, wait }
 import ../share/quarter { q1, q2, q3, q4, Quarter, quarter_of }
-import ./chains { chain_named }
 import ./helpers/accounts { signed_in }
-import ./helpers/group { Group, manager_of, small_group }
+import ./helpers/group { add_chain, chain_named, Group, scale_of, small_group }
 import ./main { play }
 import ./quarters
 import ./translate_page { equivalents, table_row }
@@ -13,10 +12,10 @@ import ./translate_page { equivalents, table_row }
 with scenarios, test_tabs
 
 // Only Q3 is open. Birch withdrew its Q2, and Cedar changed its scale for Q3 and has no Q4.
-pub fn group_with_a_year() -> Group {
+fn group_with_a_year() -> Group {
   group = small_group()
   (ann, bo) = (group.ann, group.bo)
-  cy = manager_of(group.ida.send(Server.chains.add(chain_named("Cedar", 1, 3))), "cy")
+  cy = add_chain(group.ida, chain_named("Cedar", 1, 3), "cy")
   for quarter in [q1, q2, q3] { group.ida.send(Server.quarters.open(quarter)) }
   ann.save([0, 0, 10, 20, 10], q1)
   ann.save([10, 10, 20, 10, 10], q2)
@@ -30,7 +29,7 @@ pub fn group_with_a_year() -> Group {
   cy.save([10, 10, 20], q1)
   cy.save([10, 20, 10], q2)
   for quarter in [q1, q2, q4] { group.close(quarter) }
-  group.rescale(cy, 0, 3)
+  group.edit_chain(cy, scale: scale_of(0, 3))
   cy.save([30, 40, 20, 10], q3)
   group
 }
@@ -156,7 +155,7 @@ test "open spans follow a correction, a closing and a retirement" {
     expect becomes_true(10s, () => equivalents(anns) == ["4 of 5", "8 of 10", "1 of 3"])
     expect alerts(anns).is_empty() and becomes_true(10s, () => alerts(idas).is_empty())
 
-    group.set_alder_retired(true)
+    group.edit_chain(group.ann, is_retired: true)
     expect becomes_true(10s, () => has_no_figures(anns))
     expect anns.is_visible("You can't compare the chains, because yours has been retired.")
     bos = group.bo.client.open_tab(link(group), browser: "bo's")
@@ -175,7 +174,7 @@ test "a quarter that was never opened is left out, and a chain may go back to an
       (q4, [5, 4, 3, 2, 1]),
     ]
     for (quarter, guests) in reports {
-      group.rescale(group.ann, 1, guests.size)
+      group.edit_chain(group.ann, scale: scale_of(1, guests.size))
       group.ann.save(guests, quarter)
       group.close(quarter)
     }
@@ -393,15 +392,13 @@ const hotels: List<Text> = [
 // Twelve chains from Q1 2024 to Q4 2026, of which the last quarter is open. Some have gaps.
 fn group_of_twelve() -> Group {
   group = small_group()
-  others = hotels.map(name => {
-    id = group.ida.send(Server.chains.add(chain_named(name)))
-    manager_of(id, name.first_bytes(5).lower_ascii())
-  })
+  others =
+    hotels.map(name => add_chain(group.ida, chain_named(name), name.first_bytes(5).lower_ascii()))
 
   for i in 0..12 {
     quarter = Quarter { year: 2024 + i / 4, number: i % 4 + 1 }
     if quarter != q4 { group.ida.send(Server.quarters.open(quarter)) }
-    if i == 5 { group.rescale(others[1], 0, 4) }
+    if i == 5 { group.edit_chain(others[1], scale: scale_of(0, 4)) }
     group.ann.save([50, 100, 200, 350, 300], quarter)
     group.bo.save(List.filled(11, 99_999_999), quarter)
     for n, manager in others {

@@ -1,12 +1,12 @@
 // Translating, through the page. The expected figures were worked out by hand.
-import calls { Edit }
+import calls
 import csv
 import test_tabs { BrowserTab, css }
 import server/scenarios { becomes_true }
 import ../share/quarter { q1, q2, q3, q4, Quarter }
-import ./chains { chain_named }
+import ./chains
 import ./helpers/accounts { signed_in }
-import ./helpers/group { Group, manager_of, small_group }
+import ./helpers/group { add_chain, chain_named, Group, scale_of, small_group }
 import ./main { play }
 import ./quarters
 
@@ -18,7 +18,7 @@ fn rated_group() -> Group {
   group = small_group()
   group.ann.save([5, 10, 20, 35, 30])
   group.bo.save([0, 2, 2, 4, 6, 10, 16, 40, 60, 40, 20])
-  manager_of(group.ida.send(Server.chains.add(chain_named("Cedar", 1, 3))), "cy").save([2, 0, 8])
+  add_chain(group.ida, chain_named("Cedar", 1, 3), "cy").save([2, 0, 8])
   group
 }
 
@@ -217,12 +217,11 @@ test "over time, a quarter with no counts or on another scale gets a dash" {
   play(() => {
     group = small_group()
     for quarter in [q1, q2, q3] { group.ida.send(Server.quarters.open(quarter)) }
-    (usual, short) = (chain_named("Birch", 0, 10), chain_named("Birch", 1, 2))
-    _ = group.ida.send(Server.chains.update(group.bo.chain_id, Edit.of(usual, short)))
+    group.edit_chain(group.bo, scale: scale_of(1, 2))
     group.bo.save([1, 1], q1)
     for quarter in [q1, q2, q3, q4] { group.ann.save([5, 10, 20, 35, 30], quarter) }
     group.close(quarter: q1)
-    _ = group.ida.send(Server.chains.update(group.bo.chain_id, Edit.of(short, usual)))
+    group.edit_chain(group.bo, scale: scale_of(0, 10))
     group.bo.save(List.filled(11, 10), q3)
     group.bo.save([0, 2, 2, 4, 6, 10, 16, 40, 60, 40, 20])
 

@@ -1,15 +1,15 @@
 // Counts that a manager has entered but not saved, when they leave the form and come back.
-import calls { Edit }
+import calls
 import test_tabs { BrowserTab, css }
 import server/scenarios
 import ../share/quarter { q3, q4 }
 import ../share/scale { Scale }
 import ../share/tally { Count }
-import ./chains { chain_named }
+import ./chains
 import ./counts
 import ./counts_page { open_form }
 import ./helpers/accounts { sign_in_by_form }
-import ./helpers/group { manager_of, small_group }
+import ./helpers/group { chain_named, manager_of, scale_of, small_group }
 import ./main { play }
 import ./people
 import ./quarters
@@ -50,7 +50,7 @@ test "pasted counts don't come back on a new scale, and the page says that they 
     tab = open_form(group.ann)
     tab.paste("Guests who gave 1", column)
     tab.click("My chain")
-    group.rescale(group.ann, 0, 4)
+    group.edit_chain(group.ann, scale: scale_of(0, 4))
     tab.back()
     expect fields(tab, 0, 4) == ["", "", "", "", ""]
     expect tab.has_text(css("body"), not_saved) and group.ann.saved().is_empty()
@@ -149,7 +149,7 @@ test "counts that can't come back are said to be unsaved, and aren't put in any 
   is_away: Bool,
 ) {
   set_time_limit(2m)
-  if change == :rescaled(Scale { lowest: 1, highest: 5 }) { return }
+  if change == :rescaled(scale_of(1, 5)) { return }
   play(() => {
     group = small_group()
     group.bo.save(List.filled(11, 1))
@@ -159,13 +159,10 @@ test "counts that can't come back are said to be unsaved, and aren't put in any 
     if is_pasted { tab.paste(field, "7654321\n") } else { tab.type(field, "7654321") }
     if is_away { tab.click("My chain") }
     match change {
-      :rescaled(scale) => group.rescale(group.ann, scale.lowest, scale.highest)
+      :rescaled(scale) => group.edit_chain(group.ann, scale: scale)
       :closed => group.close()
-      :retired => group.set_alder_retired(true)
-      :moved => {
-        moving = Edit.of(some(group.ann.chain_id), some(cedar))
-        _ = group.ida.send(Server.people.assign(group.ann.id, moving))
-      }
+      :retired => group.edit_chain(group.ann, is_retired: true)
+      :moved => group.move(group.ann, cedar)
     }
 
     if is_away { tab.back() }
