@@ -4,10 +4,10 @@ import unicode
 import server/scenarios { checkpoint }
 import ../share/quarter { q3, q4 }
 import ./helpers/group { add_chain, chain_named, Group, Manager, small_group }
+import ./helpers/inbox { mail_to, mailed, translations }
+import ./helpers/screens { download }
 import ./main { play }
 import ./quarters
-import ./results_mail { mail_to, mailed, translations }
-import ./span_page { download }
 
 with scenarios, test_tabs
 

@@ -2,17 +2,13 @@
 import calls
 import test_tabs { BrowserTab, css }
 import server/scenarios { becomes_true, wait }
-import ../share/quarter { q4 }
 import ./helpers/accounts { signed_in }
-import ./helpers/group { Manager, manager_of, scale_of, small_group }
+import ./helpers/group { manager_of, scale_of, small_group }
+import ./helpers/screens { open_counts }
 import ./main { play }
 import ./people
 
 with scenarios, test_tabs
-
-pub fn open_form(manager: Manager) -> BrowserTab {
-  manager.client.open_tab("/counts/{manager.chain_id}/{q4}")
-}
 
 fn column(tab: BrowserTab, number: Int) -> List<Text> {
   tab.texts(css(".shares tbody tr > :nth-child({number})"))
@@ -21,7 +17,7 @@ fn column(tab: BrowserTab, number: Int) -> List<Text> {
 test "the shares follow what a manager types, and a blank is saved as nobody" {
   play(() => {
     ann = small_group().ann
-    tab = open_form(ann)
+    tab = open_counts(ann)
     expect column(tab, 4) == ["–", "–", "–", "–", "–"]
     for (mark, guests) in [(1, 100), (3, 300), (4, 1000), (5, 600)] {
       tab.type("Guests who gave {mark}", "{guests}")
@@ -41,7 +37,7 @@ test "the shares follow what a manager types, and a blank is saved as nobody" {
 test "a mistake is explained, and nothing is saved" {
   play(() => {
     ann = small_group().ann
-    tab = open_form(ann)
+    tab = open_counts(ann)
     tab.click("Save counts")
     expect tab.is_visible("Enter at least one guest.")
     tab.type("Guests who gave 1", "5")
@@ -56,7 +52,7 @@ test "the history says what each save changed" {
   play(() => {
     ann = small_group().ann
     ann.save([1, 2, 3, 4, 5])
-    tab = open_form(ann)
+    tab = open_counts(ann)
     tab.type("Guests who gave 2", "20")
     tab.type("Guests who gave 5", "")
     tab.click("Save counts")
@@ -77,7 +73,7 @@ test "an admin can tell a manager's saves from those of a second account with th
     group.ann.save([1, 2, 3, 4, 5])
     manager_of(group.ann.chain_id, "ida-at-home", by: group.ida, called: "ann")
       .save([9, 2, 3, 4, 5])
-    tab = signed_in("admin").open_tab("/counts/{group.ann.chain_id}/{q4}")
+    tab = open_counts(group.ann, signed_in("admin"))
     expect tab.has_text(css(".history li:nth-child(1)"), "ida-at-home@example.com")
     expect tab.has_text(css(".history li:nth-child(2)"), "ann@example.com")
   })
@@ -99,10 +95,10 @@ test "the history shows an analyst each saver's address, whatever their name, an
       group.ida.send(Server.people.set_disabled(managers[Int(savers[0])].id, true))
     }
 
-    lines = group.ida.open_tab("/counts/{group.ann.chain_id}/{q4}").texts(css(".history li"))
+    lines = open_counts(group.ann, group.ida).texts(css(".history li"))
     expect lines.map(line => Account.all.filter(it => line.contains("{it.name}@example.com")))
       == savers.reversed().map(saver => List.filled(1, saver))
-    expect not open_form(group.ann).received_text().contains("@example.com")
+    expect not open_counts(group.ann).received_text().contains("@example.com")
   })
 }
 
@@ -115,7 +111,7 @@ test "a long history is sent fifty saves at a time, and all of it can be read" {
     ann.save([101, 0, 0, 0, 0])
     expect ann.sheet().history.size == 50
 
-    tab = open_form(ann)
+    tab = open_counts(ann)
     tab.type("Guests who gave 2", "7")
     var listed = tab.texts(css(".history span"))
     for _ in 0..2 {
@@ -140,7 +136,7 @@ test "two managers' corrections to different marks are both kept" {
   play(() => {
     ann = small_group().ann
     ann.save([1, 2, 3, 4, 5])
-    (first, second) = (open_form(ann), open_form(manager_of(ann.chain_id, "cy")))
+    (first, second) = (open_counts(ann), open_counts(manager_of(ann.chain_id, "cy")))
     first.type("Guests who gave 1", "10")
     second.type("Guests who gave 5", "50")
     first.click("Save counts")
@@ -155,7 +151,7 @@ test "two managers' corrections to different marks are both kept" {
 test "counts are saved once, whatever the network does" {
   play(() => {
     ann = small_group().ann
-    tab = open_form(ann)
+    tab = open_counts(ann)
     tab.type("Guests who gave 4", "12")
     tab.set_network(each(:lost_request(1), :lost_reply(1), :repeat(5s)))
     tab.click("Save counts")
@@ -169,18 +165,17 @@ test "an analyst reads the counts but has no form, and another manager sees noth
   play(() => {
     group = small_group()
     group.ann.save([1, 2, 3, 4, 5000])
-    address = "/counts/{group.ann.chain_id}/{q4}"
-    tab = group.ida.open_tab(address)
+    tab = open_counts(group.ann, group.ida)
     expect column(tab, 2) == ["1", "2", "3", "4", "5,000"] and tab.count(css("input")) == 0
     expect tab.is_visible("Only a chain's own manager can change its counts.")
-    expect group.bo.client.open_tab(address).is_visible("You don't manage that chain.")
+    expect open_counts(group.ann, group.bo.client).is_visible("You don't manage that chain.")
   })
 }
 
 test "a column from a spreadsheet fills the form, unless it's too long" {
   play(() => {
     ann = small_group().ann
-    tab = open_form(ann)
+    tab = open_counts(ann)
     tab.paste("Guests who gave 2", "1\n2\n3\n4\n5\n")
     expect tab.has_text(css(".toast"), "Paste one row or column")
     expect tab.value("Guests who gave 2") == ""
@@ -194,7 +189,7 @@ test "a paste that has no text, such as a picture, leaves the count alone" {
   play(() => {
     ann = small_group().ann
     ann.save([1, 2, 3, 4, 5])
-    tab = open_form(ann)
+    tab = open_counts(ann)
     tab.paste("Guests who gave 2", "")
     expect tab.value("Guests who gave 2") == "2"
     expect tab.has_text(css(".toast"), "Paste one row or column")
@@ -204,7 +199,7 @@ test "a paste that has no text, such as a picture, leaves the count alone" {
 test "a form starts over if the scale changes while it's being filled in" {
   play(() => {
     group = small_group()
-    tab = open_form(group.ann)
+    tab = open_counts(group.ann)
     tab.type("Guests who gave {each(2, 5)}", "7")
     group.edit_chain(group.ann, scale: scale_of(0, 4))
     expect becomes_true(10s, () => column(tab, 1) == ["0", "1", "2", "3", "4"])

@@ -1,16 +1,12 @@
 // The history on a screen of any width. Only a browser can tell whether text is cut off.
 import test_tabs { BrowserTab, css }
-import server/scenarios { TestClient }
-import ../share/quarter { q4 }
+import server/scenarios
 import ./helpers/accounts { invited }
-import ./helpers/group { Group, manager_of, small_group }
+import ./helpers/group { manager_of, small_group }
+import ./helpers/screens { open_counts }
 import ./main { play }
 
 with scenarios, test_tabs
-
-fn open_history(group: Group, client: TestClient) -> BrowserTab {
-  client.open_tab("/counts/{group.ann.chain_id}/{q4}")
-}
 
 fn expect_nothing_cut_off(tab: BrowserTab, width: Int) {
   tab.resize(width, 800)
@@ -29,7 +25,7 @@ test "long names and addresses are shown in full, with each save's date and time
     manager_of(group.ann.chain_id, "{mailbox}.ida", by: group.ida, called: maria)
       .save([10, 20, 40, 70, 60])
 
-    (analysts, managers) = (open_history(group, group.ida), open_history(group, group.ann.client))
+    (analysts, managers) = (open_counts(group.ann, group.ida), open_counts(group.ann))
     for width in [320, 390, 1280] {
       expect_nothing_cut_off(analysts, width)
       expect_nothing_cut_off(managers, width)
@@ -54,7 +50,7 @@ test "nothing in the history is cut off at any width, however long its names and
     saver.save(List.filled(5, 99_999_999))
     saver.save(List.filled(5, 88_888_888))
     for client in [invited("m".repeat(64), :analyst).0, saver.client] {
-      tab = open_history(group, client)
+      tab = open_counts(group.ann, client)
       for width in 320..=2000 by 40 { expect_nothing_cut_off(tab, width) }
     }
   })

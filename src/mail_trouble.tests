@@ -6,10 +6,10 @@ import server/scenarios {
 }
 import ../share/quarter { q3, q4, Quarter }
 import ./helpers/group { closing, four_chains, Group, manager_of, scale_of, small_group }
+import ./helpers/inbox { mail_to, mailed, translations }
 import ./main { play }
 import ./people
 import ./quarters
-import ./results_mail { mail_to, mailed, translations }
 
 with scenarios
 

@@ -14,10 +14,10 @@ import ./comparison { LeftOut }
 import ./counts
 import ./helpers/accounts { signed_in }
 import ./helpers/group { chain_named, closing, Group, small_group }
+import ./helpers/inbox { mail_to, mailed, translations }
 import ./main { play }
 import ./people
 import ./quarters { Standing }
-import ./results_mail { mail_to, mailed, translations }
 import ./roles { Role }
 
 // Ann begins as Alder's manager, and Bo as Birch's. Each goes on trying to change that chain.

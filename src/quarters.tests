@@ -5,8 +5,9 @@ import ../share/quarter { q3, q4 }
 import ./counts
 import ./helpers/accounts { invited, signed_in }
 import ./helpers/group { chain_named, closing, small_group }
+import ./helpers/inbox { mailed }
+import ./helpers/screens { open_counts }
 import ./main { play }
-import ./results_mail { mailed }
 
 // A scene takes place on 2027-03-01.
 test "an analyst opens quarters, which are listed from the newest" with scenarios, test_tabs {
@@ -111,7 +112,7 @@ test "a manager whose save arrives after the closing is told so" with scenarios,
   play(() => {
     group = small_group()
     group.ann.save([1, 2, 3, 4, 5])
-    tab = group.ann.client.open_tab("/counts/{group.ann.chain_id}/{q4}")
+    tab = open_counts(group.ann)
     tab.type("Guests who gave 1", "100")
     tab.set_network(:late_request(2s))
     tab.click("Save counts")
@@ -218,7 +219,7 @@ test "a quarter whose counts were all withdrawn is closed, with no mail, and kee
       and e.message == "Q4 2025 has been closed, so its counts are final."
     expect group.ida.send(Server.quarters.open(mistake)) fails e and e.kind is :invalid
     for client in [group.ida, group.ann.client] {
-      reader = client.open_tab("/counts/{group.ann.chain_id}/{mistake}")
+      reader = open_counts(group.ann, client, mistake)
       expect reader.texts(css(".history span")) == ["Withdrew the counts", "Entered 200 guests"]
       reader.visit("/translate?quarter={mistake}")
       expect reader.is_visible(

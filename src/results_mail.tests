@@ -1,31 +1,16 @@
 // The mail that closing a quarter sends. The expected figures were worked out by hand.
 import tasks
 import test_tabs { css }
-import server/scenarios { Checkpoint, OutgoingCall, checkpoint, kill, start, wait }
+import server/scenarios { OutgoingCall, checkpoint, kill, start, wait }
 import ../share/quarter { q3, q4 }
 import ../share/tally { Count }
 import ./helpers/accounts { invited }
 import ./helpers/group { closing, four_chains, small_group }
+import ./helpers/inbox { mail_to, mailed, translations }
 import ./main { play }
 import ./quarters
 
 with scenarios, test_tabs
-
-// Waits, and then names everyone who has been mailed, once for each mail.
-pub fn mailed(since: Checkpoint, after: Duration = 1m) -> List<Text> {
-  wait(after)
-  since.outgoing_calls("MAIL").map(it => Text(it.header("to").cut('@').0.trim_prefix("<"))).sorted()
-}
-
-pub fn mail_to(name: Str, since: Checkpoint) -> OutgoingCall {
-  [only] = since.outgoing_calls("MAIL {name}@example.com") else panic("{name} hasn't one mail")
-  only
-}
-
-// The lines for the other chains.
-pub fn translations(sent: OutgoingCall) -> List<Text> {
-  sent.body.lines().filter(it => it.contains(": ")).map(it => Text(it))
-}
 
 fn links(sent: OutgoingCall) -> List<Text> {
   sent.body.lines().filter_map(it => Text(try it.strip_prefix("https://app.example")))

@@ -6,6 +6,7 @@ import ../share/quarter { q3, q4 }
 import ./comparison
 import ./counts
 import ./helpers/group { Group, manager_of, small_group }
+import ./helpers/screens { translate_link }
 import ./main { play }
 import ./quarters
 
@@ -23,8 +24,6 @@ fn group_with_closed_quarter() -> Group {
   group
 }
 
-fn link(group: Group) -> Text { "/translate?quarter={q3}&chain={group.ann.chain_id}&mark=4" }
-
 fn shows_translation(tab: BrowserTab) -> Bool {
   tab.texts(css(".equivalent")) == ["4 of 5", "8 of 10"]
 }
@@ -38,7 +37,7 @@ fn shows_only_retirement(tab: BrowserTab) -> Bool {
 test "an open translation goes when its manager's chain is retired, and comes back with it" {
   play(() => {
     group = group_with_closed_quarter()
-    tab = group.ann.client.open_tab(link(group))
+    tab = group.ann.client.open_tab(translate_link(group, q3))
     expect shows_translation(tab)
     tab.click(each("Side by side", "Every mark"))
 
@@ -56,7 +55,7 @@ test "an open translation goes when its manager's chain is retired, and comes ba
 test "going back to a translation says that the chain has been retired since" {
   play(() => {
     group = group_with_closed_quarter()
-    tab = group.ann.client.open_tab(link(group))
+    tab = group.ann.client.open_tab(translate_link(group, q3))
     tab.click("My chain")
     group.edit_chain(group.ann, is_retired: true)
     tab.back()
@@ -68,7 +67,9 @@ test "a saved link says that the chain is retired, and its open screen is sent n
   play(() => {
     group = group_with_closed_quarter()
     group.edit_chain(group.ann, is_retired: true)
-    tab = group.ann.client.open_tab(each(link(group), "/translate?quarter={q4}", "/translate"))
+    tab = group.ann.client.open_tab(
+      each(translate_link(group, q3), "/translate?quarter={q4}", "/translate")
+    )
     expect shows_only_retirement(tab) and not tab.received_text().contains("Birch")
 
     wait(2s)
@@ -119,13 +120,15 @@ test "everyone else still sees a retired chain's counts, as does a manager who i
     group = group_with_closed_quarter()
     al = manager_of(group.ann.chain_id, "al")
     group.edit_chain(group.ann, is_retired: true)
-    expect shows_translation(group.bo.client.open_tab(link(group), browser: "bo's"))
-    expect shows_translation(group.ida.open_tab(link(group), browser: "ida's"))
+    expect shows_translation(group.bo.client.open_tab(translate_link(group, q3), browser: "bo's"))
+    expect shows_translation(group.ida.open_tab(translate_link(group, q3), browser: "ida's"))
 
-    tab = al.client.open_tab(link(group), browser: "al's")
+    tab = al.client.open_tab(translate_link(group, q3), browser: "al's")
     expect shows_only_retirement(tab)
     group.move(al, group.bo.chain_id)
     expect becomes_true(10s, () => shows_translation(tab))
-    expect shows_only_retirement(group.ann.client.open_tab(link(group), browser: "ann's"))
+    expect shows_only_retirement(
+      group.ann.client.open_tab(translate_link(group, q3), browser: "ann's")
+    )
   })
 }

@@ -7,6 +7,7 @@ import ../share/typed_counts
 import ../share/typed_counts { MarkCount }
 import ./counts
 import ./helpers/group { Manager, manager_of, small_group }
+import ./helpers/screens { open_counts }
 import ./main { play }
 import ./quarters
 
@@ -64,7 +65,7 @@ test "a chain's managers share 100 saves in any 60 minutes, through a restart" {
     // Each call takes a few ms, so the saves were made just after their minute.
     wait_until("10:45")
     wait(1s)
-    tab = ann.client.open_tab("/counts/{ann.chain_id}/{q4}")
+    tab = open_counts(ann)
     for mark in 1..=5 { tab.type("Guests who gave {mark}", "{mark}") }
     tab.click("Save counts")
     expect tab.is_visible(refusal("15 minutes")) and tab.is_visible("Not saved yet")
@@ -125,7 +126,7 @@ test "the last save isn't refused when its reply is lost and it's sent again" {
   play(() => {
     ann = small_group().ann
     save_often(ann, 99)
-    tab = ann.client.open_tab("/counts/{ann.chain_id}/{q4}")
+    tab = open_counts(ann)
     tab.type("Guests who gave 1", "7")
     tab.set_network(:lost_reply(1))
     tab.click("Save counts")

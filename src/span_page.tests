@@ -1,13 +1,14 @@
 // Translating over a span of quarters, through the page. The figures are the owner's.
-import csv
 import test_tabs { BrowserTab, css }
 import server/scenarios { becomes_true, wait }
 import ../share/quarter { q1, q2, q3, q4, Quarter, quarter_of }
 import ./helpers/accounts { signed_in }
 import ./helpers/group { add_chain, chain_named, Group, scale_of, small_group }
+import ./helpers/screens {
+  alerts, download, equivalents, table_headings, table_row, translate_link,
+}
 import ./main { play }
 import ./quarters
-import ./translate_page { equivalents, table_row }
 
 with scenarios, test_tabs
 
@@ -34,13 +35,6 @@ fn group_with_a_year() -> Group {
   group
 }
 
-// To one of Alder's marks.
-pub fn link(group: Group, first: Quarter = q1, last: Quarter = q4, mark: Int = 4) -> Text {
-  "/translate?quarter={first}&last={last}&chain={group.ann.chain_id}&mark={mark}"
-}
-
-fn alerts(tab: BrowserTab) -> List<Text> { tab.texts(css(".alert")) }
-
 fn has_no_figures(tab: BrowserTab) -> Bool { tab.count(css(".picker, .equivalent, table")) == 0 }
 
 test "Translate opens at one quarter, and an analyst picks a span that a link keeps" {
@@ -53,7 +47,7 @@ test "Translate opens at one quarter, and an analyst picks a span that a link ke
     tab.type("First quarter", "Q1 2026")
     tab.type("Last quarter", "Q2 2026")
     tab.click("Translate 4")
-    expect tab.address() == link(group, q1, q2)
+    expect tab.address() == translate_link(group, q1, q2)
     tab.reload()
     expect tab.value("First quarter") == "2026-Q1" and tab.value("Last quarter") == "2026-Q2"
     expect tab.has_text(css(".tally-line"), "100 guests, average 3.40 of 5")
@@ -68,7 +62,7 @@ test "Translate opens at one quarter, and an analyst picks a span that a link ke
 test "an analyst's span includes an open quarter, and each chain's newest scale" {
   play(() => {
     group = group_with_a_year()
-    tab = group.ida.open_tab(link(group))
+    tab = group.ida.open_tab(translate_link(group, q1, q4))
     expect alerts(tab) == ["Q3 2026 is still open, so these figures may change."]
     expect tab.has_text(css(".tally-line"), "300 guests")
     expect tab.texts(css(".picker dd")) == ["26.7%", "23.3%", "50.0%"]
@@ -78,8 +72,7 @@ test "an analyst's span includes an open quarter, and each chain's newest scale"
     expect table_row(tab, 1) == ["4", "4", "5", "6", "9"]
     expect table_row(tab, 2) == ["0", "0", "0", "1", "2"]
     tab.click("Over time")
-    expect tab.texts(css("thead th"))[2..]
-      == ["Q1 2026", "Q2 2026", "Q3 2026 (open)", "Q4 2026", "Whole span"]
+    expect table_headings(tab) == ["Q1 2026", "Q2 2026", "Q3 2026 (open)", "Q4 2026", "Whole span"]
     expect table_row(tab, 1) == ["8", "–", "4", "9", "6"]
     expect table_row(tab, 2) == ["–", "–", "0", "–", "1"]
     expect tab.texts(css(".chosen")) == ["6", "1"]
@@ -91,7 +84,7 @@ test "each open quarter is named, with the chains that are still to report for i
     group = small_group()
     for quarter in [q1, q2, q3] { group.ida.send(Server.quarters.open(quarter)) }
     group.ann.save([1, 2, 3, 4, 5], q3)
-    tab = group.ida.open_tab(link(group, q2, q4))
+    tab = group.ida.open_tab(translate_link(group, q2, q4))
     expect tab.has_text(css(".alert"), "Q2 2026, Q3 2026 and Q4 2026 are still open, so")
     expect tab.texts(css(".awaited")) == [
       "Still to report for Q2 2026: Alder, Birch.",
@@ -109,12 +102,12 @@ test "each open quarter is named, with the chains that are still to report for i
 test "a manager's span leaves out an open quarter, for their own chain too" {
   play(() => {
     group = group_with_a_year()
-    tab = group.ann.client.open_tab(link(group))
+    tab = group.ann.client.open_tab(translate_link(group, q1, q4))
     expect alerts(tab) == ["Q3 2026 is left out for every chain (still open)."]
     expect tab.has_text(css(".tally-line"), "200 guests")
     expect equivalents(tab) == ["4 of 5", "9 of 10", "2 of 3"]
     tab.click("Over time")
-    expect tab.texts(css("thead th"))[2..] == ["Q1 2026", "Q2 2026", "Q4 2026", "Whole span"]
+    expect table_headings(tab) == ["Q1 2026", "Q2 2026", "Q4 2026", "Whole span"]
     expect table_row(tab, 1) == ["8", "–", "9", "9"]
   })
 }
@@ -122,10 +115,10 @@ test "a manager's span leaves out an open quarter, for their own chain too" {
 test "a manager is refused an open end, is told of a backward span, and keeps their old links" {
   play(() => {
     group = group_with_a_year()
-    tab = group.ann.client.open_tab(link(group, q1, q3))
+    tab = group.ann.client.open_tab(translate_link(group, q1, q3))
     expect tab.is_visible("Q3 2026 isn't ready for you to compare.") and has_no_figures(tab)
 
-    tab.visit(link(group, q4, q1))
+    tab.visit(translate_link(group, q4, q1))
     expect alerts(tab)
       == ["Q4 2026 to Q1 2026 is backward. The first quarter can't come after the last."]
     expect has_no_figures(tab) and tab.count(css(".empty")) == 0
@@ -134,7 +127,7 @@ test "a manager is refused an open end, is told of a backward span, and keeps th
     tab.type("First quarter", "Q1 2026")
     expect equivalents(tab) == ["4 of 5", "8 of 10", "2 of 3"]
 
-    tab.visit("/translate?quarter={q1}&chain={group.ann.chain_id}&mark=4")
+    tab.visit(translate_link(group, q1))
     expect equivalents(tab) == ["4 of 5", "8 of 10", "2 of 3"] and alerts(tab).is_empty()
   })
 }
@@ -142,8 +135,8 @@ test "a manager is refused an open end, is told of a backward span, and keeps th
 test "open spans follow a correction, a closing and a retirement" {
   play(() => {
     group = group_with_a_year()
-    idas = group.ida.open_tab(link(group), browser: "ida's")
-    anns = group.ann.client.open_tab(link(group), browser: "ann's")
+    idas = group.ida.open_tab(translate_link(group, q1, q4), browser: "ida's")
+    anns = group.ann.client.open_tab(translate_link(group, q1, q4), browser: "ann's")
     wait(2s)
     received = anns.received_text()
     group.bo.save([0, 0, 0, 0, 0, 0, 0, 50, 50, 50, 50], q3)
@@ -158,7 +151,7 @@ test "open spans follow a correction, a closing and a retirement" {
     group.edit_chain(group.ann, is_retired: true)
     expect becomes_true(10s, () => has_no_figures(anns))
     expect anns.is_visible("You can't compare the chains, because yours has been retired.")
-    bos = group.bo.client.open_tab(link(group), browser: "bo's")
+    bos = group.bo.client.open_tab(translate_link(group, q1, q4), browser: "bo's")
     expect equivalents(bos) == ["4 of 5", "8 of 10", "1 of 3"]
   })
 }
@@ -179,14 +172,14 @@ test "a quarter that was never opened is left out, and a chain may go back to an
       group.close(quarter)
     }
 
-    tab = group.ida.open_tab(link(group))
+    tab = group.ida.open_tab(translate_link(group, q1, q4))
     expect alerts(tab) == ["Q3 2026 is left out for every chain (never opened)."]
     expect tab.has_text(css(".tally-line"), "30 guests")
     expect equivalents(tab) == ["4 of 5", "8 of 10"]
     expect of_chosen(tab) == ["Only 30 guests", "Q1 and Q4 2026", "Q2 2026 was on 1 to 10."]
     tab.type("Last quarter", "Q2 2026")
     expect tab.has_text(css(".tally-line"), "10 guests, average 5.50 of 10")
-    tab.visit(link(group, q2, q4))
+    tab.visit(translate_link(group, q2, q4))
     expect has_no_figures(tab)
     expect tab.is_visible(
       "It takes two chains' counts to translate a mark, and Q2 2026 to Q4 2026 has 1."
@@ -204,13 +197,13 @@ test "twelve quarters of the largest counts stay exact, and thirteen are too man
       group.bo.save([most, 0, 0, 0, 0, 0, 0, 0, 0, 0, most], quarter)
     }
 
-    tab = group.ida.open_tab(link(group, quarter_of("2024-Q1"), q4, mark: 3))
+    tab = group.ida.open_tab(translate_link(group, quarter_of("2024-Q1"), q4, mark: 3))
     expect tab.has_text(css(".tally-line"), "5,999,999,940 guests, average 3.00 of 5")
     expect equivalents(tab) == ["3 of 5", "0 of 10"]
     group.bo.save([most - 1, 0, 0, 0, 0, 0, 0, 0, 0, 0, most], q2)
     expect becomes_true(10s, () => equivalents(tab) == ["3 of 5", "10 of 10"])
 
-    tab.visit(link(group, quarter_of("2023-Q4"), q4))
+    tab.visit(translate_link(group, quarter_of("2023-Q4"), q4))
     expect alerts(tab) == ["Q4 2023 to Q4 2026 is too long. A span has twelve quarters at most."]
     expect has_no_figures(tab)
   })
@@ -220,15 +213,15 @@ test "the example has spans too" {
   play(() => {
     tab = signed_in("admin").open_tab("/example?chain=isola&tab=over_time")
     expect tab.has_text(css(".tally-line"), "82 guests")
-    expect tab.texts(css("thead th"))[2..] == ["Q1 2026", "Q2 2026", "Q3 2026", "Q4 2026"]
+    expect table_headings(tab) == ["Q1 2026", "Q2 2026", "Q3 2026", "Q4 2026"]
     tab.type("First quarter", "Q3 2026")
-    expect tab.texts(css("thead th"))[2..] == ["Q1 2026", "Q2 2026", "Q3 2026"]
+    expect table_headings(tab) == ["Q1 2026", "Q2 2026", "Q3 2026"]
 
     // Isola's Q3 is 0, 1, 5, 22 and 59.
     tab.type("Last quarter", "Q4 2026")
     tab.reload()
     expect tab.has_text(css(".tally-line"), "169 guests")
-    expect tab.texts(css("thead th"))[2..] == ["Q3 2026", "Q4 2026", "Whole span"]
+    expect table_headings(tab) == ["Q3 2026", "Q4 2026", "Whole span"]
 
     tab.type("Last quarter", "Q1 2026")
     expect tab.has_text(css(".alert"), "is backward") and has_no_figures(tab)
@@ -254,7 +247,7 @@ fn rows_shown(title: Str, all: List<Text>) -> List<Text> {
 test "every tab gives each chain's guests and quarters, and says why any are lacking" {
   play(() => {
     group = group_with_a_year()
-    tab = group.ida.open_tab(link(group))
+    tab = group.ida.open_tab(translate_link(group, q1, q4))
     for title in tabs {
       tab.click(title)
       expect tab.has_text(css(".tally-line"), "300 guests") and of_chosen(tab) == ["Q1 to Q4 2026"]
@@ -275,7 +268,7 @@ test "every tab gives each chain's guests and quarters, and says why any are lac
 test "a quarter that's left out for every chain is neither used nor lacking" {
   play(() => {
     group = group_with_a_year()
-    tab = group.ann.client.open_tab(link(group))
+    tab = group.ann.client.open_tab(translate_link(group, q1, q4))
     expect in_panel(tab, ":first-child") == ["200 guests", "200 guests", "Only 80 guests"]
     expect in_panel(tab, ".used") == ["Q1, Q2 and Q4 2026", "Q1 and Q4 2026", "Q1 and Q2 2026"]
     expect in_panel(tab, ".gaps") == ["No counts for Q2 2026.", "No counts for Q4 2026."]
@@ -285,7 +278,7 @@ test "a quarter that's left out for every chain is neither used nor lacking" {
 test "every tab flags a chain by its total, whether or not it's the chosen one" {
   play(() => {
     group = group_with_a_year()
-    tab = group.ida.open_tab(link(group, q1, q2))
+    tab = group.ida.open_tab(translate_link(group, q1, q2))
     for title in tabs {
       tab.click(title)
       expect tab.texts(css(".coverage .status")) == ["Only 80 guests"]
@@ -310,18 +303,10 @@ test "for one quarter, every tab has the flag and nothing more" {
   })
 }
 
-// The name of the tab's download, and then its rows.
-pub fn download(tab: BrowserTab, title: Str) -> List<Text> {
-  tab.click(title)
-  tab.click("Download CSV")
-  file = tab.downloads().last() else panic("nothing was downloaded")
-  [file.name] + csv.rows(file.text(), ',').map(cells => cells.join("|"))
-}
-
 test "a span's downloads name it and its open quarter, and give every chain's guests and quarters" {
   play(() => {
     group = group_with_a_year()
-    tab = group.ida.open_tab(link(group))
+    tab = group.ida.open_tab(translate_link(group, q1, q4))
     alder = "300|Q1 2026, Q2 2026, Q3 2026 and Q4 2026|"
     birch = "400|Q1 2026, Q3 2026 and Q4 2026|No counts for Q2 2026."
     cedar = "100|Q3 2026|Q1 and Q2 2026 were on 1 to 3. No counts for Q4 2026."
@@ -367,7 +352,7 @@ test "a manager's download names the quarter that's left out, and begins with th
 test "one quarter's download over time has only the other chains' marks" {
   play(() => {
     group = group_with_a_year()
-    expect download(group.ida.open_tab(link(group, q3, q3)), "Over time") == [
+    expect download(group.ida.open_tab(translate_link(group, q3, q3)), "Over time") == [
       "4 of 5 at Alder, translated by each quarter's own counts.csv",
       "Chain|Scale|Q1 2026|Q2 2026|Q3 2026 (open)",
       "Birch|0 to 10|8||4",
@@ -380,7 +365,8 @@ test "a span's screen doesn't break when someone clicks and picks at random" {
   set_time_limit(3m)
   play(() => {
     group = group_with_a_year()
-    group.ida.open_tab(each(link(group), "/example?quarter={q1}&last={q4}")).run_random_steps(60)
+    group.ida.open_tab(each(translate_link(group, q1, q4), "/example?quarter={q1}&last={q4}"))
+      .run_random_steps(60)
   })
 }
 
@@ -418,7 +404,7 @@ test "twelve chains over twelve quarters fit a phone in every tab" {
   set_time_limit(3m)
   play(() => {
     group = group_of_twelve()
-    tab = group.ida.open_tab(link(group, quarter_of("2024-Q1"), q4))
+    tab = group.ida.open_tab(translate_link(group, quarter_of("2024-Q1"), q4))
     tab.resize(390, 800)
     for title in tabs {
       tab.click(title)

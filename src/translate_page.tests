@@ -1,12 +1,12 @@
 // Translating, through the page. The expected figures were worked out by hand.
 import calls
-import csv
-import test_tabs { BrowserTab, css }
+import test_tabs { css }
 import server/scenarios { becomes_true }
 import ../share/quarter { q1, q2, q3, q4, Quarter }
 import ./chains
 import ./helpers/accounts { signed_in }
 import ./helpers/group { add_chain, chain_named, Group, scale_of, small_group }
+import ./helpers/screens { download, equivalents, open_counts, table_headings, table_row }
 import ./main { play }
 import ./quarters
 
@@ -22,9 +22,7 @@ fn rated_group() -> Group {
   group
 }
 
-pub fn equivalents(tab: BrowserTab) -> List<Text> { tab.texts(css(".equivalent")) }
-
-pub fn card(number: Int, selector: Str) -> Text {
+fn card(number: Int, selector: Str) -> Text {
   css(".equivalents > li:nth-child({number}) {selector}")
 }
 
@@ -190,10 +188,6 @@ test "the strips are as wide as the shares, and one line crosses them at the mar
   })
 }
 
-pub fn table_row(tab: BrowserTab, number: Int) -> List<Text> {
-  tab.texts(css("tbody tr:nth-child({number}) .mark-chip"))
-}
-
 test "every mark's equivalents are in one table, which can be downloaded" {
   play(() => {
     tab = rated_group().ida.open_tab("/translate")
@@ -202,10 +196,8 @@ test "every mark's equivalents are in one table, which can be downloaded" {
     expect table_row(tab, 2) == ["1", "1", "3", "3", "3"]
     expect tab.texts(css(".chosen")) == ["8", "3"]
 
-    tab.click("Download CSV")
-    file = copy tab.downloads()[0]
-    expect file.name == "Every mark at Alder, translated for Q4 2026 (open).csv"
-    expect csv.rows(file.text(), ',').map(cells => cells.join("|")) == [
+    expect download(tab, "Every mark") == [
+      "Every mark at Alder, translated for Q4 2026 (open).csv",
       "Chain|Scale|1 of 5|2 of 5|3 of 5|4 of 5|5 of 5",
       "Birch|0 to 10|3|5|7|8|9",
       "Cedar|1 to 3|1|1|3|3|3",
@@ -227,8 +219,7 @@ test "over time, a quarter with no counts or on another scale gets a dash" {
 
     tab = group.ida.open_tab("/translate")
     tab.click("Over time")
-    expect tab.texts(css("thead th"))[2..]
-      == ["Q1 2026", "Q2 2026 (open)", "Q3 2026 (open)", "Q4 2026 (open)"]
+    expect table_headings(tab) == ["Q1 2026", "Q2 2026 (open)", "Q3 2026 (open)", "Q4 2026 (open)"]
     expect table_row(tab, 1) == ["–", "–", "5", "8"]
   })
 }
@@ -250,7 +241,7 @@ test "over time covers the chosen quarter and five before it, and not a seventh"
   play(() => {
     tab = group_with_seven_quarters().ida.open_tab("/translate")
     tab.click("Over time")
-    expect tab.texts(css("thead th"))[2] == "Q3 2025 (open)"
+    expect table_headings(tab)[0] == "Q3 2025 (open)"
     expect table_row(tab, 1) == ["2", "3", "4", "5", "6", "7"]
     tab.type("First quarter", "Q3 2026")
     expect table_row(tab, 1) == ["1", "2", "3", "4", "5", "6"]
@@ -279,7 +270,7 @@ test "no screen breaks when someone clicks and types at random" {
     match each(0, 1, 2) {
       0 => group.ida.open_tab("/translate").run_random_steps(60)
       1 => group.ida.open_tab("/quarters/{q4}").run_random_steps(60)
-      else => group.bo.client.open_tab("/counts/{group.bo.chain_id}/{q4}").run_random_steps(60)
+      else => open_counts(group.bo).run_random_steps(60)
     }
   })
 }

@@ -7,9 +7,9 @@ import ../share/scale { Scale }
 import ../share/tally { Count }
 import ./chains
 import ./counts
-import ./counts_page { open_form }
 import ./helpers/accounts { sign_in_by_form }
 import ./helpers/group { chain_named, manager_of, scale_of, small_group }
+import ./helpers/screens { open_counts }
 import ./main { play }
 import ./people
 import ./quarters
@@ -27,7 +27,7 @@ test "pasted counts come back after Back and a reload, with what was typed over 
   play(() => {
     group = small_group()
     group.ann.save([1, 2, 3, 4, 5])
-    tab = open_form(group.ann)
+    tab = open_counts(group.ann)
     tab.paste("Guests who gave 1", column)
     tab.click("My chain")
     tab.back()
@@ -47,7 +47,7 @@ test "pasted counts come back after Back and a reload, with what was typed over 
 test "pasted counts don't come back on a new scale, and the page says that they weren't saved" {
   play(() => {
     group = small_group()
-    tab = open_form(group.ann)
+    tab = open_counts(group.ann)
     tab.paste("Guests who gave 1", column)
     tab.click("My chain")
     group.edit_chain(group.ann, scale: scale_of(0, 4))
@@ -61,7 +61,7 @@ test "counts that come back don't undo a colleague's correction without asking" 
   play(() => {
     ann = small_group().ann
     ann.save([1, 2, 3, 4, 5])
-    tab = open_form(ann)
+    tab = open_counts(ann)
     tab.paste("Guests who gave 1", column)
     tab.click("My chain")
     manager_of(ann.chain_id, "al").save([1, 2, 9, 4, 5])
@@ -74,7 +74,7 @@ test "counts that come back don't undo a colleague's correction without asking" 
 test "counts that have been saved or discarded don't come back" {
   play(() => {
     ann = small_group().ann
-    tab = open_form(ann)
+    tab = open_counts(ann)
     tab.paste("Guests who gave 1", column)
     tab.reload()
     tab.click(each("Save counts", "Discard"))
@@ -111,7 +111,7 @@ test "however counts are entered and the form is left, they come back, and aren'
   play(() => {
     ann = small_group().ann
     ann.save([1, 2, 3, 4, 5])
-    var tab = open_form(ann), expected = fields(tab)
+    var tab = open_counts(ann), expected = fields(tab)
     for (entering, way) in rounds {
       entering.enter(tab, edit expected)
       match way {
@@ -127,7 +127,7 @@ test "however counts are entered and the form is left, they come back, and aren'
         some(:reload) => tab.reload()
         some(:new_tab) => {
           tab.close()
-          tab = open_form(ann)
+          tab = open_counts(ann)
         }
       }
 
@@ -154,7 +154,7 @@ test "counts that can't come back are said to be unsaved, and aren't put in any 
     group = small_group()
     group.bo.save(List.filled(11, 1))
     cedar = group.ida.send(Server.chains.add(chain_named("Cedar")))
-    tab = open_form(group.ann)
+    tab = open_counts(group.ann)
     field: Text = "Guests who gave {row + 1}"
     if is_pasted { tab.paste(field, "7654321\n") } else { tab.type(field, "7654321") }
     if is_away { tab.click("My chain") }
@@ -185,7 +185,7 @@ test "unsaved counts don't show in another quarter's form" {
   play(() => {
     group = small_group()
     group.ida.send(Server.quarters.open(q3))
-    tab = open_form(group.ann)
+    tab = open_counts(group.ann)
     tab.paste("Guests who gave 1", column)
     tab.click("My chain")
     tab.click("Enter the counts for Q3 2026")
@@ -197,7 +197,7 @@ test "signing out erases unsaved counts, and only their owner is told of them" {
   play(() => {
     ann = small_group().ann
     _ = manager_of(ann.chain_id, "al")
-    tab = open_form(ann)
+    tab = open_counts(ann)
     tab.paste("Guests who gave 1", column)
     tab.click("Sign out")
     tab.visit("/counts/{ann.chain_id}/{q4}")
@@ -212,7 +212,7 @@ test "someone who signs in where a session has ended isn't shown its unsaved cou
   play(() => {
     group = small_group()
     _ = manager_of(group.ann.chain_id, "al")
-    tab = open_form(group.ann)
+    tab = open_counts(group.ann)
     tab.click("Guests who gave 1")  // A page that nobody has touched may just reload.
     tab.paste("Guests who gave 1", "7654321\n")
     group.ida.send(Server.people.set_disabled(group.ann.id, true))
