@@ -3,6 +3,7 @@ import test_tabs
 import unicode
 import server/scenarios { checkpoint }
 import ../share/quarter { q3, q4 }
+import ./helpers/blanks { Blank }
 import ./helpers/group { add_chain, chain_named, Group, Manager, small_group }
 import ./helpers/inbox { mail_to, mailed, translations }
 import ./helpers/screens { download }
@@ -37,20 +38,9 @@ test "mails and downloads give a name with no stray spaces" {
   })
 }
 
-table Blank  | text: Str {
-  space      | " "
-  no_break   | "\u{a0}"
-  wide       | "\u{3000}"
-  tab        | "\t"
-  new_line   | "\r\n"
-  zero_width | "\u{200b}"
-  direction  | "\u{200e}"
-  byte_order | "\u{feff}"
-}
-
 type Padding = List<Blank> where it.size <= 3
 
-fn spelled(padding: Padding) -> Text { padding.map(it => it.text).join("") }
+fn spelled(padding: Padding) -> Text { padding.map(it => it.text()).join("") }
 
 // What a reader sees of a text.
 fn seen(text: Str) -> Text {

@@ -2,6 +2,7 @@ import test_tabs { css }
 import server/scenarios
 import ../share/quarter { q3, q4 }
 import ./helpers/accounts { invited, signed_in }
+import ./helpers/blanks { Invisible, Space }
 import ./helpers/group { chain_named, scale_of, small_group }
 import ./main { play }
 import ./quarters
@@ -48,26 +49,11 @@ test "a second space doesn't make a new name" with scenarios {
   })
 }
 
-table Gap  | text: Str {
-  space    | " "
-  spaces   | "   "
-  no_break | "\u{a0}"
-  tab      | "\t"
-  new_line | "\r\n"
-}
-
-table Unseen  | text: Str {
-  nothing     | ""
-  zero_width  | "\u{200b}"
-  soft_hyphen | "\u{ad}"
-  direction   | "\u{200e}"
-}
-
 // One of the ways to type what a page shows as "Harbor House".
-data Spelling { gap: Gap, margin: Gap?, unseen: Unseen, is_shouted: Bool }
+data Spelling { gap: Space, margin: Space?, unseen: Invisible?, is_shouted: Bool }
 
 fn Spelling.text(self) -> Text {
-  (margin, unseen) = (@margin?.text else "", @unseen.text)
+  (margin, unseen) = (@margin?.text else "", @unseen?.text else "")
   name: Text = "{margin}Har{unseen}bor{@gap.text}{unseen}House{margin}{unseen}"
   if @is_shouted { name.upper_ascii() } else { name }
 }
@@ -89,7 +75,7 @@ test "names that look the same are the same, and others aren't" (first: Spelling
 
 test "a name has something to see in it" with scenarios {
   play(() => {
-    name: Text = "{each(Unseen.direction, Unseen.soft_hyphen).text} "
+    name: Text = "{each(Invisible.direction, Invisible.soft_hyphen).text} "
     expect signed_in("admin").send(Server.chains.add(chain_named(name))) fails e
       and e.message == "Enter a name of up to 60 characters."
   })

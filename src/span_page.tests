@@ -4,9 +4,7 @@ import server/scenarios { becomes_true, wait }
 import ../share/quarter { q1, q2, q3, q4, Quarter, quarter_of }
 import ./helpers/accounts { signed_in }
 import ./helpers/group { add_chain, chain_named, Group, scale_of, small_group }
-import ./helpers/screens {
-  alerts, download, equivalents, table_headings, table_row, translate_link,
-}
+import ./helpers/screens { alerts, download, equivalents, table_headings, table_row, translate_link }
 import ./main { play }
 import ./quarters
 
