@@ -1,11 +1,9 @@
-import test_tabs { open_tab }
-import server/scenarios { Reply, anonymous }
-import ./helpers/accounts { invited, sign_in_by_form }
+import test_tabs { css, open_tab }
+import server/scenarios { anonymous, checkpoint }
+import ./helpers/accounts { invited, sign_in_by_form, signed_in }
+import ./helpers/inbox { mailed }
 import ./main { play }
-
-fn post_join(name: Str, code: Text?) -> Reply {
-  anonymous().post_call(Server.account.join(name, "{name}@example.com", "a-password", code))
-}
+import ./people
 
 test "signing in takes the right password, which its owner can change" with scenarios, test_tabs {
   play(() => {
@@ -22,10 +20,17 @@ test "signing in takes the right password, which its owner can change" with scen
   })
 }
 
-test "nobody joins without an invitation" with scenarios {
+test "nobody joins without an invitation" with scenarios, test_tabs {
   play(() => {
-    _ = post_join("ann", none)
-    expect post_join("bo", "").contains("You need an invitation")
-    expect anonymous().send(Server.account.sign_in("bo@example.com", "a-password")) fails _
+    tab = open_tab("/")
+    expect tab.is_visible("If you have no account, ask the group's analyst to invite you.")
+    expect tab.texts(css("button, a")) == ["Sign in", "Forgot your password?"]
+
+    since = checkpoint()
+    joining = Server.account.join("eve", "eve@example.com", "a-password", each(none, some("")))
+    reply = anonymous().post_call(joining)
+    expect reply.status() == 403 and reply.text_at("message") == "You need an invitation to join."
+    expect anonymous().send(Server.account.sign_in("eve@example.com", "a-password")) fails _
+    expect signed_in("admin").send(Server.people.list()).size == 1 and mailed(since).is_empty()
   })
 }

@@ -6,7 +6,7 @@ import ../share/quarter { q3, q4 }
 import ./helpers/blanks { Blank }
 import ./helpers/group { add_chain, chain_named, Group, Manager, small_group }
 import ./helpers/inbox { mail_to, mailed, translations }
-import ./helpers/screens { download }
+import ./helpers/screens { download, translate_link }
 import ./main { play }
 import ./quarters
 
@@ -33,8 +33,22 @@ test "mails and downloads give a name with no stray spaces" {
       .any(it => it.starts_with("Cedar Court had only 80 guests"))
     expect translations(mail_to("ann", since)) == ["Cedar Court: 4 on 1 to 5 (only 80 guests)"]
 
-    tab = group.ida.open_tab("/translate?quarter={q4}&chain={group.ann.chain_id}")
+    tab = group.ida.open_tab(translate_link(group, q4))
     expect download(tab, "Every mark")[2..] == ["Cedar Court|1 to 5|3|3|4|4|5"]
+  })
+}
+
+test "a download keeps a name's invisible characters, and a mail only those that it can send" {
+  play(() => {
+    (group, name) = (small_group(), "Ce\u{200d}dar\u{200e} Inns\u{1}")
+    _ = report_with_name(group, name)
+    since = checkpoint()
+    group.close()
+    expect mailed(since) == ["ann", "cy"]
+    expect translations(mail_to("ann", since))
+      == ["Ce\u{200d}dar Inns: 4 on 1 to 5 (only 80 guests)"]
+    tab = group.ida.open_tab(translate_link(group, q4))
+    expect download(tab, "Every mark")[2..] == ["{name}|1 to 5|3|3|4|4|5"]
   })
 }
 

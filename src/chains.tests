@@ -40,6 +40,27 @@ test "a chain's name can't be blank or another's" with scenarios, test_tabs {
   })
 }
 
+test "a name is listed and compared without its stray spaces, and edited with them"
+    with scenarios, test_tabs {
+  play(() => {
+    ida = small_group().ida
+    for name in ["Zephyr", "Élan", " Cedar   Court "] {
+      _ = ida.send(Server.chains.add(chain_named(name)))
+    }
+
+    expect ida.send(Server.chains.add(chain_named("cedar court"))) fails e
+      and e.message == "Another chain has that name."
+    tab = ida.open_tab("/chains")
+    expect tab.texts(css("td .chain-name")) == ["Alder", "Birch", "Cedar Court", "Zephyr", "Élan"]
+    tab.click("Edit Cedar Court")
+    expect tab.texts(css("dialog h2")) == ["Cedar Court"] and tab.value("Name") == " Cedar   Court "
+    tab.type("Name", "CEDAR COURT")
+    tab.click("Save")
+    _ = ida.send(Server.chains.add(chain_named("Cedar-Court")))
+    expect ida.send(Server.chains.list())[2..4].map(it => it.name) == ["CEDAR COURT", "Cedar-Court"]
+  })
+}
+
 test "a second space doesn't make a new name" with scenarios {
   play(() => {
     analyst = signed_in("admin")

@@ -1,12 +1,13 @@
 import test_tabs { css }
-import server/scenarios { checkpoint }
+import server/scenarios { anonymous, checkpoint }
 import ../share/quarter { q4 }
 import ./chains
-import ./helpers/accounts { accept_invitation, account_id, invited, signed_in }
-import ./helpers/group { chain_named, small_group }
+import ./helpers/accounts { accept_invitation, account_id, invited, mailed_code, signed_in }
+import ./helpers/group { chain_named, manager_of, small_group }
 import ./main { play }
 import ./people
 import ./quarters
+import ./reset
 
 test "an admin invites someone as an analyst, demotes them, and disables them"
     with scenarios, test_tabs {
@@ -75,6 +76,28 @@ test "an analyst invites a manager to one chain, and moves them to another"
     tab.type("Their chain", "No chain")
     tab.click("Save")
     expect ann.send(Server.account.me()).chain_id is none
+  })
+}
+
+test "withdrawing an invitation ends its link, and frees its address" with scenarios, test_tabs {
+  play(() => {
+    (group, since) = (small_group(), checkpoint())
+    group.ida.send(Server.people.invite("Bea", "bea@example.com", :manager, group.bo.chain_id))
+    code = mailed_code("bea", since)
+    tab = group.ida.open_tab("/chains")
+    expect tab.texts(css("td .managers"))[1].split_text(", ").list().sorted() == ["Bea", "bo"]
+
+    tab.click("People")
+    tab.click("Change bea@example.com")
+    tab.click("Withdraw the invitation")
+    expect not tab.screen().contains("Bea")
+    tab.click("Chains")
+    expect tab.texts(css("td .managers")) == ["ann", "bo"]
+    expect anonymous().send(Server.reset.set_password(code, "a-password")) fails e
+      and e.message == "This link has been used or has expired."
+
+    bea = manager_of(group.ann.chain_id, "bea", by: group.ida)
+    expect bea.client.open_tab("/", browser: "bea's").texts(css("h1")) == ["Alder"]
   })
 }
 

@@ -1,10 +1,12 @@
 // Translating over a span of quarters, through the page. The figures are the owner's.
 import test_tabs { BrowserTab, css }
-import server/scenarios { becomes_true, wait }
+import server/scenarios { TestClient, becomes_true, wait }
 import ../share/quarter { q1, q2, q3, q4, Quarter, quarter_of }
 import ./helpers/accounts { signed_in }
 import ./helpers/group { add_chain, chain_named, Group, scale_of, small_group }
-import ./helpers/screens { alerts, download, equivalents, table_headings, table_row, translate_link }
+import ./helpers/screens {
+  alerts, download, equivalents, table_headings, table_row, translate_link,
+}
 import ./main { play }
 import ./quarters
 
@@ -356,6 +358,58 @@ test "one quarter's download over time has only the other chains' marks" {
       "Birch|0 to 10|8||4",
       "Cedar|0 to 3|||0",
     ]
+  })
+}
+
+// Q3 is open, between two closed quarters. Cedar has counts only in Q2.
+fn group_with_three_quarters() -> Group {
+  group = small_group()
+  for quarter in [q2, q3] { group.ida.send(Server.quarters.open(quarter)) }
+  for quarter in [q2, q3, q4] { group.ann.save([10, 20, 40, 70, 60], quarter) }
+  group.bo.save([0, 0, 0, 0, 0, 10, 10, 20, 30, 20, 10], q2)
+  group.bo.save([0, 0, 0, 0, 50, 50, 50, 50, 0, 0, 0], q3)
+  group.bo.save([0, 0, 0, 0, 0, 0, 0, 0, 10, 30, 60], q4)
+  add_chain(group.ida, chain_named("Cedar"), "cy").save([0, 0, 10, 35, 35], q2)
+  for quarter in [q2, q4] { group.close(quarter) }
+  group
+}
+
+test "the quarters before a single one add columns to Over time, but no notice and no row" {
+  play(() => {
+    group = group_with_three_quarters()
+    readers: List<(TestClient, List<Text>, List<Text>)> = [
+      (group.ida, ["Q2 2026", "Q3 2026 (open)", "Q4 2026"], ["8", "6", "10"]),
+      (group.ann.client, ["Q2 2026", "Q4 2026"], ["8", "10"]),
+    ]
+    (reader, headings, marks) = each(readers)
+    tab = reader.open_tab(translate_link(group, q4))
+    expect download(tab, "Over time")[1..]
+      == ["Chain|Scale|{headings.join("|")}", "Birch|0 to 10|{marks.join("|")}"]
+    expect table_headings(tab) == headings and table_row(tab, 1) == marks
+    expect alerts(tab).is_empty() and not tab.screen().contains("Cedar")
+  })
+}
+
+test "an analyst is told who is still to report in a span, though its download doesn't say" {
+  play(() => {
+    group = group_with_three_quarters()
+    tab = group.ida.open_tab(translate_link(group, q2, q4))
+    still_open = "Q3 2026 is still open, so these figures may change."
+    expect alerts(tab) == ["{still_open} Still to report for Q3 2026: Cedar."]
+    expect download(tab, "Over time").last() == still_open
+    expect table_row(tab, 1) == ["8", "6", "10", "7"]
+  })
+}
+
+test "a manager's span has a chain that reported in only its first quarter" {
+  play(() => {
+    group = group_with_three_quarters()
+    tab = group.ann.client.open_tab(translate_link(group, q2, q4))
+    expect alerts(tab) == ["Q3 2026 is left out for every chain (still open)."]
+    tab.click("Over time")
+    expect table_row(tab, 1) == ["8", "10", "9"] and table_row(tab, 2) == ["4", "–", "4"]
+    expect tab.texts(css("tbody tr:nth-child(2) .coverage > *"))
+      == ["Only 80 guests", "Q2 2026", "No counts for Q4 2026."]
   })
 }
 

@@ -171,6 +171,23 @@ test "with no counts yet, there's an example to try, which saves nothing" {
   })
 }
 
+test "the example has the figures that README.md gives" {
+  play(() => {
+    tab = signed_in("admin").open_tab("/example")
+    expect tab.is_visible("4 of 5 at Cityline Express")
+    expect tab.texts(css(".picker dd")) == ["42.8%", "39.8%", "17.4%"]
+    expect tab.has_text(css(".place"), "Its middle is 62.7% of the way")
+    names = tab.texts(css(".equivalents h3"))
+    expect names[0] == "Alpenhof Lodges" and names[11] == "Lantern Hostels"
+    expect equivalents(tab) == [
+      "5 of 6", "10 of 10", "4 of 5", "9 of 10", "5 of 5", "6 of 7", "7 of 10", "4 of 5", "5 of 5",
+      "8 of 10", "3 of 4", "9 of 10",
+    ]
+    expect tab.count(css(".status")) == 1 and names[8] == "Isola Boutique"
+    expect tab.texts(card(9, ".status")) == ["Only 82 guests"]
+  })
+}
+
 test "the strips are as wide as the shares, and one line crosses them at the mark's place" {
   play(() => {
     tab = rated_group().ida.open_tab("/translate")

@@ -71,6 +71,21 @@ test "counts that come back don't undo a colleague's correction without asking" 
   })
 }
 
+test "a count that comes back joins a colleague's correction to another mark, without asking" {
+  play(() => {
+    ann = small_group().ann
+    ann.save([1, 2, 3, 4, 5])
+    tab = open_counts(ann)
+    tab.type("Guests who gave 1", "10")
+    tab.click("My chain")
+    manager_of(ann.chain_id, "al").save([1, 2, 3, 4, 50])
+    tab.back()
+    expect fields(tab) == ["10", "2", "3", "4", "50"] and tab.is_visible("Not saved yet")
+    tab.click("Save counts")
+    expect ann.saved() == [10, 2, 3, 4, 50] and tab.is_visible("Saved")
+  })
+}
+
 test "counts that have been saved or discarded don't come back" {
   play(() => {
     ann = small_group().ann
