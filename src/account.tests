@@ -27,8 +27,8 @@ test "nobody joins without an invitation" with scenarios, test_tabs {
     expect tab.texts(css("button, a")) == ["Sign in", "Forgot your password?"]
 
     since = checkpoint()
-    joining = Server.account.join("eve", "eve@example.com", "a-password", each(none, some("")))
-    reply = anonymous().post_call(joining)
+    eve = `"name":"eve","email":"eve@example.com","password":"a-password"`
+    reply = anonymous().post("/_calls/account/join", "\{{eve},\"code\":{each("null", `"123"`)}}")
     expect reply.status() == 403 and reply.text_at("message") == "You need an invitation to join."
     expect anonymous().send(Server.account.sign_in("eve@example.com", "a-password")) fails _
     expect signed_in("admin").send(Server.people.list()).size == 1 and mailed(since).is_empty()
