@@ -6,6 +6,7 @@ import server/backend { Tx, User }
 import ../share/scale { Scale }
 import ./access
 import ./account
+import ./chain_names
 import ./counts
 import ./state { Chain, ChainName, State }
 import ../share/quarter { Quarter }
@@ -104,24 +105,14 @@ fn check_scale_is_free(db: State, user: User, id: Str) {
 }
 
 fn check_name(db: State, id: Str, name: Str) {
-  wanted = as_read(name)
+  wanted = chain_names.unique_key(name)
   if wanted.is_empty() {
     fail calls.invalid("Enter a name of up to 60 characters.", field: "name")
   }
 
   for row in db.chains.all() {
-    if row.key() != id and as_read(row.value().name) == wanted {
+    if row.key() != id and chain_names.unique_key(row.value().name) == wanted {
       fail calls.invalid("Another chain has that name.", field: "name")
     }
   }
-}
-
-// A name without what a reader wouldn't notice: its case, its spacing and any invisible characters.
-fn as_read(name: Str) -> Text {
-  var visible = ""
-  for char in name.chars {
-    if not unicode.is_default_ignorable(char) { visible.push_char(char) }
-  }
-
-  unicode.name_key(unicode.words(visible).join(" "))
 }

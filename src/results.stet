@@ -1,16 +1,15 @@
 // What a manager is told about a closed quarter: their chain's figures, and what its commonest mark
 // translates to at the others.
-import unicode
 import ../share/quarter { Quarter }
 import ../share/scale { Mark }
 import ../share/totals { percent, Totals }
 import ../share/translation
 import ./access
+import ./chain_names
 import ./chains
-import ./spacing
 import ./state { State }
 
-// A chain's final counts, and one of its marks.
+// A chain's name as it's mailed, its final counts, and one of its marks.
 pub data ChainMark { id: Text, name: Text, totals: Totals, mark: Mark } where totals.scale.has(mark)
 
 // `others` is by name. It's none if the manager may not be told of them.
@@ -45,7 +44,7 @@ pub fn for_manager(db: State, manager_id: Str, quarter: Quarter, chain_id: Str) 
 
   if access.managed_chain(db, manager_id) != chain_id { return none }
   totals = (try access.final_counts(db, manager_id, quarter, chain_id)).totals()
-  name = try db.chains.get(chain_id)?.shown_name()
+  name = chain_names.mailed(try db.chains.get(chain_id)?.name)
   own = ChainMark { id: chain_id, name, totals, mark: totals.commonest() }
   if not access.may_be_mailed_others(db, manager_id) {
     return Results { quarter, own, others: none }
@@ -60,7 +59,12 @@ pub fn for_manager(db: State, manager_id: Str, quarter: Quarter, chain_id: Str) 
     if chain.id == chain_id { continue }
     theirs = access.final_counts(db, manager_id, quarter, chain.id)?.totals() else continue
     mark = translation.translate(own.totals, own.mark, theirs)
-    others.push(ChainMark { id: chain.id, name: chain.name, totals: theirs, mark })
+    others.push(ChainMark {
+      id: chain.id,
+      name: chain_names.mailed(chain.details.name),
+      totals: theirs,
+      mark,
+    })
   }
 
   Results { quarter, own, others }
@@ -68,7 +72,7 @@ pub fn for_manager(db: State, manager_id: Str, quarter: Quarter, chain_id: Str) 
 
 // ## The wording
 
-pub fn Results.subject(self) -> Text { "{on_one_line(@own.name)}'s results for {@quarter.label()}" }
+pub fn Results.subject(self) -> Text { "{@own.name}'s results for {@quarter.label()}" }
 
 pub fn Results.text(self, site_url: Href) -> Text {
   link: Href = "{site_url}/translate?quarter={@quarter}&chain={@own.id}&mark={@own.mark}"
@@ -92,7 +96,7 @@ fn own_figures(own: ChainMark) -> Text {
 
   flag = if totals.has_few_guests() { "only " } else { "" }
   """
-    {on_one_line(own.name)} had {flag}{guests(totals)}, with an average of {totals.average()} on {totals.scale.label()}.
+    {own.name} had {flag}{guests(totals)}, with an average of {totals.average()} on {totals.scale.label()}.
     Its commonest mark was {own.mark}, with {below} below, {at} at and {above} above.
     """
 }
@@ -104,32 +108,18 @@ fn Results.comparison(self) -> Text {
 }
 
 fn line_for(other: ChainMark) -> Text {
-  line = "{on_one_line(other.name)}: {other.mark} on {other.totals.scale.label()}"
+  line = "{other.name}: {other.mark} on {other.totals.scale.label()}"
   if other.totals.has_few_guests() { "{line} (only {guests(other.totals)})" } else { line }
 }
 
 fn guests(totals: Totals) -> Text { totals.guests().with_noun("guest", "guests") }
 
-// A name may have a control character in it, and a mail with one in its subject can't be sent. One
-// that a page doesn't draw, such as a mark of direction, leaves no space.
-fn on_one_line(name: Str) -> Text {
-  var shown = ""
-  for char in name.chars {
-    if not char.is_unsafe_to_print() {
-      shown.push_char(char)
-    } else if not unicode.is_default_ignorable(char) {
-      shown.push(' ')
-    }
-  }
-
-  spacing.tidy(shown)
-}
-
 // ## For claims
 
 // Whether a chain has its own name, and its own newest counts for the quarter, on their scale.
 spec fn is_as_saved(db: State, quarter: Quarter, chain: ChainMark) -> Bool {
-  db.chains.row(chain.id)?.shown_name() == chain.name
+  db.chains.row(chain.id) is some(saved)
+    and chain.name == chain_names.mailed(saved.name)
     and db.counts(quarter, chain.id) is some(tally)
     and chain.totals.scale == tally.scale
     and every i, count in tally.counts { chain.totals.counts[i] == count }

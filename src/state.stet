@@ -10,8 +10,8 @@ import server/store
 import ../share/quarter { Quarter }
 import ../share/scale { Scale }
 import ../share/tally { Tally }
+import ./chain_names
 import ./roles { Role }
-import ./spacing
 
 // A form shows the message that follows each `where`.
 pub type UserName = Text
@@ -23,8 +23,7 @@ pub type ChainName = Text
 // A retired chain keeps its past counts, but isn't asked for new ones.
 pub data Chain { name: ChainName, scale: Scale, is_retired: Bool = false }
 
-// A name is saved as it was typed. Only the form that edits it is given it that way.
-pub fn Chain.shown_name(self) -> Text { spacing.tidy(@name) }
+pub fn Chain.shown_name(self) -> Text { chain_names.shown(@name) }
 
 pub data Closing { by: Text, at: Moment }
 pub type QuarterStatus = open | closed(Closing)
