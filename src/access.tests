@@ -146,7 +146,7 @@ test "a retired chain's manager can't tell what another chain reported, or wheth
 // What an outsider would send to find a secret.
 fn guesses(group: Group) -> List<Argument> {
   chain_ids: List<Text> = ["\"{group.ann.chain_id}\"", "\"{group.bo.chain_id}\""]
-  details = `{"name":"Alder","scale":{"lowest":1,"highest":5},"is_retired":false}`
+  details = `{"typed_name":"Alder","scale":{"lowest":1,"highest":5},"is_retired":false}`
   rescaled = details.replace("5", "3")
   blank = `[{"mark":1},{"mark":2},{"mark":3},{"mark":4},{"mark":5}]`
   typed = blank.replace("}", `,"guests":1}`)

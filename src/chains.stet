@@ -1,56 +1,39 @@
 // The group's chains and their scales, which analysts set up.
 import calls
 import calls { Edit }
-import unicode
 import server/backend { Tx, User }
+import ../share/quarter { Quarter }
 import ../share/scale { Scale }
 import ./access
 import ./account
 import ./chain_names
 import ./counts
 import ./state { Chain, ChainName, State }
-import ../share/quarter { Quarter }
 
-pub data Details { name: ChainName, scale: Scale, is_retired: Bool = false }
+// What the form that adds or edits a chain has in it.
+pub data Details { typed_name: ChainName, scale: Scale, is_retired: Bool = false }
 
-// `name` is the one to show, and `details` are for editing.
 pub data ListedChain { key id: Text, name: Text, details: Details, managers: List<Text> }
 
 fn Details.new(chain: Chain) -> Details {
-  Details { name: chain.name, scale: chain.scale, is_retired: chain.is_retired }
+  Details { typed_name: chain.typed_name, scale: chain.scale, is_retired: chain.is_retired }
 }
 
 fn Details.to_chain(self) -> Chain {
-  Chain { name: @name, scale: @scale, is_retired: @is_retired }
+  Chain { typed_name: @typed_name, scale: @scale, is_retired: @is_retired }
 }
 
 export query list(user: User, db: State) -> List<ListedChain> {
   access.check_analyst(user.role, "see the list of chains")
-  by_name(db)
-}
-
-pub fn by_name(db: State) -> List<ListedChain> {
-  claim every id: Text {
-    if db.chains.row(id) is not none {
-      any listed in result { listed.id == id }
-    }
-  }
-
-  claim every listed in result {
-    db.chains.row(listed.id) is some(chain) and listed.name == chain.shown_name()
-  }
-
-  all = db.chains.all().map(row => ListedChain {
-    id: row.key(),
-    name: row.value().shown_name(),
-    details: Details(row.value()),
-    managers: manager_names(db, row.key()),
+  db.chains_by_name().map(((id, chain)) => ListedChain {
+    id,
+    name: chain.shown_name(),
+    details: Details(chain),
+    managers: manager_names(db, id),
   })
-
-  all.sorted_by(listed => unicode.name_key(listed.name))
 }
 
-fn manager_names(db: State, chain_id: Str) -> List<Text> {
+pub fn manager_names(db: State, chain_id: Str) -> List<Text> {
   theirs = db.managers.all().keys().filter(id => db.managers.get(id) == chain_id)
   theirs.map(id => account.name_of(db, id))
 }
@@ -59,7 +42,7 @@ fn manager_names(db: State, chain_id: Str) -> List<Text> {
 export mutation add(edit db: State, edit tx: Tx, details: Details) -> Text {
   access.check_analyst(tx.role, "add a chain")
   id = tx.new_id()
-  check_name(db, id, details.name)
+  check_name(db, id, details.typed_name)
   db.chains.insert(id, details.to_chain())
   id
 }
@@ -74,7 +57,7 @@ export mutation update(
   access.check_analyst(tx.role, "change a chain")
   saved = db.chains.get(id) else fail calls.not_found("There's no such chain.")
   details = change.over(Details(saved))
-  if details.name != saved.name { check_name(db, id, details.name) }
+  if details.typed_name != saved.typed_name { check_name(db, id, details.typed_name) }
   if details.scale != saved.scale { check_scale_is_free(db, user, id) }
   db.chains.put(id, details.to_chain())
   details
@@ -104,15 +87,15 @@ fn check_scale_is_free(db: State, user: User, id: Str) {
   }
 }
 
-fn check_name(db: State, id: Str, name: Str) {
-  wanted = chain_names.unique_key(name)
+fn check_name(db: State, id: Str, typed_name: Str) {
+  wanted = chain_names.unique_key(typed_name)
   if wanted.is_empty() {
-    fail calls.invalid("Enter a name of up to 60 characters.", field: "name")
+    fail calls.invalid("Enter a name of up to 60 characters.", field: "typed_name")
   }
 
   for row in db.chains.all() {
-    if row.key() != id and chain_names.unique_key(row.value().name) == wanted {
-      fail calls.invalid("Another chain has that name.", field: "name")
+    if row.key() != id and chain_names.unique_key(row.value().typed_name) == wanted {
+      fail calls.invalid("Another chain has that name.", field: "typed_name")
     }
   }
 }

@@ -35,7 +35,7 @@ test "a chain's name can't be blank or another's" with scenarios, test_tabs {
     expect tab.is_visible("Enter a name of up to 60 characters.")
     tab.type("Name", "ALDER ")
     tab.click("Save")
-    expect tab.is_visible("Another chain has that name.")
+    expect tab.texts(css(".field-error")) == ["Another chain has that name."]
     expect analyst.send(Server.chains.list()).size == 1
   })
 }

@@ -8,7 +8,6 @@ import ../share/span { Span }
 import ../share/tally { Tally }
 import ./access
 import ./counts
-import ./chains
 import ./pooled_counts
 import ./pooled_counts { is_choice }
 import ./roles { Role }
@@ -147,17 +146,17 @@ fn period(db: State, user: User, quarter: Quarter) -> Period {
   claim if access.may_compare(db, user, quarter) { leaves_none_out(db, result) }
 
   var found = Period { quarter, is_open: db.is_open(quarter), chains: [], awaited: [] }
-  listed = chains.by_name(db)
-  for done, chain in listed {
+  listed = db.chains_by_name()
+  for done, (id, chain) in listed {
     invariant found.quarter == quarter and has_saved_counts(db, found)
     invariant if access.may_compare(db, user, quarter) {
-      every i in 0..done { is_shown(db, found, listed[i].id) }
+      every i in 0..done { is_shown(db, found, listed[i].0) }
     }
 
-    if counts.newest(db, user, quarter, chain.id)?.tally is some(tally) {
-      found.chains.push(RatedChain { id: chain.id, name: chain.name, tally })
-    } else if found.is_open and not chain.details.is_retired {
-      found.awaited.push(chain.name)
+    if counts.newest(db, user, quarter, id)?.tally is some(tally) {
+      found.chains.push(RatedChain { id, name: chain.shown_name(), tally })
+    } else if found.is_open and not chain.is_retired {
+      found.awaited.push(chain.shown_name())
     }
   }
 

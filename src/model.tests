@@ -101,7 +101,7 @@ fn changed(details: Details, step: Step) -> Details {
     :rescale(_) => {
       Details { ..details, scale: Scale { ..details.scale, lowest: 1 - details.scale.lowest } }
     }
-    :rename(_, name) => Details { ..details, name: name.text }
+    :rename(_, name) => Details { ..details, typed_name: name.text }
     else => Details { ..details, is_retired: not details.is_retired }
   }
 }
@@ -117,7 +117,7 @@ fn Model.allows(self, step: Step) -> Bool {
     :remove(when) => @is_open.get(when) == true and @saves.all(it => it.0 != when)
     :rescale(hotel) =>
       @is_open.all((when, is_open) => not is_open or @counts(when, hotel).is_empty())
-    :rename(hotel, name) => @hotels[1 - Int(hotel)].name.lower_ascii() != name.lower
+    :rename(hotel, name) => @hotels[1 - Int(hotel)].typed_name.lower_ascii() != name.lower
     :assign(who, hotel) => {
       hotel is none or not (@people[Int(who)].is_analyst or @people[Int(who)].is_disabled)
     }
@@ -159,7 +159,7 @@ fn Model.compared(self, person: Person, when: When) -> List<List<Int>>? {
   is_open = try @is_open.get(when)
   if person.is_disabled or @has_retired_chain(person) { return none }
   if not person.is_analyst and (is_open or person.hotel is none) { return none }
-  by_name = Hotel.all.sorted_by(hotel => @hotels[Int(hotel)].name.lower_ascii())
+  by_name = Hotel.all.sorted_by(hotel => @hotels[Int(hotel)].typed_name.lower_ascii())
   by_name.map(hotel => @counts(when, hotel)).filter(it => not it.is_empty())
 }
 
@@ -187,7 +187,7 @@ fn Model.pooled(self, remaining: [When], hotel: Hotel, id: Str) -> PooledChain? 
   }
 
   totals = Totals { scale: try scale, counts: sums.map(it => Total(it)) }
-  PooledChain { id, name: @hotels[Int(hotel)].name, totals, used, gaps }
+  PooledChain { id, name: @hotels[Int(hotel)].typed_name, totals, used, gaps }
 }
 
 // What an analyst goes by in closing a quarter: its saves, and the chains that it would be without.
@@ -196,7 +196,7 @@ fn Model.standing(self, when: When) -> Standing {
   Standing {
     save_count: @saves.count(it => it.0 == when),
     missing: missing
-      .map(it => Text(@hotels[Int(it)].name))
+      .map(it => Text(@hotels[Int(it)].typed_name))
       .sorted_by(it => it.lower_ascii())
       .join(", "),
   }
@@ -223,8 +223,10 @@ fn Model.mail(self, who: Who, when: When) -> Mail? {
   hotel = try person.hotel
   ours = @guests(when, hotel)
   mark = try ours.min_by(mark => (-ours.count(it => it == mark), mark))
-  (other, subject) =
-    (Hotel.all[1 - Int(hotel)], "{@hotels[Int(hotel)].name}'s results for {when.quarter.label()}")
+  (other, subject) = (
+    Hotel.all[1 - Int(hotel)],
+    "{@hotels[Int(hotel)].typed_name}'s results for {when.quarter.label()}",
+  )
   theirs = @guests(when, other)
   if theirs.is_empty() or @has_retired_chain(person) {
     return Mail { to: who.name, subject, lines: [] }
@@ -235,7 +237,7 @@ fn Model.mail(self, who: Who, when: When) -> Mail? {
   equivalent = theirs[(twice_middle * theirs.size).ceil_div(2 * ours.size) - 1]
   scale = try @scale(when, other)
   flag = if theirs.size < 100 { " (only {theirs.size} guests)" } else { "" }
-  line = "{@hotels[Int(other)].name}: {equivalent} on {scale.lowest} to {scale.highest}{flag}"
+  line = "{@hotels[Int(other)].typed_name}: {equivalent} on {scale.lowest} to {scale.highest}{flag}"
   Mail { to: who.name, subject, lines: [line] }
 }
 
@@ -379,7 +381,7 @@ fn expect_span(group: Group, client: TestClient, model: Model, person: Person, e
   expect may_compare or model.has_retired_chain(person)
   span = When.all.filter(it => may_compare and Int(first) <= Int(it) <= Int(last))
   remaining = span.filter(it => model.compared(person, it) is not none)
-  by_name = Hotel.all.sorted_by(hotel => model.hotels[Int(hotel)].name.lower_ascii())
+  by_name = Hotel.all.sorted_by(hotel => model.hotels[Int(hotel)].typed_name.lower_ascii())
   expect found.chains == by_name.filter_map(it => model.pooled(remaining, it, id_of(group, it)))
   expect found.periods.map(it => it.quarter) == remaining.reversed().map(it => it.quarter)
   expect found.left_out == span

@@ -5,7 +5,6 @@ import ../share/pooling { PooledChain, Report }
 import ../share/quarter { Quarter }
 import ../share/span { is_ascending, most_quarters, Span }
 import ./access
-import ./chains
 import ./counts
 import ./roles { Role }
 import ./state { State }
@@ -45,14 +44,14 @@ pub fn of_chains(db: State, user: User, quarters: [Quarter]) -> List<PooledChain
   claim if quarters.is_empty() { result.is_empty() }
 
   var found = List<PooledChain>()
-  listed = chains.by_name(db)
-  for done, chain in listed {
+  listed = db.chains_by_name()
+  for done, (id, chain) in listed {
     invariant every it in found { adds_up(db, it) and covers(db, it, quarters) }
     invariant every it in found { db.chains.row(it.id)?.shown_name() == it.name }
     invariant if quarters.is_empty() { found.is_empty() }
-    invariant every i in 0..done { is_pooled(db, found, quarters, listed[i].id) }
+    invariant every i in 0..done { is_pooled(db, found, quarters, listed[i].0) }
 
-    if of_chain(db, user, quarters, chain.id, chain.name) is some(pooled) { found.push(pooled) }
+    if of_chain(db, user, quarters, id, chain.shown_name()) is some(pooled) { found.push(pooled) }
   }
 
   found

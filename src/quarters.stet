@@ -73,11 +73,11 @@ fn chains_in(db: State, user: User, quarter: Quarter) -> List<ChainProgress> {
       and (chain.newest?.tally is none or chain.newest?.tally == db.counts(quarter, chain.id))
   }
 
-  chains.by_name(db).filter_map(chain => {
-    newest = counts.newest(db, user, quarter, chain.id)
-    is_awaited = db.is_open(quarter) and not chain.details.is_retired
+  db.chains_by_name().filter_map(((id, chain)) => {
+    newest = counts.newest(db, user, quarter, id)
+    is_awaited = db.is_open(quarter) and not chain.is_retired
     if newest?.tally is none and not is_awaited { return none }
-    ChainProgress { id: chain.id, name: chain.name, managers: chain.managers, newest }
+    ChainProgress { id, name: chain.shown_name(), managers: chains.manager_names(db, id), newest }
   })
 }
 

@@ -6,7 +6,6 @@ import ../share/totals { percent, Totals }
 import ../share/translation
 import ./access
 import ./chain_names
-import ./chains
 import ./state { State }
 
 // A chain's name as it's mailed, its final counts, and one of its marks.
@@ -44,27 +43,22 @@ pub fn for_manager(db: State, manager_id: Str, quarter: Quarter, chain_id: Str) 
 
   if access.managed_chain(db, manager_id) != chain_id { return none }
   totals = (try access.final_counts(db, manager_id, quarter, chain_id)).totals()
-  name = chain_names.mailed(try db.chains.get(chain_id)?.name)
+  name = chain_names.mailed(try db.chains.get(chain_id)?.typed_name)
   own = ChainMark { id: chain_id, name, totals, mark: totals.commonest() }
   if not access.may_be_mailed_others(db, manager_id) {
     return Results { quarter, own, others: none }
   }
 
   var others = List<ChainMark>()
-  listed = chains.by_name(db)
-  for done, chain in listed {
+  listed = db.chains_by_name()
+  for done, (id, chain) in listed {
     invariant every other in others { is_equivalent(db, quarter, own, other) }
-    invariant every i in 0..done { is_listed(db, quarter, own, others, listed[i].id) }
+    invariant every i in 0..done { is_listed(db, quarter, own, others, listed[i].0) }
 
-    if chain.id == chain_id { continue }
-    theirs = access.final_counts(db, manager_id, quarter, chain.id)?.totals() else continue
+    if id == chain_id { continue }
+    theirs = access.final_counts(db, manager_id, quarter, id)?.totals() else continue
     mark = translation.translate(own.totals, own.mark, theirs)
-    others.push(ChainMark {
-      id: chain.id,
-      name: chain_names.mailed(chain.details.name),
-      totals: theirs,
-      mark,
-    })
+    others.push(ChainMark { id, name: chain_names.mailed(chain.typed_name), totals: theirs, mark })
   }
 
   Results { quarter, own, others }
@@ -119,7 +113,7 @@ fn guests(totals: Totals) -> Text { totals.guests().with_noun("guest", "guests")
 // Whether a chain has its own name, and its own newest counts for the quarter, on their scale.
 spec fn is_as_saved(db: State, quarter: Quarter, chain: ChainMark) -> Bool {
   db.chains.row(chain.id) is some(saved)
-    and chain.name == chain_names.mailed(saved.name)
+    and chain.name == chain_names.mailed(saved.typed_name)
     and db.counts(quarter, chain.id) is some(tally)
     and chain.totals.scale == tally.scale
     and every i, count in tally.counts { chain.totals.counts[i] == count }

@@ -8,7 +8,7 @@ const now = moment("2027-01-09T09:00:00Z")
 // Adds a chain with its counts for Q4 2026. Its manager has the same id.
 fn report(edit db: State, id: Str, name: Str, counts: List<Count>, lowest: Int = 1) {
   tally = tally_of(counts, lowest)
-  db.chains.put(id, Chain { name, scale: tally.scale })
+  db.chains.put(id, Chain { typed_name: name, scale: tally.scale })
   db.managers.put(id, id)
   db.add_entry(q4, id, Entry { tally, by: id, at: now })
 }

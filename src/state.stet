@@ -20,10 +20,13 @@ pub type UserName = Text
 pub type ChainName = Text
   where not it.is_blank() and it.char_count() <= 60, "Enter a name of up to 60 characters."
 
-// A retired chain keeps its past counts, but isn't asked for new ones.
-pub data Chain { name: ChainName, scale: Scale, is_retired: Bool = false }
+// A retired chain keeps its past counts, but isn't asked for new ones. chain_names.stet makes the
+// other forms of its name.
+pub data Chain { typed_name: ChainName, scale: Scale, is_retired: Bool = false }
 
-pub fn Chain.shown_name(self) -> Text { chain_names.shown(@name) }
+pub Chain is store.Row { typed_name as "name" }
+
+pub fn Chain.shown_name(self) -> Text { chain_names.shown(@typed_name) }
 
 pub data Closing { by: Text, at: Moment }
 pub type QuarterStatus = open | closed(Closing)
@@ -50,6 +53,30 @@ pub type State {
 pub State is store.Tables
 
 pub fn State.is_open(self, quarter: Quarter) -> Bool { @quarters.get(quarter) is some(:open) }
+
+// Every chain and its id, in the order that the page, downloads and mail list them.
+pub fn State.chains_by_name(self) -> List<(Text, Chain)> {
+  claim every id: Text {
+    if @chains.row(id) is not none {
+      any listed in result { listed.0 == id }
+    }
+  }
+
+  claim every listed in result { @chains.row(listed.0) == listed.1 }
+
+  // Each key is made once, and not for every comparison.
+  keyed =
+    @chains.all().map(row => (row.key(), row.value(), chain_names.sort_key(row.value().typed_name)))
+  sorted = keyed.sorted_by(it => it.2[..])
+  prove every it in sorted { @chains.row(it.0) == it.1 }
+  prove every id: Text {
+    if @chains.row(id) is not none {
+      any it in sorted { it.0 == id }
+    }
+  }
+
+  sorted.map(it => (it.0, it.1))
+}
 
 pub const database = saved_state.Database<State>.new()
 

@@ -15,7 +15,7 @@ pub fn empty_state() -> State { State {} }
 fn sample_state() -> State {
   var sample = State {}
   for id in ["alder", "birch"] {
-    sample.chains.insert(id, Chain { name: id, scale: out_of_five })
+    sample.chains.insert(id, Chain { typed_name: id, scale: out_of_five })
   }
 
   sample.managers.insert("ann", "alder")
@@ -54,7 +54,7 @@ test "only an analyst can set someone else's name" {
 }
 
 test "only an analyst sets up a chain" {
-  (id, chain) = (each("alder", "cedar"), Chain { name: "Cedar", scale: out_of_five })
+  (id, chain) = (each("alder", "cedar"), Chain { typed_name: "Cedar", scale: out_of_five })
   expect broken_rule("ida", :analyst, db => db.chains.put(id, chain)) is none
   expect broken_rule("ann", :manager, db => db.chains.put(id, chain))
     == "only an analyst sets up a chain"
@@ -113,7 +113,7 @@ test "a closing says who made it, and when" {
 
 test "a scale doesn't change under an open quarter's counts" {
   rescaled = Chain {
-    name: "Other",
+    typed_name: "Other",
     scale: each(Scale { lowest: 0, highest: 5 }, Scale { lowest: 1, highest: 6 }),
   }
 
@@ -130,7 +130,7 @@ test "a scale doesn't change under an open quarter's counts" {
 test "a retired chain's counts don't change" {
   rule = "a retired chain's counts don't change"
   var start = sample_state()
-  start.chains.put("alder", Chain { name: "alder", scale: out_of_five, is_retired: true })
+  start.chains.put("alder", Chain { typed_name: "alder", scale: out_of_five, is_retired: true })
   expect broken_rule_from(start, "ann", :manager, db => enter(edit db, (q4, "alder", 2), "ann"))
     == rule
   expect broken_rule_from(start, "ann", :manager, db => withdraw(edit db, q4, "alder")) == rule

@@ -49,7 +49,7 @@ pub view EditChainDialog(chain: ListedChain, on.close) {
 }
 
 view ChainFields(edit chain: Draft<Details>) {
-  <Field label="Name" value={edit @chain.name} required autofocus/>
+  <Field label="Name" value={edit @chain.typed_name} required autofocus/>
   <div class="columns" style.--column-width="8rem">
     <label>
       "Lowest mark"

@@ -49,7 +49,7 @@ pub fn four_chains() -> Hotels {
 pub fn scale_of(lowest: Int, highest: Int) -> Scale { Scale { lowest, highest } }
 
 pub fn chain_named(name: Str, lowest: Int = 1, highest: Int = 5) -> Details {
-  Details { name, scale: scale_of(lowest, highest) }
+  Details { typed_name: name, scale: scale_of(lowest, highest) }
 }
 
 // Adds a chain, and returns its new manager.
@@ -79,7 +79,7 @@ pub fn Group.edit_chain(
   listed = @ida.send(Server.chains.list()).filter(it => it.id == manager.chain_id)
   was = listed[0].details
   now = Details {
-    name: name else was.name,
+    typed_name: name else was.typed_name,
     scale: scale else was.scale,
     is_retired: is_retired else was.is_retired,
   }
