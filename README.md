@@ -56,7 +56,7 @@ About saved data, for every change that the server can make, including any that'
 - A chain's scale doesn't change while it has counts in an open quarter. A chain is never removed, and a manager's chain exists.
 - No save of counts is ever edited or removed, and each is on the scale that its chain had at the time. Each save and each closing has the account that made it, and the time.
 - A chain's saves for a quarter are numbered from 1 with no gaps, so the newest is always found.
-- A chain adds a save to a quarter only if it has made fewer than 100, or one of its last 100 is 60 minutes old. So it never adds more than 100 in any 60 minutes, going by the server's clock while that isn't set back (src/entries.stet).
+- A chain adds a save to a quarter only if it has made fewer than 100, or one of its last 100 is 60 minutes old. So it never adds more than 100 in any 60 minutes, going by the server's clock while that isn't set back (src/saves.stet).
 - Only an analyst or an admin opens or closes a quarter, sets up a chain, or says who manages it.
 
 About the counts that are saved and sent (src/counts_proofs.stet, counts.stet, save_limit.stet, comparison.stet and my_chain.stet):
@@ -100,7 +100,7 @@ About who can read counts (src/access.stet, and the claims in src/main.stet):
 - Accounts, that chains' names differ and lose their stray spaces, and the rest of the rules in NOTES.md.
 
 ## Finding your way
-share/ has the arithmetic, which the server and the page both use. src/ is the server: start at state.stet, entries.stet and access.stet. site/src/ is the page, which starts at app.stet. NOTES.md has the rules, and the owner's answers to what the brief left open.
+share/ has the arithmetic, which the server and the page both use. src/ is the server: start at state.stet, saves.stet and access.stet. site/src/ is the page, which starts at app.stet. NOTES.md has the rules, and the owner's answers to what the brief left open.
 
 The tables are Stet's extra/data_table. The counts form leaves out its `grid`, which hands over each cell's edit by itself, because a quarter's counts are checked and saved together. Stet has no part for charts, so the bars and strips are plain elements.
 

@@ -7,7 +7,7 @@ import ../share/quarter { Quarter }
 import ../share/tally { Tally }
 import ./roles
 import ./roles { Role }
-import ./state { Chain, Entry, EntryKey, State }
+import ./state { Chain, Save, SaveKey, State }
 
 // `deed` finishes the sentence "Only an analyst can …".
 pub fn check_analyst(rank: Int, deed: Str) {
@@ -29,9 +29,9 @@ pub spec fn is_follower(db: State, user: User, chain_id: Str) -> Bool {
   user.role >= Role.analyst.rank() or db.managers.row(user.id) == chain_id
 }
 
-// No route can look inside an entry in any other way, as main.stet claims.
-pub fn entry(db: State, user: User, key: EntryKey) -> Entry? {
-  spec is_last = key.2 == db.saves(key.0, key.1)
+// No route can look inside a save in any other way, as main.stet claims.
+pub fn read_save(db: State, user: User, key: SaveKey) -> Save? {
+  spec is_last = key.2 == db.spec_chain_save_count(key.0, key.1)
 
   // A manager reads their own chain's, and of another's only the last in a closed quarter. One who
   // has no chain reads none.
@@ -47,33 +47,38 @@ pub fn entry(db: State, user: User, key: EntryKey) -> Entry? {
 
   // Whoever may read gets exactly what's saved under the key that they asked for.
   spec may = is_follower(db, user, key.1) or (is_last and is_reader(db, user, key.0, key.1))
-  claim result == if may { db.entry_at(key) } else { none }
+  claim result == if may { db.save_at(key) } else { none }
 
   (quarter, chain_id, number) = key
   if not may_read(db, user, quarter, chain_id) { return none }
-  if not may_follow(db, user, chain_id) and number != version_count(db, user, quarter, chain_id) {
+  if not may_follow(db, user, chain_id)
+      and number != chain_save_count(db, user, quarter, chain_id) {
     return none
   }
 
-  stored = try db.stored_entry(key)
+  stored = try db.stored_save(key)
   copy try stored.read(private_rows.read_as(chain_id))
 }
 
 // How many times a chain's counts have been saved for a quarter.
-pub fn version_count(db: State, user: User, quarter: Quarter, chain_id: Str) -> Int {
+pub fn chain_save_count(db: State, user: User, quarter: Quarter, chain_id: Str) -> Int {
   // To anyone who may not read them, it's as if there were none.
   claim result
-    == if is_reader(db, user, quarter, chain_id) { db.saves(quarter, chain_id) } else { 0 }
+    == if is_reader(db, user, quarter, chain_id) {
+      db.spec_chain_save_count(quarter, chain_id)
+    } else {
+      0
+    }
 
-  if may_read(db, user, quarter, chain_id) { db.version_count(quarter, chain_id) } else { 0 }
+  if may_read(db, user, quarter, chain_id) { db.chain_save_count(quarter, chain_id) } else { 0 }
 }
 
 // The same for all the chains together.
-pub fn save_count(db: State, user: User, quarter: Quarter) -> Int {
+pub fn quarter_save_count(db: State, user: User, quarter: Quarter) -> Int {
   claim succeeds == (user.role >= Role.analyst.rank())
 
   check_analyst(user.role, "see how every chain is getting on")
-  db.save_count(quarter)
+  db.quarter_save_count(quarter)
 }
 
 fn may_read(db: State, user: User, quarter: Quarter, chain_id: Str) -> Bool {
@@ -124,7 +129,7 @@ pub fn final_counts(db: State, manager_id: Str, quarter: Quarter, chain_id: Str)
   is_own = managed_chain(db, manager_id) == chain_id
   if not is_own and not may_be_mailed_others(db, manager_id) { return none }
   if db.quarters.get(quarter) is not some(:closed(_)) { return none }
-  stored = try db.stored_entry((quarter, chain_id, db.version_count(quarter, chain_id)))
+  stored = try db.stored_save((quarter, chain_id, db.chain_save_count(quarter, chain_id)))
   copy try stored.read(private_rows.read_as(chain_id))?.tally
 }
 

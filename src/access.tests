@@ -65,7 +65,10 @@ test "a manager can't tell whether another chain has counts in an open quarter" 
     _ = bo.post_call(saving)
     _ = bo.post_call(Server.counts.withdraw(q4, alder, Seen.of(1)))
     _ = bo.post_call(Server.quarters.open(q4))
-    _ = bo.post_call(Server.quarters.close(q4, Seen.of(Standing { save_count: 2, missing: "" })))
+    _ = bo.post_call(Server.quarters.close(q4, Seen.of(Standing {
+      quarter_save_count: 2,
+      missing: "",
+    })))
 
     _ = bo.post_call(Server.quarters.remove(q4))
     group.bo.save(List.filled(11, 8))
@@ -151,10 +154,10 @@ fn guesses(group: Group) -> List<Argument> {
   blank = `[{"mark":1},{"mark":2},{"mark":3},{"mark":4},{"mark":5}]`
   typed = blank.replace("}", `,"guests":1}`)
   standings: List<Text> = [
-    `{"save_count":0,"missing":"Alder, Birch"}`,
-    `{"save_count":1,"missing":"Alder"}`,
-    `{"save_count":2,"missing":"Birch"}`,
-    `{"save_count":3,"missing":"Alder, Birch"}`,
+    `{"quarter_save_count":0,"missing":"Alder, Birch"}`,
+    `{"quarter_save_count":1,"missing":"Alder"}`,
+    `{"quarter_save_count":2,"missing":"Birch"}`,
+    `{"quarter_save_count":3,"missing":"Alder, Birch"}`,
   ]
   [
     Argument { name: "quarter", values: [`"2026-Q4"`, `"2026-Q3"`] },
@@ -162,7 +165,7 @@ fn guesses(group: Group) -> List<Argument> {
     Argument { name: "chain_id", values: chain_ids },
     Argument { name: "id", values: chain_ids + ["\"{group.ann.id}\""] },
     Argument { name: "up_to", values: ["null", "1"] },
-    Argument { name: "seen_version", values: ["0", "1"] },
+    Argument { name: "seen_save_count", values: ["0", "1"] },
     Argument { name: "seen", values: standings },
     Argument { name: "counts", values: ["\{\"was\":{blank},\"now\":{typed}}"] },
     Argument { name: "details", values: [details] },

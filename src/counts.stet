@@ -10,11 +10,11 @@ import ../share/typed_counts { MarkCount }
 import ./access
 import ./account
 import ./save_limit
-import ./state { Entry, State }
+import ./state { Save, SaveKey, State }
 
-// One save. Its `tally` is none if the counts were withdrawn. `by` is a name, which two accounts
-// may share.
-pub data Version { key number: Int, tally: Tally?, by: Text, account_id: Text, at: Moment }
+// A save as the page is sent it. Its `tally` is none if the counts were withdrawn. `by` is a name,
+// which two accounts may share.
+pub data ListedSave { key number: Int, tally: Tally?, by: Text, account_id: Text, at: Moment }
 
 pub data Sheet {
   chain_name: Text,
@@ -22,9 +22,9 @@ pub data Sheet {
   is_open: Bool,
   lock: Text?,  // why this user can't change the counts, if they can't
   counts: Tally?,
-  save_count: Int,
-  history: List<Version>,  // one page of the saves, from its newest
-  before_history: Tally?,  // the counts that the page's oldest save replaced
+  chain_save_count: Int,
+  history: List<ListedSave>,  // one page of the saves, from its newest
+  before_history: Tally?,     // the counts that the page's oldest save replaced
 }
 
 const saves_per_page = 50
@@ -50,25 +50,25 @@ export query sheet(
     fail calls.not_found("{quarter.label()} hasn't been opened.")
   }
 
-  save_count = access.version_count(db, user, quarter, chain_id)
-  start = (up_to else save_count).clamp(0, save_count)
+  chain_save_count = access.chain_save_count(db, user, quarter, chain_id)
+  start = (up_to else chain_save_count).clamp(0, chain_save_count)
   Sheet {
     chain_name: chain.shown_name(),
     scale: chain.scale,
     is_open: db.is_open(quarter),
     lock: access.counts_lock(db, user.id, user.role, quarter, chain_id),
     counts: newest(db, user, quarter, chain_id)?.tally,
-    save_count,
+    chain_save_count,
     history: history(db, user, quarter, chain_id, start),
-    before_history: version(db, user, (quarter, chain_id, start - saves_per_page))?.tally,
+    before_history: listed_save(db, user, (quarter, chain_id, start - saves_per_page))?.tally,
   }
 }
 
 // A page of saves, from the one numbered `start` back.
-fn history(db: State, user: User, quarter: Quarter, chain_id: Str, start: Int) -> List<Version> {
+fn history(db: State, user: User, quarter: Quarter, chain_id: Str, start: Int) -> List<ListedSave> {
   require start >= 0
 
-  spec is_from_newest = start == db.saves(quarter, chain_id)
+  spec is_from_newest = start == db.spec_chain_save_count(quarter, chain_id)
   claim result.size <= saves_per_page
   claim if db.is_valid() and is_from_newest and access.is_reader(db, user, quarter, chain_id) {
     result.first()?.tally == db.counts(quarter, chain_id)
@@ -77,31 +77,31 @@ fn history(db: State, user: User, quarter: Quarter, chain_id: Str, start: Int) -
   keys = List.filled_by(min(start, saves_per_page), i => (quarter, Text(chain_id), start - i))
 
   // The newest save can be read, so the filter doesn't drop it.
-  prove if db.is_valid() and is_from_newest and start > 0 { db.entry_at(keys[0]) is not none }
+  prove if db.is_valid() and is_from_newest and start > 0 { db.save_at(keys[0]) is not none }
   prove if start > 0 { keys[0] == (quarter, Text(chain_id), start) }
   prove if is_from_newest and start > 0 {
-    db.entry_at(keys[0])?.tally == db.counts(quarter, chain_id)
+    db.save_at(keys[0])?.tally == db.counts(quarter, chain_id)
   }
 
-  keys.filter_map(key => version(db, user, key))
+  keys.filter_map(key => listed_save(db, user, key))
 }
 
-fn version(db: State, user: User, key: state.EntryKey) -> Version? {
-  claim (result is none) == (access.entry(db, user, key) is none)
-  claim result?.tally == access.entry(db, user, key)?.tally
+fn listed_save(db: State, user: User, key: SaveKey) -> ListedSave? {
+  claim (result is none) == (access.read_save(db, user, key) is none)
+  claim result?.tally == access.read_save(db, user, key)?.tally
 
-  entry = try access.entry(db, user, key)
-  Version {
+  found = try access.read_save(db, user, key)
+  ListedSave {
     number: key.2,
-    tally: entry.tally,
-    by: account.name_of(db, entry.by),
-    account_id: entry.by,
-    at: entry.at,
+    tally: found.tally,
+    by: account.name_of(db, found.by),
+    account_id: found.by,
+    at: found.at,
   }
 }
 
 // Returns none if nothing has been saved, or if the user may not see it.
-pub fn newest(db: State, user: User, quarter: Quarter, chain_id: Str) -> Version? {
+pub fn newest(db: State, user: User, quarter: Quarter, chain_id: Str) -> ListedSave? {
   claim result?.tally
     == if access.is_reader(db, user, quarter, chain_id) {
       db.counts(quarter, chain_id)
@@ -109,7 +109,7 @@ pub fn newest(db: State, user: User, quarter: Quarter, chain_id: Str) -> Version
       none
     }
 
-  version(db, user, (quarter, chain_id, access.version_count(db, user, quarter, chain_id)))
+  listed_save(db, user, (quarter, chain_id, access.chain_save_count(db, user, quarter, chain_id)))
 }
 
 export mutation save(
@@ -145,13 +145,13 @@ export mutation withdraw(
   edit tx: Tx,
   quarter: Quarter,
   chain_id: Text,
-  seen_version: Seen<Int>,
+  seen_save_count: Seen<Int>,
 ) {
   claim if succeeds and user.id == tx.user_id { db.counts(quarter, chain_id) is none }
   claim db.keeps_other_counts(old db, quarter, chain_id)
 
   _ = access.chain_to_count(db, tx, quarter, chain_id)
-  seen_version.check_unchanged(access.version_count(db, user, quarter, chain_id))
+  seen_save_count.check_unchanged(access.chain_save_count(db, user, quarter, chain_id))
   if newest(db, user, quarter, chain_id)?.tally is not none {
     record(edit db, user, tx, quarter, chain_id, none)
   }
@@ -159,5 +159,5 @@ export mutation withdraw(
 
 fn record(edit db: State, user: User, tx: Tx, quarter: Quarter, chain_id: Str, tally: Tally?) {
   save_limit.check(db, user, quarter, chain_id, tx.now)
-  db.add_entry(quarter, chain_id, Entry { tally, by: tx.user_id, at: tx.now })
+  db.add_save(quarter, chain_id, Save { tally, by: tx.user_id, at: tx.now })
 }

@@ -70,7 +70,7 @@ pub fn accepts_a_fair_withdrawal(
 ) -> Bool fails nothing {
   proved require user.id == tx.user_id
   proved require access.counts_lock(db, tx.user_id, tx.role, quarter, chain_id) is none
-  proved require seen == db.saves(quarter, chain_id)
+  proved require seen == db.spec_chain_save_count(quarter, chain_id)
   proved require recent_saves(db, quarter, chain_id, tx.now) < 100
     or db.counts(quarter, chain_id) is none
   claim result
@@ -81,7 +81,7 @@ pub fn accepts_a_fair_withdrawal(
 
 // How many of all the chain's saves for the quarter aren't yet 60 minutes old.
 spec fn recent_saves(db: State, quarter: Quarter, chain_id: Text, now: Moment) -> Int {
-  last = Int.of(db.saves(quarter, chain_id)) else return 0
+  last = Int.of(db.spec_chain_save_count(quarter, chain_id)) else return 0
   recent_up_to(db, quarter, chain_id, last, now)
 }
 

@@ -22,19 +22,23 @@ import ./routes
 import ./state { database }
 
 // Only the rules, and two functions that ask who is reading, can look inside saved counts.
-claim never uses private_rows.read_as except [access.entry, access.final_counts, state.State.rules]
+claim never uses private_rows.read_as except [
+  access.read_save,
+  access.final_counts,
+  state.State.rules,
+]
 
 // The second takes anyone's id, so it's kept for the mail to that person, and no route can call it.
 claim never uses access.final_counts except [results_mail.send]
 
 // Nor can a route find out whether there are any, except from a function that asks who is reading.
-claim never uses state.State.stored_entry except [access.entry, access.final_counts]
-claim never uses state.State.save_count except [access.save_count]
+claim never uses state.State.stored_save except [access.read_save, access.final_counts]
+claim never uses state.State.quarter_save_count except [access.quarter_save_count]
 
-claim never uses state.State.version_count except [
-  access.version_count,
+claim never uses state.State.chain_save_count except [
+  access.chain_save_count,
   access.final_counts,
-  state.State.add_entry,
+  state.State.add_save,
   state.State.rules,
   state.State.invariants,
 ]

@@ -194,7 +194,7 @@ fn Model.pooled(self, remaining: [When], hotel: Hotel, id: Str) -> PooledChain? 
 fn Model.standing(self, when: When) -> Standing {
   missing = Hotel.all.filter(it => @counts(when, it).is_empty() and not @hotels[Int(it)].is_retired)
   Standing {
-    save_count: @saves.count(it => it.0 == when),
+    quarter_save_count: @saves.count(it => it.0 == when),
     missing: missing
       .map(it => Text(@hotels[Int(it)].typed_name))
       .sorted_by(it => it.lower_ascii())
@@ -434,7 +434,7 @@ test "the server agrees with the model when a chain is at its limit of saves" (s
       take_step(edit group, admin, edit model, step)
     }
 
-    expect group.ida.send(Server.counts.sheet(q4, group.ann.chain_id)).save_count
+    expect group.ida.send(Server.counts.sheet(q4, group.ann.chain_id)).chain_save_count
       == model.saves.count(it => it.0 is :latest and it.1 is :alder)
   })
 }

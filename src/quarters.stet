@@ -7,22 +7,21 @@ import ./access
 import ./account
 import ./chains
 import ./counts
-import ./counts { Version }
+import ./counts { ListedSave }
 import ./mail_settings
 import ./results_mail
 import ./state { Closing, QuarterStatus, State }
 
 // `newest` is none if the chain has never saved counts for the quarter.
-pub data ChainProgress { key id: Text, name: Text, managers: List<Text>, newest: Version? }
+pub data ChainProgress { key id: Text, name: Text, managers: List<Text>, newest: ListedSave? }
 
 pub fn ChainProgress.has_reported(self) -> Bool { @newest?.tally is not none }
 
 pub data Closed { by: Text, at: Moment }
 
-// All that an analyst goes by in closing a quarter. `save_count` goes up whenever any chain's
-// counts change, and `missing` names the chains that are still to report, as the warning lists
-// them.
-pub data Standing { save_count: Int, missing: Text }
+// All that an analyst goes by in closing a quarter. The count goes up whenever any chain's counts
+// change, and `missing` names the chains that are still to report, as the warning lists them.
+pub data Standing { quarter_save_count: Int, missing: Text }
 
 pub data Progress {
   closed: Closed?,
@@ -61,7 +60,7 @@ export query progress(user: User, db: State, quarter: Quarter) -> Progress {
 fn standing(db: State, user: User, quarter: Quarter) -> Standing {
   missing = chains_in(db, user, quarter).filter(chain => not chain.has_reported())
   Standing {
-    save_count: access.save_count(db, user, quarter),
+    quarter_save_count: access.quarter_save_count(db, user, quarter),
     missing: missing.map(chain => chain.name).join(", "),
   }
 }
@@ -111,7 +110,7 @@ export mutation close(
   )
 
   // Withdrawn counts are enough, since their history keeps the quarter from being removed.
-  if access.save_count(db, user, quarter) == 0 {
+  if access.quarter_save_count(db, user, quarter) == 0 {
     fail calls.invalid("No chain has entered its counts yet.")
   }
 
@@ -124,7 +123,7 @@ export mutation close(
 export mutation remove(user: User, edit db: State, edit tx: Tx, quarter: Quarter) {
   access.check_analyst(tx.role, "remove a quarter")
   check_is_open(db, quarter)
-  if access.save_count(db, user, quarter) > 0 {
+  if access.quarter_save_count(db, user, quarter) > 0 {
     fail calls.invalid("Counts have been saved for {quarter.label()}, so it can't be removed.")
   }
 

@@ -124,7 +124,7 @@ test "a manager whose save arrives after the closing is told so" with scenarios,
   })
 }
 
-test "a quarter that was opened by mistake is removed, unless it has counts"
+test "a quarter that was opened by mistake is removed, unless it has saves"
     with scenarios, test_tabs {
   play(() => {
     group = small_group()

@@ -1,7 +1,7 @@
 // The figures and the wording, from tables that are filled in by hand.
 import ../share/quarter { moment, q4 }
 import ../share/tally { Count, tally_of }
-import ./state { Chain, Closing, empty_state, Entry }
+import ./state { Chain, Closing, empty_state, Save }
 
 const now = moment("2027-01-09T09:00:00Z")
 
@@ -10,7 +10,7 @@ fn report(edit db: State, id: Str, name: Str, counts: List<Count>, lowest: Int =
   tally = tally_of(counts, lowest)
   db.chains.put(id, Chain { typed_name: name, scale: tally.scale })
   db.managers.put(id, id)
-  db.add_entry(q4, id, Entry { tally, by: id, at: now })
+  db.add_save(q4, id, Save { tally, by: id, at: now })
 }
 
 // The ids aren't in the order of the names.
@@ -61,7 +61,7 @@ test "a retired chain's results are the same whichever other chains reported" {
   text = text_for(db, "3")
   expect text.contains("200 guests") and text.contains("because yours has been retired")
   expect text_for(db, "1").contains("\nAlder: 3 on 1 to 5\n")
-  for id in ["1", "2"] { db.add_entry(q4, id, Entry { tally: none, by: id, at: now }) }
+  for id in ["1", "2"] { db.add_save(q4, id, Save { tally: none, by: id, at: now }) }
 
   expect text_for(db, "3") == text
 }

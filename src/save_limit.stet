@@ -11,23 +11,23 @@ const counted_for = 60m
 
 // Refuses if the chain may not add another save to the quarter's history yet.
 pub fn check(db: State, user: User, quarter: Quarter, chain_id: Str, now: Moment) {
-  spec next = (quarter, Text(chain_id), db.saves(quarter, chain_id) + 1)
+  spec next = (quarter, Text(chain_id), db.spec_chain_save_count(quarter, chain_id) + 1)
   claim succeeds
     == (access.is_follower(db, user, chain_id)
       and db.chains.row(chain_id) is not none
       and db.has_room_for(next, now))
 
   _ = access.chain_to_follow(db, user, chain_id)  // Anyone else might be told that it has none.
-  count = access.version_count(db, user, quarter, chain_id)
+  count = access.chain_save_count(db, user, quarter, chain_id)
   if count < max_saves { return }
 
   times = List.filled_by(max_saves, i => {
-    access.entry(db, user, (quarter, Text(chain_id), count - i))?.at
+    access.read_save(db, user, (quarter, Text(chain_id), count - i))?.at
       else panic("saves are numbered with no gaps")
   })
 
   prove every number in count - 99..=count {
-    db.entry_at((quarter, Text(chain_id), number))?.at == times[count - number]
+    db.save_at((quarter, Text(chain_id), number))?.at == times[count - number]
   }
 
   minutes = minutes_to_wait(times, now)

@@ -39,7 +39,7 @@ fn save_often(manager: Manager, times: Int) {
   sheet = manager.sheet()
   var was = typed_counts.of(sheet.scale, sheet.counts)
   for i in 1..=times {
-    typed = was.map(row => MarkCount { ..row, guests: 1000 + sheet.save_count + i })
+    typed = was.map(row => MarkCount { ..row, guests: 1000 + sheet.chain_save_count + i })
     was = manager.client.send(Server.counts.save(q4, manager.chain_id, Edit.of(was, typed)))
   }
 }
@@ -70,7 +70,7 @@ test "a chain's managers share 100 saves in any 60 minutes, through a restart" {
     tab.click("Save counts")
     expect tab.is_visible(refusal("15 minutes")) and tab.is_visible("Not saved yet")
     expect [1, 2, 3, 4, 5].all(mark => tab.value("Guests who gave {mark}") == "{mark}")
-    expect ann.sheet().save_count == 100 and ann.saved().is_empty()
+    expect ann.sheet().chain_save_count == 100 and ann.saved().is_empty()
 
     // There's nothing to withdraw, so this adds nothing to the history.
     ann.client.send(ann.withdrawing())
@@ -89,14 +89,14 @@ test "a chain's managers share 100 saves in any 60 minutes, through a restart" {
     tab.click("Save counts")
     expect tab.is_visible("Saved") and not tab.is_visible(refusal("15 minutes"))
     ann.save([1, 2, 3, 4, 5])
-    expect ann.sheet().save_count == 101
+    expect ann.sheet().chain_save_count == 101
     expect ann.save([1, 2, 3, 4, 6]) fails e and e.message == refusal("29 minutes")
     tab.click("Withdraw")
     tab.click("Withdraw them")
     expect tab.has_text(css("body"), refusal("29 minutes"))
 
     group.close()
-    expect ann.saved() == [1, 2, 3, 4, 5] and ann.sheet().save_count == 101
+    expect ann.saved() == [1, 2, 3, 4, 5] and ann.sheet().chain_save_count == 101
   })
 }
 
@@ -116,7 +116,7 @@ test "of three managers who race for the last save, one gets it" {
 
       expect replies.count(reply => reply.contains("Try again in")) == 2
       winner = replies.find_where(reply => reply.status() == 200) else panic("nobody succeeded")
-      expect ann.saved()[0] == winner and ann.sheet().save_count == 100
+      expect ann.saved()[0] == winner and ann.sheet().chain_save_count == 100
     })
   })
 }
@@ -132,7 +132,7 @@ test "the last save isn't refused when its reply is lost and it's sent again" {
     tab.click("Save counts")
     wait(45s)
     expect tab.is_visible("Saved") and not tab.has_text(css("body"), "Try again")
-    expect ann.saved()[0] == 7 and ann.sheet().save_count == 100
+    expect ann.saved()[0] == 7 and ann.sheet().chain_save_count == 100
   })
 }
 
@@ -159,6 +159,6 @@ test "a save that was made while the clock was fast doesn't hold up the rest" {
     expect ann.save([1, 2, 3, 4, 5]) fails e and e.message == refusal("1 minute")
     wait(30s)
     ann.save([1, 2, 3, 4, 5])
-    expect ann.sheet().save_count == 101
+    expect ann.sheet().chain_save_count == 101
   })
 }

@@ -1,6 +1,6 @@
 // What the server saves, and the rules that every change has to follow. Rows are held in memory,
 // and each change is synced to a log on disk before the reply is sent.
-part entries
+part saves
 
 import server/members
 import server/private_rows
@@ -24,6 +24,7 @@ pub type ChainName = Text
 // other forms of its name.
 pub data Chain { typed_name: ChainName, scale: Scale, is_retired: Bool = false }
 
+// Data that's already on disk has this field under its first name.
 pub Chain is store.Row { typed_name as "name" }
 
 pub fn Chain.shown_name(self) -> Text { chain_names.shown(@typed_name) }
@@ -32,11 +33,11 @@ pub data Closing { by: Text, at: Moment }
 pub type QuarterStatus = open | closed(Closing)
 
 // One save of a chain's counts for a quarter, with no tally if they were withdrawn. A correction
-// is a new entry, so the newest has the counts and the rest are their history.
-pub data Entry { tally: Tally?, by: Text, at: Moment }
+// is a new save, so the newest has the counts and the rest are their history.
+pub data Save { tally: Tally?, by: Text, at: Moment }
 
-// The quarter, the chain's id, and a version that counts from 1.
-pub type EntryKey = (Quarter, Text, Int)
+// The quarter, the chain's id, and the save's number, which counts from 1.
+pub type SaveKey = (Quarter, Text, Int)
 
 pub type State {
   // By user id. Show these to others, and not email addresses.
@@ -46,11 +47,12 @@ pub type State {
   pub quarters: store.Table<Quarter, QuarterStatus> = store.Table(),
 
   // Each is owned by its chain. Even a key or a count would show who has reported, so the table is
-  // private. entries.stet has its methods.
-  entries: store.Table<EntryKey, Private<Entry>> = store.Table(),
+  // private. saves.stet has its methods.
+  saves: store.Table<SaveKey, Private<Save>> = store.Table(),
 }
 
-pub State is store.Tables
+// Data that's already on disk has this table under its first name.
+pub State is store.Tables { saves as "entries" }
 
 pub fn State.is_open(self, quarter: Quarter) -> Bool { @quarters.get(quarter) is some(:open) }
 
@@ -97,7 +99,7 @@ pub State is saved_state.Stored {
   // This runs after every change, and nothing is saved if a rule is broken. Each `proved require`
   // also has `stet prove` show that no mutation can break that rule.
   fn rules(before: State, after: State, edit tx: saved_state.Tx) {
-    State { names, chains, managers, quarters, entries } = after
+    State { names, chains, managers, quarters, saves } = after
     is_analyst = tx.role >= Role.analyst.rank()
 
     only_own_name = names.all_changes(before.names, (member_id, _, _) => member_id == tx.user_id)
@@ -127,7 +129,7 @@ pub State is saved_state.Stored {
     proved require kept_begun
 
     closes_with_saves = quarters.all_changes(before.quarters, (quarter, _, status) => {
-      status is not some(:closed(_)) or entries.count_under(quarter) > 0
+      status is not some(:closed(_)) or saves.count_under(quarter) > 0
     })
 
     kept_saved = tx.keeps_rule("a quarter isn't closed with no saves", closes_with_saves)
@@ -150,42 +152,42 @@ pub State is saved_state.Stored {
       tx.keeps_rule("a scale doesn't change under an open quarter's counts", scale_is_free)
     proved require kept_scale
 
-    by_own_manager = entries.all_changes(before.entries, ((_, chain_id, _), _, _) => {
+    by_own_manager = saves.all_changes(before.saves, ((_, chain_id, _), _, _) => {
       not is_analyst and before.managers.get(tx.user_id) == chain_id
     })
 
     kept_own = tx.keeps_rule("only a chain's own manager changes its counts", by_own_manager)
     proved require kept_own
 
-    while_open = entries.all_changes(before.entries, ((quarter, _, _), _, _) => {
+    while_open = saves.all_changes(before.saves, ((quarter, _, _), _, _) => {
       before.quarters.get(quarter) is some(:open)
     })
 
     kept_open = tx.keeps_rule("counts change only while their quarter is open", while_open)
     proved require kept_open
 
-    not_retired = entries.all_changes(before.entries, ((_, chain_id, _), _, _) => {
+    not_retired = saves.all_changes(before.saves, ((_, chain_id, _), _, _) => {
       before.chains.get(chain_id)?.is_retired != true
     })
 
     kept_retired = tx.keeps_rule("a retired chain's counts don't change", not_retired)
     proved require kept_retired
 
-    none_rewritten = entries.all_old_rows(before.entries, _ => false)
+    none_rewritten = saves.all_old_rows(before.saves, _ => false)
     kept_history = tx.keeps_rule("every save of counts is kept", none_rewritten)
     proved require kept_history
 
-    well_made = entries.all_changes(before.entries, ((_, chain_id, _), _, stored) => {
-      entry = stored?.read(private_rows.read_as(chain_id)) else return false
-      is_on_scale = entry.tally is none or entry.tally?.scale == chains.get(chain_id)?.scale
-      is_on_scale and entry.by == tx.user_id
+    well_made = saves.all_changes(before.saves, ((_, chain_id, _), _, stored) => {
+      save = stored?.read(private_rows.read_as(chain_id)) else return false
+      is_on_scale = save.tally is none or save.tally?.scale == chains.get(chain_id)?.scale
+      is_on_scale and save.by == tx.user_id
     })
 
     kept_well_made =
       tx.keeps_rule("counts are saved on their chain's scale, in the saver's name", well_made)
     proved require kept_well_made
 
-    is_dated = entries.all_changes(before.entries, ((_, chain_id, _), _, stored) => {
+    is_dated = saves.all_changes(before.saves, ((_, chain_id, _), _, stored) => {
       stored?.read(private_rows.read_as(chain_id))?.at == tx.now
     })
 
@@ -194,7 +196,7 @@ pub State is saved_state.Stored {
 
     // This isn't among the invariants, since histories from before the limit may be over it.
     within_limit =
-      entries.all_changes(before.entries, (key, _, _) => { after.is_within_limit(key, tx.now) })
+      saves.all_changes(before.saves, (key, _, _) => { after.is_within_limit(key, tx.now) })
 
     kept_limit =
       tx.keeps_rule("a quarter gets at most 100 saves an hour from a chain", within_limit)
@@ -203,7 +205,7 @@ pub State is saved_state.Stored {
 
   // These hold for all the rows, so a release also tests them on the rows that it starts with.
   fn invariants(before: State, after: State, edit checks: saved_state.Checks) {
-    State { chains, managers, quarters, entries, .. } = after
+    State { chains, managers, quarters, saves, .. } = after
 
     chains_stay = chains.all_changes(before.chains, (_, _, chain) => chain is not none)
     kept_chains_stay = checks.keeps_rule("a chain is never removed", chains_stay)
@@ -214,18 +216,18 @@ pub State is saved_state.Stored {
     proved require kept_chain_exists
 
     none_orphaned = quarters.all_changes(before.quarters, (quarter, _, status) => {
-      status is not none or entries.count_under(quarter) == 0
+      status is not none or saves.count_under(quarter) == 0
     })
 
-    kept_none_orphaned = checks.keeps_rule("a quarter that has counts isn't removed", none_orphaned)
+    kept_none_orphaned = checks.keeps_rule("a quarter that has saves isn't removed", none_orphaned)
     proved require kept_none_orphaned
 
-    no_gaps = entries.all_changes(before.entries, (key, _, _) => after.leaves_no_gap(key))
+    no_gaps = saves.all_changes(before.saves, (key, _, _) => after.leaves_no_gap(key))
     kept_no_gaps = checks.keeps_rule("saves are numbered from 1, with no gaps", no_gaps)
     proved require kept_no_gaps
 
     // A start has an empty `before`, and its proof needs a walk of all the rows.
-    starts_valid = before.entries.size() > 0 or after.has_valid_entries()
+    starts_valid = before.saves.size() > 0 or after.has_valid_saves()
     checks.guard_rule("the saves so far have no gaps, and are their chains' own", starts_valid)
     proved require if before.is_valid() and starts_valid and checks.have_passed() {
       after.is_valid()

@@ -26,12 +26,12 @@ fn sample_state() -> State {
   sample
 }
 
-fn enter(edit db: State, key: EntryKey, by: Str, counts: List<Count> = [1, 2, 3, 4, 5]) {
-  db.entries.put(key, Private(key.1, Entry { tally: tally_of(counts), by, at: now }))
+fn enter(edit db: State, key: SaveKey, by: Str, counts: List<Count> = [1, 2, 3, 4, 5]) {
+  db.saves.put(key, Private(key.1, Save { tally: tally_of(counts), by, at: now }))
 }
 
 fn withdraw(edit db: State, quarter: Quarter, chain_id: Str) {
-  db.add_entry(quarter, chain_id, Entry { tally: none, by: "ann", at: now })
+  db.add_save(quarter, chain_id, Save { tally: none, by: "ann", at: now })
 }
 
 // Returns the name of the rule that stops this edit of the sample, or none if it's allowed.
@@ -155,7 +155,7 @@ test "counts change only while their quarter is open" {
 test "every save of counts is kept" {
   rule = "every save of counts is kept"
   key = (q4, Text("alder"), 1)
-  expect broken_rule("ann", :manager, db => db.entries.remove(key)) == rule
+  expect broken_rule("ann", :manager, db => db.saves.remove(key)) == rule
   expect broken_rule("ann", :manager, db => enter(edit db, key, "ann", counts: [5, 4, 3, 2, 1]))
     == rule
 }
@@ -168,8 +168,8 @@ test "counts are saved on their chain's scale, in the saver's name" {
 }
 
 test "a save says when it was made" {
-  backdated = Entry { tally: none, by: "ann", at: now - 1s }
-  expect broken_rule("ann", :manager, db => db.add_entry(q4, "alder", backdated))
+  backdated = Save { tally: none, by: "ann", at: now - 1s }
+  expect broken_rule("ann", :manager, db => db.add_save(q4, "alder", backdated))
     == "a save says when it was made"
 }
 
@@ -178,7 +178,7 @@ fn busy_state(count: Int, age: Duration) -> State {
   var busy = sample_state()
   for i in 0..count {
     at = if i == 0 { now - age } else { now }
-    busy.add_entry(q4, "birch", Entry { tally: none, by: "bo", at })
+    busy.add_save(q4, "birch", Save { tally: none, by: "bo", at })
   }
 
   busy
@@ -209,7 +209,7 @@ test "a quarter gets at most 100 saves an hour from a chain" {
 
 test "a history that's already over the limit is valid, and stops no other change" {
   busy = busy_state(150, 0s)
-  expect busy.has_valid_entries()
+  expect busy.has_valid_saves()
   expect broken_rule_from(busy, "ann", :manager, db => enter(edit db, (q4, "alder", 2), "ann"))
     is none
   expect broken_rule_from(busy, "ida", :analyst, db => db.quarters.put(q4, closed)) is none
@@ -228,17 +228,15 @@ test "saves are numbered from 1, with no gaps" {
 test "a start refuses saves that have a gap, or that their chain doesn't own" {
   var gapped = sample_state(), misplaced = sample_state()
   enter(edit gapped, (q3, "alder", 3), "ann")
-  misplaced.entries.put((q3, "birch", 1), Private("alder", Entry {
-    tally: none,
-    by: "bo",
-    at: now,
-  }))
+  misplaced.saves.put((q3, "birch", 1), Private("alder", Save { tally: none, by: "bo", at: now }))
 
-  expect sample_state().has_valid_entries()
-  expect not gapped.has_valid_entries() and not misplaced.has_valid_entries()
+  expect sample_state().has_valid_saves()
+  expect not gapped.has_valid_saves() and not misplaced.has_valid_saves()
 }
 
-test "a quarter that has counts isn't removed" {
-  expect broken_rule("ida", :analyst, db => db.quarters.remove(q4))
-    == "a quarter that has counts isn't removed"
+test "a quarter that has saves isn't removed, even if its counts were withdrawn" {
+  var start = sample_state()
+  if each(false, true) { withdraw(edit start, q4, "alder") }
+  expect broken_rule_from(start, "ida", :analyst, db => db.quarters.remove(q4))
+    == "a quarter that has saves isn't removed"
 }

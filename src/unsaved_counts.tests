@@ -146,7 +146,7 @@ test "however counts are entered and the form is left, they come back, and aren'
         }
       }
 
-      expect fields(tab) == expected and ann.sheet().save_count == 1
+      expect fields(tab) == expected and ann.sheet().chain_save_count == 1
       expect tab.is_visible(
         if expected == ["1", "2", "3", "4", "5"] { "Saved" } else { "Not saved yet" }
       )
@@ -192,7 +192,7 @@ test "counts that can't come back are said to be unsaved, and aren't put in any 
       expect not tab.screen().contains("7654321") and tab.is_visible("Save counts")
     }
 
-    expect group.ida.send(Server.counts.sheet(q4, group.ann.chain_id)).save_count == 0
+    expect group.ida.send(Server.counts.sheet(q4, group.ann.chain_id)).chain_save_count == 0
   })
 }
 

@@ -17,7 +17,7 @@ pub view History(sheet: Sheet, edit up_to: Int?) {
     } else {
       <Saves sheet={sheet} everyone={[]}/>
     }
-    if sheet.history.size < sheet.save_count {
+    if sheet.history.size < sheet.chain_save_count {
       <div class="row">
         if sheet.history.last() is some(oldest) and oldest.number > 1 {
           <button on.click={@up_to = oldest.number - 1}>"Older saves"</button>
@@ -39,7 +39,7 @@ view SavesWithAddresses(sheet: Sheet) {
 
 view Saves(sheet: Sheet, everyone: List<Person>) {
   <ol class="list history">
-    for i, version in sheet.history {
+    for i, save in sheet.history {
       earlier = if sheet.history.get(i + 1) is some(next) {
         next.tally
       } else {
@@ -47,9 +47,9 @@ view Saves(sheet: Sheet, everyone: List<Person>) {
       }
       <li>
         <div>
-          <span>{what_changed(earlier, version.tally)}</span>
-          <small>"{version.by}, {locale.date_time(version.at)}"</small>
-          if everyone.first_where(it => it.id == version.account_id) is some(saver) {
+          <span>{what_changed(earlier, save.tally)}</span>
+          <small>"{save.by}, {locale.date_time(save.at)}"</small>
+          if everyone.first_where(it => it.id == save.account_id) is some(saver) {
             <small>{saver.email}</small>
           }
         </div>

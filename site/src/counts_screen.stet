@@ -67,7 +67,7 @@ view CountsForm(chain_id: Text, quarter: Quarter, sheet: Sheet, edit up_to: Int?
     none
   }
 
-  live decision = calls.deciding_on(sheet.save_count)
+  live decision = calls.deciding_on(sheet.chain_save_count)
 
   fn withdraw() {
     is_sure = await dialog.confirm(
@@ -121,6 +121,6 @@ view Aside(sheet: Sheet, tally: Tally?, edit up_to: Int?) {
         <p class="muted">"There's nothing to draw yet."</p>
       }
     </div>
-    if sheet.save_count > 0 { <History sheet={sheet} up_to={edit @up_to}/> }
+    if sheet.chain_save_count > 0 { <History sheet={sheet} up_to={edit @up_to}/> }
   </aside>
 }

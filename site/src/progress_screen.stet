@@ -50,12 +50,12 @@ view ProgressScreen(quarter: Quarter) at "/quarters/{quarter}" in Shell {
       </a>
     }
     if @progress.closed is none {
-      if @progress.standing.save_count == 0 {
+      if @progress.standing.quarter_save_count == 0 {
         <button class="ghost" on.click={await remove()}>"Remove the quarter"</button>
       }
       <button
         class="primary"
-        disabled={@progress.standing.save_count == 0}
+        disabled={@progress.standing.quarter_save_count == 0}
         on.click={await close()}
       >
         <Icon name={icons.lock}/>
@@ -138,8 +138,8 @@ view ProgressCell(quarter: Quarter, chain: ChainProgress, field: Str) {
     ("shape", none) => <span class="status warning">"No counts yet"</span>
     ("guests", some(tally)) => "{tally.guests().with_commas()}"
     ("average", some(tally)) => "{tally.totals().average()} of {tally.scale.highest}"
-    ("saved_at", _) => if chain.newest is some(version) {
-      <RelativeTime at={version.at} is_past={true}/>
+    ("saved_at", _) => if chain.newest is some(save) {
+      <RelativeTime at={save.at} is_past={true}/>
     }
     else => {}
   }

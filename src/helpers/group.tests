@@ -123,7 +123,7 @@ pub fn Manager.saving(self, guests: [Int], quarter: Quarter = q4) -> ExportCall<
 
 // The call that the manager's Withdraw button would make, from what's saved now.
 pub fn Manager.withdrawing(self, quarter: Quarter = q4) -> ExportCall<()> {
-  Server.counts.withdraw(quarter, @chain_id, Seen.of(@sheet(quarter).save_count))
+  Server.counts.withdraw(quarter, @chain_id, Seen.of(@sheet(quarter).chain_save_count))
 }
 
 pub fn Manager.save(self, guests: [Int], quarter: Quarter = q4) {
