@@ -24,7 +24,7 @@ test "a manager starts at their own chain's quarters" {
     expect tab.texts(css("h1")) == ["Alder"]
     expect tab.texts(css(".card h2")) == ["Q1 2027", "Q4 2026", "Q3 2026"]
     expect tab.texts(css(".card a")) == ["Enter the counts", "Correct the counts", "See the counts"]
-    expect tab.texts(css(".tally-line"))
+    expect tab.texts(css(".totals-line"))
       == ["1 guest, average 3.00 of 5", "4 guests, average 4.00 of 5"]
     tab.click("Correct the counts for Q4 2026")
     expect tab.value("Guests who gave 3") == "1"

@@ -12,10 +12,13 @@ import ./mail_settings
 import ./results_mail
 import ./state { Closing, QuarterStatus, State }
 
-// `newest` is none if the chain has never saved counts for the quarter.
-pub data ChainProgress { key id: Text, name: Text, managers: List<Text>, newest: ListedSave? }
-
-pub fn ChainProgress.has_reported(self) -> Bool { @newest?.tally is not none }
+pub data ChainProgress {
+  key id: Text,
+  name: Text,
+  managers: List<Text>,
+  newest: ListedSave?,  // none if the chain has no saves for the quarter
+  has_reported: Bool,   // whether it has counts, which it doesn't after a withdrawal
+}
 
 pub data Closed { by: Text, at: Moment }
 
@@ -37,7 +40,7 @@ export query list(user: User, db: State) -> List<ListedQuarter> {
   access.check_analyst(user.role, "see how every chain is getting on")
   db.quarters.all().reversed().keys().map(quarter => {
     expected = chains_in(db, user, quarter)
-    reported = expected.count(chain => chain.has_reported())
+    reported = expected.count(chain => chain.has_reported)
     ListedQuarter { quarter, is_open: db.is_open(quarter), reported, expected: expected.size }
   })
 }
@@ -58,7 +61,7 @@ export query progress(user: User, db: State, quarter: Quarter) -> Progress {
 }
 
 fn standing(db: State, user: User, quarter: Quarter) -> Standing {
-  missing = chains_in(db, user, quarter).filter(chain => not chain.has_reported())
+  missing = chains_in(db, user, quarter).filter(chain => not chain.has_reported)
   Standing {
     quarter_save_count: access.quarter_save_count(db, user, quarter),
     missing: missing.map(chain => chain.name).join(", "),
@@ -74,9 +77,11 @@ fn chains_in(db: State, user: User, quarter: Quarter) -> List<ChainProgress> {
 
   db.chains_by_name().filter_map(((id, chain)) => {
     newest = counts.newest(db, user, quarter, id)
+    has_reported = newest?.tally is not none
     is_awaited = db.is_open(quarter) and not chain.is_retired
-    if newest?.tally is none and not is_awaited { return none }
-    ChainProgress { id, name: chain.shown_name(), managers: chains.manager_names(db, id), newest }
+    if not has_reported and not is_awaited { return none }
+    managers = chains.manager_names(db, id)
+    ChainProgress { id, name: chain.shown_name(), managers, newest, has_reported }
   })
 }
 
@@ -114,7 +119,7 @@ export mutation close(
     fail calls.invalid("No chain has entered its counts yet.")
   }
 
-  reported = chains_in(db, user, quarter).filter(chain => chain.has_reported())
+  reported = chains_in(db, user, quarter).filter(chain => chain.has_reported)
   db.quarters.put(quarter, :closed(Closing { by: tx.user_id, at: tx.now }))
   results_mail.queue(db, edit tx, quarter, Set.of(reported.map(chain => chain.id)))
 }

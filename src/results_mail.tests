@@ -65,7 +65,7 @@ test "a mail has the figures that its link shows, whatever the counts" (
     sent = mail_to("bo", since)
     tab = group.bo.client.open_tab(links(sent)[0])
     [guests, _, _, average, ..] =
-      tab.texts(css(".tally-line"))[0].words().list() else panic("no average")
+      tab.texts(css(".totals-line"))[0].words().list() else panic("no average")
     [below, at, above] = tab.texts(css(".picker dd")) else panic("no shares")
     [at_alder, at_birch] = tab.texts(css(".equivalent b")) else panic("no marks")
     expect sent.contains(" {guests} guest") and sent.contains("an average of {average} on")

@@ -105,7 +105,7 @@ test "a retired chain's manager still has their own counts and history, and the 
     group.close()
     tab = group.ann.client.open_tab("/")
     expect tab.texts(css(".card h2")) == ["Q3 2026"]
-    expect tab.texts(css(".tally-line")) == ["15 guests, average 3.67 of 5"]
+    expect tab.texts(css(".totals-line")) == ["15 guests, average 3.67 of 5"]
     tab.click("See the counts for Q3 2026")
     expect tab.texts(css(".history span")) == ["Entered 15 guests"]
 

@@ -42,7 +42,7 @@ test "Translate opens at one quarter, and an analyst picks a span that a link ke
     group = group_with_a_year()
     tab = group.ida.open_tab("/translate")
     expect tab.value("First quarter") == "2026-Q4" and tab.value("Last quarter") == ""
-    expect tab.has_text(css(".tally-line"), "100 guests, average 4.10 of 5")
+    expect tab.has_text(css(".totals-line"), "100 guests, average 4.10 of 5")
 
     tab.type("First quarter", "Q1 2026")
     tab.type("Last quarter", "Q2 2026")
@@ -50,12 +50,12 @@ test "Translate opens at one quarter, and an analyst picks a span that a link ke
     expect tab.address() == translate_link(group, q1, q2)
     tab.reload()
     expect tab.value("First quarter") == "2026-Q1" and tab.value("Last quarter") == "2026-Q2"
-    expect tab.has_text(css(".tally-line"), "100 guests, average 3.40 of 5")
+    expect tab.has_text(css(".totals-line"), "100 guests, average 3.40 of 5")
     expect tab.texts(css(".picker dd")) == ["50.0%", "30.0%", "20.0%"]
     expect equivalents(tab) == ["4 of 5", "8 of 10", "3 of 3"] and alerts(tab).is_empty()
 
     tab.type("Last quarter", "Same as first")
-    expect tab.has_text(css(".tally-line"), "40 guests, average 4.00 of 5")
+    expect tab.has_text(css(".totals-line"), "40 guests, average 4.00 of 5")
   })
 }
 
@@ -64,7 +64,7 @@ test "an analyst's span includes an open quarter, and each chain's newest scale"
     group = group_with_a_year()
     tab = group.ida.open_tab(translate_link(group, q1, q4))
     expect alerts(tab) == ["Q3 2026 is still open, so these figures may change."]
-    expect tab.has_text(css(".tally-line"), "300 guests")
+    expect tab.has_text(css(".totals-line"), "300 guests")
     expect tab.texts(css(".picker dd")) == ["26.7%", "23.3%", "50.0%"]
     expect equivalents(tab) == ["4 of 5", "6 of 10", "1 of 3"]
 
@@ -104,7 +104,7 @@ test "a manager's span leaves out an open quarter, for their own chain too" {
     group = group_with_a_year()
     tab = group.ann.client.open_tab(translate_link(group, q1, q4))
     expect alerts(tab) == ["Q3 2026 is left out for every chain (still open)."]
-    expect tab.has_text(css(".tally-line"), "200 guests")
+    expect tab.has_text(css(".totals-line"), "200 guests")
     expect equivalents(tab) == ["4 of 5", "9 of 10", "2 of 3"]
     tab.click("Over time")
     expect table_headings(tab) == ["Q1 2026", "Q2 2026", "Q4 2026", "Whole span"]
@@ -174,11 +174,11 @@ test "a quarter that was never opened is left out, and a chain may go back to an
 
     tab = group.ida.open_tab(translate_link(group, q1, q4))
     expect alerts(tab) == ["Q3 2026 is left out for every chain (never opened)."]
-    expect tab.has_text(css(".tally-line"), "30 guests")
+    expect tab.has_text(css(".totals-line"), "30 guests")
     expect equivalents(tab) == ["4 of 5", "8 of 10"]
     expect of_chosen(tab) == ["Only 30 guests", "Q1 and Q4 2026", "Q2 2026 was on 1 to 10."]
     tab.type("Last quarter", "Q2 2026")
-    expect tab.has_text(css(".tally-line"), "10 guests, average 5.50 of 10")
+    expect tab.has_text(css(".totals-line"), "10 guests, average 5.50 of 10")
     tab.visit(translate_link(group, q2, q4))
     expect has_no_figures(tab)
     expect tab.is_visible(
@@ -198,7 +198,7 @@ test "twelve quarters of the largest counts stay exact, and thirteen are too man
     }
 
     tab = group.ida.open_tab(translate_link(group, quarter_of("2024-Q1"), q4, mark: 3))
-    expect tab.has_text(css(".tally-line"), "5,999,999,940 guests, average 3.00 of 5")
+    expect tab.has_text(css(".totals-line"), "5,999,999,940 guests, average 3.00 of 5")
     expect equivalents(tab) == ["3 of 5", "0 of 10"]
     group.bo.save([most - 1, 0, 0, 0, 0, 0, 0, 0, 0, 0, most], q2)
     expect becomes_true(10s, () => equivalents(tab) == ["3 of 5", "10 of 10"])
@@ -212,7 +212,7 @@ test "twelve quarters of the largest counts stay exact, and thirteen are too man
 test "the example has spans too" {
   play(() => {
     tab = signed_in("admin").open_tab("/example?chain=isola&tab=over_time")
-    expect tab.has_text(css(".tally-line"), "82 guests")
+    expect tab.has_text(css(".totals-line"), "82 guests")
     expect table_headings(tab) == ["Q1 2026", "Q2 2026", "Q3 2026", "Q4 2026"]
     tab.type("First quarter", "Q3 2026")
     expect table_headings(tab) == ["Q1 2026", "Q2 2026", "Q3 2026"]
@@ -220,7 +220,7 @@ test "the example has spans too" {
     // Isola's Q3 is 0, 1, 5, 22 and 59.
     tab.type("Last quarter", "Q4 2026")
     tab.reload()
-    expect tab.has_text(css(".tally-line"), "169 guests")
+    expect tab.has_text(css(".totals-line"), "169 guests")
     expect table_headings(tab) == ["Q3 2026", "Q4 2026", "Whole span"]
 
     tab.type("Last quarter", "Q1 2026")
@@ -250,7 +250,7 @@ test "every tab gives each chain's guests and quarters, and says why any are lac
     tab = group.ida.open_tab(translate_link(group, q1, q4))
     for title in tabs {
       tab.click(title)
-      expect tab.has_text(css(".tally-line"), "300 guests") and of_chosen(tab) == ["Q1 to Q4 2026"]
+      expect tab.has_text(css(".totals-line"), "300 guests") and of_chosen(tab) == ["Q1 to Q4 2026"]
       expect in_panel(tab, ":first-child")
         == rows_shown(title, ["300 guests", "400 guests", "100 guests"])
       expect in_panel(tab, ".used")

@@ -10,7 +10,7 @@ import ../../share/tally { Tally }
 import ../../share/typed_counts
 import ../../src/counts { Sheet }
 import ./counts_history { History }
-import ./histogram { Histogram, TallyLine }
+import ./histogram { Histogram, TotalsLine }
 import ./layout { QuarterBadge }
 import ./shares_table { EditableSharesTable, SharesTable }
 import ./shell { Shell }
@@ -116,7 +116,7 @@ view Aside(sheet: Sheet, tally: Tally?, edit up_to: Int?) {
       <h2>"Distribution"</h2>
       if tally is some(counted) {
         <Histogram totals={counted.totals()}/>
-        <TallyLine totals={counted.totals()}/>
+        <TotalsLine totals={counted.totals()}/>
       } else {
         <p class="muted">"There's nothing to draw yet."</p>
       }

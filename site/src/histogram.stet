@@ -42,8 +42,8 @@ pub view Histogram(totals: Totals, chosen: Mark? = none, ceiling: F64? = none) {
 }
 
 // The number of guests and their average, to go under a histogram.
-pub view TallyLine(totals: Totals) {
-  <p class="muted tally-line">
+pub view TotalsLine(totals: Totals) {
+  <p class="muted totals-line">
     "{totals.guests().with_noun("guest", "guests")}, average {totals.average()} of {totals.scale.highest}"
   </p>
 }

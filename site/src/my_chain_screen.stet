@@ -1,6 +1,6 @@
 // Where a manager starts: their chain's quarters.
 import ../../src/my_chain { MyQuarter }
-import ./histogram { Histogram, TallyLine }
+import ./histogram { Histogram, TotalsLine }
 import ./layout { QuarterBadge }
 import ./shell { Shell }
 
@@ -49,7 +49,7 @@ view QuarterCard(chain_id: Str, item: MyQuarter) {
     </header>
     if item.tally is some(tally) {
       <Histogram totals={tally.totals()}/>
-      <TallyLine totals={tally.totals()}/>
+      <TotalsLine totals={tally.totals()}/>
     } else {
       <p class="muted">"Your counts for {item.quarter.months()} haven't been entered yet."</p>
     }

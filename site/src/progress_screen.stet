@@ -75,7 +75,7 @@ view ProgressScreen(quarter: Quarter) at "/quarters/{quarter}" in Shell {
 
 fn closing_warning(quarter: Quarter, progress: Progress, now: Moment) -> Text {
   missing = progress.standing.missing
-  has_counts = progress.chains.any(chain => chain.newest?.tally is not none)
+  has_counts = progress.chains.any(chain => chain.has_reported)
   var warning = ""
   if not quarter.has_ended(now) { warning.add("This quarter isn't over yet. ") }
   if not has_counts {

@@ -8,7 +8,7 @@ import ../../src/comparison { Comparison }
 import ./choice { Choice }
 import ./coverage { Coverage }
 import ./equivalent_tables
-import ./histogram { Histogram, TallyLine }
+import ./histogram { Histogram, TotalsLine }
 import ./lined_up { LinedUp }
 import ./marks_table { MarksTable }
 import ./side_by_side { ShareFigures, SideBySide }
@@ -94,7 +94,7 @@ view Picker(chains: List<PooledChain>, choice: Choice, on.pick: Choice) {
           </button>
         }
       </div>
-      <TallyLine totals={@totals}/>
+      <TotalsLine totals={@totals}/>
       <Coverage chain={choice.chain} has_guests={false}/>
     </div>
     <Histogram totals={@totals} chosen={choice.mark}/>
