@@ -39,6 +39,18 @@ pub fn Span.quarters(self) -> List<Quarter> {
   })
 }
 
+const most_earlier = 5
+
+// One quarter is shown over time with a few of the choices before it, and a span of several with
+// none. `choices` begins with the newest, and the result with the oldest.
+pub fn Span.earlier_among(self, choices: [Quarter]) -> List<Quarter> {
+  claim every quarter in result { choices.has(quarter) and quarter < @first }
+
+  if not @is_one_quarter() { return [] }
+  earlier = choices.filter(it => it < @first)
+  earlier[..min(most_earlier, earlier.size)].reversed()
+}
+
 pub fn Span.label(self) -> Text {
   if @is_one_quarter() { @first.label() } else { "{@first.label()} to {@last.label()}" }
 }

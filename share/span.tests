@@ -1,4 +1,4 @@
-import ./quarter { quarter_of }
+import ./quarter { q1, q2, quarter_of }
 
 fn span_of(first: Str, last: Str) -> Span {
   Span { first: quarter_of(first), last: quarter_of(last) }
@@ -20,4 +20,12 @@ test "a span has twelve quarters at most" {
 test "a span can't be backward" {
   backward = each(span_of("2026-Q2", "2026-Q1"), span_of("2026-Q1", "2025-Q4"))
   expect backward.fault() == :backward and backward.quarters().is_empty()
+}
+
+test "one quarter comes with the five choices before it, and a span of several with none" {
+  choices = span_of("2024-Q1", "2026-Q4").quarters().reversed().filter(it => it != q1)
+  expect span_of("2026-Q3", "2026-Q3").earlier_among(choices)
+    == span_of("2025-Q1", "2025-Q4").quarters() + [q2]
+  expect span_of("2024-Q2", "2024-Q2").earlier_among(choices) == [quarter_of("2024-Q1")]
+  expect span_of("2026-Q3", each("2026-Q4", "2026-Q2")).earlier_among(choices).is_empty()
 }

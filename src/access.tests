@@ -21,7 +21,7 @@ test "each route keeps users apart" with scenarios {
     :shared("/_calls/reset/*"),
     :shared_input("/_calls/counts/*", "quarter"),  // Every chain reports for the same quarters.
     // Closed quarters are shared. Open ones are tested below.
-    :shared("/_calls/comparison/around"),
+    :shared("/_calls/comparison/of_span"),
   ])
 }
 
@@ -60,7 +60,7 @@ test "a manager can't tell whether another chain has counts in an open quarter" 
     (bo, alder) = (group.bo.client, group.ann.chain_id)
     _ = bo.post_call(Server.counts.sheet(q4, alder))
     _ = bo.post_call(Server.counts.sheet(q4, group.bo.chain_id))
-    _ = bo.post_call(Server.comparison.around(q4))
+    _ = bo.post_call(Server.comparison.of_span(q4))
     _ = bo.post_call(Server.quarters.progress(q4))
     _ = bo.post_call(saving)
     _ = bo.post_call(Server.counts.withdraw(q4, alder, Seen.of(1)))
@@ -95,7 +95,7 @@ test "a manager's span doesn't depend on another chain's counts in an open quart
     group.edit_chain(ann, scale: scale_of(0, 2))
     saving = ann.saving([1, 2, 3])
     _ = worlds.secretly(owner: ann.client, [bo.client], () => ann.client.post_call(saving))
-    expect bo.client.post_call(Server.comparison.around(ends[0], ends[1])).status() == 200
+    expect bo.client.post_call(Server.comparison.of_span(ends[0], ends[1])).status() == 200
     call_every_route([bo.client], guesses(group))
   })
 }
@@ -141,7 +141,7 @@ test "a retired chain's manager can't tell what another chain reported, or wheth
     group.close(quarter: q3)
     group.edit_chain(group.ann, is_retired: true)
     group.close()
-    _ = ann.client.post_call(Server.comparison.around(none))
+    _ = ann.client.post_call(Server.comparison.of_span(none))
     call_every_route([ann.client], guesses(group))
   })
 }
@@ -161,6 +161,7 @@ fn guesses(group: Group) -> List<Argument> {
   ]
   [
     Argument { name: "quarter", values: [`"2026-Q4"`, `"2026-Q3"`] },
+    Argument { name: "first", values: [`"2026-Q4"`, `"2026-Q3"`] },
     Argument { name: "last", values: ["null", `"2026-Q4"`, `"2027-Q1"`] },
     Argument { name: "chain_id", values: chain_ids },
     Argument { name: "id", values: chain_ids + ["\"{group.ann.id}\""] },

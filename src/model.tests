@@ -324,15 +324,17 @@ fn take_step(edit group: Group, admin: TestClient, edit model: Model, step: Step
 }
 
 fn compared(client: TestClient, model: Model, person: Person, when: When) -> List<List<Int>>? {
-  found = client.send(Server.comparison.around(when.quarter)) catch e {
+  outcome = client.send(Server.comparison.of_span(when.quarter)) catch e {
     expect not model.has_retired_chain(person)
     expect if person.is_disabled { e.kind is :signed_out } else { e.kind is :not_found }
     return none
   }
 
-  expect found.is_own_chain_retired == model.has_retired_chain(person)
-  if found.is_own_chain_retired and found.periods.is_empty() { return none }
-  found.periods[0].chains.map(chain => chain.tally.counts.map(count => Int(count)))
+  expect (outcome is :own_chain_retired) == model.has_retired_chain(person)
+  if outcome is :own_chain_retired { return none }
+  :compared(found) = outcome else panic("a quarter that's asked for is compared or refused")
+  expect found.remaining.map(it => it.chains) == [found.chains]
+  found.chains.map(chain => chain.totals.counts.map(count => Int(count)))
 }
 
 fn listed_managers(group: Group, hotel: Hotel) -> List<Text> {
@@ -372,18 +374,21 @@ test "the server agrees with a plain model of NOTES.md" (steps: Steps) with scen
 fn expect_span(group: Group, client: TestClient, model: Model, person: Person, ends: (When, When)) {
   (first, last) = ends
   may_compare = [first, last].all(end => model.compared(person, end) is not none)
-  found = client.send(Server.comparison.around(first.quarter, last.quarter)) catch e {
+  outcome = client.send(Server.comparison.of_span(first.quarter, last.quarter)) catch e {
     expect not may_compare and not model.has_retired_chain(person)
     expect if person.is_disabled { e.kind is :signed_out } else { e.kind is :not_found }
     return
   }
 
-  expect may_compare or model.has_retired_chain(person)
-  span = When.all.filter(it => may_compare and Int(first) <= Int(it) <= Int(last))
+  expect (outcome is :own_chain_retired) == model.has_retired_chain(person)
+  if outcome is :own_chain_retired { return }
+  :compared(found) = outcome else panic("a span that's asked for is compared or refused")
+  expect may_compare and found.earlier.is_empty()
+  span = When.all.filter(it => Int(first) <= Int(it) <= Int(last))
   remaining = span.filter(it => model.compared(person, it) is not none)
   by_name = Hotel.all.sorted_by(hotel => model.hotels[Int(hotel)].typed_name.lower_ascii())
   expect found.chains == by_name.filter_map(it => model.pooled(remaining, it, id_of(group, it)))
-  expect found.periods.map(it => it.quarter) == remaining.reversed().map(it => it.quarter)
+  expect found.remaining.map(it => it.quarter) == remaining.map(it => it.quarter)
   expect found.left_out == span
     .filter(it => not remaining.has(it))
     .map(it => LeftOut { quarter: it.quarter, is_open: model.is_open.has(it) })

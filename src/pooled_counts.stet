@@ -38,9 +38,7 @@ pub fn remaining(db: State, user: User, span: Span) -> List<Quarter> {
 pub fn of_chains(db: State, user: User, quarters: [Quarter]) -> List<PooledChain> {
   proved require quarters.size <= most_quarters and is_ascending(quarters)
   proved require every quarter in quarters { is_choice(db, user, quarter) }
-  claim every chain in result { adds_up(db, chain) and covers(db, chain, quarters) }
-  claim every chain in result { db.chains.row(chain.id)?.shown_name() == chain.name }
-  claim leaves_none_out(db, result, quarters)
+  claim are_pooled(db, result, quarters)
   claim if quarters.is_empty() { result.is_empty() }
 
   var found = List<PooledChain>()
@@ -121,9 +119,19 @@ fn of_chain(db: State, user: User, quarters: [Quarter], id: Text, name: Str) -> 
 
 // ## For claims
 
+// Whether these are all the chains that have counts in the quarters, each under its own name. No
+// total has a guest too many or too few, or mixes two scales.
+pub spec fn are_pooled(db: State, chains: [PooledChain], quarters: [Quarter]) -> Bool {
+  leaves_none_out(db, chains, quarters) and every chain in chains {
+    db.chains.row(chain.id)?.shown_name() == chain.name
+      and adds_up(db, chain)
+      and covers(db, chain, quarters)
+  }
+}
+
 // Whether each total is exactly the sum of the chain's counts in the quarters that it says it used,
 // with none of those twice or on another scale.
-pub spec fn adds_up(db: State, chain: PooledChain) -> Bool {
+spec fn adds_up(db: State, chain: PooledChain) -> Bool {
   opaque
   is_ascending(chain.used)
     and (every quarter in chain.used { db.counts(quarter, chain.id)?.scale == chain.totals.scale })
@@ -134,7 +142,7 @@ pub spec fn adds_up(db: State, chain: PooledChain) -> Bool {
 
 // Whether each of these quarters, and no other, is either used or a gap with its true reason. A
 // quarter on another scale has to be older than one that's used.
-pub spec fn covers(db: State, chain: PooledChain, quarters: [Quarter]) -> Bool {
+spec fn covers(db: State, chain: PooledChain, quarters: [Quarter]) -> Bool {
   opaque
   (every used in chain.used { quarters.has(used) })
     and (every quarter in quarters {
@@ -148,7 +156,7 @@ pub spec fn covers(db: State, chain: PooledChain, quarters: [Quarter]) -> Bool {
     }
 }
 
-pub spec fn leaves_none_out(db: State, pooled: [PooledChain], quarters: [Quarter]) -> Bool {
+spec fn leaves_none_out(db: State, pooled: [PooledChain], quarters: [Quarter]) -> Bool {
   every id: Text {
     if db.chains.row(id) is not none { is_pooled(db, pooled, quarters, id) }
   }

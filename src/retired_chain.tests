@@ -88,9 +88,8 @@ test "a retired chain's manager gets no other chain's counts, whenever the quart
     group.bo.save(List.filled(11, 7))
     group.close()
     for quarter in [q3, q4] {
-      compared = group.ann.client.send(Server.comparison.around(quarter, each(none, some(q4))))
-      expect compared.choices.is_empty() and compared.periods.is_empty()
-      expect compared.chains.is_empty()
+      asking = Server.comparison.of_span(quarter, each(none, some(q4)))
+      expect group.ann.client.send(asking) is :own_chain_retired
       expect group.ann.client.send(Server.counts.sheet(quarter, group.bo.chain_id)) fails e
         and e.message == "You don't manage that chain."
     }

@@ -1,15 +1,16 @@
 // The two tables of equivalents: all of a chain's marks in one span, and one mark over time.
 import ../../share/pooling { PooledChain }
-import ../../share/span { Span }
 import ../../src/comparison { Comparison, Period }
 import ./choice { Choice }
 import ./marks_table { ChainMarks, Marks }
 import ./span_notices
 
-pub fn every_mark(compared: Comparison, span: Span, choice: Choice) -> Marks {
+pub fn every_mark(compared: Comparison, choice: Choice) -> Marks {
+  span = compared.span
   scale = choice.chain.totals.scale
   choices = scale.marks().map(mark => Choice { chain: choice.chain, mark })
-  when = if span.is_one_quarter() { heading(compared.periods[0]) } else { span.label() }
+  is_open = compared.remaining.any(it => it.is_open)
+  when = if span.is_one_quarter() and is_open { "{span.label()} (open)" } else { span.label() }
   Marks {
     title: "Every mark at {choice.chain.name}, translated for {when}",
     headings: scale.marks().map(mark => "{mark} of {scale.highest}"),
@@ -17,13 +18,14 @@ pub fn every_mark(compared: Comparison, span: Span, choice: Choice) -> Marks {
       .map(chain => ChainMarks { chain, marks: choices.map(it => "{it.mark_in(chain)}") }),
     chosen_column: choice.mark - scale.lowest,
     span,
-    caveats: span_notices.caveats(compared, span),
+    caveats: span_notices.caveats(compared),
   }
 }
 
 // The columns begin with the oldest quarter. A span of several has one more, for all of it.
-pub fn over_time(compared: Comparison, span: Span, choice: Choice) -> Marks {
-  in_order = compared.periods.reversed()
+pub fn over_time(compared: Comparison, choice: Choice) -> Marks {
+  span = compared.span
+  in_order = compared.earlier + compared.remaining
   var title = "{choice.label()}, translated by each quarter's own counts"
   var headings = in_order.map(heading)
   if not span.is_one_quarter() {
@@ -37,21 +39,19 @@ pub fn over_time(compared: Comparison, span: Span, choice: Choice) -> Marks {
     ChainMarks { chain, marks }
   })
 
-  caveats = span_notices.caveats(compared, span)
+  caveats = span_notices.caveats(compared)
   Marks { title, chosen_column: headings.size - 1, headings, rows, span, caveats }
 }
 
 // Returns none if either chain had no counts then, or another scale, on which a mark meant
 // something else.
 fn equivalent_then(period: Period, choice: Choice, target: PooledChain) -> Text? {
-  source = try same_chain(period, choice.chain)
-  "{Choice { chain: source, mark: choice.mark }.mark_in(try same_chain(period, target))}"
+  source = try on_same_scale(period, choice.chain)
+  "{Choice { chain: source, mark: choice.mark }.mark_in(try on_same_scale(period, target))}"
 }
 
-fn same_chain(period: Period, chain: PooledChain) -> PooledChain? {
-  then =
-    try period.chains.first_where(it => it.id == chain.id and it.tally.scale == chain.totals.scale)
-  PooledChain { ..chain, totals: then.tally.totals(), used: [period.quarter], gaps: [] }
+fn on_same_scale(period: Period, chain: PooledChain) -> PooledChain? {
+  period.chains.first_where(it => it.id == chain.id and it.totals.scale == chain.totals.scale)
 }
 
 fn chosen_first(compared: Comparison, choice: Choice) -> List<PooledChain> {

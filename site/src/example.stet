@@ -1,12 +1,12 @@
 // Twelve made-up chains, for trying the translation before there are real counts. They exist only
 // in the page, so they can never be mistaken for a manager's figures.
 import ../../share/pooling
-import ../../share/pooling { Report }
+import ../../share/pooling { PooledChain, Report }
 import ../../share/quarter { Quarter }
 import ../../share/scale { Scale }
 import ../../share/span { Span }
 import ../../share/tally { Count, Tally }
-import ../../src/comparison { Comparison, Period, RatedChain }
+import ../../src/comparison { Comparison, Period }
 
 // `counts` begins at the mark `lowest`.
 table Example | title: Str             | lowest: Int | counts: List<Int> {
@@ -24,39 +24,31 @@ table Example | title: Str             | lowest: Int | counts: List<Int> {
   lantern     | "Lantern Hostels"      | 1           | [95, 40, 52, 70, 115, 160, 290, 430, 380, 470]
 }
 
-// Four quarters, from the newest. A quarter's age is its position.
+// The quarters of 2026, from the newest, whose age is 0.
 pub const quarters: List<Quarter> =
   List.filled_by(4, age => Quarter { year: 2026, number: 4 - age })
 
 // What the server would send for these chains. Returns none if an end isn't one of their quarters.
 pub fn comparison_for(span: Span) -> Comparison? {
-  (oldest, newest) = (try quarters.find(span.first), try quarters.find(span.last))
-  if span.fault() is not none { return Comparison { choices: quarters, span } }
-  chains = Example.all.filter_map(chain => {
-    reports = List.filled_by(span.size(), i => Report {
-      quarter: quarters[oldest - i],
-      tally: tally_at(chain, oldest - i),
-    })
-
-    pooling.pool(chain.name, chain.title, reports)
-  })
-
-  period_count = if span.is_one_quarter() { quarters.size - newest } else { span.size() }
-  periods = List.filled_by(period_count, i => period(newest + i))
-  Comparison { choices: quarters, span, chains, periods }
+  if not quarters.has(span.first) or not quarters.has(span.last) { return none }
+  Comparison {
+    choices: quarters,
+    span,
+    chains: pooled_over(span.quarters()),
+    remaining: span.quarters().map(period),
+    earlier: span.earlier_among(quarters).map(period),
+  }
 }
 
-fn period(age: Int) -> Period {
-  Period {
-    quarter: quarters[age],
-    is_open: false,
-    chains: Example.all.map(chain => RatedChain {
-      id: chain.name,
-      name: chain.title,
-      tally: tally_at(chain, age),
-    }),
-    awaited: [],
-  }
+fn period(quarter: Quarter) -> Period {
+  Period { quarter, is_open: false, chains: pooled_over([quarter]), awaited: [] }
+}
+
+fn pooled_over(chosen: [Quarter]) -> List<PooledChain> {
+  Example.all.filter_map(chain => {
+    reports = chosen.map(quarter => Report { quarter, tally: tally_at(chain, 4 - quarter.number) })
+    pooling.pool(chain.name, chain.title, reports)
+  })
 }
 
 // Going back in time, some chains' guests lean toward the low marks and others' toward the high.

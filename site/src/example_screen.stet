@@ -28,10 +28,9 @@ view ExampleScreen(
   </header>
   if @compared is some(compared) {
     <SpanPicker choices={compared.choices} span={@span} first={edit @quarter} last={edit @last}/>
-    <SpanNotices compared={compared} span={@span}/>
+    <SpanNotices compared={compared}/>
     <Translator
       compared={compared}
-      span={@span}
       own_chain={none}
       chain={edit @chain}
       mark={edit @mark}

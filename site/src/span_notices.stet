@@ -1,19 +1,19 @@
 // What someone has to know about a span before they rely on its figures.
 import icons { Icon }
-import ../../share/span { Span }
 import ../../src/comparison { Comparison, Period }
 import ./quarter_words { in_full }
 
-pub view SpanNotices(compared: Comparison, span: Span) {
-  live open = open_periods(compared, span)
+pub view SpanNotices(compared: Comparison) {
+  live span = compared.span
+  live open = open_periods(compared)
 
-  if span.fault() is some(fault) {
+  if @span.fault() is some(fault) {
     <p class="alert danger" role="alert">
       <Icon name={icons.calendar_x}/>
       <span>
         match fault {
-          :backward => "{span.label()} is backward. The first quarter can't come after the last."
-          :too_long => "{span.label()} is too long. A span has twelve quarters at most."
+          :backward => "{@span.label()} is backward. The first quarter can't come after the last."
+          :too_long => "{@span.label()} is too long. A span has twelve quarters at most."
         }
       </span>
     </p>
@@ -25,7 +25,7 @@ pub view SpanNotices(compared: Comparison, span: Span) {
         {still_open(@open)}
         for period in @open if not period.awaited.is_empty() {
           names = period.awaited.join(", ")
-          if span.is_one_quarter() {
+          if @span.is_one_quarter() {
             " Still to report: {names}."
           } else {
             <span class="awaited">" Still to report for {period.quarter.label()}: {names}."</span>
@@ -43,14 +43,13 @@ pub view SpanNotices(compared: Comparison, span: Span) {
 }
 
 // The open quarters and those that are left out, for a download.
-pub fn caveats(compared: Comparison, span: Span) -> List<Text> {
-  open = open_periods(compared, span)
+pub fn caveats(compared: Comparison) -> List<Text> {
+  open = open_periods(compared)
   if open.is_empty() { left_out(compared) } else { [still_open(open)] + left_out(compared) }
 }
 
-// From the oldest. One quarter comes with earlier ones, which aren't in its span.
-fn open_periods(compared: Comparison, span: Span) -> List<Period> {
-  compared.periods.reversed().filter(it => it.is_open and span.first <= it.quarter)
+fn open_periods(compared: Comparison) -> List<Period> {
+  compared.remaining.filter(it => it.is_open)
 }
 
 fn still_open(periods: [Period]) -> Text {

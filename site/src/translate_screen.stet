@@ -16,14 +16,14 @@ view TranslateScreen(
   edit mark: Int? = none,
   edit tab: Tab = :side_by_side,
 ) at "/translate" in Shell {
-  live compared = await Server.comparison.around(@quarter, @last)
+  live outcome = await Server.comparison.of_span(@quarter, @last)
   live me = await Server.account.me()
 
   // Once a mark is picked, the address names its quarter too, since the default moves on.
   task pin_quarter {
     run while @quarter is none and not @chain.is_empty()
 
-    @quarter = @compared.span?.first
+    if @outcome is :compared(compared) { @quarter = compared.span.first }
   }
 
   <title>"Translate a mark"</title>
@@ -32,27 +32,31 @@ view TranslateScreen(
       <h1>"Translate a mark"</h1>
       <p>"By where it falls among each chain's own reviews."</p>
     </hgroup>
-    if @compared.span is some(span) {
-      <SpanPicker choices={@compared.choices} span={span} first={edit @quarter} last={edit @last}/>
+    if @outcome is :compared(compared) {
+      <SpanPicker
+        choices={compared.choices}
+        span={compared.span}
+        first={edit @quarter}
+        last={edit @last}
+      />
     }
   </header>
-  if @compared.span is some(span) {
-    <SpanNotices compared={@compared} span={span}/>
-    if @compared.chains.size >= 2 {
+  if @outcome is :compared(compared) {
+    <SpanNotices compared={compared}/>
+    if compared.chains.size >= 2 {
       <Translator
-        compared={@compared}
-        span={span}
+        compared={compared}
         own_chain={@me.chain_id}
         chain={edit @chain}
         mark={edit @mark}
         tab={edit @tab}
       />
-    } else if span.fault() is none {
+    } else if compared.span.fault() is none {
       <NothingYet>
-        "It takes two chains' counts to translate a mark, and {span.label()} has {@compared.chains.size}."
+        "It takes two chains' counts to translate a mark, and {compared.span.label()} has {compared.chains.size}."
       </NothingYet>
     }
-  } else if @compared.is_own_chain_retired {
+  } else if @outcome is :own_chain_retired {
     <NothingYet>"You can't compare the chains, because yours has been retired."</NothingYet>
   } else if @me.role is not :manager {
     <NothingYet>

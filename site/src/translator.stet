@@ -1,7 +1,6 @@
 // Picking a mark, and seeing its equivalents.
 import widgets/tabs
 import ../../share/pooling { PooledChain }
-import ../../share/span { Span }
 import ../../share/totals { percent }
 import ../../share/translation
 import ../../src/comparison { Comparison }
@@ -23,7 +22,6 @@ pub table Tab  | title: Str {
 // With no `chain`, it starts from the person's own.
 pub view Translator(
   compared: Comparison,
-  span: Span,
   own_chain: Text?,
   edit chain: Text,
   edit mark: Int?,
@@ -52,13 +50,13 @@ pub view Translator(
       :side_by_side => <SideBySide chains={@chains} choice={chosen} on.pick={pick(value)}/>
       :lined_up => <LinedUp chains={@chains} choice={chosen} on.pick={pick(value)}/>
       :every_mark => <MarksTable
-        marks={equivalent_tables.every_mark(compared, span, chosen)}
+        marks={equivalent_tables.every_mark(compared, chosen)}
         follows_chosen={true}
       />
       :over_time => {
         <MarksTable
-          marks={equivalent_tables.over_time(compared, span, chosen)}
-          pins_last={not span.is_one_quarter()}
+          marks={equivalent_tables.over_time(compared, chosen)}
+          pins_last={not compared.span.is_one_quarter()}
         />
         <p class="muted footnote">
           "A dash means that one of the two chains had no counts then, or used another scale."
