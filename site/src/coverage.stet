@@ -1,22 +1,22 @@
 // What a chain's figures rest on: how many guests, and which quarters.
 import ../../share/pooling { Gap, PooledChain }
+import ./framing { Framing }
 import ./quarter_words { in_short }
 
-// For one quarter, there's only the flag for few guests. Where the number of guests is already
-// shown, `has_guests` can leave it out.
-pub view Coverage(chain: PooledChain, has_guests: Bool = true) {
+// Unless the quarters are named, there's only the flag for few guests. Where the number of guests
+// is already shown, `has_guests` can leave it out.
+pub view Coverage(chain: PooledChain, framing: Framing, has_guests: Bool = true) {
   live guests = chain.totals.guests().with_noun("guest", "guests")
   live is_few = chain.totals.has_few_guests()
-  live is_span = chain.used.size + chain.gaps.size > 1
 
-  if @is_span or @is_few {
+  if framing.names_quarters or @is_few {
     <div class="coverage">
       if @is_few {
         <span class="status warning">"Only {@guests}"</span>
       } else if has_guests {
         <span>{@guests}</span>
       }
-      if @is_span { <span class="used">{in_short(chain.used)}</span> }
+      if framing.names_quarters { <span class="used">{in_short(chain.used)}</span> }
       if not chain.gaps.is_empty() {
         <span class="gaps">{why_lacking(chain.gaps)}</span>
       }

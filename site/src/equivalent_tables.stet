@@ -2,45 +2,41 @@
 import ../../share/pooling { PooledChain }
 import ../../src/comparison { Comparison, Period }
 import ./choice { Choice }
+import ./framing { Framing }
 import ./marks_table { ChainMarks, Marks }
 import ./span_notices
 
-pub fn every_mark(compared: Comparison, choice: Choice) -> Marks {
-  span = compared.span
+pub fn every_mark(compared: Comparison, framing: Framing, choice: Choice) -> Marks {
   scale = choice.chain.totals.scale
   choices = scale.marks().map(mark => Choice { chain: choice.chain, mark })
-  is_open = compared.remaining.any(it => it.is_open)
-  when = if span.is_one_quarter() and is_open { "{span.label()} (open)" } else { span.label() }
   Marks {
-    title: "Every mark at {choice.chain.name}, translated for {when}",
+    title: "Every mark at {choice.chain.name}, translated for {framing.when}",
     headings: scale.marks().map(mark => "{mark} of {scale.highest}"),
     rows: chosen_first(compared, choice)
       .map(chain => ChainMarks { chain, marks: choices.map(it => "{it.mark_in(chain)}") }),
     chosen_column: choice.mark - scale.lowest,
-    span,
     caveats: span_notices.caveats(compared),
   }
 }
 
 // The columns begin with the oldest quarter. A span of several has one more, for all of it.
-pub fn over_time(compared: Comparison, choice: Choice) -> Marks {
-  span = compared.span
+pub fn over_time(compared: Comparison, framing: Framing, choice: Choice) -> Marks {
   in_order = compared.earlier + compared.remaining
   var title = "{choice.label()}, translated by each quarter's own counts"
   var headings = in_order.map(heading)
-  if not span.is_one_quarter() {
-    title.add(" and for {span.label()}")
+  if framing.has_span_column {
+    title.add(" and for {framing.when}")
     headings.push("Whole span")
   }
 
   rows = chosen_first(compared, choice).map(chain => {
     var marks = in_order.map(period => equivalent_then(period, choice, chain) else "")
-    if not span.is_one_quarter() { marks.push("{choice.mark_in(chain)}") }
+    if framing.has_span_column { marks.push("{choice.mark_in(chain)}") }
     ChainMarks { chain, marks }
   })
 
   caveats = span_notices.caveats(compared)
-  Marks { title, chosen_column: headings.size - 1, headings, rows, span, caveats }
+  Marks { title, chosen_column: headings.size - 1, headings, rows, caveats }
 }
 
 // Returns none if either chain had no counts then, or another scale, on which a mark meant

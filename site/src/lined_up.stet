@@ -6,9 +6,10 @@ import ../../share/totals { percent }
 import ../../share/translation
 import ./choice { Choice }
 import ./coverage { Coverage }
+import ./framing { Framing }
 import ./histogram { side_of }
 
-pub view LinedUp(chains: List<PooledChain>, choice: Choice, on.pick: Choice) {
+pub view LinedUp(chains: List<PooledChain>, choice: Choice, framing: Framing, on.pick: Choice) {
   live place = translation.place_of(choice.chain.totals, choice.mark)
   live position = width_of(@place.part, @place.whole)
 
@@ -19,7 +20,9 @@ pub view LinedUp(chains: List<PooledChain>, choice: Choice, on.pick: Choice) {
     for chain in chains {
       mark = choice.mark_in(chain)
       <li class.source={chain.id == choice.chain.id}>
-        <div class="chain"><span class="name">{chain.name}</span><Coverage chain={chain}/></div>
+        <div class="chain">
+          <span class="name">{chain.name}</span><Coverage chain={chain} framing={framing}/>
+        </div>
         <div class="strip">
           for other in chain.totals.scale.marks() key other {
             <Stretch

@@ -6,8 +6,8 @@ import icons { Icon }
 import page
 import extra/data_table
 import ../../share/pooling { PooledChain }
-import ../../share/span { Span }
 import ./coverage { Coverage, why_lacking }
+import ./framing { Framing }
 import ./quarter_words { in_full }
 
 // `marks` has a text for each column, which is empty if there's no mark to show.
@@ -19,7 +19,6 @@ pub data Marks {
   headings: List<Text>,
   rows: List<ChainMarks>,
   chosen_column: Int,
-  span: Span,
   caveats: List<Text>,
 }
 
@@ -27,7 +26,12 @@ data MarksRow { id: Text, name: Text, scale: Text, marks: List<Text> }
 
 MarksRow is fields.Fields
 
-pub view MarksTable(marks: Marks, pins_last: Bool = false, follows_chosen: Bool = false) {
+pub view MarksTable(
+  marks: Marks,
+  framing: Framing,
+  pins_last: Bool = false,
+  follows_chosen: Bool = false,
+) {
   live columns = columns_for(marks)
   live rows = marks.rows[1..].map(row => MarksRow {
     id: row.chain.id,
@@ -49,7 +53,10 @@ pub view MarksTable(marks: Marks, pins_last: Bool = false, follows_chosen: Bool 
 
   <div class="row table-title">
     <p class="muted">{marks.title}</p>
-    <button class="end" on.click={Files.download(File([to_csv(marks)], "{marks.title}.csv"))}>
+    <button
+      class="end"
+      on.click={Files.download(File([to_csv(marks, framing)], "{marks.title}.csv"))}
+    >
       <Icon name={icons.download}/>
       "Download CSV"
     </button>
@@ -70,7 +77,7 @@ pub view MarksTable(marks: Marks, pins_last: Bool = false, follows_chosen: Bool 
         </span>
       } else if field == "name" {
         chain = marks.rows.first_where(it => it.chain.id == row.id)?.chain else return
-        <div class="chain">{chain.name}<Coverage chain={chain}/></div>
+        <div class="chain">{chain.name}<Coverage chain={chain} framing={framing}/></div>
       } else {
         "{@table.cell_text(row, field)}"
       }
@@ -103,10 +110,10 @@ fn columns_for(marks: Marks) -> List<data_table.Column> {
   columns
 }
 
-fn to_csv(marks: Marks) -> Text {
+fn to_csv(marks: Marks, framing: Framing) -> Text {
   var sheet = csv.Writer.for_people(',', [:words, :words])
   header = ["Chain", "Scale"] + marks.headings
-  if marks.span.is_one_quarter() {
+  if framing.download is :marks_only {
     sheet.write_row(header)
     for row in marks.rows[1..] { sheet.write_row(cells(row)) }
   } else {

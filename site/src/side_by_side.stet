@@ -5,9 +5,10 @@ import ../../share/totals { percent, Totals }
 import ../../share/translation
 import ./choice { Choice }
 import ./coverage { Coverage }
+import ./framing { Framing }
 import ./histogram { Histogram, tallest_share }
 
-pub view SideBySide(chains: List<PooledChain>, choice: Choice, on.pick: Choice) {
+pub view SideBySide(chains: List<PooledChain>, choice: Choice, framing: Framing, on.pick: Choice) {
   // One ceiling for all, so that equal heights are equal shares.
   live ceiling = chains.map(chain => tallest_share(chain.totals)).max()
 
@@ -16,6 +17,7 @@ pub view SideBySide(chains: List<PooledChain>, choice: Choice, on.pick: Choice) 
       <ChainCard
         chain={chain}
         choice={choice}
+        framing={framing}
         ceiling={@ceiling}
         on.pick={on.pick(choice.carried_to(chain))}
       />
@@ -23,7 +25,7 @@ pub view SideBySide(chains: List<PooledChain>, choice: Choice, on.pick: Choice) 
   </ul>
 }
 
-view ChainCard(chain: PooledChain, choice: Choice, ceiling: F64?, on.pick) {
+view ChainCard(chain: PooledChain, choice: Choice, framing: Framing, ceiling: F64?, on.pick) {
   live is_source = chain.id == choice.chain.id
   live mark = choice.mark_in(chain)
 
@@ -43,7 +45,7 @@ view ChainCard(chain: PooledChain, choice: Choice, ceiling: F64?, on.pick) {
     </header>
     <Histogram totals={chain.totals} chosen={@mark} ceiling={ceiling}/>
     <ShareFigures totals={chain.totals} mark={@mark}/>
-    <Coverage chain={chain}/>
+    <Coverage chain={chain} framing={framing}/>
   </li>
 }
 

@@ -1,6 +1,7 @@
 // What someone has to know about a span before they rely on its figures.
 import icons { Icon }
 import ../../src/comparison { Comparison, Period }
+import ./framing { Framing }
 import ./quarter_words { in_full }
 
 pub view SpanNotices(compared: Comparison) {
@@ -25,10 +26,10 @@ pub view SpanNotices(compared: Comparison) {
         {still_open(@open)}
         for period in @open if not period.awaited.is_empty() {
           names = period.awaited.join(", ")
-          if @span.is_one_quarter() {
-            " Still to report: {names}."
-          } else {
+          if Framing.of(compared).names_quarters {
             <span class="awaited">" Still to report for {period.quarter.label()}: {names}."</span>
+          } else {
+            " Still to report: {names}."
           }
         }
       </span>

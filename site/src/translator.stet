@@ -7,6 +7,7 @@ import ../../src/comparison { Comparison }
 import ./choice { Choice }
 import ./coverage { Coverage }
 import ./equivalent_tables
+import ./framing { Framing }
 import ./histogram { Histogram, TotalsLine }
 import ./lined_up { LinedUp }
 import ./marks_table { MarksTable }
@@ -28,6 +29,7 @@ pub view Translator(
   edit tab: Tab,
 ) {
   live chains = compared.chains
+  live framing = Framing.of(compared)
   live choice =
     Choice.among(@chains, if @chain.is_empty() { own_chain else "" } else { @chain }, @mark)
 
@@ -35,7 +37,7 @@ pub view Translator(
 
   chosen = @choice else return
 
-  <Picker chains={@chains} choice={chosen} on.pick={pick(value)}/>
+  <Picker chains={@chains} choice={chosen} framing={@framing} on.pick={pick(value)}/>
   <tabs.Tabs
     id="layouts"
     aria-label="How to show it"
@@ -47,16 +49,28 @@ pub view Translator(
   </tabs.Tabs>
   <tabs.Panel id="layouts">
     match @tab {
-      :side_by_side => <SideBySide chains={@chains} choice={chosen} on.pick={pick(value)}/>
-      :lined_up => <LinedUp chains={@chains} choice={chosen} on.pick={pick(value)}/>
+      :side_by_side => <SideBySide
+        chains={@chains}
+        choice={chosen}
+        framing={@framing}
+        on.pick={pick(value)}
+      />
+      :lined_up => <LinedUp
+        chains={@chains}
+        choice={chosen}
+        framing={@framing}
+        on.pick={pick(value)}
+      />
       :every_mark => <MarksTable
-        marks={equivalent_tables.every_mark(compared, chosen)}
+        marks={equivalent_tables.every_mark(compared, @framing, chosen)}
+        framing={@framing}
         follows_chosen={true}
       />
       :over_time => {
         <MarksTable
-          marks={equivalent_tables.over_time(compared, chosen)}
-          pins_last={not compared.span.is_one_quarter()}
+          marks={equivalent_tables.over_time(compared, @framing, chosen)}
+          framing={@framing}
+          pins_last={@framing.has_span_column}
         />
         <p class="muted footnote">
           "A dash means that one of the two chains had no counts then, or used another scale."
@@ -66,7 +80,7 @@ pub view Translator(
   </tabs.Panel>
 }
 
-view Picker(chains: List<PooledChain>, choice: Choice, on.pick: Choice) {
+view Picker(chains: List<PooledChain>, choice: Choice, framing: Framing, on.pick: Choice) {
   live totals = choice.chain.totals
 
   fn move_to(id: Str) {
@@ -93,7 +107,7 @@ view Picker(chains: List<PooledChain>, choice: Choice, on.pick: Choice) {
         }
       </div>
       <TotalsLine totals={@totals}/>
-      <Coverage chain={choice.chain} has_guests={false}/>
+      <Coverage chain={choice.chain} framing={framing} has_guests={false}/>
     </div>
     <Histogram totals={@totals} chosen={choice.mark}/>
     <div class="stack reading" role="status">
