@@ -31,6 +31,10 @@ pub proof fn keeps_order(lesser: Choice, higher: Choice, target: PooledChain) {
   translation.keeps_order(lesser.chain.totals, lesser.mark, higher.mark, target.totals)
 }
 
+pub fn Choice.others_among(self, chains: [PooledChain]) -> List<PooledChain> {
+  chains.filter(it => it.id != @chain.id)
+}
+
 pub fn Choice.carried_to(self, target: PooledChain) -> Choice {
   Choice { chain: target, mark: @mark_in(target) }
 }

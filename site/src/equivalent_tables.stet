@@ -1,42 +1,74 @@
 // The two tables of equivalents: all of a chain's marks in one span, and one mark over time.
+import browser
 import ../../share/pooling { PooledChain }
 import ../../src/comparison { Comparison, Period }
 import ./choice { Choice }
+import ./column_scroll
 import ./framing { Framing }
-import ./marks_table { ChainMarks, Marks }
-import ./span_notices
+import ./marks_download { download }
+import ./marks_table { ChainMarks, Marks, MarksTable, table_id }
 
-pub fn every_mark(compared: Comparison, framing: Framing, choice: Choice) -> Marks {
+pub view EveryMark(compared: Comparison, choice: Choice, framing: Framing) {
+  live marks = every_mark(choice, framing, choice.others_among(compared.chains))
+
+  // The title changes with the chain and the span.
+  task follow_chosen {
+    restart on @marks.chosen_column, @marks.title
+
+    _ = await Window.next_frame()
+    column_scroll.bring_into_view(table_id, @marks.chosen_position())
+  }
+
+  <MarksTable
+    marks={@marks}
+    framing={framing}
+    on.download={download(compared, choice, chains => every_mark(choice, framing, chains))}
+  />
+}
+
+fn every_mark(choice: Choice, framing: Framing, chains: [PooledChain]) -> Marks {
   scale = choice.chain.totals.scale
   choices = scale.marks().map(mark => Choice { chain: choice.chain, mark })
   Marks {
     title: "Every mark at {choice.chain.name}, translated for {framing.when}",
     headings: scale.marks().map(mark => "{mark} of {scale.highest}"),
-    rows: chosen_first(compared, choice)
-      .map(chain => ChainMarks { chain, marks: choices.map(it => "{it.mark_in(chain)}") }),
+    rows: chains.map(chain => ChainMarks {
+      chain,
+      marks: choices.map(it => "{it.mark_in(chain)}"),
+    }),
     chosen_column: choice.mark - scale.lowest,
-    caveats: span_notices.caveats(compared),
   }
 }
 
-// The columns begin with the oldest quarter. A span of several has one more, for all of it.
-pub fn over_time(compared: Comparison, framing: Framing, choice: Choice) -> Marks {
-  in_order = compared.earlier + compared.remaining
+pub view OverTime(compared: Comparison, choice: Choice, framing: Framing) {
+  live periods = compared.earlier + compared.remaining
+
+  <MarksTable
+    marks={over_time(@periods, choice, framing, choice.others_among(compared.chains))}
+    framing={framing}
+    pins_last={framing.has_span_column}
+    on.download={download(compared, choice, chains => over_time(@periods, choice, framing, chains))}
+  />
+  <p class="muted footnote">
+    "A dash means that one of the two chains had no counts then, or used another scale."
+  </p>
+}
+
+fn over_time(periods: [Period], choice: Choice, framing: Framing, chains: [PooledChain]) -> Marks {
   var title = "{choice.label()}, translated by each quarter's own counts"
-  var headings = in_order.map(heading)
+  var headings = periods.map(heading)
   if framing.has_span_column {
     title.add(" and for {framing.when}")
     headings.push("Whole span")
   }
 
-  rows = chosen_first(compared, choice).map(chain => {
-    var marks = in_order.map(period => equivalent_then(period, choice, chain) else "")
+  rows = chains.map(chain => {
+    var marks = periods.map(period => equivalent_then(period, choice, chain) else "")
     if framing.has_span_column { marks.push("{choice.mark_in(chain)}") }
     ChainMarks { chain, marks }
   })
 
-  caveats = span_notices.caveats(compared)
-  Marks { title, chosen_column: headings.size - 1, headings, rows, caveats }
+  Marks { title, chosen_column: headings.size - 1, headings, rows }
 }
 
 // Returns none if either chain had no counts then, or another scale, on which a mark meant
@@ -48,10 +80,6 @@ fn equivalent_then(period: Period, choice: Choice, target: PooledChain) -> Text?
 
 fn on_same_scale(period: Period, chain: PooledChain) -> PooledChain? {
   period.chains.first_where(it => it.id == chain.id and it.totals.scale == chain.totals.scale)
-}
-
-fn chosen_first(compared: Comparison, choice: Choice) -> List<PooledChain> {
-  compared.chains.sorted_by(chain => chain.id != choice.chain.id)
 }
 
 fn heading(period: Period) -> Text {

@@ -6,11 +6,10 @@ import ../../share/translation
 import ../../src/comparison { Comparison }
 import ./choice { Choice }
 import ./coverage { Coverage }
-import ./equivalent_tables
+import ./equivalent_tables { EveryMark, OverTime }
 import ./framing { Framing }
 import ./histogram { Histogram, TotalsLine }
 import ./lined_up { LinedUp }
-import ./marks_table { MarksTable }
 import ./side_by_side { ShareFigures, SideBySide }
 
 pub table Tab  | title: Str {
@@ -61,21 +60,8 @@ pub view Translator(
         framing={@framing}
         on.pick={pick(value)}
       />
-      :every_mark => <MarksTable
-        marks={equivalent_tables.every_mark(compared, @framing, chosen)}
-        framing={@framing}
-        follows_chosen={true}
-      />
-      :over_time => {
-        <MarksTable
-          marks={equivalent_tables.over_time(compared, @framing, chosen)}
-          framing={@framing}
-          pins_last={@framing.has_span_column}
-        />
-        <p class="muted footnote">
-          "A dash means that one of the two chains had no counts then, or used another scale."
-        </p>
-      }
+      :every_mark => <EveryMark compared={compared} choice={chosen} framing={@framing}/>
+      :over_time => <OverTime compared={compared} choice={chosen} framing={@framing}/>
     }
   </tabs.Panel>
 }
