@@ -11,6 +11,7 @@
 .brand, .wordmark { font-family: var(--font-heading) }
 .brand svg, .wordmark svg { color: var(--brass) }
 .chain-name { font-weight: 600 }
+td small { display: block; color: var(--muted-foreground) }
 .span-picker { display: grid; grid-template-columns: repeat(2, minmax(0, 9.5rem)); gap: 0.75rem }
 .awaited { display: block }
 .alert { max-width: none }
@@ -33,8 +34,6 @@ h1 { overflow-wrap: anywhere }
 .sign-in-again[open] { display: grid; gap: 1rem }
 .sign-in-again > .row { order: -1 }
 .sign-in-again::backdrop { background: var(--background) }
-.role { text-transform: capitalize }
-td small { display: block; color: var(--muted-foreground) }
 
 /* A grid of cards, each with a heading and a badge along its top. */
 .cards { display: grid; grid-template-columns: repeat(auto-fill, minmax(16rem, 1fr)); gap: 1rem; padding: 0; list-style: none }
@@ -51,7 +50,6 @@ td small { display: block; color: var(--muted-foreground) }
 .side-below { --side: light-dark(#b4c6d8, #44586d); --on-side: var(--foreground) }
 .side-at { --side: var(--brass); --on-side: var(--on-brass) }
 .side-above, .side-plain { --side: light-dark(#35628c, #84add4); --on-side: var(--background) }
-.strips .chain:has(.coverage) { padding-block: 0.3rem }
 
 /* A chain's counts */
 .with-aside { display: grid; grid-template-columns: minmax(0, 3fr) minmax(0, 2fr); gap: 2rem; align-items: start }
@@ -73,20 +71,3 @@ td small { display: block; color: var(--muted-foreground) }
 @media (max-width: 55rem) {
   .with-aside { grid-template-columns: minmax(0, 1fr) }
 }
-
-/* The tables of equivalents */
-.table-title { margin-bottom: 0.5rem }
-.marks-table .mark-chip { background: none }
-.marks-table .mark-chip.chosen { background: var(--brass); color: var(--on-brass); print-color-adjust: exact }
-
-/* The names are pinned, so a long one wraps, or it would cover the marks. */
-.marks-table .chain { width: max-content; max-width: 40vw; white-space: normal; overflow-wrap: anywhere }
-.marks-table .chain:has(.used) { width: clamp(8rem, 30vw, 14rem) }
-
-/* Columns that have scrolled past would show in the margin before the names. */
-.marks-table :is(th, td):first-child::before { content: ""; position: absolute; inset-block: 0; inset-inline-end: 100%; width: 1rem; background: inherit }
-
-/* The whole span's column stays in view while the quarters scroll. */
-.pin-last :is(th, td):last-child { position: sticky; inset-inline-end: 0; background: linear-gradient(var(--row-background, transparent) 0 0) var(--background); box-shadow: inset 1px 0 var(--border), 1rem 0 var(--background) }
-.pin-last th, .pin-last th * { white-space: normal }
-.footnote { margin-top: 0.75rem }

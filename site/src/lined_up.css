@@ -1,5 +1,6 @@
 .strips { display: grid; grid-template-columns: fit-content(14rem) minmax(0, 1fr) auto; margin: 1rem 0 0; padding: 0; list-style: none }
 li { display: grid; grid-column: 1 / -1; grid-template-columns: subgrid; gap: 0 1rem; align-items: center; margin: 0 }
+.strips .chain:has(:global(.coverage)) { padding-block: 0.3rem }
 .source .name { font-weight: 700 }
 .equivalent { text-align: end; white-space: nowrap; color: var(--muted-foreground) }
 .equivalent b { font-family: var(--font-heading); font-size: 1.3rem; color: var(--foreground) }

@@ -1,0 +1,1 @@
+.footnote { margin-top: 0.75rem }

@@ -1,0 +1,1 @@
+.role { text-transform: capitalize }
