@@ -1,11 +1,11 @@
 import calls { Seen }
 import server/scenarios { TestClient }
 import ../share/quarter { q3, q4 }
+import ./counts
 import ./helpers/accounts { invited }
 import ./helpers/group { small_group }
 import ./main { play }
 import ./quarters
-import ./counts
 
 with scenarios
 

@@ -4,7 +4,7 @@ import calls { Edit, Seen }
 import server/backend { Tx, User }
 import ../share/quarter { Quarter }
 import ../share/scale { Scale }
-import ../share/tally { Count, Tally }
+import ../share/tally { Tally }
 import ../share/typed_counts
 import ../share/typed_counts { MarkCount }
 import ./access
