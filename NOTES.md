@@ -1,5 +1,5 @@
 # Notes
-These are the program's rules, beyond what SPEC.md and README.md give. A rule that's marked *(owner)* is the owner's answer to something that the brief left open.
+These are the program's rules, beyond what SPEC.md and README.md give. A rule that's marked *(owner)* is the owner's answer to something that the brief left open, as is README.md's way of translating a mark.
 
 ## Rules that always hold
 - Only a chain's own manager changes its counts, and only while their quarter is open. An analyst or an admin can't.
